@@ -1,0 +1,145 @@
+// Exact fractions of any size.
+import big { Integer }
+
+// Small enough that a sum of two products fits in an Int.
+const max_small = 2_147_483_647
+
+type SmallTop = Int where -max_small <= it <= max_small
+type SmallBottom = Int where 1 <= it <= max_small
+data Fraction { top: Integer, bottom: Integer }
+
+// A number is in lowest terms, has a positive bottom, and is `small` whenever it fits. So each
+// value has one form, and `==` compares values.
+type Form = small(SmallTop, SmallBottom) | large(Box<Fraction>)
+
+pub type Number { form: Form }
+
+pub fn Number.of(whole: Int) -> Number {
+  if SmallTop.of(whole) is some(top) { return Number { form: :small(top, 1) } }
+  of_integer(Integer.from_int(whole))
+}
+
+fn of_integer(take whole: Integer) -> Number { of_lowest_terms(whole, Integer.from_int(1)) }
+
+fn of_lowest_terms(take top: Integer, take bottom: Integer) -> Number {
+  if top.to_int() is some(a) and bottom.to_int() is some(b) {
+    if SmallTop.of(a) is some(small_top) and SmallBottom.of(b) is some(small_bottom) {
+      return Number { form: :small(small_top, small_bottom) }
+    }
+  }
+
+  Number { form: :large(Box.of(Fraction { top, bottom })) }
+}
+
+fn reduced(top: Integer, bottom: Integer) -> Number {
+  require not bottom.is_zero()
+
+  common = Integer.from_sign_and_magnitude(bottom.negative, top.magnitude.gcd(bottom.magnitude))
+  of_lowest_terms(quotient(top, common, :down), quotient(bottom, common, :down))
+}
+
+fn reduced_ints(top: Int, bottom: Int) -> Number {
+  require top > Int.min_value(), bottom > 0
+
+  if bottom == 1 { return Number.of(top) }
+  common = top.gcd(bottom)
+  if SmallTop.of(top / common) is some(a) and SmallBottom.of(bottom / common) is some(b) {
+    return Number { form: :small(a, b) }
+  }
+
+  reduced(Integer.from_int(top), Integer.from_int(bottom))
+}
+
+fn quotient(top: Integer, bottom: Integer, rounding: Round) -> Integer {
+  top.div_rounded(bottom, rounding) else panic("the divisor isn't zero")
+}
+
+fn Number.fraction(self) -> Fraction {
+  match @form {
+    :small(a, b) => Fraction { top: Integer.from_int(a), bottom: Integer.from_int(b) }
+    :large(fraction) => fraction.value
+  }
+}
+
+// Reads digits with an optional decimal point between them, such as "12" or "0.25".
+pub fn parse(text: Str) -> Number? {
+  (whole, after_point) = text.cut('.')
+  places = after_point else ""
+  if whole.is_empty() or text.ends_with(".") { return none }
+  digits = try big.Nat.parse_decimal("{whole}{places}", text.size)
+  reduced(digits.to_integer(), Integer.from_int(10).pow(places.size))
+}
+
+pub fn Number.is_zero(self) -> Bool { @form is :small(0, _) }
+
+pub fn Number.is_whole(self) -> Bool {
+  match @form {
+    :small(_, bottom) => bottom == 1
+    :large(fraction) => fraction.bottom.to_int() == 1
+  }
+}
+
+// Returns none unless the number is whole and fits.
+pub fn Number.to_int(self) -> Int? {
+  if @is_whole() { @fraction().top.to_int() } else { none }
+}
+
+// Returns -1, 0 or 1, as this number is less than, equal to or greater than `other`.
+pub fn Number.compare(self, other: Number) -> Int {
+  if @form is :small(a, b) and other.form is :small(c, d) { return (a * d - c * b).sign() }
+  (x, y) = (@fraction(), other.fraction())
+  x.top.mul(y.bottom).compare(y.top.mul(x.bottom))
+}
+
+pub fn Number.negated(self) -> Number {
+  match @form {
+    :small(top, bottom) => Number { form: :small(-top, bottom) }
+    :large(fraction) => of_lowest_terms(fraction.top.neg(), fraction.bottom)
+  }
+}
+
+pub fn Number.plus(self, other: Number) -> Number {
+  if @form is :small(a, b) and other.form is :small(c, d) {
+    return reduced_ints(a * d + c * b, b * d)
+  }
+
+  (x, y) = (@fraction(), other.fraction())
+  reduced(x.top.mul(y.bottom).add(y.top.mul(x.bottom)), x.bottom.mul(y.bottom))
+}
+
+pub fn Number.minus(self, other: Number) -> Number { @plus(other.negated()) }
+
+pub fn Number.times(self, other: Number) -> Number {
+  if @form is :small(a, b) and other.form is :small(c, d) { return reduced_ints(a * c, b * d) }
+  (x, y) = (@fraction(), other.fraction())
+  reduced(x.top.mul(y.top), x.bottom.mul(y.bottom))
+}
+
+pub fn Number.divided_by(self, other: Number) -> Number? {
+  claim (result is none) == other.is_zero()
+
+  if other.is_zero() { return none }
+  if @form is :small(a, b) and other.form is :small(c, d) {
+    return if c > 0 { reduced_ints(a * d, b * c) } else { reduced_ints(-a * d, -b * c) }
+  }
+
+  (x, y) = (@fraction(), other.fraction())
+  reduced(x.top.mul(y.bottom), x.bottom.mul(y.top))
+}
+
+// Returns "7" or "-15/2".
+pub fn Number.fraction_text(self) -> Text {
+  fraction = @fraction()
+  if @is_whole() { "{fraction.top}" } else { "{fraction.top}/{fraction.bottom}" }
+}
+
+// Returns the number with exactly this many decimal places, or none if it needs more.
+pub fn Number.decimal_text(self, places: Size) -> Text? {
+  scaled = @times(of_integer(Integer.from_int(10).pow(places)))
+  if not scaled.is_whole() { return none }
+  top = scaled.fraction().top
+  sign = if top.negative { "-" } else { "" }
+  digits = top.magnitude.decimal().pad_start(places + 1, '0')
+  point = digits.size - places
+  if places == 0 { "{sign}{digits}" } else { "{sign}{digits[..point]}.{digits[point..]}" }
+}
