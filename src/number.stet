@@ -1,5 +1,5 @@
 // Exact fractions of any size.
-import big { Integer }
+import big { Integer, Nat }
 
 // Small enough that a sum of two products fits in an Int.
 const max_small = 2_147_483_647
@@ -66,7 +66,7 @@ pub fn parse(text: Str) -> Number? {
   (whole, after_point) = text.cut('.')
   places = after_point else ""
   if whole.is_empty() or text.ends_with(".") { return none }
-  digits = try big.Nat.parse_decimal("{whole}{places}", text.size)
+  digits = try Nat.parse_decimal("{whole}{places}", text.size)
   reduced(digits.to_integer(), Integer.from_int(10).pow(places.size))
 }
 
@@ -125,6 +125,114 @@ pub fn Number.divided_by(self, other: Number) -> Number? {
 
   (x, y) = (@fraction(), other.fraction())
   reduced(x.top.mul(y.bottom), x.bottom.mul(y.top))
+}
+
+pub fn Number.abs(self) -> Number {
+  if @compare(Number.of(0)) < 0 { @negated() } else { self }
+}
+
+pub fn Number.rounded(self, rounding: Round) -> Number {
+  if @form is :small(top, bottom) {
+    return Number.of(top.mul_div(1, bottom, rounding) else panic("a small quotient fits"))
+  }
+
+  fraction = @fraction()
+  of_integer(quotient(fraction.top, fraction.bottom, rounding))
+}
+
+// The remainder, which has the sign of `other`. Returns none if that's zero.
+pub fn Number.modulo(self, other: Number) -> Number? {
+  times = try @divided_by(other)
+  @minus(other.times(times.rounded(:floor)))
+}
+
+// The largest number of which both are whole multiples, or 0 if both are 0.
+pub fn Number.gcd(self, other: Number) -> Number {
+  if @form is :small(a, b) and other.form is :small(c, d) {
+    return reduced_ints((a * d).gcd(c * b), b * d)
+  }
+
+  (x, y) = (@fraction(), other.fraction())
+  common = x.top.mul(y.bottom).magnitude.gcd(y.top.mul(x.bottom).magnitude)
+  reduced(common.to_integer(), x.bottom.mul(y.bottom))
+}
+
+// The smallest positive number that's a whole multiple of both, or 0 if either is 0.
+pub fn Number.lcm(self, other: Number) -> Number {
+  if @is_zero() { return self }
+  @times(other).abs().divided_by(@gcd(other)) else panic("only gcd(0, 0) is 0")
+}
+
+// A few characters, such as 9^9^9, can ask for more digits than there's time or memory for.
+const max_power_bits = 1_000_000
+
+pub type PowerTooLarge {}
+
+// Returns none if the power isn't a fraction, as with 2^(1/2), or is undefined, as with 0^-1 and
+// 0^0.
+pub fn Number.power(self, exponent: Number) -> Number? {
+  if exponent.form is :small(times, degree) and @form is :small(top, bottom) {
+    if degree == 1 and times > 0 and top.checked_pow(times) is some(a) and a > Int.min_value() {
+      if bottom.checked_pow(times) is some(b) { return reduced_ints(a, b) }
+    }
+
+    if times == 1 and degree == 2 { return small_square_root(top, bottom) }
+  }
+
+  @large_power(exponent)
+}
+
+fn small_square_root(top: Int, bottom: Int) -> Number? {
+  if top < 0 { return none }
+  (a, b) = (top.isqrt(), bottom.isqrt())
+  if a * a == top and b * b == bottom { reduced_ints(a, b) } else { none }
+}
+
+fn Number.large_power(self, exponent: Number) -> Number? {
+  (base, by) = (@fraction(), exponent.fraction())
+  if @is_zero() {
+    return if by.top.sign() > 0 { self } else { none }
+  }
+
+  if base.top.negative and not by.bottom.magnitude.is_odd() { return none }
+
+  top_root = try exact_root(base.top.magnitude, by.bottom.magnitude)
+  bottom_root = try exact_root(base.bottom.magnitude, by.bottom.magnitude)
+  (a, b) = (raised(top_root, by.top.magnitude), raised(bottom_root, by.top.magnitude))
+  (top, bottom) = if by.top.negative { (b, a) } else { (a, b) }
+  is_negative = base.top.negative and by.top.magnitude.is_odd()
+  of_lowest_terms(Integer.from_sign_and_magnitude(is_negative, top), bottom.to_integer())
+}
+
+fn raised(base: Nat, exponent: Nat) -> Nat {
+  if base.bit_length() <= 1 { return base }
+  times = exponent.to_u64() else fail PowerTooLarge {}
+  if times > u64(max_power_bits / (base.bit_length() - 1)) { fail PowerTooLarge {} }
+  base.pow(Int(times))
+}
+
+// Returns the whole number whose power of this degree is `n`, if there is one.
+fn exact_root(n: Nat, degree: Nat) -> Nat? {
+  bits = n.bit_length()
+  if bits <= 1 or degree.to_u64() == 1 { return n }
+  k = try degree.to_integer().to_int()
+  if k >= bits { return none }  // The root is between 1 and 2.
+
+  // Newton's method, from above, comes down to the root's whole part and then stops falling.
+  var root = Nat.from_u64(1).shl(bits.ceil_div(k))
+  loop {
+    share = whole_quotient(n, root.pow(k - 1))
+    next = whole_quotient(root.mul(Nat.from_u64(u64(k - 1))).add(share), degree)
+    if next.compare(root) >= 0 {
+      return if root.pow(k) == n { root } else { none }
+    }
+
+    root = next
+  }
+}
+
+fn whole_quotient(top: Nat, bottom: Nat) -> Nat {
+  top.div_rem(bottom)?.quotient else panic("the divisor isn't zero")
 }
 
 // Returns "7" or "-15/2".

@@ -58,3 +58,60 @@ test "numbers are written as fractions or with fixed places" {
   expect ratio(0, 1).decimal_text(1) == "0.0"
   expect ratio(1, 8).decimal_text(2) is none
 }
+
+test "rounding goes down, up or to the nearest, with halves away from zero" {
+  // The second shift takes the numbers out of the small form.
+  shift = Number.of(each(0, -10_000_000_000))
+  expect ratio(-5, 2).plus(shift).rounded(:floor) == Number.of(-3).plus(shift)
+  expect ratio(-5, 2).plus(shift).rounded(:ceiling) == Number.of(-2).plus(shift)
+  expect ratio(-5, 2).plus(shift).rounded(:half_up) == Number.of(-3).plus(shift)
+  expect ratio(7, 3).plus(shift).rounded(:half_up) == Number.of(2).plus(shift)
+}
+
+test "remainders, common divisors and common multiples" {
+  unit = each(ratio(1, 1), ratio(1, 7), ratio(10_000_000_000, 3))
+  (twelve, eighteen, zero) = (unit.times(ratio(12, 1)), unit.times(ratio(-18, 1)), ratio(0, 1))
+  expect eighteen.modulo(twelve) == unit.times(Number.of(6))
+  expect twelve.modulo(eighteen) == unit.times(Number.of(-6))
+  expect twelve.modulo(zero) is none
+  expect twelve.gcd(eighteen) == unit.times(Number.of(6))
+  expect twelve.lcm(eighteen) == unit.times(Number.of(36))
+  expect zero.gcd(eighteen) == eighteen.negated()
+  expect zero.lcm(zero) == zero and twelve.lcm(zero) == zero
+}
+
+type Times = Int where 1 <= it <= 12
+
+test "powers are repeated products, and roots undo them" (top: i32, bottom: i32, times: Times) {
+  if top == 0 or bottom == 0 { return }
+  base = ratio(top, bottom)
+  var product = Number.of(1)
+  for _ in 0..times { product = product.times(base) }
+  expect base.power(Number.of(times)) == product
+  expect base.power(Number.of(-times)) == Number.of(1).divided_by(product)
+  expect product.power(ratio(1, times)) == if times % 2 == 0 { base.abs() } else { base }
+}
+
+test "a whole number has a root only if it's a perfect power" {
+  degree = each(2..8)
+  for n in 1..300 {
+    root = List.filled_by(18, r => r).first_where(r => r.pow(degree) == n)
+    expect Number.of(n).power(ratio(1, degree)) == root.map(r => Number.of(r))
+  }
+}
+
+test "odd powers" {
+  expect ratio(-8, 27).power(ratio(-2, 3)) == ratio(9, 4)
+  expect ratio(-7, 2).power(Number.of(0)) == Number.of(1)
+  expect Number.of(0).power(ratio(2, 3)) == Number.of(0)
+  expect Number.of(0).power(Number.of(each(0, -1))) is none
+  expect Number.of(-4).power(ratio(each(1, 3), 2)) is none
+  expect Number.of(-2).power(Number.of(63)) == Number.of(Int.min_value())
+  expect Number.of(-1).power(Number.of(Int.max_value())) == Number.of(-1)
+  expect Number.of(2).power(ratio(1, Int.max_value())) is none
+}
+
+test "a power with too many digits fails, and isn't mistaken for one with no value" {
+  expect Number.of(2).power(Number.of(1_000_000)) is not none
+  expect Number.of(2).power(Number.of(each(1_000_001, Int.min_value()))) fails PowerTooLarge {}
+}
