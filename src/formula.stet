@@ -1,0 +1,85 @@
+// Formulas and conditions over an exercise's blanks, and what they come to.
+import ./number { Number }
+
+pub type Unary = negate | abs | floor | ceil | round
+pub type Binary = add | subtract | multiply | divide | power | mod | gcd | lcm | min | max
+pub type Comparison = equal | unequal | less | at_most | greater | at_least
+
+pub type Formula =
+  | constant(Number)
+  | blank(Size)  // The blank's position in the exercise.
+  | answer
+  | unary(Unary, Formula)
+  | binary(Binary, Formula, Formula)
+
+pub type Condition =
+  | compare(Comparison, Formula, Formula)
+  | whole(Formula)
+  | opposite(Condition)
+  | both(Condition, Condition)
+  | either(Condition, Condition)
+
+// What the names in a formula stand for.
+pub data Scope { blanks: List<Number>, answer: Number? = none }
+
+// Returns none if any part divides by zero, or is a power or a root that isn't a fraction.
+pub fn Formula.value(self, scope: Scope) -> Number? {
+  match self {
+    :constant(constant) => constant
+    :blank(at) => scope.blanks[at]
+    :answer => scope.answer
+    :unary(operation, inner) => operation.apply(try inner.value(scope))
+    :binary(operation, left, right) =>
+      operation.apply(try left.value(scope), try right.value(scope))
+  }
+}
+
+fn Unary.apply(self, x: Number) -> Number {
+  match self {
+    :negate => x.negated()
+    :abs => x.abs()
+    :floor => x.rounded(:floor)
+    :ceil => x.rounded(:ceiling)
+    :round => x.rounded(:half_up)
+  }
+}
+
+fn Binary.apply(self, x: Number, y: Number) -> Number? {
+  match self {
+    :add => x.plus(y)
+    :subtract => x.minus(y)
+    :multiply => x.times(y)
+    :divide => x.divided_by(y)
+    :power => x.power(y)
+    :mod => x.modulo(y)
+    :gcd => x.gcd(y)
+    :lcm => x.lcm(y)
+    :min => if x.compare(y) <= 0 { x } else { y }
+    :max => if x.compare(y) >= 0 { x } else { y }
+  }
+}
+
+fn Comparison.holds(self, x: Number, y: Number) -> Bool {
+  match self {
+    :equal => x == y
+    :unequal => x != y
+    :less => x.compare(y) < 0
+    :at_most => x.compare(y) <= 0
+    :greater => x.compare(y) > 0
+    :at_least => x.compare(y) >= 0
+  }
+}
+
+// A condition isn't met if any formula in it has no value, even under `not` or beside a true `or`.
+pub fn Condition.is_met(self, scope: Scope) -> Bool { @truth(scope) == true }
+
+fn Condition.truth(self, scope: Scope) -> Bool? {
+  match self {
+    :compare(comparison, left, right) =>
+      comparison.holds(try left.value(scope), try right.value(scope))
+    :whole(inner) => (try inner.value(scope)).is_whole()
+    :opposite(inner) => not (try inner.truth(scope))
+    :both(left, right) => (try left.truth(scope)) & (try right.truth(scope))
+    :either(left, right) => (try left.truth(scope)) | (try right.truth(scope))
+  }
+}

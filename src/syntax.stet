@@ -1,0 +1,202 @@
+// Reads formulas and conditions. From loosest to tightest, the operators are `or`, `and`, `not`,
+// the comparisons, + and -, * and /, a leading minus, and ^.
+import scan { Scanner }
+import ./formula { Binary, Comparison, Condition, Formula, Unary }
+import ./number { Number }
+
+const name_bytes = ascii_set_where(c => c is 'a'..='z' | 'A'..='Z' | '0'..='9' | '_')
+const number_bytes = ascii_set("0123456789.")
+
+// The names that a formula may use.
+pub data Names { blanks: Map<Text, Size>, has_answer: Bool }
+
+// A bracket may hold either kind, so the kind is checked where the term is used.
+type Term = formula(Formula) | condition(Condition)
+
+pub fn read_formula(edit input: Scanner, names: Names) -> Formula {
+  term = read_or(edit input, names)
+  term.into_formula(input)
+}
+
+pub fn read_condition(edit input: Scanner, names: Names) -> Condition {
+  term = read_or(edit input, names)
+  term.into_condition(input)
+}
+
+fn Term.into_formula(take self, input: Scanner) -> Formula {
+  :formula(inner) =
+    take self else fail input.error("expected a number before here, not a condition")
+  inner
+}
+
+fn Term.into_condition(take self, input: Scanner) -> Condition {
+  :condition(inner) =
+    take self else fail input.error("expected a condition before here, such as x > 0 or whole(x)")
+
+  inner
+}
+
+fn read_or(edit input: Scanner, names: Names) -> Term {
+  var term = read_and(edit input, names)
+  while input.eat_keyword("or", name_bytes) {
+    left = term.into_condition(input)
+    right = read_and(edit input, names)
+    term = :condition(:either(left, right.into_condition(input)))
+  }
+
+  term
+}
+
+fn read_and(edit input: Scanner, names: Names) -> Term {
+  var term = read_not(edit input, names)
+  while input.eat_keyword("and", name_bytes) {
+    left = term.into_condition(input)
+    right = read_not(edit input, names)
+    term = :condition(:both(left, right.into_condition(input)))
+  }
+
+  term
+}
+
+fn read_not(edit input: Scanner, names: Names) -> Term {
+  max_depth 500
+
+  if not input.eat_keyword("not", name_bytes) { return read_comparisons(edit input, names) }
+  inner = read_not(edit input, names)
+  :condition(:opposite(inner.into_condition(input)))
+}
+
+// `a < b < c` means `a < b and b < c`.
+fn read_comparisons(edit input: Scanner, names: Names) -> Term {
+  first = read_sum(edit input, names)
+  comparison = eat_comparison(edit input) else return first
+  left = first.into_formula(input)
+  var last = read_operand(edit input, names)
+  var chain = Condition.compare(comparison, left, last)
+  while eat_comparison(edit input) is some(next) {
+    right = read_operand(edit input, names)
+    chain = :both(chain, :compare(next, last, right))
+    last = right
+  }
+
+  :condition(chain)
+}
+
+fn read_operand(edit input: Scanner, names: Names) -> Formula {
+  term = read_sum(edit input, names)
+  term.into_formula(input)
+}
+
+fn eat_comparison(edit input: Scanner) -> Comparison? {
+  if input.eat_token("==") or input.eat_token("=") { return :equal }
+  if input.eat_token("!=") { return :unequal }
+  if input.eat_token("<=") { return :at_most }
+  if input.eat_token(">=") { return :at_least }
+  if input.eat_token("<") { return :less }
+  if input.eat_token(">") { return :greater }
+  none
+}
+
+fn joined(operation: Binary, take left: Term, take right: Term, input: Scanner) -> Term {
+  :formula(:binary(operation, left.into_formula(input), right.into_formula(input)))
+}
+
+fn read_sum(edit input: Scanner, names: Names) -> Term {
+  var term = read_product(edit input, names)
+  loop {
+    operation: Binary = if input.eat_token("+") {
+      :add
+    } else if input.eat_token("-") {
+      :subtract
+    } else {
+      return term
+    }
+
+    right = read_product(edit input, names)
+    term = joined(operation, term, right, input)
+  }
+}
+
+fn read_product(edit input: Scanner, names: Names) -> Term {
+  var term = read_power(edit input, names)
+  loop {
+    operation: Binary = if input.eat_token("*") {
+      :multiply
+    } else if input.eat_token("/") {
+      :divide
+    } else {
+      return term
+    }
+
+    right = read_power(edit input, names)
+    term = joined(operation, term, right, input)
+  }
+}
+
+// As in print, -2^2 is -4, and 2^3^2 is 2^9.
+fn read_power(edit input: Scanner, names: Names) -> Term {
+  max_depth 500
+
+  if input.eat_token("-") {
+    inner = read_power(edit input, names)
+    return :formula(:unary(:negate, inner.into_formula(input)))
+  }
+
+  base = read_atom(edit input, names)
+  if not input.eat_token("^") { return base }
+  exponent = read_power(edit input, names)
+  joined(:power, base, exponent, input)
+}
+
+fn read_atom(edit input: Scanner, names: Names) -> Term {
+  if input.eat_token("(") {
+    inner = read_or(edit input, names)
+    input.expect_token(")")
+    return inner
+  }
+
+  start = input.offset()
+  if input.peek_byte() is some('0'..='9' | '.') {
+    return :formula(:constant(read_number(edit input)))
+  }
+
+  name = copy input.eat_word(name_bytes)
+  if name.is_empty() { fail input.error("expected a number, a blank or a bracket") }
+  if names.blanks.get(name) is some(at) { return :formula(:blank(at)) }
+  if name == "answer" {
+    if not names.has_answer {
+      fail input.error_at(start, "the answer can't refer to itself")
+    }
+
+    return :formula(:answer)
+  }
+
+  if not input.eat_token("(") { fail input.error_at(start, "there's no blank named {name}") }
+  var arguments: List<Formula> = [read_formula(edit input, names)]
+  while input.eat_token(",") { arguments.push(read_formula(edit input, names)) }
+  input.expect_token(")")
+  call(name, arguments) else fail input.error_at(
+    start,
+    "there's no function {name} of {arguments.size.with_noun("number", "numbers")}",
+  )
+}
+
+fn read_number(edit input: Scanner) -> Number {
+  _ = input.skip_to_token()
+  start = input.offset()
+  number.parse(input.eat_while(number_bytes))
+    else fail input.error_at(start, "expected a number, such as 12 or 0.5")
+}
+
+const half = number.parse("0.5") else panic("0.5 is a number")
+
+fn call(name: Str, arguments: [Formula]) -> Term? {
+  match (name, arguments) {
+    ("whole", [x]) => :condition(:whole(x))
+    ("sqrt", [x]) => :formula(:binary(:power, x, :constant(half)))
+    ("abs" | "floor" | "ceil" | "round", [x]) => :formula(:unary(try Unary.from_name(name), x))
+    ("mod" | "gcd" | "lcm" | "min" | "max", [x, y]) =>
+      :formula(:binary(try Binary.from_name(name), x, y))
+    else => none
+  }
+}
