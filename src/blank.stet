@@ -1,0 +1,112 @@
+// A blank and the values that it can take, such as `-9..-1, 1..9` or `0.50..3 by 0.25`.
+import scan { Scanner }
+import ./number { Number }
+
+const digits = ascii_set("0123456789")
+
+pub type Count = Int where it >= 1
+
+// Evenly spaced values. They aren't listed, so a wide range costs no memory.
+data Run { first: Number, step: Number, size: Count }
+
+// Values are printed the way that the writer wrote them.
+type Style = places(Size) | fraction
+
+// The runs rise and don't overlap, so no value appears twice.
+pub type Blank { pub readonly name: Text, pub readonly size: Count, runs: List<Run>, style: Style }
+
+fn Run.value(self, index: Int) -> Number { @first.plus(@step.times(Number.of(index))) }
+
+// Returns the value at this position, counting from 0 for the smallest.
+pub fn Blank.value(self, index: Int) -> Number {
+  require 0 <= index < @size
+
+  var rest = index
+  for run in @runs {
+    if rest < run.size { return run.value(rest) }
+    rest -= run.size
+  }
+
+  panic("a blank's size is the sum of its runs' sizes")
+}
+
+pub fn Blank.text(self, value: Number) -> Text {
+  match @style {
+    :places(places) => value.decimal_text(places) else panic("steps add no decimal places")
+    :fraction => value.fraction_text()
+  }
+}
+
+// Whether a reader could take this byte for more of a value that it follows.
+pub fn Blank.could_continue_with(self, byte: u8) -> Bool {
+  byte.is_digit() or (byte == '/' and @style is :fraction)
+}
+
+pub fn read(edit input: Scanner, name: Str) -> Blank {
+  start = input.offset()
+  var style = Style.places(0)
+  var runs: List<Run> = [read_run(edit input, edit style)]
+  while input.eat_token(",") { runs.push(read_run(edit input, edit style)) }
+  runs.sort_with((a, b) => a.first.compare(b.first) < 0)
+
+  var size = runs[0].size
+  for at in 1..runs.size {
+    (earlier, run) = (runs[at - 1], runs[at])
+    if earlier.value(earlier.size - 1).compare(run.first) >= 0 {
+      fail input.error_at(start, "the values of {name} repeat or overlap")
+    }
+
+    size = size.checked_add(run.size) else fail too_many_values(input)
+  }
+
+  Blank { name, size, runs, style }
+}
+
+fn too_many_values(input: Scanner) -> scan.ParseError {
+  input.error("a blank must have fewer than 2^63 values")
+}
+
+fn read_run(edit input: Scanner, edit style: Style) -> Run {
+  first = read_value(edit input, edit style)
+  var step = Number.of(1)
+  if not input.eat_token("..") { return Run { first, step, size: 1 } }
+
+  last = read_value(edit input, edit style)
+  if last.compare(first) < 0 { fail input.error("a range must go from low to high") }
+  if input.eat_token("by") {
+    step = read_value(edit input, edit style)
+  } else if not first.is_whole() or not last.is_whole() {
+    fail input.error("a range whose ends aren't whole needs a step, as in 0.1..0.9 by 0.1")
+  }
+
+  if step.compare(Number.of(0)) <= 0 { fail input.error("a step must be more than 0") }
+  steps = last.minus(first).divided_by(step) else panic("the step isn't zero")
+  size = steps.rounded(:floor).plus(Number.of(1)).to_int() else fail too_many_values(input)
+  Run { first, step, size }
+}
+
+// Reads a value such as 3, -0.25 or 2/3, and widens `style` so that it can show it.
+fn read_value(edit input: Scanner, edit style: Style) -> Number {
+  is_negative = input.eat_token("-")
+  var value = read_decimal(edit input, edit style)
+  if input.eat_token("/") {
+    bottom = read_decimal(edit input, edit style)
+    value = value.divided_by(bottom) else fail input.error("this value divides by zero")
+    style = :fraction
+  }
+
+  if is_negative { value.negated() } else { value }
+}
+
+fn read_decimal(edit input: Scanner, edit style: Style) -> Number {
+  _ = input.skip_to_token()
+  start = input.offset()
+  input.skip_while(digits)
+  if not input.rest.starts_with("..") and input.eat(".") {
+    places = input.eat_while(digits).size
+    if style is :places(so_far) { style = :places(max(so_far, places)) }
+  }
+
+  number.parse(input.text_since(start))
+    else fail input.error_at(start, "expected a number, such as 12, 0.5 or 2/3")
+}
