@@ -1,0 +1,65 @@
+// The text of an exercise, with a {name} wherever a blank goes.
+import scan { Scanner }
+import ./blank { Blank }
+import ./number { Number }
+
+const braces = ascii_set(`{}`)
+
+data Gap { text_before: Text, blank: Size }
+
+pub type Wording { gaps: List<Gap> = [], ending: Text = "" }
+
+// Adds the rest of the input as a line. A doubled brace stands for a plain one.
+pub fn Wording.read_line(edit self, edit input: Scanner, blanks: [Blank]) {
+  if not @is_empty() { @ending.add("\n") }
+  loop {
+    @ending.add(input.eat_until_one_of(braces))
+    if input.is_at_end() { return }
+    if input.eat(`{{`) {
+      @ending.add(`{`)
+    } else if input.eat(`}}`) {
+      @ending.add(`}`)
+    } else {
+      @read_gap(edit input, blanks)
+    }
+  }
+}
+
+fn Wording.read_gap(edit self, edit input: Scanner, blanks: [Blank]) {
+  start = input.offset()
+  is_opened = input.eat(`{`)
+  name = copy input.eat_until_one_of(braces)
+  if not is_opened or not input.eat(`}`) {
+    fail input.error_at(start, `this brace has no partner: write {{ or }} for a plain one`)
+  }
+
+  at = blanks.find_where(blank => blank.name == name)
+    else fail input.error_at(start, "there's no blank named {name}")
+
+  // In "{a}{b}", 1 and 11 would read the same as 11 and 1, so a batch would seem to repeat.
+  if @gaps.last() is some(previous) {
+    earlier = blanks[previous.blank]
+    if @ending.bytes.all(byte => earlier.could_continue_with(byte)) {
+      fail input.error_at(
+        start,
+        "a reader couldn't tell where {earlier.name} ends and {name} begins",
+      )
+    }
+  }
+
+  @gaps.push(Gap { text_before: replace(edit @ending, ""), blank: at })
+}
+
+pub fn Wording.is_empty(self) -> Bool { @gaps.is_empty() and @ending.is_empty() }
+
+pub fn Wording.shows(self, blank: Size) -> Bool { @gaps.any(gap => gap.blank == blank) }
+
+pub fn Wording.filled(self, blanks: [Blank], values: [Number]) -> Text {
+  var text = ""
+  for gap in @gaps {
+    text.add(gap.text_before)
+    text.add(blanks[gap.blank].text(values[gap.blank]))
+  }
+
+  text + @ending
+}

@@ -1,0 +1,33 @@
+fn blank_of(name: Str, values: Str) -> Blank {
+  var input = scan.new(values)
+  blank.read(edit input, name)
+}
+
+// Fills in each blank's smallest value.
+fn filled(text: Str) -> Text {
+  blanks = [blank_of("a", "-3"), blank_of("cost", "2.50"), blank_of("part", "1/3")]
+  var wording = Wording {}
+  for line in text.lines() {
+    var input = scan.new(line)
+    wording.read_line(edit input, blanks) catch e { return "{e.column}: {e.message}" }
+  }
+
+  wording.filled(blanks, blanks.map(blank => blank.value(0)))
+}
+
+test "blanks are filled in" {
+  expect filled(`{a} at €{cost}, and {a}/{part} # of them`) == "-3 at €2.50, and -3/1/3 # of them"
+  expect filled("One \{a}\n\n\{a} two") == "One -3\n\n-3 two"
+  expect filled(`\frac{{{a}}}{{2}}`) == `\frac{-3}{2}`
+}
+
+test "a misspelled blank or a stray brace is refused" {
+  expect filled(`It costs {cots}`) == "10: there's no blank named cots"
+  expect filled(each(`x {a`, `x }`, `x {a{a}`)).starts_with("3: this brace has no partner")
+}
+
+test "blanks that would run together are refused" {
+  expect filled(`{a}{cost}`) == "4: a reader couldn't tell where a ends and cost begins"
+  expect filled(`{a}0{a}`) == "5: a reader couldn't tell where a ends and a begins"
+  expect filled(`{part}/{a}`) == "8: a reader couldn't tell where part ends and a begins"
+}
