@@ -13,6 +13,16 @@ pub data Names { blanks: Map<Text, Size>, has_answer: Bool }
 // A bracket may hold either kind, so the kind is checked where the term is used.
 type Term = formula(Formula) | condition(Condition)
 
+// Returns an empty text if no name comes next.
+pub fn read_name(edit input: Scanner) -> Text { input.eat_word(name_bytes) }
+
+// A blank that had a function's name would hide the function.
+pub fn is_reserved(name: Str) -> Bool {
+  name is "answer" | "and" | "or" | "not"
+    or call(name, [:answer]) is not none
+    or call(name, [:answer, :answer]) is not none
+}
+
 pub fn read_formula(edit input: Scanner, names: Names) -> Formula {
   term = read_or(edit input, names)
   term.into_formula(input)
@@ -160,7 +170,7 @@ fn read_atom(edit input: Scanner, names: Names) -> Term {
     return :formula(:constant(read_number(edit input)))
   }
 
-  name = copy input.eat_word(name_bytes)
+  name = read_name(edit input)
   if name.is_empty() { fail input.error("expected a number, a blank or a bracket") }
   if names.blanks.get(name) is some(at) { return :formula(:blank(at)) }
   if name == "answer" {

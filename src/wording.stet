@@ -7,7 +7,9 @@ const braces = ascii_set(`{}`)
 
 data Gap { text_before: Text, blank: Size }
 
-pub type Wording { gaps: List<Gap> = [], ending: Text = "" }
+pub type Wording { gaps: List<Gap>, ending: Text }
+
+pub fn Wording.new() -> Wording { Wording { gaps: [], ending: "" } }
 
 // Adds the rest of the input as a line. A doubled brace stands for a plain one.
 pub fn Wording.read_line(edit self, edit input: Scanner, blanks: [Blank]) {

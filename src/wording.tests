@@ -6,7 +6,7 @@ fn blank_of(name: Str, values: Str) -> Blank {
 // Fills in each blank's smallest value.
 fn filled(text: Str) -> Text {
   blanks = [blank_of("a", "-3"), blank_of("cost", "2.50"), blank_of("part", "1/3")]
-  var wording = Wording {}
+  var wording = Wording.new()
   for line in text.lines() {
     var input = scan.new(line)
     wording.read_line(edit input, blanks) catch e { return "{e.column}: {e.message}" }

@@ -1,0 +1,71 @@
+import ./number { Number }
+
+const speed = """
+  # Lines may come in any order.
+  wording: A cyclist rides \{d} km in \{t} hours.
+  wording:   How fast is that? #1
+  answer: d / t  # in km/h
+  mistake upside down: t / d
+  mistake: d - t  # no name
+  require: whole(answer)
+
+  blank d: 0..100
+  blank t: 0..9  # hours
+  """
+
+fn problem(text: Str) -> Text {
+  _ = read(text) catch e { return e.text() }
+  "none"
+}
+
+test "a whole exercise is read" {
+  exercise = read(each(speed, "\u{feff}" + speed.replace("\n", "\r\n")))
+  values = [Number.of(60), Number.of(4)]
+  expect exercise.wording.filled(exercise.blanks, values)
+    == "A cyclist rides 60 km in 4 hours.\n  How fast is that? #1"
+  expect exercise.answer.source == Source { line: 4, text: "answer: d / t" }
+  expect exercise.mistakes.map(mistake => mistake.name) == ["upside down", "d - t"]
+  expect exercise.requirements[0].source == Source { line: 7, text: "require: whole(answer)" }
+}
+
+fn answers(d: Int, t: Int) -> Text {
+  version = read(speed).version([Number.of(d), Number.of(t)]) else return "rejected"
+  ([version.answer] + version.wrong_answers).map(answer => answer.fraction_text()).join(" ")
+}
+
+test "each reason to reject a version" {
+  expect answers(60, 4) == "15 1/15 56"
+  expect answers(61, 4) == "rejected"  // The answer isn't whole.
+  expect answers(4, 4) == "rejected"   // The first mistake gives the right answer.
+  expect answers(4, 2) == "rejected"   // So does the second.
+  expect answers(4, 0) == "rejected"   // The answer divides by zero.
+  expect answers(0, 4) == "rejected"   // A mistake divides by zero.
+}
+
+test "a bad line is refused, with its place" {
+  expect problem("\nanwser: 1")
+    == "line 2, column 1: expected wording, blank, answer, mistake or require"
+  expect problem("answer: 1\nanswer: 2") == "line 2, column 1: there's already an answer"
+  expect problem("answer: answer") == "line 1, column 9: the answer can't refer to itself"
+  expect problem("blank a: 1\nanswer: 2a")
+    == "line 2, column 10: expected an operator or the end of the line (write * to multiply)"
+  expect problem("blank a: 1\nblank a: 2") == "line 2, column 7: there's already a blank named a"
+  expect problem("blank 2a: 1") == "line 1, column 7: expected the blank's name"
+  name = each("answer", "or", "sqrt", "min")
+  expect problem("blank {name}: 1") == "line 1, column 7: a blank can't be named {name}"
+  expect problem("answer: " + "(".repeat(1000)) == "line 1: this is nested too deeply"
+}
+
+test "an incomplete exercise is refused" {
+  expect problem("") == "the exercise has no wording"
+  expect problem("wording: Why?") == "the exercise has no answer"
+  expect problem("wording: Why?\nanswer: a\nblank a: 1..2")
+    == `the wording has no {a}, so different versions would read the same`
+}
+
+test "a damaged file is read or refused, and never panics" (position: u16, new_byte: u8?) {
+  var bytes = copy speed.bytes
+  at = Int(position) % bytes.size
+  if new_byte is some(byte) { bytes[at] = byte } else { bytes.truncate(at) }
+  _ = problem(bytes.utf8_lossy())
+}
