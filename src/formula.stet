@@ -15,6 +15,7 @@ pub type Formula =
 pub type Condition =
   | compare(Comparison, Formula, Formula)
   | whole(Formula)
+  | has_value(Formula)
   | opposite(Condition)
   | both(Condition, Condition)
   | either(Condition, Condition)
@@ -78,8 +79,40 @@ fn Condition.truth(self, scope: Scope) -> Bool? {
     :compare(comparison, left, right) =>
       comparison.holds(try left.value(scope), try right.value(scope))
     :whole(inner) => (try inner.value(scope)).is_whole()
+    :has_value(inner) => inner.value(scope).map(_ => true)
     :opposite(inner) => not (try inner.truth(scope))
     :both(left, right) => (try left.truth(scope)) & (try right.truth(scope))
     :either(left, right) => (try left.truth(scope)) | (try right.truth(scope))
+  }
+}
+
+// The names that a formula or a condition mentions.
+pub data Mentions { blanks: Set<Size> = Set(), answer: Bool = false }
+
+pub fn Formula.add_mentions(self, edit mentions: Mentions) {
+  match self {
+    :constant(_) => {}
+    :blank(at) => mentions.blanks.add(at)
+    :answer => mentions.answer = true
+    :unary(_, inner) => inner.add_mentions(edit mentions)
+    :binary(_, left, right) => {
+      left.add_mentions(edit mentions)
+      right.add_mentions(edit mentions)
+    }
+  }
+}
+
+pub fn Condition.add_mentions(self, edit mentions: Mentions) {
+  match self {
+    :whole(inner) | :has_value(inner) => inner.add_mentions(edit mentions)
+    :opposite(inner) => inner.add_mentions(edit mentions)
+    :compare(_, left, right) => {
+      left.add_mentions(edit mentions)
+      right.add_mentions(edit mentions)
+    }
+    :both(left, right) | :either(left, right) => {
+      left.add_mentions(edit mentions)
+      right.add_mentions(edit mentions)
+    }
   }
 }

@@ -1,0 +1,98 @@
+// Splits an exercise's blanks into groups that can be tried apart.
+//
+// The answer, each mistake and each requirement is a *rule*. A rule is cut into *checks*, which all
+// pass exactly when the rule holds. Two blanks are in one group if a check links them.
+import graph
+import ./exercise { Exercise, Source }
+import ./formula { Condition, Formula, Mentions }
+import ./number { Number }
+
+// The rule that the answer must have a value.
+pub const answer_rule = 0
+
+pub data Check { rule: Size, condition: Condition }
+
+pub data Group {
+  blanks: List<Size> = [],
+  checks: List<Check> = [],  // In the order of their rules.
+  uses_answer: Bool = false,
+}
+
+// `rules` says where each rule was written. Checks that mention no blank have a group with none.
+pub data Split { rules: List<Source>, groups: List<Group> }
+
+pub fn split(exercise: Exercise) -> Split {
+  var rules: List<Source> = [exercise.answer.source], checks = List<Check>()
+  add_value_checks(edit checks, exercise.answer.formula)
+  for mistake in exercise.mistakes {
+    checks.push(Check { rule: rules.size, condition: :compare(:unequal, mistake.formula, :answer) })
+    rules.push(mistake.source)
+  }
+
+  for requirement in exercise.requirements {
+    add_parts(edit checks, rules.size, requirement.condition)
+    rules.push(requirement.source)
+  }
+
+  Split { rules, groups: grouped(exercise, checks) }
+}
+
+// `a/b + c/d` has a value if b isn't 0 and d isn't 0, which links none of the four.
+fn add_value_checks(edit checks: List<Check>, formula: Formula) {
+  match formula {
+    :constant(_) | :blank(_) | :answer => {}
+    :unary(_, inner) => add_value_checks(edit checks, inner)
+    :binary(:divide | :mod, left, right) => {
+      add_value_checks(edit checks, left)
+      condition = Condition.compare(:unequal, right, :constant(Number.of(0)))
+      checks.push(Check { rule: answer_rule, condition })
+    }
+    :binary(:power, base, :constant(times)) if times.to_int() is some(n) and n > 0 =>
+      add_value_checks(edit checks, base)
+    :binary(:power, _, _) =>
+      checks.push(Check { rule: answer_rule, condition: :has_value(formula) })
+    :binary(:add | :subtract | :multiply | :gcd | :lcm | :min | :max, left, right) => {
+      add_value_checks(edit checks, left)
+      add_value_checks(edit checks, right)
+    }
+  }
+}
+
+fn add_parts(edit checks: List<Check>, rule: Size, condition: Condition) {
+  if condition is :both(left, right) {
+    add_parts(edit checks, rule, left)
+    add_parts(edit checks, rule, right)
+  } else {
+    checks.push(Check { rule, condition })
+  }
+}
+
+// To mention the answer is to mention all of its blanks.
+fn Check.mentions(self, answer: Formula) -> Mentions {
+  var mentions = Mentions {}
+  @condition.add_mentions(edit mentions)
+  if mentions.answer { answer.add_mentions(edit mentions) }
+  mentions
+}
+
+// Groups come in the order of their first blanks.
+fn grouped(exercise: Exercise, checks: [Check]) -> List<Group> {
+  mentions = checks.map(check => check.mentions(exercise.answer.formula))
+  var links = graph.UnionFind.new()
+  for each in mentions {
+    blanks = each.blanks.keys()
+    for at in 1..blanks.size { _ = links.union(blanks[0], blanks[at]) }
+  }
+
+  labels = links.labels(exercise.blanks.size)
+  var groups = Map<Size?, Group>()
+  for blank, label in labels { groups.get_or_insert(label, Group {}).blanks.push(blank) }
+  for at, check in checks {
+    label = mentions[at].blanks.keys().first().map(blank => labels[blank])
+    edit group = groups.get_or_insert(label, Group {})
+    group.checks.push(check)
+    if mentions[at].answer { group.uses_answer = true }
+  }
+
+  groups.values()
+}

@@ -1,0 +1,30 @@
+import ./exercise_file
+
+// Returns each group's blanks, as in "ab c d".
+fn groups_of(lines: Str) -> Text {
+  blanks = ["a", "b", "c", "d"].map(name => "blank {name}: 1..9\nwording: \{{name}}\n").join("")
+  exercise = exercise_file.read(blanks + lines)
+  names =
+    split(exercise).groups.map(group => group.blanks.map(at => exercise.blanks[at].name).join(""))
+  names.filter(name => not name.is_empty()).join(" ")
+}
+
+test "an answer links only the blanks that could leave it without a value" {
+  expect groups_of("answer: a/b + (c + d)^2") == "a b c d"
+  expect groups_of("answer: -(a / (b - d)) + c") == "a bd c"
+  expect groups_of("answer: mod(a, b - c)") == "a bc d"
+  expect groups_of("answer: sqrt(a + b) + c^d") == "ab cd"
+}
+
+test "conditions link blanks, but not across an `and`" {
+  expect groups_of("answer: a\nrequire: a < c and b < d") == "ac bd"
+  expect groups_of("answer: a\nrequire: a < 5 < b") == "a b c d"
+  expect groups_of("answer: a\nrequire: a < 5 or d < 5") == "ad b c"
+  expect groups_of("answer: a\nrequire: not (a < 5 and d < 5)") == "ad b c"
+  expect groups_of("answer: a\nrequire: c < d\nrequire: a < b\nrequire: b < d") == "abcd"
+}
+
+test "a mistake, or a condition on the answer, is linked to the answer's blanks" {
+  expect groups_of("answer: a + b\nmistake: d") == "abd c"
+  expect groups_of("answer: a + c\nrequire: whole(answer)") == "ac b d"
+}
