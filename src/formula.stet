@@ -28,7 +28,7 @@ pub fn Formula.value(self, scope: Scope) -> Number? {
   match self {
     :constant(constant) => constant
     :blank(at) => scope.blanks[at]
-    :answer => scope.answer
+    :answer => copy scope.answer
     :unary(operation, inner) => operation.apply(try inner.value(scope))
     :binary(operation, left, right) =>
       operation.apply(try left.value(scope), try right.value(scope))

@@ -18,6 +18,10 @@ pub data Group {
   uses_answer: Bool = false,
 }
 
+pub fn Group.names(self, exercise: Exercise) -> Text {
+  @blanks.map(at => exercise.blanks[at].name).join(", ")
+}
+
 // `rules` says where each rule was written. Checks that mention no blank have a group with none.
 pub data Split { rules: List<Source>, groups: List<Group> }
 
