@@ -1,6 +1,8 @@
 // All the usable versions of an exercise. A version is one usable combination from each group.
 import big { Integer }
-import ./exercise { Exercise, Source }
+import ./exercise { Exercise, Source, Version }
+import ./number { Number }
+import ./radix
 import ./split { Group }
 import ./survey { Survey }
 
@@ -22,8 +24,27 @@ pub fn Catalog.new(take exercise: Exercise) -> Catalog {
   Catalog { exercise, rules: plan.rules, parts }
 }
 
-pub fn Catalog.count(self) -> Integer {
-  var product = Integer.from_int(1)
-  for part in @parts { product = product.mul_int(part.survey.usable()) }
-  product
+fn Catalog.usable_counts(self) -> List<Int> { @parts.map(part => part.survey.usable.count) }
+
+pub fn Catalog.count(self) -> Integer { radix.product(@usable_counts()) }
+
+// Returns none unless the number is from 1 to the count. Its digits choose from each group.
+pub fn Catalog.version(self, number: Integer) -> Version? {
+  if number.sign() <= 0 or number.compare(@count()) > 0 { return none }
+
+  var values = @exercise.smallest_values()
+  for at, rank in radix.digits(number.sub_int(1), @usable_counts()) {
+    @parts[at].fill(edit values, @exercise, rank)
+  }
+
+  // The whole exercise is checked again, so a bug in splitting it can't print a bad version.
+  @exercise.version(values) else panic("a version that passes every group's checks is usable")
+}
+
+// Sets the group's blanks to the usable combination that has `rank` others before it.
+pub fn Part.fill(self, edit values: [Number], exercise: Exercise, rank: Int) {
+  for wheel, index in @group.indexes(exercise, @survey.usable.position(rank)) {
+    at = @group.blanks[wheel]
+    values[at] = exercise.blanks[at].value(index)
+  }
 }

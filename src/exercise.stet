@@ -22,6 +22,8 @@ pub data Exercise {
 // The blanks' values, the right answer, and the answer that each mistake gives.
 pub data Version { values: List<Number>, answer: Number, wrong_answers: List<Number> }
 
+pub fn Exercise.smallest_values(self) -> List<Number> { @blanks.map(blank => blank.value(0)) }
+
 // Returns the version that has these values in its blanks, or none if it's rejected.
 pub fn Exercise.version(self, values: List<Number>) -> Version? {
   answer = try @answer.formula.value(Scope { blanks: values })

@@ -2,10 +2,12 @@
 //
 // The answer, each mistake and each requirement is a *rule*. A rule is cut into *checks*, which all
 // pass exactly when the rule holds. Two blanks are in one group if a check links them.
+import big { Integer }
 import graph
 import ./exercise { Exercise, Source }
 import ./formula { Condition, Formula, Mentions }
 import ./number { Number }
+import ./radix
 
 // The rule that the answer must have a value.
 pub const answer_rule = 0
@@ -20,6 +22,15 @@ pub data Group {
 
 pub fn Group.names(self, exercise: Exercise) -> Text {
   @blanks.map(at => exercise.blanks[at].name).join(", ")
+}
+
+pub fn Group.sizes(self, exercise: Exercise) -> List<Int> {
+  @blanks.map(at => Int(exercise.blanks[at].size))
+}
+
+// Returns which of its values each blank has, in the combination at this position.
+pub fn Group.indexes(self, exercise: Exercise, position: Int) -> List<Int> {
+  radix.digits(Integer.from_int(position), @sizes(exercise))
 }
 
 // `rules` says where each rule was written. Checks that mention no blank have a group with none.

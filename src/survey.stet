@@ -3,52 +3,47 @@
 import bitset { BitSet }
 import ./exercise { Exercise }
 import ./formula { Scope }
+import ./radix
 import ./split { Group, answer_rule }
+import ./survivors { Survivors }
 
-pub data Survey {
-  combinations: Int,
+pub data Survey { usable: Survivors, tally: Tally }
+
+pub data Tally {
   // How many combinations break each rule. One with no answer counts against that rule alone.
   breaking: List<Int>,
   // How many break that rule and no other.
   breaking_only: List<Int>,
-  rejected: BitSet = BitSet.new(),
 }
 
 pub data TooManyCombinations { blanks: Text }
 
 pub fn combinations(exercise: Exercise, group: Group) -> Int {
-  var product = 1
-  for at in group.blanks {
-    product = product.checked_mul(exercise.blanks[at].size)
-      else fail TooManyCombinations { blanks: group.names(exercise) }
-  }
-
-  product
+  radix.product(group.sizes(exercise)).to_int()
+    else fail TooManyCombinations { blanks: group.names(exercise) }
 }
 
 pub fn survey(exercise: Exercise, group: Group, rule_count: Size) -> Survey {
+  size = combinations(exercise, group)
   zeros = List.filled(rule_count, 0)
-  var found = Survey {
-    combinations: combinations(exercise, group),
-    breaking: zeros,
-    breaking_only: zeros,
+  var tally = Tally { breaking: zeros, breaking_only: zeros }, rejected = BitSet.new()
+  if group.checks.is_empty() {
+    return Survey { usable: Survivors.new(size, rejected), tally }
   }
 
-  if group.checks.is_empty() { return found }
-
-  var scope = Scope { blanks: exercise.blanks.map(blank => blank.value(0)) }
+  var scope = Scope { blanks: exercise.smallest_values() }
   var indexes = List.filled(group.blanks.size, 0)
-  for position in 0..found.combinations {
+  for position in 0..size {
     if group.uses_answer { scope.answer = exercise.answer.formula.value(scope) }
-    if found.count_broken_rules(group, scope) > 0 { found.rejected.add(position) }
+    if tally.count_broken_rules(group, scope) > 0 { rejected.add(position) }
     advance(edit indexes, edit scope, exercise, group)
   }
 
-  found
+  Survey { usable: Survivors.new(size, rejected), tally }
 }
 
 // Adds one combination to the totals, and returns how many rules it counts against.
-fn Survey.count_broken_rules(edit self, group: Group, scope: Scope) -> Int {
+fn Tally.count_broken_rules(edit self, group: Group, scope: Scope) -> Int {
   var broken = 0, last_broken = -1
   for check in group.checks {
     if check.rule == last_broken or check.condition.is_met(scope) { continue }
@@ -71,5 +66,3 @@ fn advance(edit indexes: [Int], edit scope: Scope, exercise: Exercise, group: Gr
     if indexes[wheel] != 0 { return }
   }
 }
-
-pub fn Survey.usable(self) -> Int { @combinations - @rejected.count() }
