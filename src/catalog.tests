@@ -1,4 +1,5 @@
 import ./exercise_file
+import ./model { Sample }
 
 fn listed(catalog: Catalog) -> List<List<Int>> {
   count = catalog.count().to_int() else panic("the exercise is small")
@@ -19,4 +20,24 @@ test "versions are numbered a group at a time, and the last changes fastest" {
     """))
   expect listed(catalog) == [[1, 1, 2], [1, 2, 2], [1, 1, 3], [1, 2, 3], [2, 1, 3], [2, 2, 3]]
   expect catalog.version(Integer.from_int(each(-1, 0, 7))) is none
+}
+
+test "the numbers name each of the model's usable versions once, and no other" {
+  for seed in 0..400 {
+    sample = Sample.new(seed)
+    catalog = Catalog.new(exercise_file.read(sample.file()))
+    expect listed(catalog).sorted() == sample.usable()
+    expect catalog.version(Integer.from_int(0)) is none
+    expect catalog.version(catalog.count().add_int(1)) is none
+  }
+}
+
+test "the samples include empty, partly usable and split exercises" {
+  catalogs = List.filled_by(400, seed => Catalog.new(exercise_file.read(Sample.new(seed).file())))
+  thinned_groups = catalogs.map(
+    catalog => catalog.parts.count(part => 0 < part.survey.usable.count < part.survey.usable.size)
+  )
+  expect catalogs.count(catalog => catalog.count().is_zero()) >= 20
+  expect thinned_groups.count(groups => groups == 1) >= 100
+  expect thinned_groups.count(groups => groups > 1) >= 10
 }
