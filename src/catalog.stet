@@ -28,9 +28,14 @@ fn Catalog.usable_counts(self) -> List<Int> { @parts.map(part => part.survey.usa
 
 pub fn Catalog.count(self) -> Integer { radix.product(@usable_counts()) }
 
-// Returns none unless the number is from 1 to the count. Its digits choose from each group.
-pub fn Catalog.version(self, number: Integer) -> Version? {
-  if number.sign() <= 0 or number.compare(@count()) > 0 { return none }
+// Versions are numbered from 1 to the count.
+pub fn Catalog.has(self, number: Integer) -> Bool {
+  number.sign() > 0 and number.compare(@count()) <= 0
+}
+
+// Each digit of the number chooses a combination from one group.
+pub fn Catalog.version(self, number: Integer) -> Version {
+  require @has(number)
 
   var values = @exercise.smallest_values()
   for at, rank in radix.digits(number.sub_int(1), @usable_counts()) {

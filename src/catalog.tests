@@ -4,7 +4,7 @@ import ./model { Sample }
 fn listed(catalog: Catalog) -> List<List<Int>> {
   count = catalog.count().to_int() else panic("the exercise is small")
   List.filled_by(count, at => {
-    version = catalog.version(Integer.from_int(at + 1)) else panic("the number is in range")
+    version = catalog.version(Integer.from_int(at + 1))
     version.values.map(value => value.to_int() else panic("the blanks are whole"))
   })
 }
@@ -19,7 +19,8 @@ test "versions are numbered a group at a time, and the last changes fastest" {
     require: a < c
     """))
   expect listed(catalog) == [[1, 1, 2], [1, 2, 2], [1, 1, 3], [1, 2, 3], [2, 1, 3], [2, 2, 3]]
-  expect catalog.version(Integer.from_int(each(-1, 0, 7))) is none
+  expect catalog.has(Integer.from_int(each(1, 6)))
+  expect not catalog.has(Integer.from_int(each(-1, 0, 7)))
 }
 
 test "the numbers name each of the model's usable versions once, and no other" {
@@ -27,8 +28,8 @@ test "the numbers name each of the model's usable versions once, and no other" {
     sample = Sample.new(seed)
     catalog = Catalog.new(exercise_file.read(sample.file()))
     expect listed(catalog).sorted() == sample.usable()
-    expect catalog.version(Integer.from_int(0)) is none
-    expect catalog.version(catalog.count().add_int(1)) is none
+    expect not catalog.has(Integer.from_int(0))
+    expect not catalog.has(catalog.count().add_int(1))
   }
 }
 

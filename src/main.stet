@@ -1,27 +1,63 @@
 // The command line. This is the only module that reads files or prints.
+import big { Integer }
 import cli
 import io
 import system
 import ./catalog { Catalog }
 import ./exercise_file
-import ./number
+import ./number { PowerTooLarge }
+import ./sheet
 import ./survey
 
 // Counts and numbers the usable versions of a math exercise.
 data Options { command: Command }
 
 type Command =
-  | count(file: cli.File)  // print how many versions are usable
+  | count(file: cli.File)                         // print how many versions are usable
+  | show(file: cli.File, numbers: Numbers, Show)  // print the versions that have these numbers
+
+type Numbers = List<Integer> where it.size > 0
+
+data Show {
+  no_answers: Bool,  // print only the questions
+}
 
 Options is cli.Cli { command as "COMMAND" }
+Show is cli.Cli
 
+// The exercise is sound, but doesn't have the versions that were asked for.
+type Refused { reason: Text }
+
+const refused: u8 = 1
 const bad_input: u8 = 2
 
 fn load(file: cli.File) -> Catalog { Catalog.new(exercise_file.read(io.read_text(file.path()))) }
 
+// Prints nothing unless every number names a version.
+fn print_versions(catalog: Catalog, numbers: [Integer], no_answers: Bool) {
+  if numbers.first_where(number => not catalog.has(number)) is some(missing) {
+    fail Refused { reason: "there's no version {missing}: the exercise has {usable_text(catalog)}" }
+  }
+
+  io.with_stdout(add => {
+    for at, number in numbers {
+      version = catalog.version(number)
+      if at > 0 { add("\n") }
+      add(sheet.question(catalog.exercise, number, version))
+      if not no_answers { add(sheet.answers(catalog.exercise, version)) }
+    }
+  })
+}
+
+fn usable_text(catalog: Catalog) -> Text {
+  count = catalog.count()
+  "{count.decimal().with_commas()} usable {if count.to_int() == 1 { "version" } else { "versions" }}"
+}
+
 fn run(command: Command) {
   match command {
     :count(file) => Console.print("{load(file).count()}")
+    :show(file, numbers, show) => print_versions(load(file), numbers, show.no_answers)
   }
 }
 
@@ -33,9 +69,10 @@ fn main() -> u8 {
   options = cli.read<Options>("variants") catch e { return cli.report(e) }
   run(options.command) catch e {
     return match e {
+      Refused(refusal) => report_error(refused, refusal.reason)
       io.Error(failure) => report_error(bad_input, "{failure}")
       exercise_file.Invalid(invalid) => report_error(bad_input, invalid.text())
-      number.PowerTooLarge(_) => report_error(
+      PowerTooLarge(_) => report_error(
         bad_input,
         "a power has over 300,000 digits: narrow the blanks in its exponent",
       )

@@ -60,3 +60,43 @@ test "a huge power stops the run" with scenarios {
       == failure(2, "a power has over 300,000 digits: narrow the blanks in its exponent")
   })
 }
+
+test "show prints versions by number" with scenarios {
+  with_exercise(speed, () => {
+    expect run_command("show in 14 1") == CommandResult {
+      stdout: """
+        Version 14
+        A cyclist rides 12 km in 4 hours. Find the speed.
+          Answer: 3
+          Mistake (subtracted): 8
+          Mistake (t / d): 1/3
+
+        Version 1
+        A cyclist rides 2 km in 1 hours. Find the speed.
+          Answer: 2
+          Mistake (subtracted): 1
+          Mistake (t / d): 1/2 = 0.5
+
+        """,
+    }
+
+    expect run_command("show in 2 --no-answers").stdout
+      == "Version 2\nA cyclist rides 4 km in 1 hours. Find the speed.\n"
+  })
+}
+
+test "show prints nothing if a number names no version" with scenarios {
+  number = each(0, 15, -1)
+  with_exercise(speed, () => {
+    expect run_command("show in 1 {number}")
+      == failure(1, "there's no version {number}: the exercise has 14 usable versions")
+  })
+}
+
+test "a version's number may have any size" with scenarios {
+  with_exercise(sum_of_blanks(25, "0..9"), () => {
+    digits = "1234567890123456789012345".char_list().map(digit => "{digit}\n").join("")
+    expect run_command("show in 1234567890123456789012346").stdout
+      == "Version 1234567890123456789012346\n{digits}  Answer: 105\n"
+  })
+}

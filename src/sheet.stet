@@ -1,0 +1,35 @@
+// How a version is printed.
+import big { Integer }
+import ./exercise { Exercise, Version }
+import ./number { Number }
+
+// A longer decimal is no easier to read than its fraction.
+const most_places = 10
+
+pub fn question(exercise: Exercise, number: Integer, version: Version) -> Text {
+  "Version {number}\n{exercise.wording.filled(exercise.blanks, version.values)}\n"
+}
+
+pub fn answers(exercise: Exercise, version: Version) -> Text {
+  var text = "  Answer: {answer_text(version.answer)}\n"
+  for at, mistake in exercise.mistakes {
+    text.add("  Mistake ({mistake.name}): {answer_text(version.wrong_answers[at])}\n")
+  }
+
+  text
+}
+
+// Returns "7", "1/3" or "15/2 = 7.5".
+pub fn answer_text(answer: Number) -> Text {
+  fraction = answer.fraction_text()
+  if answer.is_whole() { return fraction }
+  decimal = answer.decimal_text(most_places) else return fraction
+  "{fraction} = {decimal.without_trailing_zeros()}"
+}
+
+test "an answer is also given as a decimal, if that's exact and short" {
+  fractions =
+    [1, -2, 3, 1024, 2048].filter_map(bottom => Number.of(1).divided_by(Number.of(bottom)))
+  expect fractions.map(answer_text)
+    == ["1", "-1/2 = -0.5", "1/3", "1/1024 = 0.0009765625", "1/2048"]
+}
