@@ -3,6 +3,7 @@ import big { Integer }
 import cli
 import io
 import system
+import ./batch
 import ./catalog { Catalog }
 import ./exercise_file
 import ./number { PowerTooLarge }
@@ -13,17 +14,25 @@ import ./survey
 data Options { command: Command }
 
 type Command =
-  | count(file: cli.File)                         // print how many versions are usable
-  | show(file: cli.File, numbers: Numbers, Show)  // print the versions that have these numbers
+  | count(file: cli.File)                          // print how many versions are usable
+  | show(file: cli.File, numbers: Numbers, Show)   // print the versions that have these numbers
+  | batch(file: cli.File, size: BatchSize, Batch)  // print this many different versions
 
 type Numbers = List<Integer> where it.size > 0
+type BatchSize = Integer where it.sign() > 0, "must be at least 1"
 
 data Show {
   no_answers: Bool,  // print only the questions
 }
 
+data Batch {
+  seed: Int = 1,     // another seed chooses another batch
+  no_answers: Bool,  // print only the questions
+}
+
 Options is cli.Cli { command as "COMMAND" }
 Show is cli.Cli
+Batch is cli.Cli
 
 // The exercise is sound, but doesn't have the versions that were asked for.
 type Refused { reason: Text }
@@ -49,6 +58,14 @@ fn print_versions(catalog: Catalog, numbers: [Integer], no_answers: Bool) {
   })
 }
 
+fn print_batch(catalog: Catalog, size: BatchSize, options: Batch) {
+  numbers = batch.draw(catalog.count(), size, options.seed) else fail Refused {
+    reason: "can't make a batch of {size}: the exercise has {usable_text(catalog)}",
+  }
+
+  print_versions(catalog, numbers, options.no_answers)
+}
+
 fn usable_text(catalog: Catalog) -> Text {
   count = catalog.count()
   "{count.decimal().with_commas()} usable {if count.to_int() == 1 { "version" } else { "versions" }}"
@@ -58,6 +75,7 @@ fn run(command: Command) {
   match command {
     :count(file) => Console.print("{load(file).count()}")
     :show(file, numbers, show) => print_versions(load(file), numbers, show.no_answers)
+    :batch(file, size, options) => print_batch(load(file), size, options)
   }
 }
 

@@ -100,3 +100,24 @@ test "a version's number may have any size" with scenarios {
       == "Version 1234567890123456789012346\n{digits}  Answer: 105\n"
   })
 }
+
+test "a batch prints different exercises, each as show would" with scenarios {
+  with_exercise(speed, () => {
+    printed = run_command("batch in 14").stdout
+    numbers = printed.lines().filter_map(line => line.strip_prefix("Version "))
+    expect Set.of(printed.lines().filter(line => line.starts_with("A cyclist"))).size == 14
+    expect run_command("show in {numbers.join(" ")}").stdout == printed
+    expect run_command("batch in 14 --seed 1").stdout == printed
+    expect run_command("batch in 14 --seed 2").stdout != printed
+    expect not run_command("batch in 14 --no-answers").stdout.contains("Answer")
+  })
+}
+
+test "a batch is refused if too few versions exist" with scenarios {
+  size = each("15", "100000000000000000000")
+  with_exercise(speed, () => {
+    expect run_command("batch in {size}")
+      == failure(1, "can't make a batch of {size}: the exercise has 14 usable versions")
+    expect run_command("batch in 0").exit_code == 2
+  })
+}
