@@ -7,6 +7,7 @@ import ./batch
 import ./catalog { Catalog }
 import ./exercise_file
 import ./number { PowerTooLarge }
+import ./report
 import ./sheet
 import ./survey
 
@@ -14,8 +15,9 @@ import ./survey
 data Options { command: Command }
 
 type Command =
-  | count(file: cli.File)                          // print how many versions are usable
-  | show(file: cli.File, numbers: Numbers, Show)   // print the versions that have these numbers
+  | report(file: cli.File)  // count the usable versions, and show what each condition costs
+  | count(file: cli.File)  // print just the count
+  | show(file: cli.File, numbers: Numbers, Show)  // print the versions that have these numbers
   | batch(file: cli.File, size: BatchSize, Batch)  // print this many different versions
 
 type Numbers = List<Integer> where it.size > 0
@@ -41,6 +43,8 @@ const refused: u8 = 1
 const bad_input: u8 = 2
 
 fn load(file: cli.File) -> Catalog { Catalog.new(exercise_file.read(io.read_text(file.path()))) }
+
+fn print_report(catalog: Catalog) { io.with_stdout(add => add(report.report(catalog))) }
 
 // Prints nothing unless every number names a version.
 fn print_versions(catalog: Catalog, numbers: [Integer], no_answers: Bool) {
@@ -73,6 +77,7 @@ fn usable_text(catalog: Catalog) -> Text {
 
 fn run(command: Command) {
   match command {
+    :report(file) => print_report(load(file))
     :count(file) => Console.print("{load(file).count()}")
     :show(file, numbers, show) => print_versions(load(file), numbers, show.no_answers)
     :batch(file, size, options) => print_batch(load(file), size, options)

@@ -121,3 +121,26 @@ test "a batch is refused if too few versions exist" with scenarios {
     expect run_command("batch in 0").exit_code == 2
   })
 }
+
+test "report shows what each line costs" with scenarios {
+  with_exercise(speed, () => {
+    expect run_command("report in") == CommandResult {
+      stdout: """
+        Usable versions: 14 of 35 (40.0%)
+
+        Independent groups  Combinations  Usable
+        d, t                          35      14
+
+        Line  Rejects  Share  Back if dropped  Rule
+           4        7  20.0%                -  answer: d / t (has no exact value)
+           7        7  20.0%                7  require: whole(answer)
+           6        6  17.1%                6  mistake: t / d
+           5        1   2.9%                1  mistake subtracted: d - t
+
+        Line 4 throws away the most: answer: d / t (has no exact value)
+        Dropping line 7 would bring back the most: 7.
+
+        """,
+    }
+  })
+}

@@ -1,0 +1,98 @@
+// The text of the report.
+import big { Integer }
+import unicode
+import ./catalog { Catalog }
+import ./costs { Cost }
+
+pub fn report(catalog: Catalog) -> Text {
+  total = costs.combinations(catalog)
+  usable = catalog.count()
+  ranked = ranked_costs(catalog)
+  sections = [
+    "Usable versions: {with_commas(usable)} of {with_commas(total)} ({percent(usable, total)})\n",
+    group_table(catalog),
+    cost_table(ranked, total),
+    costliest(ranked),
+  ]
+
+  sections.filter(section => not section.is_empty()).join("\n")
+}
+
+fn with_commas(count: Integer) -> Text { count.decimal().with_commas() }
+
+// Only none is 0%, and only all is 100%.
+fn percent(part: Integer, whole: Integer) -> Text {
+  if part.is_zero() { return "0%" }
+  if part == whole { return "100%" }
+  tenths = part.mul_int(1000).div_rounded(whole, :half_up)?.to_int() else panic("a part is smaller")
+  match tenths {
+    0 => "<0.1%"
+    1000 => ">99.9%"
+    else => "{tenths / 10}.{tenths % 10}%"
+  }
+}
+
+fn group_table(catalog: Catalog) -> Text {
+  var rows: List<List<Text>> = [["Independent groups", "Combinations", "Usable"]]
+  for part in catalog.parts {
+    if part.group.blanks.is_empty() { continue }
+    usable = part.survey.usable
+    rows.push([
+      part.group.names(catalog.exercise),
+      usable.size.with_commas(),
+      usable.count.with_commas(),
+    ])
+  }
+
+  if rows.size == 1 { "" } else { unicode.format_table(rows, [:left, :right, :right]) }
+}
+
+// The costliest comes first, and ties go by line. The answer is left out if it always has a value.
+fn ranked_costs(catalog: Catalog) -> List<Cost> {
+  var ranked = costs.of_rules(catalog)
+  ranked.retain(cost => cost.regained is not none or not cost.rejected.is_zero())
+  ranked.sort_by(cost => cost.source.line)
+  ranked.sort_with((a, b) => a.rejected.compare(b.rejected) > 0)
+  ranked
+}
+
+fn rule_text(cost: Cost) -> Text {
+  if cost.regained is none { "{cost.source.text} (has no exact value)" } else { cost.source.text }
+}
+
+fn cost_table(ranked: [Cost], total: Integer) -> Text {
+  if ranked.is_empty() { return "" }
+  var rows: List<List<Text>> = [["Line", "Rejects", "Share", "Back if dropped", "Rule"]]
+  for cost in ranked {
+    rows.push([
+      "{cost.source.line}",
+      with_commas(cost.rejected),
+      percent(cost.rejected, total),
+      cost.regained.map(with_commas) else "-",
+      rule_text(cost),
+    ])
+  }
+
+  unicode.format_table(rows, [:right, :right, :right, :right])
+}
+
+fn costliest(ranked: [Cost]) -> Text {
+  worst = ranked.first() else return ""
+  if worst.rejected.is_zero() { return "" }
+
+  // The rule that rejects the most may bring little back, if others reject the same combinations.
+  var best_line = 0, most = Integer.from_int(0)
+  for cost in ranked {
+    if cost.regained is some(regained) and regained.compare(most) > 0 {
+      (best_line, most) = (cost.source.line, regained)
+    }
+  }
+
+  advice = if most.is_zero() {
+    "Dropping any one mistake or condition would bring nothing back."
+  } else {
+    "Dropping line {best_line} would bring back the most: {with_commas(most)}."
+  }
+
+  "Line {worst.source.line} throws away the most: {rule_text(worst)}\n{advice}\n"
+}

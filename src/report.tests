@@ -1,0 +1,56 @@
+import ./exercise_file
+
+fn report_on(lines: Str) -> Text {
+  blanks = "wording: \{a} \{b}\nblank a: 1..10\nblank b: 1..200\n"
+  report(Catalog.new(exercise_file.read(blanks + lines)))
+}
+
+test "the rule that rejects the most needn't be the one to drop" {
+  text = report_on(
+    "answer: a\nrequire: a != 10\nrequire: a > 4\nrequire: a > 5 and b > 0\nrequire: b > 80"
+  )
+  expect text.contains("""
+    Usable versions: 480 of 2,000 (24.0%)
+
+    Independent groups  Combinations  Usable
+    a                             10       4
+    b                            200     120
+
+    Line  Rejects  Share  Back if dropped  Rule
+       7    1,000  50.0%              120  require: a > 5 and b > 0
+       6      800  40.0%                0  require: a > 4
+       8      800  40.0%              320  require: b > 80
+       5      200  10.0%              120  require: a != 10
+
+    Line 7 throws away the most: require: a > 5 and b > 0
+    Dropping line 8 would bring back the most: 320.
+    """)
+}
+
+test "combinations with no answer are blamed on the answer alone" {
+  expect report_on("answer: sqrt(a)\nrequire: whole(answer)").contains("""
+    Line  Rejects  Share  Back if dropped  Rule
+       4    1,400  70.0%                -  answer: sqrt(a) (has no exact value)
+       5        0     0%                0  require: whole(answer)
+
+    Line 4 throws away the most: answer: sqrt(a) (has no exact value)
+    Dropping any one mistake or condition would bring nothing back.
+    """)
+}
+
+test "no line is blamed if nothing is rejected" {
+  expect not report_on(each("answer: a", "answer: a\nmistake: -a")).contains("throws away")
+}
+
+test "an exercise with no usable version still gets a report" {
+  text = report_on("answer: a\nrequire: 1 > 2")
+  expect text.starts_with("Usable versions: 0 of 2,000 (0%)\n")
+  expect text.contains("Dropping line 5 would bring back the most: 2,000.")
+}
+
+test "a share is never rounded to none or all" {
+  shares = [0, 1, 5, 6667, 9999, 10_000].map(
+    part => percent(Integer.from_int(part), Integer.from_int(10_000))
+  )
+  expect shares == ["0%", "<0.1%", "0.1%", "66.7%", ">99.9%", "100%"]
+}
