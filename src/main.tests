@@ -140,6 +140,8 @@ test "report shows what each line costs" with scenarios {
         Line 4 throws away the most: answer: d / t (has no exact value)
         Dropping line 7 would bring back the most: 7.
 
+        No answer dominates. The commonest is 2, in 3 of the 14 versions (21.4%).
+
         """,
     }
   })

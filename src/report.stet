@@ -2,7 +2,9 @@
 import big { Integer }
 import unicode
 import ./catalog { Catalog }
+import ./commonest { Commonest }
 import ./costs { Cost }
+import ./sheet
 
 pub fn report(catalog: Catalog) -> Text {
   total = costs.combinations(catalog)
@@ -13,6 +15,7 @@ pub fn report(catalog: Catalog) -> Text {
     group_table(catalog),
     cost_table(ranked, total),
     costliest(ranked),
+    commonest.find(catalog).map(found => answer_share(found, usable)) else "",
   ]
 
   sections.filter(section => not section.is_empty()).join("\n")
@@ -95,4 +98,21 @@ fn costliest(ranked: [Cost]) -> Text {
   }
 
   "Line {worst.source.line} throws away the most: {rule_text(worst)}\n{advice}\n"
+}
+
+fn answer_share(found: Commonest, usable: Integer) -> Text {
+  (hits, tried) = (Integer.from_int(found.hits), Integer.from_int(found.tried))
+  answer = sheet.answer_text(found.answer)
+  share = if found.is_estimate {
+    "{percent(hits, tried)} of a random sample of {with_commas(tried)} versions"
+  } else {
+    versions = usable.mul(hits).div_rounded(tried, :down) else panic("something was tried")
+    "{with_commas(versions)} of the {with_commas(usable)} versions ({percent(hits, tried)})"
+  }
+
+  if found.dominates() {
+    "Warning: one answer dominates. It's {answer} in {share}.\n"
+  } else {
+    "No answer dominates. The commonest is {answer}, in {share}.\n"
+  }
 }

@@ -1,4 +1,5 @@
 import ./exercise_file
+import ./number { Number }
 
 fn report_on(lines: Str) -> Text {
   blanks = "wording: \{a} \{b}\nblank a: 1..10\nblank b: 1..200\n"
@@ -53,4 +54,21 @@ test "a share is never rounded to none or all" {
     part => percent(Integer.from_int(part), Integer.from_int(10_000))
   )
   expect shares == ["0%", "<0.1%", "0.1%", "66.7%", ">99.9%", "100%"]
+}
+
+test "there's a warning if over half of the versions have one answer" {
+  expect report_on("answer: min(a, 5) / 2").ends_with(
+    "\nWarning: one answer dominates. It's 5/2 = 2.5 in 1,200 of the 2,000 versions (60.0%).\n"
+  )
+  expect report_on("answer: min(a, 6)").ends_with(
+    "\nNo answer dominates. The commonest is 6, in 1,000 of the 2,000 versions (50.0%).\n"
+  )
+  expect report_on("answer: 7").contains("It's 7 in 2,000 of the 2,000 versions (100%).")
+  expect not report_on("answer: a\nrequire: a = 1 and b = 1").contains("dominates")
+}
+
+test "an estimate is called one" {
+  found = Commonest { answer: Number.of(0), hits: 700, tried: 1000, is_estimate: true }
+  expect answer_share(found, Integer.from_int(5_000_000))
+    == "Warning: one answer dominates. It's 0 in 70.0% of a random sample of 1,000 versions.\n"
 }

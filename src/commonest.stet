@@ -1,0 +1,64 @@
+// Finds the answer that the most versions share.
+import big { Integer }
+import random
+import ./catalog { Catalog }
+import ./formula { Mentions, Scope }
+import ./number { Number }
+import ./radix
+
+// The answer can depend on many groups, whose combinations are too many to go through together.
+// Beyond `exact_up_to` of them, a random sample is taken.
+pub data Effort { exact_up_to: Int = 1_000_000, sample_size: Int = 100_000 }
+
+// `hits` of the `tried` combinations have this answer. Each stands for equally many versions.
+pub data Commonest { answer: Number, hits: Int, tried: Int, is_estimate: Bool }
+
+pub fn Commonest.dominates(self) -> Bool { @hits > @tried - @hits }
+
+// Returns none if there are fewer than two versions. Of tied answers, it returns the first found.
+pub fn find(catalog: Catalog, effort: Effort = Effort {}) -> Commonest? {
+  if not catalog.has(Integer.from_int(2)) { return none }
+
+  exercise = catalog.exercise
+  parts = parts_behind_answer(catalog)
+  counts = parts.map(at => catalog.parts[at].survey.usable.count)
+  exact_size = if radix.product(counts).to_int() is some(size) and size <= effort.exact_up_to {
+    some(size)
+  } else {
+    none
+  }
+
+  tried = exact_size else effort.sample_size
+
+  var scope = Scope { blanks: exercise.smallest_values() }
+  var hits = Map<Number, Int>(), rng = random.new(0)
+  for turn in 0..tried {
+    ranks = if exact_size is none {
+      counts.map(count => rng.below(count))
+    } else {
+      radix.digits(Integer.from_int(turn), counts)
+    }
+
+    for at, part in parts {
+      catalog.parts[part].fill(edit scope.blanks, exercise, ranks[at])
+    }
+
+    hits.increment(
+      exercise.answer.formula.value(scope) else panic("a usable version has an answer")
+    )
+  }
+
+  most = hits.entry_list().min_by(entry => -entry.value) else panic("something was tried")
+  Commonest { answer: most.key, hits: most.value, tried, is_estimate: exact_size is none }
+}
+
+// The other parts multiply every answer's count alike.
+fn parts_behind_answer(catalog: Catalog) -> List<Size> {
+  var mentions = Mentions {}, found = List<Size>()
+  catalog.exercise.answer.formula.add_mentions(edit mentions)
+  for at, part in catalog.parts {
+    if part.group.blanks.any(blank => mentions.blanks.has(blank)) { found.push(at) }
+  }
+
+  found
+}

@@ -1,0 +1,40 @@
+import ./exercise_file
+import ./model { Sample }
+
+test "the commonest answer and its share are the model's" {
+  for seed in 0..200 {
+    sample = Sample.new(seed)
+    answers = sample.usable().filter_map(values => sample.answer_to(values))
+    found = find(Catalog.new(exercise_file.read(sample.file())))
+    expect (found is none) == (answers.size < 2)
+    commonest = found else continue
+
+    var counts = Map<Number, Int>()
+    for answer in answers {
+      counts.increment(
+        Number.of(answer.top).divided_by(Number.of(answer.bottom))
+          else panic("the bottom is positive")
+      )
+    }
+
+    most = counts.values().max() else panic("there are answers")
+    expect counts.get(commonest.answer) == most
+    expect commonest.hits * answers.size == most * commonest.tried and not commonest.is_estimate
+    expect commonest.dominates() == (most * 2 > answers.size)
+  }
+}
+
+test "beyond the limit, the share is estimated from usable versions alone" {
+  catalog = Catalog.new(
+    exercise_file.read(
+      "wording: \{a} \{b}\nblank a: 1..40\nblank b: 1..10\nanswer: gcd(a, b)\nrequire: mod(a, 2) = 1"
+    )
+  )
+  exact = find(catalog, Effort { exact_up_to: 200 })
+  expect exact == Commonest { answer: Number.of(1), hits: 168, tried: 200, is_estimate: false }
+
+  estimate =
+    find(catalog, Effort { exact_up_to: 199, sample_size: 10_000 }) else panic("there are versions")
+  expect estimate.is_estimate and estimate.answer == Number.of(1)
+  expect estimate.tried == 10_000 and 8250 < estimate.hits < 8550
+}
