@@ -48,8 +48,5 @@ pub fn Catalog.version(self, number: Integer) -> Version {
 
 // Sets the group's blanks to the usable combination that has `rank` others before it.
 pub fn Part.fill(self, edit values: [Number], exercise: Exercise, rank: Int) {
-  for wheel, index in @group.indexes(exercise, @survey.usable.position(rank)) {
-    at = @group.blanks[wheel]
-    values[at] = exercise.blanks[at].value(index)
-  }
+  @group.fill(edit values, exercise, @survey.usable.position(rank))
 }

@@ -9,6 +9,7 @@ import ./exercise_file
 import ./number { PowerTooLarge }
 import ./report
 import ./sheet
+import ./split
 import ./survey
 
 // Counts and numbers the usable versions of a math exercise.
@@ -42,7 +43,22 @@ type Refused { reason: Text }
 const refused: u8 = 1
 const bad_input: u8 = 2
 
-fn load(file: cli.File) -> Catalog { Catalog.new(exercise_file.read(io.read_text(file.path()))) }
+// A group of this size takes several seconds.
+const slow_combinations = 100_000_000
+
+fn load(file: cli.File) -> Catalog {
+  exercise = exercise_file.read(io.read_text(file.path()))
+  for group in split.split(exercise).groups {
+    size = survey.combinations(exercise, group)
+    if size >= slow_combinations and not group.checks.is_empty() {
+      io.print_error(
+        "variants: trying all {size.with_commas()} combinations of {group.names(exercise)}, which may take a while"
+      )
+    }
+  }
+
+  Catalog.new(exercise)
+}
 
 fn print_report(catalog: Catalog) { io.with_stdout(add => add(report.report(catalog))) }
 

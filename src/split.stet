@@ -33,6 +33,14 @@ pub fn Group.indexes(self, exercise: Exercise, position: Int) -> List<Int> {
   radix.digits(Integer.from_int(position), @sizes(exercise))
 }
 
+// Sets the group's blanks to the combination at this position.
+pub fn Group.fill(self, edit values: [Number], exercise: Exercise, position: Int) {
+  for wheel, index in @indexes(exercise, position) {
+    at = @blanks[wheel]
+    values[at] = exercise.blanks[at].value(index)
+  }
+}
+
 // `rules` says where each rule was written. Checks that mention no blank have a group with none.
 pub data Split { rules: List<Source>, groups: List<Group> }
 

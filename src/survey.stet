@@ -1,6 +1,7 @@
 // Tries every combination of one group's blanks. They're numbered from 0, and the last blank
 // changes fastest.
 import bitset { BitSet }
+import parallel
 import ./exercise { Exercise }
 import ./formula { Scope }
 import ./radix
@@ -23,23 +24,61 @@ pub fn combinations(exercise: Exercise, group: Group) -> Int {
     else fail TooManyCombinations { blanks: group.names(exercise) }
 }
 
-pub fn survey(exercise: Exercise, group: Group, rule_count: Size) -> Survey {
+// The cores share a round's pieces. Working in rounds keeps few results in memory at once.
+pub data Sharing { words_per_piece: Int = 64, pieces_per_round: Int = 1024 }
+
+// A piece's tally, and a bit for each of its combinations, which is set if it's rejected.
+data Piece { tally: Tally, rejected: List<u64> }
+
+pub fn survey(
+  exercise: Exercise,
+  group: Group,
+  rule_count: Size,
+  sharing: Sharing = Sharing {},
+) -> Survey {
   size = combinations(exercise, group)
-  zeros = List.filled(rule_count, 0)
-  var tally = Tally { breaking: zeros, breaking_only: zeros }, rejected = BitSet.new()
-  if group.checks.is_empty() {
-    return Survey { usable: Survivors.new(size, rejected), tally }
+  piece_size = 64 * sharing.words_per_piece
+  piece_count = if group.checks.is_empty() { 0 } else { size.ceil_div(piece_size) }
+  var tally = Tally.new(rule_count), rejected = List<u64>()
+  for first in 0..piece_count by sharing.pieces_per_round {
+    pieces = parallel.filled_by(min(sharing.pieces_per_round, piece_count - first), at => {
+      start = (first + at) * piece_size
+      try_piece(exercise, group, rule_count, start, min(piece_size, size - start))
+    })
+
+    for piece in pieces {
+      tally.add(piece.tally)
+      rejected.extend(piece.rejected)
+    }
   }
 
+  Survey { usable: Survivors.new(size, BitSet.of_words(rejected)), tally }
+}
+
+fn try_piece(exercise: Exercise, group: Group, rule_count: Size, start: Int, size: Int) -> Piece {
+  var tally = Tally.new(rule_count), rejected = List.filled(size.ceil_div(64), u64(0))
+  var indexes = group.indexes(exercise, start)
   var scope = Scope { blanks: exercise.smallest_values() }
-  var indexes = List.filled(group.blanks.size, 0)
-  for position in 0..size {
+  group.fill(edit scope.blanks, exercise, start)
+  for offset in 0..size {
     if group.uses_answer { scope.answer = exercise.answer.formula.value(scope) }
-    if tally.count_broken_rules(group, scope) > 0 { rejected.add(position) }
+    if tally.count_broken_rules(group, scope) > 0 {
+      rejected[offset / 64] |= u64(1) << (offset % 64)
+    }
+
     advance(edit indexes, edit scope, exercise, group)
   }
 
-  Survey { usable: Survivors.new(size, rejected), tally }
+  Piece { tally, rejected }
+}
+
+fn Tally.new(rule_count: Size) -> Tally {
+  Tally { breaking: List.filled(rule_count, 0), breaking_only: List.filled(rule_count, 0) }
+}
+
+fn Tally.add(edit self, other: Tally) {
+  for rule, count in other.breaking { @breaking[rule] += count }
+  for rule, count in other.breaking_only { @breaking_only[rule] += count }
 }
 
 // Adds one combination to the totals, and returns how many rules it counts against.

@@ -1,0 +1,46 @@
+#!/bin/sh
+# Runs large exercises through the built program, $PROGRAM. Each count is known from a formula.
+set -eu
+
+expect_equal() {
+  [ "$1" = "$2" ] || { echo "expected '$2', but got '$1'"; exit 1; }
+}
+
+# 100 million linked combinations, of which 100 choose 4 are in rising order.
+cat > rising <<'END'
+wording: {a} {b} {c} {d}
+blank a: 1..100
+blank b: 1..100
+blank c: 1..100
+blank d: 1..100
+answer: d - a
+require: a < b < c < d
+END
+"$PROGRAM" show rising 1 3921225 --no-answers > out 2> err
+expect_equal "$(echo $(cat out))" "Version 1 1 2 3 4 Version 3921225 97 98 99 100"
+expect_equal "$(cat err)" \
+  "variants: trying all 100,000,000 combinations of a, b, c, d, which may take a while"
+
+# A batch of every version. Of the 500 * 500 sums, only 2 + 2 equals its product.
+cat > sums <<'END'
+wording: Add {a} and {b}.
+blank a: 1..500
+blank b: 1..500
+answer: a + b
+mistake: a * b
+END
+"$PROGRAM" batch sums 249999 > out
+expect_equal "$(grep '^Add' out | sort -u | grep -cvx 'Add 2 and 2.')" 249999
+code=0
+"$PROGRAM" batch sums 250000 > out 2> err || code=$?
+expect_equal "$code $(cat out)" "1 "
+
+# 10^36 versions, from blanks that are far too wide to list.
+cat > wide <<'END'
+wording: {a} {b}
+blank a: 1..1000000000000000000
+blank b: 1..1000000000000000000
+answer: floor(min(a, b) / 900000000000000000)
+END
+expect_equal "$("$PROGRAM" count wide)" 1000000000000000000000000000000000000
+"$PROGRAM" report wide | grep -q "^Warning: one answer dominates. It's 0 in 9[89]\..% of a random"
