@@ -6,6 +6,18 @@ import random { Rng }
 // same seed, a larger batch begins with a smaller one.
 pub fn draw(available: Integer, wanted: Integer, seed: Int) -> List<Integer>? {
   require wanted.sign() > 0
+  claim (result is none) == (wanted.value() > available.value())
+  claim if result is some(batch) {
+    batch.size == wanted.value()
+      and every number in batch { 1 <= number.value() <= available.value() }
+  }
+
+  // No version is in the batch twice.
+  claim if result is some(batch) {
+    every i in 0..batch.size {
+      every j in 0..i { batch[i].value() != batch[j].value() }
+    }
+  }
 
   if wanted.compare(available) > 0 { return none }
 
@@ -16,7 +28,14 @@ pub fn draw(available: Integer, wanted: Integer, seed: Int) -> List<Integer>? {
     if number.sign() > 0 and number.compare(available) <= 0 { drawn.add(number) }
   }
 
-  drawn.keys()
+  numbers = drawn.keys()
+  prove every i in 0..numbers.size {
+    every j in 0..i { numbers[i].value() != numbers[j].value() }
+  } by {
+    numbers[i].equals_by_value(numbers[j])
+  }
+
+  numbers
 }
 
 fn random_bits(edit rng: Rng, bits: Size) -> Integer {

@@ -26,6 +26,36 @@ pub fn Exercise.smallest_values(self) -> List<Number> { @blanks.map(blank => bla
 
 // Returns the version that has these values in its blanks, or none if it's rejected.
 pub fn Exercise.version(self, values: List<Number>) -> Version? {
+  // A student who makes a listed mistake never gets the right answer.
+  claim if succeeds and result is some(version) {
+    version.wrong_answers.size == @mistakes.size and not version.wrong_answers.has(version.answer)
+  }
+
+  // What's printed is what the formulas give, and every condition is met.
+  claim if succeeds and result is some(version) {
+    scope = Scope { blanks: values, answer: version.answer }
+    version.values == values
+      and @answer.formula.value(Scope { blanks: values }) == version.answer
+      and every at, mistake in @mistakes {
+        mistake.formula.value(scope) == version.wrong_answers[at]
+      }
+      and every requirement in @requirements { requirement.condition.is_met(scope) }
+  }
+
+  // Nothing is rejected without a reason.
+  claim if succeeds
+      and result is none
+      and @answer.formula.value(Scope { blanks: values }) is some(right) {
+    scope = Scope { blanks: values, answer: right }
+    (any mistake in @mistakes {
+      mistake.formula.value(scope) succeeds
+        and (mistake.formula.value(scope) is none or mistake.formula.value(scope) == right)
+    })
+      or any requirement in @requirements {
+        requirement.condition.is_met(scope) succeeds and not requirement.condition.is_met(scope)
+      }
+  }
+
   answer = try @answer.formula.value(Scope { blanks: values })
   scope = Scope { blanks: values, answer }
   if not @requirements.all(requirement => requirement.condition.is_met(scope)) { return none }

@@ -35,6 +35,19 @@ pub fn Formula.value(self, scope: Scope) -> Number? {
   }
 }
 
+// This is only here for its claim: a division by zero is never lost, however deep it is.
+pub fn Formula.divides_by_zero(self, scope: Scope) -> Bool {
+  claim if succeeds and result and @value(scope) succeeds { @value(scope) is none }
+
+  match self {
+    :constant(_) | :blank(_) | :answer => false
+    :unary(_, inner) => inner.divides_by_zero(scope)
+    :binary(operation, left, right) => left.divides_by_zero(scope)
+      or right.divides_by_zero(scope)
+      or (operation is :divide | :mod and right.value(scope) is some(divisor) and divisor.is_zero())
+  }
+}
+
 fn Unary.apply(self, x: Number) -> Number {
   match self {
     :negate => x.negated()
