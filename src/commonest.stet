@@ -39,8 +39,9 @@ pub fn find(catalog: Catalog, effort: Effort = Effort {}) -> Commonest? {
       radix.digits(Integer.from_int(turn), counts)
     }
 
-    for at, part in parts {
-      catalog.parts[part].fill(edit scope.blanks, exercise, ranks[at])
+    for at, rank in ranks {
+      part = catalog.parts[parts[at]]
+      part.group.fill(edit scope.blanks, exercise, part.survey.usable.position(rank))
     }
 
     hits.increment(
