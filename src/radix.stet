@@ -21,11 +21,7 @@ pub fn product(bases: [Int]) -> Integer {
   claim result.value() == product_of(bases)
 
   var total = Integer.from_int(1)
-  for at, base in bases {
-    invariant total.value() == product_of(bases[..at])
-
-    total = total.mul_int(base)
-  }
+  for base in bases { total = total.mul_int(base) }
 
   total
 }

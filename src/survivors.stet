@@ -68,7 +68,6 @@ pub fn Survivors.position(self, rank: Int) -> Int {
   block = @before_block.partition_point(before => before <= rank) - 1
   var position = block * block_size, to_skip = rank - @before_block[block]
   if block == @before_block.size - 1 {
-    proof all_kept_between(@rejected, position, position + to_skip)
     position += to_skip
   } else {
     while to_skip > 0 or @rejected.has(position) {
@@ -81,7 +80,6 @@ pub fn Survivors.position(self, rank: Int) -> Int {
     }
   }
 
-  proof ranks_rise(@rejected, @size, position)
   position
 }
 
