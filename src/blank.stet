@@ -46,7 +46,15 @@ pub fn read(edit input: Scanner, name: Str) -> Blank {
   start = input.offset()
   var style = Style.places(0)
   var runs: List<Run> = [read_run(edit input, edit style)]
-  while input.eat_token(",") { runs.push(read_run(edit input, edit style)) }
+  while input.eat_token(",") {
+    // Otherwise 1..1,000 would quietly mean the values 1 and 0.
+    if input.rest.skip(0, digits) == 3 {
+      fail input.error("write 1000 with no comma, and put a space after a comma between values")
+    }
+
+    runs.push(read_run(edit input, edit style))
+  }
+
   runs.sort_with((a, b) => a.first.compare(b.first) < 0)
 
   var size = runs[0].size

@@ -58,3 +58,8 @@ test "a blank that's accepted has each written value once" (ranges: List<(i8, u8
     expect Set.of(expected).size == expected.size
   }
 }
+
+test "a thousands separator isn't taken for a list" {
+  expect values(each("1..1,000", "2,500")).starts_with("write 1000 with no comma")
+  expect values("2,50, 500") == "2 50 500"
+}
