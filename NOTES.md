@@ -9,6 +9,9 @@ SPEC.md leaves these open. Each has the answer that was chosen.
   decides which one is named as throwing away the most.
 - **Does a division by zero in a mistake or a condition reject the version too?** Yes. "A formula"
   is read as any formula, even one on the side of an `or` that isn't needed.
+- **What about a root that isn't a fraction?** The version is rejected, as for a division by zero,
+  even if the root is only in a mistake or a condition. An approximation couldn't show that a mistake
+  differs from the answer. The report charges these to the line that has the root.
 - **May two batches share a version?** Yes. Nothing is saved between runs, so only the versions
   within one batch are sure to differ.
 
@@ -19,3 +22,23 @@ SPEC.md leaves these open. Each has the answer that was chosen.
 4. Each number from 1 to the count names exactly one version, and each version has one number.
 5. A batch never repeats a version. It's refused if too few exist, and only then.
 6. Arithmetic is exact. Nothing is rounded unless I ask, however large the numbers get.
+
+## Other rules
+- The wording is refused if two blanks could run together, as in `{a}{b}`, or in `{a}/{b}` when `a`
+  is printed as a fraction, since different versions could then read the same.
+- A blank is printed as a fraction if any of its numbers was written as one. Otherwise it has as many
+  decimal places as the longest of them.
+- A range whose ends aren't whole needs a `by`. If the steps miss the upper end, they stop below it.
+- In a blank's values, a comma directly before three digits is refused as a thousands separator.
+- A blank's name has ASCII letters, digits and `_`, doesn't begin with a digit, and isn't `answer`,
+  `and`, `or`, `not` or a function's name.
+- An answer that isn't whole is printed as a fraction, and also as a decimal if ten places hold it.
+- `-2^2` is -4, `2^3^2` is 512, and `8^(2/3)` is 4. `0^0` has no value. `round` takes halves away
+  from zero, and `mod` has the sign of its divisor. `gcd` and `lcm` also take fractions.
+- If lines tie for rejecting the most, the report names the earliest.
+- With the same seed, a larger batch begins with the smaller one.
+- `show` prints nothing if any of its numbers names no version.
+- A note goes to standard error before a group of 100 million combinations or more is tried.
+- What couldn't be finished stops the run with exit code 2, and is never counted as a rejection: a
+  blank or a group with 2^63 combinations or more, a power that's far too large (300,000 digits
+  always work), or a formula that's nested hundreds of levels deep.

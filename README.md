@@ -2,3 +2,111 @@
 
 Counts and numbers the versions of a math exercise that have tidy answers, and finds which
 condition is throwing most of them away.
+
+Build it with `stet build -o tmp/variants`, and put the result on your PATH.
+
+## An example
+This is examples/ladder.txt:
+
+    # Only nine versions of this work.
+    wording: A ladder {ladder} feet long leans against a wall, with its foot {foot} feet from it.
+    wording: How high up the wall does it reach?
+
+    blank ladder: 5..30
+    blank foot: 2..15
+
+    answer: sqrt(ladder^2 - foot^2)
+    mistake forgot to square: ladder - foot
+    mistake halved: ladder / 2
+    require: answer > foot
+
+    $ variants report examples/ladder.txt
+    Usable versions: 9 of 364 (2.5%)
+
+    Independent groups  Combinations  Usable
+    ladder, foot                 364       9
+
+    Line  Rejects  Share  Back if dropped  Rule
+       8      339  93.1%                -  answer: sqrt(ladder^2 - foot^2) (has no exact value)
+      11       16   4.4%                5  require: answer > foot
+       9       11   3.0%                0  mistake forgot to square: ladder - foot
+      10        0     0%                0  mistake halved: ladder / 2
+
+    Line 8 throws away the most: answer: sqrt(ladder^2 - foot^2) (has no exact value)
+    Dropping line 11 would bring back the most: 5.
+
+    No answer dominates. The commonest is 12, in 2 of the 9 versions (22.2%).
+
+    $ variants show examples/ladder.txt 4
+    Version 4
+    A ladder 15 feet long leans against a wall, with its foot 9 feet from it.
+    How high up the wall does it reach?
+      Answer: 12
+      Mistake (forgot to square): 6
+      Mistake (halved): 15/2 = 7.5
+
+    $ variants batch examples/ladder.txt 10
+    variants: can't make a batch of 10: the exercise has 9 usable versions
+
+*Rejects* is how many combinations break a line, whatever the other lines say, so those figures
+overlap. A combination that has no answer counts against the answer's line alone. *Back if dropped*
+is how many more versions there would be without that line.
+
+## Commands
+| Command | Prints |
+|-|-|
+| `variants report FILE` | the count, each line's cost, and a warning if over half of the versions have one answer |
+| `variants count FILE` | just the count |
+| `variants show FILE NUMBER...` | the versions that have these numbers, which go from 1 to the count |
+| `variants batch FILE SIZE` | that many different versions, in a random order |
+
+`show` and `batch` take `--no-answers`, for a handout. A batch is the same each time, unless you
+choose another with `--seed N`. A version keeps its number until you change the blanks or the
+formulas. The exit code is 1 if the versions that you asked for don't exist, and 2 for a bad file or
+command line.
+
+## The exercise's file
+Lines may come in any order. `#` starts a comment, except in the wording or a mistake's name.
+
+| Line | Meaning |
+|-|-|
+| `wording: TEXT` | A line of the exercise. Each blank must appear as `{name}`. Write `{{` or `}}` for a plain brace. |
+| `blank NAME: VALUES` | Such as `1..20`, `0.25..4.00 by 0.05`, `1/4, 1/3, 1/2` or `-9..-1, 1..9`. Ranges include both ends, and may not overlap. |
+| `answer: FORMULA` | The right answer. The other formulas can call it `answer`. |
+| `mistake NAME: FORMULA` | A common wrong answer. The name is optional. |
+| `require: CONDITION` | Something that must be true, such as `whole(answer)`, or `whole(100 * answer)` for whole cents. |
+
+- **Formulas** have `+ - * / ^`, brackets, `sqrt`, `abs`, `floor`, `ceil` and `round`, and `min`,
+  `max`, `gcd`, `lcm` and `mod` of two numbers. They work in exact fractions of any size.
+- **Conditions** have `= != < <= > >=`, chains such as `1 < a < b`, `whole(…)`, `and`, `or` and `not`.
+
+A version is rejected if a mistake gives the right answer, a condition is false, or any formula has
+no exact value, because it divides by zero or takes a root such as `sqrt(2)`.
+
+## How large it can be
+Blanks that no mistake or condition links are counted apart, as in examples/shopping.txt, so the
+count can have any size. Linked blanks are tried in every combination, and 100 million of those take
+about ten seconds and 20 MB on four cores. If the blanks behind the answer have over a million
+usable combinations, the commonest answer is estimated from a sample, and the report says so. The
+counts and costs are always exact.
+
+## What's proved, and what's tested
+**Proved**
+- The check that a version passes just before it's printed refuses it if a listed mistake has no
+  value or gives the right answer, or if a condition isn't met. If the answer has a value, it refuses
+  for no other reason.
+- A formula has no value if a `/` or a `mod` anywhere in it divides by zero.
+- The numbers from 1 to the count pair off, one to one, with the ways to choose a combination that
+  was marked usable from each group.
+- The numbers drawn for a batch all differ, are from 1 to the count, and are as many as were asked
+  for. The draw is refused exactly when too few exist.
+
+**Checked at run time:** each version that's printed goes through that check against the whole
+exercise. If splitting the blanks had let a bad one through, the program would stop with an error.
+
+**Only tested**
+- Splitting the blanks, marking the usable combinations and turning one into the blanks' values, and
+  so the count itself, along with each line's cost and the commonest answer. These are compared with
+  a separate model that tries every combination of hundreds of random exercises.
+- The arithmetic, including telling whether two answers are equal and whether a condition is met.
+- Reading the file, the printed text, and that different versions read differently.

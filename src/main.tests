@@ -146,3 +146,13 @@ test "report shows what each line costs" with scenarios {
     }
   })
 }
+
+const ladder: Str = embed "../examples/ladder.txt"
+const shopping: Str = embed "../examples/shopping.txt"
+
+test "the examples are read and counted" with scenarios {
+  scenarios.run(main, autostart: false, files: [("ladder", ladder), ("shopping", shopping)], () => {
+    expect run_command("count ladder").stdout == "9\n"
+    expect run_command("count shopping").stdout == "{276 * 374}\n"
+  })
+}
