@@ -1,11 +1,11 @@
 import ./exercise_file
 import ./model { Sample }
 
-fn listed(catalog: Catalog) -> List<List<Int>> {
+fn listed(catalog: Catalog) -> List<Text> {
   count = catalog.count().to_int() else panic("the exercise is small")
   List.filled_by(count, at => {
     version = catalog.version(Integer.from_int(at + 1))
-    version.values.map(value => value.to_int() else panic("the blanks are whole"))
+    version.values.map(value => value.fraction_text()).join(" ")
   })
 }
 
@@ -18,7 +18,7 @@ test "versions are numbered a group at a time, and the last changes fastest" {
     answer: a / b
     require: a < c
     """))
-  expect listed(catalog) == [[1, 1, 2], [1, 2, 2], [1, 1, 3], [1, 2, 3], [2, 1, 3], [2, 2, 3]]
+  expect listed(catalog) == ["1 1 2", "1 2 2", "1 1 3", "1 2 3", "2 1 3", "2 2 3"]
   expect catalog.has(Integer.from_int(each(1, 6)))
   expect not catalog.has(Integer.from_int(each(-1, 0, 7)))
 }
@@ -27,7 +27,8 @@ test "the numbers name each of the model's usable versions once, and no other" {
   for seed in 0..400 {
     sample = Sample.new(seed)
     catalog = Catalog.new(exercise_file.read(sample.file()))
-    expect listed(catalog).sorted() == sample.usable()
+    usable = sample.usable().map(values => values.map(value => value.written()).join(" "))
+    expect listed(catalog).sorted() == usable.sorted()
     expect not catalog.has(Integer.from_int(0))
     expect not catalog.has(catalog.count().add_int(1))
   }

@@ -9,16 +9,11 @@ test "the commonest answer and its share are the model's" {
     expect (found is none) == (answers.size < 2)
     commonest = found else continue
 
-    var counts = Map<Number, Int>()
-    for answer in answers {
-      counts.increment(
-        Number.of(answer.top).divided_by(Number.of(answer.bottom))
-          else panic("the bottom is positive")
-      )
-    }
+    var counts = Map<Text, Int>()
+    for answer in answers { counts.increment(answer.written()) }
 
     most = counts.values().max() else panic("there are answers")
-    expect counts.get(commonest.answer) == most
+    expect counts.get(commonest.answer.fraction_text()) == most
     expect commonest.hits * answers.size == most * commonest.tried and not commonest.is_estimate
     expect commonest.dominates() == (most * 2 > answers.size)
   }

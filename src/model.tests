@@ -1,18 +1,17 @@
 // Random exercises, and a slow model of them that tries every combination. It's written from the
 // spec, with its own fractions, and calls none of the program's code.
 import random { Rng }
-
-// The bottom is positive, and the fraction needn't be in lowest terms.
-pub data Ratio { top: Int, bottom: Int }
-
-pub fn Ratio.equals(self, other: Ratio) -> Bool { @top * other.bottom == other.top * @bottom }
+import ./ratio { Ratio }
 
 type Operator = plus | minus | times | over
 type Term = fixed(Int) | letter(Size) | the_answer | applied(Operator, Term, Term)
 type Test = less(Term, Term) | whole(Term) | both(Test, Test) | either(Test, Test) | untrue(Test)
 type Rule = mistake(Term) | wanted(Test)
 
-pub type Sample { ranges: List<(Int, Int)>, answer: Term, rules: List<Rule> }
+// A blank's values, and how the file gives them.
+data Choices { values: List<Ratio>, written: Text }
+
+pub type Sample { blanks: List<Choices>, answer: Term, rules: List<Rule> }
 
 const letters = ["a", "b", "c", "d"]
 
@@ -47,13 +46,41 @@ fn random_test(edit rng: Rng, depth: Int) -> Test {
   }
 }
 
-pub fn Sample.new(seed: Int) -> Sample {
-  var rng = random.new(seed), ranges = List<(Int, Int)>(), rules = List<Rule>()
-  for _ in letters {
-    low = rng.between(-2, 1)
-    ranges.push((low, low + rng.below(6)))
+// Returns single values and ranges, in any order. They're whole numbers, fractions or decimals.
+fn random_choices(edit rng: Rng) -> Choices {
+  bottom = [1, 1, 1, 2, 3, 10][rng.below(6)]
+  var values = List<Ratio>(), ranges = List<Text>(), first = rng.between(-3, 1)
+  range_count = [1, 1, 2, 3][rng.below(4)]
+  for _ in 0..range_count {
+    step = [1, 1, 2, 5][rng.below(4)]
+    last = first + rng.below(step * (5 / range_count))  // The steps may miss it.
+    for top in first..=last by step { values.push(Ratio.of(top, bottom)) }
+
+    var range = value_text(first, bottom)
+    if last > first {
+      range.add("..{value_text(last, bottom)}")
+      if step != 1 or bottom != 1 { range.add(" by {value_text(step, bottom)}") }
+    }
+
+    ranges.push(range)
+    first = last + rng.between(1, 2)
   }
 
+  rng.shuffle(edit ranges)
+  Choices { values, written: ranges.join(", ") }
+}
+
+fn value_text(top: Int, bottom: Int) -> Text {
+  match bottom {
+    1 => "{top}"
+    10 => "{if top < 0 { "-" } else { "" }}{top.abs() / 10}.{top.abs() % 10}"
+    else => "{top}/{bottom}"
+  }
+}
+
+pub fn Sample.new(seed: Int) -> Sample {
+  var rng = random.new(seed), rules = List<Rule>()
+  blanks = letters.map(_ => random_choices(edit rng))
   names = random_names(edit rng)
   answer = random_term(edit rng, 2, names)
   for _ in 0..rng.below(3) {
@@ -61,7 +88,7 @@ pub fn Sample.new(seed: Int) -> Sample {
   }
 
   for _ in 0..rng.below(3) { rules.push(:wanted(random_test(edit rng, 1))) }
-  Sample { ranges, answer, rules }
+  Sample { blanks, answer, rules }
 }
 
 fn Term.written(self) -> Text {
@@ -86,7 +113,7 @@ fn Test.written(self) -> Text {
 
 pub fn Sample.file(self) -> Text {
   var text = "wording: \{a} \{b} \{c} \{d}\nanswer: {@answer.written()}\n"
-  for at, (low, high) in @ranges { text.add("blank {letters[at]}: {low}..{high}\n") }
+  for at, blank in @blanks { text.add("blank {letters[at]}: {blank.written}\n") }
   for rule in @rules {
     text.add(match rule {
       :mistake(term) => "mistake: {term.written()}\n"
@@ -98,46 +125,44 @@ pub fn Sample.file(self) -> Text {
 }
 
 // Returns none after a division by zero.
-fn Sample.value(self, term: Term, values: [Int]) -> Ratio? {
+fn Sample.value(self, term: Term, values: [Ratio]) -> Ratio? {
   match term {
-    :fixed(n) => Ratio { top: n, bottom: 1 }
-    :letter(at) => Ratio { top: values[at], bottom: 1 }
+    :fixed(n) => Ratio.of(n)
+    :letter(at) => values[at]
     :the_answer => @value(@answer, values)
     :applied(operator, left, right) => {
       (x, y) = (try @value(left, values), try @value(right, values))
-      (top, bottom) = match operator {
-        :plus => (x.top * y.bottom + y.top * x.bottom, x.bottom * y.bottom)
-        :minus => (x.top * y.bottom - y.top * x.bottom, x.bottom * y.bottom)
-        :times => (x.top * y.top, x.bottom * y.bottom)
-        :over => (x.top * y.bottom, x.bottom * y.top)
+      match operator {
+        :plus => x.plus(y)
+        :minus => x.minus(y)
+        :times => x.times(y)
+        :over => x.over(y)
       }
-
-      if bottom == 0 { none } else { Ratio { top: top * bottom.sign(), bottom: bottom.abs() } }
     }
   }
 }
 
-fn Sample.truth(self, wanted: Test, values: [Int]) -> Bool? {
+fn Sample.truth(self, wanted: Test, values: [Ratio]) -> Bool? {
   match wanted {
     :less(left, right) => {
       (x, y) = (try @value(left, values), try @value(right, values))
-      x.top * y.bottom < y.top * x.bottom
+      x.is_below(y)
     }
-    :whole(term) => @value(term, values).map(x => x.top % x.bottom == 0)
+    :whole(term) => @value(term, values).map(x => x.is_whole())
     :both(left, right) => [try @truth(left, values), try @truth(right, values)].all(it => it)
     :either(left, right) => [try @truth(left, values), try @truth(right, values)].any(it => it)
     :untrue(inner) => @truth(inner, values).map(it => not it)
   }
 }
 
-pub fn Sample.answer_to(self, values: [Int]) -> Ratio? { @value(@answer, values) }
+pub fn Sample.answer_to(self, values: [Ratio]) -> Ratio? { @value(@answer, values) }
 
 // Returns the positions of the mistakes and requirements that reject these values.
-pub fn Sample.broken_rules(self, values: [Int], answer: Ratio) -> List<Int> {
+pub fn Sample.broken_rules(self, values: [Ratio], answer: Ratio) -> List<Int> {
   var broken = List<Int>()
   for at, rule in @rules {
     holds = match rule {
-      :mistake(term) => @value(term, values) is some(wrong) and not wrong.equals(answer)
+      :mistake(term) => @value(term, values) is some(wrong) and wrong != answer
       :wanted(wanted) => @truth(wanted, values) == true
     }
 
@@ -147,16 +172,16 @@ pub fn Sample.broken_rules(self, values: [Int], answer: Ratio) -> List<Int> {
   broken
 }
 
-pub fn Sample.combinations(self) -> List<List<Int>> {
-  var found: List<List<Int>> = [[]]
-  for (low, high) in @ranges {
-    found = found.flat_map(start => List.filled_by(high - low + 1, at => start + [low + at]))
+pub fn Sample.combinations(self) -> List<List<Ratio>> {
+  var found: List<List<Ratio>> = [[]]
+  for blank in @blanks {
+    found = found.flat_map(start => blank.values.map(value => start + [value]))
   }
 
   found
 }
 
-pub fn Sample.usable(self) -> List<List<Int>> {
+pub fn Sample.usable(self) -> List<List<Ratio>> {
   @combinations().filter(
     values => @answer_to(values) is some(answer) and @broken_rules(values, answer).is_empty()
   )
