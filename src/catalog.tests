@@ -1,12 +1,16 @@
 import ./exercise_file
 import ./model { Sample }
+import ./number { Number }
+
+fn versions(catalog: Catalog) -> List<Version> {
+  count = catalog.count().to_int() else panic("the exercise is small")
+  List.filled_by(count, at => catalog.version(Integer.from_int(at + 1)))
+}
+
+fn spaced(numbers: [Number]) -> Text { numbers.map(each => each.fraction_text()).join(" ") }
 
 fn listed(catalog: Catalog) -> List<Text> {
-  count = catalog.count().to_int() else panic("the exercise is small")
-  List.filled_by(count, at => {
-    version = catalog.version(Integer.from_int(at + 1))
-    version.values.map(value => value.fraction_text()).join(" ")
-  })
+  versions(catalog).map(version => spaced(version.values))
 }
 
 test "versions are numbered a group at a time, and the last changes fastest" {
@@ -23,23 +27,47 @@ test "versions are numbered a group at a time, and the last changes fastest" {
   expect not catalog.has(Integer.from_int(each(-1, 0, 7)))
 }
 
+// Compares each version's values, its answer and its wrong answers.
+fn check_against_model(sample: Sample) {
+  catalog = Catalog.new(exercise_file.read(sample.file()))
+  found = versions(catalog)
+    .map(version => spaced(version.values + [version.answer] + version.wrong_answers))
+  expected = sample.usable().map(values => {
+    answer = sample.answer_to(values) else panic("a usable version has an answer")
+    (values + [answer] + sample.wrong_answers_to(values)).map(value => value.written()).join(" ")
+  })
+
+  expect (sample.file(), found.sorted()) == (sample.file(), expected.sorted())
+  expect not catalog.has(Integer.from_int(0))
+  expect not catalog.has(catalog.count().add_int(1))
+}
+
 test "the numbers name each of the model's usable versions once, and no other" {
-  for seed in 0..400 {
-    sample = Sample.new(seed)
-    catalog = Catalog.new(exercise_file.read(sample.file()))
-    usable = sample.usable().map(values => values.map(value => value.written()).join(" "))
-    expect listed(catalog).sorted() == usable.sorted()
-    expect not catalog.has(Integer.from_int(0))
-    expect not catalog.has(catalog.count().add_int(1))
-  }
+  for seed in 0..1000 { check_against_model(Sample.new(seed)) }
+}
+
+test "each function and operator is counted as the model counts it" {
+  for sample in model.small_samples() { check_against_model(sample) }
+}
+
+fn usable_values(values: Str, lines: Str) -> Text {
+  listed(Catalog.new(exercise_file.read("wording: \{a}\nblank a: {values}\n{lines}"))).join(" ")
+}
+
+test "a power of 0 has no value if its base is 0" {
+  expect usable_values("0..3", "answer: a^0") == "1 2 3"
+}
+
+test "a blank is seen inside a function of one number" {
+  expect usable_values("-5..5", "answer: a\nrequire: abs(a) > 1") == "-5 -4 -3 -2 2 3 4 5"
 }
 
 test "the samples include empty, partly usable and split exercises" {
-  catalogs = List.filled_by(400, seed => Catalog.new(exercise_file.read(Sample.new(seed).file())))
+  catalogs = List.filled_by(1000, seed => Catalog.new(exercise_file.read(Sample.new(seed).file())))
   thinned_groups = catalogs.map(
     catalog => catalog.parts.count(part => 0 < part.survey.usable.count < part.survey.usable.size)
   )
-  expect catalogs.count(catalog => catalog.count().is_zero()) >= 20
-  expect thinned_groups.count(groups => groups == 1) >= 100
-  expect thinned_groups.count(groups => groups > 1) >= 10
+  expect catalogs.count(catalog => catalog.count().is_zero()) >= 50
+  expect thinned_groups.count(groups => groups == 1) >= 250
+  expect thinned_groups.count(groups => groups > 1) >= 25
 }

@@ -3,9 +3,45 @@
 import random { Rng }
 import ./ratio { Ratio }
 
-type Operator = plus | minus | times | over
-type Term = fixed(Int) | letter(Size) | the_answer | applied(Operator, Term, Term)
-type Test = less(Term, Term) | whole(Term) | both(Test, Test) | either(Test, Test) | untrue(Test)
+type Function = negative | sqrt | abs | floor | ceil | round
+
+// An operator with no symbol is written as a function.
+table Operator | symbol: Str? {
+  plus         | "+"
+  minus        | "-"
+  times        | "*"
+  over         | "/"
+  power        | "^"
+  mod          | none
+  gcd          | none
+  lcm          | none
+  min          | none
+  max          | none
+}
+
+table Relation | symbol: Str | if_below: Bool | if_same: Bool | if_above: Bool {
+  equal        | "="         | false          | true          | false
+  unequal      | "!="        | true           | false         | true
+  less         | "<"         | true           | false         | false
+  at_most      | "<="        | true           | true          | false
+  greater      | ">"         | false          | false         | true
+  at_least     | ">="        | false          | true          | true
+}
+
+type Term =
+  | halves(Int)
+  | letter(Size)
+  | the_answer
+  | function(Function, Term)
+  | applied(Operator, Term, Term)
+
+type Test =
+  | chain(Term, List<(Relation, Term)>)
+  | whole(Term)
+  | both(Test, Test)
+  | either(Test, Test)
+  | untrue(Test)
+
 type Rule = mistake(Term) | wanted(Test)
 
 // A blank's values, and how the file gives them.
@@ -24,21 +60,46 @@ fn random_names(edit rng: Rng) -> List<Term> {
   }
 }
 
+fn random_leaf(edit rng: Rng, names: [Term]) -> Term {
+  if rng.chance(0.75) { return names[rng.below(names.size)] }
+  :halves([-2, 0, 1, 2, 3, 4, 6][rng.below(7)])
+}
+
 fn random_term(edit rng: Rng, depth: Int, names: [Term]) -> Term {
-  if depth == 0 or rng.chance(0.2) {
-    return if rng.chance(0.25) { :fixed(rng.between(0, 3)) } else { names[rng.below(names.size)] }
+  if rng.chance(0.02) { return :halves(10_000_000_001) }  // This is too large for 32 bits.
+  if depth == 0 or rng.chance(0.2) { return random_leaf(edit rng, names) }
+
+  left = random_term(edit rng, depth - 1, names)
+  if rng.chance(0.25) {
+    return :function(Function.all[rng.below(Function.all.size)], left)
   }
 
-  operator = Operator.all[rng.below(4)]
-  left = random_term(edit rng, depth - 1, names)
-  :applied(operator, left, random_term(edit rng, depth - 1, names))
+  // An exponent is a blank or a small number, so that no power is too large to work out.
+  operator = Operator.all[rng.below(Operator.all.size)]
+  right = if operator is :power {
+    random_leaf(edit rng, names.filter(name => name is :letter(_)))
+  } else {
+    random_term(edit rng, depth - 1, names)
+  }
+
+  :applied(operator, left, right)
+}
+
+fn random_chain(edit rng: Rng, names: [Term]) -> Test {
+  var links = List<(Relation, Term)>()
+  for _ in 0..[1, 1, 1, 2, 2, 3][rng.below(6)] {
+    relation = Relation.all[rng.below(Relation.all.size)]
+    links.push((relation, random_term(edit rng, 1, names)))
+  }
+
+  :chain(random_term(edit rng, 1, names), links)
 }
 
 fn random_test(edit rng: Rng, depth: Int) -> Test {
   var names = random_names(edit rng)
   if rng.chance(0.2) { names.push(:the_answer) }
   match rng.below(if depth == 0 { 2 } else { 5 }) {
-    0 => :less(random_term(edit rng, 1, names), random_term(edit rng, 1, names))
+    0 => random_chain(edit rng, names)
     1 => :whole(random_term(edit rng, 2, names))
     2 => :both(random_test(edit rng, depth - 1), random_test(edit rng, depth - 1))
     3 => :either(random_test(edit rng, depth - 1), random_test(edit rng, depth - 1))
@@ -91,19 +152,57 @@ pub fn Sample.new(seed: Int) -> Sample {
   Sample { blanks, answer, rules }
 }
 
+// Every function and operator, on each kind of operand that the program might treat apart.
+fn single_operations() -> List<Term> {
+  (a, b) = (Term.letter(0), Term.letter(1))
+  lefts: List<Term> = [a, :applied(:over, :halves(2), a), :halves(0)]
+  rights: List<Term> = [b, :applied(:over, :halves(2), b)]
+  var found = List<Term>()
+  for left in lefts {
+    for function in Function.all { found.push(:function(function, left)) }
+    for right in rights + [-2, 0, 1, 2, 4].map(n => Term.halves(n)) {
+      for operator in Operator.all { found.push(:applied(operator, left, right)) }
+    }
+  }
+
+  found
+}
+
+// Exercises with one operation, which is in the answer, in a mistake or in a condition.
+pub fn small_samples() -> List<Sample> {
+  varied = Choices {
+    values: [-4, -2, 0, 1, 2, 8].map(n => Ratio.of(n, 2)),
+    written: "-2..0, 1/2, 1..4 by 3",
+  }
+
+  fixed = Choices { values: [Ratio.of(1)], written: "1" }
+  blanks: List<Choices> = [varied, varied, fixed, fixed]
+  c = Term.letter(2)
+  single_operations().flat_map(term => [
+    Sample { blanks, answer: term, rules: [] },
+    Sample { blanks, answer: c, rules: [:mistake(term)] },
+    Sample { blanks, answer: c, rules: [:wanted(:chain(term, [(:greater, c)]))] },
+  ])
+}
+
 fn Term.written(self) -> Text {
   match self {
-    :fixed(n) => "{n}"
+    :halves(n) => if n < 0 { "({value_text(5 * n, 10)})" } else { value_text(5 * n, 10) }
     :letter(at) => letters[at]
     :the_answer => "answer"
-    :applied(operator, left, right) =>
-      "({left.written()} {["+", "-", "*", "/"][Int(operator)]} {right.written()})"
+    :function(:negative, inner) => "(-{inner.written()})"
+    :function(function, inner) => "{function.name}({inner.written()})"
+    :applied(operator, left, right) => match operator.symbol {
+      some(symbol) => "({left.written()} {symbol} {right.written()})"
+      none => "{operator.name}({left.written()}, {right.written()})"
+    }
   }
 }
 
 fn Test.written(self) -> Text {
   match self {
-    :less(left, right) => "{left.written()} < {right.written()}"
+    :chain(first, links) => first.written()
+      + links.map(((relation, term)) => " {relation.symbol} {term.written()}").join("")
     :whole(term) => "whole({term.written()})"
     :both(left, right) => "({left.written()} and {right.written()})"
     :either(left, right) => "({left.written()} or {right.written()})"
@@ -124,29 +223,59 @@ pub fn Sample.file(self) -> Text {
   text
 }
 
-// Returns none after a division by zero.
+fn Function.apply(self, x: Ratio) -> Ratio? {
+  match self {
+    :negative => x.negated()
+    :sqrt => x.power(Ratio.of(1, 2))
+    :abs => x.abs()
+    :floor => x.floor()
+    :ceil => x.negated().floor().negated()
+    :round => x.nearest()
+  }
+}
+
+fn Operator.apply(self, x: Ratio, y: Ratio) -> Ratio? {
+  match self {
+    :plus => x.plus(y)
+    :minus => x.minus(y)
+    :times => x.times(y)
+    :over => x.over(y)
+    :power => x.power(y)
+    :mod => x.remainder(y)
+    :gcd => x.gcd(y)
+    :lcm => x.lcm(y)
+    :min => if x.is_below(y) { x } else { y }
+    :max => if x.is_below(y) { y } else { x }
+  }
+}
+
+fn Relation.holds(self, x: Ratio, y: Ratio) -> Bool {
+  if x == y { @if_same } else if x.is_below(y) { @if_below } else { @if_above }
+}
+
+// Returns none if any part has no exact value.
 fn Sample.value(self, term: Term, values: [Ratio]) -> Ratio? {
   match term {
-    :fixed(n) => Ratio.of(n)
+    :halves(n) => Ratio.of(n, 2)
     :letter(at) => values[at]
     :the_answer => @value(@answer, values)
-    :applied(operator, left, right) => {
-      (x, y) = (try @value(left, values), try @value(right, values))
-      match operator {
-        :plus => x.plus(y)
-        :minus => x.minus(y)
-        :times => x.times(y)
-        :over => x.over(y)
-      }
-    }
+    :function(function, inner) => function.apply(try @value(inner, values))
+    :applied(operator, left, right) =>
+      operator.apply(try @value(left, values), try @value(right, values))
   }
 }
 
 fn Sample.truth(self, wanted: Test, values: [Ratio]) -> Bool? {
   match wanted {
-    :less(left, right) => {
-      (x, y) = (try @value(left, values), try @value(right, values))
-      x.is_below(y)
+    :chain(first, links) => {
+      var left = try @value(first, values), holds = true
+      for (relation, term) in links {
+        right = try @value(term, values)
+        holds = holds and relation.holds(left, right)
+        left = right
+      }
+
+      holds
     }
     :whole(term) => @value(term, values).map(x => x.is_whole())
     :both(left, right) => [try @truth(left, values), try @truth(right, values)].all(it => it)
@@ -156,6 +285,11 @@ fn Sample.truth(self, wanted: Test, values: [Ratio]) -> Bool? {
 }
 
 pub fn Sample.answer_to(self, values: [Ratio]) -> Ratio? { @value(@answer, values) }
+
+// What each mistake gives, leaving out any that has no value.
+pub fn Sample.wrong_answers_to(self, values: [Ratio]) -> List<Ratio> {
+  @rules.filter_map(rule => if rule is :mistake(term) { @value(term, values) } else { none })
+}
 
 // Returns the positions of the mistakes and requirements that reject these values.
 pub fn Sample.broken_rules(self, values: [Ratio], answer: Ratio) -> List<Int> {
