@@ -1,5 +1,6 @@
 // Exact fractions of any size.
 import big { Integer, Nat }
+import ./divisors
 
 // Small enough that a sum of two products fits in an Int.
 const max_small = 2_147_483_647
@@ -31,18 +32,21 @@ fn of_lowest_terms(take top: Integer, take bottom: Integer) -> Number {
   Number { form: :large(Box.of(Fraction { top, bottom })) }
 }
 
-fn reduced(top: Integer, bottom: Integer) -> Number {
+fn reduced(take top: Integer, take bottom: Integer) -> Number {
   require not bottom.is_zero()
 
-  common = Integer.from_sign_and_magnitude(bottom.negative, top.magnitude.gcd(bottom.magnitude))
-  of_lowest_terms(quotient(top, common, :down), quotient(bottom, common, :down))
+  common = divisors.of_integers(top, bottom)
+  if common.to_u64() == 1 and not bottom.negative { return of_lowest_terms(top, bottom) }
+
+  divisor = Integer.from_sign_and_magnitude(bottom.negative, common)
+  of_lowest_terms(quotient(top, divisor, :down), quotient(bottom, divisor, :down))
 }
 
 fn reduced_ints(top: Int, bottom: Int) -> Number {
   require top > Int.min_value(), bottom > 0
 
   if bottom == 1 { return Number.of(top) }
-  common = top.gcd(bottom)
+  common = divisors.of_ints(top, bottom)
   if SmallTop.of(top / common) is some(a) and SmallBottom.of(bottom / common) is some(b) {
     return Number { form: :small(a, b) }
   }
