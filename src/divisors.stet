@@ -1,4 +1,6 @@
 // Greatest common divisors. `big` has its own, but that isn't proved, and lowest terms rest on it.
+part proofs/coprime
+
 import big { Integer, Nat, limbs_value, place_value }
 
 // The greatest common divisor of a and b, and why it's that. It goes into each of them a whole

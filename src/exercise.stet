@@ -31,6 +31,13 @@ pub fn Exercise.version(self, values: List<Number>) -> Version? {
     version.wrong_answers.size == @mistakes.size and not version.wrong_answers.has(version.answer)
   }
 
+  // Nor is any wrong answer the right one in another form.
+  claim if succeeds and result is some(version) {
+    every wrong in version.wrong_answers {
+      not wrong.is_ratio(version.answer.top(), version.answer.bottom())
+    }
+  }
+
   // What's printed is what the formulas give, and every condition is met.
   claim if succeeds and result is some(version) {
     scope = Scope { blanks: values, answer: version.answer }
@@ -64,6 +71,7 @@ pub fn Exercise.version(self, values: List<Number>) -> Version? {
   for mistake in @mistakes {
     wrong_answer = try mistake.formula.value(scope)
     if wrong_answer == answer { return none }
+    proof wrong_answer.equals_by_value(answer)
     wrong_answers.push(wrong_answer)
   }
 

@@ -1,6 +1,6 @@
 // Exact fractions of any size.
 import big { Integer, Nat }
-import ./divisors
+import ./divisors { gcd_of }
 
 // Small enough that a sum of two products fits in an Int.
 const max_small = 2_147_483_647
@@ -9,20 +9,75 @@ type SmallTop = Int where -max_small <= it <= max_small
 type SmallBottom = Int where 1 <= it <= max_small
 data Fraction { top: Integer, bottom: Integer }
 
-// A number is in lowest terms, has a positive bottom, and is `small` whenever it fits. So each
-// value has one form, and `==` compares values.
 type Form = small(SmallTop, SmallBottom) | large(Box<Fraction>)
 
 pub type Number { form: Form }
+  // It's in lowest terms, has a positive bottom, and is `small` whenever it fits.
+  claim @form.bottom() > 0 and gcd_of(@form.top(), @form.bottom()) == 1
+  claim if -max_small <= @form.top() <= max_small and @form.bottom() <= max_small {
+    @form is :small(_, _)
+  }
+
+spec fn Form.top(self) -> Int {
+  match self {
+    :small(top, _) => top
+    :large(fraction) => fraction.top.value()
+  }
+}
+
+spec fn Form.bottom(self) -> Int {
+  match self {
+    :small(_, bottom) => bottom
+    :large(fraction) => fraction.bottom.value()
+  }
+}
+
+pub spec fn Number.top(self) -> Int { @form.top() }
+
+pub spec fn Number.bottom(self) -> Int { @form.bottom() }
+
+// Whether the number's value is top/bottom, which needn't be in lowest terms.
+pub spec fn Number.is_ratio(self, top: Int, bottom: Int) -> Bool {
+  bottom != 0 and @top() * bottom == top * @bottom()
+}
+
+pub spec fn Number.is_below(self, other: Number) -> Bool {
+  @top() * other.bottom() < other.top() * @bottom()
+}
+
+// Each value has one form, so `==` compares values, however they were worked out.
+pub proof fn Number.equals_by_value(self, other: Number) {
+  claim (self == other) == @is_ratio(other.top(), other.bottom())
+
+  if @is_ratio(other.top(), other.bottom()) {
+    divisors.lowest_terms_are_unique(@top(), @bottom(), other.top(), other.bottom())
+    if @form is :large(x) and other.form is :large(y) {
+      x.top.equals_by_value(y.top)
+      x.bottom.equals_by_value(y.bottom)
+    }
+  }
+}
 
 pub fn Number.of(whole: Int) -> Number {
+  claim result.top() == whole and result.bottom() == 1
+
+  proof divisors.coprime_with_one(whole)
+
   if SmallTop.of(whole) is some(top) { return Number { form: :small(top, 1) } }
   of_integer(Integer.from_int(whole))
 }
 
-fn of_integer(take whole: Integer) -> Number { of_lowest_terms(whole, Integer.from_int(1)) }
+fn of_integer(take whole: Integer) -> Number {
+  claim result.top() == whole.value() and result.bottom() == 1
+
+  proof divisors.coprime_with_one(whole.value())
+  of_lowest_terms(whole, Integer.from_int(1))
+}
 
 fn of_lowest_terms(take top: Integer, take bottom: Integer) -> Number {
+  proved require bottom.value() > 0 and gcd_of(top.value(), bottom.value()) == 1
+  claim result.top() == top.value() and result.bottom() == bottom.value()
+
   if top.to_int() is some(a) and bottom.to_int() is some(b) {
     if SmallTop.of(a) is some(small_top) and SmallBottom.of(b) is some(small_bottom) {
       return Number { form: :small(small_top, small_bottom) }
@@ -34,20 +89,33 @@ fn of_lowest_terms(take top: Integer, take bottom: Integer) -> Number {
 
 fn reduced(take top: Integer, take bottom: Integer) -> Number {
   require not bottom.is_zero()
+  claim result.is_ratio(top.value(), bottom.value())
 
   common = divisors.of_integers(top, bottom)
   if common.to_u64() == 1 and not bottom.negative { return of_lowest_terms(top, bottom) }
 
   divisor = Integer.from_sign_and_magnitude(bottom.negative, common)
-  of_lowest_terms(quotient(top, divisor, :down), quotient(bottom, divisor, :down))
+  proof divisors.divides_both(top.value(), bottom.value())
+  (a, b) = (exact_quotient(top, divisor), exact_quotient(bottom, divisor))
+  proof divisors.coprime_after_dividing(
+    top.value(),
+    bottom.value(),
+    divisor.value(),
+    a.value(),
+    b.value(),
+  )
+  of_lowest_terms(a, b)
 }
 
 fn reduced_ints(top: Int, bottom: Int) -> Number {
   require top > Int.min_value(), bottom > 0
+  claim result.is_ratio(top, bottom)
 
   if bottom == 1 { return Number.of(top) }
   common = divisors.of_ints(top, bottom)
   if SmallTop.of(top / common) is some(a) and SmallBottom.of(bottom / common) is some(b) {
+    proof divisors.divides_both(top, bottom)
+    proof divisors.coprime_after_dividing(top, bottom, common, a, b)
     return Number { form: :small(a, b) }
   }
 
@@ -58,7 +126,16 @@ fn quotient(top: Integer, bottom: Integer, rounding: Round) -> Integer {
   top.div_rounded(bottom, rounding) else panic("the divisor isn't zero")
 }
 
+fn exact_quotient(top: Integer, bottom: Integer) -> Integer {
+  proved require bottom.value() != 0 and top.value() % bottom.magnitude.value() == 0
+  claim result.value() * bottom.value() == top.value()
+
+  quotient(top, bottom, :down)
+}
+
 fn Number.fraction(self) -> Fraction {
+  claim result.top.value() == @top() and result.bottom.value() == @bottom()
+
   match @form {
     :small(a, b) => Fraction { top: Integer.from_int(a), bottom: Integer.from_int(b) }
     :large(fraction) => fraction.value
@@ -96,6 +173,7 @@ pub fn Number.compare(self, other: Number) -> Int {
 }
 
 pub fn Number.negated(self) -> Number {
+  proof divisors.signs_are_ignored(@top(), @bottom())
   match @form {
     :small(top, bottom) => Number { form: :small(-top, bottom) }
     :large(fraction) => of_lowest_terms(fraction.top.neg(), fraction.bottom)
@@ -205,10 +283,25 @@ fn Number.large_power(self, exponent: Number) -> Number? {
   (a, b) = (raised(top_root, by.top.magnitude), raised(bottom_root, by.top.magnitude))
   (top, bottom) = if by.top.negative { (b, a) } else { (a, b) }
   is_negative = base.top.negative and by.top.magnitude.is_odd()
+  proof divisors.signs_are_ignored(@top(), @bottom())
+  proof divisors.coprime_powers(
+    top_root.value(),
+    bottom_root.value(),
+    by.bottom.value(),
+    by.top.magnitude.value(),
+  )
+  proof divisors.signs_are_ignored(top.value(), bottom.value())
   of_lowest_terms(Integer.from_sign_and_magnitude(is_negative, top), bottom.to_integer())
 }
 
+proof fn power_of_one(times: Int) { claim big.power(1, times) == 1 }
+
 fn raised(base: Nat, exponent: Nat) -> Nat {
+  proved require base.value() > 0
+  claim if succeeds { result.value() == big.power(base.value(), exponent.value()) }
+
+  proof power_of_one(exponent.value())
+
   if base.bit_length() <= 1 { return base }
   times = exponent.to_u64() else fail PowerTooLarge {}
   if times > u64(max_power_bits / (base.bit_length() - 1)) { fail PowerTooLarge {} }
@@ -217,6 +310,13 @@ fn raised(base: Nat, exponent: Nat) -> Nat {
 
 // Returns the whole number whose power of this degree is `n`, if there is one.
 fn exact_root(n: Nat, degree: Nat) -> Nat? {
+  proved require n.value() > 0 and degree.value() > 0
+  claim if result is some(root) {
+    root.value() > 0 and big.power(root.value(), degree.value()) == n.value()
+  }
+
+  proof power_of_one(degree.value())
+
   bits = n.bit_length()
   if bits <= 1 or degree.to_u64() == 1 { return n }
   k = try degree.to_integer().to_int()
