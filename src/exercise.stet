@@ -34,7 +34,7 @@ pub fn Exercise.version(self, values: List<Number>) -> Version? {
   // Nor is any wrong answer the right one in another form.
   claim if succeeds and result is some(version) {
     every wrong in version.wrong_answers {
-      not wrong.is_ratio(version.answer.top(), version.answer.bottom())
+      not wrong.exact().is_same_amount(version.answer.exact())
     }
   }
 

@@ -1,6 +1,7 @@
 // Exact fractions of any size.
 import big { Integer, Nat }
 import ./divisors { gcd_of }
+import ./rational { Rational }
 
 // Small enough that a sum of two products fits in an Int.
 const max_small = 2_147_483_647
@@ -32,24 +33,18 @@ spec fn Form.bottom(self) -> Int {
   }
 }
 
-pub spec fn Number.top(self) -> Int { @form.top() }
+spec fn Number.top(self) -> Int { @form.top() }
 
-pub spec fn Number.bottom(self) -> Int { @form.bottom() }
+spec fn Number.bottom(self) -> Int { @form.bottom() }
 
-// Whether the number's value is top/bottom, which needn't be in lowest terms.
-pub spec fn Number.is_ratio(self, top: Int, bottom: Int) -> Bool {
-  bottom != 0 and @top() * bottom == top * @bottom()
-}
-
-pub spec fn Number.is_below(self, other: Number) -> Bool {
-  @top() * other.bottom() < other.top() * @bottom()
-}
+// The fraction that the number stands for.
+pub spec fn Number.exact(self) -> Rational { Rational { top: @top(), bottom: @bottom() } }
 
 // Each value has one form, so `==` compares values, however they were worked out.
 pub proof fn Number.equals_by_value(self, other: Number) {
-  claim (self == other) == @is_ratio(other.top(), other.bottom())
+  claim (self == other) == @exact().is_same_amount(other.exact())
 
-  if @is_ratio(other.top(), other.bottom()) {
+  if @exact().is_same_amount(other.exact()) {
     divisors.lowest_terms_are_unique(@top(), @bottom(), other.top(), other.bottom())
     if @form is :large(x) and other.form is :large(y) {
       x.top.equals_by_value(y.top)
@@ -59,7 +54,7 @@ pub proof fn Number.equals_by_value(self, other: Number) {
 }
 
 pub fn Number.of(whole: Int) -> Number {
-  claim result.top() == whole and result.bottom() == 1
+  claim result.exact() == rational.whole(whole)
 
   proof divisors.coprime_with_one(whole)
 
@@ -68,7 +63,7 @@ pub fn Number.of(whole: Int) -> Number {
 }
 
 fn of_integer(take whole: Integer) -> Number {
-  claim result.top() == whole.value() and result.bottom() == 1
+  claim result.exact() == rational.whole(whole.value())
 
   proof divisors.coprime_with_one(whole.value())
   of_lowest_terms(whole, Integer.from_int(1))
@@ -89,7 +84,9 @@ fn of_lowest_terms(take top: Integer, take bottom: Integer) -> Number {
 
 fn reduced(take top: Integer, take bottom: Integer) -> Number {
   require not bottom.is_zero()
-  claim result.is_ratio(top.value(), bottom.value())
+  claim result.exact() == rational.ratio(top.value(), bottom.value()) by {
+    rational.ratio_is_unique(result.exact(), top.value(), bottom.value())
+  }
 
   common = divisors.of_integers(top, bottom)
   if common.to_u64() == 1 and not bottom.negative { return of_lowest_terms(top, bottom) }
@@ -109,7 +106,9 @@ fn reduced(take top: Integer, take bottom: Integer) -> Number {
 
 fn reduced_ints(top: Int, bottom: Int) -> Number {
   require top > Int.min_value(), bottom > 0
-  claim result.is_ratio(top, bottom)
+  claim result.exact() == rational.ratio(top, bottom) by {
+    rational.ratio_is_unique(result.exact(), top, bottom)
+  }
 
   if bottom == 1 { return Number.of(top) }
   common = divisors.of_ints(top, bottom)
@@ -151,9 +150,21 @@ pub fn parse(text: Str) -> Number? {
   reduced(digits.to_integer(), Integer.from_int(10).pow(places.size))
 }
 
-pub fn Number.is_zero(self) -> Bool { @form is :small(0, _) }
+pub fn Number.is_zero(self) -> Bool {
+  claim result == (@exact().top == 0)
+
+  proof if @top() == 0 { divisors.lowest_bottom_is_least(0, @bottom(), 0, 1) }
+
+  @form is :small(0, _)
+}
 
 pub fn Number.is_whole(self) -> Bool {
+  claim result == @exact().is_whole(), result == (@exact().bottom == 1)
+
+  proof if @exact().is_whole() {
+    divisors.lowest_bottom_is_least(@top(), @bottom(), @top() / @bottom(), 1)
+  }
+
   match @form {
     :small(_, bottom) => bottom == 1
     :large(fraction) => fraction.bottom.to_int() == 1
@@ -162,17 +173,23 @@ pub fn Number.is_whole(self) -> Bool {
 
 // Returns none unless the number is whole and fits.
 pub fn Number.to_int(self) -> Int? {
+  claim if result is some(whole) { @exact() == rational.whole(whole) }
+
   if @is_whole() { @fraction().top.to_int() } else { none }
 }
 
 // Returns -1, 0 or 1, as this number is less than, equal to or greater than `other`.
 pub fn Number.compare(self, other: Number) -> Int {
+  claim result == Int(other.exact().is_below(@exact())) - Int(@exact().is_below(other.exact()))
+
   if @form is :small(a, b) and other.form is :small(c, d) { return (a * d - c * b).sign() }
   (x, y) = (@fraction(), other.fraction())
   x.top.mul(y.bottom).compare(y.top.mul(x.bottom))
 }
 
 pub fn Number.negated(self) -> Number {
+  claim result.exact() == @exact().negated()
+
   proof divisors.signs_are_ignored(@top(), @bottom())
   match @form {
     :small(top, bottom) => Number { form: :small(-top, bottom) }
@@ -181,6 +198,8 @@ pub fn Number.negated(self) -> Number {
 }
 
 pub fn Number.plus(self, other: Number) -> Number {
+  claim result.exact() == @exact().plus(other.exact())
+
   if @form is :small(a, b) and other.form is :small(c, d) {
     return reduced_ints(a * d + c * b, b * d)
   }
@@ -189,9 +208,15 @@ pub fn Number.plus(self, other: Number) -> Number {
   reduced(x.top.mul(y.bottom).add(y.top.mul(x.bottom)), x.bottom.mul(y.bottom))
 }
 
-pub fn Number.minus(self, other: Number) -> Number { @plus(other.negated()) }
+pub fn Number.minus(self, other: Number) -> Number {
+  claim result.exact() == @exact().minus(other.exact())
+
+  @plus(other.negated())
+}
 
 pub fn Number.times(self, other: Number) -> Number {
+  claim result.exact() == @exact().times(other.exact())
+
   if @form is :small(a, b) and other.form is :small(c, d) { return reduced_ints(a * c, b * d) }
   (x, y) = (@fraction(), other.fraction())
   reduced(x.top.mul(y.top), x.bottom.mul(y.bottom))
@@ -199,9 +224,11 @@ pub fn Number.times(self, other: Number) -> Number {
 
 pub fn Number.divided_by(self, other: Number) -> Number? {
   claim (result is none) == other.is_zero()
+  claim result?.exact() == @exact().over(other.exact())
 
   if other.is_zero() { return none }
   if @form is :small(a, b) and other.form is :small(c, d) {
+    proof rational.ratio_is_unique(rational.ratio(-a * d, -b * c), a * d, b * c)
     return if c > 0 { reduced_ints(a * d, b * c) } else { reduced_ints(-a * d, -b * c) }
   }
 
@@ -210,10 +237,14 @@ pub fn Number.divided_by(self, other: Number) -> Number? {
 }
 
 pub fn Number.abs(self) -> Number {
+  claim result.exact() == @exact().abs()
+
   if @compare(Number.of(0)) < 0 { @negated() } else { self }
 }
 
 pub fn Number.rounded(self, rounding: Round) -> Number {
+  claim result.exact() == @exact().rounded(rounding)
+
   if @form is :small(top, bottom) {
     return Number.of(top.mul_div(1, bottom, rounding) else panic("a small quotient fits"))
   }
@@ -224,23 +255,29 @@ pub fn Number.rounded(self, rounding: Round) -> Number {
 
 // The remainder, which has the sign of `other`. Returns none if that's zero.
 pub fn Number.modulo(self, other: Number) -> Number? {
+  claim result?.exact() == @exact().modulo(other.exact())
+
   times = try @divided_by(other)
   @minus(other.times(times.rounded(:floor)))
 }
 
 // The largest number of which both are whole multiples, or 0 if both are 0.
 pub fn Number.gcd(self, other: Number) -> Number {
+  claim result.exact() == @exact().gcd(other.exact())
+
   if @form is :small(a, b) and other.form is :small(c, d) {
-    return reduced_ints((a * d).gcd(c * b), b * d)
+    return reduced_ints(divisors.of_ints(a * d, c * b), b * d)
   }
 
   (x, y) = (@fraction(), other.fraction())
-  common = x.top.mul(y.bottom).magnitude.gcd(y.top.mul(x.bottom).magnitude)
+  common = divisors.of_integers(x.top.mul(y.bottom), y.top.mul(x.bottom))
   reduced(common.to_integer(), x.bottom.mul(y.bottom))
 }
 
 // The smallest positive number that's a whole multiple of both, or 0 if either is 0.
 pub fn Number.lcm(self, other: Number) -> Number {
+  claim result.exact() == @exact().lcm(other.exact())
+
   if @is_zero() { return self }
   @times(other).abs().divided_by(@gcd(other)) else panic("only gcd(0, 0) is 0")
 }

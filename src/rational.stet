@@ -1,0 +1,86 @@
+// What arithmetic on fractions means, for claims. None of this runs, and its numbers have no limit.
+import big
+import ./divisors { gcd_of }
+
+pub spec data Rational { top: Int, bottom: Int } where bottom > 0
+
+// Returns top/bottom in lowest terms.
+pub spec fn ratio(top: Int, bottom: Int) -> Rational {
+  opaque
+
+  require bottom != 0
+  claim result.top * bottom == top * result.bottom and gcd_of(result.top, result.bottom) == 1
+
+  divisors.divides_both(top, bottom)
+  common = if bottom < 0 { -gcd_of(top, bottom) } else { gcd_of(top, bottom) }
+  divisors.coprime_after_dividing(top, bottom, common, top / common, bottom / common)
+  Rational { top: top / common, bottom: bottom / common }
+}
+
+pub proof fn ratio_is_unique(x: Rational, top: Int, bottom: Int) {
+  require bottom != 0, x.top * bottom == top * x.bottom, gcd_of(x.top, x.bottom) == 1
+  claim ratio(top, bottom) == x
+
+  y = ratio(top, bottom)
+  prove x.top * y.bottom * bottom == y.top * x.bottom * bottom
+  divisors.lowest_terms_are_unique(x.top, x.bottom, y.top, y.bottom)
+}
+
+pub spec fn whole(n: Int) -> Rational { Rational { top: n, bottom: 1 } }
+
+pub spec fn Rational.is_whole(self) -> Bool { @top % @bottom == 0 }
+
+pub spec fn Rational.is_same_amount(self, other: Rational) -> Bool {
+  @top * other.bottom == other.top * @bottom
+}
+
+pub spec fn Rational.is_below(self, other: Rational) -> Bool {
+  @top * other.bottom < other.top * @bottom
+}
+
+pub spec fn Rational.negated(self) -> Rational { Rational { top: -@top, bottom: @bottom } }
+
+pub spec fn Rational.abs(self) -> Rational { Rational { top: max(@top, -@top), bottom: @bottom } }
+
+pub spec fn Rational.plus(self, other: Rational) -> Rational {
+  opaque
+  ratio(@top * other.bottom + other.top * @bottom, @bottom * other.bottom)
+}
+
+pub spec fn Rational.minus(self, other: Rational) -> Rational { @plus(other.negated()) }
+
+pub spec fn Rational.times(self, other: Rational) -> Rational {
+  opaque
+  ratio(@top * other.top, @bottom * other.bottom)
+}
+
+pub spec fn Rational.over(self, other: Rational) -> Rational? {
+  opaque
+
+  claim (result is none) == (other.top == 0)
+
+  if other.top == 0 { none } else { ratio(@top * other.bottom, @bottom * other.top) }
+}
+
+pub spec fn Rational.rounded(self, rounding: Round) -> Rational {
+  opaque
+
+  claim result.bottom == 1 and big.is_rounded_quotient(result.top, @top, @bottom, rounding)
+
+  floor = @top / @bottom - Int(@top % @bottom < 0)
+  whole(if big.is_rounded_quotient(floor, @top, @bottom, rounding) { floor } else { floor + 1 })
+}
+
+pub spec fn Rational.modulo(self, other: Rational) -> Rational? {
+  @minus(other.times((try @over(other)).rounded(:floor)))
+}
+
+pub spec fn Rational.gcd(self, other: Rational) -> Rational {
+  opaque
+  ratio(gcd_of(@top * other.bottom, other.top * @bottom), @bottom * other.bottom)
+}
+
+pub spec fn Rational.lcm(self, other: Rational) -> Rational {
+  opaque
+  if @top == 0 { self } else { @times(other).abs().over(@gcd(other)) else whole(0) }
+}
