@@ -2,6 +2,7 @@
 import big { Integer, Nat }
 import ./divisors { gcd_of }
 import ./rational { Rational }
+import ./roots
 
 // Small enough that a sum of two products fits in an Int.
 const max_small = 2_147_483_647
@@ -290,8 +291,11 @@ pub type PowerTooLarge {}
 // Returns none if the power isn't a fraction, as with 2^(1/2), or is undefined, as with 0^-1 and
 // 0^0.
 pub fn Number.power(self, exponent: Number) -> Number? {
+  claim if succeeds { result?.exact() == @exact().power(exponent.exact()) }
+
   if exponent.form is :small(times, degree) and @form is :small(top, bottom) {
     if degree == 1 and times > 0 and top.checked_pow(times) is some(a) and a > Int.min_value() {
+      proof rational.whole_power(@exact(), times)
       if bottom.checked_pow(times) is some(b) { return reduced_ints(a, b) }
     }
 
@@ -302,12 +306,20 @@ pub fn Number.power(self, exponent: Number) -> Number? {
 }
 
 fn small_square_root(top: Int, bottom: Int) -> Number? {
+  proved require bottom > 0 and gcd_of(top, bottom) == 1
+  claim result?.exact() == Rational { top, bottom }.power(Rational { top: 1, bottom: 2 })
+
   if top < 0 { return none }
-  (a, b) = (top.isqrt(), bottom.isqrt())
-  if a * a == top and b * b == bottom { reduced_ints(a, b) } else { none }
+  (a, b) = (try roots.exact_square_root(top), try roots.exact_square_root(bottom))
+  proof divisors.coprime_powers(a, b, 2, 1)
+  proof rational.ratio_is_unique(Rational { top: a, bottom: b }, a, b)
+  proof if top == 0 { rational.ratio_is_unique(Rational { top, bottom }, a, b) }
+  reduced_ints(a, b)
 }
 
 fn Number.large_power(self, exponent: Number) -> Number? {
+  claim if succeeds { result?.exact() == @exact().power(exponent.exact()) }
+
   (base, by) = (@fraction(), exponent.fraction())
   if @is_zero() {
     return if by.top.sign() > 0 { self } else { none }
@@ -315,8 +327,8 @@ fn Number.large_power(self, exponent: Number) -> Number? {
 
   if base.top.negative and not by.bottom.magnitude.is_odd() { return none }
 
-  top_root = try exact_root(base.top.magnitude, by.bottom.magnitude)
-  bottom_root = try exact_root(base.bottom.magnitude, by.bottom.magnitude)
+  top_root = try roots.exact_root(base.top.magnitude, by.bottom.magnitude)
+  bottom_root = try roots.exact_root(base.bottom.magnitude, by.bottom.magnitude)
   (a, b) = (raised(top_root, by.top.magnitude), raised(bottom_root, by.top.magnitude))
   (top, bottom) = if by.top.negative { (b, a) } else { (a, b) }
   is_negative = base.top.negative and by.top.magnitude.is_odd()
@@ -331,49 +343,16 @@ fn Number.large_power(self, exponent: Number) -> Number? {
   of_lowest_terms(Integer.from_sign_and_magnitude(is_negative, top), bottom.to_integer())
 }
 
-proof fn power_of_one(times: Int) { claim big.power(1, times) == 1 }
-
 fn raised(base: Nat, exponent: Nat) -> Nat {
   proved require base.value() > 0
   claim if succeeds { result.value() == big.power(base.value(), exponent.value()) }
 
-  proof power_of_one(exponent.value())
+  proof roots.power_of_one(exponent.value())
 
   if base.bit_length() <= 1 { return base }
   times = exponent.to_u64() else fail PowerTooLarge {}
   if times > u64(max_power_bits / (base.bit_length() - 1)) { fail PowerTooLarge {} }
   base.pow(Int(times))
-}
-
-// Returns the whole number whose power of this degree is `n`, if there is one.
-fn exact_root(n: Nat, degree: Nat) -> Nat? {
-  proved require n.value() > 0 and degree.value() > 0
-  claim if result is some(root) {
-    root.value() > 0 and big.power(root.value(), degree.value()) == n.value()
-  }
-
-  proof power_of_one(degree.value())
-
-  bits = n.bit_length()
-  if bits <= 1 or degree.to_u64() == 1 { return n }
-  k = try degree.to_integer().to_int()
-  if k >= bits { return none }  // The root is between 1 and 2.
-
-  // Newton's method, from above, comes down to the root's whole part and then stops falling.
-  var root = Nat.from_u64(1).shl(bits.ceil_div(k))
-  loop {
-    share = whole_quotient(n, root.pow(k - 1))
-    next = whole_quotient(root.mul(Nat.from_u64(u64(k - 1))).add(share), degree)
-    if next.compare(root) >= 0 {
-      return if root.pow(k) == n { root } else { none }
-    }
-
-    root = next
-  }
-}
-
-fn whole_quotient(top: Nat, bottom: Nat) -> Nat {
-  top.div_rem(bottom)?.quotient else panic("the divisor isn't zero")
 }
 
 // Returns "7" or "-15/2".

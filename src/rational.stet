@@ -1,6 +1,7 @@
 // What arithmetic on fractions means, for claims. None of this runs, and its numbers have no limit.
 import big
 import ./divisors { gcd_of }
+import ./roots { root_of }
 
 pub spec data Rational { top: Int, bottom: Int } where bottom > 0
 
@@ -83,4 +84,51 @@ pub spec fn Rational.gcd(self, other: Rational) -> Rational {
 pub spec fn Rational.lcm(self, other: Rational) -> Rational {
   opaque
   if @top == 0 { self } else { @times(other).abs().over(@gcd(other)) else whole(0) }
+}
+
+// x^(t/d) is the dth root of x, to the power t. It has no value unless that root is a fraction.
+pub spec fn Rational.power(self, exponent: Rational) -> Rational? {
+  opaque
+
+  if @top == 0 {
+    return if exponent.top > 0 { self } else { none }
+  }
+
+  if @top < 0 and exponent.bottom % 2 == 0 { return none }
+
+  times = exponent.abs().top
+  sign = if @top < 0 and times % 2 == 1 { -1 } else { 1 }
+  a = big.power(try root_of(@abs().top, exponent.bottom), times)
+  b = big.power(try root_of(@bottom, exponent.bottom), times)
+  if exponent.top < 0 {
+    Rational { top: sign * b, bottom: a }
+  } else {
+    Rational { top: sign * a, bottom: b }
+  }
+}
+
+pub proof fn whole_power(x: Rational, times: Int) {
+  require times > 0, gcd_of(x.top, x.bottom) == 1
+  claim x.power(whole(times)) == ratio(x.top.power(times), x.bottom.power(times))
+
+  size = x.abs().top
+  roots.is_the_root(size, 1, size)
+  roots.is_the_root(x.bottom, 1, x.bottom)
+  signed_power(x.top, times)
+  signed_power(x.bottom, times)
+  divisors.signs_are_ignored(x.top, x.bottom)
+  divisors.coprime_powers(size, x.bottom, 1, times)
+  divisors.signs_are_ignored(big.power(size, times), big.power(x.bottom, times))
+  if x.power(whole(times)) is some(found) {
+    ratio_is_unique(found, x.top.power(times), x.bottom.power(times))
+  }
+}
+
+proof fn signed_power(n: Int, times: Int) {
+  require times >= 0
+  claim n.power(times)
+    == (if n < 0 and times % 2 == 1 { -1 } else { 1 }) * big.power(max(n, -n), times)
+  decreases times
+
+  if times > 0 { signed_power(n, times - 1) }
 }
