@@ -1,7 +1,8 @@
 // An exercise as its writer gave it, and the rule for which of its versions are usable.
 import ./blank { Blank }
-import ./formula { Condition, Formula, Scope }
-import ./number { Number }
+import ./formula { Condition, Formula, Given, Scope }
+import ./number { Number, all_exact }
+import ./rational { Rational }
 import ./wording { Wording }
 
 // A line of the exercise's file, for reports.
@@ -24,6 +25,30 @@ pub data Version { values: List<Number>, answer: Number, wrong_answers: List<Num
 
 pub fn Exercise.smallest_values(self) -> List<Number> { @blanks.map(blank => blank.value(0)) }
 
+// What the mistakes and the conditions see, when the blanks have these values.
+pub spec fn Exercise.given(self, values: [Rational]) -> Given {
+  Given { blanks: values, answer: @answer.formula.meaning(Given { blanks: values }) }
+}
+
+// Whether these values make a usable version. The claims about the count are in terms of this.
+pub spec fn Exercise.accepts(self, values: [Rational]) -> Bool {
+  given = @given(values)
+  given.answer is some(right)
+    and (every mistake in @mistakes {
+      mistake.formula.meaning(given) is some(wrong) and not wrong.is_same_amount(right)
+    })
+    and every requirement in @requirements { requirement.condition.is_true(given) }
+}
+
+pub proof fn no_version_divides_by_zero(exercise: Exercise, values: [Rational]) {
+  require exercise.accepts(values)
+
+  given = exercise.given(values)
+  claim not exercise.answer.formula.divides_by_zero(Given { blanks: values })
+  claim every mistake in exercise.mistakes { not mistake.formula.divides_by_zero(given) }
+  claim every each in exercise.requirements { not each.condition.divides_by_zero(given) }
+}
+
 // Returns the version that has these values in its blanks, or none if it's rejected.
 pub fn Exercise.version(self, values: List<Number>) -> Version? {
   // A student who makes a listed mistake never gets the right answer.
@@ -38,30 +63,18 @@ pub fn Exercise.version(self, values: List<Number>) -> Version? {
     }
   }
 
-  // What's printed is what the formulas give, and every condition is met.
+  // What's printed is what the formulas give.
   claim if succeeds and result is some(version) {
-    scope = Scope { blanks: values, answer: version.answer }
+    given = @given(all_exact(values))
     version.values == values
-      and @answer.formula.value(Scope { blanks: values }) == version.answer
+      and given.answer == version.answer.exact()
       and every at, mistake in @mistakes {
-        mistake.formula.value(scope) == version.wrong_answers[at]
+        mistake.formula.meaning(given) == version.wrong_answers[at].exact()
       }
-      and every requirement in @requirements { requirement.condition.is_met(scope) }
   }
 
-  // Nothing is rejected without a reason.
-  claim if succeeds
-      and result is none
-      and @answer.formula.value(Scope { blanks: values }) is some(right) {
-    scope = Scope { blanks: values, answer: right }
-    (any mistake in @mistakes {
-      mistake.formula.value(scope) succeeds
-        and (mistake.formula.value(scope) is none or mistake.formula.value(scope) == right)
-    })
-      or any requirement in @requirements {
-        requirement.condition.is_met(scope) succeeds and not requirement.condition.is_met(scope)
-      }
-  }
+  // Every condition is met, and nothing is rejected without a reason.
+  claim if succeeds { (result is not none) == @accepts(all_exact(values)) }
 
   answer = try @answer.formula.value(Scope { blanks: values })
   scope = Scope { blanks: values, answer }

@@ -1,5 +1,8 @@
 // Formulas and conditions over an exercise's blanks, and what they come to.
+part meaning
+
 import ./number { Number }
+import ./rational { Rational }
 
 pub type Unary = negate | abs | floor | ceil | round
 pub type Binary = add | subtract | multiply | divide | power | mod | gcd | lcm | min | max
@@ -25,6 +28,8 @@ pub data Scope { blanks: List<Number>, answer: Number? = none }
 
 // Returns none if any part divides by zero, or is a power or a root that isn't a fraction.
 pub fn Formula.value(self, scope: Scope) -> Number? {
+  claim if succeeds { result?.exact() == @meaning(scope.exact()) }
+
   match self {
     :constant(constant) => constant
     :blank(at) => scope.blanks[at]
@@ -35,20 +40,9 @@ pub fn Formula.value(self, scope: Scope) -> Number? {
   }
 }
 
-// This is only here for its claim: a division by zero is never lost, however deep it is.
-pub fn Formula.divides_by_zero(self, scope: Scope) -> Bool {
-  claim if succeeds and result and @value(scope) succeeds { @value(scope) is none }
-
-  match self {
-    :constant(_) | :blank(_) | :answer => false
-    :unary(_, inner) => inner.divides_by_zero(scope)
-    :binary(operation, left, right) => left.divides_by_zero(scope)
-      or right.divides_by_zero(scope)
-      or (operation is :divide | :mod and right.value(scope) is some(divisor) and divisor.is_zero())
-  }
-}
-
 fn Unary.apply(self, x: Number) -> Number {
+  claim result.exact() == @meaning(x.exact())
+
   match self {
     :negate => x.negated()
     :abs => x.abs()
@@ -59,6 +53,8 @@ fn Unary.apply(self, x: Number) -> Number {
 }
 
 fn Binary.apply(self, x: Number, y: Number) -> Number? {
+  claim if succeeds { result?.exact() == @meaning(x.exact(), y.exact()) }
+
   match self {
     :add => x.plus(y)
     :subtract => x.minus(y)
@@ -74,6 +70,8 @@ fn Binary.apply(self, x: Number, y: Number) -> Number? {
 }
 
 fn Comparison.holds(self, x: Number, y: Number) -> Bool {
+  claim result == @meaning(x.exact(), y.exact()) by { x.equals_by_value(y) }
+
   match self {
     :equal => x == y
     :unequal => x != y
@@ -85,9 +83,18 @@ fn Comparison.holds(self, x: Number, y: Number) -> Bool {
 }
 
 // A condition isn't met if any formula in it has no value, even under `not` or beside a true `or`.
-pub fn Condition.is_met(self, scope: Scope) -> Bool { @truth(scope) == true }
+pub fn Condition.is_met(self, scope: Scope) -> Bool {
+  claim if succeeds { result == @is_true(scope.exact()) }
+
+  // A division by zero is never lost, however deep it is.
+  claim if succeeds and @divides_by_zero(scope.exact()) { not result }
+
+  @truth(scope) == true
+}
 
 fn Condition.truth(self, scope: Scope) -> Bool? {
+  claim if succeeds { result == @meaning(scope.exact()) }
+
   match self {
     :compare(comparison, left, right) =>
       comparison.holds(try left.value(scope), try right.value(scope))

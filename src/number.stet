@@ -41,6 +41,8 @@ spec fn Number.bottom(self) -> Int { @form.bottom() }
 // The fraction that the number stands for.
 pub spec fn Number.exact(self) -> Rational { Rational { top: @top(), bottom: @bottom() } }
 
+pub spec fn all_exact(numbers: [Number]) -> [Rational] { numbers.map(each => each.exact()) }
+
 // Each value has one form, so `==` compares values, however they were worked out.
 pub proof fn Number.equals_by_value(self, other: Number) {
   claim (self == other) == @exact().is_same_amount(other.exact())
