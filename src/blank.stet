@@ -1,28 +1,70 @@
 // A blank and the values that it can take, such as `-9..-1, 1..9` or `0.50..3 by 0.25`.
+part proofs/runs
+
 import scan { Scanner }
 import ./number { Number }
+import ./rational { Rational }
 
 const digits = ascii_set("0123456789")
 
 pub type Count = Int where it >= 1
 
 // Evenly spaced values. They aren't listed, so a wide range costs no memory.
-data Run { first: Number, step: Number, size: Count }
+type Run { first: Number, step: Number, size: Count }
+  claim @step.exact().top > 0
 
 // Values are printed the way that the writer wrote them.
 type Style = places(Size) | fraction
 
 // The runs rise and don't overlap, so no value appears twice.
 pub type Blank { pub readonly name: Text, pub readonly size: Count, runs: List<Run>, style: Style }
+  claim @size == @runs.sum(run => run.size) and are_rising(@runs)
 
-fn Run.value(self, index: Int) -> Number { @first.plus(@step.times(Number.of(index))) }
+spec fn are_rising(runs: [Run]) -> Bool {
+  every at in 1..runs.size {
+    runs[at - 1].exact(runs[at - 1].size - 1).is_below(runs[at].first.exact())
+  }
+}
+
+spec fn Run.exact(self, index: Int) -> Rational {
+  opaque
+  @first.exact().plus(@step.exact().times(rational.whole(index)))
+}
+
+spec fn value_in(runs: [Run], index: Int) -> Rational {
+  run = runs.first() else return rational.whole(0)
+  if index < run.size { run.exact(index) } else { value_in(runs[1..], index - run.size) }
+}
+
+// The blank's values are `exact(0)` to `exact(size - 1)`.
+pub spec fn Blank.exact(self, index: Int) -> Rational {
+  opaque
+  value_in(@runs, index)
+}
+
+// No value appears twice.
+pub proof fn Blank.values_rise(self, low: Int, high: Int) {
+  require 0 <= low < high < @size
+  claim @exact(low).is_below(@exact(high))
+
+  runs_rise(@runs, low, high)
+}
+
+fn Run.value(self, index: Int) -> Number {
+  claim result.exact() == @exact(index)
+
+  @first.plus(@step.times(Number.of(index)))
+}
 
 // Returns the value at this position, counting from 0 for the smallest.
 pub fn Blank.value(self, index: Int) -> Number {
   require 0 <= index < @size
+  claim result.exact() == @exact(index)
 
   var rest = index
-  for run in @runs {
+  for at, run in @runs {
+    invariant value_in(@runs[at..], rest) == value_in(@runs, index)
+
     if rest < run.size { return run.value(rest) }
     rest -= run.size
   }
@@ -59,6 +101,8 @@ pub fn read(edit input: Scanner, name: Str) -> Blank {
 
   var size = runs[0].size
   for at in 1..runs.size {
+    invariant size == runs[..at].sum(run => run.size) and are_rising(runs[..at])
+
     (earlier, run) = (runs[at - 1], runs[at])
     if earlier.value(earlier.size - 1).compare(run.first) >= 0 {
       fail input.error_at(start, "the values of {name} repeat or overlap")

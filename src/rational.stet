@@ -132,3 +132,35 @@ proof fn signed_power(n: Int, times: Int) {
 
   if times > 0 { signed_power(n, times - 1) }
 }
+
+pub proof fn order_is_transitive(x: Rational, y: Rational, z: Rational) {
+  require x.is_below(y), not z.is_below(y)
+  claim x.is_below(z)
+
+  prove x.top * y.bottom * z.bottom < y.top * x.bottom * z.bottom
+  prove y.top * z.bottom * x.bottom <= z.top * y.bottom * x.bottom
+}
+
+// Reducing two fractions doesn't change which is smaller.
+pub proof fn ratios_keep_order(a: Int, b: Int, c: Int, d: Int) {
+  require b > 0, d > 0, a * d < c * b
+  claim ratio(a, b).is_below(ratio(c, d))
+
+  (x, y) = (Rational { top: a, bottom: b }, Rational { top: c, bottom: d })
+  order_is_transitive(x, y, ratio(c, d))
+  order_is_transitive(ratio(c, d).negated(), x.negated(), ratio(a, b).negated())
+}
+
+pub proof fn sums_keep_order(x: Rational, low: Rational, high: Rational) {
+  require low.is_below(high)
+  claim x.plus(low).is_below(x.plus(high))
+
+  prove (high.top * low.bottom - low.top * high.bottom) * (x.bottom * x.bottom) > 0
+
+  ratios_keep_order(
+    x.top * low.bottom + low.top * x.bottom,
+    x.bottom * low.bottom,
+    x.top * high.bottom + high.top * x.bottom,
+    x.bottom * high.bottom,
+  )
+}
