@@ -110,6 +110,10 @@ fn Condition.truth(self, scope: Scope) -> Bool? {
 pub data Mentions { blanks: Set<Size> = Set(), answer: Bool = false }
 
 pub fn Formula.add_mentions(self, edit mentions: Mentions) {
+  claim every name: Name {
+    mentions.has(name) == ((old mentions).has(name) or @mentions(name))
+  }
+
   match self {
     :constant(_) => {}
     :blank(at) => mentions.blanks.add(at)
@@ -123,6 +127,10 @@ pub fn Formula.add_mentions(self, edit mentions: Mentions) {
 }
 
 pub fn Condition.add_mentions(self, edit mentions: Mentions) {
+  claim every name: Name {
+    mentions.has(name) == ((old mentions).has(name) or @mentions(name))
+  }
+
   match self {
     :whole(inner) | :has_value(inner) => inner.add_mentions(edit mentions)
     :opposite(inner) => inner.add_mentions(edit mentions)

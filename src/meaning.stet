@@ -100,3 +100,74 @@ pub spec fn Condition.divides_by_zero(self, given: Given) -> Bool {
       left.divides_by_zero(given) or right.divides_by_zero(given)
   }
 }
+
+pub spec type Name = blank(Int) | answer
+
+pub spec fn Given.get(self, name: Name) -> Rational? {
+  match name {
+    :blank(at) => @blanks.get(at)
+    :answer => @answer
+  }
+}
+
+pub spec fn Mentions.has(self, name: Name) -> Bool {
+  match name {
+    :blank(at) => @blanks.has(at)
+    :answer => @answer
+  }
+}
+
+pub spec fn Formula.mentions(self, name: Name) -> Bool {
+  match self {
+    :constant(_) => false
+    :blank(at) => name == :blank(at)
+    :answer => name is :answer
+    :unary(_, inner) => inner.mentions(name)
+    :binary(_, left, right) => left.mentions(name) or right.mentions(name)
+  }
+}
+
+pub spec fn Condition.mentions(self, name: Name) -> Bool {
+  match self {
+    :compare(_, left, right) => left.mentions(name) or right.mentions(name)
+    :whole(inner) | :has_value(inner) => inner.mentions(name)
+    :opposite(inner) => inner.mentions(name)
+    :both(left, right) | :either(left, right) => left.mentions(name) or right.mentions(name)
+  }
+}
+
+pub proof fn Formula.depends_only_on_mentions(self, a: Given, b: Given) {
+  require every name: Name {
+    if @mentions(name) { a.get(name) == b.get(name) }
+  }
+
+  claim @meaning(a) == @meaning(b)
+
+  if self is :blank(at) { prove a.get(:blank(at)) == b.get(:blank(at)) }
+  if self is :answer { prove a.get(:answer) == b.get(:answer) }
+  if self is :unary(_, inner) { inner.depends_only_on_mentions(a, b) }
+  if self is :binary(_, left, right) {
+    left.depends_only_on_mentions(a, b)
+    right.depends_only_on_mentions(a, b)
+  }
+}
+
+pub proof fn Condition.depends_only_on_mentions(self, a: Given, b: Given) {
+  require every name: Name {
+    if @mentions(name) { a.get(name) == b.get(name) }
+  }
+
+  claim @meaning(a) == @meaning(b)
+
+  if self is :whole(inner) | :has_value(inner) { inner.depends_only_on_mentions(a, b) }
+  if self is :opposite(inner) { inner.depends_only_on_mentions(a, b) }
+  if self is :compare(_, left, right) {
+    left.depends_only_on_mentions(a, b)
+    right.depends_only_on_mentions(a, b)
+  }
+
+  if self is :both(left, right) | :either(left, right) {
+    left.depends_only_on_mentions(a, b)
+    right.depends_only_on_mentions(a, b)
+  }
+}
