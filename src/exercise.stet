@@ -30,13 +30,15 @@ pub spec fn Exercise.given(self, values: [Rational]) -> Given {
   Given { blanks: values, answer: @answer.formula.meaning(Given { blanks: values }) }
 }
 
+pub spec fn Mistake.is_wrong(self, given: Given, right: Rational) -> Bool {
+  @formula.meaning(given) is some(wrong) and not wrong.is_same_amount(right)
+}
+
 // Whether these values make a usable version. The claims about the count are in terms of this.
 pub spec fn Exercise.accepts(self, values: [Rational]) -> Bool {
   given = @given(values)
   given.answer is some(right)
-    and (every mistake in @mistakes {
-      mistake.formula.meaning(given) is some(wrong) and not wrong.is_same_amount(right)
-    })
+    and (every mistake in @mistakes { mistake.is_wrong(given, right) })
     and every requirement in @requirements { requirement.condition.is_true(given) }
 }
 

@@ -126,6 +126,18 @@ pub fn Formula.add_mentions(self, edit mentions: Mentions) {
   }
 }
 
+pub fn Formula.mentions_only_blanks(self, blank_count: Size) -> Bool {
+  claim if result {
+    every name: Name {
+      if @mentions(name) { name is :blank(at) and 0 <= at < blank_count }
+    }
+  }
+
+  var mentions = Mentions {}
+  @add_mentions(edit mentions)
+  not mentions.answer and mentions.blanks.all(at => at < blank_count)
+}
+
 pub fn Condition.add_mentions(self, edit mentions: Mentions) {
   claim every name: Name {
     mentions.has(name) == ((old mentions).has(name) or @mentions(name))

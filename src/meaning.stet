@@ -136,6 +136,24 @@ pub spec fn Condition.mentions(self, name: Name) -> Bool {
   }
 }
 
+pub spec fn Formula.has_its_names(self, given: Given) -> Bool {
+  every name: Name {
+    if @mentions(name) { given.get(name) is not none }
+  }
+}
+
+pub proof fn Formula.parts_have_their_names(self, given: Given) {
+  require @has_its_names(given)
+  claim match self {
+    :constant(_) | :blank(_) | :answer => @meaning(given) is not none
+    :unary(_, inner) => inner.has_its_names(given)
+    :binary(_, left, right) => left.has_its_names(given) and right.has_its_names(given)
+  }
+
+  if self is :blank(at) { prove @mentions(:blank(at)) }
+  if self is :answer { prove @mentions(:answer) }
+}
+
 pub proof fn Formula.depends_only_on_mentions(self, a: Given, b: Given) {
   require every name: Name {
     if @mentions(name) { a.get(name) == b.get(name) }

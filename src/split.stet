@@ -4,15 +4,20 @@
 // pass exactly when the rule holds. Two blanks are in one group if a check links them.
 import big { Integer }
 import graph
-import ./exercise { Exercise, Source }
-import ./formula { Condition, Formula, Mentions }
+import ./exercise { Exercise, Mistake, Requirement, Source }
+import ./formula { Condition, Formula, Given, Mentions, Name }
 import ./number { Number }
 import ./radix
+import ./rational { Rational }
 
 // The rule that the answer must have a value.
 pub const answer_rule = 0
 
 pub data Check { rule: Size, condition: Condition }
+
+pub spec fn all_pass(checks: [Check], given: Given) -> Bool {
+  every check in checks { check.condition.is_true(given) }
+}
 
 pub data Group {
   blanks: List<Size> = [],
@@ -45,23 +50,84 @@ pub fn Group.fill(self, edit values: [Number], exercise: Exercise, position: Int
 pub data Split { rules: List<Source>, groups: List<Group> }
 
 pub fn split(exercise: Exercise) -> Split {
-  var rules: List<Source> = [exercise.answer.source], checks = List<Check>()
+  rules = [exercise.answer.source]
+    + exercise.mistakes.map(mistake => mistake.source)
+    + exercise.requirements.map(requirement => requirement.source)
+
+  Split { rules, groups: grouped(exercise, checks_of(exercise)) }
+}
+
+fn checks_of(exercise: Exercise) -> List<Check> {
+  require exercise.answer.formula.mentions_only_blanks(exercise.blanks.size)
+  claim every values: List<Rational> {
+    if values.size == exercise.blanks.size {
+      all_pass(result, exercise.given(values)) == exercise.accepts(values)
+    }
+  } by {
+    exercise.answer.formula.depends_only_on_mentions(exercise.given(values), Given {
+      blanks: values,
+    })
+
+    prove exercise.answer.formula.has_its_names(exercise.given(values))
+  }
+
+  var checks = List<Check>()
   add_value_checks(edit checks, exercise.answer.formula)
-  for mistake in exercise.mistakes {
-    checks.push(Check { rule: rules.size, condition: :compare(:unequal, mistake.formula, :answer) })
-    rules.push(mistake.source)
+  checks
+    + mistake_checks(exercise.mistakes, answer_rule + 1)
+    + requirement_checks(exercise.requirements, answer_rule + 1 + exercise.mistakes.size)
+}
+
+fn mistake_checks(mistakes: [Mistake], first_rule: Size) -> List<Check> {
+  claim every given: Given {
+    if given.answer is some(right) {
+      all_pass(result, given) == every mistake in mistakes { mistake.is_wrong(given, right) }
+    }
   }
 
-  for requirement in exercise.requirements {
-    add_parts(edit checks, rules.size, requirement.condition)
-    rules.push(requirement.source)
+  var checks = List<Check>()
+  for at, mistake in mistakes {
+    invariant every given: Given {
+      if given.answer is some(right) {
+        all_pass(checks, given) == every done in mistakes[..at] { done.is_wrong(given, right) }
+      }
+    }
+
+    condition = Condition.compare(:unequal, mistake.formula, :answer)
+    checks.push(Check { rule: first_rule + at, condition })
   }
 
-  Split { rules, groups: grouped(exercise, checks) }
+  checks
+}
+
+fn requirement_checks(requirements: [Requirement], first_rule: Size) -> List<Check> {
+  claim every given: Given {
+    all_pass(result, given) == every each in requirements { each.condition.is_true(given) }
+  }
+
+  var checks = List<Check>()
+  for at, requirement in requirements {
+    invariant every given: Given {
+      all_pass(checks, given) == every done in requirements[..at] { done.condition.is_true(given) }
+    }
+
+    add_parts(edit checks, first_rule + at, requirement.condition)
+  }
+
+  checks
 }
 
 // `a/b + c/d` has a value if b isn't 0 and d isn't 0, which links none of the four.
 fn add_value_checks(edit checks: List<Check>, formula: Formula) {
+  claim every given: Given {
+    if formula.has_its_names(given) {
+      all_pass(checks, given)
+        == (all_pass(old checks, given) and formula.meaning(given) is not none)
+    }
+  } by {
+    formula.parts_have_their_names(given)
+  }
+
   match formula {
     :constant(_) | :blank(_) | :answer => {}
     :unary(_, inner) => add_value_checks(edit checks, inner)
@@ -82,6 +148,10 @@ fn add_value_checks(edit checks: List<Check>, formula: Formula) {
 }
 
 fn add_parts(edit checks: List<Check>, rule: Size, condition: Condition) {
+  claim every given: Given {
+    all_pass(checks, given) == (all_pass(old checks, given) and condition.is_true(given))
+  }
+
   if condition is :both(left, right) {
     add_parts(edit checks, rule, left)
     add_parts(edit checks, rule, right)
