@@ -49,7 +49,47 @@ pub fn Group.fill(self, edit values: [Number], exercise: Exercise, position: Int
 // `rules` says where each rule was written. Checks that mention no blank have a group with none.
 pub data Split { rules: List<Source>, groups: List<Group> }
 
+// Each blank is in one group, and a version is usable exactly when it passes in every group.
+pub spec fn is_split_of(groups: [Group], exercise: Exercise) -> Bool {
+  (every group in groups { group.stands_alone(exercise) })
+    and share_out(groups, exercise.blanks.size)
+    and every values: List<Rational> {
+      if values.size == exercise.blanks.size {
+        exercise.accepts(values)
+          == every group in groups { all_pass(group.checks, exercise.given(values)) }
+      }
+    }
+}
+
+pub spec fn share_out(groups: [Group], blank_count: Int) -> Bool {
+  (every blank in 0..blank_count {
+    any group in groups { group.blanks.has(blank) }
+  })
+    and every j in 0..groups.size, i in 0..j, blank in groups[i].blanks {
+      not groups[j].blanks.has(blank)
+    }
+}
+
+// The group has all that its checks need, and no blank twice.
+pub spec fn Group.stands_alone(self, exercise: Exercise) -> Bool {
+  answer = exercise.answer.formula
+  @has_blanks_of(exercise) and not answer.mentions(:answer) and every check in @checks {
+    (@uses_answer or not check.condition.mentions(:answer))
+      and every blank in 0..exercise.blanks.size {
+        @blanks.has(blank) or not check.depends_on(blank, answer)
+      }
+  }
+}
+
+pub spec fn Group.has_blanks_of(self, exercise: Exercise) -> Bool {
+  (every blank in @blanks { blank < exercise.blanks.size })
+    and every j in 0..@blanks.size, i in 0..j { @blanks[i] != @blanks[j] }
+}
+
 pub fn split(exercise: Exercise) -> Split {
+  require exercise.answer.formula.mentions_only_blanks(exercise.blanks.size)
+  claim is_split_of(result.groups, exercise)
+
   rules = [exercise.answer.source]
     + exercise.mistakes.map(mistake => mistake.source)
     + exercise.requirements.map(requirement => requirement.source)
@@ -161,31 +201,102 @@ fn add_parts(edit checks: List<Check>, rule: Size, condition: Condition) {
 }
 
 // To mention the answer is to mention all of its blanks.
-fn Check.mentions(self, answer: Formula) -> Mentions {
+spec fn Check.depends_on(self, blank: Int, answer: Formula) -> Bool {
+  @condition.mentions(:blank(blank))
+    or (@condition.mentions(:answer) and answer.mentions(:blank(blank)))
+}
+
+// A check, and the names that it depends on.
+data Needs { check: Check, blanks: List<Size>, answer: Bool }
+
+fn Check.needs(self, answer: Formula) -> Needs {
+  claim result.check == self and result.answer == @condition.mentions(:answer)
+  claim every blank: Size { result.blanks.has(blank) == @depends_on(blank, answer) }
+
   var mentions = Mentions {}
   @condition.add_mentions(edit mentions)
+  prove mentions.has(:answer) == @condition.mentions(:answer)
   if mentions.answer { answer.add_mentions(edit mentions) }
-  mentions
+  prove mentions.has(:answer) == @condition.mentions(:answer)
+  prove every blank: Size { mentions.has(:blank(blank)) == @depends_on(blank, answer) }
+  Needs { check: self, blanks: mentions.blanks.keys(), answer: mentions.answer }
+}
+
+// Returns a label for each blank, which is the same for blanks that are linked.
+fn linked_labels(needs: [Needs], blank_count: Size) -> List<Size> {
+  claim result.size == blank_count
+  claim every each in needs, blank in each.blanks {
+    if blank < blank_count and each.blanks[0] < blank_count {
+      result[blank] == result[each.blanks[0]]
+    }
+  }
+
+  var links = graph.UnionFind.new()
+  for done, each in needs {
+    invariant every earlier in needs[..done] { are_linked(links, earlier.blanks) }
+
+    for at in 1..each.blanks.size {
+      invariant every earlier in needs[..done] { are_linked(links, earlier.blanks) }
+      invariant are_linked(links, each.blanks.first_items(at))
+
+      _ = links.union(each.blanks[0], each.blanks[at])
+    }
+  }
+
+  links.labels(blank_count)
+}
+
+spec fn are_linked(links: graph.UnionFind, blanks: [Size]) -> Bool {
+  every blank in blanks {
+    links.smallest_in_set(blank) == links.smallest_in_set(blanks[0])
+  }
 }
 
 // Groups come in the order of their first blanks.
 fn grouped(exercise: Exercise, checks: [Check]) -> List<Group> {
-  mentions = checks.map(check => check.mentions(exercise.answer.formula))
-  var links = graph.UnionFind.new()
-  for each in mentions {
-    blanks = each.blanks.keys()
-    for at in 1..blanks.size { _ = links.union(blanks[0], blanks[at]) }
+  proved require not exercise.answer.formula.mentions(:answer)
+  claim every group in result { group.stands_alone(exercise) }
+  claim share_out(result, exercise.blanks.size)
+  claim every check in checks {
+    any group in result { group.checks.has(check) }
   }
 
-  labels = links.labels(exercise.blanks.size)
+  claim every group in result, check in group.checks { checks.has(check) }
+
+  needs = checks.map(check => check.needs(exercise.answer.formula))
+  labels = linked_labels(needs, exercise.blanks.size)
   var groups = Map<Size?, Group>()
-  for blank, label in labels { groups.get_or_insert(label, Group {}).blanks.push(blank) }
-  for at, check in checks {
-    label = mentions[at].blanks.keys().first().map(blank => labels[blank])
-    edit group = groups.get_or_insert(label, Group {})
-    group.checks.push(check)
-    if mentions[at].answer { group.uses_answer = true }
+  for blank, label in labels {
+    invariant are_labeled(groups, labels[..blank])
+    invariant every _, group in groups { group.has_blanks_of(exercise) and group.checks.is_empty() }
+
+    groups.get_or_insert(label, Group {}).blanks.push(blank)
+  }
+
+  for at, each in needs {
+    invariant are_labeled(groups, labels)
+    invariant every _, group in groups { group.stands_alone(exercise) }
+    invariant every _, group in groups, check in group.checks { checks.has(check) }
+    invariant every done in needs[..at] {
+      groups.get(done.label(labels)) is some(group) and group.checks.has(done.check)
+    }
+
+    edit group = groups.get_or_insert(each.blanks.first().map(blank => labels[blank]), Group {})
+    group.checks.push(each.check)
+    if each.answer { group.uses_answer = true }
   }
 
   groups.values()
+}
+
+spec fn Needs.label(self, labels: [Size]) -> Size? { labels.get(try @blanks.first()) }
+
+// Each label's group has just the blanks with that label.
+spec fn are_labeled(groups: Map<Size?, Group>, labels: [Size]) -> Bool {
+  (every label, group in groups, blank in group.blanks {
+    blank < labels.size and label == labels[blank]
+  })
+    and every blank, label in labels {
+      groups.get(label) is some(group) and group.blanks.has(blank)
+    }
 }
