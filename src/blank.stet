@@ -50,6 +50,18 @@ pub proof fn Blank.values_rise(self, low: Int, high: Int) {
   runs_rise(@runs, low, high)
 }
 
+pub spec fn Blank.has(self, value: Rational) -> Bool {
+  any index in 0..@size { @exact(index) == value }
+}
+
+pub spec fn Blank.index_of(self, value: Rational) -> Int {
+  opaque
+
+  claim 0 <= result < @size and (@exact(result) == value) == @has(value)
+
+  range_list(0, @size).find_where(index => @exact(index) == value) else 0
+}
+
 fn Run.value(self, index: Int) -> Number {
   claim result.exact() == @exact(index)
 
@@ -60,6 +72,10 @@ fn Run.value(self, index: Int) -> Number {
 pub fn Blank.value(self, index: Int) -> Number {
   require 0 <= index < @size
   claim result.exact() == @exact(index)
+  claim @index_of(result.exact()) == index by {
+    found = @index_of(result.exact())
+    if found != index { @values_rise(min(found, index), max(found, index)) }
+  }
 
   var rest = index
   for at, run in @runs {

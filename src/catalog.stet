@@ -13,6 +13,7 @@ pub type Catalog {
   pub readonly rules: List<Source>,
   pub readonly parts: List<Part>,
 }
+  claim split.is_split_of(@parts.map(part => part.group), @exercise)
 
 pub fn Catalog.new(take exercise: Exercise) -> Catalog {
   plan = split.split(exercise)

@@ -23,7 +23,25 @@ pub data Exercise {
 // The blanks' values, the right answer, and the answer that each mistake gives.
 pub data Version { values: List<Number>, answer: Number, wrong_answers: List<Number> }
 
-pub fn Exercise.smallest_values(self) -> List<Number> { @blanks.map(blank => blank.value(0)) }
+// Whether each blank has one of its values.
+pub spec fn Exercise.is_combination(self, values: [Rational]) -> Bool {
+  values.size == @blanks.size and every at, blank in @blanks { blank.has(values[at]) }
+}
+
+// Which of its values this blank has.
+pub spec fn Exercise.index_of(self, values: [Rational], blank: Int) -> Int {
+  if 0 <= blank < min(values.size, @blanks.size) {
+    @blanks[blank].index_of(values[blank])
+  } else {
+    0
+  }
+}
+
+pub fn Exercise.smallest_values(self) -> List<Number> {
+  claim @is_combination(all_exact(result))
+
+  @blanks.map(blank => blank.value(0))
+}
 
 // What the mistakes and the conditions see, when the blanks have these values.
 pub spec fn Exercise.given(self, values: [Rational]) -> Given {

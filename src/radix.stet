@@ -62,5 +62,27 @@ pub proof fn digits_are_unique(a: [Int], b: [Int], bases: [Int]) {
   }
 }
 
+// An odometer adds one by turning the wheel at `turned`, and resetting the full ones after it.
+pub proof fn carry_adds_one(before: [Int], after: [Int], bases: [Int], turned: Int) {
+  require before.size == bases.size, after.size == bases.size, 0 <= turned < bases.size
+  require after[..turned] == before[..turned], after[turned] == before[turned] + 1
+  require every at in turned + 1..bases.size { before[at] == bases[at] - 1 and after[at] == 0 }
+  claim value_of(after, bases) == value_of(before, bases) + 1
+
+  last = bases.size - 1
+  if turned < last {
+    carry_adds_one(before[..last], after[..last], bases[..last], turned)
+  }
+}
+
+pub proof fn full_wheels_are_last(choice: [Int], bases: [Int]) {
+  require choice.size == bases.size, every at in 0..bases.size { choice[at] == bases[at] - 1 }
+  claim value_of(choice, bases) == product_of(bases) - 1
+
+  if bases.size > 0 {
+    full_wheels_are_last(choice[..bases.size - 1], bases[..bases.size - 1])
+  }
+}
+
 expect product([24, 60, 60]) == Integer.from_int(86_400)
 expect digits(Integer.from_int(3725), [24, 1, 60, 60]) == [1, 0, 2, 5]

@@ -2,11 +2,13 @@
 //
 // The answer, each mistake and each requirement is a *rule*. A rule is cut into *checks*, which all
 // pass exactly when the rule holds. Two blanks are in one group if a check links them.
+part positions
+
 import big { Integer }
 import graph
 import ./exercise { Exercise, Mistake, Requirement, Source }
 import ./formula { Condition, Formula, Given, Mentions, Name }
-import ./number { Number }
+import ./number { Number, all_exact }
 import ./radix
 import ./rational { Rational }
 
@@ -27,23 +29,6 @@ pub data Group {
 
 pub fn Group.names(self, exercise: Exercise) -> Text {
   @blanks.map(at => exercise.blanks[at].name).join(", ")
-}
-
-pub fn Group.sizes(self, exercise: Exercise) -> List<Int> {
-  @blanks.map(at => Int(exercise.blanks[at].size))
-}
-
-// Returns which of its values each blank has, in the combination at this position.
-pub fn Group.indexes(self, exercise: Exercise, position: Int) -> List<Int> {
-  radix.digits(Integer.from_int(position), @sizes(exercise))
-}
-
-// Sets the group's blanks to the combination at this position.
-pub fn Group.fill(self, edit values: [Number], exercise: Exercise, position: Int) {
-  for wheel, index in @indexes(exercise, position) {
-    at = @blanks[wheel]
-    values[at] = exercise.blanks[at].value(index)
-  }
 }
 
 // `rules` says where each rule was written. Checks that mention no blank have a group with none.

@@ -1,9 +1,9 @@
-// Tries every combination of one group's blanks. They're numbered from 0, and the last blank
-// changes fastest.
+// Tries every combination of one group's blanks.
 import bitset { BitSet }
 import parallel
 import ./exercise { Exercise }
 import ./formula { Scope }
+import ./number { all_exact }
 import ./radix
 import ./split { Group, answer_rule }
 import ./survivors { Survivors }
@@ -36,6 +36,8 @@ pub fn survey(
   rule_count: Size,
   sharing: Sharing = Sharing {},
 ) -> Survey {
+  proved require group.stands_alone(exercise)
+
   size = combinations(exercise, group)
   piece_size = 64 * sharing.words_per_piece
   piece_count = if group.checks.is_empty() { 0 } else { size.ceil_div(piece_size) }
@@ -56,17 +58,23 @@ pub fn survey(
 }
 
 fn try_piece(exercise: Exercise, group: Group, rule_count: Size, start: Int, size: Int) -> Piece {
+  proved require group.stands_alone(exercise)
+
   var tally = Tally.new(rule_count), rejected = List.filled(size.ceil_div(64), u64(0))
   var indexes = group.indexes(exercise, start)
   var scope = Scope { blanks: exercise.smallest_values() }
   group.fill(edit scope.blanks, exercise, start)
   for offset in 0..size {
+    spec values = all_exact(scope.blanks)
+
+    invariant exercise.is_combination(values) and indexes == group.indexes_of(values, exercise)
+
     if group.uses_answer { scope.answer = exercise.answer.formula.value(scope) }
     if tally.count_broken_rules(group, scope) > 0 {
       rejected[offset / 64] |= u64(1) << (offset % 64)
     }
 
-    advance(edit indexes, edit scope, exercise, group)
+    group.advance(edit indexes, edit scope.blanks, exercise)
   }
 
   Piece { tally, rejected }
@@ -94,14 +102,4 @@ fn Tally.count_broken_rules(edit self, group: Group, scope: Scope) -> Int {
 
   if broken == 1 { @breaking_only[last_broken] += 1 }
   broken
-}
-
-// Moves on to the next combination, as an odometer does.
-fn advance(edit indexes: [Int], edit scope: Scope, exercise: Exercise, group: Group) {
-  for wheel, at in reverse group.blanks {
-    blank = exercise.blanks[at]
-    indexes[wheel] = if indexes[wheel] + 1 == blank.size { 0 } else { indexes[wheel] + 1 }
-    scope.blanks[at] = blank.value(indexes[wheel])
-    if indexes[wheel] != 0 { return }
-  }
 }
