@@ -67,6 +67,23 @@ proof fn Check.depends_only_on_its_blanks(self, a: [Rational], b: [Rational], ex
   @condition.depends_only_on_mentions(exercise.given(a), exercise.given(b))
 }
 
+// So it does no harm if the answer is left over from the last combination.
+pub proof fn Group.ignores_stale_answer(self, stale: Given, exercise: Exercise) {
+  require @stands_alone(exercise)
+  claim exercise.answer.formula.meaning(stale) == exercise.given(stale.blanks).answer
+  claim @uses_answer or all_pass(@checks, stale) == @passes(stale.blanks, exercise)
+
+  fresh = exercise.given(stale.blanks)
+  exercise.answer.formula.depends_only_on_mentions(stale, Given { blanks: stale.blanks })
+  if not @uses_answer {
+    prove every check in @checks {
+      check.condition.is_true(stale) == check.condition.is_true(fresh)
+    } by {
+      check.condition.depends_only_on_mentions(stale, fresh)
+    }
+  }
+}
+
 pub fn Group.sizes(self, exercise: Exercise) -> List<Int> {
   claim result == @bases(exercise)
 
@@ -82,7 +99,6 @@ pub fn Group.indexes(self, exercise: Exercise, position: Int) -> List<Int> {
 pub fn Group.fill(self, edit values: [Number], exercise: Exercise, position: Int) {
   proved require @has_blanks_of(exercise) and exercise.is_combination(all_exact(values))
   claim exercise.is_combination(all_exact(values))
-  claim @indexes_of(all_exact(values), exercise) == @indexes(exercise, position)
   claim if 0 <= position < @size(exercise) { @position_of(all_exact(values), exercise) == position }
   claim every at in 0..values.size { @blanks.has(at) or values[at] == (old values)[at] }
 

@@ -2,6 +2,8 @@
 import big { Integer }
 
 pub spec fn product_of(bases: [Int]) -> Int {
+  claim if every base in bases { base > 0 } { result > 0 }
+
   base = bases.last() else return 1
   product_of(bases[..bases.size - 1]) * base
 }

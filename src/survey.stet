@@ -1,10 +1,12 @@
 // Tries every combination of one group's blanks.
 import bitset { BitSet }
 import parallel
+import ./blank { Count }
 import ./exercise { Exercise }
 import ./formula { Scope }
 import ./number { all_exact }
 import ./radix
+import ./rational { Rational }
 import ./split { Group, answer_rule }
 import ./survivors { Survivors }
 
@@ -20,15 +22,27 @@ pub data Tally {
 pub data TooManyCombinations { blanks: Text }
 
 pub fn combinations(exercise: Exercise, group: Group) -> Int {
+  claim if succeeds { result == group.size(exercise) and result > 0 }
+
   radix.product(group.sizes(exercise)).to_int()
     else fail TooManyCombinations { blanks: group.names(exercise) }
 }
 
 // The cores share a round's pieces. Working in rounds keeps few results in memory at once.
-pub data Sharing { words_per_piece: Int = 64, pieces_per_round: Int = 1024 }
+pub data Sharing { words_per_piece: Count = 64, pieces_per_round: Count = 1024 }
 
 // A piece's tally, and a bit for each of its combinations, which is set if it's rejected.
 data Piece { tally: Tally, rejected: List<u64> }
+
+// There's a mark for each of the group's combinations, which is set just if one of its checks
+// fails.
+pub spec fn are_marks_of(usable: Survivors, group: Group, exercise: Exercise) -> Bool {
+  usable.size == group.size(exercise) and every values: List<Rational> {
+    if exercise.is_combination(values) {
+      usable.rejected.has(group.position_of(values, exercise)) != group.passes(values, exercise)
+    }
+  }
+}
 
 pub fn survey(
   exercise: Exercise,
@@ -37,42 +51,133 @@ pub fn survey(
   sharing: Sharing = Sharing {},
 ) -> Survey {
   proved require group.stands_alone(exercise)
+  claim if succeeds { are_marks_of(result.usable, group, exercise) }
 
   size = combinations(exercise, group)
   piece_size = 64 * sharing.words_per_piece
   piece_count = if group.checks.is_empty() { 0 } else { size.ceil_div(piece_size) }
-  var tally = Tally.new(rule_count), rejected = List<u64>()
-  for first in 0..piece_count by sharing.pieces_per_round {
+  var tally = Tally.new(rule_count), rejected = List<u64>(), first = 0
+  while first < piece_count {
+    invariant are_marks(rejected, 0, min(first * piece_size, size), group, exercise)
+
     pieces = parallel.filled_by(min(sharing.pieces_per_round, piece_count - first), at => {
       start = (first + at) * piece_size
       try_piece(exercise, group, rule_count, start, min(piece_size, size - start))
     })
 
-    for piece in pieces {
+    for at, piece in pieces {
+      spec start = (first + at) * piece_size
+
+      invariant are_marks(rejected, 0, min(start, size), group, exercise)
+
+      proof marks_join(
+        rejected,
+        piece.rejected,
+        start,
+        min(piece_size, size - start),
+        group,
+        exercise,
+      )
       tally.add(piece.tally)
       rejected.extend(piece.rejected)
     }
+
+    first += pieces.size
   }
 
-  Survey { usable: Survivors.new(size, BitSet.of_words(rejected)), tally }
+  Survey { usable: Survivors.new(size, as_set(rejected)), tally }
+}
+
+spec fn has_bit(words: [u64], at: Int) -> Bool {
+  at >= 0 and words.get(at / 64) is some(word) and ((word >> (at % 64)) & 1) == 1
+}
+
+// Whether the words have the right bit for each of `size` combinations, from the one at `start`.
+spec fn are_marks(words: [u64], start: Int, size: Int, group: Group, exercise: Exercise) -> Bool {
+  words.size == (size + 63) / 64 and begins_with_marks(words, start, size, group, exercise)
+}
+
+spec fn begins_with_marks(
+  words: [u64],
+  start: Int,
+  size: Int,
+  group: Group,
+  exercise: Exercise,
+) -> Bool {
+  every values: List<Rational> {
+    offset = group.position_of(values, exercise) - start
+    if exercise.is_combination(values) and 0 <= offset < size {
+      has_bit(words, offset) != group.passes(values, exercise)
+    }
+  }
+}
+
+proof fn marks_join(
+  done: [u64],
+  next: [u64],
+  start: Int,
+  size: Int,
+  group: Group,
+  exercise: Exercise,
+) {
+  require start >= 0, start % 64 == 0, size >= 0
+  require are_marks(done, 0, start, group, exercise), are_marks(next, start, size, group, exercise)
+  claim are_marks(done + next, 0, start + size, group, exercise)
+
+  prove every at in 0..start + size {
+    has_bit(done + next, at)
+      == if at < start { has_bit(done, at) } else { has_bit(next, at - start) }
+  }
+}
+
+fn as_set(take words: List<u64>) -> BitSet {
+  claim every at: Int { result.has(at) == has_bit(words, at) }
+
+  BitSet.of_words(words)
+}
+
+fn set_bit(edit words: [u64], at: Size) {
+  claim every other: Int {
+    has_bit(words, other) == (other == at or has_bit(old words, other))
+  }
+
+  words[at / 64] |= u64(1) << (at % 64)
 }
 
 fn try_piece(exercise: Exercise, group: Group, rule_count: Size, start: Int, size: Int) -> Piece {
-  proved require group.stands_alone(exercise)
+  proved require group.stands_alone(exercise) and 0 <= start < start + size <= group.size(exercise)
+  claim if succeeds { are_marks(result.rejected, start, size, group, exercise) }
 
   var tally = Tally.new(rule_count), rejected = List.filled(size.ceil_div(64), u64(0))
   var indexes = group.indexes(exercise, start)
   var scope = Scope { blanks: exercise.smallest_values() }
   group.fill(edit scope.blanks, exercise, start)
+  proof radix.digits_are_unique(
+    indexes,
+    group.indexes_of(all_exact(scope.blanks), exercise),
+    group.bases(exercise),
+  )
   for offset in 0..size {
     spec values = all_exact(scope.blanks)
 
     invariant exercise.is_combination(values) and indexes == group.indexes_of(values, exercise)
+    invariant if offset < size { group.position_of(values, exercise) == start + offset }
+    invariant begins_with_marks(rejected, start, offset, group, exercise)
+    invariant every later in offset..size { not has_bit(rejected, later) }
 
+    spec stale = scope.exact()
     if group.uses_answer { scope.answer = exercise.answer.formula.value(scope) }
-    if tally.count_broken_rules(group, scope) > 0 {
-      rejected[offset / 64] |= u64(1) << (offset % 64)
+    proof group.ignores_stale_answer(stale, exercise)
+    prove split.all_pass(group.checks, scope.exact()) == group.passes(values, exercise)
+    prove every other: List<Rational> {
+      if exercise.is_combination(other) and group.position_of(other, exercise) == start + offset {
+        group.passes(other, exercise) == group.passes(values, exercise)
+      }
+    } by {
+      group.position_settles(other, values, exercise)
     }
+
+    if tally.count_broken_rules(group, scope) > 0 { set_bit(edit rejected, offset) }
 
     group.advance(edit indexes, edit scope.blanks, exercise)
   }
@@ -91,8 +196,13 @@ fn Tally.add(edit self, other: Tally) {
 
 // Adds one combination to the totals, and returns how many rules it counts against.
 fn Tally.count_broken_rules(edit self, group: Group, scope: Scope) -> Int {
+  claim if succeeds { (result > 0) != split.all_pass(group.checks, scope.exact()) }
+
   var broken = 0, last_broken = -1
-  for check in group.checks {
+  for at, check in group.checks {
+    invariant broken >= 0 and (broken > 0 or last_broken == -1)
+    invariant (broken > 0) != split.all_pass(group.checks[..at], scope.exact())
+
     if check.rule == last_broken or check.condition.is_met(scope) { continue }
     broken += 1
     last_broken = check.rule
