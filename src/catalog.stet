@@ -1,7 +1,9 @@
 // All the usable versions of an exercise. A version is one usable combination from each group.
 import big { Integer }
 import ./exercise { Exercise, Source, Version }
+import ./number { Number, all_exact }
 import ./radix
+import ./rational { Rational }
 import ./split { Group }
 import ./survey { Survey }
 import ./survivors
@@ -14,8 +16,13 @@ pub type Catalog {
   pub readonly parts: List<Part>,
 }
   claim split.is_split_of(@parts.map(part => part.group), @exercise)
+  claim every part in @parts {
+    survey.are_marks_of(part.survey.usable, part.group, @exercise)
+  }
 
 pub fn Catalog.new(take exercise: Exercise) -> Catalog {
+  claim if succeeds { result.exercise == exercise }
+
   plan = split.split(exercise)
   parts = plan.groups.map(group => Part {
     group,
@@ -50,14 +57,94 @@ fn Catalog.positions(self, number: Integer) -> List<Int> {
   found
 }
 
+// Returns what's in the blanks of the version with this number.
+fn Catalog.values(self, number: Integer) -> List<Number> {
+  require @has(number)
+  claim @exercise.is_usable(all_exact(result))
+    and @version_number(all_exact(result)) == number.value()
+
+  positions = @positions(number)
+  var values = @exercise.smallest_values()
+  for at, position in positions {
+    invariant @exercise.is_combination(all_exact(values))
+    invariant every done in 0..at {
+      @parts[done].group.position_of(all_exact(values), @exercise) == positions[done]
+    }
+
+    spec before = all_exact(values)
+    @parts[at].group.fill(edit values, @exercise, position)
+    prove every done in 0..at {
+      @parts[done].group.position_of(all_exact(values), @exercise) == positions[done]
+    } by {
+      @parts[done].group.ignores_other_blanks(before, all_exact(values), @exercise)
+    }
+  }
+
+  prove @positions_of(all_exact(values)) == positions
+  proof marks_agree_with_the_rules(self, all_exact(values))
+  values
+}
+
 pub fn Catalog.version(self, number: Integer) -> Version {
   require @has(number)
 
-  var values = @exercise.smallest_values()
-  for at, position in @positions(number) { @parts[at].group.fill(edit values, @exercise, position) }
+  // The number can be worked out from the blanks' values.
+  claim if succeeds {
+    values = all_exact(result.values)
+    @exercise.is_usable(values) and @version_number(values) == number.value()
+  }
 
-  // The whole exercise is checked again, so a bug in splitting it can't print a bad version.
-  @exercise.version(values) else panic("a version that passes every group's checks is usable")
+  @exercise.version(@values(number))
+    else panic("a version that passes every group's checks is usable")
+}
+
+spec fn Catalog.positions_of(self, values: [Rational]) -> [Int] {
+  @parts.map(part => part.group.position_of(values, @exercise))
+}
+
+pub spec fn Catalog.version_number(self, values: [Rational]) -> Int {
+  @number_of(@positions_of(values))
+}
+
+// No usable version is left out: each has its own number from 1 to the count. Each of those numbers
+// also names one, as `Catalog.version` claims, so the count is exact.
+pub proof fn each_version_has_its_own_number(catalog: Catalog, a: [Rational], b: [Rational]) {
+  require catalog.exercise.is_usable(a), catalog.exercise.is_usable(b)
+  claim 1 <= catalog.version_number(a) <= catalog.count().value()
+  claim if catalog.version_number(a) == catalog.version_number(b) { a == b }
+
+  marks_agree_with_the_rules(catalog, a)
+  marks_agree_with_the_rules(catalog, b)
+  (a_positions, b_positions) = (catalog.positions_of(a), catalog.positions_of(b))
+  each_choice_has_its_own_number(catalog, a_positions, b_positions)
+  if a_positions == b_positions {
+    prove every at, part in catalog.parts {
+      every blank in part.group.blanks { a.get(blank) == b.get(blank) }
+    } by {
+      prove a_positions[at] == b_positions[at]
+      part.group.position_settles(a, b, catalog.exercise)
+    }
+  }
+}
+
+// Versions with different numbers have different amounts in some blank.
+pub proof fn versions_differ_in_a_blank(catalog: Catalog, a: [Number], b: [Number]) {
+  require catalog.exercise.is_usable(all_exact(a)), catalog.exercise.is_usable(all_exact(b))
+  require catalog.version_number(all_exact(a)) != catalog.version_number(all_exact(b))
+  claim any at, value in a { not value.exact().is_same_amount(b[at].exact()) }
+
+  prove every at, value in a {
+    value == b[at] or not value.exact().is_same_amount(b[at].exact())
+  } by {
+    value.equals_by_value(b[at])
+  }
+
+  prove a != b
+}
+
+proof fn marks_agree_with_the_rules(catalog: Catalog, values: [Rational]) {
+  require catalog.exercise.is_combination(values)
+  claim catalog.is_usable(catalog.positions_of(values)) == catalog.exercise.accepts(values)
 }
 
 // Whether these are the positions of one usable combination in each group.
@@ -70,7 +157,7 @@ spec fn Catalog.is_usable(self, positions: [Int]) -> Bool {
 
 spec fn Catalog.ranks_of(self, positions: [Int]) -> [Int] {
   range_list(0, min(positions.size, @parts.size))
-    .map(at => survivors.kept_before(@parts[at].survey.usable.rejected, positions[at]))
+    .map(at => @parts[at].survey.usable.rank_of(positions[at]))
 }
 
 spec fn Catalog.number_of(self, positions: [Int]) -> Int {
@@ -78,7 +165,7 @@ spec fn Catalog.number_of(self, positions: [Int]) -> Int {
 }
 
 // Each choice of usable combinations has a number from 1 to the count, and no other choice has it.
-pub proof fn each_version_has_its_own_number(catalog: Catalog, a: [Int], b: [Int]) {
+proof fn each_choice_has_its_own_number(catalog: Catalog, a: [Int], b: [Int]) {
   require catalog.is_usable(a), catalog.is_usable(b)
   claim 1 <= catalog.number_of(a) <= catalog.count().value()
   claim if catalog.number_of(a) == catalog.number_of(b) { a == b }

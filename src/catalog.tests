@@ -1,6 +1,5 @@
 import ./exercise_file
 import ./model { Sample }
-import ./number { Number }
 
 fn versions(catalog: Catalog) -> List<Version> {
   count = catalog.count().to_int() else panic("the exercise is small")

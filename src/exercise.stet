@@ -52,12 +52,16 @@ pub spec fn Mistake.is_wrong(self, given: Given, right: Rational) -> Bool {
   @formula.meaning(given) is some(wrong) and not wrong.is_same_amount(right)
 }
 
-// Whether these values make a usable version. The claims about the count are in terms of this.
+// Whether these values obey all the rules. The claims about the count are in terms of this.
 pub spec fn Exercise.accepts(self, values: [Rational]) -> Bool {
   given = @given(values)
   given.answer is some(right)
     and (every mistake in @mistakes { mistake.is_wrong(given, right) })
     and every requirement in @requirements { requirement.condition.is_true(given) }
+}
+
+pub spec fn Exercise.is_usable(self, values: [Rational]) -> Bool {
+  @is_combination(values) and @accepts(values)
 }
 
 pub proof fn no_version_divides_by_zero(exercise: Exercise, values: [Rational]) {

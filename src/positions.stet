@@ -67,7 +67,14 @@ proof fn Check.depends_only_on_its_blanks(self, a: [Rational], b: [Rational], ex
   @condition.depends_only_on_mentions(exercise.given(a), exercise.given(b))
 }
 
-// So it does no harm if the answer is left over from the last combination.
+pub proof fn Group.ignores_other_blanks(self, a: [Rational], b: [Rational], exercise: Exercise) {
+  require a.size == b.size, every at in @blanks { a.get(at) == b.get(at) }
+  claim @position_of(a, exercise) == @position_of(b, exercise)
+
+  prove @indexes_of(a, exercise) == @indexes_of(b, exercise)
+}
+
+// It does no harm if the answer is left over from the last combination.
 pub proof fn Group.ignores_stale_answer(self, stale: Given, exercise: Exercise) {
   require @stands_alone(exercise)
   claim exercise.answer.formula.meaning(stale) == exercise.given(stale.blanks).answer

@@ -59,6 +59,10 @@ pub fn Survivors.new(size: Int, take rejected: BitSet) -> Survivors {
   Survivors { size, rejected, count: size - (blocks * block_size - kept), before_block }
 }
 
+pub spec fn Survivors.rank_of(self, position: Int) -> Int {
+  if 0 <= position < @size { kept_before(@rejected, position) } else { 0 }
+}
+
 // Returns the survivor that has `rank` others before it.
 pub fn Survivors.position(self, rank: Int) -> Int {
   require 0 <= rank < @count
