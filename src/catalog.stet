@@ -34,7 +34,15 @@ pub fn Catalog.new(take exercise: Exercise) -> Catalog {
 
 fn Catalog.usable_counts(self) -> List<Int> { @parts.map(part => part.survey.usable.count) }
 
-pub fn Catalog.count(self) -> Integer { radix.product(@usable_counts()) }
+pub spec fn Catalog.size(self) -> Int {
+  radix.product_of(@parts.map(part => part.survey.usable.count))
+}
+
+pub fn Catalog.count(self) -> Integer {
+  claim result.value() == @size()
+
+  radix.product(@usable_counts())
+}
 
 // Versions are numbered from 1 to the count.
 pub fn Catalog.has(self, number: Integer) -> Bool {

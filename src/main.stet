@@ -6,7 +6,7 @@ import system
 import ./batch
 import ./catalog { Catalog }
 import ./exercise_file
-import ./number { PowerTooLarge }
+import ./number { PowerTooLarge, all_exact }
 import ./report
 import ./sheet
 import ./split
@@ -64,6 +64,17 @@ fn print_report(catalog: Catalog) { io.with_stdout(add => add(report.report(cata
 
 // Prints nothing unless every number names a version.
 fn print_versions(catalog: Catalog, numbers: [Integer], no_answers: Bool) {
+  // The questions are those of the usable versions that have these numbers, in order.
+  claim before sheet.question(exercise, number, version) {
+    values = all_exact(version.values)
+    numbers.get(sheet.question.calls.size) == number
+      and exercise.is_usable(values)
+      and catalog.version_number(values) == number.value()
+  }
+
+  claim if succeeds { sheet.question.calls.size == numbers.size }
+  claim (fails Refused) == any number in numbers { not (1 <= number.value() <= catalog.size()) }
+
   if numbers.first_where(number => not catalog.has(number)) is some(missing) {
     fail Refused { reason: "there's no version {missing}: the exercise has {usable_text(catalog)}" }
   }
@@ -79,6 +90,13 @@ fn print_versions(catalog: Catalog, numbers: [Integer], no_answers: Bool) {
 }
 
 fn print_batch(catalog: Catalog, size: BatchSize, options: Batch) {
+  claim (fails Refused) == (size.value() > catalog.size())
+  claim if succeeds { print_versions.calls.size == 1 }
+  claim before print_versions(_, numbers, _) {
+    numbers.size == size.value()
+      and every i in 0..numbers.size, j in 0..i { numbers[i].value() != numbers[j].value() }
+  }
+
   numbers = batch.draw(catalog.count(), size, options.seed) else fail Refused {
     reason: "can't make a batch of {size}: the exercise has {usable_text(catalog)}",
   }
