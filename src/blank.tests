@@ -62,4 +62,13 @@ test "a blank that's accepted has each written value once" (ranges: List<(i8, u8
 test "a thousands separator isn't taken for a list" {
   expect values(each("1..1,000", "2,500")).starts_with("write 1000 with no comma")
   expect values("2,50, 500") == "2 50 500"
+  expect values("2,5000") == "2 5000"
+}
+
+test "the longest decimal sets the places, wherever it's written" {
+  expect values(each("0.25, 0.5", "0.5, 0.25")) == "0.25 0.50"
+}
+
+test "a range needs a step if either of its ends isn't whole" {
+  expect values(each("0.5..3", "1..5/2")).starts_with("a range whose ends aren't whole")
 }

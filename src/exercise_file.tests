@@ -51,7 +51,7 @@ test "a bad line is refused, with its place" {
     == "line 2, column 10: expected an operator or the end of the line (write * to multiply)"
   expect problem("blank a: 1\nblank a: 2") == "line 2, column 7: there's already a blank named a"
   expect problem("blank 2a: 1") == "line 1, column 7: expected the blank's name"
-  name = each("answer", "or", "sqrt", "min")
+  name = each("answer", "and", "or", "not", "sqrt", "min")
   expect problem("blank {name}: 1") == "line 1, column 7: a blank can't be named {name}"
   expect problem("answer: " + "(".repeat(1000)) == "line 1: this is nested too deeply"
 }
@@ -68,4 +68,10 @@ test "a damaged file is read or refused, and never panics" (position: u16, new_b
   at = Int(position) % bytes.size
   if new_byte is some(byte) { bytes[at] = byte } else { bytes.truncate(at) }
   _ = problem(bytes.utf8_lossy())
+}
+
+test "each blank has to be in the wording" {
+  (shown, hidden) = each(("a", "b"), ("b", "a"))
+  expect problem("wording: \{{shown}}\nanswer: a\nblank a: 1..2\nblank b: 1..2")
+    == "the wording has no \{{hidden}}, so different versions would read the same"
 }

@@ -115,3 +115,7 @@ test "a power with too many digits fails, and isn't mistaken for one with no val
   expect Number.of(2).power(Number.of(1_000_000)) is not none
   expect Number.of(2).power(Number.of(each(1_000_001, Int.min_value()))) fails PowerTooLarge {}
 }
+
+test "a power of 300,000 digits works" {
+  expect Number.of(1000).power(Number.of(100_000)) is not none
+}

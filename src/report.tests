@@ -72,3 +72,9 @@ test "an estimate is called one" {
   expect answer_share(found, Integer.from_int(5_000_000))
     == "Warning: one answer dominates. It's 0 in 70.0% of a random sample of 1,000 versions.\n"
 }
+
+test "of lines that tie, the earliest is named" {
+  expect report_on("answer: a\nrequire: a != 1\nmistake: 2").contains(
+    "Line 5 throws away the most: require: a != 1\nDropping line 5 would bring back the most: 200."
+  )
+}

@@ -31,3 +31,27 @@ test "blanks that would run together are refused" {
   expect filled(`{a}0{a}`) == "5: a reader couldn't tell where a ends and a begins"
   expect filled(`{part}/{a}`) == "8: a reader couldn't tell where part ends and a begins"
 }
+
+test "if a wording is accepted, its versions all read differently" {
+  kinds = [
+    "-1, 1, 11, 111, 1111",
+    "-1.1, 1, 1.1, 11.1, 111.1",
+    "-1, 1, 11, 1/2, 1/21, 1/211, 2/3, 3",
+  ]
+  blanks = [blank_of("x", "1"), blank_of("a", kinds[each(0..3)]), blank_of("b", kinds[each(0..3)])]
+  var accepted = List<Str>()
+  for between in ["", "1", "11", "/", "1/", "/1", ".", ".1", "-", " "] {
+    var wording = Wording.new(), input = scan.new("\{x} \{a}{between}\{b}"), texts = Set<Text>()
+    wording.read_line(edit input, blanks) catch _ { continue }
+    accepted.push(between)
+    for a in 0..blanks[1].size {
+      for b in 0..blanks[2].size {
+        texts.add(wording.filled(blanks, [Number.of(1), blanks[1].value(a), blanks[2].value(b)]))
+      }
+    }
+
+    expect texts.size == blanks[1].size * blanks[2].size
+  }
+
+  expect accepted.last_items(4) == [".", ".1", "-", " "]
+}

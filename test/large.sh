@@ -44,3 +44,12 @@ answer: floor(min(a, b) / 900000000000000000)
 END
 expect_equal "$("$PROGRAM" count wide)" 1000000000000000000000000000000000000
 "$PROGRAM" report wide | grep -q "^Warning: one answer dominates. It's 0 in 9[89]\..% of a random"
+
+# The commonest answer is exact up to a million combinations, and sampled beyond that.
+commonest() {
+  printf 'wording: {a}\nblank a: 1..%s\nanswer: min(a, 2)\n' "$1" > million
+  "$PROGRAM" report million | tail -n 1
+}
+expect_equal "$(commonest 1000000)" \
+  "Warning: one answer dominates. It's 2 in 999,999 of the 1,000,000 versions (>99.9%)."
+commonest 1000001 | grep -q "It's 2 in .* of a random sample of 100,000 versions.$"
