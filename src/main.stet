@@ -21,7 +21,22 @@ type Command =
   | show(file: cli.File, numbers: Numbers, Show)  // print the versions that have these numbers
   | batch(file: cli.File, size: BatchSize, Batch)  // print this many different versions
 
-type Numbers = List<Integer> where it.size > 0
+// An Integer is only read up to 5,000 digits, but every version has to be within reach.
+data VersionNumber { value: Integer }
+
+VersionNumber is Shown {
+  fn text(self) -> Text { @value.decimal() }
+}
+
+VersionNumber is FromText {
+  misfit = "must be a whole number"
+
+  fn read(text: Str) -> VersionNumber? {
+    VersionNumber { value: try Integer.parse_decimal(text, text.size) }
+  }
+}
+
+type Numbers = List<VersionNumber> where it.size > 0
 type BatchSize = Integer where it.sign() > 0, "must be at least 1"
 
 data Show {
@@ -113,7 +128,8 @@ fn run(command: Command) {
   match command {
     :report(file) => print_report(load(file))
     :count(file) => Console.print("{load(file).count()}")
-    :show(file, numbers, show) => print_versions(load(file), numbers, show.no_answers)
+    :show(file, numbers, show) =>
+      print_versions(load(file), numbers.map(number => number.value), show.no_answers)
     :batch(file, size, options) => print_batch(load(file), size, options)
   }
 }

@@ -101,6 +101,16 @@ test "a version's number may have any size" with scenarios {
   })
 }
 
+test "show takes a number of over 5,000 digits, if a batch printed it" with scenarios {
+  with_exercise(sum_of_blanks(280, "1..1000000000000000000"), () => {
+    printed = run_command("batch in 1").stdout
+    number = printed.cut('\n').0.trim_prefix("Version ")
+    expect number.size > 5000
+    expect run_command("show in {number}") == CommandResult { stdout: printed }
+    expect run_command("show in 1.5") == failure(2, "NUMBERS must be a whole number (see --help)")
+  })
+}
+
 test "a batch prints different exercises, each as show would" with scenarios {
   with_exercise(speed, () => {
     printed = run_command("batch in 14").stdout
