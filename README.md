@@ -91,22 +91,40 @@ usable combinations, the commonest answer is estimated from a sample, and the re
 counts and costs are always exact.
 
 ## What's proved, and what's tested
-**Proved**
-- The check that a version passes just before it's printed refuses it if a listed mistake has no
-  value or gives the right answer, or if a condition isn't met. If the answer has a value, it refuses
-  for no other reason.
-- A formula has no value if a `/` or a `mod` anywhere in it divides by zero.
-- The numbers from 1 to the count pair off, one to one, with the ways to choose a combination that
-  was marked usable from each group.
-- The numbers drawn for a batch all differ, are from 1 to the count, and are as many as were asked
-  for. The draw is refused exactly when too few exist.
+**Proved,** for every exercise once it has been read:
+- **The count is exact.** The numbers from 1 to the count pair off, one to one, with the combinations
+  of the blanks' values that the whole exercise accepts. So no usable version is left out, and two
+  numbers always differ in some blank's value. This covers splitting the blanks into groups, trying
+  them on several cores, and finding a version by its number.
+- **A combination is accepted** exactly when the answer has a value, each listed mistake has a
+  different value, and each condition is true.
+- **No usable version divides by zero** anywhere in its answer, its mistakes or its conditions, whether
+  by `/`, `mod` or a negative power of 0.
+- **Arithmetic is exact.** Every operator, function and comparison gives what its definition on
+  fractions does, and a root is found whenever it's a fraction. Each value has one form, so a mistake
+  can't pass by giving the right answer in another.
+- **A batch never repeats a version,** has as many as were asked for, and is refused exactly when too
+  few exist. `show` picks the versions that have your numbers, and is refused exactly when one of those
+  isn't from 1 to the count.
 
-**Checked at run time:** each version that's printed goes through that check against the whole
-exercise. If splitting the blanks had let a bad one through, the program would stop with an error.
+**Where the proofs stop**
+- They start from the blanks and formulas as they were read, and end at the count and the values that
+  are handed over to be printed.
+- They're about work that finishes. They don't show that it ends, that it never crashes, or when it
+  stops at a limit, such as a power that's too large.
+- They rely on the claims of Stet's own libraries, and on the definitions in src/rational.stet,
+  src/meaning.stet and `Exercise.accepts`. The model below tests the same results without those
+  definitions.
+
+**Checked at run time:** the answer's formula names only blanks, which the proof of the count needs.
+Each version is also checked against the whole exercise once more, as its answers are worked out.
 
 **Only tested**
-- Splitting the blanks, marking the usable combinations and turning one into the blanks' values, and
-  so the count itself, along with each line's cost and the commonest answer. These are compared with
-  a separate model that tries every combination of hundreds of random exercises.
-- The arithmetic, including telling whether two answers are equal and whether a condition is met.
-- Reading the file, the printed text, and that different versions read differently.
+- Reading the file and the command line, including which values a range stands for.
+- Each line's cost, the commonest answer, and the warning about it.
+- The printed text, and that different versions read differently.
+- That a batch is evenly drawn, and follows its seed.
+
+The versions, their answers, the costs and the commonest answer are compared with a separate model
+(src/model.tests), which tries every combination of hundreds of random exercise files. Those have
+every operator, function and comparison, chains, steps, lists, fractions and decimals.
