@@ -129,7 +129,6 @@ pub proof fn each_version_has_its_own_number(catalog: Catalog, a: [Rational], b:
     prove every at, part in catalog.parts {
       every blank in part.group.blanks { a.get(blank) == b.get(blank) }
     } by {
-      prove a_positions[at] == b_positions[at]
       part.group.position_settles(a, b, catalog.exercise)
     }
   }
@@ -146,8 +145,6 @@ pub proof fn versions_differ_in_a_blank(catalog: Catalog, a: [Number], b: [Numbe
   } by {
     value.equals_by_value(b[at])
   }
-
-  prove a != b
 }
 
 proof fn marks_agree_with_the_rules(catalog: Catalog, values: [Rational]) {

@@ -87,9 +87,6 @@ pub fn of_ints(a: Int, b: Int) -> Int {
   proof if common > 0 {
     found = euclid(a, b)
     divides_both(a, b)
-    prove found.gcd <= max(max(a, -a), max(b, -b))
-    prove common % found.gcd == 0
-    is_at_most(found.gcd, common, common / found.gcd)
     is_at_most(common, found.gcd, found.a_weight * (a / common) + found.b_weight * (b / common))
   }
 
@@ -138,8 +135,6 @@ fn take_many_steps(edit x: Nat, edit y: Nat) -> Bool {
   if min(first.head, second.head) <= least_head { return false }
 
   while second.head > least_head {
-    invariant gcd_of(first.value(x, y), second.value(x, y)) == gcd_of(x.value(), y.value())
-
     quotient = first.head / second.head
     rest = Blend {
       of_x: first.of_x - quotient * second.of_x,
@@ -209,7 +204,6 @@ fn Blend.apply(self, x: Nat, y: Nat) -> Nat? {
     invariant limbs_value(limbs) == @value(x, y)
 
     _ = limbs.pop()
-    proof big.value_after_push(limbs, 0)
   }
 
   Nat { limbs }

@@ -59,8 +59,6 @@ pub proof fn Number.equals_by_value(self, other: Number) {
 pub fn Number.of(whole: Int) -> Number {
   claim result.exact() == rational.whole(whole)
 
-  proof divisors.coprime_with_one(whole)
-
   if SmallTop.of(whole) is some(top) { return Number { form: :small(top, 1) } }
   of_integer(Integer.from_int(whole))
 }
@@ -68,7 +66,6 @@ pub fn Number.of(whole: Int) -> Number {
 fn of_integer(take whole: Integer) -> Number {
   claim result.exact() == rational.whole(whole.value())
 
-  proof divisors.coprime_with_one(whole.value())
   of_lowest_terms(whole, Integer.from_int(1))
 }
 
@@ -109,14 +106,11 @@ fn reduced(take top: Integer, take bottom: Integer) -> Number {
 
 fn reduced_ints(top: Int, bottom: Int) -> Number {
   require top > Int.min_value(), bottom > 0
-  claim result.exact() == rational.ratio(top, bottom) by {
-    rational.ratio_is_unique(result.exact(), top, bottom)
-  }
+  claim result.exact() == rational.ratio(top, bottom)
 
   if bottom == 1 { return Number.of(top) }
   common = divisors.of_ints(top, bottom)
   if SmallTop.of(top / common) is some(a) and SmallBottom.of(bottom / common) is some(b) {
-    proof divisors.divides_both(top, bottom)
     proof divisors.coprime_after_dividing(top, bottom, common, a, b)
     return Number { form: :small(a, b) }
   }
@@ -155,8 +149,6 @@ pub fn parse(text: Str) -> Number? {
 
 pub fn Number.is_zero(self) -> Bool {
   claim result == (@exact().top == 0)
-
-  proof if @top() == 0 { divisors.lowest_bottom_is_least(0, @bottom(), 0, 1) }
 
   @form is :small(0, _)
 }
@@ -314,7 +306,6 @@ fn small_square_root(top: Int, bottom: Int) -> Number? {
   if top < 0 { return none }
   (a, b) = (try roots.exact_square_root(top), try roots.exact_square_root(bottom))
   proof divisors.coprime_powers(a, b, 2, 1)
-  proof rational.ratio_is_unique(Rational { top: a, bottom: b }, a, b)
   proof if top == 0 { rational.ratio_is_unique(Rational { top, bottom }, a, b) }
   reduced_ints(a, b)
 }
@@ -341,7 +332,6 @@ fn Number.large_power(self, exponent: Number) -> Number? {
     by.bottom.value(),
     by.top.magnitude.value(),
   )
-  proof divisors.signs_are_ignored(top.value(), bottom.value())
   of_lowest_terms(Integer.from_sign_and_magnitude(is_negative, top), bottom.to_integer())
 }
 

@@ -40,10 +40,6 @@ pub proof fn Group.position_settles(self, a: [Rational], b: [Rational], exercise
   prove every check in @checks {
     check.condition.is_true(exercise.given(a)) == check.condition.is_true(exercise.given(b))
   } by {
-    prove every at in 0..a.size {
-      if check.depends_on(at, exercise.answer.formula) { a[at] == b[at] }
-    }
-
     check.depends_only_on_its_blanks(a, b, exercise)
   }
 }
@@ -59,9 +55,6 @@ proof fn Check.depends_only_on_its_blanks(self, a: [Rational], b: [Rational], ex
   claim @condition.is_true(exercise.given(a)) == @condition.is_true(exercise.given(b))
 
   (given_a, given_b) = (Given { blanks: a }, Given { blanks: b })
-  prove every name: Name {
-    if name is :blank(at) and @depends_on(at, answer) { given_a.get(name) == given_b.get(name) }
-  }
 
   if @condition.mentions(:answer) { answer.depends_only_on_mentions(given_a, given_b) }
   @condition.depends_only_on_mentions(exercise.given(a), exercise.given(b))
@@ -70,8 +63,6 @@ proof fn Check.depends_only_on_its_blanks(self, a: [Rational], b: [Rational], ex
 pub proof fn Group.ignores_other_blanks(self, a: [Rational], b: [Rational], exercise: Exercise) {
   require a.size == b.size, every at in @blanks { a.get(at) == b.get(at) }
   claim @position_of(a, exercise) == @position_of(b, exercise)
-
-  prove @indexes_of(a, exercise) == @indexes_of(b, exercise)
 }
 
 // It does no harm if the answer is left over from the last combination.

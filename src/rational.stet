@@ -23,7 +23,6 @@ pub proof fn ratio_is_unique(x: Rational, top: Int, bottom: Int) {
   claim ratio(top, bottom) == x
 
   y = ratio(top, bottom)
-  prove x.top * y.bottom * bottom == y.top * x.bottom * bottom
   divisors.lowest_terms_are_unique(x.top, x.bottom, y.top, y.bottom)
 }
 
@@ -114,11 +113,9 @@ pub proof fn whole_power(x: Rational, times: Int) {
   size = x.abs().top
   roots.is_the_root(size, 1, size)
   roots.is_the_root(x.bottom, 1, x.bottom)
-  signed_power(x.top, times)
   signed_power(x.bottom, times)
   divisors.signs_are_ignored(x.top, x.bottom)
   divisors.coprime_powers(size, x.bottom, 1, times)
-  divisors.signs_are_ignored(big.power(size, times), big.power(x.bottom, times))
   if x.power(whole(times)) is some(found) {
     ratio_is_unique(found, x.top.power(times), x.bottom.power(times))
   }
@@ -136,26 +133,17 @@ proof fn signed_power(n: Int, times: Int) {
 pub proof fn order_is_transitive(x: Rational, y: Rational, z: Rational) {
   require x.is_below(y), not z.is_below(y)
   claim x.is_below(z)
-
-  prove x.top * y.bottom * z.bottom < y.top * x.bottom * z.bottom
-  prove y.top * z.bottom * x.bottom <= z.top * y.bottom * x.bottom
 }
 
 // Reducing two fractions doesn't change which is smaller.
 pub proof fn ratios_keep_order(a: Int, b: Int, c: Int, d: Int) {
   require b > 0, d > 0, a * d < c * b
   claim ratio(a, b).is_below(ratio(c, d))
-
-  (x, y) = (Rational { top: a, bottom: b }, Rational { top: c, bottom: d })
-  order_is_transitive(x, y, ratio(c, d))
-  order_is_transitive(ratio(c, d).negated(), x.negated(), ratio(a, b).negated())
 }
 
 pub proof fn sums_keep_order(x: Rational, low: Rational, high: Rational) {
   require low.is_below(high)
   claim x.plus(low).is_below(x.plus(high))
-
-  prove (high.top * low.bottom - low.top * high.bottom) * (x.bottom * x.bottom) > 0
 
   ratios_keep_order(
     x.top * low.bottom + low.top * x.bottom,

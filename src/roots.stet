@@ -19,7 +19,6 @@ pub fn exact_square_root(n: Int) -> Int? {
 
   root = n.isqrt()
   proof if root * root == n { is_the_root(n, 2, root) }
-  prove if root_of(n, 2) is some(exact) { exact * exact == n and exact == root }
   if root * root == n { root } else { none }
 }
 

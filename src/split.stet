@@ -92,8 +92,6 @@ fn checks_of(exercise: Exercise) -> List<Check> {
     exercise.answer.formula.depends_only_on_mentions(exercise.given(values), Given {
       blanks: values,
     })
-
-    prove exercise.answer.formula.has_its_names(exercise.given(values))
   }
 
   var checks = List<Check>()
@@ -112,12 +110,6 @@ fn mistake_checks(mistakes: [Mistake], first_rule: Size) -> List<Check> {
 
   var checks = List<Check>()
   for at, mistake in mistakes {
-    invariant every given: Given {
-      if given.answer is some(right) {
-        all_pass(checks, given) == every done in mistakes[..at] { done.is_wrong(given, right) }
-      }
-    }
-
     condition = Condition.compare(:unequal, mistake.formula, :answer)
     checks.push(Check { rule: first_rule + at, condition })
   }
@@ -132,10 +124,6 @@ fn requirement_checks(requirements: [Requirement], first_rule: Size) -> List<Che
 
   var checks = List<Check>()
   for at, requirement in requirements {
-    invariant every given: Given {
-      all_pass(checks, given) == every done in requirements[..at] { done.condition.is_true(given) }
-    }
-
     add_parts(edit checks, first_rule + at, requirement.condition)
   }
 
@@ -200,10 +188,7 @@ fn Check.needs(self, answer: Formula) -> Needs {
 
   var mentions = Mentions {}
   @condition.add_mentions(edit mentions)
-  prove mentions.has(:answer) == @condition.mentions(:answer)
   if mentions.answer { answer.add_mentions(edit mentions) }
-  prove mentions.has(:answer) == @condition.mentions(:answer)
-  prove every blank: Size { mentions.has(:blank(blank)) == @depends_on(blank, answer) }
   Needs { check: self, blanks: mentions.blanks.keys(), answer: mentions.answer }
 }
 
@@ -218,8 +203,6 @@ fn linked_labels(needs: [Needs], blank_count: Size) -> List<Size> {
 
   var links = graph.UnionFind.new()
   for done, each in needs {
-    invariant every earlier in needs[..done] { are_linked(links, earlier.blanks) }
-
     for at in 1..each.blanks.size {
       invariant every earlier in needs[..done] { are_linked(links, earlier.blanks) }
       invariant are_linked(links, each.blanks.first_items(at))

@@ -68,8 +68,10 @@ pub fn survey(
     for at, piece in pieces {
       spec start = (first + at) * piece_size
 
+      // The marks so far end where this piece's begin.
       invariant are_marks(rejected, 0, min(start, size), group, exercise)
 
+      prove are_marks(piece.rejected, start, min(piece_size, size - start), group, exercise)
       proof marks_join(
         rejected,
         piece.rejected,
@@ -123,11 +125,6 @@ proof fn marks_join(
   require start >= 0, start % 64 == 0, size >= 0
   require are_marks(done, 0, start, group, exercise), are_marks(next, start, size, group, exercise)
   claim are_marks(done + next, 0, start + size, group, exercise)
-
-  prove every at in 0..start + size {
-    has_bit(done + next, at)
-      == if at < start { has_bit(done, at) } else { has_bit(next, at - start) }
-  }
 }
 
 fn as_set(take words: List<u64>) -> BitSet {
@@ -160,6 +157,7 @@ fn try_piece(exercise: Exercise, group: Group, rule_count: Size, start: Int, siz
   for offset in 0..size {
     spec values = all_exact(scope.blanks)
 
+    // The odometer shows the combination at `start + offset`.
     invariant exercise.is_combination(values) and indexes == group.indexes_of(values, exercise)
     invariant if offset < size { group.position_of(values, exercise) == start + offset }
     invariant begins_with_marks(rejected, start, offset, group, exercise)

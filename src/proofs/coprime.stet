@@ -9,12 +9,6 @@ proof fn coprime_by_weights(a: Int, b: Int, a_weight: Int, b_weight: Int) {
   gcd_is_unique(b, a, Euclid { gcd: 1, in_a: b, in_b: a, a_weight: b_weight, b_weight: a_weight })
 }
 
-pub proof fn coprime_with_one(n: Int) {
-  claim gcd_of(n, 1) == 1, gcd_of(1, n) == 1
-
-  coprime_by_weights(n, 1, 0, 1)
-}
-
 pub proof fn coprime_after_dividing(a: Int, b: Int, divisor: Int, in_a: Int, in_b: Int) {
   require divisor != 0, divisor == gcd_of(a, b) or divisor == -gcd_of(a, b)
   require a == in_a * divisor, b == in_b * divisor
@@ -44,7 +38,6 @@ pub proof fn lowest_bottom_is_least(a: Int, b: Int, c: Int, d: Int) {
   claim b <= d
 
   found = euclid(a, b)
-  prove d == d * (found.a_weight * a + found.b_weight * b)
   is_at_most(b, d, found.a_weight * c + found.b_weight * d)
 }
 
@@ -53,7 +46,6 @@ proof fn coprime_with_product(a: Int, b: Int, c: Int) {
   claim gcd_of(a, b * c) == 1, gcd_of(b * c, a) == 1
 
   (p, q) = (euclid(a, b), euclid(a, c))
-  prove p.b_weight * b * (q.a_weight * a + q.b_weight * c) == p.b_weight * b
   coprime_by_weights(a, b * c, p.a_weight + p.b_weight * b * q.a_weight, p.b_weight * q.b_weight)
 }
 
@@ -62,9 +54,7 @@ proof fn coprime_with_power(a: Int, b: Int, times: Int) {
   claim gcd_of(a, big.power(b, times)) == 1, gcd_of(big.power(b, times), a) == 1
   decreases times
 
-  if times == 0 {
-    coprime_with_one(a)
-  } else {
+  if times > 0 {
     coprime_with_power(a, b, times - 1)
     coprime_with_product(a, b, big.power(b, times - 1))
   }
@@ -80,5 +70,4 @@ pub proof fn coprime_powers(a: Int, b: Int, degree: Int, times: Int) {
   (rest_of_a, rest_of_b) = (big.power(a, degree - 1), big.power(b, degree - 1))
   coprime_by_weights(a, b, found.a_weight * rest_of_a, found.b_weight * rest_of_b)
   coprime_with_power(a, b, times)
-  coprime_with_power(big.power(b, times), a, times)
 }

@@ -15,7 +15,6 @@ pub proof fn is_the_root(n: Int, degree: Int, root: Int) {
   require root >= 0, degree > 0, power(root, degree) == n
   claim root_of(n, degree) == root
 
-  prove root <= n
   prove range_list(0, n + 1)[root] == root
 
   if root_of(n, degree) is some(other) and other != root {
@@ -28,8 +27,6 @@ proof fn degree_is_below_bits(root: Int, degree: Int, bits: Int) {
   claim degree < bits
 
   power_of_one(degree)
-  if root > 2 { powers_rise(2, root, degree) }
-  if bits <= degree { big.power_of_two_is_monotonic(bits, degree) }
 }
 
 proof fn power_of_power(a: Int, m: Int, n: Int) {
@@ -66,8 +63,6 @@ proof fn above_tangent(root: Int, degree: Int, guess: Int) {
     lower = power(guess, degree - 2)
     tangent = (degree - 1) * root - (degree - 2) * guess
     prove power(root, degree) >= root * tangent * lower
-    prove (degree - 1) * ((root - guess) * (root - guess)) >= 0
-    prove root * tangent * lower >= (degree * root - (degree - 1) * guess) * guess * lower
   }
 }
 
@@ -79,13 +74,5 @@ proof fn newton_step(root: Int, degree: Int, guess: Int, share: Int, next: Int) 
   claim root <= next and (next < guess or guess == root)
 
   above_tangent(root, degree, guess)
-  big.at_most_quotient(
-    degree * root - (degree - 1) * guess,
-    power(root, degree),
-    power(guess, degree - 1),
-  )
-  if root < guess {
-    powers_rise(root, guess, degree)
-    quotient_bound(power(root, degree), power(guess, degree - 1), guess)
-  }
+  if root < guess { powers_rise(root, guess, degree) }
 }

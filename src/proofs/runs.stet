@@ -18,8 +18,6 @@ proof fn run_starts_at_first(run: Run) {
 
   zero = run.step.exact().times(rational.whole(0))
   prove zero.top == 0
-  (x, y) = (run.exact(0), run.first.exact())
-  prove x.top * y.bottom * zero.bottom == y.top * x.bottom * zero.bottom
 }
 
 proof fn next_is_higher(runs: [Run], index: Int) {
@@ -44,12 +42,5 @@ proof fn runs_rise(runs: [Run], low: Int, high: Int) {
   decreases high
 
   next_is_higher(runs, high - 1)
-  if low < high - 1 {
-    runs_rise(runs, low, high - 1)
-    rational.order_is_transitive(
-      value_in(runs, low),
-      value_in(runs, high - 1),
-      value_in(runs, high),
-    )
-  }
+  if low < high - 1 { runs_rise(runs, low, high - 1) }
 }
