@@ -132,23 +132,23 @@ fn take_many_steps(edit x: Nat, edit y: Nat) -> Bool {
   shift = max(max(x.bit_length(), y.bit_length()) - 62, 0)
   var first = Blend { of_x: 1, of_y: 0, head: head(x, shift) }
   var second = Blend { of_x: 0, of_y: 1, head: head(y, shift) }
-  if min(first.head, second.head) <= least_head { return false }
-
   while second.head > least_head {
     quotient = first.head / second.head
+    rest_head = first.head % second.head
+    if rest_head <= least_head { break }
+
     rest = Blend {
-      of_x: first.of_x - quotient * second.of_x,
-      of_y: first.of_y - quotient * second.of_y,
-      head: first.head - quotient * second.head,
+      of_x: i32(first.of_x - quotient * second.of_x),
+      of_y: i32(first.of_y - quotient * second.of_y),
+      head: rest_head,
     }
 
     proof step_keeps_gcd(first.value(x, y), second.value(x, y), quotient, rest.value(x, y))
     (first, second) = (second, rest)
   }
 
-  next_x = first.apply(x, y) else return false
-  y = second.apply(x, y) else return false
-  x = next_x
+  if second.of_x == 0 or second.of_y == 0 { return false }  // At most, they changed places.
+  blend(edit x, edit y, first, second)
   true
 }
 
@@ -156,7 +156,7 @@ fn take_many_steps(edit x: Nat, edit y: Nat) -> Bool {
 const least_head = 1 << 32
 
 // A weighted sum of two numbers, and the same sum of their leading bits.
-data Blend { of_x: Int, of_y: Int, head: Int }
+data Blend { of_x: i32, of_y: i32, head: Int }
 
 fn limb(n: Nat, at: Int) -> u64 { n.limbs.get(at) else 0 }
 
@@ -168,42 +168,74 @@ fn head(n: Nat, shift: Size) -> Int {
 
 spec fn Blend.value(self, x: Nat, y: Nat) -> Int { @of_x * x.value() + @of_y * y.value() }
 
-spec fn value_below(n: Nat, end: Int) -> Int {
-  limbs_value(n.limbs[..max(min(end, n.limbs.size), 0)])
-}
+// Replaces x and y with two weighted sums of them, in one pass and in place.
+fn blend(edit x: Nat, edit y: Nat, first: Blend, second: Blend) {
+  claim x.value() == first.value(old x, old y) and y.value() == second.value(old x, old y)
 
-proof fn next_limb(n: Nat, at: Size) {
-  claim value_below(n, at + 1) == value_below(n, at) + limb(n, at) * place_value(2 * at)
-
-  if at < n.limbs.size { big.prefix_value_step(n.limbs, at) }
-}
-
-// Returns none if the sum is negative, or is longer than both numbers.
-fn Blend.apply(self, x: Nat, y: Nat) -> Nat? {
-  claim if result is some(sum) { sum.value() == @value(x, y) }
-
-  var limbs = List<u64>(), carry = i128(0)
   size = max(x.limbs.size, y.limbs.size)
-  limbs.reserve(size)
+  var xs = padded(replace(edit x, Nat.zero()), size), x_carry = 0
+  var ys = padded(replace(edit y, Nat.zero()), size), y_carry = 0
+  spec (old_xs, old_ys) = (xs, ys)
   for at in 0..size {
-    invariant limbs.size == at
-    invariant limbs_value(limbs) + carry * place_value(2 * at)
-      == @of_x * value_below(x, at) + @of_y * value_below(y, at)
+    spec low_x = limbs_value(old_xs[..at])
+    spec low_y = limbs_value(old_ys[..at])
 
-    sum = carry + i128(@of_x) * limb(x, at) + i128(@of_y) * limb(y, at)
-    proof big.value_after_push(limbs, u64.wrap(sum))
-    proof next_limb(x, at)
-    proof next_limb(y, at)
-    prove place_value(2 * (at + 1)) == place_value(2 * at) * (1 << 64)
-    limbs.push(u64.wrap(sum))
-    carry = sum >> 64
+    invariant xs[at..] == old_xs[at..] and ys[at..] == old_ys[at..]
+    invariant limbs_value(xs[..at]) + x_carry * place_value(2 * at)
+      == first.of_x * low_x + first.of_y * low_y
+    invariant limbs_value(ys[..at]) + y_carry * place_value(2 * at)
+      == second.of_x * low_x + second.of_y * low_y
+
+    (x_limb, y_limb) = (xs[at], ys[at])
+    xs[at] = first.next_limb(x_limb, y_limb, edit x_carry)
+    ys[at] = second.next_limb(x_limb, y_limb, edit y_carry)
+    proof {
+      big.prefix_value_step(old_xs, at)
+      big.prefix_value_step(old_ys, at)
+      big.prefix_value_step(xs, at)
+      big.prefix_value_step(ys, at)
+      prove place_value(2 * (at + 1)) == place_value(2 * at) * (1 << 64)
+    }
   }
 
-  if carry != 0 { return none }
+  if x_carry != 0 or y_carry != 0 {
+    panic("each sum is positive, and no longer than the numbers")
+  }
+
+  (x, y) = (trimmed(xs), trimmed(ys))
+}
+
+fn Blend.next_limb(self, x: u64, y: u64, edit carry: Int) -> u64 {
+  claim result + carry * (1 << 64) == old carry + @of_x * Int(x) + @of_y * Int(y)
+
+  sum = i128(@of_x) * x + i128(@of_y) * y + carry
+  carry = Int(sum >> 64)
+  u64.wrap(sum)
+}
+
+fn padded(take n: Nat, size: Size) -> List<u64> {
+  proved require n.limbs.size <= size
+  claim result.size == size and limbs_value(result) == n.value()
+
+  var limbs = n.limbs
+  while limbs.size < size {
+    invariant limbs.size <= size and limbs_value(limbs) == (old n).value()
+
+    proof big.value_after_push(limbs, 0)
+    limbs.push(0)
+  }
+
+  limbs
+}
+
+fn trimmed(take limbs: List<u64>) -> Nat {
+  claim result.value() == limbs_value(limbs)
+
   while limbs.last() == 0 {
-    invariant limbs_value(limbs) == @value(x, y)
+    invariant limbs_value(limbs) == limbs_value(old limbs)
 
     _ = limbs.pop()
+    proof big.value_after_push(limbs, 0)
   }
 
   Nat { limbs }
