@@ -194,7 +194,6 @@ fn blend(edit x: Nat, edit y: Nat, first: Blend, second: Blend) {
       big.prefix_value_step(old_ys, at)
       big.prefix_value_step(xs, at)
       big.prefix_value_step(ys, at)
-      prove place_value(2 * (at + 1)) == place_value(2 * at) * (1 << 64)
     }
   }
 
@@ -219,8 +218,6 @@ fn padded(take n: Nat, size: Size) -> List<u64> {
 
   var limbs = n.limbs
   while limbs.size < size {
-    invariant limbs.size <= size and limbs_value(limbs) == (old n).value()
-
     proof big.value_after_push(limbs, 0)
     limbs.push(0)
   }
@@ -232,8 +229,6 @@ fn trimmed(take limbs: List<u64>) -> Nat {
   claim result.value() == limbs_value(limbs)
 
   while limbs.last() == 0 {
-    invariant limbs_value(limbs) == limbs_value(old limbs)
-
     _ = limbs.pop()
     proof big.value_after_push(limbs, 0)
   }

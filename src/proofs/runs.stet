@@ -13,12 +13,7 @@ proof fn run_rises(run: Run, index: Int) {
   )
 }
 
-proof fn run_starts_at_first(run: Run) {
-  claim run.exact(0).is_same_amount(run.first.exact())
-
-  zero = run.step.exact().times(rational.whole(0))
-  prove zero.top == 0
-}
+proof fn run_starts_at_first(run: Run) { claim run.exact(0).is_same_amount(run.first.exact()) }
 
 proof fn next_is_higher(runs: [Run], index: Int) {
   require are_rising(runs), 0 <= index < runs.sum(run => run.size) - 1
