@@ -78,3 +78,11 @@ test "of lines that tie, the earliest is named" {
     "Line 5 throws away the most: require: a != 1\nDropping line 5 would bring back the most: 200."
   )
 }
+
+test "a sample isn't taken for proof that an answer is over or under half" {
+  // Of a's 2,000,000 values, exactly half are even, and 1,001,001 are at least 999,000.
+  wide = "wording: \{a}\nblank a: 1..2000000\n"
+  half = report(Catalog.new(exercise_file.read(wide + "answer: mod(a, 2)")))
+  over_half = report(Catalog.new(exercise_file.read(wide + "answer: min(a, 999000)")))
+  expect (half.contains("one answer dominates"), over_half.contains("Warning")) == (false, true)
+}
