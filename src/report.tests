@@ -86,3 +86,26 @@ test "a sample isn't taken for proof that an answer is over or under half" {
   over_half = report(Catalog.new(exercise_file.read(wide + "answer: min(a, 999000)")))
   expect (half.contains("one answer dominates"), over_half.contains("Warning")) == (false, true)
 }
+
+// The last line of the report, if `share` in 1,000 versions have one answer and the rest differ.
+fn sampled_verdict(share: Int, sample_size: Int) -> Text {
+  catalog =
+    Catalog.new(exercise_file.read("wording: \{a}\nblank a: 1..1000\nanswer: max(a, {share})"))
+  found = commonest.find(catalog, commonest.Effort { exact_up_to: 0, sample_size })
+    else panic("there are versions")
+  answer_share(found, catalog.count())
+}
+
+test "a sample never misses an answer that dominates, and never says so of one that doesn't" {
+  sample_size = each(10, 100, 2500)
+  for share in [1, 250, 400, 600, 750, 1000] + List.filled_by(41, at => 480 + at) {
+    verdict = sampled_verdict(share, sample_size)
+    expect share <= 500 or verdict.starts_with("Warning: ")
+    expect share > 500 or not verdict.contains("one answer dominates")
+  }
+}
+
+test "a sample settles any share that's far from half" {
+  expect sampled_verdict(each(1, 250, 400), 2500).starts_with("No answer dominates.")
+  expect sampled_verdict(each(600, 750, 1000), 2500).starts_with("Warning: one answer dominates.")
+}
