@@ -86,9 +86,10 @@ no exact value, because it divides by zero or takes a root such as `sqrt(2)`.
 ## How large it can be
 Blanks that no mistake or condition links are counted apart, as in examples/shopping.txt, so the
 count can have any size. Linked blanks are tried in every combination, and 100 million of those take
-about ten seconds and 20 MB on four cores. If the blanks behind the answer have over a million
-usable combinations, the commonest answer is estimated from a sample, and the report says so. The
-counts and costs are always exact.
+about ten seconds and 20 MB on four cores. If the answer's blanks, and those linked to them, have
+over a million usable combinations, the commonest answer is estimated from a sample, and the report
+says so. If its share of the sample is within about one percentage point of half, the report warns
+that it *may* dominate. The counts and costs are always exact.
 
 ## What's proved, and what's tested
 **Proved,** for every exercise once it has been read:

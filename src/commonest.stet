@@ -13,7 +13,16 @@ pub data Effort { exact_up_to: Int = 1_000_000, sample_size: Int = 100_000 }
 // `hits` of the `tried` combinations have this answer. Each stands for equally many versions.
 pub data Commonest { answer: Number, hits: Int, tried: Int, is_estimate: Bool }
 
-pub fn Commonest.dominates(self) -> Bool { @hits > @tried - @hits }
+pub type Verdict = dominates | too_close_to_call | does_not_dominate
+
+// Whether over half of the versions have the answer.
+pub fn Commonest.verdict(self) -> Verdict {
+  lead = @hits - (@tried - @hits)
+
+  // Chance moves a sample's lead this far less than once in ten million samples.
+  if @is_estimate and lead.abs() <= 6 * @tried.isqrt() { return :too_close_to_call }
+  if lead > 0 { :dominates } else { :does_not_dominate }
+}
 
 // Returns none if there are fewer than two versions. Of tied answers, it returns the first found.
 pub fn find(catalog: Catalog, effort: Effort = Effort {}) -> Commonest? {

@@ -15,7 +15,8 @@ test "the commonest answer and its share are the model's" {
     most = counts.values().max() else panic("there are answers")
     expect counts.get(commonest.answer.fraction_text()) == most
     expect commonest.hits * answers.size == most * commonest.tried and not commonest.is_estimate
-    expect commonest.dominates() == (most * 2 > answers.size)
+    expect commonest.verdict()
+      == if most * 2 > answers.size { :dominates } else { :does_not_dominate }
   }
 }
 

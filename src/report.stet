@@ -110,9 +110,9 @@ fn answer_share(found: Commonest, usable: Integer) -> Text {
     "{with_commas(versions)} of the {with_commas(usable)} versions ({percent(hits, tried)})"
   }
 
-  if found.dominates() {
-    "Warning: one answer dominates. It's {answer} in {share}.\n"
-  } else {
-    "No answer dominates. The commonest is {answer}, in {share}.\n"
+  match found.verdict() {
+    :dominates => "Warning: one answer dominates. It's {answer} in {share}.\n"
+    :too_close_to_call => "Warning: one answer may dominate. It's {answer} in {share}, which is too near half to tell.\n"
+    :does_not_dominate => "No answer dominates. The commonest is {answer}, in {share}.\n"
   }
 }

@@ -71,6 +71,8 @@ test "an estimate is called one" {
   found = Commonest { answer: Number.of(0), hits: 700, tried: 1000, is_estimate: true }
   expect answer_share(found, Integer.from_int(5_000_000))
     == "Warning: one answer dominates. It's 0 in 70.0% of a random sample of 1,000 versions.\n"
+  expect answer_share(Commonest { ..found, hits: 490 }, Integer.from_int(5_000_000))
+    == "Warning: one answer may dominate. It's 0 in 49.0% of a random sample of 1,000 versions, which is too near half to tell.\n"
 }
 
 test "of lines that tie, the earliest is named" {
