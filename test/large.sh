@@ -53,3 +53,20 @@ commonest() {
 expect_equal "$(commonest 1000000)" \
   "Warning: one answer dominates. It's 2 in 999,999 of the 1,000,000 versions (>99.9%)."
 commonest 1000001 | grep -q "It's 2 in .* of a random sample of 100,000 versions.$"
+
+# Prints how many milliseconds a report takes, for an answer about a long power: daily interest.
+time_interest() {
+  printf 'wording: {r} {t}\nblank r: 1..10\nblank t: 91..100\nanswer: %s\n' "$1" |
+    sed 's|GROWTH|(1 + r/36500)^(365 * t)|' > interest
+  start=$(date +%s%N)
+  "$PROGRAM" report interest > out
+  echo $((($(date +%s%N) - start) / 1000000))
+}
+
+# A sum or a product with a short number costs little beside the power itself, on any machine.
+expect_quick() {
+  alone=$(time_interest GROWTH)
+  took=$(time_interest "$1")
+  [ "$took" -le $((5 * alone + 1000)) ] || { echo "$1 took $took ms, and GROWTH $alone"; exit 1; }
+}
+expect_quick '1000 * GROWTH'
