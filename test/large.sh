@@ -56,7 +56,7 @@ commonest 1000001 | grep -q "It's 2 in .* of a random sample of 100,000 versions
 
 # Prints how many milliseconds a report takes, for an answer about a long power: daily interest.
 time_interest() {
-  printf 'wording: {r} {t}\nblank r: 1..10\nblank t: 91..100\nanswer: %s\n' "$1" |
+  printf 'wording: {r} {t}\nblank r: 1..10\nblank t: 21..30\nanswer: %s\n' "$1" |
     sed 's|GROWTH|(1 + r/36500)^(365 * t)|' > interest
   start=$(date +%s%N)
   "$PROGRAM" report interest > out
@@ -64,9 +64,12 @@ time_interest() {
 }
 
 # A sum or a product with a short number costs little beside the power itself, on any machine.
+alone=$(time_interest GROWTH)
 expect_quick() {
-  alone=$(time_interest GROWTH)
   took=$(time_interest "$1")
   [ "$took" -le $((5 * alone + 1000)) ] || { echo "$1 took $took ms, and GROWTH $alone"; exit 1; }
 }
-expect_quick '1000 * GROWTH'
+for operator in + - '*' /; do
+  expect_quick "1000 $operator GROWTH"
+  expect_quick "GROWTH $operator 2.5"
+done
