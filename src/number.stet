@@ -82,26 +82,39 @@ fn of_lowest_terms(take top: Integer, take bottom: Integer) -> Number {
   Number { form: :large(Box.of(Fraction { top, bottom })) }
 }
 
+// Two numbers, with their greatest common divisor taken out.
+data Canceled { top: Integer, bottom: Integer, common: Integer }
+
+fn canceled(take top: Integer, take bottom: Integer) -> Canceled {
+  require bottom.sign() > 0
+  claim result.top.value() * result.common.value() == top.value()
+  claim result.bottom.value() * result.common.value() == bottom.value()
+  claim result.bottom.value() > 0 and result.common.value() > 0
+  claim gcd_of(result.top.value(), result.bottom.value()) == 1
+
+  common = divisors.of_integers(top, bottom).to_integer()
+  if common.to_int() == 1 { return Canceled { top, bottom, common } }
+
+  proof divisors.divides_both(top.value(), bottom.value())
+  (a, b) = (exact_quotient(top, common), exact_quotient(bottom, common))
+  proof divisors.coprime_after_dividing(
+    top.value(),
+    bottom.value(),
+    common.value(),
+    a.value(),
+    b.value(),
+  )
+  Canceled { top: a, bottom: b, common }
+}
+
 fn reduced(take top: Integer, take bottom: Integer) -> Number {
-  require not bottom.is_zero()
+  require bottom.sign() > 0
   claim result.exact() == rational.ratio(top.value(), bottom.value()) by {
     rational.ratio_is_unique(result.exact(), top.value(), bottom.value())
   }
 
-  common = divisors.of_integers(top, bottom)
-  if common.to_u64() == 1 and not bottom.negative { return of_lowest_terms(top, bottom) }
-
-  divisor = Integer.from_sign_and_magnitude(bottom.negative, common)
-  proof divisors.divides_both(top.value(), bottom.value())
-  (a, b) = (exact_quotient(top, divisor), exact_quotient(bottom, divisor))
-  proof divisors.coprime_after_dividing(
-    top.value(),
-    bottom.value(),
-    divisor.value(),
-    a.value(),
-    b.value(),
-  )
-  of_lowest_terms(a, b)
+  lowest = canceled(top, bottom)
+  of_lowest_terms(lowest.top, lowest.bottom)
 }
 
 fn reduced_ints(top: Int, bottom: Int) -> Number {
@@ -200,7 +213,30 @@ pub fn Number.plus(self, other: Number) -> Number {
   }
 
   (x, y) = (@fraction(), other.fraction())
-  reduced(x.top.mul(y.bottom).add(y.top.mul(x.bottom)), x.bottom.mul(y.bottom))
+
+  // Only a factor that the bottoms share can cancel. A gcd is slow if both its numbers are long, as
+  // the sum's top and bottom would be.
+  bottoms = canceled(x.bottom, y.bottom)
+  (b, d) = (bottoms.top, bottoms.bottom)
+  spec shared = bottoms.common.value()
+  sum = canceled(x.top.mul(d).add(y.top.mul(b)), bottoms.common)
+  proof divisors.sum_is_in_lowest_terms(
+    @top(),
+    b.value(),
+    other.top(),
+    d.value(),
+    shared,
+    sum.top.value(),
+    sum.bottom.value(),
+    sum.common.value(),
+  )
+  total = of_lowest_terms(sum.top, b.mul(d).mul(sum.bottom))
+  proof rational.ratio_is_unique(
+    total.exact(),
+    @top() * other.bottom() + other.top() * @bottom(),
+    @bottom() * other.bottom(),
+  )
+  total
 }
 
 pub fn Number.minus(self, other: Number) -> Number {
@@ -214,7 +250,20 @@ pub fn Number.times(self, other: Number) -> Number {
 
   if @form is :small(a, b) and other.form is :small(c, d) { return reduced_ints(a * c, b * d) }
   (x, y) = (@fraction(), other.fraction())
-  reduced(x.top.mul(y.top), x.bottom.mul(y.bottom))
+
+  // Canceling before multiplying keeps the gcds quick, as long as one of the fractions is short.
+  (p, q) = (canceled(x.top, y.bottom), canceled(y.top, x.bottom))
+  proof divisors.product_is_in_lowest_terms(
+    p.top.value(),
+    q.bottom.value(),
+    q.top.value(),
+    p.bottom.value(),
+    p.common.value(),
+    q.common.value(),
+  )
+  product = of_lowest_terms(p.top.mul(q.top), p.bottom.mul(q.bottom))
+  proof rational.ratio_is_unique(product.exact(), @top() * other.top(), @bottom() * other.bottom())
+  product
 }
 
 pub fn Number.divided_by(self, other: Number) -> Number? {
@@ -227,8 +276,19 @@ pub fn Number.divided_by(self, other: Number) -> Number? {
     return if c > 0 { reduced_ints(a * d, b * c) } else { reduced_ints(-a * d, -b * c) }
   }
 
-  (x, y) = (@fraction(), other.fraction())
-  reduced(x.top.mul(y.bottom), x.bottom.mul(y.top))
+  y = other.fraction()
+  proof divisors.order_is_ignored(other.top(), other.bottom())
+  proof divisors.signs_are_ignored(other.bottom(), other.top())
+  flipped = of_lowest_terms(
+    Integer.from_sign_and_magnitude(y.top.negative, y.bottom.magnitude),
+    y.top.magnitude.to_integer(),
+  )
+  proof rational.ratio_is_unique(
+    @exact().times(flipped.exact()),
+    @top() * other.bottom(),
+    @bottom() * other.top(),
+  )
+  @times(flipped)
 }
 
 pub fn Number.abs(self) -> Number {

@@ -71,3 +71,66 @@ pub proof fn coprime_powers(a: Int, b: Int, degree: Int, times: Int) {
   coprime_by_weights(a, b, found.a_weight * rest_of_a, found.b_weight * rest_of_b)
   coprime_with_power(a, b, times)
 }
+
+pub proof fn order_is_ignored(a: Int, b: Int) {
+  require gcd_of(a, b) == 1
+  claim gcd_of(b, a) == 1
+
+  found = euclid(a, b)
+  coprime_by_weights(a, b, found.a_weight, found.b_weight)
+}
+
+proof fn factors_are_coprime(a: Int, rest_of_a: Int, b: Int, rest_of_b: Int) {
+  require gcd_of(a * rest_of_a, b * rest_of_b) == 1
+  claim gcd_of(a, b) == 1, gcd_of(b, a) == 1
+
+  found = euclid(a * rest_of_a, b * rest_of_b)
+  coprime_by_weights(a, b, found.a_weight * rest_of_a, found.b_weight * rest_of_b)
+}
+
+// (a*g)/(b*h) times (c*h)/(d*g) is in lowest terms once g and h are canceled.
+pub proof fn product_is_in_lowest_terms(a: Int, b: Int, c: Int, d: Int, g: Int, h: Int) {
+  require gcd_of(a * g, b * h) == 1, gcd_of(c * h, d * g) == 1, gcd_of(a, d) == 1, gcd_of(c, b) == 1
+  claim gcd_of(a * c, d * b) == 1
+
+  factors_are_coprime(a, g, b, h)
+  factors_are_coprime(c, h, d, g)
+  coprime_with_product(a, d, b)
+  coprime_with_product(c, d, b)
+  coprime_with_product(d * b, a, c)
+}
+
+// The top of a/(b*g) + c/(d*g) has no factor in common with b.
+proof fn sum_is_coprime(a: Int, b: Int, c: Int, d: Int, g: Int) {
+  require gcd_of(a, b * g) == 1, gcd_of(b, d) == 1
+  claim gcd_of(a * d + c * b, b) == 1
+
+  factors_are_coprime(a, 1, b, g)
+  coprime_with_product(b, a, d)
+  step_keeps_gcd(a * d + c * b, b, c, a * d)
+}
+
+// a/(b*g) + c/(d*g) is in lowest terms once its top is canceled with g, which leaves `top` and
+// `rest`.
+pub proof fn sum_is_in_lowest_terms(
+  a: Int,
+  b: Int,
+  c: Int,
+  d: Int,
+  g: Int,
+  top: Int,
+  rest: Int,
+  h: Int,
+) {
+  require gcd_of(a, b * g) == 1, gcd_of(c, d * g) == 1, gcd_of(b, d) == 1
+  require top * h == a * d + c * b, gcd_of(top, rest) == 1
+  claim gcd_of(top, b * d * rest) == 1
+
+  order_is_ignored(b, d)
+  sum_is_coprime(a, b, c, d, g)
+  sum_is_coprime(c, d, a, b, g)
+  factors_are_coprime(top, h, b, 1)
+  factors_are_coprime(top, h, d, 1)
+  coprime_with_product(top, b, d)
+  coprime_with_product(top, b * d, rest)
+}
