@@ -1,3 +1,4 @@
+import tasks
 import ./exercise_file
 import ./model { Sample }
 
@@ -33,4 +34,14 @@ test "beyond the limit, the share is estimated from usable versions alone" {
     find(catalog, Effort { exact_up_to: 199, sample_size: 10_000 }) else panic("there are versions")
   expect estimate.is_estimate and estimate.answer == Number.of(1)
   expect estimate.tried == 10_000 and 8250 < estimate.hits < 8550
+}
+
+// Finds the commonest answer for a from 1 to 4,000, with only 4 MB to do it in.
+fn found_in_little_memory(answer: Str) -> Commonest? {
+  catalog = Catalog.new(exercise_file.read("wording: \{a}\nblank a: 1..4000\nanswer: {answer}"))
+  tasks.isolated(limits: tasks.Limits { memory: 4 << 20 }, () => find(catalog))
+}
+
+test "the long answers of compound interest aren't all kept" {
+  expect found_in_little_memory("a * (1 + 5/36500)^3650")?.hits == 1
 }
