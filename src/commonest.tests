@@ -45,3 +45,17 @@ fn found_in_little_memory(answer: Str) -> Commonest? {
 test "the long answers of compound interest aren't all kept" {
   expect found_in_little_memory("a * (1 + 5/36500)^3650")?.hits == 1
 }
+
+test "answers of any length are told apart exactly, in little memory" {
+  // The first ten values of a have one answer, and each later one has its own.
+  answer = each("X * LONG", "X / LONG", "LONG / X", "X + 1 / LONG", "(-1)^X * floor(X / 2) * LONG")
+    .replace("LONG", "2^50000")
+  first = exercise_file.read("wording: x\nanswer: {answer.replace("X", "10")}").version([])
+  found = found_in_little_memory(answer.replace("X", "max(a, 10)"))
+  expect found?.hits == 10 and found?.answer == first?.answer
+}
+
+test "of answers that tie, the first is named" {
+  expect found_in_little_memory("floor(abs(a - 2000.5))")?.answer == Number.of(1999)
+  expect found_in_little_memory("ceil(a / 2)")?.answer == Number.of(1)
+}
