@@ -3,7 +3,7 @@ import big { Integer }
 import random
 import ./catalog { Catalog }
 import ./formula { Mentions, Scope }
-import ./number { Number }
+import ./number { Fingerprint, Number }
 import ./radix
 
 // The answer can depend on many groups, whose combinations are too many to go through together.
@@ -24,6 +24,10 @@ pub fn Commonest.verdict(self) -> Verdict {
   if lead > 0 { :dominates } else { :does_not_dominate }
 }
 
+data Seen { hits: Int, first_turn: Int }
+
+fn Seen.beats(self, other: Seen) -> Bool { (@hits, other.first_turn) > (other.hits, @first_turn) }
+
 // Returns none if there are fewer than two versions. Of tied answers, it returns the first found.
 pub fn find(catalog: Catalog, effort: Effort = Effort {}) -> Commonest? {
   if not catalog.has(Integer.from_int(2)) { return none }
@@ -40,7 +44,11 @@ pub fn find(catalog: Catalog, effort: Effort = Effort {}) -> Commonest? {
   tried = exact_size else effort.sample_size
 
   var scope = Scope { blanks: exercise.smallest_values() }
-  var hits = Map<Number, Int>(), rng = random.new(0)
+  var rng = random.new(0)
+
+  // An answer can have thousands of digits, so only the one that's in the lead is kept.
+  var answers = Map<Fingerprint, Seen>()
+  var leader = Number.of(0), best = Seen { hits: 0, first_turn: 0 }
   for turn in 0..tried {
     ranks = if exact_size is none {
       counts.map(count => rng.below(count))
@@ -53,13 +61,13 @@ pub fn find(catalog: Catalog, effort: Effort = Effort {}) -> Commonest? {
       part.group.fill(edit scope.blanks, exercise, part.survey.usable.position(rank))
     }
 
-    hits.increment(
-      exercise.answer.formula.value(scope) else panic("a usable version has an answer")
-    )
+    answer = exercise.answer.formula.value(scope) else panic("a usable version has an answer")
+    edit seen = answers.get_or_insert(answer.fingerprint(), Seen { hits: 0, first_turn: turn })
+    seen.hits += 1
+    if seen.beats(best) { (leader, best) = (answer, seen) }
   }
 
-  most = hits.entry_list().min_by(entry => -entry.value) else panic("something was tried")
-  Commonest { answer: most.key, hits: most.value, tried, is_estimate: exact_size is none }
+  Commonest { answer: leader, hits: best.hits, tried, is_estimate: exact_size is none }
 }
 
 // The other parts multiply every answer's count alike.

@@ -1,5 +1,6 @@
 // Exact fractions of any size.
 import big { Integer, Nat }
+import sha256 { Sha256 }
 import ./divisors { gcd_of }
 import ./rational { Rational }
 import ./roots
@@ -405,6 +406,22 @@ fn raised(base: Nat, exponent: Nat) -> Nat {
   times = exponent.to_u64() else fail PowerTooLarge {}
   if times > u64(max_power_bits / (base.bit_length() - 1)) { fail PowerTooLarge {} }
   base.pow(Int(times))
+}
+
+// Tells numbers apart in a fixed amount of memory.
+pub type Fingerprint = small(SmallTop, SmallBottom) | digest([u8; 32])
+
+pub fn Number.fingerprint(self) -> Fingerprint {
+  match @form {
+    :small(top, bottom) => :small(top, bottom)
+    :large(fraction) => {
+      var hash = Sha256.new()
+      hash.add("{fraction.top.sign()} {fraction.top.magnitude.limbs.size} ")
+      for limb in fraction.top.magnitude.limbs { hash.add(limb.le_bytes()) }
+      for limb in fraction.bottom.magnitude.limbs { hash.add(limb.le_bytes()) }
+      :digest(hash.digest())
+    }
+  }
 }
 
 // Returns "7" or "-15/2".

@@ -119,3 +119,20 @@ test "a power with too many digits fails, and isn't mistaken for one with no val
 test "a power of 300,000 digits works" {
   expect Number.of(1000).power(Number.of(100_000)) is not none
 }
+
+fn two_limbs(low: Int, high: Int) -> Number {
+  Number.of(1 << 32).times(Number.of(1 << 32)).times(Number.of(high)).plus(Number.of(low))
+}
+
+test "different numbers have different fingerprints, even if their limbs are the same" {
+  sizes = [
+    two_limbs(1, 2).divided_by(Number.of(5)),
+    Number.of(1).divided_by(two_limbs(2, 5)),
+    two_limbs(1, 2),
+    ratio(1, 2),
+    ratio(1, 3),
+  ].filter_map(size => size)
+
+  numbers = sizes + sizes.map(size => size.negated())
+  expect Set.of(numbers.map(each => each.fingerprint())).size == 10
+}
