@@ -73,3 +73,14 @@ for operator in + - '*' /; do
   expect_quick "1000 $operator GROWTH"
   expect_quick "GROWTH $operator 2.5"
 done
+
+# Shows version 1 of an exercise with this line, and prints the exit code and the first error.
+# The line is $1, then $3 copies of $2.
+show_long_line() {
+  { printf 'wording: {a}\nblank a: 1\nanswer: 0\n%s' "$1"; yes "$2" | head -n "$3" | tr -d '\n'; } > long
+  code=0
+  "$PROGRAM" show long 1 > out 2> err || code=$?
+  echo $code $(head -n 1 err)
+}
+too_long="2 variants: line 4: this is longer than 200,000 characters"
+expect_equal "$(show_long_line 'mistake: a' '+a' 1000000)" "$too_long"
