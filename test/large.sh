@@ -77,10 +77,19 @@ done
 # Shows version 1 of an exercise with this line, and prints the exit code and the first error.
 # The line is $1, then $3 copies of $2.
 show_long_line() {
-  { printf 'wording: {a}\nblank a: 1\nanswer: 0\n%s' "$1"; yes "$2" | head -n "$3" | tr -d '\n'; } > long
+  { printf 'wording: {a}\nblank a: 1\nanswer: 0\n%s' "$1"; yes -- "$2" | head -n "$3" | tr -d '\n'; } > long
   code=0
   "$PROGRAM" show long 1 > out 2> err || code=$?
   echo $code $(head -n 1 err)
 }
 too_long="2 variants: line 4: this is longer than 200,000 characters"
-expect_equal "$(show_long_line 'mistake: a' '+a' 1000000)" "$too_long"
+
+# Each operator that can be repeated works up to the limit, and is refused beyond it.
+check_repeated() {
+  expect_equal "$(show_long_line "$1" "$2" 1000000)" "$too_long"
+  fitting=$(((200000 - ${#1}) / ${#2}))
+  expect_equal "$(show_long_line "$1" "$2" $fitting)" 0
+  expect_equal "$(show_long_line "$1" "$2" $((fitting + 1)))" "$too_long"
+}
+for term in +a -a '*a' /a; do check_repeated 'mistake: a' "$term"; done
+for term in =a '*a' ' or a=1' ' and a=1'; do check_repeated 'require: a=1' "$term"; done
