@@ -41,4 +41,5 @@ SPEC.md leaves these open. Each has the answer that was chosen.
 - A note goes to standard error before a group of 100 million combinations or more is tried.
 - What couldn't be finished stops the run with exit code 2, and is never counted as a rejection: a
   blank or a group with 2^63 combinations or more, a power that's far too large (300,000 digits
-  always work), or a formula that's nested hundreds of levels deep.
+  always work), a formula that's nested hundreds of levels deep, or an answer, a mistake or a
+  condition whose line has over 200,000 characters.

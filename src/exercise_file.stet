@@ -25,6 +25,10 @@ type Draft {
   requirements: List<Requirement> = [],
 }
 
+// Each operator in a row takes a formula one level deeper, and working it out takes a call for each
+// level. This many characters leave the stack plenty of room.
+const max_formula_line = 200_000
+
 pub fn read(text: Str) -> Exercise {
   var draft = Draft {}
 
@@ -34,7 +38,12 @@ pub fn read(text: Str) -> Exercise {
   })
 
   for_each_line(text, (edit input, line) => {
-    match syntax.read_name(edit input) {
+    keyword = syntax.read_name(edit input)
+    if keyword is "answer" | "mistake" | "require" and input.text.char_count() > max_formula_line {
+      fail input.error_at(0, "this is longer than {max_formula_line.with_commas()} characters")
+    }
+
+    match keyword {
       "blank" => {}
       "wording" => draft.read_wording(edit input)
       "answer" => draft.read_answer(edit input, line)

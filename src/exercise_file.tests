@@ -75,3 +75,11 @@ test "each blank has to be in the wording" {
   expect problem("wording: \{{shown}}\nanswer: a\nblank a: 1..2\nblank b: 1..2")
     == "the wording has no \{{hidden}}, so different versions would read the same"
 }
+
+test "only the lines that have formulas have a limit on their length" {
+  many = "+1".repeat(100_000)
+  expect problem("{each("answer", "mistake", "require")}: 1{many}")
+    == "line 1, column 1: this is longer than 200,000 characters"
+  listed = List.filled_by(40_000, at => "{at}").join(", ")
+  expect problem("wording: \{a}{many}\nblank a: {listed}\nanswer: a") == "none"
+}

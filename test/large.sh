@@ -82,7 +82,7 @@ show_long_line() {
   "$PROGRAM" show long 1 > out 2> err || code=$?
   echo $code $(head -n 1 err)
 }
-too_long="2 variants: line 4: this is longer than 200,000 characters"
+too_long="2 variants: line 4, column 1: this is longer than 200,000 characters"
 
 # Each operator that can be repeated works up to the limit, and is refused beyond it.
 check_repeated() {
