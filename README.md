@@ -107,6 +107,8 @@ that it *may* dominate. The counts and costs are always exact.
 - **A batch never repeats a version,** has as many as were asked for, and is refused exactly when too
   few exist. `show` picks the versions that have your numbers, and is refused exactly when one of those
   isn't from 1 to the count.
+- **Each answer key is right for its question:** it has what the answer and the mistakes come to for
+  that version's values. Every question gets one, unless you ask for `--no-answers`, when none does.
 
 **Where the proofs stop**
 - They start from the blanks and formulas as they were read, and end at the count and the values that

@@ -102,6 +102,8 @@ pub fn Catalog.version(self, number: Integer) -> Version {
     @exercise.is_usable(values) and @version_number(values) == number.value()
   }
 
+  claim if succeeds { @exercise.has_right_key(result) }
+
   @exercise.version(@values(number))
     else panic("a version that passes every group's checks is usable")
 }

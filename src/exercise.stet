@@ -64,6 +64,16 @@ pub spec fn Exercise.is_usable(self, values: [Rational]) -> Bool {
   @is_combination(values) and @accepts(values)
 }
 
+// Whether the version's answer and wrong answers are what the formulas give for its values.
+pub spec fn Exercise.has_right_key(self, version: Version) -> Bool {
+  given = @given(all_exact(version.values))
+  given.answer == version.answer.exact()
+    and version.wrong_answers.size == @mistakes.size
+    and every at, mistake in @mistakes {
+      mistake.formula.meaning(given) == version.wrong_answers[at].exact()
+    }
+}
+
 pub proof fn no_version_divides_by_zero(exercise: Exercise, values: [Rational]) {
   require exercise.accepts(values)
 
@@ -89,12 +99,7 @@ pub fn Exercise.version(self, values: List<Number>) -> Version? {
 
   // What's printed is what the formulas give.
   claim if succeeds and result is some(version) {
-    given = @given(all_exact(values))
-    version.values == values
-      and given.answer == version.answer.exact()
-      and every at, mistake in @mistakes {
-        mistake.formula.meaning(given) == version.wrong_answers[at].exact()
-      }
+    version.values == values and @has_right_key(version)
   }
 
   // Every condition is met, and nothing is rejected without a reason.

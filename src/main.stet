@@ -83,11 +83,24 @@ fn print_versions(catalog: Catalog, numbers: [Integer], no_answers: Bool) {
   claim before sheet.question(exercise, number, version) {
     values = all_exact(version.values)
     numbers.get(sheet.question.calls.size) == number
+      and exercise == catalog.exercise
       and exercise.is_usable(values)
       and catalog.version_number(values) == number.value()
   }
 
+  // Each answer key is right for the question before it, and a handout has none.
+  claim before sheet.answers(exercise, version) {
+    not no_answers
+      and exercise == catalog.exercise
+      and exercise.has_right_key(version)
+      and sheet.question.calls.size == sheet.answers.calls.size + 1
+      and numbers.get(sheet.answers.calls.size)?.value()
+        == catalog.version_number(all_exact(version.values))
+      and exercise.is_usable(all_exact(version.values))
+  }
+
   claim if succeeds { sheet.question.calls.size == numbers.size }
+  claim if succeeds and not no_answers { sheet.answers.calls.size == numbers.size }
   claim (fails Refused) == any number in numbers { not (1 <= number.value() <= catalog.size()) }
 
   if numbers.first_where(number => not catalog.has(number)) is some(missing) {
@@ -107,8 +120,9 @@ fn print_versions(catalog: Catalog, numbers: [Integer], no_answers: Bool) {
 fn print_batch(catalog: Catalog, size: BatchSize, options: Batch) {
   claim (fails Refused) == (size.value() > catalog.size())
   claim if succeeds { print_versions.calls.size == 1 }
-  claim before print_versions(_, numbers, _) {
-    numbers.size == size.value()
+  claim before print_versions(_, numbers, no_answers) {
+    no_answers == options.no_answers
+      and numbers.size == size.value()
       and every i in 0..numbers.size, j in 0..i { numbers[i].value() != numbers[j].value() }
   }
 
