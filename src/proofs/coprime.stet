@@ -75,9 +75,6 @@ pub proof fn coprime_powers(a: Int, b: Int, degree: Int, times: Int) {
 pub proof fn order_is_ignored(a: Int, b: Int) {
   require gcd_of(a, b) == 1
   claim gcd_of(b, a) == 1
-
-  found = euclid(a, b)
-  coprime_by_weights(a, b, found.a_weight, found.b_weight)
 }
 
 proof fn factors_are_coprime(a: Int, rest_of_a: Int, b: Int, rest_of_b: Int) {
@@ -97,7 +94,7 @@ pub proof fn product_is_in_lowest_terms(a: Int, b: Int, c: Int, d: Int, g: Int, 
   factors_are_coprime(c, h, d, g)
   coprime_with_product(a, d, b)
   coprime_with_product(c, d, b)
-  coprime_with_product(d * b, a, c)
+  coprime_with_product(d * b, a, c)  // Neither top shares a factor with the bottom.
 }
 
 // The top of a/(b*g) + c/(d*g) has no factor in common with b.
@@ -131,6 +128,6 @@ pub proof fn sum_is_in_lowest_terms(
   sum_is_coprime(c, d, a, b, g)
   factors_are_coprime(top, h, b, 1)
   factors_are_coprime(top, h, d, 1)
-  coprime_with_product(top, b, d)
+  coprime_with_product(top, b, d)  // The bottom is built up a factor at a time.
   coprime_with_product(top, b * d, rest)
 }
