@@ -3,17 +3,31 @@
 ## Open questions
 SPEC.md leaves these open. Each has the answer that was chosen.
 - **When does an answer dominate?** When more than half of the usable versions have it, and there
-  are at least two versions.
+  are at least two versions. If a sample is too near half to tell, the report warns that it may.
 - **What does a condition cost?** Conditions overlap, so the report gives two figures: how many
   combinations break it, and how many versions would come back if it alone were dropped. The first
   decides which one is named as throwing away the most.
 - **Does a division by zero in a mistake or a condition reject the version too?** Yes. "A formula"
-  is read as any formula, even one on the side of an `or` that isn't needed.
+  is read as any formula, even one on the side of an `or` that isn't needed. So
+  `b = 0 or whole(a/b)` rejects b = 0. The alternative is to stop at the first side that's true.
 - **What about a root that isn't a fraction?** The version is rejected, as for a division by zero,
   even if the root is only in a mistake or a condition. An approximation couldn't show that a mistake
-  differs from the answer. The report charges these to the line that has the root.
+  differs from the answer. The report charges these to the line that has the root. This costs a lot:
+  with the answer `sqrt(c^2 - a^2)`, the classic mistake `sqrt(c^2 + a^2)` leaves no versions, nor does
+  `not whole(sqrt(a))`, and `round(sqrt(a))` keeps only squares. The alternative is exact arithmetic on
+  roots, which would keep those versions.
 - **May two batches share a version?** Yes. Nothing is saved between runs, so only the versions
   within one batch are sure to differ.
+- **Should a negative or fractional blank get brackets?** No, it's printed bare. So `{a}^2` can read
+  `-3^2` beside the answer 9, and the writer has to put `({a})^2`. The alternative is to add brackets,
+  or refuse the wording, when such a blank is next to `^` or `/`.
+- **Does `a != b != c` mean that all three differ?** No. Like any chain it compares neighbors, so `a`
+  may equal `c`. The alternative is to compare every pair, or to refuse it.
+- **Should a huge power stop the run even if a condition rules its combination out?** Yes, since each
+  line's cost counts every combination. `a^a^b` for 1..9 stops even with `require: a^b < 20`. If only
+  the answer has the power, `count` can work while `report` stops, and `show` or `batch` stops partway.
+- **Should a job that's too large be refused?** Only at the limits below. A group of 10^15 combinations
+  gets a note and then runs for years, and a batch takes about 110 bytes of memory for each version.
 
 ## Rules that must always hold
 1. A student who makes a listed mistake never gets the right answer.
@@ -36,6 +50,7 @@ SPEC.md leaves these open. Each has the answer that was chosen.
 - `-2^2` is -4, `2^3^2` is 512, and `8^(2/3)` is 4. `0^0` has no value. `round` takes halves away
   from zero, and `mod` has the sign of its divisor. `gcd` and `lcm` also take fractions.
 - If lines tie for rejecting the most, the report names the earliest.
+- If output can't be written, `count` exits with 101, and the other commands with 2.
 - With the same seed, a larger batch begins with the smaller one.
 - `show` prints nothing if any of its numbers names no version.
 - A note goes to standard error before a group of 100 million combinations or more is tried.

@@ -124,7 +124,8 @@ Each version is also checked against the whole exercise once more, as its answer
 
 **Only tested**
 - Reading the file and the command line, including which values a range stands for.
-- Each line's cost, the commonest answer, and the warning about it.
+- Each line's cost, the commonest answer, and the warning about it. For this, long answers are told
+  apart by their SHA-256 digests.
 - The printed text, and that different versions read differently.
 - That a batch is evenly drawn, and follows its seed.
 
