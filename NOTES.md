@@ -2,32 +2,17 @@
 
 ## Open questions
 SPEC.md leaves these open. Each has the answer that was chosen.
-- **When does an answer dominate?** When more than half of the usable versions have it, and there
-  are at least two versions. If a sample is too near half to tell, the report warns that it may.
-- **What does a condition cost?** Conditions overlap, so the report gives two figures: how many
-  combinations break it, and how many versions would come back if it alone were dropped. The first
-  decides which one is named as throwing away the most.
-- **Does a division by zero in a mistake or a condition reject the version too?** Yes. "A formula"
-  is read as any formula, even one on the side of an `or` that isn't needed. So
-  `b = 0 or whole(a/b)` rejects b = 0. The alternative is to stop at the first side that's true.
 - **What about a root that isn't a fraction?** The version is rejected, as for a division by zero,
   even if the root is only in a mistake or a condition. An approximation couldn't show that a mistake
   differs from the answer. The report charges these to the line that has the root. This costs a lot:
   with the answer `sqrt(c^2 - a^2)`, the classic mistake `sqrt(c^2 + a^2)` leaves no versions, nor does
   `not whole(sqrt(a))`, and `round(sqrt(a))` keeps only squares. The alternative is exact arithmetic on
   roots, which would keep those versions.
-- **May two batches share a version?** Yes. Nothing is saved between runs, so only the versions
-  within one batch are sure to differ.
 - **Should a negative or fractional blank get brackets?** No, it's printed bare. So `{a}^2` can read
   `-3^2` beside the answer 9, and the writer has to put `({a})^2`. The alternative is to add brackets,
   or refuse the wording, when such a blank is next to `^` or `/`.
 - **Does `a != b != c` mean that all three differ?** No. Like any chain it compares neighbors, so `a`
   may equal `c`. The alternative is to compare every pair, or to refuse it.
-- **Should a huge power stop the run even if a condition rules its combination out?** Yes, since each
-  line's cost counts every combination. `a^a^b` for 1..9 stops even with `require: a^b < 20`. If only
-  the answer has the power, `count` can work while `report` stops, and `show` or `batch` stops partway.
-- **Should a job that's too large be refused?** Only at the limits below. A group of 10^15 combinations
-  gets a note and then runs for years, and a batch takes about 110 bytes of memory for each version.
 
 ## Rules that must always hold
 1. A student who makes a listed mistake never gets the right answer.
@@ -38,6 +23,12 @@ SPEC.md leaves these open. Each has the answer that was chosen.
 6. Arithmetic is exact. Nothing is rounded unless I ask, however large the numbers get.
 
 ## Other rules
+- An answer dominates when more than half of the usable versions have it, and there are at least two.
+- The line that throws away the most is the one that the most combinations break, however few would
+  come back without it. If lines tie, the report names the earliest.
+- A formula with no value rejects the version even on the side of an `or` that isn't needed. So
+  `b = 0 or whole(a/b)` rejects b = 0.
+- Two batches may share a version, since nothing is saved between runs.
 - The wording is refused if two blanks could run together, as in `{a}{b}`, or in `{a}/{b}` when `a`
   is printed as a fraction, since different versions could then read the same.
 - A blank is printed as a fraction if any of its numbers was written as one. Otherwise it has as many
@@ -49,7 +40,6 @@ SPEC.md leaves these open. Each has the answer that was chosen.
 - An answer that isn't whole is printed as a fraction, and also as a decimal if ten places hold it.
 - `-2^2` is -4, `2^3^2` is 512, and `8^(2/3)` is 4. `0^0` has no value. `round` takes halves away
   from zero, and `mod` has the sign of its divisor. `gcd` and `lcm` also take fractions.
-- If lines tie for rejecting the most, the report names the earliest.
 - If output can't be written, `count` exits with 101, and the other commands with 2.
 - With the same seed, a larger batch begins with the smaller one.
 - `show` prints nothing if any of its numbers names no version.
@@ -58,3 +48,8 @@ SPEC.md leaves these open. Each has the answer that was chosen.
   blank or a group with 2^63 combinations or more, a power that's far too large (300,000 digits
   always work), a formula that's nested hundreds of levels deep, or an answer, a mistake or a
   condition whose line has over 200,000 characters.
+- A huge power stops the run even if a condition rules its combination out: `a^a^b` for 1..9 stops
+  even with `require: a^b < 20`. If only the answer has the power, `count` can work while `report`
+  stops, and `show` or `batch` stops partway.
+- No other job is refused for its size. A group of 10^15 combinations gets its note and then runs for
+  years, and a batch takes about 110 bytes of memory for each version.
