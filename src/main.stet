@@ -139,6 +139,9 @@ fn usable_text(catalog: Catalog) -> Text {
 }
 
 fn run(command: Command) {
+  // Any other way of printing could lose output, as on a full disk, without failing.
+  claim never uses Console except [io.with_stdout]
+
   match command {
     :report(file) => print_report(load(file))
     :count(file) => Console.print("{load(file).count()}")

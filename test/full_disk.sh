@@ -13,3 +13,9 @@ check() {
 }
 
 check count in
+check report in
+check show in 1
+check batch in 1
+check batch in 9999  # This fails partway, and not just at the end.
+check --help
+check count --help
