@@ -40,7 +40,6 @@ SPEC.md leaves these open. Each has the answer that was chosen.
 - An answer that isn't whole is printed as a fraction, and also as a decimal if ten places hold it.
 - `-2^2` is -4, `2^3^2` is 512, and `8^(2/3)` is 4. `0^0` has no value. `round` takes halves away
   from zero, and `mod` has the sign of its divisor. `gcd` and `lcm` also take fractions.
-- If output can't be written, `count` exits with 101, and the other commands with 2.
 - With the same seed, a larger batch begins with the smaller one.
 - `show` prints nothing if any of its numbers names no version.
 - A note goes to standard error before a group of 100 million combinations or more is tried.

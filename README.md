@@ -62,8 +62,8 @@ is how many more versions there would be without that line.
 
 `show` and `batch` take `--no-answers`, for a handout. A batch is the same each time, unless you
 choose another with `--seed N`. A version keeps its number until you change the blanks or the
-formulas. The exit code is 1 if the versions that you asked for don't exist, and 2 for a bad file or
-command line.
+formulas. The exit code is 1 if the versions that you asked for don't exist, and 2 for a bad file, a
+bad command line or a full disk.
 
 ## The exercise's file
 Lines may come in any order. `#` starts a comment, except in the wording or a mistake's name.

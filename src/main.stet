@@ -75,7 +75,7 @@ fn load(file: cli.File) -> Catalog {
   Catalog.new(exercise)
 }
 
-fn print_report(catalog: Catalog) { io.with_stdout(add => add(report.report(catalog))) }
+fn print(text: Str) { io.with_stdout(add => add(text)) }
 
 // Prints nothing unless every number names a version.
 fn print_versions(catalog: Catalog, numbers: [Integer], no_answers: Bool) {
@@ -143,8 +143,8 @@ fn run(command: Command) {
   claim never uses Console except [io.with_stdout]
 
   match command {
-    :report(file) => print_report(load(file))
-    :count(file) => Console.print("{load(file).count()}")
+    :report(file) => print(report.report(load(file)))
+    :count(file) => print("{load(file).count()}\n")
     :show(file, numbers, show) =>
       print_versions(load(file), numbers.map(number => number.value), show.no_answers)
     :batch(file, size, options) => print_batch(load(file), size, options)
@@ -155,8 +155,16 @@ fn report_error(exit_code: u8, message: Str) -> u8 {
   io.report(exit_code, "variants: {system.unquoted_line(message)}")
 }
 
+fn print_help(lines: [LogLine]) -> u8 {
+  print(lines.map(line => "{line}\n").join("")) catch e { return report_error(bad_input, "{e}") }
+  0
+}
+
 fn main() -> u8 {
-  options = cli.read<Options>("variants") catch e { return cli.report(e) }
+  options = cli.read<Options>("variants", prints_help: false) catch e {
+    return if e.reason is :help { print_help(e.help) } else { cli.report(e) }
+  }
+
   run(options.command) catch e {
     return match e {
       Refused(refusal) => report_error(refused, refusal.reason)
