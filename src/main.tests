@@ -166,3 +166,12 @@ test "the examples are read and counted" with scenarios {
     expect run_command("count shopping").stdout == "{276 * 374}\n"
   })
 }
+
+test "a chain with two != is refused" with scenarios {
+  with_exercise(sum_of_blanks(3, "1..3") + "require: x0 != x1 != x2", () => {
+    expect run_command("count in") == failure(
+      2,
+      "line 8, column 19: a chain may have only one !=, so compare each pair and join them with `and`, as in a != b and a != c and b != c",
+    )
+  })
+}
