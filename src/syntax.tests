@@ -77,3 +77,20 @@ test "a slip is reported with its column" {
   expect is_met("a + 1") fails scan.ParseError { column: 6, .. }
   expect value_of("(".repeat(1000)) fails TooDeep {}
 }
+
+test "a chain is refused exactly when it has more than one !=, wherever it stands" {
+  place = each("X", "not X", "a != 1 and X and a != 2", "a != 1 or (X)")
+  var chains: List<Text> = ["a"]
+  for _ in 0..4 {
+    chains = chains.flat_map(
+      chain => ["=", "!=", "<", "<=", ">", ">="].map(symbol => "{chain} {symbol} a")
+    )
+    for chain in chains {
+      if chain.count("!=") > 1 {
+        expect is_met(place.replace("X", chain)) fails scan.ParseError { .. }
+      } else {
+        expect is_met(place.replace("X", chain)) succeeds
+      }
+    }
+  }
+}
