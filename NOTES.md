@@ -11,8 +11,6 @@ SPEC.md leaves these open. Each has the answer that was chosen.
 - **Should a negative or fractional blank get brackets?** No, it's printed bare. So `{a}^2` can read
   `-3^2` beside the answer 9, and the writer has to put `({a})^2`. The alternative is to add brackets,
   or refuse the wording, when such a blank is next to `^` or `/`.
-- **Does `a != b != c` mean that all three differ?** No. Like any chain it compares neighbors, so `a`
-  may equal `c`. The alternative is to compare every pair, or to refuse it.
 
 ## Rules that must always hold
 1. A student who makes a listed mistake never gets the right answer.

@@ -79,6 +79,7 @@ Lines may come in any order. `#` starts a comment, except in the wording or a mi
 - **Formulas** have `+ - * / ^`, brackets, `sqrt`, `abs`, `floor`, `ceil` and `round`, and `min`,
   `max`, `gcd`, `lcm` and `mod` of two numbers. They work in exact fractions of any size.
 - **Conditions** have `= != < <= > >=`, chains such as `1 < a < b`, `whole(…)`, `and`, `or` and `not`.
+  A chain may have only one `!=`. For three different numbers, write `a != b and a != c and b != c`.
 
 A version is rejected if a mistake gives the right answer, a condition is false, or any formula has
 no exact value, because it divides by zero or takes a root such as `sqrt(2)`.

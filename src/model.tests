@@ -201,8 +201,19 @@ fn Term.written(self) -> Text {
 
 fn Test.written(self) -> Text {
   match self {
-    :chain(first, links) => first.written()
-      + links.map(((relation, term)) => " {relation.symbol} {term.written()}").join("")
+    :chain(first, links) => {
+      // A chain may have only one !=, so each later one begins a new chain.
+      var text = first.written()
+      for at, (relation, term) in links {
+        if relation is :unequal and links[..at].any(link => link.0 is :unequal) {
+          text.add(" and {links[at - 1].1.written()}")
+        }
+
+        text.add(" {relation.symbol} {term.written()}")
+      }
+
+      if text.contains(" and ") { "({text})" } else { text }
+    }
     :whole(term) => "whole({term.written()})"
     :both(left, right) => "({left.written()} and {right.written()})"
     :either(left, right) => "({left.written()} or {right.written()})"

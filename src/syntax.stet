@@ -76,14 +76,26 @@ fn read_not(edit input: Scanner, names: Names) -> Term {
   :condition(:opposite(inner.into_condition(input)))
 }
 
-// `a < b < c` means `a < b and b < c`.
+// `a < b < c` means `a < b and b < c`. `a != b != c` is refused, since it would let a equal c.
 fn read_comparisons(edit input: Scanner, names: Names) -> Term {
   first = read_sum(edit input, names)
   comparison = eat_comparison(edit input) else return first
   left = first.into_formula(input)
   var last = read_operand(edit input, names)
   var chain = Condition.compare(comparison, left, last)
+  var has_unequal = comparison is :unequal
   while eat_comparison(edit input) is some(next) {
+    if next is :unequal {
+      if has_unequal {
+        fail input.error_at(
+          input.offset() - "!=".size,
+          "a chain may have only one !=, so compare each pair and join them with `and`, as in a != b and a != c and b != c",
+        )
+      }
+
+      has_unequal = true
+    }
+
     right = read_operand(edit input, names)
     chain = :both(chain, :compare(next, last, right))
     last = right
