@@ -175,3 +175,36 @@ test "a chain with two != is refused" with scenarios {
     )
   })
 }
+
+test "a question reads as its key works it out" with scenarios {
+  powers = """
+    wording: What is \{a}^2?
+    wording: Compare (\{a})^2, \{a}², 8^\{a}, 6 / \{a}, \{a}/5 and 1 + \{a}.
+    blank a: -3, -1/2, 2/3, 4
+    answer: a^2
+    """
+  with_exercise(powers, () => {
+    expect run_command("show in 1 2 3 4").stdout == """
+      Version 1
+      What is (-3)^2?
+      Compare (-3)^2, (-3)², 8^-3, 6 / -3, -3/5 and 1 + -3.
+        Answer: 9
+
+      Version 2
+      What is (-1/2)^2?
+      Compare (-1/2)^2, (-1/2)², 8^(-1/2), 6 / (-1/2), (-1/2)/5 and 1 + -1/2.
+        Answer: 1/4 = 0.25
+
+      Version 3
+      What is (2/3)^2?
+      Compare (2/3)^2, (2/3)², 8^(2/3), 6 / (2/3), (2/3)/5 and 1 + 2/3.
+        Answer: 4/9
+
+      Version 4
+      What is 4^2?
+      Compare (4)^2, 4², 8^4, 6 / 4, 4/5 and 1 + 4.
+        Answer: 16
+
+      """
+  })
+}
