@@ -1,3 +1,5 @@
+import ./exercise_file
+
 fn blank_of(name: Str, values: Str) -> Blank {
   var input = scan.new(values)
   blank.read(edit input, name)
@@ -54,4 +56,48 @@ test "if a wording is accepted, its versions all read differently" {
   }
 
   expect accepted.last_items(4) == [".", ".1", "-", " "]
+}
+
+test "a printed formula, read back, comes to the answer in its key" {
+  values = ["-8", "-1", "-1/8", "-0.5", "0", "2/3", "0.25", "4", "6/2"]
+  formula = "A{each("^", " ^ ", "/", " / ", " * ", " - ")}B{each("", "^2", "/5")}"
+  for a in values {
+    for b in values {
+      exercise = exercise_file.read("""
+        wording: {formula.replace("A", `{A} `).replace("B", `{B}`)}
+        blank A: {a}
+        blank B: {b}
+        answer: {formula}
+        """)
+      version = exercise.version(exercise.smallest_values()) else continue
+      printed = exercise.wording.filled(exercise.blanks, version.values)
+      worked = exercise_file.read("wording: x\nanswer: {printed}").version([])
+      expect (printed, worked?.answer) == (printed, some(version.answer))
+    }
+  }
+}
+
+test "brackets go only where a value's neighbors call for them" {
+  neighbors = ["", "^", "/", "²", "³", "⁴", "(", ")", "-", "x", "^\n", "\n^"]
+  space = each("", "  ", "\t", "\u{a0}")
+  (name, value) = each(("a", "-3"), ("cost", "2.50"), ("part", "1/3"))
+  for before in neighbors {
+    for after in neighbors {
+      is_raised = after is "^" | "²" | "³" | "^\n"
+      has_brackets = match name {
+        "a" => is_raised
+        "part" => is_raised or after == "/" or before is "^" | "/" | "\n^"
+        else => false
+      }
+
+      (start, end) = ("So {before}{space}", "{space}{after}.")
+      expect filled("{start}\{{name}}{end}")
+        == if has_brackets { "{start}({value}){end}" } else { "{start}{value}{end}" }
+    }
+  }
+}
+
+test "another blank or a plain brace is a neighbor too" {
+  expect filled(`{a} {a}^{part} {part}`) == "-3 (-3)^(1/3) 1/3"
+  expect filled(`2^{{{part}}} {{{a}}}^2`) == `2^{1/3} {-3}^2`
 }
