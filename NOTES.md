@@ -8,9 +8,6 @@ SPEC.md leaves these open. Each has the answer that was chosen.
   with the answer `sqrt(c^2 - a^2)`, the classic mistake `sqrt(c^2 + a^2)` leaves no versions, nor does
   `not whole(sqrt(a))`, and `round(sqrt(a))` keeps only squares. The alternative is exact arithmetic on
   roots, which would keep those versions.
-- **Should a negative or fractional blank get brackets?** No, it's printed bare. So `{a}^2` can read
-  `-3^2` beside the answer 9, and the writer has to put `({a})^2`. The alternative is to add brackets,
-  or refuse the wording, when such a blank is next to `^` or `/`.
 
 ## Rules that must always hold
 1. A student who makes a listed mistake never gets the right answer.
@@ -29,6 +26,8 @@ SPEC.md leaves these open. Each has the answer that was chosen.
 - Two batches may share a version, since nothing is saved between runs.
 - The wording is refused if two blanks could run together, as in `{a}{b}`, or in `{a}/{b}` when `a`
   is printed as a fraction, since different versions could then read the same.
+- In finding a blank's neighbors, a tab or a no-break space counts as a space, as does any other
+  Unicode white space within the line.
 - A blank is printed as a fraction if any of its numbers was written as one. Otherwise it has as many
   decimal places as the longest of them.
 - A range whose ends aren't whole needs a `by`. If the steps miss the upper end, they stop below it.

@@ -80,6 +80,9 @@ Lines may come in any order. `#` starts a comment, except in the wording or a mi
   `max`, `gcd`, `lcm` and `mod` of two numbers. They work in exact fractions of any size.
 - **Conditions** have `= != < <= > >=`, chains such as `1 < a < b`, `whole(…)`, `and`, `or` and `not`.
   A chain may have only one `!=`. For three different numbers, write `a != b and a != c and b != c`.
+- **A blank's value gets brackets** if it's negative or has a `/`, and `^`, `²` or `³` comes next, as in
+  `(-3)^2`. One that has a `/` also gets them after `^` or beside `/`, as in `8^(2/3)`. Only the nearest
+  character on each side in its line counts, apart from spaces, so `({a})^2` gets no second pair.
 
 A version is rejected if a mistake gives the right answer, a condition is false, or any formula has
 no exact value, because it divides by zero or takes a root such as `sqrt(2)`.

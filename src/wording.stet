@@ -1,5 +1,6 @@
 // The text of an exercise, with a {name} wherever a blank goes.
 import scan { Scanner }
+import unicode
 import ./blank { Blank }
 import ./number { Number }
 
@@ -58,10 +59,27 @@ pub fn Wording.shows(self, blank: Size) -> Bool { @gaps.any(gap => gap.blank == 
 
 pub fn Wording.filled(self, blanks: [Blank], values: [Number]) -> Text {
   var text = ""
-  for gap in @gaps {
+  for at, gap in @gaps {
+    value = blanks[gap.blank].text(values[gap.blank])
+    after: Str = if at + 1 < @gaps.size { @gaps[at + 1].text_before } else { @ending }
     text.add(gap.text_before)
-    text.add(blanks[gap.blank].text(values[gap.blank]))
+    text.add(if needs_brackets(gap.text_before, value, after) { "({value})" } else { value })
   }
 
   text + @ending
 }
+
+// Whether a value would be misread between these two texts, as in -3^2 or 8^2/3.
+fn needs_brackets(before: Str, value: Str, after: Str) -> Bool {
+  var left = without_spaces(before), right = without_spaces(after)
+  (previous, next) = (left.next_back(), right.next_char())
+  is_raised = next is some('^' | '²' | '³')
+  if value.has('/') {
+    is_raised or next is some('/') or previous is some('^' | '/')
+  } else {
+    is_raised and value.starts_with("-")
+  }
+}
+
+// A line break stays, since nothing on another line is a neighbor.
+fn without_spaces(text: Str) -> Str { unicode.trim_where(text, c => c.is_space() and c != '\n') }

@@ -18,7 +18,7 @@ fn filled(text: Str) -> Text {
 }
 
 test "blanks are filled in" {
-  expect filled(`{a} at €{cost}, and {a}/{part} # of them`) == "-3 at €2.50, and -3/1/3 # of them"
+  expect filled(`{a} at €{cost}, and {a}/{part} # of them`) == "-3 at €2.50, and -3/(1/3) # of them"
   expect filled("One \{a}\n\n\{a} two") == "One -3\n\n-3 two"
   expect filled(`\frac{{{a}}}{{2}}`) == `\frac{-3}{2}`
 }
