@@ -208,3 +208,91 @@ test "a question reads as its key works it out" with scenarios {
       """
   })
 }
+
+fn expect_output(command: Str, exercise: Str, stdout: Str) {
+  with_exercise(exercise, () => { expect run_command(command) == CommandResult { stdout } })
+}
+
+test "a mistake with an irrational value costs no versions" with scenarios {
+  exercise = """
+    wording: A \{l} foot ladder stands \{f} feet from a wall. How high does it reach?
+    blank l: 5..30
+    blank f: 2..15
+    answer: sqrt(l^2 - f^2)
+    mistake added: sqrt(l^2 + f^2)
+    """
+  expect_output("count in", exercise, "25\n")
+}
+
+test "an irrational root can be rounded and compared" with scenarios {
+  exercise = """
+    wording: Round the square root of \{a} to a whole number.
+    blank a: 2..99
+    answer: round(sqrt(a))
+    mistake rounded down: floor(sqrt(a))
+    require: not whole(sqrt(a))
+    require: sqrt(a) > 2.5
+    """
+  expect_output("count in", exercise, "44\n")
+}
+
+test "a root hides neither a right answer nor a division by zero" with scenarios {
+  exercise = """
+    wording: What is \{a} - 2?
+    blank a: -1..7
+    answer: a - 2
+    mistake odd: (a - 2) * sqrt(a) / (a - 5)
+    """
+  expect_output("count in", exercise, "6\n")
+}
+
+test "two irrational values that meet have no value" with scenarios {
+  exercise = """
+    wording: What is the square root of \{a} times 2?
+    blank a: 2, 8, 18
+    answer: sqrt(a * 2)
+    mistake split: sqrt(a) * sqrt(2)
+    """
+  expect_output("count in", exercise, "0\n")
+}
+
+test "the key gives an irrational mistake to three places" with scenarios {
+  exercise = """
+    wording: Find the larger root of x^2 + \{b}x + \{c} = 0.
+    blank b: 5
+    blank c: 1..6
+    answer: (-b + sqrt(b^2 - 4 * c)) / 2
+    mistake sign: (-b + sqrt(b^2 + 4 * c)) / 2
+    mistake upside down: 2 / (-b - sqrt(b^2 + 4 * c))
+    """
+  expect_output("show in 1 2", exercise, """
+    Version 1
+    Find the larger root of x^2 + 5x + 4 = 0.
+      Answer: -1
+      Mistake (sign): about 0.702
+      Mistake (upside down): about -0.175
+
+    Version 2
+    Find the larger root of x^2 + 5x + 6 = 0.
+      Answer: -2
+      Mistake (sign): 1
+      Mistake (upside down): -1/6
+
+    """)
+}
+
+test "a root is exact, however near a whole number it is" with scenarios {
+  exercise = """
+    wording: Round the square root of \{a} up.
+    blank a: 10000000000000000000000000000000000000001
+    answer: ceil(sqrt(a))
+    mistake not rounded: sqrt(a)
+    """
+  expect_output("show in 1", exercise, """
+    Version 1
+    Round the square root of 10000000000000000000000000000000000000001 up.
+      Answer: 100000000000000000001
+      Mistake (not rounded): about 100000000000000000000.000
+
+    """)
+}
