@@ -33,7 +33,8 @@ fn check_against_model(sample: Sample) {
     .map(version => spaced(version.values + [version.answer] + version.wrong_answers))
   expected = sample.usable().map(values => {
     answer = sample.answer_to(values) else panic("a usable version has an answer")
-    (values + [answer] + sample.wrong_answers_to(values)).map(value => value.written()).join(" ")
+    wrong_answers = sample.wrong_answers_to(values).map(wrong => wrong.written())
+    ((values + [answer]).map(value => value.written()) + wrong_answers).join(" ")
   })
 
   expect (sample.file(), found.sorted()) == (sample.file(), expected.sorted())
@@ -43,6 +44,10 @@ fn check_against_model(sample: Sample) {
 
 test "the numbers name each of the model's usable versions once, and no other" {
   for seed in 0..1000 { check_against_model(Sample.new(seed)) }
+}
+
+test "exercises that are full of roots have the model's versions and keys" {
+  for seed in 0..1000 { check_against_model(Sample.with_roots(seed)) }
 }
 
 test "each function and operator is counted as the model counts it" {
@@ -69,4 +74,23 @@ test "the samples include empty, partly usable and split exercises" {
   expect catalogs.count(catalog => catalog.count().is_zero()) >= 50
   expect thinned_groups.count(groups => groups == 1) >= 250
   expect thinned_groups.count(groups => groups > 1) >= 25
+}
+
+test "roots that are always fractions link no blanks, so they leave the numbers alone" {
+  answer = each(
+    "sqrt(a) * c",
+    "c / sqrt(a)",
+    "c * 4^(1 / sqrt(a))",
+    "c * sqrt(a^2 + 2 * a + 1)",
+    "round(sqrt(a) + sqrt(c))",
+    "max(c * sqrt(a), 1)",
+  )
+  catalog = Catalog.new(exercise_file.read("""
+    wording: \{a} \{b} \{c}
+    blank a: 1, 4
+    blank b: 1..2
+    blank c: 0..1
+    answer: {answer} + b
+    """))
+  expect listed(catalog) == ["1 1 0", "1 1 1", "1 2 0", "1 2 1", "4 1 0", "4 1 1", "4 2 0", "4 2 1"]
 }

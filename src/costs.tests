@@ -2,8 +2,9 @@ import ./exercise_file
 import ./model { Sample }
 
 test "each rule's cost is what the model finds by trying every combination" {
+  has_many_roots = each(false, true)
   for seed in 0..400 {
-    sample = Sample.new(seed)
+    sample = if has_many_roots { Sample.with_roots(seed) } else { Sample.new(seed) }
     catalog = Catalog.new(exercise_file.read(sample.file()))
     all = sample.combinations()
     broken = all.filter_map(

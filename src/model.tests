@@ -2,6 +2,7 @@
 // spec, with its own fractions, and calls none of the program's code.
 import random { Rng }
 import ./ratio { Ratio }
+import ./real { Irrational, Real }
 
 type Function = negative | sqrt | abs | floor | ceil | round
 
@@ -152,11 +153,45 @@ pub fn Sample.new(seed: Int) -> Sample {
   Sample { blanks, answer, rules }
 }
 
+// A formula in which roots often meet fractions, zeros, roundings and each other.
+fn random_root_term(edit rng: Rng, depth: Int) -> Term {
+  if depth == 0 or rng.chance(0.15) {
+    leaf = random_leaf(edit rng, random_names(edit rng))
+    return if rng.chance(0.4) { :function(:sqrt, :function(:abs, leaf)) } else { leaf }
+  }
+
+  left = random_root_term(edit rng, depth - 1)
+  if rng.chance(0.3) {
+    return :function(Function.all[rng.below(Function.all.size)], left)
+  }
+
+  operator = [Operator.plus, :minus, :times, :times, :over, :over, :mod, :max][rng.below(8)]
+  :applied(operator, left, random_root_term(edit rng, depth - 1))
+}
+
+pub fn Sample.with_roots(seed: Int) -> Sample {
+  var rng = random.new(seed), rules = List<Rule>()
+  blanks = letters.map(_ => random_choices(edit rng))
+  if rng.chance(0.3) { rules.push(:mistake(random_root_term(edit rng, 3))) }
+  if rng.chance(0.3) {
+    link = (Relation.all[rng.below(Relation.all.size)], random_root_term(edit rng, 1))
+    chain = Test.chain(random_root_term(edit rng, 2), [link])
+    rules.push(:wanted(if rng.chance(0.3) { :untrue(chain) } else { chain }))
+  }
+
+  Sample { blanks, answer: random_root_term(edit rng, 3), rules }
+}
+
 // Every function and operator, on each kind of operand that the program might treat apart.
 fn single_operations() -> List<Term> {
   (a, b) = (Term.letter(0), Term.letter(1))
-  lefts: List<Term> = [a, :applied(:over, :halves(2), a), :halves(0)]
-  rights: List<Term> = [b, :applied(:over, :halves(2), b)]
+  lefts: List<Term> = [
+    a,
+    :applied(:over, :halves(2), a),
+    :halves(0),
+    :applied(:minus, :halves(2), :function(:sqrt, a)),
+  ]
+  rights: List<Term> = [b, :applied(:over, :halves(2), b), :function(:sqrt, b)]
   var found = List<Term>()
   for left in lefts {
     for function in Function.all { found.push(:function(function, left)) }
@@ -180,7 +215,9 @@ pub fn small_samples() -> List<Sample> {
   c = Term.letter(2)
   single_operations().flat_map(term => [
     Sample { blanks, answer: term, rules: [] },
+    Sample { blanks, answer: :function(:round, term), rules: [] },
     Sample { blanks, answer: c, rules: [:mistake(term)] },
+    Sample { blanks, answer: c, rules: [:wanted(:untrue(:whole(term)))] },
     Sample { blanks, answer: c, rules: [:wanted(:chain(term, [(:greater, c)]))] },
   ])
 }
@@ -234,18 +271,48 @@ pub fn Sample.file(self) -> Text {
   text
 }
 
-fn Function.apply(self, x: Ratio) -> Ratio? {
-  match self {
-    :negative => x.negated()
-    :sqrt => x.power(Ratio.of(1, 2))
-    :abs => x.abs()
-    :floor => x.floor()
-    :ceil => x.negated().floor().negated()
-    :round => x.nearest()
+fn Function.apply(self, operand: Real) -> Real? {
+  match operand {
+    :ratio(x) => match self {
+      :negative => :ratio(x.negated())
+      :sqrt => square_root(x)
+      :abs => :ratio(x.abs())
+      :floor => :ratio(x.floor())
+      :ceil => :ratio(x.negated().floor().negated())
+      :round => :ratio(x.nearest())
+    }
+    :irrational(x) => match self {
+      :negative => :irrational(x.negated())
+      :sqrt => none
+      :abs => :irrational(if x.is_below(Ratio.of(0)) { x.negated() } else { x })
+      :floor => :ratio(x.floor())
+      :ceil => :ratio(x.negated().floor().negated())
+      :round => :ratio(x.nearest())
+    }
   }
 }
 
-fn Operator.apply(self, x: Ratio, y: Ratio) -> Ratio? {
+fn square_root(x: Ratio) -> Real? {
+  if x.top.negative { return none }
+  :ratio(x.power(Ratio.of(1, 2)) else return :irrational(:root(x)))
+}
+
+fn Operator.apply(self, left: Real, right: Real) -> Real? {
+  match (self, left, right) {
+    (:power, :ratio(x), :ratio(y)) if y == Ratio.of(1, 2) => square_root(x)
+    (_, :ratio(x), :ratio(y)) => :ratio(try @on_ratios(x, y))
+    (:plus, :irrational(x), :ratio(y)) | (:plus, :ratio(y), :irrational(x)) =>
+      :irrational(:shifted(x, y))
+    (:minus, :irrational(x), :ratio(y)) => :irrational(:shifted(x, y.negated()))
+    (:minus, :ratio(x), :irrational(y)) => :irrational(:shifted(y.negated(), x))
+    (:times, :irrational(x), :ratio(y)) | (:times, :ratio(y), :irrational(x)) => x.times(y)
+    (:over, :irrational(x), :ratio(y)) => x.times(try Ratio.of(1).over(y))
+    (:over, :ratio(x), :irrational(y)) => Irrational.flipped(y).times(x)
+    else => none
+  }
+}
+
+fn Operator.on_ratios(self, x: Ratio, y: Ratio) -> Ratio? {
   match self {
     :plus => x.plus(y)
     :minus => x.minus(y)
@@ -260,15 +327,23 @@ fn Operator.apply(self, x: Ratio, y: Ratio) -> Ratio? {
   }
 }
 
-fn Relation.holds(self, x: Ratio, y: Ratio) -> Bool {
-  if x == y { @if_same } else if x.is_below(y) { @if_below } else { @if_above }
+fn Relation.holds(self, left: Real, right: Real) -> Bool? {
+  is_below = match (left, right) {
+    (:ratio(x), :ratio(y)) if x == y => return @if_same
+    (:ratio(x), :ratio(y)) => x.is_below(y)
+    (:irrational(x), :ratio(y)) => x.is_below(y)
+    (:ratio(x), :irrational(y)) => not y.is_below(x)
+    (:irrational(_), :irrational(_)) => return none
+  }
+
+  if is_below { @if_below } else { @if_above }
 }
 
 // Returns none if any part has no exact value.
-fn Sample.value(self, term: Term, values: [Ratio]) -> Ratio? {
+fn Sample.value(self, term: Term, values: [Ratio]) -> Real? {
   match term {
-    :halves(n) => Ratio.of(n, 2)
-    :letter(at) => values[at]
+    :halves(n) => :ratio(Ratio.of(n, 2))
+    :letter(at) => :ratio(values[at])
     :the_answer => @value(@answer, values)
     :function(function, inner) => function.apply(try @value(inner, values))
     :applied(operator, left, right) =>
@@ -282,23 +357,25 @@ fn Sample.truth(self, wanted: Test, values: [Ratio]) -> Bool? {
       var left = try @value(first, values), holds = true
       for (relation, term) in links {
         right = try @value(term, values)
-        holds = holds and relation.holds(left, right)
+        if not (try relation.holds(left, right)) { holds = false }
         left = right
       }
 
       holds
     }
-    :whole(term) => @value(term, values).map(x => x.is_whole())
+    :whole(term) => @value(term, values).map(value => value is :ratio(x) and x.is_whole())
     :both(left, right) => [try @truth(left, values), try @truth(right, values)].all(it => it)
     :either(left, right) => [try @truth(left, values), try @truth(right, values)].any(it => it)
     :untrue(inner) => @truth(inner, values).map(it => not it)
   }
 }
 
-pub fn Sample.answer_to(self, values: [Ratio]) -> Ratio? { @value(@answer, values) }
+pub fn Sample.answer_to(self, values: [Ratio]) -> Ratio? {
+  if @value(@answer, values) is some(:ratio(answer)) { answer } else { none }
+}
 
 // What each mistake gives, leaving out any that has no value.
-pub fn Sample.wrong_answers_to(self, values: [Ratio]) -> List<Ratio> {
+pub fn Sample.wrong_answers_to(self, values: [Ratio]) -> List<Real> {
   @rules.filter_map(rule => if rule is :mistake(term) { @value(term, values) } else { none })
 }
 
@@ -307,7 +384,7 @@ pub fn Sample.broken_rules(self, values: [Ratio], answer: Ratio) -> List<Int> {
   var broken = List<Int>()
   for at, rule in @rules {
     holds = match rule {
-      :mistake(term) => @value(term, values) is some(wrong) and wrong != answer
+      :mistake(term) => @value(term, values) is some(wrong) and wrong != :ratio(answer)
       :wanted(wanted) => @truth(wanted, values) == true
     }
 
