@@ -64,6 +64,12 @@ pub fn Number.of(whole: Int) -> Number {
   of_integer(Integer.from_int(whole))
 }
 
+pub fn half() -> Number {
+  claim result.exact() == rational.half()
+
+  Number { form: :small(1, 2) }
+}
+
 fn of_integer(take whole: Integer) -> Number {
   claim result.exact() == rational.whole(whole.value())
 
@@ -369,6 +375,36 @@ fn small_square_root(top: Int, bottom: Int) -> Number? {
   proof divisors.coprime_powers(a, b, 2, 1)
   proof if top == 0 { rational.ratio_is_unique(Rational { top, bottom }, a, b) }
   reduced_ints(a, b)
+}
+
+// If `power` finds no square root, then no fraction is one.
+pub proof fn Number.has_no_root(self, top: Int, bottom: Int) {
+  require @exact().has_irrational_root(), bottom != 0
+  claim top * top * @exact().bottom != @exact().top * bottom * bottom
+
+  if top * top * @bottom() == @top() * bottom * bottom {
+    given = Rational { top: max(top, -top), bottom: max(bottom, -bottom) }
+    root = rational.ratio(given.top, given.bottom)
+    rational.same_amounts_have_same_squares(root, given)
+    rational.sameness_is_transitive(@exact(), given.squared(), root.squared())
+    divisors.coprime_powers(root.top, root.bottom, 1, 2)
+    divisors.lowest_terms_are_unique(
+      @top(),
+      @bottom(),
+      root.top * root.top,
+      root.bottom * root.bottom,
+    )
+    roots.is_the_root(@top(), 2, root.top)
+    roots.is_the_root(@bottom(), 2, root.bottom)
+  }
+}
+
+// Returns the whole part of the square root of this number's size. That isn't proved.
+pub fn Number.rough_square_root(self) -> Number {
+  claim result.exact().bottom == 1
+
+  if @form is :small(top, bottom) { return Number.of((top.abs() / bottom).isqrt()) }
+  of_integer(@rounded(:down).fraction().top.magnitude.sqrt().to_integer())
 }
 
 fn Number.large_power(self, exponent: Number) -> Number? {

@@ -28,6 +28,8 @@ pub proof fn ratio_is_unique(x: Rational, top: Int, bottom: Int) {
 
 pub spec fn whole(n: Int) -> Rational { Rational { top: n, bottom: 1 } }
 
+pub spec fn half() -> Rational { Rational { top: 1, bottom: 2 } }
+
 pub spec fn Rational.is_whole(self) -> Bool { @top % @bottom == 0 }
 
 pub spec fn Rational.is_same_amount(self, other: Rational) -> Bool {
@@ -106,6 +108,8 @@ pub spec fn Rational.power(self, exponent: Rational) -> Rational? {
   }
 }
 
+pub spec fn Rational.has_irrational_root(self) -> Bool { @top > 0 and @power(half()) is none }
+
 pub proof fn whole_power(x: Rational, times: Int) {
   require times > 0, gcd_of(x.top, x.bottom) == 1
   claim x.power(whole(times)) == ratio(x.top.power(times), x.bottom.power(times))
@@ -128,6 +132,21 @@ proof fn signed_power(n: Int, times: Int) {
   decreases times
 
   if times > 0 { signed_power(n, times - 1) }
+}
+
+// This isn't reduced.
+pub spec fn Rational.squared(self) -> Rational {
+  Rational { top: @top * @top, bottom: @bottom * @bottom }
+}
+
+pub proof fn same_amounts_have_same_squares(x: Rational, y: Rational) {
+  require x.is_same_amount(y)
+  claim x.squared().is_same_amount(y.squared())
+}
+
+pub proof fn sameness_is_transitive(x: Rational, y: Rational, z: Rational) {
+  require x.is_same_amount(y), y.is_same_amount(z)
+  claim x.is_same_amount(z)
 }
 
 pub proof fn order_is_transitive(x: Rational, y: Rational, z: Rational) {

@@ -210,12 +210,10 @@ fn read_number(edit input: Scanner) -> Number {
     else fail input.error_at(start, "expected a number, such as 12 or 0.5")
 }
 
-const half = number.parse("0.5") else panic("0.5 is a number")
-
 fn call(name: Str, arguments: [Formula]) -> Term? {
   match (name, arguments) {
     ("whole", [x]) => :condition(:whole(x))
-    ("sqrt", [x]) => :formula(:binary(:power, x, :constant(half)))
+    ("sqrt", [x]) => :formula(:binary(:power, x, :constant(number.half())))
     ("abs" | "floor" | "ceil" | "round", [x]) => :formula(:unary(try Unary.from_name(name), x))
     ("mod" | "gcd" | "lcm" | "min" | "max", [x, y]) =>
       :formula(:binary(try Binary.from_name(name), x, y))
