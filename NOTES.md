@@ -1,21 +1,18 @@
 # Notes
 
 ## Open questions
-SPEC.md leaves these open. Each has the answer that was chosen.
-- **What about a root that isn't a fraction?** The version is rejected, as for a division by zero,
-  even if the root is only in a mistake or a condition. An approximation couldn't show that a mistake
-  differs from the answer. The report charges these to the line that has the root. This costs a lot:
-  with the answer `sqrt(c^2 - a^2)`, the classic mistake `sqrt(c^2 + a^2)` leaves no versions, nor does
-  `not whole(sqrt(a))`, and `round(sqrt(a))` keeps only squares. The alternative is exact arithmetic on
-  roots, which would keep those versions.
+None.
 
 ## Rules that must always hold
-1. A student who makes a listed mistake never gets the right answer.
-2. No version divides by zero or breaks one of my conditions.
+1. A student who makes a listed mistake never gets the right answer, whatever roots the formulas have.
+2. No version divides by zero or breaks one of my conditions, whatever roots the formulas have.
 3. The count is exact, and is the same as if every combination had been tried.
 4. Each number from 1 to the count names exactly one version, and each version has one number.
 5. A batch never repeats a version. It's refused if too few exist, and only then.
-6. Arithmetic is exact. Nothing is rounded unless I ask, however large the numbers get.
+6. Arithmetic is exact, and nothing about a version is decided by an approximation, however large the
+   numbers get. Nothing is rounded unless I ask, or the key says "about".
+7. A file that meets no irrational square root keeps the count and the versions' numbers that it had
+   before such roots had values, if it's still accepted.
 
 ## Other rules
 - An answer dominates when more than half of the usable versions have it, and there are at least two.
@@ -37,6 +34,8 @@ SPEC.md leaves these open. Each has the answer that was chosen.
 - An answer that isn't whole is printed as a fraction, and also as a decimal if ten places hold it.
 - `-2^2` is -4, `2^3^2` is 512, and `8^(2/3)` is 4. `0^0` has no value. `round` takes halves away
   from zero, and `mod` has the sign of its divisor. `gcd` and `lcm` also take fractions.
+- Any exponent that comes to 1/2 is a square root, even a blank. `2^(3/2)` and `2^(-1/2)` have no value.
+- A comparison of two irrational values has no value, so it rejects the version even under `not`.
 - With the same seed, a larger batch begins with the smaller one.
 - `show` prints nothing if any of its numbers names no version.
 - A note goes to standard error before a group of 100 million combinations or more is tried.

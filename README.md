@@ -84,8 +84,23 @@ Lines may come in any order. `#` starts a comment, except in the wording or a mi
   `(-3)^2`. One that has a `/` also gets them after `^` or beside `/`, as in `8^(2/3)`. Only the nearest
   character on each side in its line counts, apart from spaces, so `({a})^2` gets no second pair.
 
-A version is rejected if a mistake gives the right answer, a condition is false, or any formula has
-no exact value, because it divides by zero or takes a root such as `sqrt(2)`.
+A version is rejected if a mistake gives the right answer, a condition is false, the answer isn't a
+fraction, or any formula has no value, as when it divides by zero.
+
+### Square roots
+A square root such as `sqrt(2)` or `2^(1/2)` has its exact, irrational value. That may be:
+- joined with a fraction, on either side, by `+ - * /`;
+- compared with a fraction;
+- negated, or given to `abs`, `floor`, `ceil`, `round` or `whole`.
+
+Each result is exact, and may be used again in these ways. `0 * sqrt(2)` is the ordinary 0.
+
+**Any other use has no value, and rejects the version:** two irrational values meeting, even in
+`sqrt(2) * sqrt(2)` or `sqrt(2) < sqrt(3)`, or one in a power, a root, `min`, `max`, `gcd`, `lcm` or
+`mod`. So do the square root of a negative number, and any other power that isn't a fraction.
+
+The key prints an irrational mistake to three places, as in `about 5.831`. That rounding never decides
+whether a version is usable.
 
 ## How large it can be
 Blanks that no mistake or condition links are counted apart, as in examples/shopping.txt, so the
@@ -101,13 +116,17 @@ that it *may* dominate. The counts and costs are always exact.
   of the blanks' values that the whole exercise accepts. So no usable version is left out, and two
   numbers always differ in some blank's value. This covers splitting the blanks into groups, trying
   them on several cores, and finding a version by its number.
-- **A combination is accepted** exactly when the answer has a value, each listed mistake has a
+- **A combination is accepted** exactly when the answer is a fraction, each listed mistake has a
   different value, and each condition is true.
 - **No usable version divides by zero** anywhere in its answer, its mistakes or its conditions, whether
   by `/`, `mod` or a negative power of 0.
 - **Arithmetic is exact.** Every operator, function and comparison gives what its definition on
   fractions does, and a root is found whenever it's a fraction. Each value has one form, so a mistake
   can't pass by giving the right answer in another.
+- **Irrational roots are exact too.** A value that's treated as irrational equals no fraction, so it's
+  never the right answer or 0. It's compared with a fraction by exact squares, and `floor`, `ceil` and
+  `round` are settled by such comparisons. `+ - * /` follow the school formulas for a + b√r. That those
+  formulas were written down correctly is only tested.
 - **A batch never repeats a version,** has as many as were asked for, and is refused exactly when too
   few exist. `show` picks the versions that have your numbers, and is refused exactly when one of those
   isn't from 1 to the count.
@@ -120,8 +139,8 @@ that it *may* dominate. The counts and costs are always exact.
 - They're about work that finishes. They don't show that it ends, that it never crashes, or when it
   stops at a limit, such as a power that's too large.
 - They rely on the claims of Stet's own libraries, and on the definitions in src/rational.stet,
-  src/meaning.stet and `Exercise.accepts`. The model below tests the same results without those
-  definitions.
+  src/radical.stet, src/meaning.stet and `Exercise.accepts`. The model below tests the same results
+  without those definitions.
 
 **Checked at run time:** the answer's formula names only blanks, which the proof of the count needs.
 Each version is also checked against the whole exercise once more, as its answers are worked out.
@@ -130,9 +149,10 @@ Each version is also checked against the whole exercise once more, as its answer
 - Reading the file and the command line, including which values a range stands for.
 - Each line's cost, the commonest answer, and the warning about it. For this, long answers are told
   apart by their SHA-256 digests.
-- The printed text, and that different versions read differently.
+- The printed text, including its brackets and "about", and that different versions read differently.
+- Which blanks are linked, and so which number each version gets.
 - That a batch is evenly drawn, and follows its seed.
 
 The versions, their answers, the costs and the commonest answer are compared with a separate model
 (src/model.tests), which tries every combination of hundreds of random exercise files. Those have
-every operator, function and comparison, chains, steps, lists, fractions and decimals.
+every operator, function and comparison, chains, steps, lists, fractions, decimals and irrational roots.

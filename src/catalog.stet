@@ -4,7 +4,7 @@ import ./exercise { Exercise, Source, Version }
 import ./number { Number, all_exact }
 import ./radix
 import ./rational { Rational }
-import ./split { Group }
+import ./split { Group, Roots }
 import ./survey { Survey }
 import ./survivors
 
@@ -20,10 +20,24 @@ pub type Catalog {
     survey.are_marks_of(part.survey.usable, part.group, @exercise)
   }
 
-pub fn Catalog.new(take exercise: Exercise) -> Catalog {
+// `announce` gets each group and its size before any is tried, and again after a second split.
+pub fn Catalog.new(exercise: Exercise, announce: fn(Group, Int) = say_nothing) -> Catalog {
   claim if succeeds { result.exercise == exercise }
 
-  plan = split.split(exercise)
+  surveyed(exercise, :assume_fractions, announce) catch survey.WrongAssumption(_) {
+    surveyed(exercise, :link_blanks, announce) catch survey.WrongAssumption(_) {
+      panic("nothing was assumed")
+    }
+  }
+}
+
+pub fn say_nothing(_group: Group, _combinations: Int) {}
+
+fn surveyed(exercise: Exercise, roots: Roots, announce: fn(Group, Int)) -> Catalog {
+  claim if succeeds { result.exercise == exercise }
+
+  plan = split.split(exercise, roots)
+  for group in plan.groups { announce(group, survey.combinations(exercise, group)) }
   parts = plan.groups.map(group => Part {
     group,
     survey: survey.survey(exercise, group, plan.rules.size),

@@ -1,5 +1,6 @@
 import ./exercise_file
 import ./model { Sample }
+import ./sheet
 
 fn versions(catalog: Catalog) -> List<Version> {
   count = catalog.count().to_int() else panic("the exercise is small")
@@ -29,8 +30,12 @@ test "versions are numbered a group at a time, and the last changes fastest" {
 // Compares each version's values, its answer and its wrong answers.
 fn check_against_model(sample: Sample) {
   catalog = Catalog.new(exercise_file.read(sample.file()))
-  found = versions(catalog)
-    .map(version => spaced(version.values + [version.answer] + version.wrong_answers))
+  found = versions(catalog).map(version => {
+    wrong_answers =
+      version.wrong_answers.map(wrong => " {sheet.value_text(wrong).cut_text(" = ").0}")
+    spaced(version.values + [version.answer]) + wrong_answers.join("")
+  })
+
   expected = sample.usable().map(values => {
     answer = sample.answer_to(values) else panic("a usable version has an answer")
     wrong_answers = sample.wrong_answers_to(values).map(wrong => wrong.written())

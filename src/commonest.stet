@@ -61,7 +61,7 @@ pub fn find(catalog: Catalog, effort: Effort = Effort {}) -> Commonest? {
       part.group.fill(edit scope.blanks, exercise, part.survey.usable.position(rank))
     }
 
-    answer = exercise.answer.formula.value(scope) else panic("a usable version has an answer")
+    answer = exercise.answer.formula.fraction(scope) else panic("a usable version has an answer")
     edit seen = answers.get_or_insert(answer.fingerprint(), Seen { hits: 0, first_turn: turn })
     seen.hits += 1
     if seen.beats(best) { (leader, best) = (answer, seen) }

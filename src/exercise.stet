@@ -1,6 +1,6 @@
 // An exercise as its writer gave it, and the rule for which of its versions are usable.
 import ./blank { Blank }
-import ./formula { Condition, Formula, Given, Scope }
+import ./formula { Condition, Formula, Given, Scope, Value }
 import ./number { Number, all_exact }
 import ./rational { Rational }
 import ./wording { Wording }
@@ -21,7 +21,7 @@ pub data Exercise {
 }
 
 // The blanks' values, the right answer, and the answer that each mistake gives.
-pub data Version { values: List<Number>, answer: Number, wrong_answers: List<Number> }
+pub data Version { values: List<Number>, answer: Number, wrong_answers: List<Value> }
 
 // Whether each blank has one of its values.
 pub spec fn Exercise.is_combination(self, values: [Rational]) -> Bool {
@@ -45,7 +45,7 @@ pub fn Exercise.smallest_values(self) -> List<Number> {
 
 // What the mistakes and the conditions see, when the blanks have these values.
 pub spec fn Exercise.given(self, values: [Rational]) -> Given {
-  Given { blanks: values, answer: @answer.formula.meaning(Given { blanks: values }) }
+  Given { blanks: values, answer: @answer.formula.as_fraction(Given { blanks: values }) }
 }
 
 pub spec fn Mistake.is_wrong(self, given: Given, right: Rational) -> Bool {
@@ -87,7 +87,8 @@ pub proof fn no_version_divides_by_zero(exercise: Exercise, values: [Rational]) 
 pub fn Exercise.version(self, values: List<Number>) -> Version? {
   // A student who makes a listed mistake never gets the right answer.
   claim if succeeds and result is some(version) {
-    version.wrong_answers.size == @mistakes.size and not version.wrong_answers.has(version.answer)
+    version.wrong_answers.size == @mistakes.size
+      and not version.wrong_answers.has(:fraction(version.answer))
   }
 
   // Nor is any wrong answer the right one in another form.
@@ -105,14 +106,14 @@ pub fn Exercise.version(self, values: List<Number>) -> Version? {
   // Every condition is met, and nothing is rejected without a reason.
   claim if succeeds { (result is not none) == @accepts(all_exact(values)) }
 
-  answer = try @answer.formula.value(Scope { blanks: values })
+  answer = try @answer.formula.fraction(Scope { blanks: values })
   scope = Scope { blanks: values, answer }
   if not @requirements.all(requirement => requirement.condition.is_met(scope)) { return none }
 
-  var wrong_answers = List<Number>()
+  var wrong_answers = List<Value>()
   for mistake in @mistakes {
     wrong_answer = try mistake.formula.value(scope)
-    if wrong_answer == answer { return none }
+    if wrong_answer is :fraction(x) and x == answer { return none }
     proof wrong_answer.equals_by_value(answer)
     wrong_answers.push(wrong_answer)
   }

@@ -1,4 +1,5 @@
 import ./number { Number }
+import ./sheet
 
 const speed = """
   # Lines may come in any order.
@@ -30,7 +31,7 @@ test "a whole exercise is read" {
 
 fn answers(d: Int, t: Int) -> Text {
   version = read(speed).version([Number.of(d), Number.of(t)]) else return "rejected"
-  ([version.answer] + version.wrong_answers).map(answer => answer.fraction_text()).join(" ")
+  ([version.answer.fraction_text()] + version.wrong_answers.map(sheet.value_text)).join(" ")
 }
 
 test "each reason to reject a version" {

@@ -2,7 +2,9 @@
 part meaning
 
 import ./number { Number }
+import ./radical { Radical }
 import ./rational { Rational }
+import ./surd { Surd }
 
 pub type Unary = negate | abs | floor | ceil | round
 pub type Binary = add | subtract | multiply | divide | power | mod | gcd | lcm | min | max
@@ -19,6 +21,7 @@ pub type Condition =
   | compare(Comparison, Formula, Formula)
   | whole(Formula)
   | has_value(Formula)
+  | is_fraction(Formula)
   | opposite(Condition)
   | both(Condition, Condition)
   | either(Condition, Condition)
@@ -26,22 +29,49 @@ pub type Condition =
 // What the names in a formula stand for.
 pub data Scope { blanks: List<Number>, answer: Number? = none }
 
-// Returns none if any part divides by zero, or is a power or a root that isn't a fraction.
-pub fn Formula.value(self, scope: Scope) -> Number? {
+pub type Value = fraction(Number) | irrational(Box<Surd>)
+
+fn irrational(take x: Surd) -> Value { :irrational(Box.of(x)) }
+
+// Returns none if any part divides by zero, or isn't a fraction or a Surd.
+pub fn Formula.value(self, scope: Scope) -> Value? {
   claim if succeeds { result?.exact() == @meaning(scope.exact()) }
 
   match self {
-    :constant(constant) => constant
-    :blank(at) => scope.blanks[at]
-    :answer => copy scope.answer
+    :constant(constant) => :fraction(constant)
+    :blank(at) => :fraction(scope.blanks[at])
+    :answer => :fraction(try copy scope.answer)
     :unary(operation, inner) => operation.apply(try inner.value(scope))
     :binary(operation, left, right) =>
       operation.apply(try left.value(scope), try right.value(scope))
   }
 }
 
-fn Unary.apply(self, x: Number) -> Number {
-  claim result.exact() == @meaning(x.exact())
+// Returns none unless the value is a fraction, as the answer's has to be.
+pub fn Formula.fraction(self, scope: Scope) -> Number? {
+  claim if succeeds { result?.exact() == @as_fraction(scope.exact()) }
+
+  some(:fraction(x)) = @value(scope) else return none
+  x
+}
+
+fn Unary.apply(self, operand: Value) -> Value {
+  claim result.exact() == @meaning(operand.exact())
+
+  match operand {
+    :fraction(x) => :fraction(@on_fraction(x))
+    :irrational(x) => match self {
+      :negate => irrational(x.negated())
+      :abs => irrational(x.abs())
+      :floor => :fraction(x.floor())
+      :ceil => :fraction(x.ceiling())
+      :round => :fraction(x.nearest())
+    }
+  }
+}
+
+fn Unary.on_fraction(self, x: Number) -> Number {
+  claim result.exact() == @of_fraction(x.exact())
 
   match self {
     :negate => x.negated()
@@ -52,8 +82,50 @@ fn Unary.apply(self, x: Number) -> Number {
   }
 }
 
-fn Binary.apply(self, x: Number, y: Number) -> Number? {
-  claim if succeeds { result?.exact() == @meaning(x.exact(), y.exact()) }
+fn Binary.apply(self, left: Value, right: Value) -> Value? {
+  claim if succeeds { result?.exact() == @meaning(left.exact(), right.exact()) }
+
+  match (left, right) {
+    (:fraction(x), :fraction(y)) =>
+      :fraction(@on_fractions(x, y) else return @irrational_root(x, y))
+    (:irrational(x), :fraction(y)) => @on_irrational(x.value, y)
+    (:fraction(x), :irrational(y)) => match self {
+      :subtract => Binary.add.on_irrational(y.negated(), x)
+      :divide => Binary.multiply.on_irrational(y.reciprocal(), x)
+      else => @on_irrational(y.value, x)
+    }
+    (:irrational(_), :irrational(_)) => none
+  }
+}
+
+// Of the results that aren't fractions, only a positive number's square root has a value.
+fn Binary.irrational_root(self, x: Number, y: Number) -> Value? {
+  proved require @of_fractions(x.exact(), y.exact()) is none
+  claim result?.exact() == @meaning(:fraction(x.exact()), :fraction(y.exact())) by {
+    y.equals_by_value(number.half())
+  }
+
+  if self is :power and y == number.half() and x.compare(Number.of(0)) > 0 {
+    irrational(Surd.root_of(x))
+  } else {
+    none
+  }
+}
+
+fn Binary.on_irrational(self, x: Surd, y: Number) -> Value? {
+  claim result?.exact() == @meaning(:irrational(x.exact()), :fraction(y.exact()))
+
+  match self {
+    :add => irrational(x.plus(y))
+    :subtract => irrational(x.plus(y.negated()))
+    :multiply => if y.is_zero() { :fraction(y) } else { irrational(x.times(y)) }
+    :divide => irrational(x.times(try Number.of(1).divided_by(y)))
+    :power | :mod | :gcd | :lcm | :min | :max => none
+  }
+}
+
+fn Binary.on_fractions(self, x: Number, y: Number) -> Number? {
+  claim if succeeds { result?.exact() == @of_fractions(x.exact(), y.exact()) }
 
   match self {
     :add => x.plus(y)
@@ -69,8 +141,26 @@ fn Binary.apply(self, x: Number, y: Number) -> Number? {
   }
 }
 
-fn Comparison.holds(self, x: Number, y: Number) -> Bool {
-  claim result == @meaning(x.exact(), y.exact()) by { x.equals_by_value(y) }
+inline fn Comparison.holds(self, left: Value, right: Value) -> Bool? {
+  claim result == @meaning(left.exact(), right.exact())
+
+  match (left, right) {
+    (:fraction(x), :fraction(y)) => @on_fractions(x, y)
+    (:irrational(x), :fraction(y)) | (:fraction(y), :irrational(x)) => {
+      proof x.is_no_fraction(y.exact())
+      match self {
+        :equal => false
+        :unequal => true
+        :less | :at_most => x.is_below(y) == (left is :irrational(_))
+        :greater | :at_least => x.is_below(y) == (right is :irrational(_))
+      }
+    }
+    (:irrational(_), :irrational(_)) => none
+  }
+}
+
+fn Comparison.on_fractions(self, x: Number, y: Number) -> Bool {
+  claim result == @of_fractions(x.exact(), y.exact()) by { x.equals_by_value(y) }
 
   match self {
     :equal => x == y
@@ -92,14 +182,15 @@ pub fn Condition.is_met(self, scope: Scope) -> Bool {
   @truth(scope) == true
 }
 
-fn Condition.truth(self, scope: Scope) -> Bool? {
+pub fn Condition.truth(self, scope: Scope) -> Bool? {
   claim if succeeds { result == @meaning(scope.exact()) }
 
   match self {
     :compare(comparison, left, right) =>
       comparison.holds(try left.value(scope), try right.value(scope))
-    :whole(inner) => (try inner.value(scope)).is_whole()
+    :whole(inner) => (try inner.value(scope)) is :fraction(x) and x.is_whole()
     :has_value(inner) => inner.value(scope).map(_ => true)
+    :is_fraction(inner) => (try inner.value(scope)) is :fraction(_)
     :opposite(inner) => not (try inner.truth(scope))
     :both(left, right) => (try left.truth(scope)) & (try right.truth(scope))
     :either(left, right) => (try left.truth(scope)) | (try right.truth(scope))
@@ -144,7 +235,7 @@ pub fn Condition.add_mentions(self, edit mentions: Mentions) {
   }
 
   match self {
-    :whole(inner) | :has_value(inner) => inner.add_mentions(edit mentions)
+    :whole(inner) | :has_value(inner) | :is_fraction(inner) => inner.add_mentions(edit mentions)
     :opposite(inner) => inner.add_mentions(edit mentions)
     :compare(_, left, right) => {
       left.add_mentions(edit mentions)

@@ -9,7 +9,6 @@ import ./exercise_file
 import ./number { PowerTooLarge, all_exact }
 import ./report
 import ./sheet
-import ./split
 import ./survey
 
 // Counts and numbers the usable versions of a math exercise.
@@ -63,16 +62,13 @@ const slow_combinations = 100_000_000
 
 fn load(file: cli.File) -> Catalog {
   exercise = exercise_file.read(io.read_text(file.path()))
-  for group in split.split(exercise).groups {
-    size = survey.combinations(exercise, group)
-    if size >= slow_combinations and not group.checks.is_empty() {
-      io.print_error(
-        "variants: trying all {size.with_commas()} combinations of {group.names(exercise)}, which may take a while"
-      )
-    }
-  }
-
-  Catalog.new(exercise)
+  var noted = Set<Text>()
+  Catalog.new(exercise, (group, size) => {
+    if size < slow_combinations or group.checks.is_empty() { return }
+    note = "variants: trying all {size.with_commas()} combinations of {group.names(exercise)}, which may take a while"
+    if not noted.has(note) { io.print_error(note) }
+    noted.add(note)
+  })
 }
 
 fn print(text: Str) { io.with_stdout(add => add(text)) }

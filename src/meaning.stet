@@ -7,18 +7,61 @@ pub spec fn Scope.exact(self) -> Given {
   Given { blanks: number.all_exact(@blanks), answer: @answer?.exact() }
 }
 
-pub spec fn Formula.meaning(self, given: Given) -> Rational? {
+pub spec type Amount = fraction(Rational) | irrational(Radical)
+
+pub spec fn Value.exact(self) -> Amount {
   match self {
-    :constant(constant) => constant.exact()
-    :blank(at) => given.blanks.get(at)
-    :answer => given.answer
+    :fraction(x) => :fraction(x.exact())
+    :irrational(x) => :irrational(x.exact())
+  }
+}
+
+pub spec fn Amount.is_same_amount(self, y: Rational) -> Bool {
+  match self {
+    :fraction(x) => x.is_same_amount(y)
+    :irrational(x) => x.is_same_amount(y)
+  }
+}
+
+// No irrational value is a fraction in another form.
+pub proof fn Value.equals_by_value(self, y: Number) {
+  claim (self == :fraction(y)) == @exact().is_same_amount(y.exact())
+
+  match self {
+    :fraction(x) => x.equals_by_value(y)
+    :irrational(x) => x.is_no_fraction(y.exact())
+  }
+}
+
+pub spec fn Formula.meaning(self, given: Given) -> Amount? {
+  match self {
+    :constant(constant) => :fraction(constant.exact())
+    :blank(at) => :fraction(try given.blanks.get(at))
+    :answer => :fraction(try given.answer)
     :unary(operation, inner) => operation.meaning(try inner.meaning(given))
     :binary(operation, left, right) =>
       operation.meaning(try left.meaning(given), try right.meaning(given))
   }
 }
 
-spec fn Unary.meaning(self, x: Rational) -> Rational {
+pub spec fn Formula.as_fraction(self, given: Given) -> Rational? {
+  if @meaning(given) is some(:fraction(x)) { x } else { none }
+}
+
+spec fn Unary.meaning(self, operand: Amount) -> Amount {
+  match operand {
+    :fraction(x) => :fraction(@of_fraction(x))
+    :irrational(x) => match self {
+      :negate => :irrational(x.negated())
+      :abs => :irrational(x.abs())
+      :floor => :fraction(x.floor())
+      :ceil => :fraction(x.ceiling())
+      :round => :fraction(x.nearest())
+    }
+  }
+}
+
+spec fn Unary.of_fraction(self, x: Rational) -> Rational {
   opaque
 
   match self {
@@ -30,7 +73,30 @@ spec fn Unary.meaning(self, x: Rational) -> Rational {
   }
 }
 
-spec fn Binary.meaning(self, x: Rational, y: Rational) -> Rational? {
+spec fn Binary.meaning(self, left: Amount, right: Amount) -> Amount? {
+  opaque
+
+  match (self, left, right) {
+    (:power, :fraction(x), :fraction(y)) if y == rational.half() and x.has_irrational_root() =>
+      :irrational(radical.root_of(x))
+    (_, :fraction(x), :fraction(y)) => :fraction(try @of_fractions(x, y))
+    (:add, :irrational(x), :fraction(y)) | (:add, :fraction(y), :irrational(x)) =>
+      :irrational(x.plus(y))
+    (:subtract, :irrational(x), :fraction(y)) => :irrational(x.plus(y.negated()))
+    (:subtract, :fraction(x), :irrational(y)) => :irrational(y.negated().plus(x))
+    (:multiply, :irrational(x), :fraction(y)) | (:multiply, :fraction(y), :irrational(x)) =>
+      product(x, y)
+    (:divide, :irrational(x), :fraction(y)) => :irrational(x.times(try rational.whole(1).over(y)))
+    (:divide, :fraction(x), :irrational(y)) => product(y.reciprocal(), x)
+    else => none
+  }
+}
+
+spec fn product(x: Radical, y: Rational) -> Amount {
+  if y.top == 0 { :fraction(y) } else { :irrational(x.times(y)) }
+}
+
+spec fn Binary.of_fractions(self, x: Rational, y: Rational) -> Rational? {
   opaque
 
   match self {
@@ -47,7 +113,22 @@ spec fn Binary.meaning(self, x: Rational, y: Rational) -> Rational? {
   }
 }
 
-spec fn Comparison.meaning(self, x: Rational, y: Rational) -> Bool {
+spec fn Comparison.meaning(self, left: Amount, right: Amount) -> Bool? {
+  zero = rational.whole(0)
+  match (left, right) {
+    (:fraction(x), :fraction(y)) => @of_fractions(x, y)
+    (:irrational(x), :fraction(y)) => @of_fractions(side_of(x, y), zero)
+    (:fraction(x), :irrational(y)) => @of_fractions(zero, side_of(y, x))
+    (:irrational(_), :irrational(_)) => none
+  }
+}
+
+// The sign of x - y.
+spec fn side_of(x: Radical, y: Rational) -> Rational {
+  rational.whole(if x.is_same_amount(y) { 0 } else if x.is_below(y) { -1 } else { 1 })
+}
+
+spec fn Comparison.of_fractions(self, x: Rational, y: Rational) -> Bool {
   match self {
     :equal => x.is_same_amount(y)
     :unequal => not x.is_same_amount(y)
@@ -58,12 +139,13 @@ spec fn Comparison.meaning(self, x: Rational, y: Rational) -> Bool {
   }
 }
 
-spec fn Condition.meaning(self, given: Given) -> Bool? {
+pub spec fn Condition.meaning(self, given: Given) -> Bool? {
   match self {
     :compare(comparison, left, right) =>
       comparison.meaning(try left.meaning(given), try right.meaning(given))
-    :whole(inner) => (try inner.meaning(given)).is_whole()
+    :whole(inner) => (try inner.meaning(given)) is :fraction(x) and x.is_whole()
     :has_value(inner) => if inner.meaning(given) is none { none } else { true }
+    :is_fraction(inner) => (try inner.meaning(given)) is :fraction(_)
     :opposite(inner) => not (try inner.meaning(given))
     :both(left, right) => (try left.meaning(given)) & (try right.meaning(given))
     :either(left, right) => (try left.meaning(given)) | (try right.meaning(given))
@@ -80,7 +162,7 @@ pub spec fn Formula.divides_by_zero(self, given: Given) -> Bool {
     :constant(_) | :blank(_) | :answer => false
     :unary(_, inner) => inner.divides_by_zero(given)
     :binary(operation, left, right) => {
-      (x, y) = (left.meaning(given), right.meaning(given))
+      (x, y) = (left.as_fraction(given), right.as_fraction(given))
       left.divides_by_zero(given)
         or right.divides_by_zero(given)
         or (operation is :divide | :mod and y?.top == 0)
@@ -94,7 +176,7 @@ pub spec fn Condition.divides_by_zero(self, given: Given) -> Bool {
 
   match self {
     :compare(_, left, right) => left.divides_by_zero(given) or right.divides_by_zero(given)
-    :whole(inner) | :has_value(inner) => inner.divides_by_zero(given)
+    :whole(inner) | :has_value(inner) | :is_fraction(inner) => inner.divides_by_zero(given)
     :opposite(inner) => inner.divides_by_zero(given)
     :both(left, right) | :either(left, right) =>
       left.divides_by_zero(given) or right.divides_by_zero(given)
@@ -130,7 +212,7 @@ pub spec fn Formula.mentions(self, name: Name) -> Bool {
 pub spec fn Condition.mentions(self, name: Name) -> Bool {
   match self {
     :compare(_, left, right) => left.mentions(name) or right.mentions(name)
-    :whole(inner) | :has_value(inner) => inner.mentions(name)
+    :whole(inner) | :has_value(inner) | :is_fraction(inner) => inner.mentions(name)
     :opposite(inner) => inner.mentions(name)
     :both(left, right) | :either(left, right) => left.mentions(name) or right.mentions(name)
   }
@@ -177,7 +259,10 @@ pub proof fn Condition.depends_only_on_mentions(self, a: Given, b: Given) {
 
   claim @meaning(a) == @meaning(b)
 
-  if self is :whole(inner) | :has_value(inner) { inner.depends_only_on_mentions(a, b) }
+  if self is :whole(inner) | :has_value(inner) | :is_fraction(inner) {
+    inner.depends_only_on_mentions(a, b)
+  }
+
   if self is :opposite(inner) { inner.depends_only_on_mentions(a, b) }
   if self is :compare(_, left, right) {
     left.depends_only_on_mentions(a, b)

@@ -20,8 +20,8 @@ pub spec fn Group.position_of(self, values: [Rational], exercise: Exercise) -> I
   radix.value_of(@indexes_of(values, exercise), @bases(exercise))
 }
 
-pub spec fn Group.passes(self, values: [Rational], exercise: Exercise) -> Bool {
-  all_pass(@checks, exercise.given(values))
+pub spec fn Group.passes(self, values: [Rational], exercise: Exercise) -> Bool? {
+  verdict(@checks, exercise.given(values))
 }
 
 // A position settles the values of the group's blanks, and so whether its checks pass.
@@ -38,7 +38,7 @@ pub proof fn Group.position_settles(self, a: [Rational], b: [Rational], exercise
   }
 
   prove every check in @checks {
-    check.condition.is_true(exercise.given(a)) == check.condition.is_true(exercise.given(b))
+    check.condition.meaning(exercise.given(a)) == check.condition.meaning(exercise.given(b))
   } by {
     check.depends_only_on_its_blanks(a, b, exercise)
   }
@@ -52,7 +52,7 @@ proof fn Check.depends_only_on_its_blanks(self, a: [Rational], b: [Rational], ex
       if @depends_on(at, answer) { a[at] == b[at] }
     }
 
-  claim @condition.is_true(exercise.given(a)) == @condition.is_true(exercise.given(b))
+  claim @condition.meaning(exercise.given(a)) == @condition.meaning(exercise.given(b))
 
   (given_a, given_b) = (Given { blanks: a }, Given { blanks: b })
 
@@ -68,14 +68,14 @@ pub proof fn Group.ignores_other_blanks(self, a: [Rational], b: [Rational], exer
 // It does no harm if the answer is left over from the last combination.
 pub proof fn Group.ignores_stale_answer(self, stale: Given, exercise: Exercise) {
   require @stands_alone(exercise)
-  claim exercise.answer.formula.meaning(stale) == exercise.given(stale.blanks).answer
-  claim @uses_answer or all_pass(@checks, stale) == @passes(stale.blanks, exercise)
+  claim exercise.answer.formula.as_fraction(stale) == exercise.given(stale.blanks).answer
+  claim @uses_answer or verdict(@checks, stale) == @passes(stale.blanks, exercise)
 
   fresh = exercise.given(stale.blanks)
   exercise.answer.formula.depends_only_on_mentions(stale, Given { blanks: stale.blanks })
   if not @uses_answer {
     prove every check in @checks {
-      check.condition.is_true(stale) == check.condition.is_true(fresh)
+      check.condition.meaning(stale) == check.condition.meaning(fresh)
     } by {
       check.condition.depends_only_on_mentions(stale, fresh)
     }

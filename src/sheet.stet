@@ -1,6 +1,7 @@
 // How a version is printed.
 import big { Integer }
 import ./exercise { Exercise, Version }
+import ./formula { Value }
 import ./number { Number }
 
 // A longer decimal is no easier to read than its fraction.
@@ -13,10 +14,22 @@ pub fn question(exercise: Exercise, number: Integer, version: Version) -> Text {
 pub fn answers(exercise: Exercise, version: Version) -> Text {
   var text = "  Answer: {answer_text(version.answer)}\n"
   for at, mistake in exercise.mistakes {
-    text.add("  Mistake ({mistake.name}): {answer_text(version.wrong_answers[at])}\n")
+    text.add("  Mistake ({mistake.name}): {value_text(version.wrong_answers[at])}\n")
   }
 
   text
+}
+
+// An irrational value reads like "about 5.831".
+pub fn value_text(value: Value) -> Text {
+  match value {
+    :fraction(x) => answer_text(x)
+    :irrational(x) => {
+      thousand = Number.of(1000)
+      rounded = x.times(thousand).nearest().divided_by(thousand) else panic("1000 isn't zero")
+      "about {rounded.decimal_text(3) else panic("thousandths have three places")}"
+    }
+  }
 }
 
 // Returns "7", "1/3" or "15/2 = 7.5".

@@ -2,12 +2,16 @@
 //
 // The answer, each mistake and each requirement is a *rule*. A rule is cut into *checks*, which all
 // pass exactly when the rule holds. Two blanks are in one group if a check links them.
-part positions
+//
+// An irrational root can link blanks that are otherwise independent: if a is 2, `sqrt(a) * b` is a
+// fraction only when b is 0. Links change the versions' numbers and multiply the work, so a first
+// split *assumes* that such roots are fractions, and is given up if one turns out not to be.
+part positions, value_checks
 
 import big { Integer }
 import graph
 import ./exercise { Exercise, Mistake, Requirement, Source }
-import ./formula { Condition, Formula, Given, Mentions, Name }
+import ./formula { Binary, Condition, Formula, Given, Mentions, Name }
 import ./number { Number, all_exact }
 import ./radix
 import ./rational { Rational }
@@ -15,10 +19,28 @@ import ./rational { Rational }
 // The rule that the answer must have a value.
 pub const answer_rule = 0
 
-pub data Check { rule: Size, condition: Condition }
+// If an assumed condition is false, that doesn't show whether the combination is usable.
+pub data Check { rule: Size, condition: Condition, is_assumed: Bool = false }
+
+// What to do about a root that would link blanks if it were irrational.
+pub type Roots = assume_fractions | link_blanks
+
+pub spec fn Check.rejects(self, given: Given) -> Bool {
+  truth = @condition.meaning(given)
+  truth is none or (truth == false and not @is_assumed)
+}
+
+pub spec fn none_rejects(checks: [Check], given: Given) -> Bool {
+  every check in checks { not check.rejects(given) }
+}
 
 pub spec fn all_pass(checks: [Check], given: Given) -> Bool {
   every check in checks { check.condition.is_true(given) }
+}
+
+// This is none if only assumptions fail.
+pub spec fn verdict(checks: [Check], given: Given) -> Bool? {
+  if all_pass(checks, given) { true } else if none_rejects(checks, given) { none } else { false }
 }
 
 pub data Group {
@@ -34,14 +56,18 @@ pub fn Group.names(self, exercise: Exercise) -> Text {
 // `rules` says where each rule was written. Checks that mention no blank have a group with none.
 pub data Split { rules: List<Source>, groups: List<Group> }
 
-// Each blank is in one group, and a version is usable exactly when it passes in every group.
+// Each blank is in one group. A version is usable if it passes in every group, and isn't if any
+// group rejects it.
 pub spec fn is_split_of(groups: [Group], exercise: Exercise) -> Bool {
   (every group in groups { group.stands_alone(exercise) })
     and share_out(groups, exercise.blanks.size)
     and every values: List<Rational> {
       if values.size == exercise.blanks.size {
-        exercise.accepts(values)
-          == every group in groups { all_pass(group.checks, exercise.given(values)) }
+        if exercise.accepts(values) {
+          every group in groups { none_rejects(group.checks, exercise.given(values)) }
+        } else {
+          any group in groups { not all_pass(group.checks, exercise.given(values)) }
+        }
       }
     }
 }
@@ -71,7 +97,7 @@ pub spec fn Group.has_blanks_of(self, exercise: Exercise) -> Bool {
     and every j in 0..@blanks.size, i in 0..j { @blanks[i] != @blanks[j] }
 }
 
-pub fn split(exercise: Exercise) -> Split {
+pub fn split(exercise: Exercise, roots: Roots) -> Split {
   require exercise.answer.formula.mentions_only_blanks(exercise.blanks.size)
   claim is_split_of(result.groups, exercise)
 
@@ -79,14 +105,19 @@ pub fn split(exercise: Exercise) -> Split {
     + exercise.mistakes.map(mistake => mistake.source)
     + exercise.requirements.map(requirement => requirement.source)
 
-  Split { rules, groups: grouped(exercise, checks_of(exercise)) }
+  Split { rules, groups: grouped(exercise, checks_of(exercise, roots)) }
 }
 
-fn checks_of(exercise: Exercise) -> List<Check> {
+// Whether the checks are right about this, as far as they go.
+spec fn agree(checks: [Check], given: Given, is_usable: Bool) -> Bool {
+  if is_usable { none_rejects(checks, given) } else { not all_pass(checks, given) }
+}
+
+fn checks_of(exercise: Exercise, roots: Roots) -> List<Check> {
   require exercise.answer.formula.mentions_only_blanks(exercise.blanks.size)
   claim every values: List<Rational> {
     if values.size == exercise.blanks.size {
-      all_pass(result, exercise.given(values)) == exercise.accepts(values)
+      agree(result, exercise.given(values), exercise.accepts(values))
     }
   } by {
     exercise.answer.formula.depends_only_on_mentions(exercise.given(values), Given {
@@ -95,13 +126,15 @@ fn checks_of(exercise: Exercise) -> List<Check> {
   }
 
   var checks = List<Check>()
-  add_value_checks(edit checks, exercise.answer.formula)
+  answer = exercise.answer.formula
+  add_value_checks(edit checks, answer, Wanted.fraction.fraction_from(answer), roots)
   checks
     + mistake_checks(exercise.mistakes, answer_rule + 1)
     + requirement_checks(exercise.requirements, answer_rule + 1 + exercise.mistakes.size)
 }
 
 fn mistake_checks(mistakes: [Mistake], first_rule: Size) -> List<Check> {
+  claim every check in result { not check.is_assumed }
   claim every given: Given {
     if given.answer is some(right) {
       all_pass(result, given) == every mistake in mistakes { mistake.is_wrong(given, right) }
@@ -118,6 +151,7 @@ fn mistake_checks(mistakes: [Mistake], first_rule: Size) -> List<Check> {
 }
 
 fn requirement_checks(requirements: [Requirement], first_rule: Size) -> List<Check> {
+  claim every check in result { not check.is_assumed }
   claim every given: Given {
     all_pass(result, given) == every each in requirements { each.condition.is_true(given) }
   }
@@ -130,37 +164,11 @@ fn requirement_checks(requirements: [Requirement], first_rule: Size) -> List<Che
   checks
 }
 
-// `a/b + c/d` has a value if b isn't 0 and d isn't 0, which links none of the four.
-fn add_value_checks(edit checks: List<Check>, formula: Formula) {
-  claim every given: Given {
-    if formula.has_its_names(given) {
-      all_pass(checks, given)
-        == (all_pass(old checks, given) and formula.meaning(given) is not none)
-    }
-  } by {
-    formula.parts_have_their_names(given)
-  }
-
-  match formula {
-    :constant(_) | :blank(_) | :answer => {}
-    :unary(_, inner) => add_value_checks(edit checks, inner)
-    :binary(:divide | :mod, left, right) => {
-      add_value_checks(edit checks, left)
-      condition = Condition.compare(:unequal, right, :constant(Number.of(0)))
-      checks.push(Check { rule: answer_rule, condition })
-    }
-    :binary(:power, base, :constant(times)) if times.to_int() is some(n) and n > 0 =>
-      add_value_checks(edit checks, base)
-    :binary(:power, _, _) =>
-      checks.push(Check { rule: answer_rule, condition: :has_value(formula) })
-    :binary(:add | :subtract | :multiply | :gcd | :lcm | :min | :max, left, right) => {
-      add_value_checks(edit checks, left)
-      add_value_checks(edit checks, right)
-    }
-  }
-}
-
 fn add_parts(edit checks: List<Check>, rule: Size, condition: Condition) {
+  claim if (old checks).all(check => not check.is_assumed) {
+    checks.all(check => not check.is_assumed)
+  }
+
   claim every given: Given {
     all_pass(checks, given) == (all_pass(old checks, given) and condition.is_true(given))
   }

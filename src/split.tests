@@ -4,8 +4,8 @@ import ./exercise_file
 fn groups_of(lines: Str) -> Text {
   blanks = ["a", "b", "c", "d"].map(name => "blank {name}: 1..9\nwording: \{{name}}\n").join("")
   exercise = exercise_file.read(blanks + lines)
-  names =
-    split(exercise).groups.map(group => group.blanks.map(at => exercise.blanks[at].name).join(""))
+  names = split(exercise, :link_blanks).groups
+    .map(group => group.blanks.map(at => exercise.blanks[at].name).join(""))
   names.filter(name => not name.is_empty()).join(" ")
 }
 

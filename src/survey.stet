@@ -21,6 +21,9 @@ pub data Tally {
 
 pub data TooManyCombinations { blanks: Text }
 
+// A root that was assumed to be a fraction isn't one.
+pub type WrongAssumption {}
+
 pub fn combinations(exercise: Exercise, group: Group) -> Int {
   claim if succeeds { result == group.size(exercise) and result > 0 }
 
@@ -34,12 +37,13 @@ pub data Sharing { words_per_piece: Count = 64, pieces_per_round: Count = 1024 }
 // A piece's tally, and a bit for each of its combinations, which is set if it's rejected.
 data Piece { tally: Tally, rejected: List<u64> }
 
-// There's a mark for each of the group's combinations, which is set just if one of its checks
-// fails.
+// There's a mark for each of the group's combinations, which is set if one of its checks rejects
+// it, and is clear if they all pass.
 pub spec fn are_marks_of(usable: Survivors, group: Group, exercise: Exercise) -> Bool {
   usable.size == group.size(exercise) and every values: List<Rational> {
     if exercise.is_combination(values) {
-      usable.rejected.has(group.position_of(values, exercise)) != group.passes(values, exercise)
+      group.passes(values, exercise)
+        == (not usable.rejected.has(group.position_of(values, exercise)))
     }
   }
 }
@@ -109,7 +113,7 @@ spec fn begins_with_marks(
   every values: List<Rational> {
     offset = group.position_of(values, exercise) - start
     if exercise.is_combination(values) and 0 <= offset < size {
-      has_bit(words, offset) != group.passes(values, exercise)
+      group.passes(values, exercise) == (not has_bit(words, offset))
     }
   }
 }
@@ -164,9 +168,9 @@ fn try_piece(exercise: Exercise, group: Group, rule_count: Size, start: Int, siz
     invariant every later in offset..size { not has_bit(rejected, later) }
 
     spec stale = scope.exact()
-    if group.uses_answer { scope.answer = exercise.answer.formula.value(scope) }
+    if group.uses_answer { scope.answer = exercise.answer.formula.fraction(scope) }
     proof group.ignores_stale_answer(stale, exercise)
-    prove split.all_pass(group.checks, scope.exact()) == group.passes(values, exercise)
+    prove split.verdict(group.checks, scope.exact()) == group.passes(values, exercise)
     prove every other: List<Rational> {
       if exercise.is_combination(other) and group.position_of(other, exercise) == start + offset {
         group.passes(other, exercise) == group.passes(values, exercise)
@@ -194,14 +198,16 @@ fn Tally.add(edit self, other: Tally) {
 
 // Adds one combination to the totals, and returns how many rules it counts against.
 fn Tally.count_broken_rules(edit self, group: Group, scope: Scope) -> Int {
-  claim if succeeds { (result > 0) != split.all_pass(group.checks, scope.exact()) }
+  claim if succeeds { split.verdict(group.checks, scope.exact()) == (result <= 0) }
 
   var broken = 0, last_broken = -1
   for at, check in group.checks {
     invariant broken >= 0 and (broken > 0 or last_broken == -1)
     invariant (broken > 0) != split.all_pass(group.checks[..at], scope.exact())
+    invariant (broken > 0) != split.none_rejects(group.checks[..at], scope.exact())
 
     if check.rule == last_broken or check.condition.is_met(scope) { continue }
+    if check.is_assumed and check.condition.truth(scope) == false { fail WrongAssumption {} }
     broken += 1
     last_broken = check.rule
     @breaking[check.rule] += 1

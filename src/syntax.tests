@@ -1,4 +1,5 @@
 import ./formula { Scope }
+import ./sheet
 
 fn sample_names() -> Names {
   Names { blanks: Map.of_pairs([("a", 0), ("order", 1)]), has_answer: true }
@@ -15,7 +16,8 @@ fn value_of(text: Str) -> Text {
   }
 
   input.expect_end()
-  parsed.value(sample_scope())?.fraction_text() else "no value"
+  value = parsed.value(sample_scope()) else return "no value"
+  if value is :fraction(x) { x.fraction_text() } else { sheet.value_text(value) }
 }
 
 fn is_met(text: Str) -> Bool {
@@ -51,7 +53,32 @@ test "each function" {
 }
 
 test "a formula has no value if any part of it has none" {
-  expect value_of(each("0 * (a / order)", "mod(a, order)", "order^-1", "sqrt(a)")) == "no value"
+  expect value_of(each("0 * (a / order)", "mod(a, order)", "order^-1", "sqrt(-a)")) == "no value"
+}
+
+test "an irrational root may meet fractions" {
+  expect value_of(each("sqrt(34)", "34^0.5", "34^(3 / a)", "34 / sqrt(34)", "abs(-sqrt(34))"))
+    == "about 5.831"
+  expect value_of(each("0 * sqrt(2)", "0 / sqrt(2)", "max(0 * sqrt(2) * sqrt(3), -1)")) == "0"
+  expect value_of("-sqrt(2) / 10000") == "about 0.000"
+  expect value_of("-sqrt(2) / 2000") == "about -0.001"
+  expect is_met("sqrt(2) < 2 < sqrt(5) and sqrt(2) != 1.414 and not whole(sqrt(2))")
+}
+
+test "any other use of one has no value" {
+  expect value_of("sqrt(2) {each("+", "-", "*", "/")} sqrt(2)") == "no value"
+  for name in ["min", "max", "gcd", "lcm", "mod"] {
+    expect value_of("{name}(sqrt(2), 1)") == "no value"
+      and value_of("{name}(0, sqrt(2))") == "no value"
+  }
+
+  for power in [
+    "sqrt(2)^2", "sqrt(2)^1", "1^sqrt(2)", "sqrt(sqrt(2))", "2^-0.5", "2^1.5", "4^0.25",
+  ] {
+    expect value_of(power) == "no value"
+  }
+
+  expect not is_met("sqrt(2) < sqrt(3)") and not is_met("not sqrt(2) > sqrt(3)")
 }
 
 test "conditions" {

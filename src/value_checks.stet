@@ -1,0 +1,114 @@
+// Cuts the rule that the answer is a fraction into checks that link few blanks.
+part of split
+
+// What a part of the answer has to come to.
+type Wanted = any_value | fraction | assumed_fraction
+
+spec fn Wanted.is_met(self, formula: Formula, given: Given) -> Bool {
+  formula.meaning(given) is some(amount) and (amount is :fraction(_) or self is :any_value)
+}
+
+spec fn Wanted.allows(self, formula: Formula, given: Given) -> Bool {
+  formula.meaning(given) is some(amount) and (amount is :fraction(_) or self is not :fraction)
+}
+
+fn Wanted.check(self, take formula: Formula) -> Check {
+  Check {
+    rule: answer_rule,
+    condition: if self is :any_value { :has_value(formula) } else { :is_fraction(formula) },
+    is_assumed: self is :assumed_fraction,
+  }
+}
+
+// What's wanted of an operand that has to be a fraction.
+fn Wanted.fraction_from(self, operand: Formula) -> Wanted {
+  if self is :assumed_fraction { return self }
+  if may_be_irrational(operand) { :fraction } else { :any_value }
+}
+
+// `a/b + c/d` has a value if b isn't 0 and d isn't 0, which links none of the four.
+fn add_value_checks(edit checks: List<Check>, formula: Formula, wanted: Wanted, roots: Roots) {
+  claim every given: Given {
+    if formula.has_its_names(given) and all_pass(checks, given) {
+      all_pass(old checks, given) and wanted.is_met(formula, given)
+    }
+  } by {
+    formula.parts_have_their_names(given)
+  }
+
+  claim every given: Given {
+    if none_rejects(old checks, given) and wanted.allows(formula, given) {
+      none_rejects(checks, given)
+    }
+  }
+
+  match formula {
+    :constant(_) | :blank(_) | :answer => {}
+    :unary(:floor | :ceil | :round, inner) if wanted is :fraction =>
+      add_value_checks(edit checks, inner, :any_value, roots)
+    :unary(_, inner) => add_value_checks(edit checks, inner, wanted, roots)
+    :binary(operation, left, right) if are_tangled(operation, left, right, wanted) => match roots {
+      :assume_fractions => add_value_checks(edit checks, formula, :assumed_fraction, roots)
+      :link_blanks => checks.push(wanted.check(copy formula))
+    }
+    :binary(:divide, left, right) => {
+      add_value_checks(edit checks, left, wanted, roots)
+      checks.push(wanted.divisor_check(right))
+    }
+    :binary(:mod, left, right) => {
+      add_value_checks(edit checks, left, wanted.fraction_from(left), roots)
+      checks.push(wanted.fraction_from(right).divisor_check(right))
+    }
+    :binary(:power, base, :constant(times)) if times.to_int() is some(n) and n > 0 =>
+      add_value_checks(edit checks, base, wanted.fraction_from(base), roots)
+    :binary(:power, _, _) => checks.push(wanted.check(copy formula))
+    :binary(:add | :subtract | :multiply, left, right) => {
+      add_value_checks(edit checks, left, wanted, roots)
+      add_value_checks(edit checks, right, wanted, roots)
+    }
+    :binary(:gcd | :lcm | :min | :max, left, right) => {
+      add_value_checks(edit checks, left, wanted.fraction_from(left), roots)
+      add_value_checks(edit checks, right, wanted.fraction_from(right), roots)
+    }
+  }
+}
+
+// Checks that the divisor is what's wanted, and isn't 0.
+fn Wanted.divisor_check(self, divisor: Formula) -> Check {
+  claim every given: Given {
+    is_zero = divisor.as_fraction(given)?.top == 0
+    result.condition.is_true(given) == (@is_met(divisor, given) and not is_zero)
+      and result.rejects(given) == (is_zero or not @allows(divisor, given))
+  }
+
+  if may_be_irrational(divisor) {
+    return @check(:binary(:divide, :constant(Number.of(1)), divisor))
+  }
+
+  Check { rule: answer_rule, condition: :compare(:unequal, divisor, :constant(Number.of(0))) }
+}
+
+// Whether an irrational value on one side may be allowed or not, depending on the other side.
+fn are_tangled(operation: Binary, left: Formula, right: Formula, wanted: Wanted) -> Bool {
+  match (wanted, operation) {
+    (:any_value, :add | :subtract | :multiply | :divide) =>
+      may_be_irrational(right) and may_be_irrational(left)
+    (:fraction, :multiply) => may_be_irrational(right) or may_be_irrational(left)
+    (:fraction, :divide) => may_be_irrational(right)
+    else => false
+  }
+}
+
+fn may_be_irrational(formula: Formula) -> Bool {
+  claim every given: Given { result or formula.meaning(given) is not some(:irrational(_)) }
+
+  match formula {
+    :constant(_) | :blank(_) | :answer | :unary(:floor | :ceil | :round, _) => false
+    :unary(:negate | :abs, inner) => may_be_irrational(inner)
+    :binary(:add | :subtract | :multiply | :divide, left, right) =>
+      may_be_irrational(right) or may_be_irrational(left)
+    :binary(:power, _, :constant(exponent)) => exponent.compare(number.half()) == 0
+    :binary(:power, _, _) => true
+    :binary(:mod | :gcd | :lcm | :min | :max, _, _) => false
+  }
+}
