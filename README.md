@@ -110,6 +110,10 @@ over a million usable combinations, the commonest answer is estimated from a sam
 says so. If its share of the sample is within about one percentage point of half, the report warns
 that it *may* dominate. The counts and costs are always exact.
 
+The answer links only blanks that together could keep it from being a fraction, such as those in a
+divisor or a root. If a root can be irrational, it's also linked to a factor that might be 0, and to
+another root under the same rounding.
+
 ## What's proved, and what's tested
 **Proved,** for every exercise once it has been read:
 - **The count is exact.** The numbers from 1 to the count pair off, one to one, with the combinations

@@ -296,3 +296,14 @@ test "a root is exact, however near a whole number it is" with scenarios {
 
     """)
 }
+
+test "wide factors that are never 0 are counted apart from a root" with scenarios {
+  exercise = """
+    wording: \{a} \{b} \{c}
+    blank a: 1..100
+    blank b: -1000000000..-1, 1..1000000000
+    blank c: -999999999..999999999 by 2
+    answer: b * sqrt(a) * c
+    """
+  expect_output("count in", exercise, "20000000000000000000\n")
+}

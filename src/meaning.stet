@@ -73,7 +73,7 @@ spec fn Unary.of_fraction(self, x: Rational) -> Rational {
   }
 }
 
-spec fn Binary.meaning(self, left: Amount, right: Amount) -> Amount? {
+pub spec fn Binary.meaning(self, left: Amount, right: Amount) -> Amount? {
   opaque
 
   match (self, left, right) {

@@ -15,6 +15,7 @@ import ./formula { Binary, Condition, Formula, Given, Mentions, Name }
 import ./number { Number, all_exact }
 import ./radix
 import ./rational { Rational }
+import ./signs { Signs }
 
 // The rule that the answer must have a value.
 pub const answer_rule = 0
@@ -62,7 +63,7 @@ pub spec fn is_split_of(groups: [Group], exercise: Exercise) -> Bool {
   (every group in groups { group.stands_alone(exercise) })
     and share_out(groups, exercise.blanks.size)
     and every values: List<Rational> {
-      if values.size == exercise.blanks.size {
+      if exercise.is_combination(values) {
         if exercise.accepts(values) {
           every group in groups { none_rejects(group.checks, exercise.given(values)) }
         } else {
@@ -116,7 +117,7 @@ spec fn agree(checks: [Check], given: Given, is_usable: Bool) -> Bool {
 fn checks_of(exercise: Exercise, roots: Roots) -> List<Check> {
   require exercise.answer.formula.mentions_only_blanks(exercise.blanks.size)
   claim every values: List<Rational> {
-    if values.size == exercise.blanks.size {
+    if exercise.is_combination(values) {
       agree(result, exercise.given(values), exercise.accepts(values))
     }
   } by {
@@ -127,7 +128,8 @@ fn checks_of(exercise: Exercise, roots: Roots) -> List<Check> {
 
   var checks = List<Check>()
   answer = exercise.answer.formula
-  add_value_checks(edit checks, answer, Wanted.fraction.fraction_from(answer), roots)
+  plan = Plan { roots, blanks: exercise.blanks.map(signs.of_blank) }
+  add_value_checks(edit checks, answer, Wanted.fraction.fraction_from(answer), plan)
   checks
     + mistake_checks(exercise.mistakes, answer_rule + 1)
     + requirement_checks(exercise.requirements, answer_rule + 1 + exercise.mistakes.size)

@@ -16,6 +16,14 @@ test "an answer links only the blanks that could leave it without a value" {
   expect groups_of("answer: sqrt(a + b) + c^d") == "ab cd"
 }
 
+test "a root links a factor only if that could be 0, and another root only under a rounding" {
+  expect groups_of("answer: sqrt(a) * (b - 5) + c / sqrt(d)") == "ab c d"
+  expect groups_of("answer: (a - b) / sqrt(c) * d") == "abc d"
+  expect groups_of("answer: -(a + 2 * b^2) * sqrt(c) * sqrt(d)") == "a b c d"
+  expect groups_of("answer: round(sqrt(a) * (b - 5)) * (c - d)") == "a b c d"
+  expect groups_of("answer: round(sqrt(a) + sqrt(c) + b) + sqrt(d)") == "ac b d"
+}
+
 test "conditions link blanks, but not across an `and`" {
   expect groups_of("answer: a\nrequire: a < c and b < d") == "ac bd"
   expect groups_of("answer: a\nrequire: a < 5 < b") == "a b c d"

@@ -1,6 +1,8 @@
 // Cuts the rule that the answer is a fraction into checks that link few blanks.
 part of split
 
+data Plan { roots: Roots, blanks: List<Signs> }
+
 // What a part of the answer has to come to.
 type Wanted = any_value | fraction | assumed_fraction
 
@@ -27,7 +29,7 @@ fn Wanted.fraction_from(self, operand: Formula) -> Wanted {
 }
 
 // `a/b + c/d` has a value if b isn't 0 and d isn't 0, which links none of the four.
-fn add_value_checks(edit checks: List<Check>, formula: Formula, wanted: Wanted, roots: Roots) {
+fn add_value_checks(edit checks: List<Check>, formula: Formula, wanted: Wanted, plan: Plan) {
   claim every given: Given {
     if formula.has_its_names(given) and all_pass(checks, given) {
       all_pass(old checks, given) and wanted.is_met(formula, given)
@@ -37,7 +39,9 @@ fn add_value_checks(edit checks: List<Check>, formula: Formula, wanted: Wanted, 
   }
 
   claim every given: Given {
-    if none_rejects(old checks, given) and wanted.allows(formula, given) {
+    if signs.are_allowed(plan.blanks, given)
+        and none_rejects(old checks, given)
+        and wanted.allows(formula, given) {
       none_rejects(checks, given)
     }
   }
@@ -45,30 +49,31 @@ fn add_value_checks(edit checks: List<Check>, formula: Formula, wanted: Wanted, 
   match formula {
     :constant(_) | :blank(_) | :answer => {}
     :unary(:floor | :ceil | :round, inner) if wanted is :fraction =>
-      add_value_checks(edit checks, inner, :any_value, roots)
-    :unary(_, inner) => add_value_checks(edit checks, inner, wanted, roots)
-    :binary(operation, left, right) if are_tangled(operation, left, right, wanted) => match roots {
-      :assume_fractions => add_value_checks(edit checks, formula, :assumed_fraction, roots)
-      :link_blanks => checks.push(wanted.check(copy formula))
-    }
+      add_value_checks(edit checks, inner, :any_value, plan)
+    :unary(_, inner) => add_value_checks(edit checks, inner, wanted, plan)
+    :binary(operation, left, right)
+      if are_tangled(operation, left, right, wanted, plan.blanks) => match plan.roots {
+        :assume_fractions => add_value_checks(edit checks, formula, :assumed_fraction, plan)
+        :link_blanks => checks.push(wanted.check(copy formula))
+      }
     :binary(:divide, left, right) => {
-      add_value_checks(edit checks, left, wanted, roots)
+      add_value_checks(edit checks, left, wanted, plan)
       checks.push(wanted.divisor_check(right))
     }
     :binary(:mod, left, right) => {
-      add_value_checks(edit checks, left, wanted.fraction_from(left), roots)
+      add_value_checks(edit checks, left, wanted.fraction_from(left), plan)
       checks.push(wanted.fraction_from(right).divisor_check(right))
     }
     :binary(:power, base, :constant(times)) if times.to_int() is some(n) and n > 0 =>
-      add_value_checks(edit checks, base, wanted.fraction_from(base), roots)
+      add_value_checks(edit checks, base, wanted.fraction_from(base), plan)
     :binary(:power, _, _) => checks.push(wanted.check(copy formula))
     :binary(:add | :subtract | :multiply, left, right) => {
-      add_value_checks(edit checks, left, wanted, roots)
-      add_value_checks(edit checks, right, wanted, roots)
+      add_value_checks(edit checks, left, wanted, plan)
+      add_value_checks(edit checks, right, wanted, plan)
     }
     :binary(:gcd | :lcm | :min | :max, left, right) => {
-      add_value_checks(edit checks, left, wanted.fraction_from(left), roots)
-      add_value_checks(edit checks, right, wanted.fraction_from(right), roots)
+      add_value_checks(edit checks, left, wanted.fraction_from(left), plan)
+      add_value_checks(edit checks, right, wanted.fraction_from(right), plan)
     }
   }
 }
@@ -88,13 +93,22 @@ fn Wanted.divisor_check(self, divisor: Formula) -> Check {
   Check { rule: answer_rule, condition: :compare(:unequal, divisor, :constant(Number.of(0))) }
 }
 
-// Whether an irrational value on one side may be allowed or not, depending on the other side.
-fn are_tangled(operation: Binary, left: Formula, right: Formula, wanted: Wanted) -> Bool {
+// Whether an irrational value on one side may be allowed or not, depending on the other side: two
+// of them have no value, and a 0 turns one into a fraction. The right side is asked first, since
+// it's the short one in a long row of operators.
+fn are_tangled(
+  operation: Binary,
+  left: Formula,
+  right: Formula,
+  wanted: Wanted,
+  blanks: [Signs],
+) -> Bool {
   match (wanted, operation) {
     (:any_value, :add | :subtract | :multiply | :divide) =>
       may_be_irrational(right) and may_be_irrational(left)
-    (:fraction, :multiply) => may_be_irrational(right) or may_be_irrational(left)
-    (:fraction, :divide) => may_be_irrational(right)
+    (:fraction, :multiply) => (may_be_irrational(right) and signs.of_formula(left, blanks).zero)
+      or (signs.of_formula(right, blanks).zero and may_be_irrational(left))
+    (:fraction, :divide) => may_be_irrational(right) and signs.of_formula(left, blanks).zero
     else => false
   }
 }
