@@ -3,15 +3,20 @@ part of split
 
 data Plan { roots: Roots, blanks: List<Signs> }
 
-// What a part of the answer has to come to.
-type Wanted = any_value | fraction | assumed_fraction
+// What a part of the answer has to come to. A `nonzero_fraction` is already known not to be 0.
+type Wanted = any_value | fraction | nonzero_fraction | assumed_fraction
 
+// If the checks pass, this is true.
 spec fn Wanted.is_met(self, formula: Formula, given: Given) -> Bool {
   formula.meaning(given) is some(amount) and (amount is :fraction(_) or self is :any_value)
 }
 
+// If this is true, no check rejects the combination.
 spec fn Wanted.allows(self, formula: Formula, given: Given) -> Bool {
-  formula.meaning(given) is some(amount) and (amount is :fraction(_) or self is not :fraction)
+  formula.meaning(given) is some(amount) and match amount {
+    :fraction(x) => x.top != 0 or self is not :nonzero_fraction
+    :irrational(_) => self is :any_value | :assumed_fraction
+  }
 }
 
 fn Wanted.check(self, take formula: Formula) -> Check {
@@ -22,7 +27,8 @@ fn Wanted.check(self, take formula: Formula) -> Check {
   }
 }
 
-// What's wanted of an operand that has to be a fraction.
+// What's wanted of an operand that has to be a fraction. If it's never irrational, any value will
+// do.
 fn Wanted.fraction_from(self, operand: Formula) -> Wanted {
   if self is :assumed_fraction { return self }
   if may_be_irrational(operand) { :fraction } else { :any_value }
@@ -48,6 +54,8 @@ fn add_value_checks(edit checks: List<Check>, formula: Formula, wanted: Wanted, 
 
   match formula {
     :constant(_) | :blank(_) | :answer => {}
+    _ if wanted is :nonzero_fraction and formula is not :binary(:multiply | :divide, _, _) =>
+      add_value_checks(edit checks, formula, :fraction, plan)
     :unary(:floor | :ceil | :round, inner) if wanted is :fraction =>
       add_value_checks(edit checks, inner, :any_value, plan)
     :unary(_, inner) => add_value_checks(edit checks, inner, wanted, plan)
@@ -56,8 +64,12 @@ fn add_value_checks(edit checks: List<Check>, formula: Formula, wanted: Wanted, 
         :assume_fractions => add_value_checks(edit checks, formula, :assumed_fraction, plan)
         :link_blanks => checks.push(wanted.check(copy formula))
       }
+    :binary(:multiply, left, right) => {
+      add_value_checks(edit checks, left, wanted.beside(:multiply, right, plan.blanks), plan)
+      add_value_checks(edit checks, right, wanted, plan)
+    }
     :binary(:divide, left, right) => {
-      add_value_checks(edit checks, left, wanted, plan)
+      add_value_checks(edit checks, left, wanted.beside(:divide, right, plan.blanks), plan)
       checks.push(wanted.divisor_check(right))
     }
     :binary(:mod, left, right) => {
@@ -67,7 +79,7 @@ fn add_value_checks(edit checks: List<Check>, formula: Formula, wanted: Wanted, 
     :binary(:power, base, :constant(times)) if times.to_int() is some(n) and n > 0 =>
       add_value_checks(edit checks, base, wanted.fraction_from(base), plan)
     :binary(:power, _, _) => checks.push(wanted.check(copy formula))
-    :binary(:add | :subtract | :multiply, left, right) => {
+    :binary(:add | :subtract, left, right) => {
       add_value_checks(edit checks, left, wanted, plan)
       add_value_checks(edit checks, right, wanted, plan)
     }
@@ -111,6 +123,14 @@ fn are_tangled(
     (:fraction, :divide) => may_be_irrational(right) and signs.of_formula(left, blanks).zero
     else => false
   }
+}
+
+// What's wanted of a left side that isn't tangled with `right`. This keeps what `are_tangled` found
+// out about it, so that a long product isn't gone through again for each of its factors.
+fn Wanted.beside(self, operation: Binary, right: Formula, blanks: [Signs]) -> Wanted {
+  if self is not :fraction { return self }
+  if may_be_irrational(right) { return :nonzero_fraction }
+  if operation is :multiply and signs.of_formula(right, blanks).zero { :any_value } else { self }
 }
 
 fn may_be_irrational(formula: Formula) -> Bool {

@@ -93,3 +93,22 @@ check_repeated() {
 }
 for term in +a -a '*a' /a; do check_repeated 'mistake: a' "$term"; done
 for term in =a '*a' ' or a=1' ' and a=1'; do check_repeated 'require: a=1' "$term"; done
+
+# Counts the versions of an answer that's $1, then as many copies of $2 as fit.
+count_long_answer() {
+  printf 'wording: {a} {b} {z}\nblank a: 1\nblank b: 1..2\nblank z: 0..1\nanswer: %s' "$1" > roots
+  yes -- "$2" | head -n $((199900 / ${#2})) | tr -d '\n' >> roots
+  timeout 10 "$PROGRAM" count roots
+}
+
+# Each takes a fraction of a second, unless the product is gone through again for each factor.
+expect_equal "$(count_long_answer 'sqrt(b)' '*z')" 3
+expect_equal "$(count_long_answer 'sqrt(b) + z' '*z')" 2
+expect_equal "$(count_long_answer 'a' '*a^a')" 4
+expect_equal "$(count_long_answer 'a' '/a^a')" 4
+
+# The blanks are split a second time once sqrt(2) is met, but the note is given just once. Of the
+# 10,000 values of a, 100 are squares.
+printf 'wording: {a} {b}\nblank a: 1..10000\nblank b: 0..9999\nanswer: b * sqrt(a)\nmistake: -1\n' > twice
+expect_equal "$("$PROGRAM" count twice 2> err)" $((10000 + 100 * 9999))
+expect_equal "$(grep -c 'trying all' err)" 1
