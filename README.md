@@ -49,8 +49,8 @@ This is examples/ladder.txt:
     variants: can't make a batch of 10: the exercise has 9 usable versions
 
 *Rejects* is how many combinations break a line, whatever the other lines say, so those figures
-overlap. A combination that has no answer counts against the answer's line alone. *Back if dropped*
-is how many more versions there would be without that line.
+overlap. A combination that has no answer counts against the answer's line alone, as does one whose
+answer is irrational. *Back if dropped* is how many more versions there would be without that line.
 
 ## Commands
 | Command | Prints |
@@ -125,8 +125,8 @@ another root under the same rounding.
 - **No usable version divides by zero** anywhere in its answer, its mistakes or its conditions, whether
   by `/`, `mod` or a negative power of 0.
 - **Arithmetic is exact.** Every operator, function and comparison gives what its definition on
-  fractions does, and a root is found whenever it's a fraction. Each value has one form, so a mistake
-  can't pass by giving the right answer in another.
+  fractions does, and a root is found whenever it's a fraction. Each fraction has one form, so a
+  mistake can't pass by giving the right answer in another.
 - **Irrational roots are exact too.** A value that's treated as irrational equals no fraction, so it's
   never the right answer or 0. It's compared with a fraction by exact squares, and `floor`, `ceil` and
   `round` are settled by such comparisons. `+ - * /` follow the school formulas for a + b√r. That those
