@@ -101,9 +101,7 @@ fn Binary.apply(self, left: Value, right: Value) -> Value? {
 // Of the results that aren't fractions, only a positive number's square root has a value.
 fn Binary.irrational_root(self, x: Number, y: Number) -> Value? {
   proved require @of_fractions(x.exact(), y.exact()) is none
-  claim result?.exact() == @meaning(:fraction(x.exact()), :fraction(y.exact())) by {
-    y.equals_by_value(number.half())
-  }
+  claim result?.exact() == @meaning(:fraction(x.exact()), :fraction(y.exact()))
 
   if self is :power and y == number.half() and x.compare(Number.of(0)) > 0 {
     irrational(Surd.root_of(x))

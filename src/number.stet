@@ -385,7 +385,7 @@ pub proof fn Number.has_no_root(self, top: Int, bottom: Int) {
   if top * top * @bottom() == @top() * bottom * bottom {
     given = Rational { top: max(top, -top), bottom: max(bottom, -bottom) }
     root = rational.ratio(given.top, given.bottom)
-    rational.same_amounts_have_same_squares(root, given)
+    rational.same_amounts_have_same_squares(root, given)  // Reduced, it would still be a root.
     rational.sameness_is_transitive(@exact(), given.squared(), root.squared())
     divisors.coprime_powers(root.top, root.bottom, 1, 2)
     divisors.lowest_terms_are_unique(

@@ -134,6 +134,14 @@ proof fn signed_power(n: Int, times: Int) {
   if times > 0 { signed_power(n, times - 1) }
 }
 
+pub proof fn sum_is_whole(x: Rational, y: Rational) {
+  require x.bottom == 1, y.bottom == 1
+  claim x.plus(y) == whole(x.top + y.top), x.minus(y) == whole(x.top - y.top)
+
+  ratio_is_unique(whole(x.top + y.top), x.top + y.top, 1)
+  ratio_is_unique(whole(x.top - y.top), x.top - y.top, 1)
+}
+
 // This isn't reduced.
 pub spec fn Rational.squared(self) -> Rational {
   Rational { top: @top * @top, bottom: @bottom * @bottom }

@@ -35,6 +35,8 @@ proof fn Surd.is_no_square(self, x: Rational, its_square: Rational) {
   @radicand.has_no_root(x.top * factor.bottom, x.bottom * factor.top)
   if square.is_same_amount(its_square) {
     @exact().has_plain_square()
+
+    // Then factor^2 * radicand would be x^2, and x / factor would be a root.
     rational.sameness_is_transitive(square, its_square, x.squared())
     rational.sameness_is_transitive(@exact().plain_square(), square, x.squared())
   }
@@ -105,9 +107,11 @@ pub fn Surd.floor(self) -> Number {
   one = Number.of(1)
   (offset, root) = (@offset.rounded(:floor), @square().rough_square_root())
   var floor = if @factor.compare(Number.of(0)) < 0 { offset.minus(root) } else { offset.plus(root) }
+  proof rational.sum_is_whole(offset.exact(), root.exact())  // The guess is whole.
   loop {
     invariant floor.exact().bottom == 1
 
+    proof rational.sum_is_whole(floor.exact(), one.exact())  // A step keeps it so.
     if @is_below(floor) {
       floor = floor.minus(one)
     } else if @is_below(floor.plus(one)) {

@@ -164,13 +164,14 @@ fn try_piece(exercise: Exercise, group: Group, rule_count: Size, start: Int, siz
     // The odometer shows the combination at `start + offset`.
     invariant exercise.is_combination(values) and indexes == group.indexes_of(values, exercise)
     invariant if offset < size { group.position_of(values, exercise) == start + offset }
+
+    // The combinations so far have their marks, and the rest have none.
     invariant begins_with_marks(rejected, start, offset, group, exercise)
     invariant every later in offset..size { not has_bit(rejected, later) }
 
     spec stale = scope.exact()
     if group.uses_answer { scope.answer = exercise.answer.formula.fraction(scope) }
     proof group.ignores_stale_answer(stale, exercise)
-    prove split.verdict(group.checks, scope.exact()) == group.passes(values, exercise)
     prove every other: List<Rational> {
       if exercise.is_combination(other) and group.position_of(other, exercise) == start + offset {
         group.passes(other, exercise) == group.passes(values, exercise)
@@ -204,7 +205,6 @@ fn Tally.count_broken_rules(edit self, group: Group, scope: Scope) -> Int {
   for at, check in group.checks {
     invariant broken >= 0 and (broken > 0 or last_broken == -1)
     invariant (broken > 0) != split.all_pass(group.checks[..at], scope.exact())
-    invariant (broken > 0) != split.none_rejects(group.checks[..at], scope.exact())
 
     if check.rule == last_broken or check.condition.is_met(scope) { continue }
     if check.is_assumed and check.condition.truth(scope) == false { fail WrongAssumption {} }

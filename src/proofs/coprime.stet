@@ -93,7 +93,7 @@ pub proof fn product_is_in_lowest_terms(a: Int, b: Int, c: Int, d: Int, g: Int, 
   factors_are_coprime(a, g, b, h)
   factors_are_coprime(c, h, d, g)
   coprime_with_product(a, d, b)
-  coprime_with_product(c, d, b)
+  coprime_with_product(c, d, b)      // The same goes for the other top.
   coprime_with_product(d * b, a, c)  // Neither top shares a factor with the bottom.
 }
 
