@@ -100,6 +100,7 @@ spec fn has_bit(words: [u64], at: Int) -> Bool {
 
 // Whether the words have the right bit for each of `size` combinations, from the one at `start`.
 spec fn are_marks(words: [u64], start: Int, size: Int, group: Group, exercise: Exercise) -> Bool {
+  opaque
   words.size == (size + 63) / 64 and begins_with_marks(words, start, size, group, exercise)
 }
 
