@@ -5,7 +5,8 @@ None.
 
 ## Rules that must always hold
 1. A student who makes a listed mistake never gets the right answer, whatever roots the formulas have.
-2. No version divides by zero or breaks one of my conditions, whatever roots the formulas have.
+2. No version divides by zero, even in a `let`, or breaks one of my conditions, whatever roots the
+   formulas have.
 3. The count is exact, and is the same as if every combination had been tried.
 4. Each number from 1 to the count names exactly one version, and each version has one number.
 5. A batch never repeats a version. It's refused if too few exist, and only then.
@@ -13,6 +14,9 @@ None.
    numbers get. Nothing is rounded unless I ask, or the key says "about".
 7. A file that meets no irrational square root keeps the count and the versions' numbers that it had
    before such roots had values, if it's still accepted.
+8. No two versions of an accepted file read the same.
+9. Each number printed in a question is exactly the value that its answer key was worked out from.
+10. A file with no `let` keeps the output, the versions' numbers and the speed that it had before lets.
 
 ## Other rules
 - An answer dominates when more than half of the usable versions have it, and there are at least two.
@@ -23,6 +27,12 @@ None.
 - Two batches may share a version, since nothing is saved between runs.
 - The wording is refused if two blanks could run together, as in `{a}{b}`, or in `{a}/{b}` when `a`
   is printed as a fraction, since different versions could then read the same.
+- A `/` separates a `let` from the next value even with digits around it. But in `{p}1/1{q}` or
+  `{p}1/{q}/…`, that `/` could be taken for a plain let's own, so all the blanks are then linked and
+  whole questions are compared.
+- If several questions repeat, the message gives one pair. A file with no usable version has no repeat.
+- A combination in which both a `let` and the answer fail counts against the `let`, wherever its line is.
+- A circle of lets is refused at the earliest line in it, and a name that's used twice at the later line.
 - In finding a blank's neighbors, a tab or a no-break space counts as a space, as does any other
   Unicode white space within the line.
 - A blank is printed as a fraction if any of its numbers was written as one. Otherwise it has as many
@@ -41,10 +51,10 @@ None.
 - A note goes to standard error before a group of 100 million combinations or more is tried.
 - What couldn't be finished stops the run with exit code 2, and is never counted as a rejection: a
   blank or a group with 2^63 combinations or more, a power that's far too large (300,000 digits
-  always work), a formula that's nested hundreds of levels deep, or an answer, a mistake or a
-  condition whose line has over 200,000 characters.
+  always work), a formula that's nested hundreds of levels deep, or a `let`, an answer, a mistake or
+  a condition whose line has over 200,000 characters.
 - A huge power stops the run even if a condition rules its combination out: `a^a^b` for 1..9 stops
-  even with `require: a^b < 20`. If only the answer has the power, `count` can work while `report`
-  stops, and `show` or `batch` stops partway.
+  even with `require: a^b < 20`. If only the answer or a `let` has the power, `count` can work while
+  `report` stops, and `show` or `batch` stops partway.
 - No other job is refused for its size. A group of 10^15 combinations gets its note and then runs for
   years, and a batch takes about 110 bytes of memory for each version.
