@@ -1,6 +1,7 @@
 // Formulas and conditions over an exercise's blanks, and what they come to.
 part meaning
 
+import bitset { BitSet }
 import ./number { Number }
 import ./radical { Radical }
 import ./rational { Rational }
@@ -13,6 +14,7 @@ pub type Comparison = equal | unequal | less | at_most | greater | at_least
 pub type Formula =
   | constant(Number)
   | blank(Size)  // The blank's position in the exercise.
+  | let(Size)
   | answer
   | unary(Unary, Formula)
   | binary(Binary, Formula, Formula)
@@ -26,8 +28,8 @@ pub type Condition =
   | both(Condition, Condition)
   | either(Condition, Condition)
 
-// What the names in a formula stand for.
-pub data Scope { blanks: List<Number>, answer: Number? = none }
+// What the names in a formula stand for. A let is none if it has no value, or wasn't needed.
+pub data Scope { blanks: List<Number>, lets: List<Number?> = [], answer: Number? = none }
 
 pub type Value = fraction(Number) | irrational(Box<Surd>)
 
@@ -40,6 +42,7 @@ pub fn Formula.value(self, scope: Scope) -> Value? {
   match self {
     :constant(constant) => :fraction(constant)
     :blank(at) => :fraction(scope.blanks[at])
+    :let(at) => :fraction(try copy scope.lets[at])
     :answer => :fraction(try copy scope.answer)
     :unary(operation, inner) => operation.apply(try inner.value(scope))
     :binary(operation, left, right) =>
@@ -196,7 +199,7 @@ pub fn Condition.truth(self, scope: Scope) -> Bool? {
 }
 
 // The names that a formula or a condition mentions.
-pub data Mentions { blanks: Set<Size> = Set(), answer: Bool = false }
+pub data Mentions { blanks: Set<Size> = Set(), lets: BitSet = BitSet.new(), answer: Bool = false }
 
 pub fn Formula.add_mentions(self, edit mentions: Mentions) {
   claim every name: Name {
@@ -206,6 +209,7 @@ pub fn Formula.add_mentions(self, edit mentions: Mentions) {
   match self {
     :constant(_) => {}
     :blank(at) => mentions.blanks.add(at)
+    :let(at) => mentions.lets.add(at)
     :answer => mentions.answer = true
     :unary(_, inner) => inner.add_mentions(edit mentions)
     :binary(_, left, right) => {

@@ -1,10 +1,14 @@
 // What formulas and conditions mean, for claims. None of this runs.
 part of formula
 
-pub spec data Given { blanks: List<Rational>, answer: Rational? = none }
+pub spec data Given { blanks: List<Rational>, lets: List<Rational?> = [], answer: Rational? = none }
 
 pub spec fn Scope.exact(self) -> Given {
-  Given { blanks: number.all_exact(@blanks), answer: @answer?.exact() }
+  Given {
+    blanks: number.all_exact(@blanks),
+    lets: @lets.map(value => value?.exact()),
+    answer: @answer?.exact(),
+  }
 }
 
 pub spec type Amount = fraction(Rational) | irrational(Radical)
@@ -37,6 +41,7 @@ pub spec fn Formula.meaning(self, given: Given) -> Amount? {
   match self {
     :constant(constant) => :fraction(constant.exact())
     :blank(at) => :fraction(try given.blanks.get(at))
+    :let(at) => :fraction(try given.get(:let(at)))
     :answer => :fraction(try given.answer)
     :unary(operation, inner) => operation.meaning(try inner.meaning(given))
     :binary(operation, left, right) =>
@@ -159,7 +164,7 @@ pub spec fn Formula.divides_by_zero(self, given: Given) -> Bool {
   claim if result { @meaning(given) is none }
 
   match self {
-    :constant(_) | :blank(_) | :answer => false
+    :constant(_) | :blank(_) | :let(_) | :answer => false
     :unary(_, inner) => inner.divides_by_zero(given)
     :binary(operation, left, right) => {
       (x, y) = (left.as_fraction(given), right.as_fraction(given))
@@ -183,11 +188,12 @@ pub spec fn Condition.divides_by_zero(self, given: Given) -> Bool {
   }
 }
 
-pub spec type Name = blank(Int) | answer
+pub spec type Name = blank(Int) | let(Int) | answer
 
 pub spec fn Given.get(self, name: Name) -> Rational? {
   match name {
     :blank(at) => @blanks.get(at)
+    :let(at) => try @lets.get(at)
     :answer => @answer
   }
 }
@@ -195,6 +201,7 @@ pub spec fn Given.get(self, name: Name) -> Rational? {
 pub spec fn Mentions.has(self, name: Name) -> Bool {
   match name {
     :blank(at) => @blanks.has(at)
+    :let(at) => @lets.has(at)
     :answer => @answer
   }
 }
@@ -203,6 +210,7 @@ pub spec fn Formula.mentions(self, name: Name) -> Bool {
   match self {
     :constant(_) => false
     :blank(at) => name == :blank(at)
+    :let(at) => name == :let(at)
     :answer => name is :answer
     :unary(_, inner) => inner.mentions(name)
     :binary(_, left, right) => left.mentions(name) or right.mentions(name)
@@ -227,7 +235,7 @@ pub spec fn Formula.has_its_names(self, given: Given) -> Bool {
 pub proof fn Formula.parts_have_their_names(self, given: Given) {
   require @has_its_names(given)
   claim match self {
-    :constant(_) | :blank(_) | :answer => @meaning(given) is not none
+    :constant(_) | :blank(_) | :let(_) | :answer => @meaning(given) is not none
     :unary(_, inner) => inner.has_its_names(given)
     :binary(_, left, right) => left.has_its_names(given) and right.has_its_names(given)
   }

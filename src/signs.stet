@@ -53,7 +53,7 @@ pub fn of_formula(formula: Formula, blanks: [Signs]) -> Signs {
     :constant(x) => of_number(x)
     :blank(at) => blanks[at]
     :unary(:negate, inner) => of_formula(inner, blanks).negated()
-    :answer | :unary(_, _) => Signs {}
+    :let(_) | :answer | :unary(_, _) => Signs {}
     :binary(operation, left, right) =>
       of_operation(operation, of_formula(left, blanks), of_formula(right, blanks))
   }

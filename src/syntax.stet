@@ -8,7 +8,7 @@ const name_bytes = ascii_set_where(c => c is 'a'..='z' | 'A'..='Z' | '0'..='9' |
 const number_bytes = ascii_set("0123456789.")
 
 // The names that a formula may use.
-pub data Names { blanks: Map<Text, Size>, has_answer: Bool }
+pub data Names { blanks: Map<Text, Size>, lets: Map<Text, Size> = Map(), has_answer: Bool }
 
 // A bracket may hold either kind, so the kind is checked where the term is used.
 type Term = formula(Formula) | condition(Condition)
@@ -185,6 +185,7 @@ fn read_atom(edit input: Scanner, names: Names) -> Term {
   name = read_name(edit input)
   if name.is_empty() { fail input.error("expected a number, a blank or a bracket") }
   if names.blanks.get(name) is some(at) { return :formula(:blank(at)) }
+  if names.lets.get(name) is some(at) { return :formula(:let(at)) }
   if name == "answer" {
     if not names.has_answer {
       fail input.error_at(start, "the answer can't refer to itself")

@@ -53,7 +53,7 @@ fn add_value_checks(edit checks: List<Check>, formula: Formula, wanted: Wanted, 
   }
 
   match formula {
-    :constant(_) | :blank(_) | :answer => {}
+    :constant(_) | :blank(_) | :let(_) | :answer => {}
     _ if wanted is :nonzero_fraction and formula is not :binary(:multiply | :divide, _, _) =>
       add_value_checks(edit checks, formula, :fraction, plan)
     :unary(:floor | :ceil | :round, inner) if wanted is :fraction =>
@@ -137,7 +137,7 @@ fn may_be_irrational(formula: Formula) -> Bool {
   claim every given: Given { result or formula.meaning(given) is not some(:irrational(_)) }
 
   match formula {
-    :constant(_) | :blank(_) | :answer | :unary(:floor | :ceil | :round, _) => false
+    :constant(_) | :blank(_) | :let(_) | :answer | :unary(:floor | :ceil | :round, _) => false
     :unary(:negate | :abs, inner) => may_be_irrational(inner)
     :binary(:add | :subtract | :multiply | :divide, left, right) =>
       may_be_irrational(right) or may_be_irrational(left)
