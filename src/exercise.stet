@@ -1,6 +1,7 @@
 // An exercise as its writer gave it, and the rule for which of its versions are usable.
 import ./blank { Blank }
 import ./formula { Condition, Formula, Given, Scope, Value }
+import ./lets { Let }
 import ./number { Number, all_exact }
 import ./rational { Rational }
 import ./wording { Wording }
@@ -15,13 +16,19 @@ pub data Requirement { condition: Condition, source: Source }
 pub data Exercise {
   wording: Wording,
   blanks: List<Blank>,
+  lets: List<Let>,
   answer: Answer,
   mistakes: List<Mistake>,
   requirements: List<Requirement>,
 }
 
-// The blanks' values, the right answer, and the answer that each mistake gives.
-pub data Version { values: List<Number>, answer: Number, wrong_answers: List<Value> }
+// The blanks' values, the lets' values, the right answer, and the answer that each mistake gives.
+pub data Version {
+  values: List<Number>,
+  lets: List<Number>,
+  answer: Number,
+  wrong_answers: List<Value>,
+}
 
 // Whether each blank has one of its values.
 pub spec fn Exercise.is_combination(self, values: [Rational]) -> Bool {
@@ -43,9 +50,15 @@ pub fn Exercise.smallest_values(self) -> List<Number> {
   @blanks.map(blank => blank.value(0))
 }
 
+// What the lets and the answer see, when the blanks have these values.
+pub spec fn Exercise.before_answer(self, values: [Rational]) -> Given {
+  Given { blanks: values, lets: lets.values_of(@lets, values) }
+}
+
 // What the mistakes and the conditions see, when the blanks have these values.
 pub spec fn Exercise.given(self, values: [Rational]) -> Given {
-  Given { blanks: values, answer: @answer.formula.as_fraction(Given { blanks: values }) }
+  before = @before_answer(values)
+  Given { ..before, answer: @answer.formula.as_fraction(before) }
 }
 
 pub spec fn Mistake.is_wrong(self, given: Given, right: Rational) -> Bool {
@@ -56,6 +69,7 @@ pub spec fn Mistake.is_wrong(self, given: Given, right: Rational) -> Bool {
 pub spec fn Exercise.accepts(self, values: [Rational]) -> Bool {
   given = @given(values)
   given.answer is some(right)
+    and (every value in given.lets { value is not none })
     and (every mistake in @mistakes { mistake.is_wrong(given, right) })
     and every requirement in @requirements { requirement.condition.is_true(given) }
 }
@@ -64,10 +78,11 @@ pub spec fn Exercise.is_usable(self, values: [Rational]) -> Bool {
   @is_combination(values) and @accepts(values)
 }
 
-// Whether the version's answer and wrong answers are what the formulas give for its values.
+// Whether the version's lets, answer and wrong answers are what the formulas give for its values.
 pub spec fn Exercise.has_right_key(self, version: Version) -> Bool {
   given = @given(all_exact(version.values))
   given.answer == version.answer.exact()
+    and given.lets == version.lets.map(value => some(value.exact()))
     and version.wrong_answers.size == @mistakes.size
     and every at, mistake in @mistakes {
       mistake.formula.meaning(given) == version.wrong_answers[at].exact()
@@ -78,7 +93,7 @@ pub proof fn no_version_divides_by_zero(exercise: Exercise, values: [Rational]) 
   require exercise.accepts(values)
 
   given = exercise.given(values)
-  claim not exercise.answer.formula.divides_by_zero(Given { blanks: values })
+  claim not exercise.answer.formula.divides_by_zero(exercise.before_answer(values))
   claim every mistake in exercise.mistakes { not mistake.formula.divides_by_zero(given) }
   claim every each in exercise.requirements { not each.condition.divides_by_zero(given) }
 }
@@ -106,8 +121,10 @@ pub fn Exercise.version(self, values: List<Number>) -> Version? {
   // Every condition is met, and nothing is rejected without a reason.
   claim if succeeds { (result is not none) == @accepts(all_exact(values)) }
 
-  answer = try @answer.formula.fraction(Scope { blanks: values })
-  scope = Scope { blanks: values, answer }
+  worked_out = try lets.all_values(@lets, values)
+  var scope = Scope { blanks: values, lets: worked_out.map(value => some(value)) }
+  answer = try @answer.formula.fraction(scope)
+  scope.answer = answer
   if not @requirements.all(requirement => requirement.condition.is_met(scope)) { return none }
 
   var wrong_answers = List<Value>()
@@ -118,5 +135,9 @@ pub fn Exercise.version(self, values: List<Number>) -> Version? {
     wrong_answers.push(wrong_answer)
   }
 
-  Version { values, answer, wrong_answers }
+  Version { values, lets: worked_out, answer, wrong_answers }
+}
+
+pub fn Exercise.question(self, version: Version) -> Text {
+  @wording.filled(@blanks, version.values, @lets, version.lets)
 }

@@ -30,6 +30,27 @@ pub fn Let.text(self, value: Number) -> Text {
   value.decimal_text(places) else panic("a let's places hold its value")
 }
 
+// What each let comes to, when the blanks have these values.
+pub spec fn values_of(lets: [Let], blanks: [Rational]) -> [Rational?] {
+  claim result.size == lets.size
+
+  last = lets.last() else return []
+  earlier = values_of(lets[..lets.size - 1], blanks)
+  earlier + [last.meaning(Given { blanks, lets: earlier })]
+}
+
+// Returns none if any let has no value.
+pub fn all_values(lets: [Let], blanks: [Number]) -> List<Number>? {
+  var scope = Scope { blanks }, values = List<Number>()
+  for let in lets {
+    value = try let.value(scope)
+    scope.lets.push(value)
+    values.push(value)
+  }
+
+  values
+}
+
 // Brings the wanted lets up to date with the blanks. The lets that they use must be wanted too.
 pub fn work_out(lets: [Let], wanted: BitSet, edit scope: Scope) {
   for at, let in lets {

@@ -8,7 +8,7 @@ import ./number { Number }
 const most_places = 10
 
 pub fn question(exercise: Exercise, number: Integer, version: Version) -> Text {
-  "Version {number}\n{exercise.wording.filled(exercise.blanks, version.values)}\n"
+  "Version {number}\n{exercise.question(version)}\n"
 }
 
 pub fn answers(exercise: Exercise, version: Version) -> Text {

@@ -8,7 +8,12 @@ const name_bytes = ascii_set_where(c => c is 'a'..='z' | 'A'..='Z' | '0'..='9' |
 const number_bytes = ascii_set("0123456789.")
 
 // The names that a formula may use.
-pub data Names { blanks: Map<Text, Size>, lets: Map<Text, Size> = Map(), has_answer: Bool }
+pub data Names {
+  blanks: Map<Text, Size>,
+  lets: Map<Text, Size> = Map(),
+  has_answer: Bool,
+  is_for_let: Bool = false,
+}
 
 // A bracket may hold either kind, so the kind is checked where the term is used.
 type Term = formula(Formula) | condition(Condition)
@@ -187,6 +192,10 @@ fn read_atom(edit input: Scanner, names: Names) -> Term {
   if names.blanks.get(name) is some(at) { return :formula(:blank(at)) }
   if names.lets.get(name) is some(at) { return :formula(:let(at)) }
   if name == "answer" {
+    if names.is_for_let {
+      fail input.error_at(start, "a let can't refer to the answer")
+    }
+
     if not names.has_answer {
       fail input.error_at(start, "the answer can't refer to itself")
     }

@@ -1,19 +1,22 @@
-// The text of an exercise, with a {name} wherever a blank goes.
+// The text of an exercise, with a {name} wherever a blank or a let goes.
 import scan { Scanner }
 import unicode
 import ./blank { Blank }
+import ./formula { Mentions }
+import ./lets { Let }
 import ./number { Number }
 
 const braces = ascii_set(`{}`)
 
-data Gap { text_before: Text, blank: Size }
+type Filling = blank(Size) | let(Size)
+data Gap { text_before: Text, filling: Filling }
 
 pub type Wording { gaps: List<Gap>, ending: Text }
 
 pub fn Wording.new() -> Wording { Wording { gaps: [], ending: "" } }
 
 // Adds the rest of the input as a line. A doubled brace stands for a plain one.
-pub fn Wording.read_line(edit self, edit input: Scanner, blanks: [Blank]) {
+pub fn Wording.read_line(edit self, edit input: Scanner, blanks: [Blank], lets: [Let] = []) {
   if not @is_empty() { @ending.add("\n") }
   loop {
     @ending.add(input.eat_until_one_of(braces))
@@ -23,12 +26,12 @@ pub fn Wording.read_line(edit self, edit input: Scanner, blanks: [Blank]) {
     } else if input.eat(`}}`) {
       @ending.add(`}`)
     } else {
-      @read_gap(edit input, blanks)
+      @read_gap(edit input, blanks, lets)
     }
   }
 }
 
-fn Wording.read_gap(edit self, edit input: Scanner, blanks: [Blank]) {
+fn Wording.read_gap(edit self, edit input: Scanner, blanks: [Blank], lets: [Let]) {
   start = input.offset()
   is_opened = input.eat(`{`)
   name = copy input.eat_until_one_of(braces)
@@ -36,31 +39,54 @@ fn Wording.read_gap(edit self, edit input: Scanner, blanks: [Blank]) {
     fail input.error_at(start, `this brace has no partner: write {{ or }} for a plain one`)
   }
 
-  at = blanks.find_where(blank => blank.name == name)
+  filling = blanks.find_where(blank => blank.name == name).map(at => Filling.blank(at))
+    else lets.find_where(let => let.name == name).map(at => Filling.let(at))
     else fail input.error_at(start, "there's no blank named {name}")
 
   // In "{a}{b}", 1 and 11 would read the same as 11 and 1, so a batch would seem to repeat.
   if @gaps.last() is some(previous) {
-    earlier = blanks[previous.blank]
-    if @ending.bytes.all(byte => earlier.could_continue_with(byte)) {
-      fail input.error_at(
-        start,
-        "a reader couldn't tell where {earlier.name} ends and {name} begins",
-      )
+    (earlier, runs_on) = match previous.filling {
+      :blank(at) =>
+        (blanks[at].name, @ending.bytes.all(byte => blanks[at].could_continue_with(byte)))
+      :let(at) => (lets[at].name, @ending.bytes.all(byte => byte.is_digit()))
+    }
+
+    if runs_on {
+      fail input.error_at(start, "a reader couldn't tell where {earlier} ends and {name} begins")
     }
   }
 
-  @gaps.push(Gap { text_before: replace(edit @ending, ""), blank: at })
+  @gaps.push(Gap { text_before: replace(edit @ending, ""), filling })
 }
 
 pub fn Wording.is_empty(self) -> Bool { @gaps.is_empty() and @ending.is_empty() }
 
-pub fn Wording.shows(self, blank: Size) -> Bool { @gaps.any(gap => gap.blank == blank) }
+pub fn Wording.shown(self) -> Mentions {
+  var shown = Mentions {}
+  for gap in @gaps {
+    match gap.filling {
+      :blank(at) => shown.blanks.add(at)
+      :let(at) => shown.lets.add(at)
+    }
+  }
 
-pub fn Wording.filled(self, blanks: [Blank], values: [Number]) -> Text {
+  shown
+}
+
+pub fn Wording.filled(
+  self,
+  blanks: [Blank],
+  values: [Number],
+  lets: [Let] = [],
+  let_values: [Number] = [],
+) -> Text {
   var text = ""
   for at, gap in @gaps {
-    value = blanks[gap.blank].text(values[gap.blank])
+    value = match gap.filling {
+      :blank(which) => blanks[which].text(values[which])
+      :let(which) => lets[which].text(let_values[which])
+    }
+
     after: Str = if at + 1 < @gaps.size { @gaps[at + 1].text_before } else { @ending }
     text.add(gap.text_before)
     text.add(if needs_brackets(gap.text_before, value, after) { "({value})" } else { value })

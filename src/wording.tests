@@ -101,3 +101,21 @@ test "another blank or a plain brace is a neighbor too" {
   expect filled(`{a} {a}^{part} {part}`) == "-3 (-3)^(1/3) 1/3"
   expect filled(`2^{{{part}}} {{{a}}}^2`) == `2^{1/3} {-3}^2`
 }
+
+fn with_lets(text: Str) -> Text {
+  lines = "let down: -6\nlet part: 1.5\nlet debt to 2 places: -1.5\nanswer: 1"
+  exercise = exercise_file.read("wording: {text}\n{lines}") catch e { return e.message }
+  exercise.question(exercise.version([]) else panic("each let has a value"))
+}
+
+test "a let gets brackets as a blank does" {
+  expect with_lets(`{down}^2 {part}² {debt}^2 2^{part} ({down})^2`)
+    == "(-6)^2 (3/2)² (-1.50)^2 2^(3/2) (-6)^2"
+}
+
+test "a let can run into the next value, but not across a slash" {
+  expect with_lets(each(`{part}{down}`, `{part}0{down}`))
+    == "a reader couldn't tell where part ends and down begins"
+  expect with_lets(`{part}/{down} {down}/{part} {debt}/{debt} {down}0/{down}`)
+    == "(3/2)/-6 -6/(3/2) -1.50/-1.50 -60/-6"
+}
