@@ -55,6 +55,10 @@ test "exercises that are full of roots have the model's versions and keys" {
   for seed in 0..1000 { check_against_model(Sample.with_roots(seed)) }
 }
 
+test "exercises with lets have the model's versions and keys" {
+  for seed in 0..1000 { check_against_model(Sample.with_lets(seed)) }
+}
+
 test "each function and operator is counted as the model counts it" {
   for sample in model.small_samples() { check_against_model(sample) }
 }

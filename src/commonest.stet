@@ -2,7 +2,8 @@
 import big { Integer }
 import random
 import ./catalog { Catalog }
-import ./formula { Mentions, Scope }
+import ./formula { Mentions }
+import ./lets
 import ./number { Fingerprint, Number }
 import ./radix
 
@@ -33,7 +34,9 @@ pub fn find(catalog: Catalog, effort: Effort = Effort {}) -> Commonest? {
   if not catalog.has(Integer.from_int(2)) { return none }
 
   exercise = catalog.exercise
-  parts = parts_behind_answer(catalog)
+  var needed = Mentions { answer: true }
+  exercise.add_dependencies(edit needed)
+  parts = parts_behind(catalog, needed)
   counts = parts.map(at => catalog.parts[at].survey.usable.count)
   exact_size = if radix.product(counts).to_int() is some(size) and size <= effort.exact_up_to {
     some(size)
@@ -43,7 +46,7 @@ pub fn find(catalog: Catalog, effort: Effort = Effort {}) -> Commonest? {
 
   tried = exact_size else effort.sample_size
 
-  var scope = Scope { blanks: exercise.smallest_values() }
+  var scope = exercise.first_scope()
   var rng = random.new(0)
 
   // An answer can have thousands of digits, so only the one that's in the lead is kept.
@@ -61,6 +64,7 @@ pub fn find(catalog: Catalog, effort: Effort = Effort {}) -> Commonest? {
       part.group.fill(edit scope.blanks, exercise, part.survey.usable.position(rank))
     }
 
+    lets.work_out(exercise.lets, needed.lets, edit scope)
     answer = exercise.answer.formula.fraction(scope) else panic("a usable version has an answer")
     edit seen = answers.get_or_insert(answer.fingerprint(), Seen { hits: 0, first_turn: turn })
     seen.hits += 1
@@ -71,9 +75,8 @@ pub fn find(catalog: Catalog, effort: Effort = Effort {}) -> Commonest? {
 }
 
 // The other parts multiply every answer's count alike.
-fn parts_behind_answer(catalog: Catalog) -> List<Size> {
-  var mentions = Mentions {}, found = List<Size>()
-  catalog.exercise.answer.formula.add_mentions(edit mentions)
+fn parts_behind(catalog: Catalog, mentions: Mentions) -> List<Size> {
+  var found = List<Size>()
   for at, part in catalog.parts {
     if part.group.blanks.any(blank => mentions.blanks.has(blank)) { found.push(at) }
   }

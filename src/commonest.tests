@@ -3,8 +3,9 @@ import ./exercise_file
 import ./model { Sample }
 
 test "the commonest answer and its share are the model's" {
+  has_lets = each(false, true)
   for seed in 0..200 {
-    sample = Sample.new(seed)
+    sample = if has_lets { Sample.with_lets(seed) } else { Sample.new(seed) }
     answers = sample.usable().filter_map(values => sample.answer_to(values))
     found = find(Catalog.new(exercise_file.read(sample.file())))
     expect (found is none) == (answers.size < 2)

@@ -1,6 +1,6 @@
 // An exercise as its writer gave it, and the rule for which of its versions are usable.
 import ./blank { Blank }
-import ./formula { Condition, Formula, Given, Scope, Value }
+import ./formula { Condition, Formula, Given, Mentions, Scope, Value }
 import ./lets { Let }
 import ./number { Number, all_exact }
 import ./rational { Rational }
@@ -48,6 +48,17 @@ pub fn Exercise.smallest_values(self) -> List<Number> {
   claim @is_combination(all_exact(result))
 
   @blanks.map(blank => blank.value(0))
+}
+
+// Each blank has its smallest value, and nothing has been worked out yet.
+pub fn Exercise.first_scope(self) -> Scope {
+  Scope { blanks: @smallest_values(), lets: List.filled(@lets.size, none) }
+}
+
+// Adds all that the mentioned names are worked out from.
+pub fn Exercise.add_dependencies(self, edit mentions: Mentions) {
+  if mentions.answer { @answer.formula.add_mentions(edit mentions) }
+  lets.add_dependencies(@lets, edit mentions)
 }
 
 // What the lets and the answer see, when the blanks have these values.

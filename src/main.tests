@@ -307,3 +307,36 @@ test "wide factors that are never 0 are counted apart from a root" with scenario
     """
   expect_output("count in", exercise, "20000000000000000000\n")
 }
+
+test "lets are printed with their places and brackets" with scenarios {
+  exercise = """
+    wording: Teas at $\{price} came to $\{total}, before a tip of $\{tip}. How many were there?
+    wording: Also simplify \{part}^2, \{down}^2 and \{top}/\{bottom}. (\{n})
+    let tip to 2 places: total / 10
+    let total to 2 places: price * n
+    blank price: 2.45
+    blank n: 5..7
+    let part: n / 4
+    let down: -n
+    let top: 2 * n
+    let bottom: 3 * n
+    answer: n
+    mistake with the tip: (total + tip) / price
+    """
+  expect_output("batch in 1", exercise, """
+    Version 1
+    Teas at $2.45 came to $14.70, before a tip of $1.47. How many were there?
+    Also simplify (3/2)^2, (-6)^2 and 12/18. (6)
+      Answer: 6
+      Mistake (with the tip): 33/5 = 6.6
+
+    """)
+}
+
+test "lets that depend on each other are refused" with scenarios {
+  exercise =
+    "wording: What is \{a} + \{p}?\nblank a: 1..3\nlet p: q + a\nlet q: 2 * p\nanswer: a + p"
+  with_exercise(exercise, () => {
+    expect run_command("count in") == failure(2, "line 3: p depends on itself")
+  })
+}

@@ -32,6 +32,7 @@ table Relation | symbol: Str | if_below: Bool | if_same: Bool | if_above: Bool {
 type Term =
   | halves(Int)
   | letter(Size)
+  | named(Size)
   | the_answer
   | function(Function, Term)
   | applied(Operator, Term, Term)
@@ -48,9 +49,13 @@ type Rule = mistake(Term) | wanted(Test)
 // A blank's values, and how the file gives them.
 data Choices { values: List<Ratio>, written: Text }
 
-pub type Sample { blanks: List<Choices>, answer: Term, rules: List<Rule> }
+data Named { term: Term, places: Int? }
+
+// The lets are in the order of their lines.
+pub type Sample { blanks: List<Choices>, lets: List<Named> = [], answer: Term, rules: List<Rule> }
 
 const letters = ["a", "b", "c", "d"]
+const let_names = ["p", "q", "r", "s", "t"]
 
 // Each formula draws on a few names, since blanks would seldom be independent otherwise.
 fn random_names(edit rng: Rng) -> List<Term> {
@@ -182,6 +187,42 @@ pub fn Sample.with_roots(seed: Int) -> Sample {
   Sample { blanks, answer: random_root_term(edit rng, 3), rules }
 }
 
+// Sums and products seldom fail, so they leave some versions.
+fn random_let(edit rng: Rng, names: [Term]) -> Named {
+  term = if rng.chance(0.6) {
+    operator = [Operator.plus, :minus, :times, :over][rng.below(4)]
+    Term.applied(operator, random_leaf(edit rng, names), random_leaf(edit rng, names))
+  } else if rng.chance(0.8) {
+    random_term(edit rng, 2, names)
+  } else {
+    :applied(:times, random_root_term(edit rng, 1), random_leaf(edit rng, names))
+  }
+
+  Named { term, places: if rng.chance(0.2) { rng.below(3) } else { none } }
+}
+
+pub fn Sample.with_lets(seed: Int) -> Sample {
+  var rng = random.new(seed), rules = List<Rule>(), made = List<Term>()
+  blanks = letters.map(_ => random_choices(edit rng))
+
+  // A let uses only those that were made before it, but their lines are in any order.
+  var order = List.filled_by(1 + rng.below(let_names.size), at => at)
+  rng.shuffle(edit order)
+  var lets = List.filled(order.size, Named { term: :halves(0), places: none })
+  for at in order {
+    names = random_names(edit rng) + made.filter(_ => rng.chance(0.5))
+    lets[at] = random_let(edit rng, names)
+    made.push(:named(at))
+  }
+
+  names = random_names(edit rng) + made.filter(_ => rng.chance(0.5))
+  answer = random_term(edit rng, 1, names)
+  if rng.chance(0.3) { rules.push(:mistake(random_term(edit rng, 1, names))) }
+  if rng.chance(0.3) { rules.push(:wanted(random_chain(edit rng, names))) }
+  if rng.chance(0.2) { rules.push(:wanted(random_test(edit rng, 1))) }
+  Sample { blanks, lets, answer, rules }
+}
+
 // Every function and operator, on each kind of operand that the program might treat apart.
 fn single_operations() -> List<Term> {
   (a, b) = (Term.letter(0), Term.letter(1))
@@ -226,6 +267,7 @@ fn Term.written(self) -> Text {
   match self {
     :halves(n) => if n < 0 { "({value_text(5 * n, 10)})" } else { value_text(5 * n, 10) }
     :letter(at) => letters[at]
+    :named(at) => let_names[at]
     :the_answer => "answer"
     :function(:negative, inner) => "(-{inner.written()})"
     :function(function, inner) => "{function.name}({inner.written()})"
@@ -261,6 +303,11 @@ fn Test.written(self) -> Text {
 pub fn Sample.file(self) -> Text {
   var text = "wording: \{a} \{b} \{c} \{d}\nanswer: {@answer.written()}\n"
   for at, blank in @blanks { text.add("blank {letters[at]}: {blank.written}\n") }
+  for at, named in @lets {
+    places = named.places.map(count => " to {count} places") else ""
+    text.add("let {let_names[at]}{places}: {named.term.written()}\n")
+  }
+
   for rule in @rules {
     text.add(match rule {
       :mistake(term) => "mistake: {term.written()}\n"
@@ -344,11 +391,19 @@ fn Sample.value(self, term: Term, values: [Ratio]) -> Real? {
   match term {
     :halves(n) => :ratio(Ratio.of(n, 2))
     :letter(at) => :ratio(values[at])
+    :named(at) => :ratio(try @let_value(@lets[at], values))
     :the_answer => @value(@answer, values)
     :function(function, inner) => function.apply(try @value(inner, values))
     :applied(operator, left, right) =>
       operator.apply(try @value(left, values), try @value(right, values))
   }
+}
+
+fn Sample.let_value(self, named: Named, values: [Ratio]) -> Ratio? {
+  some(:ratio(x)) = @value(named.term, values) else return none
+  var shifted = x
+  for _ in 0..(named.places else return x) { shifted = shifted.times(Ratio.of(10)) }
+  if shifted.is_whole() { x } else { none }
 }
 
 fn Sample.truth(self, wanted: Test, values: [Ratio]) -> Bool? {
@@ -370,7 +425,9 @@ fn Sample.truth(self, wanted: Test, values: [Ratio]) -> Bool? {
   }
 }
 
+// There's no answer if any let fails, even one that it doesn't use.
 pub fn Sample.answer_to(self, values: [Ratio]) -> Ratio? {
+  if @lets.any(named => @let_value(named, values) is none) { return none }
   if @value(@answer, values) is some(:ratio(answer)) { answer } else { none }
 }
 

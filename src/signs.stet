@@ -1,6 +1,7 @@
 // Which signs a formula could have, judging by its blanks' values, without trying any combination.
 import ./blank { Blank }
 import ./formula { Amount, Binary, Formula, Given }
+import ./lets { Let }
 import ./number { Number }
 import ./rational { Rational }
 
@@ -11,11 +12,23 @@ pub spec fn Signs.allow(self, x: Rational) -> Bool {
   if x.top < 0 { @negative } else if x.top == 0 { @zero } else { @positive }
 }
 
-pub spec fn are_allowed(blanks: [Signs], given: Given) -> Bool {
-  blanks.size == given.blanks.size and every at, signs in blanks { signs.allow(given.blanks[at]) }
+pub type Known { blanks: List<Signs>, lets: List<Signs> }
+
+pub spec fn Known.allow(self, given: Given) -> Bool {
+  @blanks.size == given.blanks.size
+    and (every at, signs in @blanks { signs.allow(given.blanks[at]) })
+    and every at, signs in @lets {
+      if given.get(:let(at)) is some(x) { signs.allow(x) }
+    }
 }
 
-pub fn of_blank(blank: Blank) -> Signs {
+pub fn of_names(blanks: [Blank], lets: [Let]) -> Known {
+  var known = Known { blanks: blanks.map(of_blank), lets: [] }
+  for let in lets { known.lets.push(of_formula(let.formula, known)) }
+  known
+}
+
+fn of_blank(blank: Blank) -> Signs {
   claim every index in 0..blank.size { result.allow(blank.exact(index)) }
 
   // Search for the first value that isn't negative.
@@ -44,18 +57,19 @@ fn of_number(x: Number) -> Signs {
   Signs { negative: sign < 0, zero: sign == 0, positive: sign > 0 }
 }
 
-pub fn of_formula(formula: Formula, blanks: [Signs]) -> Signs {
+pub fn of_formula(formula: Formula, known: Known) -> Signs {
   claim every given: Given {
-    if are_allowed(blanks, given) and formula.as_fraction(given) is some(x) { result.allow(x) }
+    if known.allow(given) and formula.as_fraction(given) is some(x) { result.allow(x) }
   }
 
   match formula {
     :constant(x) => of_number(x)
-    :blank(at) => blanks[at]
-    :unary(:negate, inner) => of_formula(inner, blanks).negated()
-    :let(_) | :answer | :unary(_, _) => Signs {}
+    :blank(at) => known.blanks[at]
+    :let(at) => known.lets[at]
+    :unary(:negate, inner) => of_formula(inner, known).negated()
+    :answer | :unary(_, _) => Signs {}
     :binary(operation, left, right) =>
-      of_operation(operation, of_formula(left, blanks), of_formula(right, blanks))
+      of_operation(operation, of_formula(left, known), of_formula(right, known))
   }
 }
 

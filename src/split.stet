@@ -1,7 +1,7 @@
 // Splits an exercise's blanks into groups that can be tried apart.
 //
-// The answer, each mistake and each requirement is a *rule*. A rule is cut into *checks*, which all
-// pass exactly when the rule holds. Two blanks are in one group if a check links them.
+// Each let, the answer, each mistake and each requirement is a *rule*. A rule is cut into *checks*,
+// which all pass exactly when the rule holds. Two blanks are in one group if a check links them.
 //
 // An irrational root can link blanks that are otherwise independent: if a is 2, `sqrt(a) * b` is a
 // fraction only when b is 0. Links change the versions' numbers and multiply the work, so a first
@@ -9,16 +9,18 @@
 part positions, value_checks
 
 import big { Integer }
+import bitset { BitSet }
 import graph
 import ./exercise { Exercise, Mistake, Requirement, Source }
 import ./formula { Binary, Condition, Formula, Given, Mentions, Name }
+import ./lets { Let }
 import ./number { Number, all_exact }
 import ./radix
 import ./rational { Rational }
-import ./signs { Signs }
+import ./signs { Known }
 
-// The rule that the answer must have a value.
-pub const answer_rule = 0
+// The rule that the answer must have a value. Before it, each let has the rule at its own position.
+pub fn answer_rule(exercise: Exercise) -> Size { exercise.lets.size }
 
 // If an assumed condition is false, that doesn't show whether the combination is usable.
 pub data Check { rule: Size, condition: Condition, is_assumed: Bool = false }
@@ -46,7 +48,8 @@ pub spec fn verdict(checks: [Check], given: Given) -> Bool? {
 
 pub data Group {
   blanks: List<Size> = [],
-  checks: List<Check> = [],  // In the order of their rules.
+  checks: List<Check> = [],     // In the order of their rules.
+  lets: BitSet = BitSet.new(),  // Those that the checks depend on.
   uses_answer: Bool = false,
 }
 
@@ -102,7 +105,8 @@ pub fn split(exercise: Exercise, roots: Roots) -> Split {
   require exercise.answer.formula.mentions_only_blanks(exercise.blanks.size)
   claim is_split_of(result.groups, exercise)
 
-  rules = [exercise.answer.source]
+  rules = exercise.lets.map(let => let.source)
+    + [exercise.answer.source]
     + exercise.mistakes.map(mistake => mistake.source)
     + exercise.requirements.map(requirement => requirement.source)
 
@@ -127,12 +131,26 @@ fn checks_of(exercise: Exercise, roots: Roots) -> List<Check> {
   }
 
   var checks = List<Check>()
+  var plan = Plan { rule: 0, roots, known: signs.of_names(exercise.blanks, exercise.lets) }
+  for let in exercise.lets {
+    add_let_checks(edit checks, let, plan)
+    plan.rule += 1
+  }
+
   answer = exercise.answer.formula
-  plan = Plan { roots, blanks: exercise.blanks.map(signs.of_blank) }
   add_value_checks(edit checks, answer, Wanted.fraction.fraction_from(answer), plan)
   checks
-    + mistake_checks(exercise.mistakes, answer_rule + 1)
-    + requirement_checks(exercise.requirements, answer_rule + 1 + exercise.mistakes.size)
+    + mistake_checks(exercise.mistakes, plan.rule + 1)
+    + requirement_checks(exercise.requirements, plan.rule + 1 + exercise.mistakes.size)
+}
+
+// Only a let's whole value shows whether its places can hold it.
+fn add_let_checks(edit checks: List<Check>, let: Let, plan: Plan) {
+  if let.places is none {
+    add_value_checks(edit checks, let.formula, Wanted.fraction.fraction_from(let.formula), plan)
+  } else {
+    checks.push(Check { rule: plan.rule, condition: :has_value(:let(plan.rule)) })
+  }
 }
 
 fn mistake_checks(mistakes: [Mistake], first_rule: Size) -> List<Check> {
@@ -190,16 +208,23 @@ spec fn Check.depends_on(self, blank: Int, answer: Formula) -> Bool {
 }
 
 // A check, and the names that it depends on.
-data Needs { check: Check, blanks: List<Size>, answer: Bool }
+data Needs { check: Check, blanks: List<Size>, lets: BitSet, answer: Bool }
 
-fn Check.needs(self, answer: Formula) -> Needs {
+fn Check.needs(self, exercise: Exercise) -> Needs {
   claim result.check == self and result.answer == @condition.mentions(:answer)
-  claim every blank: Size { result.blanks.has(blank) == @depends_on(blank, answer) }
+  claim every blank: Size {
+    result.blanks.has(blank) == @depends_on(blank, exercise.answer.formula)
+  }
 
   var mentions = Mentions {}
   @condition.add_mentions(edit mentions)
-  if mentions.answer { answer.add_mentions(edit mentions) }
-  Needs { check: self, blanks: mentions.blanks.keys(), answer: mentions.answer }
+  exercise.add_dependencies(edit mentions)
+  Needs {
+    check: self,
+    blanks: mentions.blanks.keys(),
+    lets: mentions.lets,
+    answer: mentions.answer,
+  }
 }
 
 // Returns a label for each blank, which is the same for blanks that are linked.
@@ -241,7 +266,7 @@ fn grouped(exercise: Exercise, checks: [Check]) -> List<Group> {
 
   claim every group in result, check in group.checks { checks.has(check) }
 
-  needs = checks.map(check => check.needs(exercise.answer.formula))
+  needs = checks.map(check => check.needs(exercise))
   labels = linked_labels(needs, exercise.blanks.size)
   var groups = Map<Size?, Group>()
   for blank, label in labels {
@@ -261,6 +286,7 @@ fn grouped(exercise: Exercise, checks: [Check]) -> List<Group> {
 
     edit group = groups.get_or_insert(each.blanks.first().map(blank => labels[blank]), Group {})
     group.checks.push(each.check)
+    group.lets.add_all(each.lets)
     if each.answer { group.uses_answer = true }
   }
 

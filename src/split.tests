@@ -36,3 +36,16 @@ test "a mistake, or a condition on the answer, is linked to the answer's blanks"
   expect groups_of("answer: a + b\nmistake: d") == "abd c"
   expect groups_of("answer: a + c\nrequire: whole(answer)") == "ac b d"
 }
+
+test "a let links only the blanks that could make it fail" {
+  expect groups_of("let p: a + b\nlet q: p * c / d\nanswer: p + q\nwording: \{q}") == "a b c d"
+  expect groups_of("let p: a - b\nlet q: c / p\nanswer: d") == "ab c d"
+  expect groups_of("let p to 2 places: a / d\nanswer: 1") == "ad b c"
+  expect groups_of("let p: a + b\nanswer: p * sqrt(c)") == "a b c d"
+  expect groups_of("let p: a - b\nanswer: p * sqrt(c)") == "abc d"
+}
+
+test "to mention a let is to mention the blanks behind it" {
+  expect groups_of("let p: a + q\nlet q: d\nanswer: 1\nrequire: p > 3") == "ad b c"
+  expect groups_of("let p: a + b\nanswer: p\nmistake: d") == "abd c"
+}

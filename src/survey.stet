@@ -4,10 +4,11 @@ import parallel
 import ./blank { Count }
 import ./exercise { Exercise }
 import ./formula { Scope }
+import ./lets
 import ./number { all_exact }
 import ./radix
 import ./rational { Rational }
-import ./split { Group, answer_rule }
+import ./split { Group }
 import ./survivors { Survivors }
 
 pub data Survey { usable: Survivors, tally: Tally }
@@ -152,7 +153,7 @@ fn try_piece(exercise: Exercise, group: Group, rule_count: Size, start: Int, siz
 
   var tally = Tally.new(rule_count), rejected = List.filled(size.ceil_div(64), u64(0))
   var indexes = group.indexes(exercise, start)
-  var scope = Scope { blanks: exercise.smallest_values() }
+  var scope = exercise.first_scope()
   group.fill(edit scope.blanks, exercise, start)
   proof radix.digits_are_unique(
     indexes,
@@ -170,6 +171,7 @@ fn try_piece(exercise: Exercise, group: Group, rule_count: Size, start: Int, siz
     invariant begins_with_marks(rejected, start, offset, group, exercise)
     invariant every later in offset..size { not has_bit(rejected, later) }
 
+    lets.work_out(exercise.lets, group.lets, edit scope)
     spec stale = scope.exact()
     if group.uses_answer { scope.answer = exercise.answer.formula.fraction(scope) }
     proof group.ignores_stale_answer(stale, exercise)
@@ -181,7 +183,9 @@ fn try_piece(exercise: Exercise, group: Group, rule_count: Size, start: Int, siz
       group.position_settles(other, values, exercise)
     }
 
-    if tally.count_broken_rules(group, scope) > 0 { set_bit(edit rejected, offset) }
+    if tally.count_broken_rules(group, scope, split.answer_rule(exercise)) > 0 {
+      set_bit(edit rejected, offset)
+    }
 
     group.advance(edit indexes, edit scope.blanks, exercise)
   }
@@ -199,7 +203,7 @@ fn Tally.add(edit self, other: Tally) {
 }
 
 // Adds one combination to the totals, and returns how many rules it counts against.
-fn Tally.count_broken_rules(edit self, group: Group, scope: Scope) -> Int {
+fn Tally.count_broken_rules(edit self, group: Group, scope: Scope, answer_rule: Size) -> Int {
   claim if succeeds { split.verdict(group.checks, scope.exact()) == (result <= 0) }
 
   var broken = 0, last_broken = -1
@@ -212,7 +216,7 @@ fn Tally.count_broken_rules(edit self, group: Group, scope: Scope) -> Int {
     broken += 1
     last_broken = check.rule
     @breaking[check.rule] += 1
-    if check.rule == answer_rule { break }
+    if check.rule <= answer_rule { break }
   }
 
   if broken == 1 { @breaking_only[last_broken] += 1 }

@@ -1,9 +1,9 @@
-// Cuts the rule that the answer is a fraction into checks that link few blanks.
+// Cuts the rule that the answer or a let is a fraction into checks that link few blanks.
 part of split
 
-data Plan { roots: Roots, blanks: List<Signs> }
+data Plan { rule: Size, roots: Roots, known: Known }
 
-// What a part of the answer has to come to. A `nonzero_fraction` is already known not to be 0.
+// What a part of the formula has to come to. A `nonzero_fraction` is already known not to be 0.
 type Wanted = any_value | fraction | nonzero_fraction | assumed_fraction
 
 // If the checks pass, this is true.
@@ -19,9 +19,9 @@ spec fn Wanted.allows(self, formula: Formula, given: Given) -> Bool {
   }
 }
 
-fn Wanted.check(self, take formula: Formula) -> Check {
+fn Wanted.check(self, take formula: Formula, rule: Size) -> Check {
   Check {
-    rule: answer_rule,
+    rule,
     condition: if self is :any_value { :has_value(formula) } else { :is_fraction(formula) },
     is_assumed: self is :assumed_fraction,
   }
@@ -45,7 +45,7 @@ fn add_value_checks(edit checks: List<Check>, formula: Formula, wanted: Wanted, 
   }
 
   claim every given: Given {
-    if signs.are_allowed(plan.blanks, given)
+    if plan.known.allow(given)
         and none_rejects(old checks, given)
         and wanted.allows(formula, given) {
       none_rejects(checks, given)
@@ -60,25 +60,25 @@ fn add_value_checks(edit checks: List<Check>, formula: Formula, wanted: Wanted, 
       add_value_checks(edit checks, inner, :any_value, plan)
     :unary(_, inner) => add_value_checks(edit checks, inner, wanted, plan)
     :binary(operation, left, right)
-      if are_tangled(operation, left, right, wanted, plan.blanks) => match plan.roots {
+      if are_tangled(operation, left, right, wanted, plan.known) => match plan.roots {
         :assume_fractions => add_value_checks(edit checks, formula, :assumed_fraction, plan)
-        :link_blanks => checks.push(wanted.check(copy formula))
+        :link_blanks => checks.push(wanted.check(copy formula, plan.rule))
       }
     :binary(:multiply, left, right) => {
-      add_value_checks(edit checks, left, wanted.beside(:multiply, right, plan.blanks), plan)
+      add_value_checks(edit checks, left, wanted.beside(:multiply, right, plan.known), plan)
       add_value_checks(edit checks, right, wanted, plan)
     }
     :binary(:divide, left, right) => {
-      add_value_checks(edit checks, left, wanted.beside(:divide, right, plan.blanks), plan)
-      checks.push(wanted.divisor_check(right))
+      add_value_checks(edit checks, left, wanted.beside(:divide, right, plan.known), plan)
+      checks.push(wanted.divisor_check(right, plan.rule))
     }
     :binary(:mod, left, right) => {
       add_value_checks(edit checks, left, wanted.fraction_from(left), plan)
-      checks.push(wanted.fraction_from(right).divisor_check(right))
+      checks.push(wanted.fraction_from(right).divisor_check(right, plan.rule))
     }
     :binary(:power, base, :constant(times)) if times.to_int() is some(n) and n > 0 =>
       add_value_checks(edit checks, base, wanted.fraction_from(base), plan)
-    :binary(:power, _, _) => checks.push(wanted.check(copy formula))
+    :binary(:power, _, _) => checks.push(wanted.check(copy formula, plan.rule))
     :binary(:add | :subtract, left, right) => {
       add_value_checks(edit checks, left, wanted, plan)
       add_value_checks(edit checks, right, wanted, plan)
@@ -91,7 +91,7 @@ fn add_value_checks(edit checks: List<Check>, formula: Formula, wanted: Wanted, 
 }
 
 // Checks that the divisor is what's wanted, and isn't 0.
-fn Wanted.divisor_check(self, divisor: Formula) -> Check {
+fn Wanted.divisor_check(self, divisor: Formula, rule: Size) -> Check {
   claim every given: Given {
     is_zero = divisor.as_fraction(given)?.top == 0
     result.condition.is_true(given) == (@is_met(divisor, given) and not is_zero)
@@ -99,10 +99,10 @@ fn Wanted.divisor_check(self, divisor: Formula) -> Check {
   }
 
   if may_be_irrational(divisor) {
-    return @check(:binary(:divide, :constant(Number.of(1)), divisor))
+    return @check(:binary(:divide, :constant(Number.of(1)), divisor), rule)
   }
 
-  Check { rule: answer_rule, condition: :compare(:unequal, divisor, :constant(Number.of(0))) }
+  Check { rule, condition: :compare(:unequal, divisor, :constant(Number.of(0))) }
 }
 
 // Whether an irrational value on one side may be allowed or not, depending on the other side: two
@@ -113,24 +113,24 @@ fn are_tangled(
   left: Formula,
   right: Formula,
   wanted: Wanted,
-  blanks: [Signs],
+  known: Known,
 ) -> Bool {
   match (wanted, operation) {
     (:any_value, :add | :subtract | :multiply | :divide) =>
       may_be_irrational(right) and may_be_irrational(left)
-    (:fraction, :multiply) => (may_be_irrational(right) and signs.of_formula(left, blanks).zero)
-      or (signs.of_formula(right, blanks).zero and may_be_irrational(left))
-    (:fraction, :divide) => may_be_irrational(right) and signs.of_formula(left, blanks).zero
+    (:fraction, :multiply) => (may_be_irrational(right) and signs.of_formula(left, known).zero)
+      or (signs.of_formula(right, known).zero and may_be_irrational(left))
+    (:fraction, :divide) => may_be_irrational(right) and signs.of_formula(left, known).zero
     else => false
   }
 }
 
 // What's wanted of a left side that isn't tangled with `right`. This keeps what `are_tangled` found
 // out about it, so that a long product isn't gone through again for each of its factors.
-fn Wanted.beside(self, operation: Binary, right: Formula, blanks: [Signs]) -> Wanted {
+fn Wanted.beside(self, operation: Binary, right: Formula, known: Known) -> Wanted {
   if self is not :fraction { return self }
   if may_be_irrational(right) { return :nonzero_fraction }
-  if operation is :multiply and signs.of_formula(right, blanks).zero { :any_value } else { self }
+  if operation is :multiply and signs.of_formula(right, known).zero { :any_value } else { self }
 }
 
 fn may_be_irrational(formula: Formula) -> Bool {
