@@ -3,6 +3,7 @@
 import big { Integer }
 import ./catalog { Catalog }
 import ./exercise { Source }
+import ./let_costs
 import ./radix
 import ./split
 import ./survey { Survey }
@@ -10,8 +11,7 @@ import ./survey { Survey }
 pub data Cost {
   source: Source,
   rejected: Integer,
-  // How many more versions there would be without this rule. The answer and the lets can't be
-  // dropped.
+  // How many more versions there would be without this rule. A let or the answer can't be dropped.
   regained: Integer?,
 }
 
@@ -19,9 +19,8 @@ fn product(catalog: Catalog, in_group: fn(Survey) -> Int) -> Integer {
   radix.product(catalog.parts.map(part => in_group(part.survey)))
 }
 
-// The combinations that have a value for each of the first rules.
-fn with_values(survey: Survey, rules: Size) -> Int {
-  survey.usable.size - survey.tally.breaking[..rules].sum()
+fn with_answers(survey: Survey, answer_rule: Size) -> Int {
+  survey.with_lets() - survey.tally.breaking[answer_rule]
 }
 
 pub fn combinations(catalog: Catalog) -> Integer { product(catalog, survey => survey.usable.size) }
@@ -29,17 +28,21 @@ pub fn combinations(catalog: Catalog) -> Integer { product(catalog, survey => su
 // Returns a cost for each of the catalog's rules, in their order.
 pub fn of_rules(catalog: Catalog) -> List<Cost> {
   answer_rule = split.answer_rule(catalog.exercise)
-  answered = product(catalog, survey => with_values(survey, answer_rule + 1))
+  by_lets = let_costs.rejected(catalog)
+  answered = product(catalog, survey => with_answers(survey, answer_rule))
   List.filled_by(catalog.rules.size, rule => {
     source = catalog.rules[rule]
-    if rule <= answer_rule {
-      before = product(catalog, survey => with_values(survey, rule))
-      after = product(catalog, survey => with_values(survey, rule + 1))
-      return Cost { source, rejected: before.sub(after), regained: none }
+    if rule < answer_rule {
+      return Cost { source, rejected: by_lets[rule], regained: none }
+    }
+
+    if rule == answer_rule {
+      with_lets = product(catalog, survey => survey.with_lets())
+      return Cost { source, rejected: with_lets.sub(answered), regained: none }
     }
 
     passing =
-      product(catalog, survey => with_values(survey, answer_rule + 1) - survey.tally.breaking[rule])
+      product(catalog, survey => with_answers(survey, answer_rule) - survey.tally.breaking[rule])
     without = product(catalog, survey => survey.usable.count + survey.tally.breaking_only[rule])
     Cost { source, rejected: answered.sub(passing), regained: without.sub(catalog.count()) }
   })

@@ -32,3 +32,25 @@ test "dropping a line brings back as many versions as its cost said" {
     }
   }
 }
+
+test "with lets, each rule's cost is the model's too" {
+  for seed in 0..1000 {
+    sample = Sample.with_lets(seed)
+    catalog = Catalog.new(exercise_file.read(sample.file()))
+    (all, lets, costs) = (sample.combinations(), catalog.exercise.lets, of_rules(catalog))
+    charged = all.filter_map(values => sample.charged_let(values))
+    for at, let in lets {
+      expect costs[at].source == let.source and costs[at].regained is none
+      expect costs[at].rejected.to_int() == charged.count(name => name == let.name)
+    }
+
+    broken = all.filter_map(
+      values => sample.answer_to(values).map(answer => sample.broken_rules(values, answer))
+    )
+    expect costs[lets.size].rejected.to_int() == all.size - charged.size - broken.size
+    for rule, cost in costs[lets.size + 1..] {
+      expect cost.rejected.to_int() == broken.count(rules => rules.has(rule))
+      expect cost.regained?.to_int() == broken.count(rules => rules == [rule])
+    }
+  }
+}

@@ -425,6 +425,24 @@ fn Sample.truth(self, wanted: Test, values: [Ratio]) -> Bool? {
   }
 }
 
+fn Sample.depends_on_failing_let(self, term: Term, values: [Ratio]) -> Bool {
+  match term {
+    :halves(_) | :letter(_) | :the_answer => false
+    :named(at) => @let_value(@lets[at], values) is none
+    :function(_, inner) => @depends_on_failing_let(inner, values)
+    :applied(_, left, right) =>
+      @depends_on_failing_let(left, values) or @depends_on_failing_let(right, values)
+  }
+}
+
+// The name of the let that these values count against, if any.
+pub fn Sample.charged_let(self, values: [Ratio]) -> Text? {
+  at = try @lets.find_where(
+    named => @let_value(named, values) is none and not @depends_on_failing_let(named.term, values)
+  )
+  let_names[at]
+}
+
 // There's no answer if any let fails, even one that it doesn't use.
 pub fn Sample.answer_to(self, values: [Ratio]) -> Ratio? {
   if @lets.any(named => @let_value(named, values) is none) { return none }

@@ -50,7 +50,8 @@ fn group_table(catalog: Catalog) -> Text {
   if rows.size == 1 { "" } else { unicode.format_table(rows, [:left, :right, :right]) }
 }
 
-// The costliest comes first, and ties go by line. The answer is left out if it always has a value.
+// The costliest comes first, and ties go by line. A let or the answer is left out if it always has
+// a value.
 fn ranked_costs(catalog: Catalog) -> List<Cost> {
   var ranked = costs.of_rules(catalog)
   ranked.retain(cost => cost.regained is not none or not cost.rejected.is_zero())

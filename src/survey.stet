@@ -8,12 +8,17 @@ import ./lets
 import ./number { all_exact }
 import ./radix
 import ./rational { Rational }
-import ./split { Group }
+import ./split { Check, Group }
 import ./survivors { Survivors }
 
 pub data Survey { usable: Survivors, tally: Tally }
 
+// How many of the combinations give every let a value, as far as this group can tell.
+pub fn Survey.with_lets(self) -> Int { @usable.size - @tally.failing_lets.values().sum() }
+
 pub data Tally {
+  // How many combinations make just these lets fail. They're left out of the counts below.
+  failing_lets: Map<List<Size>, Int> = Map(),
   // How many combinations break each rule. One with no answer counts against that rule alone.
   breaking: List<Int>,
   // How many break that rule and no other.
@@ -198,6 +203,7 @@ fn Tally.new(rule_count: Size) -> Tally {
 }
 
 fn Tally.add(edit self, other: Tally) {
+  for failing, count in other.failing_lets { @failing_lets.get_or_insert(failing, 0) += count }
   for rule, count in other.breaking { @breaking[rule] += count }
   for rule, count in other.breaking_only { @breaking_only[rule] += count }
 }
@@ -211,14 +217,35 @@ fn Tally.count_broken_rules(edit self, group: Group, scope: Scope, answer_rule: 
     invariant broken >= 0 and (broken > 0 or last_broken == -1)
     invariant (broken > 0) != split.all_pass(group.checks[..at], scope.exact())
 
-    if check.rule == last_broken or check.condition.is_met(scope) { continue }
-    if check.is_assumed and check.condition.truth(scope) == false { fail WrongAssumption {} }
+    if check.rule == last_broken or passes(check, scope) { continue }
+    if check.rule < answer_rule {
+      @failing_lets.increment(failing_lets(group.checks[at..], scope, answer_rule))
+      return 1
+    }
+
     broken += 1
     last_broken = check.rule
     @breaking[check.rule] += 1
-    if check.rule <= answer_rule { break }
+    if check.rule == answer_rule { break }
   }
 
   if broken == 1 { @breaking_only[last_broken] += 1 }
   broken
+}
+
+// The first of the checks is known to fail.
+fn failing_lets(checks: [Check], scope: Scope, answer_rule: Size) -> List<Size> {
+  var failing: List<Size> = [checks[0].rule]
+  for check in checks {
+    if check.rule >= answer_rule { break }
+    if check.rule != failing.last() and not passes(check, scope) { failing.push(check.rule) }
+  }
+
+  failing
+}
+
+inline fn passes(check: Check, scope: Scope) -> Bool {
+  if check.condition.is_met(scope) { return true }
+  if check.is_assumed and check.condition.truth(scope) == false { fail WrongAssumption {} }
+  false
 }
