@@ -1,5 +1,6 @@
 import ./exercise_file
 import ./model { Sample }
+import ./ratio { Ratio }
 import ./sheet
 
 fn versions(catalog: Catalog) -> List<Version> {
@@ -57,6 +58,33 @@ test "exercises that are full of roots have the model's versions and keys" {
 
 test "exercises with lets have the model's versions and keys" {
   for seed in 0..1000 { check_against_model(Sample.with_lets(seed)) }
+}
+
+// Reads a printed value back, and returns it as a fraction.
+fn read_back(printed: Str) -> Text {
+  (whole, places) = printed.cut('.')
+  digits = places else return printed
+  top = Integer.parse_decimal(whole + digits, printed.size) else panic("it's a decimal")
+  Ratio { top, bottom: Integer.from_int(1) }.times(Ratio.of(1, 10.pow(digits.size))).written()
+}
+
+test "with hidden blanks, each question shows the values that its answer was worked out from" {
+  for seed in 0..500 {
+    sample = Sample.with_hidden_blanks(seed)
+    catalog = Catalog.new(exercise_file.read(sample.file()))
+    found = versions(catalog).map(version => {
+      question = catalog.exercise.question(version)
+      (question.words().map(read_back).join(" "), version.answer.fraction_text())
+    })
+
+    expected = sample.usable().map(
+      values => (
+        sample.shown_values(values),
+        sample.answer_to(values)?.written() else panic("it has an answer"),
+      )
+    )
+    expect (sample.file(), found.sorted()) == (sample.file(), expected.sorted())
+  }
 }
 
 test "each function and operator is counted as the model counts it" {

@@ -1,4 +1,5 @@
 // An exercise as its writer gave it, and the rule for which of its versions are usable.
+import bitset { BitSet }
 import ./blank { Blank }
 import ./formula { Condition, Formula, Given, Mentions, Scope, Value }
 import ./lets { Let }
@@ -59,6 +60,21 @@ pub fn Exercise.first_scope(self) -> Scope {
 pub fn Exercise.add_dependencies(self, edit mentions: Mentions) {
   if mentions.answer { @answer.formula.add_mentions(edit mentions) }
   lets.add_dependencies(@lets, edit mentions)
+}
+
+// The shown lets that say something about a hidden blank. The other shown lets follow from these
+// and the shown blanks.
+pub fn Exercise.clues(self) -> BitSet {
+  shown = @wording.shown()
+  var clues = BitSet.new(), unknown = BitSet.new()
+  for at, let in @lets {
+    var used = Mentions {}
+    let.formula.add_mentions(edit used)
+    if shown.blanks.has_all(used.blanks) and not unknown.has_any(used.lets) { continue }
+    if shown.lets.has(at) { clues.add(at) } else { unknown.add(at) }
+  }
+
+  clues
 }
 
 // What the lets and the answer see, when the blanks have these values.

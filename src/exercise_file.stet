@@ -222,9 +222,10 @@ fn without_comment(text: Str) -> Str { text.cut('#').0.trim() }
 fn Draft.finish(take self) -> Exercise {
   if @wording.is_empty() { fail Invalid { message: "the exercise has no wording" } }
   answer = @answer else fail Invalid { message: "the exercise has no answer" }
-  shown = @wording.shown()
+  var behind_wording = @wording.shown()
+  lets.add_dependencies(@lets, edit behind_wording)
   for at, blank in @blanks {
-    if not shown.blanks.has(at) {
+    if not behind_wording.blanks.has(at) {
       fail Invalid {
         message: "the wording has no \{{blank.name}}, so different versions would read the same",
       }

@@ -7,6 +7,7 @@ import ./batch
 import ./catalog { Catalog }
 import ./exercise_file
 import ./number { PowerTooLarge, all_exact }
+import ./repeats
 import ./report
 import ./sheet
 import ./survey
@@ -61,14 +62,20 @@ const bad_input: u8 = 2
 const slow_combinations = 100_000_000
 
 fn load(file: cli.File) -> Catalog {
+  claim if succeeds { repeats.check(result, _) returned _ }
+
   exercise = exercise_file.read(io.read_text(file.path()))
   var noted = Set<Text>()
-  Catalog.new(exercise, (group, size) => {
-    if size < slow_combinations or group.checks.is_empty() { return }
+  loaded = Catalog.new(exercise, (group, size) => {
+    if size < slow_combinations { return }
+    if group.checks.is_empty() and not exercise.wording.may_blur(exercise.lets) { return }
     note = "variants: trying all {size.with_commas()} combinations of {group.names(exercise)}, which may take a while"
     if not noted.has(note) { io.print_error(note) }
     noted.add(note)
   })
+
+  repeats.check(loaded)
+  loaded
 }
 
 fn print(text: Str) { io.with_stdout(add => add(text)) }
@@ -166,6 +173,10 @@ fn main() -> u8 {
       Refused(refusal) => report_error(refused, refusal.reason)
       io.Error(failure) => report_error(bad_input, "{failure}")
       exercise_file.Invalid(invalid) => report_error(bad_input, invalid.text())
+      repeats.Repeat(repeat) => {
+        io.print_error("variants: {repeat}")
+        bad_input
+      }
       PowerTooLarge(_) => report_error(
         bad_input,
         "a power has over 300,000 digits: narrow the blanks in its exponent",

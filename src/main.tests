@@ -311,7 +311,7 @@ test "wide factors that are never 0 are counted apart from a root" with scenario
 test "lets are printed with their places and brackets" with scenarios {
   exercise = """
     wording: Teas at $\{price} came to $\{total}, before a tip of $\{tip}. How many were there?
-    wording: Also simplify \{part}^2, \{down}^2 and \{top}/\{bottom}. (\{n})
+    wording: Also simplify \{part}^2, \{down}^2 and \{top}/\{bottom}.
     let tip to 2 places: total / 10
     let total to 2 places: price * n
     blank price: 2.45
@@ -326,7 +326,7 @@ test "lets are printed with their places and brackets" with scenarios {
   expect_output("batch in 1", exercise, """
     Version 1
     Teas at $2.45 came to $14.70, before a tip of $1.47. How many were there?
-    Also simplify (3/2)^2, (-6)^2 and 12/18. (6)
+    Also simplify (3/2)^2, (-6)^2 and 12/18.
       Answer: 6
       Mistake (with the tip): 33/5 = 6.6
 
@@ -339,4 +339,128 @@ test "lets that depend on each other are refused" with scenarios {
   with_exercise(exercise, () => {
     expect run_command("count in") == failure(2, "line 3: p depends on itself")
   })
+}
+
+const quadratic = """
+  wording: Find the larger root of x^2 - \{b}x + \{c} = 0.
+  blank r: 1..3
+  blank s: 1..3
+  let b: r + s
+  let c: r * s
+  answer: max(r, s)
+  mistake constant: c
+  """
+
+test "an exercise is built backwards from hidden blanks" with scenarios {
+  expect_output("show in 1 2 3", quadratic + "\nrequire: r <= s", """
+    Version 1
+    Find the larger root of x^2 - 4x + 4 = 0.
+      Answer: 2
+      Mistake (constant): 4
+
+    Version 2
+    Find the larger root of x^2 - 5x + 6 = 0.
+      Answer: 3
+      Mistake (constant): 6
+
+    Version 3
+    Find the larger root of x^2 - 6x + 9 = 0.
+      Answer: 3
+      Mistake (constant): 9
+
+    """)
+}
+
+test "every command refuses a file in which two versions read the same" with scenarios {
+  command = each("show in 1", "count in", "report in", "batch in 1")
+  with_exercise(quadratic, () => {
+    expect run_command(command) == failure(2, """
+      two versions would read the same, one with r = 2, s = 3 and one with r = 3, s = 2:
+      Find the larger root of x^2 - 5x + 6 = 0.
+      """)
+  })
+}
+
+test "a blank can't hide behind a let that isn't shown" with scenarios {
+  exercise = """
+    wording: What is twice \{a}?
+    blank a: 1..3
+    blank extra: 1..3
+    let p: a + extra
+    answer: p
+    require: a = extra
+    """
+  with_exercise(exercise, () => {
+    expect run_command("count in")
+      == failure(2, `the wording has no {extra}, so different versions would read the same`)
+  })
+}
+
+test "the report lists a let only if it rejects something" with scenarios {
+  exercise = """
+    wording: A right triangle has a leg of \{a} and a hypotenuse of \{c}. Find the other leg.
+    blank a: 3..12
+    blank b: 3..12
+    let around: a + b + c
+    let c: sqrt(a^2 + b^2)
+    answer: b
+    mistake subtracted: c - a
+    require: b > a
+    """
+  expect_output("report in", exercise, """
+    Usable versions: 4 of 100 (4.0%)
+
+    Independent groups  Combinations  Usable
+    a, b                         100       4
+
+    Line  Rejects  Share  Back if dropped  Rule
+       5       92  92.0%                -  let c: sqrt(a^2 + b^2) (has no exact value)
+       8        4   4.0%                4  require: b > a
+       7        0     0%                0  mistake subtracted: c - a
+
+    Line 5 throws away the most: let c: sqrt(a^2 + b^2) (has no exact value)
+    Dropping line 8 would bring back the most: 4.
+
+    No answer dominates. The commonest is 12, in 2 of the 4 versions (50.0%).
+
+    """)
+}
+
+test "a let that nothing uses can reject the repeats" with scenarios {
+  exercise = """
+    wording: Solve \{a}x + \{b}y = \{e} and \{c}x + \{d}y = \{f} for x.
+    blank a: 1..5
+    blank b: 1..5
+    blank c: 1..5
+    blank d: 1..5
+    blank x: -5..5
+    blank y: -5..5
+    let e: a * x + b * y
+    let f: c * x + d * y
+    let unused: 1 / (a * d - b * c)
+    answer: x
+    """
+  expect_output("count in", exercise, "69696\n")
+}
+
+test "independent problems stay apart, though each hides blanks" with scenarios {
+  exercise = """
+    wording: Two numbers have the sum \{b} and the product \{c}. Two others have the sum \{d} and the difference \{e}.
+    wording: Also, \{m} + \{n} = \{k}. Add the larger of each pair to that.
+    blank r: 1..200
+    blank s: 1..200
+    blank t: 1..200
+    blank u: 1..200
+    blank m: 1..100000
+    blank n: 1..100000
+    let b: r + s
+    let c: r * s
+    let d: t + u
+    let e: u - t
+    let k: m + n
+    answer: s + u + k
+    require: r < s
+    require: t < u
+    """
+  expect_output("count in", exercise, "3960100000000000000\n")
 }

@@ -52,7 +52,13 @@ data Choices { values: List<Ratio>, written: Text }
 data Named { term: Term, places: Int? }
 
 // The lets are in the order of their lines.
-pub type Sample { blanks: List<Choices>, lets: List<Named> = [], answer: Term, rules: List<Rule> }
+pub type Sample {
+  blanks: List<Choices>,
+  lets: List<Named> = [],
+  answer: Term,
+  rules: List<Rule>,
+  shown: List<Term> = [:letter(0), :letter(1), :letter(2), :letter(3)],
+}
 
 const letters = ["a", "b", "c", "d"]
 const let_names = ["p", "q", "r", "s", "t"]
@@ -223,6 +229,26 @@ pub fn Sample.with_lets(seed: Int) -> Sample {
   Sample { blanks, lets, answer, rules }
 }
 
+// Shows some of the lets, and hides some of the blanks that those depend on.
+pub fn Sample.with_hidden_blanks(seed: Int) -> Sample {
+  var sample = Sample.with_lets(seed), rng = random.new(-seed)
+  lets = List.filled_by(sample.lets.size, at => Term.named(at)).filter(_ => rng.chance(0.7))
+  blanks = List
+    .filled_by(letters.size, at => Term.letter(at))
+    .filter(letter => rng.chance(0.3) or not lets.any(term => sample.depends_on(term, letter)))
+  sample.shown = lets + blanks
+  sample
+}
+
+fn Sample.depends_on(self, term: Term, letter: Term) -> Bool {
+  match term {
+    :halves(_) | :letter(_) | :the_answer => term == letter
+    :named(at) => @depends_on(@lets[at].term, letter)
+    :function(_, inner) => @depends_on(inner, letter)
+    :applied(_, left, right) => @depends_on(left, letter) or @depends_on(right, letter)
+  }
+}
+
 // Every function and operator, on each kind of operand that the program might treat apart.
 fn single_operations() -> List<Term> {
   (a, b) = (Term.letter(0), Term.letter(1))
@@ -301,7 +327,8 @@ fn Test.written(self) -> Text {
 }
 
 pub fn Sample.file(self) -> Text {
-  var text = "wording: \{a} \{b} \{c} \{d}\nanswer: {@answer.written()}\n"
+  gaps = @shown.map(term => "\{{term.written()}}")
+  var text = "wording: {gaps.join(" ")}\nanswer: {@answer.written()}\n"
   for at, blank in @blanks { text.add("blank {letters[at]}: {blank.written}\n") }
   for at, named in @lets {
     places = named.places.map(count => " to {count} places") else ""
@@ -482,4 +509,9 @@ pub fn Sample.usable(self) -> List<List<Ratio>> {
   @combinations().filter(
     values => @answer_to(values) is some(answer) and @broken_rules(values, answer).is_empty()
   )
+}
+
+// The values in a usable version's question, as fractions.
+pub fn Sample.shown_values(self, values: [Ratio]) -> Text {
+  @shown.map(term => @value(term, values)?.written() else panic("the version is usable")).join(" ")
 }

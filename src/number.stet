@@ -1,6 +1,7 @@
 // Exact fractions of any size.
 import big { Integer, Nat }
 import sha256 { Sha256 }
+import xxh
 import ./divisors { gcd_of }
 import ./rational { Rational }
 import ./roots
@@ -457,6 +458,14 @@ pub fn Number.fingerprint(self) -> Fingerprint {
       for limb in fraction.bottom.magnitude.limbs { hash.add(limb.le_bytes()) }
       :digest(hash.digest())
     }
+  }
+}
+
+// Equal numbers have equal hashes, and others seldom do.
+pub fn Number.hash(self) -> u64 {
+  match @fingerprint() {
+    :small(top, bottom) => u64.wrap(top * (max_small + 1) + bottom)
+    :digest(digest) => xxh.xxh64(digest)
   }
 }
 

@@ -132,8 +132,9 @@ fn checks_of(exercise: Exercise, roots: Roots) -> List<Check> {
 
   var checks = List<Check>()
   var plan = Plan { rule: 0, roots, known: signs.of_names(exercise.blanks, exercise.lets) }
+  clues = exercise.clues()
   for let in exercise.lets {
-    add_let_checks(edit checks, let, plan)
+    add_let_checks(edit checks, let, clues.has(plan.rule), plan)
     plan.rule += 1
   }
 
@@ -144,9 +145,10 @@ fn checks_of(exercise: Exercise, roots: Roots) -> List<Check> {
     + requirement_checks(exercise.requirements, plan.rule + 1 + exercise.mistakes.size)
 }
 
-// Only a let's whole value shows whether its places can hold it.
-fn add_let_checks(edit checks: List<Check>, let: Let, plan: Plan) {
-  if let.places is none {
+// Only a let's whole value shows whether its places can hold it. A clue is checked whole too, so
+// that its blanks are in one group when repeats are searched for.
+fn add_let_checks(edit checks: List<Check>, let: Let, is_clue: Bool, plan: Plan) {
+  if let.places is none and not is_clue {
     add_value_checks(edit checks, let.formula, Wanted.fraction.fraction_from(let.formula), plan)
   } else {
     checks.push(Check { rule: plan.rule, condition: :has_value(:let(plan.rule)) })
@@ -267,7 +269,12 @@ fn grouped(exercise: Exercise, checks: [Check]) -> List<Group> {
   claim every group in result, check in group.checks { checks.has(check) }
 
   needs = checks.map(check => check.needs(exercise))
-  labels = linked_labels(needs, exercise.blanks.size)
+  labels = if exercise.wording.may_blur(exercise.lets) {
+    List.filled(exercise.blanks.size, Size(0))  // Only whole questions can be compared.
+  } else {
+    linked_labels(needs, exercise.blanks.size)
+  }
+
   var groups = Map<Size?, Group>()
   for blank, label in labels {
     invariant are_labeled(groups, labels[..blank])

@@ -7,6 +7,7 @@ import ./lets { Let }
 import ./number { Number }
 
 const braces = ascii_set(`{}`)
+const digits = ascii_set("0123456789")
 
 type Filling = blank(Size) | let(Size)
 data Gap { text_before: Text, filling: Filling }
@@ -73,6 +74,27 @@ pub fn Wording.shown(self) -> Mentions {
   shown
 }
 
+// Whether different values might print as the same text. A plain let can be a fraction, and then a
+// later / that doesn't give it brackets could be taken for its own. In "{p}1/1{q}", 1 and 21/13
+// read the same as 11/12 and 3.
+pub fn Wording.may_blur(self, lets: [Let]) -> Bool {
+  for at in 0..@gaps.size - 1 {
+    :let(which) = @gaps[at].filling else continue
+    (between, next) = (@text_after(at), @text_after(at + 1))
+    if lets[which].places is not none or between.starts_with("/") { continue }
+    if not between.bytes.all(byte => byte.is_digit() or byte == '/') { continue }
+
+    // In "{p}0/{q}", the last / is always the wording's, unless another follows.
+    if not between.ends_with("/") or next.get(next.skip(0, digits)) == '/' { return true }
+  }
+
+  false
+}
+
+fn Wording.text_after(self, gap: Size) -> Str {
+  if gap + 1 < @gaps.size { @gaps[gap + 1].text_before } else { @ending }
+}
+
 pub fn Wording.filled(
   self,
   blanks: [Blank],
@@ -87,7 +109,7 @@ pub fn Wording.filled(
       :let(which) => lets[which].text(let_values[which])
     }
 
-    after: Str = if at + 1 < @gaps.size { @gaps[at + 1].text_before } else { @ending }
+    after = @text_after(at)
     text.add(gap.text_before)
     text.add(if needs_brackets(gap.text_before, value, after) { "({value})" } else { value })
   }

@@ -1,0 +1,70 @@
+import ./exercise_file
+import ./model { Sample }
+
+fn found(catalog: Catalog, effort: Effort = Effort {}) -> Repeat? {
+  check(catalog, effort) catch Repeat(repeat) { return repeat }
+  none
+}
+
+fn found_in(text: Str) -> Repeat? { found(Catalog.new(exercise_file.read(text))) }
+
+test "a file is refused exactly when the model has two versions that show the same values" {
+  // The second effort makes most hashes collide, and cuts the work as small as it goes.
+  effort = each(
+    Effort {},
+    Effort {
+      combinations_per_piece: 3,
+      combinations_per_round: 5,
+      hashes_per_pass: 4,
+      hash_mask: 7,
+    },
+  )
+  var refused = 0, accepted = 0
+  for seed in 0..1000 {
+    sample = Sample.with_hidden_blanks(seed)
+    catalog = Catalog.new(exercise_file.read(sample.file()))
+    questions = sample.usable().map(values => sample.shown_values(values))
+    has_repeat = Set.of(questions).size < questions.size
+    expect (sample.file(), found(catalog, effort) is not none) == (sample.file(), has_repeat)
+    if questions.size > 1 and not catalog.exercise.clues().is_empty() {
+      if has_repeat { refused += 1 } else { accepted += 1 }
+    }
+  }
+
+  expect refused >= 100 and accepted >= 100
+}
+
+const squares =
+  "wording: \{a} and \{c}\nblank x: -2..1\nblank a: 0.5..1.5 by 0.5\nlet c: x^2\nanswer: x\n"
+
+test "a repeat is given in usable versions, and rejected ones don't count" {
+  expect found_in(squares + "require: a > 1")
+    == Repeat { question: "1.5 and 1", first: "x = -1, a = 1.5", second: "x = 1, a = 1.5" }
+  expect found_in(squares + each("require: a > 2", "require: x < 1", "let no: 1 / 0")) is none
+}
+
+test "different values that print as the same text are a repeat" {
+  expect found_in("""
+    wording: \{p}1/1\{q}
+    blank a: 1, 11/12
+    blank b: 21/13, 3
+    let p: a
+    let q: b
+    answer: 1
+    """)?.question
+    == "11/121/13"
+}
+
+test "whatever is between the values, a file is refused exactly when two texts are the same" {
+  between = ["/", "/2", "2/", "2/2", "/2/", "2/2/", "2/-", "-", "."]
+  wording = "\{p}{each(between)}\{q}{each(between)}\{r}"
+  values = "-2, 2, 3, 22, 23, 32, 232, 3/2, 3/22, 3/23, 2/23, 32/23"
+  lines = ["p", "q", "r"].map(name => "blank {name}0: {values}\nlet {name}: {name}0\n")
+  catalog = Catalog.new(exercise_file.read("wording: {wording}\nanswer: 1\n{lines.join("")}"))
+  texts = List.filled_by(
+    12 * 12 * 12,
+    at => catalog.exercise.question(catalog.version(Integer.from_int(at + 1))),
+  )
+  expect (found(catalog) is none) == (Set.of(texts).size == texts.size)
+  if wording is `{p}2/{q}/2{r}` | `{p}2/2{q}.{r}` { expect found(catalog) is not none }
+}
