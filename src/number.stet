@@ -58,7 +58,7 @@ pub proof fn Number.equals_by_value(self, other: Number) {
   }
 }
 
-pub fn Number.of(whole: Int) -> Number {
+pub inline fn Number.of(whole: Int) -> Number {
   claim result.exact() == rational.whole(whole)
 
   if SmallTop.of(whole) is some(top) { return Number { form: :small(top, 1) } }
@@ -125,7 +125,7 @@ fn reduced(take top: Integer, take bottom: Integer) -> Number {
   of_lowest_terms(lowest.top, lowest.bottom)
 }
 
-fn reduced_ints(top: Int, bottom: Int) -> Number {
+inline fn reduced_ints(top: Int, bottom: Int) -> Number {
   require top > Int.min_value(), bottom > 0
   claim result.exact() == rational.ratio(top, bottom)
 

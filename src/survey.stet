@@ -157,6 +157,7 @@ fn try_piece(exercise: Exercise, group: Group, rule_count: Size, start: Int, siz
   claim if succeeds { are_marks(result.rejected, start, size, group, exercise) }
 
   var tally = Tally.new(rule_count), rejected = List.filled(size.ceil_div(64), u64(0))
+  (uses_lets, answer_rule) = (not group.lets.is_empty(), split.answer_rule(exercise))
   var indexes = group.indexes(exercise, start)
   var scope = exercise.first_scope()
   group.fill(edit scope.blanks, exercise, start)
@@ -176,7 +177,7 @@ fn try_piece(exercise: Exercise, group: Group, rule_count: Size, start: Int, siz
     invariant begins_with_marks(rejected, start, offset, group, exercise)
     invariant every later in offset..size { not has_bit(rejected, later) }
 
-    lets.work_out(exercise.lets, group.lets, edit scope)
+    if uses_lets { lets.work_out(exercise.lets, group.lets, edit scope) }
     spec stale = scope.exact()
     if group.uses_answer { scope.answer = exercise.answer.formula.fraction(scope) }
     proof group.ignores_stale_answer(stale, exercise)
@@ -188,9 +189,7 @@ fn try_piece(exercise: Exercise, group: Group, rule_count: Size, start: Int, siz
       group.position_settles(other, values, exercise)
     }
 
-    if tally.count_broken_rules(group, scope, split.answer_rule(exercise)) > 0 {
-      set_bit(edit rejected, offset)
-    }
+    if tally.count_broken_rules(group, scope, answer_rule) > 0 { set_bit(edit rejected, offset) }
 
     group.advance(edit indexes, edit scope.blanks, exercise)
   }
