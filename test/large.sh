@@ -112,3 +112,31 @@ expect_equal "$(count_long_answer 'a' '/a^a')" 4
 printf 'wording: {a} {b}\nblank a: 1..10000\nblank b: 0..9999\nanswer: b * sqrt(a)\nmistake: -1\n' > twice
 expect_equal "$("$PROGRAM" count twice 2> err)" $((10000 + 100 * 9999))
 expect_equal "$(grep -c 'trying all' err)" 1
+
+# Two equations, written backwards. Of the 6,561 choices of coefficients, 209 have a * d = b * c.
+cat > equations <<'END'
+wording: Solve {a}x + {b}y = {e} and {c}x + {d}y = {f} for x.
+blank a: 1..9
+blank b: 1..9
+blank c: 1..9
+blank d: 1..9
+blank x: -9..9
+blank y: -9..9
+let e: a * x + b * y
+let f: c * x + d * y
+answer: x
+require: a * d != b * c
+END
+expect_equal "$(timeout 10 "$PROGRAM" count equations)" $(((6561 - 209) * 19 * 19))
+
+# The one repeat among ten million versions is found.
+printf 'wording: {c}\nblank x: 0..10000000\nlet c: mod(x, 10000000)\nanswer: x\n' > rare
+code=0
+"$PROGRAM" count rare > out 2> err || code=$?
+expect_equal "$code $(cat out)$(head -n 1 err)" \
+  "2 variants: two versions would read the same, one with x = 0 and one with x = 10000000:"
+
+# Each let uses the one before it twice, but is worked out only once.
+printf 'wording: {p1000}\nblank x: 1..100\nlet p0: x\nanswer: x\nmistake: p1000\n' > doubling
+for n in $(seq 1000 -1 1); do echo "let p$n: p$((n - 1)) + p$((n - 1))"; done >> doubling
+expect_equal "$(timeout 10 "$PROGRAM" count doubling)" 100
