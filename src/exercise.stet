@@ -1,7 +1,7 @@
 // An exercise as its writer gave it, and the rule for which of its versions are usable.
 import bitset { BitSet }
 import ./blank { Blank }
-import ./formula { Condition, Formula, Given, Mentions, Scope, Value }
+import ./formula { Condition, Formula, Given, Mentions, Name, Scope, Value }
 import ./lets { Let }
 import ./number { Number, all_exact }
 import ./rational { Rational }
@@ -53,11 +53,45 @@ pub fn Exercise.smallest_values(self) -> List<Number> {
 
 // Each blank has its smallest value, and nothing has been worked out yet.
 pub fn Exercise.first_scope(self) -> Scope {
+  claim @is_combination(all_exact(result.blanks)) and result.lets.size == @lets.size
+
   Scope { blanks: @smallest_values(), lets: List.filled(@lets.size, none) }
+}
+
+// Each let is worked out from the blanks and earlier lets, and the answer from the blanks and lets.
+pub spec fn Exercise.is_in_order(self) -> Bool {
+  lets.are_in_order(@lets, @blanks.size) and @answer.formula.stays_within(@blanks.size, @lets.size)
+}
+
+pub fn Exercise.has_sound_names(self) -> Bool {
+  claim if result { @is_in_order() }
+
+  for at, let in @lets {
+    if not let.formula.mentions_only(@blanks.size, at) { return false }
+  }
+
+  @answer.formula.mentions_only(@blanks.size, @lets.size)
+}
+
+// Whether `name` has a formula that mentions `used`.
+pub spec fn Exercise.refers(self, name: Name, used: Name) -> Bool {
+  match name {
+    :blank(_) => false
+    :let(at) => lets.refers(@lets, at, used)
+    :answer => @answer.formula.mentions(used)
+  }
 }
 
 // Adds all that the mentioned names are worked out from.
 pub fn Exercise.add_dependencies(self, edit mentions: Mentions) {
+  claim every name: Name {
+    if (old mentions).has(name) { mentions.has(name) }
+  }
+
+  claim every name: Name, used: Name {
+    if @is_in_order() and mentions.has(name) and @refers(name, used) { mentions.has(used) }
+  }
+
   if mentions.answer { @answer.formula.add_mentions(edit mentions) }
   lets.add_dependencies(@lets, edit mentions)
 }
@@ -125,6 +159,18 @@ pub proof fn no_version_divides_by_zero(exercise: Exercise, values: [Rational]) 
   claim every each in exercise.requirements { not each.condition.divides_by_zero(given) }
 }
 
+// In a usable version, each let is exactly what its formula gives, and doesn't divide by zero.
+pub proof fn each_let_is_exact(exercise: Exercise, values: [Rational]) {
+  require exercise.is_in_order(), exercise.is_usable(values)
+
+  given = exercise.given(values)
+  claim every at, let in exercise.lets {
+    given.get(:let(at)) == let.formula.as_fraction(given) and not let.formula.divides_by_zero(given)
+  }
+
+  lets.each_has_its_meaning(exercise.lets, given)
+}
+
 // Returns the version that has these values in its blanks, or none if it's rejected.
 pub fn Exercise.version(self, values: List<Number>) -> Version? {
   // A student who makes a listed mistake never gets the right answer.
@@ -150,6 +196,7 @@ pub fn Exercise.version(self, values: List<Number>) -> Version? {
 
   worked_out = try lets.all_values(@lets, values)
   var scope = Scope { blanks: values, lets: worked_out.map(value => some(value)) }
+  prove scope.exact() == @before_answer(all_exact(values))
   answer = try @answer.formula.fraction(scope)
   scope.answer = answer
   if not @requirements.all(requirement => requirement.condition.is_met(scope)) { return none }

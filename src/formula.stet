@@ -219,16 +219,14 @@ pub fn Formula.add_mentions(self, edit mentions: Mentions) {
   }
 }
 
-pub fn Formula.mentions_only_blanks(self, blank_count: Size) -> Bool {
-  claim if result {
-    every name: Name {
-      if @mentions(name) { name is :blank(at) and 0 <= at < blank_count }
-    }
-  }
+pub fn Formula.mentions_only(self, blank_count: Size, let_count: Size) -> Bool {
+  claim if result { @stays_within(blank_count, let_count) }
 
   var mentions = Mentions {}
   @add_mentions(edit mentions)
-  not mentions.answer and mentions.blanks.all(at => at < blank_count)
+  not mentions.answer
+    and mentions.blanks.all(at => at < blank_count)
+    and mentions.lets.first_from(let_count) is none
 }
 
 pub fn Condition.add_mentions(self, edit mentions: Mentions) {

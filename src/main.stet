@@ -88,6 +88,7 @@ fn print_versions(catalog: Catalog, numbers: [Integer], no_answers: Bool) {
     numbers.get(sheet.question.calls.size) == number
       and exercise == catalog.exercise
       and exercise.is_usable(values)
+      and exercise.has_right_key(version)
       and catalog.version_number(values) == number.value()
   }
 

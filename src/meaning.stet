@@ -188,7 +188,7 @@ pub spec fn Condition.divides_by_zero(self, given: Given) -> Bool {
   }
 }
 
-pub spec type Name = blank(Int) | let(Int) | answer
+pub spec type Name = blank(Int) | let(Size) | answer
 
 pub spec fn Given.get(self, name: Name) -> Rational? {
   match name {
@@ -226,6 +226,19 @@ pub spec fn Condition.mentions(self, name: Name) -> Bool {
   }
 }
 
+// Whether it mentions only the first blanks and the first lets, and not the answer.
+pub spec fn Formula.stays_within(self, blank_count: Int, let_count: Int) -> Bool {
+  every name: Name {
+    if @mentions(name) {
+      match name {
+        :blank(at) => 0 <= at < blank_count
+        :let(at) => 0 <= at < let_count
+        :answer => false
+      }
+    }
+  }
+}
+
 pub spec fn Formula.has_its_names(self, given: Given) -> Bool {
   every name: Name {
     if @mentions(name) { given.get(name) is not none }
@@ -241,6 +254,7 @@ pub proof fn Formula.parts_have_their_names(self, given: Given) {
   }
 
   if self is :blank(at) { prove @mentions(:blank(at)) }
+  if self is :let(at) { prove @mentions(:let(at)) }
   if self is :answer { prove @mentions(:answer) }
 }
 
@@ -252,6 +266,7 @@ pub proof fn Formula.depends_only_on_mentions(self, a: Given, b: Given) {
   claim @meaning(a) == @meaning(b)
 
   if self is :blank(at) { prove a.get(:blank(at)) == b.get(:blank(at)) }
+  if self is :let(at) { prove a.get(:let(at)) == b.get(:let(at)) }
   if self is :answer { prove a.get(:answer) == b.get(:answer) }
   if self is :unary(_, inner) { inner.depends_only_on_mentions(a, b) }
   if self is :binary(_, left, right) {

@@ -37,27 +37,36 @@ pub proof fn Group.position_settles(self, a: [Rational], b: [Rational], exercise
     prove a_indexes[wheel] == b_indexes[wheel]
   }
 
-  prove every check in @checks {
-    check.condition.meaning(exercise.given(a)) == check.condition.meaning(exercise.given(b))
-  } by {
-    check.depends_only_on_its_blanks(a, b, exercise)
-  }
+  @blanks_settle_lets(a, b, exercise, exercise.lets.size)
+  exercise.answer.formula.depends_only_on_mentions(exercise.given(a), exercise.before_answer(a))
+  @ignores_stale_values(exercise.given(a), b, exercise)
 }
 
-proof fn Check.depends_only_on_its_blanks(self, a: [Rational], b: [Rational], exercise: Exercise) {
-  answer = exercise.answer.formula
+proof fn Group.blanks_settle_lets(
+  self,
+  a: [Rational],
+  b: [Rational],
+  exercise: Exercise,
+  count: Size,
+) {
+  require @stands_alone(exercise), a.size == exercise.blanks.size, b.size == a.size
+  require count <= exercise.lets.size, every at in @blanks { a.get(at) == b.get(at) }
+  claim lets.agree_on(@lets, count, exercise.given(a), exercise.given(b))
+  decreases count
 
-  require a.size == b.size,
-    every at in 0..a.size {
-      if @depends_on(at, answer) { a[at] == b[at] }
+  if count > 0 {
+    last = count - 1
+    @blanks_settle_lets(a, b, exercise, last)
+    if @has(:let(last), exercise) {
+      lets.each_has_its_meaning(exercise.lets, exercise.given(a))
+      lets.each_has_its_meaning(exercise.lets, exercise.given(b))
+      prove every name: Name {
+        if exercise.refers(:let(last), name) { @has(name, exercise) }
+      }
+
+      exercise.lets[last].formula.depends_only_on_mentions(exercise.given(a), exercise.given(b))
     }
-
-  claim @condition.meaning(exercise.given(a)) == @condition.meaning(exercise.given(b))
-
-  (given_a, given_b) = (Given { blanks: a }, Given { blanks: b })
-
-  if @condition.mentions(:answer) { answer.depends_only_on_mentions(given_a, given_b) }
-  @condition.depends_only_on_mentions(exercise.given(a), exercise.given(b))
+  }
 }
 
 pub proof fn Group.ignores_other_blanks(self, a: [Rational], b: [Rational], exercise: Exercise) {
@@ -65,15 +74,38 @@ pub proof fn Group.ignores_other_blanks(self, a: [Rational], b: [Rational], exer
   claim @position_of(a, exercise) == @position_of(b, exercise)
 }
 
-// It does no harm if the answer is left over from the last combination.
-pub proof fn Group.ignores_stale_answer(self, stale: Given, exercise: Exercise) {
-  require @stands_alone(exercise)
-  claim exercise.answer.formula.as_fraction(stale) == exercise.given(stale.blanks).answer
-  claim @uses_answer or verdict(@checks, stale) == @passes(stale.blanks, exercise)
+// It does no harm if the names that the group doesn't have are left over from another combination.
+pub proof fn Group.ignores_stale_values(
+  self,
+  stale: Given,
+  values: [Rational],
+  exercise: Exercise,
+) {
+  fresh = exercise.given(values)
 
-  fresh = exercise.given(stale.blanks)
-  exercise.answer.formula.depends_only_on_mentions(stale, Given { blanks: stale.blanks })
-  if not @uses_answer {
+  require @stands_alone(exercise), values.size == exercise.blanks.size
+  require stale.blanks.size == values.size, stale.lets.size == exercise.lets.size
+  require every at in @blanks { stale.blanks.get(at) == values.get(at) }
+  require lets.agree_on(@lets, exercise.lets.size, stale, fresh)
+
+  claim if @uses_answer { exercise.answer.formula.as_fraction(stale) == fresh.answer }
+  claim if stale.answer == fresh.answer or not @uses_answer {
+    verdict(@checks, stale) == @passes(values, exercise)
+  }
+
+  prove every name: Name {
+    if name != :answer and @has(name, exercise) { stale.get(name) == fresh.get(name) }
+  }
+
+  if @has(:answer, exercise) {
+    prove every name: Name {
+      if exercise.refers(:answer, name) { @has(name, exercise) }
+    }
+
+    exercise.answer.formula.depends_only_on_mentions(stale, exercise.before_answer(values))
+  }
+
+  if stale.answer == fresh.answer or not @uses_answer {
     prove every check in @checks {
       check.condition.meaning(stale) == check.condition.meaning(fresh)
     } by {
@@ -97,6 +129,7 @@ pub fn Group.indexes(self, exercise: Exercise, position: Int) -> List<Int> {
 pub fn Group.fill(self, edit values: [Number], exercise: Exercise, position: Int) {
   proved require @has_blanks_of(exercise) and exercise.is_combination(all_exact(values))
   claim exercise.is_combination(all_exact(values))
+  claim @indexes_of(all_exact(values), exercise) == @indexes(exercise, position)
   claim if 0 <= position < @size(exercise) { @position_of(all_exact(values), exercise) == position }
   claim every at in 0..values.size { @blanks.has(at) or values[at] == (old values)[at] }
 

@@ -12,7 +12,7 @@ import ./catalog { Catalog, Part }
 import ./exercise { Exercise }
 import ./formula { Scope }
 import ./lets
-import ./number { Number, PowerTooLarge }
+import ./number { Number, PowerTooLarge, all_exact }
 import ./split { Group }
 
 // The question, and what's in the blanks of each of the two versions.
@@ -59,8 +59,11 @@ type Search {
   // The other groups' blanks keep these values.
   usable_values: List<Number>,
 }
+  claim @order.has_blanks_of(@exercise) and @exercise.is_combination(all_exact(@usable_values))
 
 fn Search.new(catalog: Catalog, part: Part, take clues: List<Size>, effort: Effort) -> Search {
+  proved require part.group.has_blanks_of(catalog.exercise)
+
   (exercise, blanks) = (catalog.exercise, part.group.blanks)
   hashes_text = exercise.wording.may_blur(exercise.lets)
   legible = if hashes_text { Set<Size>() } else { exercise.wording.shown().blanks }
@@ -71,17 +74,28 @@ fn Search.new(catalog: Catalog, part: Part, take clues: List<Size>, effort: Effo
     if not legible.has(at) { block_size *= exercise.blanks[at].size }
   }
 
-  order = blanks.sorted_by(at => not legible.has(at))
+  order = hidden_last(part.group, legible)
   Search {
     exercise: catalog.exercise,
     part,
     effort,
     clues,
     hashes_text,
-    strides: order.map(at => strides[at]),
-    order: Group { blanks: order },
+    strides: order.blanks.map(at => strides[at]),
+    order,
     block_size,
     usable_values: catalog.version(Integer.from_int(1)).values,
+  }
+}
+
+fn hidden_last(group: Group, legible: Set<Size>) -> Group {
+  claim every exercise: Exercise {
+    if group.has_blanks_of(exercise) { result.has_blanks_of(exercise) }
+  }
+
+  Group {
+    blanks: group.blanks.filter(at => legible.has(at))
+      + group.blanks.filter(at => not legible.has(at)),
   }
 }
 
@@ -146,6 +160,10 @@ fn Search.for_each(
   var indexes = @order.indexes(@exercise, pass.start)
   @order.fill(edit scope.blanks, @exercise, pass.start)
   for step in pass.start..pass.end {
+    spec values = all_exact(scope.blanks)
+
+    invariant @exercise.is_combination(values) and indexes == @order.indexes_of(values, @exercise)
+
     var position = 0
     for wheel, index in indexes { position += index * @strides[wheel] }
     if not @part.survey.usable.rejected.has(position) {

@@ -1,7 +1,8 @@
 // Which signs a formula could have, judging by its blanks' values, without trying any combination.
 import ./blank { Blank }
+import ./exercise { Exercise }
 import ./formula { Amount, Binary, Formula, Given }
-import ./lets { Let }
+import ./lets
 import ./number { Number }
 import ./rational { Rational }
 
@@ -22,9 +23,32 @@ pub spec fn Known.allow(self, given: Given) -> Bool {
     }
 }
 
-pub fn of_names(blanks: [Blank], lets: [Let]) -> Known {
-  var known = Known { blanks: blanks.map(of_blank), lets: [] }
-  for let in lets { known.lets.push(of_formula(let.formula, known)) }
+pub spec fn Known.holds_in(self, exercise: Exercise) -> Bool {
+  every values: List<Rational> {
+    if exercise.is_combination(values) { @allow(exercise.given(values)) }
+  }
+}
+
+pub fn of_names(exercise: Exercise) -> Known {
+  proved require exercise.is_in_order()
+  claim result.holds_in(exercise)
+
+  var known = Known { blanks: exercise.blanks.map(of_blank), lets: [] }
+  for at, let in exercise.lets {
+    invariant known.lets.size == at and known.holds_in(exercise)
+
+    signs = of_formula(let.formula, known)
+    prove every values: List<Rational> {
+      if exercise.is_combination(values) and exercise.given(values).get(:let(at)) is some(x) {
+        signs.allow(x)
+      }
+    } by {
+      lets.each_has_its_meaning(exercise.lets, exercise.given(values))
+    }
+
+    known.lets.push(signs)
+  }
+
   known
 }
 

@@ -13,7 +13,7 @@ import bitset { BitSet }
 import graph
 import ./exercise { Exercise, Mistake, Requirement, Source }
 import ./formula { Binary, Condition, Formula, Given, Mentions, Name }
-import ./lets { Let }
+import ./lets
 import ./number { Number, all_exact }
 import ./radix
 import ./rational { Rational }
@@ -87,12 +87,22 @@ pub spec fn share_out(groups: [Group], blank_count: Int) -> Bool {
 
 // The group has all that its checks need, and no blank twice.
 pub spec fn Group.stands_alone(self, exercise: Exercise) -> Bool {
-  answer = exercise.answer.formula
-  @has_blanks_of(exercise) and not answer.mentions(:answer) and every check in @checks {
-    (@uses_answer or not check.condition.mentions(:answer))
-      and every blank in 0..exercise.blanks.size {
-        @blanks.has(blank) or not check.depends_on(blank, answer)
-      }
+  @has_blanks_of(exercise)
+    and exercise.is_in_order()
+    and (every check in @checks, name: Name {
+      if check.condition.mentions(name) { @has(name, exercise) }
+    })
+    and every name: Name, used: Name {
+      if @has(name, exercise) and exercise.refers(name, used) { @has(used, exercise) }
+    }
+}
+
+// No group lacks a blank that doesn't exist.
+pub spec fn Group.has(self, name: Name, exercise: Exercise) -> Bool {
+  match name {
+    :blank(at) => not (0 <= at < exercise.blanks.size) or @blanks.has(at)
+    :let(at) => @lets.has(at)
+    :answer => @uses_answer
   }
 }
 
@@ -102,7 +112,7 @@ pub spec fn Group.has_blanks_of(self, exercise: Exercise) -> Bool {
 }
 
 pub fn split(exercise: Exercise, roots: Roots) -> Split {
-  require exercise.answer.formula.mentions_only_blanks(exercise.blanks.size)
+  require exercise.has_sound_names()
   claim is_split_of(result.groups, exercise)
 
   rules = exercise.lets.map(let => let.source)
@@ -119,25 +129,20 @@ spec fn agree(checks: [Check], given: Given, is_usable: Bool) -> Bool {
 }
 
 fn checks_of(exercise: Exercise, roots: Roots) -> List<Check> {
-  require exercise.answer.formula.mentions_only_blanks(exercise.blanks.size)
+  proved require exercise.is_in_order()
   claim every values: List<Rational> {
     if exercise.is_combination(values) {
       agree(result, exercise.given(values), exercise.accepts(values))
     }
   } by {
-    exercise.answer.formula.depends_only_on_mentions(exercise.given(values), Given {
-      blanks: values,
-    })
+    exercise.answer.formula.depends_only_on_mentions(
+      exercise.given(values),
+      exercise.before_answer(values),
+    )
   }
 
-  var checks = List<Check>()
-  var plan = Plan { rule: 0, roots, known: signs.of_names(exercise.blanks, exercise.lets) }
-  clues = exercise.clues()
-  for let in exercise.lets {
-    add_let_checks(edit checks, let, clues.has(plan.rule), plan)
-    plan.rule += 1
-  }
-
+  plan = Plan { rule: answer_rule(exercise), roots, known: signs.of_names(exercise) }
+  var checks = let_checks(exercise, plan)
   answer = exercise.answer.formula
   add_value_checks(edit checks, answer, Wanted.fraction.fraction_from(answer), plan)
   checks
@@ -145,9 +150,54 @@ fn checks_of(exercise: Exercise, roots: Roots) -> List<Check> {
     + requirement_checks(exercise.requirements, plan.rule + 1 + exercise.mistakes.size)
 }
 
+spec fn have_values(given: Given, let_count: Size) -> Bool {
+  every at in 0..let_count { given.get(:let(at)) is not none }
+}
+
+fn let_checks(exercise: Exercise, take plan: Plan) -> List<Check> {
+  proved require exercise.is_in_order() and plan.known.holds_in(exercise)
+  claim are_let_checks(result, exercise, exercise.lets.size)
+
+  var checks = List<Check>()
+  clues = exercise.clues()
+  for at in 0..exercise.lets.size {
+    invariant are_let_checks(checks, exercise, at) and plan.known.holds_in(exercise)
+
+    plan.rule = at
+    add_let_checks(edit checks, exercise, clues.has(at), plan)
+  }
+
+  checks
+}
+
+// Whether the checks are right about which combinations give the first lets their values.
+spec fn are_let_checks(checks: [Check], exercise: Exercise, let_count: Size) -> Bool {
+  every values: List<Rational> {
+    given = exercise.given(values)
+    if exercise.is_combination(values) { agree(checks, given, have_values(given, let_count)) }
+  }
+}
+
 // Only a let's whole value shows whether its places can hold it. A clue is checked whole too, so
 // that its blanks are in one group when repeats are searched for.
-fn add_let_checks(edit checks: List<Check>, let: Let, is_clue: Bool, plan: Plan) {
+fn add_let_checks(edit checks: List<Check>, exercise: Exercise, is_clue: Bool, plan: Plan) {
+  proved require exercise.is_in_order() and plan.known.holds_in(exercise)
+  proved require plan.rule < exercise.lets.size and are_let_checks(checks, exercise, plan.rule)
+  claim are_let_checks(checks, exercise, plan.rule + 1)
+
+  let = exercise.lets[plan.rule]
+  prove every values: List<Rational> {
+    given = exercise.given(values)
+    if exercise.is_combination(values) {
+      given.get(:let(plan.rule)) == let.meaning(given)
+        and (let.formula.has_its_names(given) or not have_values(given, plan.rule))
+    }
+  } by {
+    if exercise.is_combination(values) {
+      lets.each_has_its_meaning(exercise.lets, exercise.given(values))
+    }
+  }
+
   if let.places is none and not is_clue {
     add_value_checks(edit checks, let.formula, Wanted.fraction.fraction_from(let.formula), plan)
   } else {
@@ -203,20 +253,30 @@ fn add_parts(edit checks: List<Check>, rule: Size, condition: Condition) {
   }
 }
 
-// To mention the answer is to mention all of its blanks.
-spec fn Check.depends_on(self, blank: Int, answer: Formula) -> Bool {
-  @condition.mentions(:blank(blank))
-    or (@condition.mentions(:answer) and answer.mentions(:blank(blank)))
-}
-
 // A check, and the names that it depends on.
 data Needs { check: Check, blanks: List<Size>, lets: BitSet, answer: Bool }
 
-fn Check.needs(self, exercise: Exercise) -> Needs {
-  claim result.check == self and result.answer == @condition.mentions(:answer)
-  claim every blank: Size {
-    result.blanks.has(blank) == @depends_on(blank, exercise.answer.formula)
+spec fn Needs.has(self, name: Name) -> Bool {
+  match name {
+    :blank(at) => any blank in @blanks { blank == at }
+    :let(at) => @lets.has(at)
+    :answer => @answer
   }
+}
+
+// To mention a let or the answer is to mention all that it's worked out from.
+spec fn Needs.are_complete(self, exercise: Exercise) -> Bool {
+  (every name: Name {
+    if @check.condition.mentions(name) { @has(name) }
+  })
+    and every name: Name, used: Name {
+      if @has(name) and exercise.refers(name, used) { @has(used) }
+    }
+}
+
+fn Check.needs(self, exercise: Exercise) -> Needs {
+  proved require exercise.is_in_order()
+  claim result.check == self and result.are_complete(exercise)
 
   var mentions = Mentions {}
   @condition.add_mentions(edit mentions)
@@ -259,7 +319,7 @@ spec fn are_linked(links: graph.UnionFind, blanks: [Size]) -> Bool {
 
 // Groups come in the order of their first blanks.
 fn grouped(exercise: Exercise, checks: [Check]) -> List<Group> {
-  proved require not exercise.answer.formula.mentions(:answer)
+  proved require exercise.is_in_order()
   claim every group in result { group.stands_alone(exercise) }
   claim share_out(result, exercise.blanks.size)
   claim every check in checks {
@@ -292,12 +352,24 @@ fn grouped(exercise: Exercise, checks: [Check]) -> List<Group> {
     }
 
     edit group = groups.get_or_insert(each.blanks.first().map(blank => labels[blank]), Group {})
-    group.checks.push(each.check)
-    group.lets.add_all(each.lets)
-    if each.answer { group.uses_answer = true }
+    group.add_check(each, exercise)
   }
 
   groups.values()
+}
+
+fn Group.add_check(edit self, needs: Needs, exercise: Exercise) {
+  proved require @stands_alone(exercise) and needs.are_complete(exercise)
+  proved require every blank in needs.blanks { @has(:blank(blank), exercise) }
+  claim @stands_alone(exercise)
+  claim @blanks == old @blanks and @checks == old @checks + [needs.check]
+
+  @checks.push(needs.check)
+  @lets.add_all(needs.lets)
+  if needs.answer { @uses_answer = true }
+  prove every name: Name {
+    @has(name, exercise) == ((old self).has(name, exercise) or needs.has(name))
+  }
 }
 
 spec fn Needs.label(self, labels: [Size]) -> Size? { labels.get(try @blanks.first()) }

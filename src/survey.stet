@@ -157,7 +157,7 @@ fn try_piece(exercise: Exercise, group: Group, rule_count: Size, start: Int, siz
   claim if succeeds { are_marks(result.rejected, start, size, group, exercise) }
 
   var tally = Tally.new(rule_count), rejected = List.filled(size.ceil_div(64), u64(0))
-  (uses_lets, answer_rule) = (not group.lets.is_empty(), split.answer_rule(exercise))
+  (uses_lets, answer_rule) = (group.lets.first_from(0) is not none, split.answer_rule(exercise))
   var indexes = group.indexes(exercise, start)
   var scope = exercise.first_scope()
   group.fill(edit scope.blanks, exercise, start)
@@ -166,12 +166,21 @@ fn try_piece(exercise: Exercise, group: Group, rule_count: Size, start: Int, siz
     group.indexes_of(all_exact(scope.blanks), exercise),
     group.bases(exercise),
   )
+  prove every at: Size, used: Size {
+    if group.has(:let(at), exercise) and exercise.refers(:let(at), :let(used)) {
+      group.has(:let(used), exercise)
+    }
+  }
+
+  prove lets.is_complete(exercise.lets, group.lets)
   for offset in 0..size {
     spec values = all_exact(scope.blanks)
 
     // The odometer shows the combination at `start + offset`.
     invariant exercise.is_combination(values) and indexes == group.indexes_of(values, exercise)
     invariant if offset < size { group.position_of(values, exercise) == start + offset }
+
+    invariant scope.lets.size == exercise.lets.size
 
     // The combinations so far have their marks, and the rest have none.
     invariant begins_with_marks(rejected, start, offset, group, exercise)
@@ -180,7 +189,8 @@ fn try_piece(exercise: Exercise, group: Group, rule_count: Size, start: Int, siz
     if uses_lets { lets.work_out(exercise.lets, group.lets, edit scope) }
     spec stale = scope.exact()
     if group.uses_answer { scope.answer = exercise.answer.formula.fraction(scope) }
-    proof group.ignores_stale_answer(stale, exercise)
+    proof group.ignores_stale_values(stale, values, exercise)
+    proof group.ignores_stale_values(scope.exact(), values, exercise)
     prove every other: List<Rational> {
       if exercise.is_combination(other) and group.position_of(other, exercise) == start + offset {
         group.passes(other, exercise) == group.passes(values, exercise)
