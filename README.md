@@ -52,6 +52,39 @@ This is examples/ladder.txt:
 overlap. A combination that has no answer counts against the answer's line alone, as does one whose
 answer is irrational. *Back if dropped* is how many more versions there would be without that line.
 
+## Working backwards
+You can pick the solution first, and work out the numbers to print with `let`. This is
+examples/roots.txt:
+
+    # The roots are chosen first, and the question is worked out from them.
+    wording: Find the larger root of x^2 - {b}x + {c} = 0.
+
+    blank r: 1..9
+    blank s: 1..9
+    let b: r + s
+    let c: r * s
+
+    answer: max(r, s)
+    mistake constant: c
+    require: r < s
+
+    $ variants show examples/roots.txt 1
+    Version 1
+    Find the larger root of x^2 - 5x + 6 = 0.
+      Answer: 3
+      Mistake (constant): 6
+
+A blank may be left out of the wording if a `let` that's shown depends on it, directly or through other
+lets. But if two usable versions would read the same, every command refuses the file. Without its last
+line, this one gets:
+
+    variants: two versions would read the same, one with r = 2, s = 3 and one with r = 3, s = 2:
+    Find the larger root of x^2 - 5x + 6 = 0.
+
+Even if nothing uses it, a `let` rejects a combination in which it isn't a fraction, or doesn't fit its
+places. The report counts that against one line alone: the earliest failing `let` that doesn't depend
+on another failing one.
+
 ## Commands
 | Command | Prints |
 |-|-|
@@ -70,9 +103,11 @@ Lines may come in any order. `#` starts a comment, except in the wording or a mi
 
 | Line | Meaning |
 |-|-|
-| `wording: TEXT` | A line of the exercise. Each blank must appear as `{name}`. Write `{{` or `}}` for a plain brace. |
+| `wording: TEXT` | A line of the exercise. `{name}` shows a blank or a `let`. Each blank must be shown, or be behind a `let` that is. Write `{{` or `}}` for a plain brace. |
 | `blank NAME: VALUES` | Such as `1..20`, `0.25..4.00 by 0.05`, `1/4, 1/3, 1/2` or `-9..-1, 1..9`. Ranges include both ends, and may not overlap. |
-| `answer: FORMULA` | The right answer. The other formulas can call it `answer`. |
+| `let NAME: FORMULA` | A value that's worked out from blanks and other lets, but not from `answer` or itself. It prints as a whole number, or a fraction in lowest terms. |
+| `let NAME to 2 places: FORMULA` | The same, printed with exactly that many decimal places, from 0 to 10. It's never rounded to fit. |
+| `answer: FORMULA` | The right answer. Mistakes and conditions can call it `answer`. |
 | `mistake NAME: FORMULA` | A common wrong answer. The name is optional. |
 | `require: CONDITION` | Something that must be true, such as `whole(answer)`, or `whole(100 * answer)` for whole cents. |
 
@@ -80,12 +115,12 @@ Lines may come in any order. `#` starts a comment, except in the wording or a mi
   `max`, `gcd`, `lcm` and `mod` of two numbers. They work in exact fractions of any size.
 - **Conditions** have `= != < <= > >=`, chains such as `1 < a < b`, `whole(…)`, `and`, `or` and `not`.
   A chain may have only one `!=`. For three different numbers, write `a != b and a != c and b != c`.
-- **A blank's value gets brackets** if it's negative or has a `/`, and `^`, `²` or `³` comes next, as in
+- **A printed value gets brackets** if it's negative or has a `/`, and `^`, `²` or `³` comes next, as in
   `(-3)^2`. One that has a `/` also gets them after `^` or beside `/`, as in `8^(2/3)`. Only the nearest
   character on each side in its line counts, apart from spaces, so `({a})^2` gets no second pair.
 
 A version is rejected if a mistake gives the right answer, a condition is false, the answer isn't a
-fraction, or any formula has no value, as when it divides by zero.
+fraction, a `let` fails, or any formula has no value, as when it divides by zero.
 
 ### Square roots
 A square root such as `sqrt(2)` or `2^(1/2)` has its exact, irrational value. That may be:
@@ -103,7 +138,7 @@ The key prints an irrational mistake to three places, as in `about 5.831`. That 
 whether a version is usable.
 
 ## How large it can be
-Blanks that no mistake or condition links are counted apart, as in examples/shopping.txt, so the
+Blanks that nothing links are counted apart, as in examples/shopping.txt, so the
 count can have any size. Linked blanks are tried in every combination, and 100 million of those take
 about ten seconds and 20 MB on four cores. If the answer's blanks, and those linked to them, have
 over a million usable combinations, the commonest answer is estimated from a sample, and the report
@@ -114,16 +149,22 @@ The answer links only blanks that together could keep it from being a fraction, 
 divisor or a root. If a root can be irrational, it's also linked to a factor that might be 0, and to
 another root under the same rounding.
 
+A plain `let` links blanks as the answer does, so `a + b` links nothing. A `let` links all the blanks
+behind it if it has places, or if it's shown and depends on a hidden blank other than through another
+shown `let`. A group with hidden blanks is gone through again to look for repeats. That about doubles
+the time, and can take 650 MB if the hidden blanks alone have tens of millions of combinations. Beyond
+that, the group is gone through once for every 33 million of those, so a billion are very slow.
+
 ## What's proved, and what's tested
 **Proved,** for every exercise once it has been read:
 - **The count is exact.** The numbers from 1 to the count pair off, one to one, with the combinations
   of the blanks' values that the whole exercise accepts. So no usable version is left out, and two
   numbers always differ in some blank's value. This covers splitting the blanks into groups, trying
   them on several cores, and finding a version by its number.
-- **A combination is accepted** exactly when the answer is a fraction, each listed mistake has a
-  different value, and each condition is true.
-- **No usable version divides by zero** anywhere in its answer, its mistakes or its conditions, whether
-  by `/`, `mod` or a negative power of 0.
+- **A combination is accepted** exactly when each `let` is a fraction that fits its places, the answer
+  is a fraction, each listed mistake has a different value, and each condition is true.
+- **No usable version divides by zero** anywhere in its lets, its answer, its mistakes or its
+  conditions, whether by `/`, `mod` or a negative power of 0.
 - **Arithmetic is exact.** Every operator, function and comparison gives what its definition on
   fractions does, and a root is found whenever it's a fraction. Each fraction has one form, so a
   mistake can't pass by giving the right answer in another.
@@ -136,6 +177,7 @@ another root under the same rounding.
   isn't from 1 to the count.
 - **Each answer key is right for its question:** it has what the answer and the mistakes come to for
   that version's values. Every question gets one, unless you ask for `--no-answers`, when none does.
+  The lets' values that go into the question are what their formulas give, and the key uses the same ones.
 
 **Where the proofs stop**
 - They start from the blanks and formulas as they were read, and end at the count and the values that
@@ -143,20 +185,24 @@ another root under the same rounding.
 - They're about work that finishes. They don't show that it ends, that it never crashes, or when it
   stops at a limit, such as a power that's too large.
 - They rely on the claims of Stet's own libraries, and on the definitions in src/rational.stet,
-  src/radical.stet, src/meaning.stet and `Exercise.accepts`. The model below tests the same results
-  without those definitions.
+  src/radical.stet, src/meaning.stet, `Let.meaning`, `lets.values_of` and `Exercise.accepts`. The model
+  below tests the same results without those definitions.
 
-**Checked at run time:** the answer's formula names only blanks, which the proof of the count needs.
-Each version is also checked against the whole exercise once more, as its answers are worked out.
+**Checked at run time:** the lets have been put in an order in which each uses only blanks and earlier
+lets, and the answer uses only blanks and lets. The proofs about the count and the lets need that.
+Each version is also checked against the whole exercise once more, as its answers are worked out. A
+file is refused for a repeat only after both questions have been written out and compared.
 
 **Only tested**
 - Reading the file and the command line, including which values a range stands for.
 - Each line's cost, the commonest answer, and the warning about it. For this, long answers are told
   apart by their SHA-256 digests.
-- The printed text, including its brackets and "about", and that different versions read differently.
+- The printed text, including its brackets and "about".
+- That no two versions of an accepted file read the same: the search for repeats misses none.
 - Which blanks are linked, and so which number each version gets.
 - That a batch is evenly drawn, and follows its seed.
 
-The versions, their answers, the costs and the commonest answer are compared with a separate model
-(src/model.tests), which tries every combination of hundreds of random exercise files. Those have
-every operator, function and comparison, chains, steps, lists, fractions, decimals and irrational roots.
+The versions, their answers, the costs, the repeats and the commonest answer are compared with a
+separate model (src/model.tests), which tries every combination of hundreds of random exercise files.
+Those have every operator, function and comparison, chains, steps, lists, fractions, decimals,
+irrational roots, lets and hidden blanks.

@@ -464,3 +464,9 @@ test "independent problems stay apart, though each hides blanks" with scenarios 
     """
   expect_output("count in", exercise, "3960100000000000000\n")
 }
+
+const roots: Str = embed "../examples/roots.txt"
+
+test "the backwards example has a version for each pair of roots from 2 to 9" with scenarios {
+  expect_output("count in", roots, "28\n")
+}
