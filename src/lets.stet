@@ -46,7 +46,6 @@ pub fn all_values(lets: [Let], blanks: [Number]) -> List<Number>? {
     spec so_far = values_of(lets[..at], all_exact(blanks))
 
     invariant scope.exact() == Given { blanks: all_exact(blanks), lets: so_far }
-    invariant so_far == values.map(value => some(value.exact()))
 
     proof later_lets_change_nothing(lets, all_exact(blanks), at + 1)
     value = try let.value(scope)
@@ -69,7 +68,6 @@ pub fn work_out(lets: [Let], wanted: BitSet, edit scope: Scope) {
   claim if succeeds and has_enough { agree_on(wanted, lets.size, scope.exact(), fresh) }
 
   for at, let in lets {
-    invariant scope.blanks == old scope.blanks and scope.lets.size == old scope.lets.size
     invariant if has_enough { agree_on(wanted, at, scope.exact(), fresh) }
 
     proof if has_enough and wanted.has(at) {
@@ -96,11 +94,7 @@ pub fn add_dependencies(lets: [Let], edit mentions: Mentions) {
   claim if is_ordered { covers_from(0, lets, mentions) }
 
   for at, let in reverse lets {
-    invariant every name: Name {
-      if (old mentions).has(name) { mentions.has(name) }
-    }
-
-    invariant uses_answer or mentions.has(:answer) == (old mentions).has(:answer)
+    // One pass is enough, since a let adds only earlier ones.
     invariant if is_ordered { covers_from(at, lets, mentions) }
 
     if mentions.lets.has(at) { let.formula.add_mentions(edit mentions) }

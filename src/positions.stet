@@ -33,9 +33,6 @@ pub proof fn Group.position_settles(self, a: [Rational], b: [Rational], exercise
 
   (a_indexes, b_indexes) = (@indexes_of(a, exercise), @indexes_of(b, exercise))
   radix.digits_are_unique(a_indexes, b_indexes, @bases(exercise))
-  prove every wheel, at in @blanks { a[at] == b[at] } by {
-    prove a_indexes[wheel] == b_indexes[wheel]
-  }
 
   @blanks_settle_lets(a, b, exercise, exercise.lets.size)
   exercise.answer.formula.depends_only_on_mentions(exercise.given(a), exercise.before_answer(a))
@@ -93,15 +90,7 @@ pub proof fn Group.ignores_stale_values(
     verdict(@checks, stale) == @passes(values, exercise)
   }
 
-  prove every name: Name {
-    if name != :answer and @has(name, exercise) { stale.get(name) == fresh.get(name) }
-  }
-
   if @has(:answer, exercise) {
-    prove every name: Name {
-      if exercise.refers(:answer, name) { @has(name, exercise) }
-    }
-
     exercise.answer.formula.depends_only_on_mentions(stale, exercise.before_answer(values))
   }
 

@@ -160,10 +160,6 @@ fn Search.for_each(
   var indexes = @order.indexes(@exercise, pass.start)
   @order.fill(edit scope.blanks, @exercise, pass.start)
   for step in pass.start..pass.end {
-    spec values = all_exact(scope.blanks)
-
-    invariant @exercise.is_combination(values) and indexes == @order.indexes_of(values, @exercise)
-
     var position = 0
     for wheel, index in indexes { position += index * @strides[wheel] }
     if not @part.survey.usable.rejected.has(position) {

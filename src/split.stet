@@ -161,8 +161,6 @@ fn let_checks(exercise: Exercise, take plan: Plan) -> List<Check> {
   var checks = List<Check>()
   clues = exercise.clues()
   for at in 0..exercise.lets.size {
-    invariant are_let_checks(checks, exercise, at) and plan.known.holds_in(exercise)
-
     plan.rule = at
     add_let_checks(edit checks, exercise, clues.has(at), plan)
   }
@@ -367,9 +365,6 @@ fn Group.add_check(edit self, needs: Needs, exercise: Exercise) {
   @checks.push(needs.check)
   @lets.add_all(needs.lets)
   if needs.answer { @uses_answer = true }
-  prove every name: Name {
-    @has(name, exercise) == ((old self).has(name, exercise) or needs.has(name))
-  }
 }
 
 spec fn Needs.label(self, labels: [Size]) -> Size? { labels.get(try @blanks.first()) }

@@ -24,7 +24,6 @@ pub proof fn each_has_its_meaning(lets: [Let], given: Given) {
   require are_in_order(lets, given.blanks.size), given.lets == values_of(lets, given.blanks)
   claim every at, let in lets { given.get(:let(at)) == let.meaning(given) } by {
     later_lets_change_nothing(lets, given.blanks, at)
-    later_lets_change_nothing(lets, given.blanks, at + 1)
     earlier = Given { blanks: given.blanks, lets: values_of(lets[..at], given.blanks) }
     let.formula.depends_only_on_mentions(given, earlier)
   }
