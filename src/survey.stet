@@ -75,6 +75,11 @@ pub fn survey(
       try_piece(exercise, group, rule_count, start, min(piece_size, size - start))
     })
 
+    prove every at, piece in pieces {
+      start = (first + at) * piece_size
+      are_marks(piece.rejected, start, min(piece_size, size - start), group, exercise)
+    }
+
     for at, piece in pieces {
       spec start = (first + at) * piece_size
 
