@@ -1,7 +1,8 @@
 # Notes
 
 ## Open questions
-None.
+- Should a tail that's a sum be allowed, as in `{a x + 1}`? It would print `5x + 1`, which isn't 5 times
+  its tail, and a term may get no more brackets. So it's refused for now, to keep rule 11.
 
 ## Rules that must always hold
 1. A student who makes a listed mistake never gets the right answer, whatever roots the formulas have.
@@ -17,6 +18,8 @@ None.
 8. No two versions of an accepted file read the same.
 9. Each number printed in a question is exactly the value that its answer key was worked out from.
 10. A file with no `let` keeps the output, the versions' numbers and the speed that it had before lets.
+11. A printed term is worth exactly its value times its tail.
+12. Terms change no version's number or key, and a file with no terms keeps its output and its speed.
 
 ## Other rules
 - An answer dominates when more than half of the usable versions have it, and there are at least two.
@@ -30,11 +33,16 @@ None.
 - A `/` separates a `let` from the next value even with digits around it. But in `{p}1/1{q}` or
   `{p}1/{q}/…`, that `/` could be taken for a plain let's own, so all the blanks are then linked and
   whole questions are compared.
+- A term's sign separates it from the value before it, so `{a}{+b}` is fine, but `{a}{b x}` isn't.
+- A tail is a sum if it has `+`, `-`, `−` or `±` outside `( )`, `[ ]` and `| |`, other than as a sign
+  after `^`, `*` or `/`. Its brackets needn't close, so `{a (x} {+b})` prints `2(x + 3)`.
+- A value's neighbor is what's printed there: the end of a tail, or what came before a term that's 0.
+- A term that's 0 takes no line break with it, nor any spaces from the end of another term's tail.
 - If several questions repeat, the message gives one pair. A file with no usable version has no repeat.
 - A combination in which both a `let` and the answer fail counts against the `let`, wherever its line is.
 - A circle of lets is refused at the earliest line in it, and a name that's used twice at the later line.
-- In finding a blank's neighbors, a tab or a no-break space counts as a space, as does any other
-  Unicode white space within the line.
+- Beside a value or a term, a tab or a no-break space counts as a space, as does any other Unicode
+  white space within the line. The one before a tail has to be a plain space.
 - A blank is printed as a fraction if any of its numbers was written as one. Otherwise it has as many
   decimal places as the longest of them.
 - A range whose ends aren't whole needs a `by`. If the steps miss the upper end, they stop below it.
