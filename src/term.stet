@@ -1,0 +1,56 @@
+// A value that's printed as a textbook would print a term, such as `- 5x` for {+b x}.
+import ./number { Number }
+import ./rational { Rational }
+
+// A term that isn't signed is a first term.
+pub data Term { is_signed: Bool, tail: Text }
+
+table Sign | symbol: Str | is_negative: Bool {
+  implied  | ""          | false
+  negative | "-"         | true
+  plus     | "+ "        | false
+  minus    | "- "        | true
+}
+
+// What's printed before the tail.
+data Coefficient { sign: Sign, number: Number? }
+
+// What a reader multiplies the tail by.
+spec fn Coefficient.worth(self) -> Rational {
+  size = @number?.exact() else rational.whole(1)
+  if @sign.is_negative { size.negated() } else { size }
+}
+
+// Returns none if the whole term is left out.
+fn Term.coefficient(self, value: Number) -> Coefficient? {
+  claim (result is none) == (@is_signed and value.exact().top == 0)
+  claim if result is some(printed) { printed.worth().is_same_amount(value.exact()) }
+
+  // A sign is never followed by another, or by nothing.
+  claim if result is some(printed) {
+    if printed.number is some(size) { size.exact().top >= 0 } else { not @tail.is_empty() }
+  }
+
+  if @is_signed and value.is_zero() { return none }
+  sign: Sign = match (@is_signed, value.compare(Number.of(0)) < 0) {
+    (false, false) => :implied
+    (false, true) => :negative
+    (true, false) => :plus
+    (true, true) => :minus
+  }
+
+  size = value.abs()
+  Coefficient {
+    sign,
+    number: if size == Number.of(1) and not @tail.is_empty() { none } else { size },
+  }
+}
+
+// Returns what goes before the tail, or none if the whole term is left out. `write` gives a number
+// its usual form.
+pub fn Term.head(self, value: Number, write: fn(Number) -> Text) -> Text? {
+  coefficient = try @coefficient(value)
+  digits = coefficient.number.map(size => write(size)) else ""
+  has_brackets = digits.has('/') and not @tail.is_empty()
+  "{coefficient.sign.symbol}{if has_brackets { "({digits})" } else { digits }}"
+}
