@@ -470,3 +470,157 @@ const roots: Str = embed "../examples/roots.txt"
 test "the backwards example has a version for each pair of roots from 2 to 9" with scenarios {
   expect_output("count in", roots, "28\n")
 }
+
+test "a quadratic's terms print as a textbook's do" with scenarios {
+  exercise = """
+    wording: Find the larger root of x^2 \{+b x} \{+c} = 0.
+    blank r: -2..0
+    blank s: 1..2
+    let b: -r - s
+    let c: r * s
+    answer: s
+    """
+  expect_output("show in 1 2 3 4 5 6", exercise, """
+    Version 1
+    Find the larger root of x^2 + x - 2 = 0.
+      Answer: 1
+
+    Version 2
+    Find the larger root of x^2 - 4 = 0.
+      Answer: 2
+
+    Version 3
+    Find the larger root of x^2 - 1 = 0.
+      Answer: 1
+
+    Version 4
+    Find the larger root of x^2 - x - 2 = 0.
+      Answer: 2
+
+    Version 5
+    Find the larger root of x^2 - x = 0.
+      Answer: 1
+
+    Version 6
+    Find the larger root of x^2 - 2x = 0.
+      Answer: 2
+
+    """)
+}
+
+test "terms have signs, fractions and tails in any alphabet" with scenarios {
+  exercise = """
+    wording: Expand \{a θ} \{+a (θ - 2)} + |θ \{+a}|, where k = \{a}.
+    blank a: -3, -1, -1/2, 0, 1, 3/2
+    answer: a
+    """
+  expect_output("show in 1 2 3 4 5 6 --no-answers", exercise, """
+    Version 1
+    Expand -3θ - 3(θ - 2) + |θ - 3|, where k = -3.
+
+    Version 2
+    Expand -θ - (θ - 2) + |θ - 1|, where k = -1.
+
+    Version 3
+    Expand -(1/2)θ - (1/2)(θ - 2) + |θ - 1/2|, where k = -1/2.
+
+    Version 4
+    Expand 0θ + |θ|, where k = 0.
+
+    Version 5
+    Expand θ + (θ - 2) + |θ + 1|, where k = 1.
+
+    Version 6
+    Expand (3/2)θ + (3/2)(θ - 2) + |θ + 3/2|, where k = 3/2.
+
+    """)
+}
+
+test "terms keep their decimal places" with scenarios {
+  exercise = """
+    wording: Find y = x²  \{+m x} \{+k}.
+    wording: Take x = 2.
+    blank m: -1.0..1.0 by 0.5
+    let k to 2 places: -m
+    answer: 4 + 2 * m + k
+    """
+  expect_output("show in 1 2 3 4 5", exercise, """
+    Version 1
+    Find y = x²  - x + 1.00.
+    Take x = 2.
+      Answer: 3
+
+    Version 2
+    Find y = x²  - 0.5x + 0.50.
+    Take x = 2.
+      Answer: 7/2 = 3.5
+
+    Version 3
+    Find y = x².
+    Take x = 2.
+      Answer: 4
+
+    Version 4
+    Find y = x²  + 0.5x - 0.50.
+    Take x = 2.
+      Answer: 9/2 = 4.5
+
+    Version 5
+    Find y = x²  + x - 1.00.
+    Take x = 2.
+      Answer: 5
+
+    """)
+}
+
+test "a quadratic with three wide terms is counted at once" with scenarios {
+  exercise = """
+    wording: Find \{a x^2} \{+b x} \{+c} when x = 2.
+    blank a: 1..1000000
+    blank b: -1000000..1000000
+    blank c: -1000000..1000000
+    answer: 4 * a + 2 * b + c
+    """
+  expect_output("count in", exercise, "4000004000001000000\n")
+}
+
+test "each line of the wording can have terms" with scenarios {
+  exercise = """
+    wording: Solve for x:
+    wording: \{a x} \{+b y} = \{e}
+    wording: \{c x} \{+d y} = \{f}
+    blank a: -1
+    blank b: 0
+    blank c: 12
+    blank d: -11
+    blank x: 3
+    blank y: 4
+    let e: a * x + b * y
+    let f: c * x + d * y
+    answer: x
+    mistake sign: e
+    """
+  expect_output("batch in 1", exercise, """
+    Version 1
+    Solve for x:
+    -x = -3
+    12x - 11y = -8
+      Answer: 3
+      Mistake (sign): -3
+
+    """)
+}
+
+test "a bad term is refused, with its line" with scenarios {
+  outside = `all that belongs to a term goes inside its braces, as in {+b x^2}`
+  bad_tail = `a term's tail comes after one space, and begins with a letter or (, as in {+b x}`
+  (exercise, message) = each(
+    ("blank b: 1..3\nwording: Factor x^2 \{+b}x.\nanswer: b\n", "line 2, column 25: {outside}"),
+    (
+      "blank b: 1..3\nanswer: b\nwording: Simplify y \{+b x} ^ 2.\n",
+      "line 3, column 27: {outside}",
+    ),
+    ("wording: Simplify y \{+b 2x}.\nblank b: 1..3\nanswer: b\n", "line 1, column 21: {bad_tail}"),
+  )
+  with_exercise(exercise, () => { expect run_command("count in") == failure(2, message) })
+}

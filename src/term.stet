@@ -1,9 +1,16 @@
 // A value that's printed as a textbook would print a term, such as `- 5x` for {+b x}.
+import unicode
 import ./number { Number }
 import ./rational { Rational }
 
 // A term that isn't signed is a first term.
 pub data Term { is_signed: Bool, tail: Text }
+
+pub fn tail_problem(tail: Str) -> Text? {
+  var rest = tail
+  if rest.next_char() is some(first) and (first == '(' or unicode.is_letter(first)) { return none }
+  `a term's tail comes after one space, and begins with a letter or (, as in {+b x}`
+}
 
 table Sign | symbol: Str | is_negative: Bool {
   implied  | ""          | false

@@ -1,16 +1,17 @@
-// The text of an exercise, with a {name} wherever a blank or a let goes.
+// The text of an exercise, with a {name} or a term wherever a blank or a let goes.
 import scan { Scanner }
 import unicode
 import ./blank { Blank }
 import ./formula { Mentions }
 import ./lets { Let }
 import ./number { Number }
+import ./term { Term, tail_problem }
 
 const braces = ascii_set(`{}`)
 const digits = ascii_set("0123456789")
 
 type Filling = blank(Size) | let(Size)
-data Gap { text_before: Text, filling: Filling }
+data Gap { text_before: Text, filling: Filling, term: Term? }
 
 pub type Wording { gaps: List<Gap>, ending: Text }
 
@@ -35,9 +36,15 @@ pub fn Wording.read_line(edit self, edit input: Scanner, blanks: [Blank], lets: 
 fn Wording.read_gap(edit self, edit input: Scanner, blanks: [Blank], lets: [Let]) {
   start = input.offset()
   is_opened = input.eat(`{`)
-  name = copy input.eat_until_one_of(braces)
+  is_signed = input.eat("+")
+  inside = copy input.eat_until_one_of(braces)
   if not is_opened or not input.eat(`}`) {
     fail input.error_at(start, `this brace has no partner: write {{ or }} for a plain one`)
+  }
+
+  (name, tail) = inside.cut(' ')
+  if tail is some(written) and tail_problem(written) is some(problem) {
+    fail input.error_at(start, problem)
   }
 
   filling = blanks.find_where(blank => blank.name == name).map(at => Filling.blank(at))
@@ -45,7 +52,7 @@ fn Wording.read_gap(edit self, edit input: Scanner, blanks: [Blank], lets: [Let]
     else fail input.error_at(start, "there's no blank named {name}")
 
   // In "{a}{b}", 1 and 11 would read the same as 11 and 1, so a batch would seem to repeat.
-  if @gaps.last() is some(previous) {
+  if not is_signed and @gaps.last() is some(previous) {
     (earlier, runs_on) = match previous.filling {
       :blank(at) =>
         (blanks[at].name, @ending.bytes.all(byte => blanks[at].could_continue_with(byte)))
@@ -57,7 +64,33 @@ fn Wording.read_gap(edit self, edit input: Scanner, blanks: [Blank], lets: [Let]
     }
   }
 
-  @gaps.push(Gap { text_before: replace(edit @ending, ""), filling })
+  is_term = is_signed or tail is not none
+  if is_term and continues_term(input.rest) {
+    fail input.error(`all that belongs to a term goes inside its braces, as in {+b x^2}`)
+  }
+
+  @gaps.push(Gap {
+    text_before: replace(edit @ending, ""),
+    filling,
+    term: if is_term { Term { is_signed, tail: tail else "" } } else { none },
+  })
+}
+
+// Whether a reader would take the start of this text for more of a term that it follows.
+fn continues_term(text: Str) -> Bool {
+  var rest = text, visible = without_spaces(text)
+  next = rest.next_char() else return false
+  unicode.is_letter(next)
+    or unicode.is_digit(next)
+    or next == '('
+    or (next == '{' and not rest.starts_with(`{`))
+    or visible.next_char() is some('*' | '/' | '^' | '²' | '³')
+}
+
+fn Gap.is_signed(self) -> Bool { @term?.is_signed == true }
+
+fn Gap.tail(self) -> Str {
+  if @term is some(term) { term.tail } else { "" }
 }
 
 pub fn Wording.is_empty(self) -> Bool { @gaps.is_empty() and @ending.is_empty() }
@@ -80,6 +113,7 @@ pub fn Wording.shown(self) -> Mentions {
 pub fn Wording.may_blur(self, lets: [Let]) -> Bool {
   for at in 0..@gaps.size - 1 {
     :let(which) = @gaps[at].filling else continue
+    if @gaps[at + 1].is_signed() { continue }
     (between, next) = (@text_after(at), @text_after(at + 1))
     if lets[which].places is not none or between.starts_with("/") { continue }
     if not between.bytes.all(byte => byte.is_digit() or byte == '/') { continue }
@@ -105,16 +139,35 @@ pub fn Wording.filled(
   var text = ""
   for at, gap in @gaps {
     value = match gap.filling {
-      :blank(which) => blanks[which].text(values[which])
-      :let(which) => lets[which].text(let_values[which])
+      :blank(which) => values[which]
+      :let(which) => let_values[which]
     }
 
-    after = @text_after(at)
+    head = gap.head(value, blanks, lets) else {
+      text.add(unicode.split_suffix_where(gap.text_before, is_space).0)
+      continue
+    }
+
     text.add(gap.text_before)
-    text.add(if needs_brackets(gap.text_before, value, after) { "({value})" } else { value })
+    has_brackets = gap.term is none and needs_brackets(text, head, @text_after(at))
+    text.add(if has_brackets { "({head})" } else { head })
+    text.add(gap.tail())
   }
 
   text + @ending
+}
+
+// Returns what's printed for the value, up to any tail, or none for a term that's left out.
+fn Gap.head(self, value: Number, blanks: [Blank], lets: [Let]) -> Text? {
+  term = @term else return @filling.text(value, blanks, lets)
+  term.head(value, size => @filling.text(size, blanks, lets))
+}
+
+fn Filling.text(self, value: Number, blanks: [Blank], lets: [Let]) -> Text {
+  match self {
+    :blank(at) => blanks[at].text(value)
+    :let(at) => lets[at].text(value)
+  }
 }
 
 // Whether a value would be misread between these two texts, as in -3^2 or 8^2/3.
@@ -129,5 +182,7 @@ fn needs_brackets(before: Str, value: Str, after: Str) -> Bool {
   }
 }
 
-// A line break stays, since nothing on another line is a neighbor.
-fn without_spaces(text: Str) -> Str { unicode.trim_where(text, c => c.is_space() and c != '\n') }
+fn without_spaces(text: Str) -> Str { unicode.trim_where(text, is_space) }
+
+// A line break isn't one, since nothing on another line is a neighbor.
+fn is_space(c: Char) -> Bool { c.is_space() and c != '\n' }

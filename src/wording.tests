@@ -7,7 +7,12 @@ fn blank_of(name: Str, values: Str) -> Blank {
 
 // Fills in each blank's smallest value.
 fn filled(text: Str) -> Text {
-  blanks = [blank_of("a", "-3"), blank_of("cost", "2.50"), blank_of("part", "1/3")]
+  blanks = [
+    blank_of("a", "-3"),
+    blank_of("cost", "2.50"),
+    blank_of("part", "1/3"),
+    blank_of("zero", "0"),
+  ]
   var wording = Wording.new()
   for line in text.lines() {
     var input = scan.new(line)
@@ -118,4 +123,88 @@ test "a let can run into the next value, but not across a slash" {
     == "a reader couldn't tell where part ends and down begins"
   expect with_lets(`{part}/{down} {down}/{part} {debt}/{debt} {down}0/{down}`)
     == "(3/2)/-6 -6/(3/2) -1.50/-1.50 -60/-6"
+}
+
+test "a term's tail prints as written, and a term gets no brackets from its neighbors" {
+  expect filled(`{a x^2} {+part (x + 1)} {+cost ж  #: 数} {+a}`)
+    == "-3x^2 + (1/3)(x + 1) + 2.50ж  #: 数 - 3"
+  expect filled(`2^{+part}, 1/{part x}`) == "2^+ 1/3, 1/(1/3)x"
+  expect filled(`{a (x} {+a})`) == "-3(x - 3)"
+}
+
+test "a term that's 0 takes the spaces before it, but no line break and none of a tail" {
+  space = each("", " ", "   ", "\t\u{a0}")
+  expect filled("x{space}\{+zero y} {space}\{+zero}  = 1") == "x  = 1"
+  expect filled("x\n{space}\{+zero y}\n\{+zero} \{+a}") == "x\n\n - 3"
+  expect filled("\{a x } {space}\{+zero}.") == "-3x ."
+}
+
+test "a value's neighbor may be a tail, or what came before a term that's 0" {
+  expect filled(`8^ {+zero} {part}, 8^ {+a} {part}`) == "8^ (1/3), 8^ - 3 1/3"
+  expect filled(`{a x^} {part} {+zero x^} {part}`) == "-3x^ (1/3) 1/3"
+}
+
+test "a malformed tail is refused" {
+  bad_tail = each(`{+a 2x}`, `{a 2}`, `{+a }`, `{a }`, `{+a  x}`, `{a -x}`, `{a ²}`)
+  expect filled("y {bad_tail}").starts_with("3: a term's tail comes after one space")
+}
+
+test "a term needs a name and both its braces" {
+  for slip in [`{+}`, `{+ a}`, `{++a}`, `{-a x}`, `{+ax}`, `{+a(x)}`, "\{+a\tx}"] {
+    expect filled("y {slip}").starts_with("3: there's no blank named")
+  }
+
+  for slip in [`{+a x`, `{+a x^{a}}`, `{a x^{{2}}}`] {
+    expect filled("y {slip}").starts_with("3: this brace has no partner")
+  }
+}
+
+test "what would read as more of a term is refused" {
+  written = each(`{+a}`, `{+a x}`, `{a x}`)
+  touching = ["x", "θ", "2", "٢", "(", `{a}`, `{+a}`, `{a y}`]
+  for after in touching {
+    expect filled("{written}{after}").contains("goes inside its braces")
+    expect filled("{written} {after}") == "{filled(written)} {filled(after)}"
+  }
+
+  for after in ["*", "/", "^", "²", "³"] {
+    for space in ["", "  ", "\t\u{a0}"] {
+      expect filled("{written}{space}{after}").contains("goes inside its braces")
+    }
+
+    expect filled("{written}\n{after}") == "{filled(written)}\n{after}"
+  }
+
+  for after in [".", ")", "|", "+1", "=", `{{`, `}}`] {
+    expect filled("{written}{after}") == filled(written) + filled(after)
+  }
+}
+
+test "only a term's sign separates it from the value before it" {
+  expect filled(`{a}{+a x} {a}0{+cost}`) == "-3- 3x -30+ 2.50"
+  expect filled(`{a}{cost x}`) == "4: a reader couldn't tell where a ends and cost begins"
+}
+
+test "printed terms, read back, come to their values times their tails" {
+  values = ["-11", "-1", "-1.00", "-1/8", "-0.1", "0", "0.0", "1", "1.0", "2/2", "7/3", "10", "1.5"]
+  for a in values {
+    for b in values {
+      exercise = exercise_file.read("""
+        wording: \{a x^2} \{+b x} \{+c (x - 2)} \{+a}
+        blank a: {a}
+        blank b: {b}
+        let c: -b
+        answer: a * 97^2 + b * 97 + c * (97 - 2) + a
+        """)
+      version = exercise.version(exercise.smallest_values()) else panic("nothing is rejected")
+      var formula = ""
+      for c in exercise.question(version).chars {
+        if c is 'x' | '(' and formula.bytes.last() is some('0'..='9' | ')') { formula.add("*") }
+        if c == 'x' { formula.add("(97)") } else { formula.push_char(c) }
+      }
+
+      worked = exercise_file.read("wording: x\nanswer: {formula}").version([])
+      expect (formula, worked?.answer) == (formula, some(version.answer))
+    }
+  }
 }
