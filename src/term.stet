@@ -8,8 +8,30 @@ pub data Term { is_signed: Bool, tail: Text }
 
 pub fn tail_problem(tail: Str) -> Text? {
   var rest = tail
-  if rest.next_char() is some(first) and (first == '(' or unicode.is_letter(first)) { return none }
-  `a term's tail comes after one space, and begins with a letter or (, as in {+b x}`
+  if not (rest.next_char() is some(first) and (first == '(' or unicode.is_letter(first))) {
+    return `a term's tail comes after one space, and begins with a letter or (, as in {+b x}`
+  }
+
+  if is_sum(tail) { `a sum in a term's tail needs brackets, as in {+b (x + 1)}` } else { none }
+}
+
+// Whether a number before this would multiply only a part of it, as in 5x + 1.
+fn is_sum(tail: Str) -> Bool {
+  var depth = 0, is_between_bars = false, follows_operator = false
+  for c in tail.chars {
+    match c {
+      '(' | '[' => depth += 1
+      ')' | ']' => depth -= 1
+      '|' => is_between_bars = not is_between_bars
+      '+' | '-' | '−' | '±' if depth <= 0 and not is_between_bars and not follows_operator =>
+        return true
+      else => {}
+    }
+
+    if not c.is_space() { follows_operator = c is '^' | '*' | '/' }
+  }
+
+  false
 }
 
 table Sign | symbol: Str | is_negative: Bool {

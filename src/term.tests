@@ -20,3 +20,15 @@ test "a number keeps its places, unless it's worth 1 before a tail" {
   )
   expect heads(term, size => size.decimal_text(1) else panic("halves have one place")) == expected
 }
+
+test "a tail may hold a sum only in brackets" {
+  for tail in ["x + 1", "x-y", "(x + 1) - 2", "x|y| − 1", "x^2 ± y", "x[n]+1", "x^-1-y"] {
+    expect tail_problem(tail) == `a sum in a term's tail needs brackets, as in {+b (x + 1)}`
+  }
+
+  for tail in [
+    "(x + 1)(x - 1)", "((x) - 1)", "x^-1", "e ^ -x", "x/-y", "ln|x - 1|", "x[n-1]", "(x + 1",
+  ] {
+    expect tail_problem(tail) is none
+  }
+}
