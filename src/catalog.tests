@@ -131,3 +131,14 @@ test "roots that are always fractions link no blanks, so they leave the numbers 
     """))
   expect listed(catalog) == ["1 1 0", "1 1 1", "1 2 0", "1 2 1", "4 1 0", "4 1 1", "4 2 0", "4 2 1"]
 }
+
+test "terms print as the model's do, and change no version's number or key" {
+  for seed in 0..500 {
+    sample = Sample.with_terms(seed)
+    catalog = Catalog.new(exercise_file.read(sample.file()))
+    found = versions(catalog)
+    expect found == versions(Catalog.new(exercise_file.read(sample.without_terms().file())))
+    expect found.map(version => catalog.exercise.question(version)).sorted()
+      == sample.usable().map(values => sample.question(values)).sorted()
+  }
+}

@@ -62,20 +62,28 @@ const bad_input: u8 = 2
 const slow_combinations = 100_000_000
 
 fn load(file: cli.File) -> Catalog {
-  claim if succeeds { repeats.check(result, _) returned _ }
+  claim if succeeds { repeats.check(result, _, _) returned _ }
 
   exercise = exercise_file.read(io.read_text(file.path()))
   var noted = Set<Text>()
   loaded = Catalog.new(exercise, (group, size) => {
     if size < slow_combinations { return }
     if group.checks.is_empty() and not exercise.wording.may_blur(exercise.lets) { return }
-    note = "variants: trying all {size.with_commas()} combinations of {group.names(exercise)}, which may take a while"
-    if not noted.has(note) { io.print_error(note) }
-    noted.add(note)
+    note_slow_work(group.names(exercise), size, edit noted)
   })
 
-  repeats.check(loaded)
+  repeats.check(loaded, announce: (group, size) => {
+    if size >= slow_combinations { note_slow_work(group.names(exercise), size, edit noted) }
+  })
+
   loaded
+}
+
+fn note_slow_work(blanks: Str, size: Int, edit noted: Set<Text>) {
+  note =
+    "variants: trying all {size.with_commas()} combinations of {blanks}, which may take a while"
+  if not noted.has(note) { io.print_error(note) }
+  noted.add(note)
 }
 
 fn print(text: Str) { io.with_stdout(add => add(text)) }

@@ -624,3 +624,16 @@ test "a bad term is refused, with its line" with scenarios {
   )
   with_exercise(exercise, () => { expect run_command("count in") == failure(2, message) })
 }
+
+test "every command refuses like terms that read the same" with scenarios {
+  command = each("show in 1", "count in", "report in", "batch in 1")
+  with_exercise(
+    "wording: Simplify y \{+a x} \{+b x}.\nblank a: 0..2\nblank b: 0, 2\nanswer: a",
+    () => {
+      expect run_command(command) == failure(2, """
+        two versions would read the same, one with a = 0, b = 2 and one with a = 2, b = 0:
+        Simplify y + 2x.
+        """)
+    },
+  )
+}

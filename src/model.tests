@@ -51,6 +51,9 @@ data Choices { values: List<Ratio>, written: Text }
 
 data Named { term: Term, places: Int? }
 
+// How the wording shows a name.
+data Showing { before: Text = " ", is_signed: Bool = false, tail: Text = "" }
+
 // The lets are in the order of their lines.
 pub type Sample {
   blanks: List<Choices>,
@@ -58,6 +61,7 @@ pub type Sample {
   answer: Term,
   rules: List<Rule>,
   shown: List<Term> = [:letter(0), :letter(1), :letter(2), :letter(3)],
+  showings: List<Showing>? = none,
 }
 
 const letters = ["a", "b", "c", "d"]
@@ -240,6 +244,36 @@ pub fn Sample.with_hidden_blanks(seed: Int) -> Sample {
   sample
 }
 
+// Shows the names as a textbook's terms, which are often 0 and often alike.
+pub fn Sample.with_terms(seed: Int) -> Sample {
+  var rng = random.new(-seed - 1)
+  var sample = if rng.chance(0.5) {
+    Sample.with_hidden_blanks(seed)
+  } else {
+    Sample.with_lets(seed)
+  }
+
+  for edit blank in sample.blanks {
+    bottom = [1, 1, 2][rng.below(3)]
+    tops = [-2, -1, 0, 1, 2].filter(top => top == 2 or rng.chance(if top == 0 { 0.8 } else { 0.4 }))
+    blank.values = tops.map(top => Ratio.of(top, bottom))
+    blank.written = tops.map(top => value_text(top, bottom)).join(", ")
+  }
+
+  for edit named in sample.lets { named.places = none }
+  if rng.chance(0.5) { sample.shown.push(:named(rng.below(sample.lets.size))) }
+  rng.shuffle(edit sample.shown)
+  sample.showings = sample.shown.map(_ => Showing {
+    before: if rng.chance(0.8) { " " } else { ["  ", " + ", " = "][rng.below(3)] },
+    is_signed: rng.chance(0.8),
+    tail: ["", "", "x", "x", "x", "x y", "(x - 1)"][rng.below(7)],
+  })
+
+  sample
+}
+
+pub fn Sample.without_terms(self) -> Sample { Sample { ..self, showings: none } }
+
 fn Sample.depends_on(self, term: Term, letter: Term) -> Bool {
   match term {
     :halves(_) | :letter(_) | :the_answer => term == letter
@@ -326,9 +360,19 @@ fn Test.written(self) -> Text {
   }
 }
 
+fn Sample.wording(self) -> Text {
+  showings = @showings else return @shown.map(term => "\{{term.written()}}").join(" ")
+  var text = ""
+  for at, showing in showings {
+    inside = "{if showing.is_signed { "+" } else { "" }}{@shown[at].written()} {showing.tail}"
+    text.add("{showing.before}\{{inside.trim()}}")
+  }
+
+  text
+}
+
 pub fn Sample.file(self) -> Text {
-  gaps = @shown.map(term => "\{{term.written()}}")
-  var text = "wording: {gaps.join(" ")}\nanswer: {@answer.written()}\n"
+  var text = "wording: {@wording()}\nanswer: {@answer.written()}\n"
   for at, blank in @blanks { text.add("blank {letters[at]}: {blank.written}\n") }
   for at, named in @lets {
     places = named.places.map(count => " to {count} places") else ""
@@ -514,4 +558,28 @@ pub fn Sample.usable(self) -> List<List<Ratio>> {
 // The values in a usable version's question, as fractions.
 pub fn Sample.shown_values(self, values: [Ratio]) -> Text {
   @shown.map(term => @value(term, values)?.written() else panic("the version is usable")).join(" ")
+}
+
+// A usable version's question, for a sample that has terms.
+pub fn Sample.question(self, values: [Ratio]) -> Text {
+  var text = ""
+  for at, showing in @showings else panic("the sample has terms") {
+    value = @value(@shown[at], values)?.written() else panic("the version is usable")
+    text.add(showing.before)
+    if showing.is_signed and value == "0" {
+      text = copy text.trim_end()
+      continue
+    }
+
+    sign = if value.starts_with("-") { "-" } else if showing.is_signed { "+" } else { "" }
+    text.add(if showing.is_signed { "{sign} " } else { sign })
+    text.add(match value.trim_prefix("-") {
+      size if showing.tail.is_empty() => copy size
+      "1" => showing.tail
+      size if size.has('/') => "({size}){showing.tail}"
+      size => "{size}{showing.tail}"
+    })
+  }
+
+  text
 }

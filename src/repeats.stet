@@ -1,19 +1,21 @@
-// Finds two versions that read the same, as they can when the wording hides a blank.
+// Finds two versions that read the same, as they can when the wording hides a blank or a term.
 //
 // Two questions are the same exactly when their shown blanks and their clues are. Each of those
-// belongs to one group, so the groups are searched apart. Hashes only say which questions to
-// compare.
+// belongs to one group, so the groups are searched apart. Terms are the exception, and the groups
+// that they tangle are searched again together. Hashes only say which questions to compare.
 import big { Integer }
 import parallel
 import splitmix
 import xxh
 import ./blank { Count }
-import ./catalog { Catalog, Part }
+import ./catalog { Catalog, Part, say_nothing }
 import ./exercise { Exercise }
 import ./formula { Scope }
 import ./lets
 import ./number { Number, PowerTooLarge, all_exact }
 import ./split { Group }
+import ./survey
+import ./tangles
 
 // The question, and what's in the blanks of each of the two versions.
 pub data Repeat { question: Text, first: Text, second: Text }
@@ -32,60 +34,79 @@ pub data Effort {
   hash_mask: u64 = u64.max_value(),
 }
 
-// Fails with a Repeat if there is one.
-pub fn check(catalog: Catalog, effort: Effort = Effort {}) {
+// Fails with a Repeat if there is one. `announce` gets each tangle's blanks and its size before
+// it's searched.
+pub fn check(catalog: Catalog, effort: Effort = Effort {}, announce: fn(Group, Int) = say_nothing) {
   if catalog.count().is_zero() { return }
   exercise = catalog.exercise
   all_clues = exercise.clues()
-  for part in catalog.parts {
-    clues = part.group.lets.list().filter(at => all_clues.has(at))
-    if clues.is_empty() and not exercise.wording.may_blur(exercise.lets) { continue }
-    Search.new(catalog, part, clues, effort).run()
+  may_blur = exercise.wording.may_blur(exercise.lets)
+  for at, part in catalog.parts {
+    clues = part.group.lets.list().filter(let => all_clues.has(let))
+    if clues.is_empty() and not may_blur { continue }
+    Search.new(catalog, [at], if may_blur { :text } else { :clues(clues) }, effort).run()
+  }
+
+  // If the wording may blur, whole questions have been compared already.
+  if may_blur or not exercise.wording.has_terms() { return }
+  for tangle in tangles.find(catalog) {
+    search = Search.new(catalog, tangle.list(), :text, effort)
+    announce(search.order, survey.combinations(exercise, search.order))
+    search.run()
   }
 }
 
-// A search of one group. It goes through the combinations with the hidden blanks changing fastest,
-// so that those which could read the same are in one *block*. A *step* is a position in that order.
+type Hashed = text | clues(List<Size>)
+
+// One of a part's blanks: where it is in the search's order, and how far its next value moves a
+// combination's position in the part's survey.
+data Stride { wheel: Size, distance: Int }
+
+data Member { part: read Part, strides: List<Stride> }
+
+// A search of a group or a tangle. It goes through the combinations with the hidden blanks changing
+// fastest, so that those which could read the same are in one *block*. A *step* is a position in
+// that order.
 type Search {
   exercise: read Exercise,
-  part: read Part,
+  members: List<Member>,
   effort: Effort,
-  clues: List<Size>,
-  hashes_text: Bool,
+  hashed: Hashed,
   order: Group,
-  block_size: Int,
-  // How far each blank's next value moves a combination's position in the survey.
-  strides: List<Int>,
+  hidden: Group,
   // The other groups' blanks keep these values.
   usable_values: List<Number>,
 }
   claim @order.has_blanks_of(@exercise) and @exercise.is_combination(all_exact(@usable_values))
 
-fn Search.new(catalog: Catalog, part: Part, take clues: List<Size>, effort: Effort) -> Search {
-  proved require part.group.has_blanks_of(catalog.exercise)
-
-  (exercise, blanks) = (catalog.exercise, part.group.blanks)
-  hashes_text = exercise.wording.may_blur(exercise.lets)
-  legible = if hashes_text { Set<Size>() } else { exercise.wording.shown().blanks }
-  var strides = Map<Size, Int>(), stride = 1, block_size = 1
-  for at in reverse blanks {
-    strides[at] = stride
-    stride *= exercise.blanks[at].size
-    if not legible.has(at) { block_size *= exercise.blanks[at].size }
-  }
-
-  order = hidden_last(part.group, legible)
+fn Search.new(catalog: Catalog, parts: [Size], take hashed: Hashed, effort: Effort) -> Search {
+  exercise = catalog.exercise
+  legible = if hashed is :text { Set<Size>() } else { exercise.wording.shown().blanks }
+  order = hidden_last(joined(catalog, parts), legible)
+  var members = List<Member>()
+  for at in parts { members.push(Member.new(catalog.parts[at], order, exercise)) }
   Search {
     exercise: catalog.exercise,
-    part,
+    members,
     effort,
-    clues,
-    hashes_text,
-    strides: order.blanks.map(at => strides[at]),
+    hashed,
+    hidden: Group { blanks: order.blanks.filter(at => not legible.has(at)) },
     order,
-    block_size,
     usable_values: catalog.version(Integer.from_int(1)).values,
   }
+}
+
+// The blanks and the lets of these parts.
+fn joined(catalog: Catalog, parts: [Size]) -> Group {
+  claim result.has_blanks_of(catalog.exercise)
+
+  var blanks = Set<Size>(), group = Group {}
+  for at in parts {
+    blanks.extend(catalog.parts[at].group.blanks)
+    group.lets.add_all(catalog.parts[at].group.lets)
+  }
+
+  Group { ..group, blanks: blanks.keys() }
 }
 
 fn hidden_last(group: Group, legible: Set<Size>) -> Group {
@@ -96,21 +117,48 @@ fn hidden_last(group: Group, legible: Set<Size>) -> Group {
   Group {
     blanks: group.blanks.filter(at => legible.has(at))
       + group.blanks.filter(at => not legible.has(at)),
+    lets: group.lets,
   }
 }
 
+fn Member.new(part: Part, order: Group, exercise: Exercise) -> Member {
+  from part
+
+  var strides = List<Stride>(), distance = 1
+  for at in reverse part.group.blanks {
+    wheel = order.blanks.find(at) else panic("a search has all its parts' blanks")
+    strides.push(Stride { wheel, distance })
+    distance *= exercise.blanks[at].size
+  }
+
+  Member { part, strides }
+}
+
+// `indexes` says which of its values each blank has, in the search's order.
+fn Search.is_usable(self, indexes: [Int]) -> Bool {
+  @members.all(member => {
+    position = member.strides.sum(stride => indexes[stride.wheel] * stride.distance)
+    not member.part.survey.usable.rejected.has(position)
+  })
+}
+
 // The combinations from step `start` up to `end` whose hashes leave this remainder.
-data Pass { start: Int, end: Int, divisor: Int, remainder: Int }
+data Pass { start: Int, end: Int, block_size: Int, divisor: Int, remainder: Int }
 
 // A round has whole blocks. One that's too large to keep all its hashes takes several passes.
 fn Search.run(self) {
-  usable = @part.survey.usable
-  round_size = max(@effort.combinations_per_round / @block_size, 1) * @block_size
-  divisor = min(round_size, usable.count).ceil_div(@effort.hashes_per_pass)
-  for round in 0..usable.size.ceil_div(round_size) {
+  size = survey.combinations(@exercise, @order)
+  block_size = survey.combinations(@exercise, @hidden)
+  var usable = 1
+  for member in @members { usable *= member.part.survey.usable.count }
+  round_size = max(@effort.combinations_per_round / block_size, 1) * block_size
+  divisor = min(round_size, usable).ceil_div(@effort.hashes_per_pass)
+  for round in 0..size.ceil_div(round_size) {
     start = round * round_size
-    end = start + min(round_size, usable.size - start)
-    for remainder in 0..divisor { @run_pass(Pass { start, end, divisor, remainder }) }
+    end = start + min(round_size, size - start)
+    for remainder in 0..divisor {
+      @run_pass(Pass { start, end, block_size, divisor, remainder })
+    }
   }
 }
 
@@ -160,10 +208,8 @@ fn Search.for_each(
   var indexes = @order.indexes(@exercise, pass.start)
   @order.fill(edit scope.blanks, @exercise, pass.start)
   for step in pass.start..pass.end {
-    var position = 0
-    for wheel, index in indexes { position += index * @strides[wheel] }
-    if not @part.survey.usable.rejected.has(position) {
-      hash = Int.wrap(@hash(edit scope, step) & @effort.hash_mask)
+    if @is_usable(indexes) {
+      hash = Int.wrap(@hash(edit scope, step / pass.block_size) & @effort.hash_mask)
       if hash.floor_mod(pass.divisor) == pass.remainder { visit(step, hash, scope.blanks) }
     }
 
@@ -172,11 +218,11 @@ fn Search.for_each(
 }
 
 // Combinations that read the same have the same hash. The block stands for the shown blanks.
-fn Search.hash(self, edit scope: Scope, step: Int) -> u64 {
-  if @hashes_text { return xxh.xxh64(@question(scope.blanks)) }
-  lets.work_out(@exercise.lets, @part.group.lets, edit scope)
-  var hash = splitmix.mix(u64(step / @block_size))
-  for at in @clues {
+fn Search.hash(self, edit scope: Scope, block: Int) -> u64 {
+  :clues(clues) = @hashed else return xxh.xxh64(@question(scope.blanks))
+  lets.work_out(@exercise.lets, @order.lets, edit scope)
+  var hash = splitmix.mix(u64(block))
+  for at in clues {
     value = scope.lets[at] else panic("a usable combination gives each let a value")
     hash = splitmix.mix(hash ^ value.hash())
   }
@@ -185,7 +231,8 @@ fn Search.hash(self, edit scope: Scope, step: Int) -> u64 {
 }
 
 fn Search.question(self, values: List<Number>) -> Text {
-  @exercise.question(@exercise.version(values) else panic("the combination is usable"))
+  let_values = lets.all_values(@exercise.lets, values) else panic("the combination is usable")
+  @exercise.wording.filled(@exercise.blanks, values, @exercise.lets, let_values)
 }
 
 fn Search.listed(self, values: [Number]) -> Text {

@@ -8,17 +8,16 @@ fn found(catalog: Catalog, effort: Effort = Effort {}) -> Repeat? {
 
 fn found_in(text: Str) -> Repeat? { found(Catalog.new(exercise_file.read(text))) }
 
+// This makes most hashes collide, and cuts the work as small as it goes.
+const least_effort = Effort {
+  combinations_per_piece: 3,
+  combinations_per_round: 5,
+  hashes_per_pass: 4,
+  hash_mask: 7,
+}
+
 test "a file is refused exactly when the model has two versions that show the same values" {
-  // The second effort makes most hashes collide, and cuts the work as small as it goes.
-  effort = each(
-    Effort {},
-    Effort {
-      combinations_per_piece: 3,
-      combinations_per_round: 5,
-      hashes_per_pass: 4,
-      hash_mask: 7,
-    },
-  )
+  effort = each(Effort {}, least_effort)
   var refused = 0, accepted = 0
   for seed in 0..1000 {
     sample = Sample.with_hidden_blanks(seed)
@@ -67,4 +66,48 @@ test "whatever is between the values, a file is refused exactly when two texts a
   )
   expect (found(catalog) is none) == (Set.of(texts).size == texts.size)
   if wording is `{p}2/{q}/2{r}` | `{p}2/2{q}.{r}` { expect found(catalog) is not none }
+}
+
+test "a file with terms is refused exactly when the model prints a question twice" {
+  effort = each(Effort {}, least_effort)
+  var refused = 0, accepted = 0
+  for seed in 0..1500 {
+    sample = Sample.with_terms(seed)
+    catalog = Catalog.new(exercise_file.read(sample.file()))
+    usable = sample.usable()
+    has_repeat = Set.of(usable.map(values => sample.question(values))).size < usable.size
+    expect (sample.file(), found(catalog, effort) is not none) == (sample.file(), has_repeat)
+
+    values_differ = Set.of(usable.map(values => sample.shown_values(values))).size == usable.size
+    if usable.size > 1 and values_differ and not tangles.find(catalog).is_empty() {
+      if has_repeat { refused += 1 } else { accepted += 1 }
+    }
+  }
+
+  expect refused >= 50 and accepted >= 50
+}
+
+test "like terms repeat only if a usable version can swap them" {
+  like = "wording: y \{+a x} \{+b x}\nblank a: 0..3\nblank b: 0, 3..5\nanswer: a\n"
+  expect found_in(like)
+    == Repeat { question: "y + 3x", first: "a = 0, b = 3", second: "a = 3, b = 0" }
+  expect found_in(like + each("require: b != 3", "require: a <= b", `wording: {a}`)) is none
+}
+
+test "a repeat is found that needs one value of a blank far from the terms" {
+  expect found_in("""
+    wording: y \{+a} \{+b}, \{c}, \{p}
+    blank a: 0..1
+    blank b: 0..1
+    blank c: 1..9
+    let p: a * (c - 7)
+    answer: a
+    """)?.question
+    == "y + 1, 7, 0"
+}
+
+test "a tail can look like a term's fraction" {
+  wording = `{a (1/2}){b (1/2}`
+  expect found_in("wording: {wording}\nblank a: 1/2, 1\nblank b: 1/2, 1\nanswer: a")?.question
+    == "(1/2)(1/2)(1/2"
 }

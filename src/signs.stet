@@ -13,7 +13,7 @@ pub spec fn Signs.allow(self, x: Rational) -> Bool {
   if x.top < 0 { @negative } else if x.top == 0 { @zero } else { @positive }
 }
 
-pub type Known { blanks: List<Signs>, lets: List<Signs> }
+pub data Known { blanks: List<Signs>, lets: List<Signs> }
 
 pub spec fn Known.allow(self, given: Given) -> Bool {
   @blanks.size == given.blanks.size

@@ -1,10 +1,12 @@
 // The text of an exercise, with a {name} or a term wherever a blank or a let goes.
 import scan { Scanner }
 import unicode
+import ./ambiguity { Form, Piece }
 import ./blank { Blank }
 import ./formula { Mentions }
 import ./lets { Let }
 import ./number { Number }
+import ./signs { Known }
 import ./term { Term, tail_problem }
 
 const braces = ascii_set(`{}`)
@@ -95,9 +97,11 @@ fn Gap.tail(self) -> Str {
 
 pub fn Wording.is_empty(self) -> Bool { @gaps.is_empty() and @ending.is_empty() }
 
-pub fn Wording.shown(self) -> Mentions {
+pub fn Wording.shown(self) -> Mentions { names_in(@gaps) }
+
+fn names_in(gaps: [Gap]) -> Mentions {
   var shown = Mentions {}
-  for gap in @gaps {
+  for gap in gaps {
     match gap.filling {
       :blank(at) => shown.blanks.add(at)
       :let(at) => shown.lets.add(at)
@@ -125,6 +129,56 @@ pub fn Wording.may_blur(self, lets: [Let]) -> Bool {
   false
 }
 
+pub fn Wording.has_terms(self) -> Bool { @gaps.any(gap => gap.term is not none) }
+
+// Returns the names in each stretch of the wording where different values might print the same.
+pub fn Wording.doubts(self, blanks: [Blank], lets: [Let], known: Known) -> List<Mentions> {
+  // Each gap has two pieces: the text that's always before it, and the rest.
+  var pieces = List<Piece>()
+  for at, gap in @gaps {
+    pieces.push([Form { before: gap.split_before().0 }])
+    samples = gap.filling.samples(blanks, lets, known)
+    pieces.push(
+      samples.flat_map(value => gap.forms(gap.head(value, blanks, lets), @text_after(at)))
+    )
+  }
+
+  pieces.push([Form { before: @ending }])
+  ambiguity.doubtful_stretches(pieces)
+    .map(stretch => names_in(@gaps[stretch.start / 2..stretch.end / 2]))
+}
+
+// Returns a value of each kind that prints in its own way.
+fn Filling.samples(self, blanks: [Blank], lets: [Let], known: Known) -> List<Number> {
+  (signs, has_fractions) = match self {
+    :blank(at) => (known.blanks[at], blanks[at].could_continue_with('/'))
+    :let(at) => (known.lets[at], lets[at].places is none)
+  }
+
+  var sizes: List<Number> = [Number.of(1), Number.of(2)], samples = List<Number>()
+  if has_fractions { sizes.push(number.half()) }
+  if signs.negative { samples.append(sizes.map(size => size.negated())) }
+  if signs.zero { samples.push(Number.of(0)) }
+  if signs.positive { samples.append(sizes) }
+  samples
+}
+
+// Returns each way that `Wording.filled` might print this head, from the spaces before it on.
+fn Gap.forms(self, head: Text?, text_after: Str) -> List<Form> {
+  sample = head else return [Form {}]
+  (fixed, spaces) = @split_before()
+  bare = Form { before: spaces, sample, after: @tail() }
+  if @term is not none { return [bare] }
+  bracketed = Form { ..bare, sample: "({sample})" }
+  if needs_brackets(fixed, sample, text_after) { return [bracketed] }
+
+  // With only spaces before it, its neighbor depends on the gaps before it.
+  if fixed.is_empty() { [bare, bracketed] } else { [bare] }
+}
+
+// Cuts the text before the gap where the spaces at its end begin.
+fn Gap.split_before(self) -> (Str, Str) { unicode.split_suffix_where(@text_before, is_space) }
+
 fn Wording.text_after(self, gap: Size) -> Str {
   if gap + 1 < @gaps.size { @gaps[gap + 1].text_before } else { @ending }
 }
@@ -144,7 +198,7 @@ pub fn Wording.filled(
     }
 
     head = gap.head(value, blanks, lets) else {
-      text.add(unicode.split_suffix_where(gap.text_before, is_space).0)
+      text.add(gap.split_before().0)
       continue
     }
 

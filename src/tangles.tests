@@ -1,0 +1,49 @@
+import ./exercise_file
+
+// The blanks in each tangle. Any of a to f that's shown, and isn't in `lines`, is from -9 to 9.
+fn tangled(wording: Str, lines: Str = "") -> List<Text> {
+  var file = "wording: {wording}\nanswer: 1\n{lines}\n"
+  for name in ["a", "b", "c", "d", "e", "f"] {
+    is_shown = wording.contains("\{{name}") or wording.contains("\{+{name}")
+    if is_shown and not lines.contains(" {name}:") { file.add("blank {name}: -9..9\n") }
+  }
+
+  catalog = Catalog.new(exercise_file.read(file))
+  find(catalog).map(tangle => {
+    tangle.list().map(at => catalog.parts[at].group.names(catalog.exercise)).sorted().join(", ")
+  })
+}
+
+test "terms that can be told apart aren't tangled" {
+  wording = each(
+    `{a x^2} {+b x} {+c} = 0`,
+    `y {+a x^12} {+b x^2} {+c x^1} {+d x} {+e}`,
+    `{a x²} {+b xy} {+c y²} {+d x} {+e y} {+f}`,
+    `(x {+a})(x {+b})`,
+    `{a x} {+b} = {c x} {+d}`,
+    `y {+a (x + 1)} {+b (x - 1)}`,
+    `x {+a} + {b} - {c}/{d}`,
+    "x \{+a}\nwording: \{+b}",
+  )
+  expect tangled(wording) == []
+}
+
+test "like terms are tangled, but separate sums stay apart" {
+  expect tangled(`{a x} {+b x} {+c x} {+d}`) == ["b, c"]
+  expect tangled(`{a x} {+b} {+c x} {+d}`) == ["b, c, d"]
+  expect tangled(`x {+a} {+b} = y {+c} {+d}`) == ["a, b", "c, d"]
+  expect tangled(`x {+a} {+b} = y {+c} {+d} = z {+b} {+c}`) == ["a, b, c, d"]
+}
+
+test "signs can tell like terms apart" {
+  expect tangled(`{a x} {+b} {+c x} {+d}`, "blank c: -9..-1, 1..9") == []
+  expect tangled(`x {+a} {+b}`, "blank a: 1..9") == []
+  expect tangled(`x {+a} {+b}`, "blank a: 0..9\nblank b: -9..0") == []
+}
+
+test "a shown let that depends on a tangled term brings its blanks in" {
+  lines = "let p: a * c\nlet q: p + 1"
+  expect tangled(`x {+a} {+b}, {c}, {d}, {q}`, lines) == ["a, b, c"]
+  expect tangled(`x {+a} {+b}, {c}, {d}`, lines) == ["a, b"]
+  expect tangled(`x {+q} {+b}, {a}, {c}, {d}`, lines) == ["a, b, c"]
+}
