@@ -47,3 +47,20 @@ test "a shown let that depends on a tangled term brings its blanks in" {
   expect tangled(`x {+a} {+b}, {c}, {d}`, lines) == ["a, b"]
   expect tangled(`x {+q} {+b}, {a}, {c}, {d}`, lines) == ["a, b, c"]
 }
+
+test "terms aren't tangled if the rules keep one from being 0" {
+  rule = each("require: a != 0", "require: a * c > 3", "mistake: a + 1", "let p: 1 / a")
+  expect tangled(`x {+a} {+b}, {c}`, rule) == []
+  expect tangled(`x {+a} {+b}, {c}`, "require: a != 1") == ["a, b"]
+}
+
+test "a let that's never 0 in a usable version isn't tangled" {
+  lines = "blank r: -9..9\nlet p: 2 * r - 6\n"
+  expect tangled(`x {+p} {+b}`, lines + "require: r != 3") == []
+  expect tangled(`x {+p} {+b}`, lines + "require: r != 0") == ["b, r"]
+}
+
+test "terms aren't tangled if all but one can be read elsewhere" {
+  expect tangled(`x {+a} {+b}, where k = {a}`) == []
+  expect tangled(`x {+a} {+b} {+c}, where k = {a}`) == ["a, b, c"]
+}

@@ -144,8 +144,15 @@ pub fn Wording.doubts(self, blanks: [Blank], lets: [Let], known: Known) -> List<
   }
 
   pieces.push([Form { before: @ending }])
-  ambiguity.doubtful_stretches(pieces)
-    .map(stretch => names_in(@gaps[stretch.start / 2..stretch.end / 2]))
+  stretches = ambiguity.doubtful_stretches(pieces).map(each => (each.start / 2, each.end / 2))
+
+  // A name that's also shown outside the stretches can be read there, and it takes two to swap.
+  var outside = copy @gaps
+  for (start, end) in reverse stretches { outside.remove_range(start, end) }
+  legible = Set.of(outside.map(gap => gap.filling))
+  stretches
+    .filter(((start, end)) => @gaps[start..end].count(gap => not legible.has(gap.filling)) > 1)
+    .map(((start, end)) => names_in(@gaps[start..end]))
 }
 
 // Returns a value of each kind that prints in its own way.
