@@ -13,6 +13,8 @@ import ./exercise { Exercise }
 import ./formula { Scope }
 import ./lets
 import ./number { Number, PowerTooLarge, all_exact }
+import ./radix
+import ./signs
 import ./split { Group }
 import ./survey
 import ./tangles
@@ -28,6 +30,7 @@ Repeat is Shown {
 
 // These change the time and the memory that a search takes, but not whether it finds a repeat.
 pub data Effort {
+  combinations_near_zero: Count = 10_000,
   combinations_per_piece: Count = 4096,
   combinations_per_round: Count = 1 << 19,
   hashes_per_pass: Count = 1 << 25,
@@ -51,6 +54,7 @@ pub fn check(catalog: Catalog, effort: Effort = Effort {}, announce: fn(Group, I
   if may_blur or not exercise.wording.has_terms() { return }
   for tangle in tangles.find(catalog) {
     search = Search.new(catalog, tangle.list(), :text, effort)
+    search.try_near_zero()
     announce(search.order, survey.combinations(exercise, search.order))
     search.run()
   }
@@ -142,6 +146,44 @@ fn Search.is_usable(self, indexes: [Int]) -> Bool {
   })
 }
 
+// Like terms nearly always repeat among their values nearest to 0, if they do at all. So a few of
+// those are compared first, in case the tangle is too wide to go through.
+fn Search.try_near_zero(self) {
+  blanks = @order.blanks.map(at => @exercise.blanks[at])
+  (widths, count) = even_widths(@order.sizes(@exercise), @effort.combinations_near_zero)
+  firsts = List.filled_by(blanks.size, wheel => {
+    centered = signs.count_negatives(blanks[wheel]) - (widths[wheel] - 1) / 2
+    centered.clamp(0, blanks[wheel].size - widths[wheel])
+  })
+
+  var seen = Map<Text, List<Number>>(), values = copy @usable_values
+  for step in 0..count {
+    var indexes = radix.digits(Integer.from_int(step), widths)
+    for wheel, first in firsts { indexes[wheel] += first }
+    if not @is_usable(indexes) { continue }
+    for wheel, at in @order.blanks { values[at] = blanks[wheel].value(indexes[wheel]) }
+    question = @question(values)
+    if seen.get(question) is some(earlier) { fail @repeat(earlier, values) }
+    seen[question] = values
+  }
+}
+
+// Returns a width up to each size, and their product, which is at most `limit`.
+fn even_widths(sizes: [Int], limit: Count) -> (List<Int>, Int) {
+  var widths = sizes.map(_ => 1), product = 1, earlier = 0
+  while product > earlier {
+    earlier = product
+    for at, size in sizes {
+      wider = product + product / widths[at]
+      if widths[at] == size or wider > limit { continue }
+      widths[at] += 1
+      product = wider
+    }
+  }
+
+  (widths, product)
+}
+
 // The combinations from step `start` up to `end` whose hashes leave this remainder.
 data Pass { start: Int, end: Int, block_size: Int, divisor: Int, remainder: Int }
 
@@ -169,16 +211,17 @@ fn Search.run_pass(self, pass: Pass) {
     if repeated.get(repeated.partition_point(other => other < hash)) != hash { return }
     question = @question(values)
     @for_each(Pass { ..pass, start: step + 1 }, (_, later_hash, later) => {
-      if later_hash == hash and @question(later) == question {
-        fail Repeat { question, first: @listed(values), second: @listed(later) }
-      }
+      if later_hash == hash and @question(later) == question { fail @repeat(values, later) }
     })
   })
 }
 
+// Each piece takes some memory, even if it finds nothing.
+const most_pieces = 1 << 18
+
 // They're in rising order.
 fn Search.repeated_hashes(self, pass: Pass) -> List<Int> {
-  piece_size = @effort.combinations_per_piece
+  piece_size = max(@effort.combinations_per_piece, (pass.end - pass.start).ceil_div(most_pieces))
   var hashes = parallel
     .filled_by((pass.end - pass.start).ceil_div(piece_size), piece => {
       start = pass.start + piece * piece_size
@@ -233,6 +276,10 @@ fn Search.hash(self, edit scope: Scope, block: Int) -> u64 {
 fn Search.question(self, values: List<Number>) -> Text {
   let_values = lets.all_values(@exercise.lets, values) else panic("the combination is usable")
   @exercise.wording.filled(@exercise.blanks, values, @exercise.lets, let_values)
+}
+
+fn Search.repeat(self, first: List<Number>, second: [Number]) -> Repeat {
+  Repeat { question: @question(first), first: @listed(first), second: @listed(second) }
 }
 
 fn Search.listed(self, values: [Number]) -> Text {

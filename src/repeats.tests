@@ -10,6 +10,7 @@ fn found_in(text: Str) -> Repeat? { found(Catalog.new(exercise_file.read(text)))
 
 // This makes most hashes collide, and cuts the work as small as it goes.
 const least_effort = Effort {
+  combinations_near_zero: 1,
   combinations_per_piece: 3,
   combinations_per_round: 5,
   hashes_per_pass: 4,
@@ -110,4 +111,15 @@ test "a tail can look like a term's fraction" {
   wording = `{a (1/2}){b (1/2}`
   expect found_in("wording: {wording}\nblank a: 1/2, 1\nblank b: 1/2, 1\nanswer: a")?.question
     == "(1/2)(1/2)(1/2"
+}
+
+test "a repeat is found among like terms that are too wide to go through" {
+  range = each("-1000000000..1000000000", "-1000000000..0", "0..1000000000 by 0.25")
+  blanks = ["a", "b", "c", "d"].map(name => "blank {name}: {range}\n").join("")
+  expect found_in("wording: y \{+a x} \{+b} \{+c x} \{+d}\n{blanks}answer: a") is not none
+}
+
+test "a repeat is found far from 0 too" {
+  expect found_in("wording: y \{+a} \{+b}\nblank a: 0..200\nblank b: 0, 200..400\nanswer: a")
+    == Repeat { question: "y + 200", first: "a = 0, b = 200", second: "a = 200, b = 0" }
 }

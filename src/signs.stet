@@ -55,6 +55,22 @@ pub fn of_names(exercise: Exercise) -> Known {
 fn of_blank(blank: Blank) -> Signs {
   claim every index in 0..blank.size { result.allow(blank.exact(index)) }
 
+  low = count_negatives(blank)
+  zero = low < blank.size and blank.value(low).is_zero()
+  signs = Signs { negative: low > 0, zero, positive: low + Int(zero) < blank.size }
+  prove every index in 0..blank.size { signs.allow(blank.exact(index)) } by {
+    if index < low - 1 { blank.values_rise(index, low - 1) }
+    if index > low { blank.values_rise(low, index) }
+  }
+
+  signs
+}
+
+pub fn count_negatives(blank: Blank) -> Int {
+  claim 0 <= result <= blank.size
+  claim (result == 0 or blank.exact(result - 1).top < 0)
+    and (result == blank.size or blank.exact(result).top >= 0)
+
   // Search for the first value that isn't negative.
   var low = 0, high = Int(blank.size)
   while low < high {
@@ -66,14 +82,7 @@ fn of_blank(blank: Blank) -> Signs {
     if of_number(blank.value(middle)).negative { low = middle + 1 } else { high = middle }
   }
 
-  zero = low < blank.size and blank.value(low).is_zero()
-  signs = Signs { negative: low > 0, zero, positive: low + Int(zero) < blank.size }
-  prove every index in 0..blank.size { signs.allow(blank.exact(index)) } by {
-    if index < low - 1 { blank.values_rise(index, low - 1) }
-    if index > low { blank.values_rise(low, index) }
-  }
-
-  signs
+  low
 }
 
 fn of_number(x: Number) -> Signs {

@@ -140,3 +140,30 @@ expect_equal "$code $(cat out)$(head -n 1 err)" \
 printf 'wording: {p1000}\nblank x: 1..100\nlet p0: x\nanswer: x\nmistake: p1000\n' > doubling
 for n in $(seq 1000 -1 1); do echo "let p$n: p$((n - 1)) + p$((n - 1))"; done >> doubling
 expect_equal "$(timeout 10 "$PROGRAM" count doubling)" 100
+
+# Wide like terms are refused at once, and are counted at once if the one between them can't be 0.
+cat > like <<'END'
+wording: Simplify {a x} {+b} {+c x} {+d}.
+blank a: 1..10
+blank b: 0..999999
+blank c: 0..1000000
+blank d: 0..999999
+answer: a + c
+END
+code=0
+timeout 10 "$PROGRAM" count like > out 2> err || code=$?
+expect_equal "$code $(cat out)$(grep -c 'read the same' err)" "2 1"
+echo 'require: c != 0' >> like
+expect_equal "$(timeout 10 "$PROGRAM" count like)" 10000000000000000000
+
+# Like terms that are odd and even never swap, which takes a search of all million questions.
+printf 'wording: y {+a x} {+b x}\nblank a: 0..1998 by 2\nblank b: 0, 1..1997 by 2\nanswer: a\n' > apart
+expect_equal "$("$PROGRAM" count apart)" 1000000
+
+# A polynomial with 300 terms, each of which has 10 values.
+{
+  echo "wording: y$(for n in $(seq 300); do printf ' {+a%s x^%s}' "$n" "$n"; done)"
+  for n in $(seq 300); do echo "blank a$n: -4..5"; done
+  echo 'answer: a1'
+} > polynomial
+expect_equal "$(timeout 10 "$PROGRAM" count polynomial)" "$(printf '1%0300d' 0)"
