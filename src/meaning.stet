@@ -254,7 +254,6 @@ pub proof fn Formula.parts_have_their_names(self, given: Given) {
   }
 
   if self is :blank(at) { prove @mentions(:blank(at)) }
-  if self is :let(at) { prove @mentions(:let(at)) }
   if self is :answer { prove @mentions(:answer) }
 }
 
@@ -266,7 +265,6 @@ pub proof fn Formula.depends_only_on_mentions(self, a: Given, b: Given) {
   claim @meaning(a) == @meaning(b)
 
   if self is :blank(at) { prove a.get(:blank(at)) == b.get(:blank(at)) }
-  if self is :let(at) { prove a.get(:let(at)) == b.get(:let(at)) }
   if self is :answer { prove a.get(:answer) == b.get(:answer) }
   if self is :unary(_, inner) { inner.depends_only_on_mentions(a, b) }
   if self is :binary(_, left, right) {

@@ -137,9 +137,6 @@ proof fn signed_power(n: Int, times: Int) {
 pub proof fn sum_is_whole(x: Rational, y: Rational) {
   require x.bottom == 1, y.bottom == 1
   claim x.plus(y) == whole(x.top + y.top), x.minus(y) == whole(x.top - y.top)
-
-  ratio_is_unique(whole(x.top + y.top), x.top + y.top, 1)
-  ratio_is_unique(whole(x.top - y.top), x.top - y.top, 1)
 }
 
 // This isn't reduced.

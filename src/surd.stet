@@ -109,7 +109,7 @@ pub fn Surd.floor(self) -> Number {
   var floor = if @factor.compare(Number.of(0)) < 0 { offset.minus(root) } else { offset.plus(root) }
   proof rational.sum_is_whole(offset.exact(), root.exact())  // The guess is whole.
   loop {
-    invariant floor.exact().bottom == 1
+    invariant floor.exact().bottom == 1  // It only tries whole numbers.
 
     proof rational.sum_is_whole(floor.exact(), one.exact())  // A step keeps it so.
     if @is_below(floor) {
