@@ -62,11 +62,9 @@ pub fn check(catalog: Catalog, effort: Effort = Effort {}, announce: fn(Group, I
 
 type Hashed = text | clues(List<Size>)
 
-// One of a part's blanks: where it is in the search's order, and how far its next value moves a
-// combination's position in the part's survey.
-data Stride { wheel: Size, distance: Int }
-
-data Member { part: read Part, strides: List<Stride> }
+// For each blank of the search, `strides` says how far its next value moves a combination's
+// position in this part's survey.
+data Member { part: read Part, strides: List<Int> }
 
 // A search of a group or a tangle. It goes through the combinations with the hidden blanks changing
 // fastest, so that those which could read the same are in one *block*. A *step* is a position in
@@ -128,22 +126,24 @@ fn hidden_last(group: Group, legible: Set<Size>) -> Group {
 fn Member.new(part: Part, order: Group, exercise: Exercise) -> Member {
   from part
 
-  var strides = List<Stride>(), distance = 1
+  var strides = Map<Size, Int>(), stride = 1
   for at in reverse part.group.blanks {
-    wheel = order.blanks.find(at) else panic("a search has all its parts' blanks")
-    strides.push(Stride { wheel, distance })
-    distance *= exercise.blanks[at].size
+    strides[at] = stride
+    stride *= exercise.blanks[at].size
   }
 
-  Member { part, strides }
+  Member { part, strides: order.blanks.map(at => strides.get(at) else 0) }
 }
 
 // `indexes` says which of its values each blank has, in the search's order.
-fn Search.is_usable(self, indexes: [Int]) -> Bool {
-  @members.all(member => {
-    position = member.strides.sum(stride => indexes[stride.wheel] * stride.distance)
-    not member.part.survey.usable.rejected.has(position)
-  })
+inline fn Search.is_usable(self, indexes: [Int]) -> Bool {
+  for member in @members {
+    var position = 0
+    for wheel, index in indexes { position += index * member.strides[wheel] }
+    if member.part.survey.usable.rejected.has(position) { return false }
+  }
+
+  true
 }
 
 // Like terms nearly always repeat among their values nearest to 0, if they do at all. So a few of
@@ -261,7 +261,7 @@ fn Search.for_each(
 }
 
 // Combinations that read the same have the same hash. The block stands for the shown blanks.
-fn Search.hash(self, edit scope: Scope, block: Int) -> u64 {
+inline fn Search.hash(self, edit scope: Scope, block: Int) -> u64 {
   :clues(clues) = @hashed else return xxh.xxh64(@question(scope.blanks))
   lets.work_out(@exercise.lets, @order.lets, edit scope)
   var hash = splitmix.mix(u64(block))

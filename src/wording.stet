@@ -204,15 +204,15 @@ pub fn Wording.filled(
       :let(which) => let_values[which]
     }
 
-    head = gap.head(value, blanks, lets) else {
+    if gap.term is none {
+      plain = gap.filling.text(value, blanks, lets)
+      text.add(gap.text_before)
+      text.add(if needs_brackets(text, plain, @text_after(at)) { "({plain})" } else { plain })
+    } else if gap.head(value, blanks, lets) is some(head) {
+      text.add("{gap.text_before}{head}{gap.tail()}")
+    } else {
       text.add(gap.split_before().0)
-      continue
     }
-
-    text.add(gap.text_before)
-    has_brackets = gap.term is none and needs_brackets(text, head, @text_after(at))
-    text.add(if has_brackets { "({head})" } else { head })
-    text.add(gap.tail())
   }
 
   text + @ending
@@ -233,14 +233,11 @@ fn Filling.text(self, value: Number, blanks: [Blank], lets: [Let]) -> Text {
 
 // Whether a value would be misread between these two texts, as in -3^2 or 8^2/3.
 fn needs_brackets(before: Str, value: Str, after: Str) -> Bool {
+  if not value.has('/') and not value.starts_with("-") { return false }
   var left = without_spaces(before), right = without_spaces(after)
   (previous, next) = (left.next_back(), right.next_char())
   is_raised = next is some('^' | '²' | '³')
-  if value.has('/') {
-    is_raised or next is some('/') or previous is some('^' | '/')
-  } else {
-    is_raised and value.starts_with("-")
-  }
+  is_raised or (value.has('/') and (next is some('/') or previous is some('^' | '/')))
 }
 
 fn without_spaces(text: Str) -> Str { unicode.trim_where(text, is_space) }
