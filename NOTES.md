@@ -38,6 +38,8 @@
   after `^`, `*` or `/`. Its brackets needn't close, so `{a (x} {+b})` prints `2(x + 3)`.
 - A value's neighbor is what's printed there: the end of a tail, or what came before a term that's 0.
 - A term that's 0 takes no line break with it, nor any spaces from the end of another term's tail.
+- Terms that could be mistaken for each other have their blanks searched together for repeats. The
+  report still lists their groups apart, but for the note and the limit below they count as one group.
 - If several questions repeat, the message gives one pair. A file with no usable version has no repeat.
 - A combination in which both a `let` and the answer fail counts against the `let`, wherever its line is.
 - A circle of lets is refused at the earliest line in it, and a name that's used twice at the later line.

@@ -85,6 +85,47 @@ Even if nothing uses it, a `let` rejects a combination in which it isn't a fract
 places. The report counts that against one line alone: the earliest failing `let` that doesn't depend
 on another failing one.
 
+## Terms
+`x^2 + {b}x + {c}` can print `x^2 + -6x + -16` or `x^2 + 0x + -64`. A *term* prints as a textbook would.
+This is examples/terms.txt:
+
+    # Terms take care of the signs, and of coefficients that are 0 or 1.
+    wording: Find the larger root of x^2 {+b x} {+c} = 0.
+
+    blank r: -9..9
+    blank s: -9..9
+    let b: -r - s
+    let c: r * s
+
+    answer: s
+    require: r < s
+
+    $ variants show examples/terms.txt 33 34 115 --no-answers
+    Version 33
+    Find the larger root of x^2 + x - 56 = 0.
+
+    Version 34
+    Find the larger root of x^2 - 64 = 0.
+
+    Version 115
+    Find the larger root of x^2 - 6x - 16 = 0.
+
+| Term | 5 | -5 | 1 | -1 | -1/2 | 0 |
+|-|-|-|-|-|-|-|
+| `{a x}`, for a first term | `5x` | `-5x` | `x` | `-x` | `-(1/2)x` | `0x` |
+| `{+a x}` | `+ 5x` | `- 5x` | `+ x` | `- x` | `- (1/2)x` | nothing |
+| `{+a}` | `+ 5` | `- 5` | `+ 1` | `- 1` | `- 1/2` | nothing |
+
+- A term shows a blank or a `let`, whose numbers keep their usual form and places. If it prints
+  nothing, the spaces directly before it go too. Terms change no version's number or key.
+- **The tail** comes after one space, and prints as written. It begins with `(` or a letter of any
+  alphabet, and has no braces. A sum in it needs brackets, as in `{+b (x + 1)}`, or the file is refused.
+- **All that belongs to a term goes inside its braces.** So `{+b}x` is refused, as is any term that's
+  directly followed by a letter, a digit, `(` or another value, or whose next character in its line,
+  apart from spaces, is one of `* / ^ ² ³`.
+- **Like terms can make two versions read the same.** `y {+a x} {+b x}` prints `y + 3x` for 3 and 0, and
+  for 0 and 3. If both are usable, the file is refused as above. `require: a != 0` would mend it.
+
 ## Commands
 | Command | Prints |
 |-|-|
@@ -103,7 +144,7 @@ Lines may come in any order. `#` starts a comment, except in the wording or a mi
 
 | Line | Meaning |
 |-|-|
-| `wording: TEXT` | A line of the exercise. `{name}` shows a blank or a `let`. Each blank must be shown, or be behind a `let` that is. Write `{{` or `}}` for a plain brace. |
+| `wording: TEXT` | A line of the exercise. `{name}` shows a blank or a `let`, and so does a term such as `{+name x}`. Each blank must be shown, or be behind a `let` that is. Write `{{` or `}}` for a plain brace. |
 | `blank NAME: VALUES` | Such as `1..20`, `0.25..4.00 by 0.05`, `1/4, 1/3, 1/2` or `-9..-1, 1..9`. Ranges include both ends, and may not overlap. |
 | `let NAME: FORMULA` | A value that's worked out from blanks and other lets, but not from `answer` or itself. It prints as a whole number, or a fraction in lowest terms. |
 | `let NAME to 2 places: FORMULA` | The same, printed with exactly that many decimal places, from 0 to 10. It's never rounded to fit. |
@@ -118,6 +159,7 @@ Lines may come in any order. `#` starts a comment, except in the wording or a mi
 - **A printed value gets brackets** if it's negative or has a `/`, and `^`, `²` or `³` comes next, as in
   `(-3)^2`. One that has a `/` also gets them after `^` or beside `/`, as in `8^(2/3)`. Only the nearest
   character on each side in its line counts, apart from spaces, so `({a})^2` gets no second pair.
+  A term gets none of these brackets.
 
 A version is rejected if a mistake gives the right answer, a condition is false, the answer isn't a
 fraction, a `let` fails, or any formula has no value, as when it divides by zero.
@@ -155,6 +197,11 @@ shown `let`. A group with hidden blanks is gone through again to look for repeat
 the time, and can take 650 MB if the hidden blanks alone have tens of millions of combinations. Beyond
 that, the group is gone through once for every 33 million of those, so a billion are very slow.
 
+Terms link nothing, and `{a x^2} {+b x} {+c}` is counted at once, however wide its blanks are. But if
+terms could be mistaken for each other, as like terms can if each is sometimes 0, then their blanks are
+searched together for repeats. A repeat among their values nearest to 0 is found at once. Otherwise
+every combination is tried: 64 million take about 20 seconds and 650 MB, and a billion are very slow.
+
 ## What's proved, and what's tested
 **Proved,** for every exercise once it has been read:
 - **The count is exact.** The numbers from 1 to the count pair off, one to one, with the combinations
@@ -178,6 +225,9 @@ that, the group is gone through once for every 33 million of those, so a billion
 - **Each answer key is right for its question:** it has what the answer and the mistakes come to for
   that version's values. Every question gets one, unless you ask for `--no-answers`, when none does.
   The lets' values that go into the question are what their formulas give, and the key uses the same ones.
+- **The sign and the number that are chosen for a term are worth exactly its value,** where a missing
+  number counts as 1. A term is left out exactly when it has a `+` and is 0. Writing them out, with
+  their brackets and the tail, is only tested.
 
 **Where the proofs stop**
 - They start from the blanks and formulas as they were read, and end at the count and the values that
@@ -185,8 +235,8 @@ that, the group is gone through once for every 33 million of those, so a billion
 - They're about work that finishes. They don't show that it ends, that it never crashes, or when it
   stops at a limit, such as a power that's too large.
 - They rely on the claims of Stet's own libraries, and on the definitions in src/rational.stet,
-  src/radical.stet, src/meaning.stet, `Let.meaning`, `lets.values_of` and `Exercise.accepts`. The model
-  below tests the same results without those definitions.
+  src/radical.stet, src/meaning.stet, `Let.meaning`, `lets.values_of`, `Exercise.accepts` and
+  `Coefficient.worth`. The model below tests the same results without those definitions.
 
 **Checked at run time:** the lets have been put in an order in which each uses only blanks and earlier
 lets, and the answer uses only blanks and lets. The proofs about the count and the lets need that.
@@ -197,7 +247,7 @@ file is refused for a repeat only after both questions have been written out and
 - Reading the file and the command line, including which values a range stands for.
 - Each line's cost, the commonest answer, and the warning about it. For this, long answers are told
   apart by their SHA-256 digests.
-- The printed text, including its brackets and "about".
+- The printed text, including its terms, its brackets and "about".
 - That no two versions of an accepted file read the same: the search for repeats misses none.
 - Which blanks are linked, and so which number each version gets.
 - That a batch is evenly drawn, and follows its seed.
@@ -205,4 +255,4 @@ file is refused for a repeat only after both questions have been written out and
 The versions, their answers, the costs, the repeats and the commonest answer are compared with a
 separate model (src/model.tests), which tries every combination of hundreds of random exercise files.
 Those have every operator, function and comparison, chains, steps, lists, fractions, decimals,
-irrational roots, lets and hidden blanks.
+irrational roots, lets, hidden blanks and terms.

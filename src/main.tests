@@ -637,3 +637,19 @@ test "every command refuses like terms that read the same" with scenarios {
     },
   )
 }
+
+const terms: Str = embed "../examples/terms.txt"
+
+test "the example of terms prints as the README shows" with scenarios {
+  expect_output("show in 33 34 115 --no-answers", terms, """
+    Version 33
+    Find the larger root of x^2 + x - 56 = 0.
+
+    Version 34
+    Find the larger root of x^2 - 64 = 0.
+
+    Version 115
+    Find the larger root of x^2 - 6x - 16 = 0.
+
+    """)
+}
