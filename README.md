@@ -222,21 +222,22 @@ every combination is tried: 64 million take about 20 seconds and 650 MB, and a b
 - **A batch never repeats a version,** has as many as were asked for, and is refused exactly when too
   few exist. `show` picks the versions that have your numbers, and is refused exactly when one of those
   isn't from 1 to the count.
-- **Each answer key is right for its question:** it has what the answer and the mistakes come to for
-  that version's values. Every question gets one, unless you ask for `--no-answers`, when none does.
-  The lets' values that go into the question are what their formulas give, and the key uses the same ones.
-- **The sign and the number that are chosen for a term are worth exactly its value,** where a missing
-  number counts as 1. A term is left out exactly when it has a `+` and is 0. Writing them out, with
-  their brackets and the tail, is only tested.
+- **Each answer key is right for its version's values:** it has what your formulas for the answer and the
+  mistakes come to. The question and the key are made from the same blanks and lets, and each `let` is
+  what its formula gives. Every question gets a key, unless you ask for `--no-answers`, when none does.
+- **A term's coefficient is worth exactly its value,** as when -1 becomes a minus with no number. Only
+  a `{+…}` term that's 0 has none. The rest of "a printed term is worth its value times its tail" is only
+  tested: writing the `+` or `-`, the number and the brackets, and refusing a tail that's a sum.
 
 **Where the proofs stop**
 - They start from the blanks and formulas as they were read, and end at the count and the values that
-  are handed over to be printed.
+  are handed over to be printed. So they don't show that a question, as it's worded, asks for what your
+  answer's formula works out.
 - They're about work that finishes. They don't show that it ends, that it never crashes, or when it
   stops at a limit, such as a power that's too large.
 - They rely on the claims of Stet's own libraries, and on the definitions in src/rational.stet,
   src/radical.stet, src/meaning.stet, `Let.meaning`, `lets.values_of`, `Exercise.accepts` and
-  `Coefficient.worth`. The model below tests the same results without those definitions.
+  `Coefficient.worth`. The tests check the same results against a model that doesn't use those definitions.
 
 **Checked at run time:** the lets have been put in an order in which each uses only blanks and earlier
 lets, and the answer uses only blanks and lets. The proofs about the count and the lets need that.
@@ -247,7 +248,7 @@ file is refused for a repeat only after both questions have been written out and
 - Reading the file and the command line, including which values a range stands for.
 - Each line's cost, the commonest answer, and the warning about it. For this, long answers are told
   apart by their SHA-256 digests.
-- The printed text, including its terms, its brackets and "about".
+- The printed text: putting each value in its place in the wording, its terms, its brackets and "about".
 - That no two versions of an accepted file read the same: the search for repeats misses none.
 - Which blanks are linked, and so which number each version gets.
 - That a batch is evenly drawn, and follows its seed.
