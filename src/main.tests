@@ -653,3 +653,55 @@ test "the example of terms prints as the README shows" with scenarios {
 
     """)
 }
+
+const pens = """
+  wording: Pens cost $\{a} each, and pads $\{b}. Some pens cost $\{c}. What do they cost with a pad each?
+  blank a: 2..9
+  blank b: 2..9
+  blank n: 2..9
+  let c: a * n
+  answer: c + b * n
+  """
+
+test "a hint that shows a hidden blank renumbers nothing" with scenarios {
+  handout = """
+    Version 2
+    Pens cost $2 each, and pads $2. Some pens cost $6. What do they cost with a pad each?
+      Answer: 12
+
+    Version 197
+    Pens cost $5 each, and pads $2. Some pens cost $30. What do they cost with a pad each?
+      Answer: 42
+
+    Version 234
+    Pens cost $5 each, and pads $7. Some pens cost $15. What do they cost with a pad each?
+      Answer: 36
+
+    """
+  hinted = pens + "\nwording: Hint: there are \{n} pens."
+  scenarios.run(main, autostart: false, files: [("plain", pens), ("hinted", hinted)], () => {
+    expect run_command("show plain 2 197 234") == CommandResult { stdout: handout }
+    for command in ["show FILE 2 197 234", "batch FILE 20 --seed 7"] {
+      with_hints = run_command(command.replace("FILE", "hinted")).stdout
+      expect with_hints.lines().filter(line => not line.starts_with("Hint"))
+        == run_command(command.replace("FILE", "plain")).stdout.lines()
+    }
+  })
+}
+
+test "hidden blanks that no rule links can still make a repeat" with scenarios {
+  exercise = """
+    wording: Two numbers add up to \{s}. Add \{b} to that.
+    blank m: 1..2
+    blank b: 1..3
+    blank n: 1..2
+    let s: m + n
+    answer: s + b
+    """
+  with_exercise(exercise, () => {
+    expect run_command("count in") == failure(2, """
+      two versions would read the same, one with m = 1, b = 1, n = 2 and one with m = 2, b = 1, n = 1:
+      Two numbers add up to 3. Add 1 to that.
+      """)
+  })
+}
