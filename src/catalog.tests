@@ -142,3 +142,15 @@ test "terms print as the model's do, and change no version's number or key" {
       == sample.usable().map(values => sample.question(values)).sorted()
   }
 }
+
+// A batch's numbers follow from the count and the seed alone, so the batches are the same too.
+test "under any wording, each number has the values and the key that it has under a bare list" {
+  has_terms = each(false, true)
+  last_line = each("", `wording: {p}1/1{p}`)  // This one makes whole questions be compared.
+  for seed in 0..500 {
+    sample = if has_terms { Sample.with_terms(seed) } else { Sample.with_hidden_blanks(seed) }
+    file = sample.file() + last_line
+    expected = versions(Catalog.new(exercise_file.read(sample.listed().file())))
+    expect (file, versions(Catalog.new(exercise_file.read(file))) == expected) == (file, true)
+  }
+}

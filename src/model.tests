@@ -272,6 +272,15 @@ pub fn Sample.with_terms(seed: Int) -> Sample {
   sample
 }
 
+// The same exercise, with a wording that only lists its blanks.
+pub fn Sample.listed(self) -> Sample {
+  Sample {
+    ..self,
+    shown: List.filled_by(letters.size, at => Term.letter(at)),
+    showings: letters.map(letter => Showing { before: if letter == "a" { "" } else { ", " } }),
+  }
+}
+
 pub fn Sample.without_terms(self) -> Sample { Sample { ..self, showings: none } }
 
 fn Sample.depends_on(self, term: Term, letter: Term) -> Bool {
