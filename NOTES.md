@@ -14,12 +14,14 @@
 6. Arithmetic is exact, and nothing about a version is decided by an approximation, however large the
    numbers get. Nothing is rounded unless I ask, or the key says "about".
 7. A file that meets no irrational square root keeps the count and the versions' numbers that it had
-   before such roots had values, if it's still accepted.
+   before such roots had values, if it's still accepted, and as far as rule 13 allows.
 8. No two versions of an accepted file read the same.
 9. Each number printed in a question is exactly the value that its answer key was worked out from.
 10. A file with no `let` keeps the output, the versions' numbers and the speed that it had before lets.
 11. A printed term is worth exactly its value times its tail.
 12. Terms change no version's number or key, and a file with no terms keeps its output and its speed.
+13. Two accepted files that differ only in their wording give each number the same values and key, and
+    draw the same batches. The numbers are those under a wording that only lists every blank.
 
 ## Other rules
 - An answer dominates when more than half of the usable versions have it, and there are at least two.
@@ -31,15 +33,15 @@
 - The wording is refused if two blanks could run together, as in `{a}{b}`, or in `{a}/{b}` when `a`
   is printed as a fraction, since different versions could then read the same.
 - A `/` separates a `let` from the next value even with digits around it. But in `{p}1/1{q}` or
-  `{p}1/{q}/…`, that `/` could be taken for a plain let's own, so all the blanks are then linked and
-  whole questions are compared.
+  `{p}1/{q}/…`, that `/` could be taken for a plain let's own, so all the blanks are then searched
+  together, and whole questions are compared.
 - A term's sign separates it from the value before it, so `{a}{+b}` is fine, but `{a}{b x}` isn't.
 - A tail is a sum if it has `+`, `-`, `−` or `±` outside `( )`, `[ ]` and `| |`, other than as a sign
   after `^`, `*` or `/`. Its brackets needn't close, so `{a (x} {+b})` prints `2(x + 3)`.
 - A value's neighbor is what's printed there: the end of a tail, or what came before a term that's 0.
 - A term that's 0 takes no line break with it, nor any spaces from the end of another term's tail.
-- Terms that could be mistaken for each other have their blanks searched together for repeats. The
-  report still lists their groups apart, but for the note and the limit below they count as one group.
+- Groups that are searched together for repeats, because of hidden blanks, like terms or such a `/`, are
+  listed apart in the report. But for the note and the limit below they count as one group.
 - If several questions repeat, the message gives one pair. A file with no usable version has no repeat.
 - A combination in which both a `let` and the answer fail counts against the `let`, wherever its line is.
 - A circle of lets is refused at the earliest line in it, and a name that's used twice at the later line.

@@ -135,9 +135,16 @@ This is examples/terms.txt:
 | `variants batch FILE SIZE` | that many different versions, in a random order |
 
 `show` and `batch` take `--no-answers`, for a handout. A batch is the same each time, unless you
-choose another with `--seed N`. A version keeps its number until you change the blanks or the
-formulas. The exit code is 1 if the versions that you asked for don't exist, and 2 for a bad file, a
-bad command line or a full disk.
+choose another with `--seed N`. The exit code is 1 if the versions that you asked for don't exist,
+and 2 for a bad file, a bad command line or a full disk.
+
+A version keeps its number until you change the blanks or the formulas. The wording has no say in it,
+so a copy with a hint has the same numbers, keys and batches as the handout.
+
+**Some files are renumbered this once,** by the release of January 2027: those whose wording hides a
+blank, or has only digits and `/` after a `let` and before the next value, as in `{p}1/1{q}`. They now
+have the numbers that they'd have if the wording only listed every blank. So if you printed a handout
+from such a file before then, print it again along with its key.
 
 ## The exercise's file
 Lines may come in any order. `#` starts a comment, except in the wording or a mistake's name.
@@ -191,13 +198,16 @@ The answer links only blanks that together could keep it from being a fraction, 
 divisor or a root. If a root can be irrational, it's also linked to a factor that might be 0, and to
 another root under the same rounding.
 
-A plain `let` links blanks as the answer does, so `a + b` links nothing. A `let` links all the blanks
-behind it if it has places, or if it's shown and depends on a hidden blank other than through another
-shown `let`. A group with hidden blanks is gone through again to look for repeats. That about doubles
-the time, and can take 650 MB if the hidden blanks alone have tens of millions of combinations. Beyond
-that, the group is gone through once for every 33 million of those, so a billion are very slow.
+A plain `let` links blanks as the answer does, so `a + b` links nothing. A `let` with places links all
+the blanks behind it.
 
-Terms link nothing, and `{a x^2} {+b x} {+c}` is counted at once, however wide its blanks are. But if
+The wording links nothing. But if a shown `let` depends on a hidden blank, other than through another
+shown `let`, then the groups behind it are searched together for repeats, though the report lists them
+apart. That takes about as long as counting them would if they were linked, and can take 650 MB if the
+hidden blanks alone have tens of millions of combinations. Beyond that, they're gone through once for
+every 33 million of those, so a billion are very slow.
+
+`{a x^2} {+b x} {+c}` is counted at once, however wide its blanks are. But if
 terms could be mistaken for each other, as like terms can if each is sometimes 0, then their blanks are
 searched together for repeats. A repeat among their values nearest to 0 is found at once. Otherwise
 every combination is tried: 64 million take about 20 seconds and 650 MB, and a billion are very slow.
@@ -250,7 +260,7 @@ file is refused for a repeat only after both questions have been written out and
   apart by their SHA-256 digests.
 - The printed text: putting each value in its place in the wording, its terms, its brackets and "about".
 - That no two versions of an accepted file read the same: the search for repeats misses none.
-- Which blanks are linked, and so which number each version gets.
+- Which blanks are linked, and so which number each version gets, and that the wording has no say in it.
 - That a batch is evenly drawn, and follows its seed.
 
 The versions, their answers, the costs, the repeats and the commonest answer are compared with a

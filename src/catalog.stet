@@ -38,11 +38,23 @@ fn surveyed(exercise: Exercise, roots: Roots, announce: fn(Group, Int)) -> Catal
 
   plan = split.split(exercise, roots)
   for group in plan.groups { announce(group, survey.combinations(exercise, group)) }
-  parts = plan.groups.map(group => Part {
-    group,
-    survey: survey.survey(exercise, group, plan.rules.size),
+
+  // A wrong assumption wastes all the work before it, so the groups that make one go first.
+  early = plan.groups.map(group => {
+    is_assuming = group.checks.any(check => check.is_assumed)
+    if is_assuming { some(survey.survey(exercise, group, plan.rules.size)) } else { none }
   })
 
+  prove every at, group in plan.groups {
+    if early[at] is some(found) { survey.are_marks_of(found.usable, group, exercise) }
+  }
+
+  parts = List.filled_by(plan.groups.size, at => Part {
+    group: plan.groups[at],
+    survey: early[at] else survey.survey(exercise, plan.groups[at], plan.rules.size),
+  })
+
+  prove parts.map(part => part.group) == plan.groups
   Catalog { exercise, rules: plan.rules, parts }
 }
 

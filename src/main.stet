@@ -67,8 +67,7 @@ fn load(file: cli.File) -> Catalog {
   exercise = exercise_file.read(io.read_text(file.path()))
   var noted = Set<Text>()
   loaded = Catalog.new(exercise, (group, size) => {
-    if size < slow_combinations { return }
-    if group.checks.is_empty() and not exercise.wording.may_blur(exercise.lets) { return }
+    if size < slow_combinations or group.checks.is_empty() { return }
     note_slow_work(group.names(exercise), size, edit noted)
   })
 

@@ -54,6 +54,14 @@ test "work that could never finish is refused" with scenarios {
   })
 }
 
+test "so is a search for repeats that could never finish" with scenarios {
+  blanks = ["x", "a", "y"].map(name => "blank {name}: 1..10000000\n").join("")
+  with_exercise("wording: \{a} \{p}\n{blanks}let p: x + y + a\nanswer: p", () => {
+    expect run_command("count in")
+      == failure(2, "x, a, y are linked, and have too many combinations to try")
+  })
+}
+
 test "a huge power stops the run" with scenarios {
   with_exercise(sum_of_blanks(1, "9") + "mistake: x0^x0^x0", () => {
     expect run_command("count in")

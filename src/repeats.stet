@@ -1,14 +1,16 @@
 // Finds two versions that read the same, as they can when the wording hides a blank or a term.
 //
-// Two questions are the same exactly when their shown blanks and their clues are. Each of those
-// belongs to one group, so the groups are searched apart. Terms are the exception, and the groups
-// that they tangle are searched again together. Hashes only say which questions to compare.
+// Two questions are the same exactly when their shown blanks and their clues are. Each clue belongs
+// to one bundle, so those are searched apart. Terms are the exception, and the groups that they
+// tangle are searched again together. Hashes only say which questions to compare.
 import big { Integer }
+import bitset { BitSet }
 import parallel
 import splitmix
 import xxh
 import ./blank { Count }
-import ./catalog { Catalog, Part, say_nothing }
+import ./bundles { Bundle, Sieve }
+import ./catalog { Catalog, say_nothing }
 import ./exercise { Exercise }
 import ./formula { Scope }
 import ./lets
@@ -37,41 +39,37 @@ pub data Effort {
   hash_mask: u64 = u64.max_value(),
 }
 
-// Fails with a Repeat if there is one. `announce` gets each tangle's blanks and its size before
+// Fails with a Repeat if there is one. `announce` gets each bundle's blanks and its size before
 // it's searched.
 pub fn check(catalog: Catalog, effort: Effort = Effort {}, announce: fn(Group, Int) = say_nothing) {
   if catalog.count().is_zero() { return }
   exercise = catalog.exercise
-  all_clues = exercise.clues()
-  may_blur = exercise.wording.may_blur(exercise.lets)
-  for at, part in catalog.parts {
-    clues = part.group.lets.list().filter(let => all_clues.has(let))
-    if clues.is_empty() and not may_blur { continue }
-    Search.new(catalog, [at], if may_blur { :text } else { :clues(clues) }, effort).run()
+  if exercise.wording.may_blur(exercise.lets) {
+    everything = Bundle { parts: BitSet.new().complement(catalog.parts.size) }
+    return Search.new(catalog, everything, :text, effort).run(announce)
   }
 
-  // If the wording may blur, whole questions have been compared already.
-  if may_blur or not exercise.wording.has_terms() { return }
+  all_clues = exercise.clues()
+  for bundle in bundles.of_clues(catalog) {
+    clues = bundle.lets.list().filter(let => all_clues.has(let))
+    Search.new(catalog, bundle, :clues(clues), effort).run(announce)
+  }
+
+  if not exercise.wording.has_terms() { return }
   for tangle in tangles.find(catalog) {
-    search = Search.new(catalog, tangle.list(), :text, effort)
+    search = Search.new(catalog, tangle, :text, effort)
     search.try_near_zero()
-    announce(search.order, survey.combinations(exercise, search.order))
-    search.run()
+    search.run(announce)
   }
 }
 
 type Hashed = text | clues(List<Size>)
 
-// For each blank of the search, `strides` says how far its next value moves a combination's
-// position in this part's survey.
-data Member { part: read Part, strides: List<Int> }
-
-// A search of a group or a tangle. It goes through the combinations with the hidden blanks changing
-// fastest, so that those which could read the same are in one *block*. A *step* is a position in
-// that order.
+// A search of a bundle. It goes through the combinations with the hidden blanks changing fastest,
+// so that those which could read the same are in one *block*. A *step* is a position in that order.
 type Search {
   exercise: read Exercise,
-  members: List<Member>,
+  sieve: Sieve,
   effort: Effort,
   hashed: Hashed,
   order: Group,
@@ -81,34 +79,19 @@ type Search {
 }
   claim @order.has_blanks_of(@exercise) and @exercise.is_combination(all_exact(@usable_values))
 
-fn Search.new(catalog: Catalog, parts: [Size], take hashed: Hashed, effort: Effort) -> Search {
+fn Search.new(catalog: Catalog, bundle: Bundle, take hashed: Hashed, effort: Effort) -> Search {
   exercise = catalog.exercise
   legible = if hashed is :text { Set<Size>() } else { exercise.wording.shown().blanks }
-  order = hidden_last(joined(catalog, parts), legible)
-  var members = List<Member>()
-  for at in parts { members.push(Member.new(catalog.parts[at], order, exercise)) }
+  order = hidden_last(Group { ..bundle.joined(catalog), lets: bundle.lets }, legible)
   Search {
     exercise: catalog.exercise,
-    members,
+    sieve: Sieve.new(catalog, bundle, order),
     effort,
     hashed,
     hidden: Group { blanks: order.blanks.filter(at => not legible.has(at)) },
     order,
     usable_values: catalog.version(Integer.from_int(1)).values,
   }
-}
-
-// The blanks and the lets of these parts.
-fn joined(catalog: Catalog, parts: [Size]) -> Group {
-  claim result.has_blanks_of(catalog.exercise)
-
-  var blanks = Set<Size>(), group = Group {}
-  for at in parts {
-    blanks.extend(catalog.parts[at].group.blanks)
-    group.lets.add_all(catalog.parts[at].group.lets)
-  }
-
-  Group { ..group, blanks: blanks.keys() }
 }
 
 fn hidden_last(group: Group, legible: Set<Size>) -> Group {
@@ -121,29 +104,6 @@ fn hidden_last(group: Group, legible: Set<Size>) -> Group {
       + group.blanks.filter(at => not legible.has(at)),
     lets: group.lets,
   }
-}
-
-fn Member.new(part: Part, order: Group, exercise: Exercise) -> Member {
-  from part
-
-  var strides = Map<Size, Int>(), stride = 1
-  for at in reverse part.group.blanks {
-    strides[at] = stride
-    stride *= exercise.blanks[at].size
-  }
-
-  Member { part, strides: order.blanks.map(at => strides.get(at) else 0) }
-}
-
-// `indexes` says which of its values each blank has, in the search's order.
-inline fn Search.is_usable(self, indexes: [Int]) -> Bool {
-  for member in @members {
-    var position = 0
-    for wheel, index in indexes { position += index * member.strides[wheel] }
-    if member.part.survey.usable.rejected.has(position) { return false }
-  }
-
-  true
 }
 
 // Like terms nearly always repeat among their values nearest to 0, if they do at all. So a few of
@@ -160,7 +120,7 @@ fn Search.try_near_zero(self) {
   for step in 0..count {
     var indexes = radix.digits(Integer.from_int(step), widths)
     for wheel, first in firsts { indexes[wheel] += first }
-    if not @is_usable(indexes) { continue }
+    if not @sieve.is_usable(indexes) { continue }
     for wheel, at in @order.blanks { values[at] = blanks[wheel].value(indexes[wheel]) }
     question = @question(values)
     if seen.get(question) is some(earlier) { fail @repeat(earlier, values) }
@@ -188,13 +148,13 @@ fn even_widths(sizes: [Int], limit: Count) -> (List<Int>, Int) {
 data Pass { start: Int, end: Int, block_size: Int, divisor: Int, remainder: Int }
 
 // A round has whole blocks. One that's too large to keep all its hashes takes several passes.
-fn Search.run(self) {
-  size = survey.combinations(@exercise, @order)
+fn Search.run(self, announce: fn(Group, Int)) {
+  as_written = Group { blanks: @order.blanks.sorted() }
+  size = survey.combinations(@exercise, as_written)
+  announce(as_written, size)
   block_size = survey.combinations(@exercise, @hidden)
-  var usable = 1
-  for member in @members { usable *= member.part.survey.usable.count }
   round_size = max(@effort.combinations_per_round / block_size, 1) * block_size
-  divisor = min(round_size, usable).ceil_div(@effort.hashes_per_pass)
+  divisor = min(round_size, @sieve.count(size)).ceil_div(@effort.hashes_per_pass)
   for round in 0..size.ceil_div(round_size) {
     start = round * round_size
     end = start + min(round_size, size - start)
@@ -251,7 +211,7 @@ fn Search.for_each(
   var indexes = @order.indexes(@exercise, pass.start)
   @order.fill(edit scope.blanks, @exercise, pass.start)
   for step in pass.start..pass.end {
-    if @is_usable(indexes) {
+    if @sieve.is_usable(indexes) {
       hash = Int.wrap(@hash(edit scope, step / pass.block_size) & @effort.hash_mask)
       if hash.floor_mod(pass.divisor) == pass.remainder { visit(step, hash, scope.blanks) }
     }

@@ -2,6 +2,7 @@
 //
 // Each let, the answer, each mistake and each requirement is a *rule*. A rule is cut into *checks*,
 // which all pass exactly when the rule holds. Two blanks are in one group if a check links them.
+// The groups give the versions their numbers, so nothing here may depend on the wording.
 //
 // An irrational root can link blanks that are otherwise independent: if a is 2, `sqrt(a) * b` is a
 // fraction only when b is 0. Links change the versions' numbers and multiply the work, so a first
@@ -120,7 +121,25 @@ pub fn split(exercise: Exercise, roots: Roots) -> Split {
     + exercise.mistakes.map(mistake => mistake.source)
     + exercise.requirements.map(requirement => requirement.source)
 
-  Split { rules, groups: grouped(exercise, checks_of(exercise, roots)) }
+  groups = grouped(exercise, checks_of(exercise, roots, BitSet.new()))
+  whole = worked_out_anyway(groups)
+  if whole.is_empty() { return Split { rules, groups } }
+  Split { rules, groups: grouped(exercise, checks_of(exercise, roots, whole)) }
+}
+
+// The lets that a group both checks in parts and works out. It's quicker to check those whole, and
+// links nothing more. But an assumption has to stay, or it would never be found wrong.
+fn worked_out_anyway(groups: [Group]) -> BitSet {
+  var found = BitSet.new(), assumed = BitSet.new()
+  for group in groups {
+    for check in group.checks {
+      if group.lets.has(check.rule) { found.add(check.rule) }
+      if check.is_assumed { assumed.add(check.rule) }
+    }
+  }
+
+  found.remove_all(assumed)
+  found
 }
 
 // Whether the checks are right about this, as far as they go.
@@ -128,7 +147,7 @@ spec fn agree(checks: [Check], given: Given, is_usable: Bool) -> Bool {
   if is_usable { none_rejects(checks, given) } else { not all_pass(checks, given) }
 }
 
-fn checks_of(exercise: Exercise, roots: Roots) -> List<Check> {
+fn checks_of(exercise: Exercise, roots: Roots, whole_lets: BitSet) -> List<Check> {
   proved require exercise.is_in_order()
   claim every values: List<Rational> {
     if exercise.is_combination(values) {
@@ -142,7 +161,7 @@ fn checks_of(exercise: Exercise, roots: Roots) -> List<Check> {
   }
 
   plan = Plan { rule: answer_rule(exercise), roots, known: signs.of_names(exercise) }
-  var checks = let_checks(exercise, plan)
+  var checks = let_checks(exercise, whole_lets, plan)
   answer = exercise.answer.formula
   add_value_checks(edit checks, answer, Wanted.fraction.fraction_from(answer), plan)
   checks
@@ -154,15 +173,14 @@ spec fn have_values(given: Given, let_count: Size) -> Bool {
   every at in 0..let_count { given.get(:let(at)) is not none }
 }
 
-fn let_checks(exercise: Exercise, take plan: Plan) -> List<Check> {
+fn let_checks(exercise: Exercise, whole_lets: BitSet, take plan: Plan) -> List<Check> {
   proved require exercise.is_in_order() and plan.known.holds_in(exercise)
   claim are_let_checks(result, exercise, exercise.lets.size)
 
   var checks = List<Check>()
-  clues = exercise.clues()
   for at in 0..exercise.lets.size {
     plan.rule = at
-    add_let_checks(edit checks, exercise, clues.has(at), plan)
+    add_let_checks(edit checks, exercise, whole_lets.has(at), plan)
   }
 
   checks
@@ -176,9 +194,8 @@ spec fn are_let_checks(checks: [Check], exercise: Exercise, let_count: Size) -> 
   }
 }
 
-// Only a let's whole value shows whether its places can hold it. A clue is checked whole too, so
-// that its blanks are in one group when repeats are searched for.
-fn add_let_checks(edit checks: List<Check>, exercise: Exercise, is_clue: Bool, plan: Plan) {
+// Only a let's whole value shows whether its places can hold it.
+fn add_let_checks(edit checks: List<Check>, exercise: Exercise, is_whole: Bool, plan: Plan) {
   proved require exercise.is_in_order() and plan.known.holds_in(exercise)
   proved require plan.rule < exercise.lets.size and are_let_checks(checks, exercise, plan.rule)
   claim are_let_checks(checks, exercise, plan.rule + 1)
@@ -196,7 +213,7 @@ fn add_let_checks(edit checks: List<Check>, exercise: Exercise, is_clue: Bool, p
     }
   }
 
-  if let.places is none and not is_clue {
+  if let.places is none and not is_whole {
     add_value_checks(edit checks, let.formula, Wanted.fraction.fraction_from(let.formula), plan)
   } else {
     checks.push(Check { rule: plan.rule, condition: :has_value(:let(plan.rule)) })
@@ -327,12 +344,7 @@ fn grouped(exercise: Exercise, checks: [Check]) -> List<Group> {
   claim every group in result, check in group.checks { checks.has(check) }
 
   needs = checks.map(check => check.needs(exercise))
-  labels = if exercise.wording.may_blur(exercise.lets) {
-    List.filled(exercise.blanks.size, Size(0))  // Only whole questions can be compared.
-  } else {
-    linked_labels(needs, exercise.blanks.size)
-  }
-
+  labels = linked_labels(needs, exercise.blanks.size)
   var groups = Map<Size?, Group>()
   for blank, label in labels {
     invariant are_labeled(groups, labels[..blank])

@@ -49,18 +49,3 @@ test "to mention a let is to mention the blanks behind it" {
   expect groups_of("let p: a + q\nlet q: d\nanswer: 1\nrequire: p > 3") == "ad b c"
   expect groups_of("let p: a + b\nanswer: p\nmistake: d") == "abd c"
 }
-
-test "a shown let links its blanks if it tells more about a hidden one" {
-  exercise = exercise_file.read("""
-    wording: \{a} \{p} \{q} \{total}00/\{b}
-    {["a", "b", "x", "y", "z"].map(name => "blank {name}: 1..9").join("\n")}
-    let p: a + twice
-    let twice: 2 * x
-    let q: y * z
-    let total: p + q + b
-    let unseen: x + y
-    answer: unseen
-    """)
-  expect split(exercise, :link_blanks).groups.map(group => group.names(exercise))
-    == ["a, x", "b", "y, z"]
-}

@@ -3,65 +3,67 @@
 // In "{+a x} {+b x}", 3 and 0 read the same as 0 and 3. Linking a and b would change the versions'
 // numbers, so their groups stay apart, and are only searched together for repeats, as a *tangle*.
 import bitset { BitSet }
-import ./catalog { Catalog, Part }
+import ./bundles { Bundle, Sieve }
+import ./catalog { Catalog }
 import ./exercise { Exercise }
 import ./formula { Mentions }
 import ./lets
 import ./signs { Known }
+import ./survey
 
-// Returns the positions of each tangle's parts. No part is in two.
-pub fn find(catalog: Catalog) -> List<BitSet> {
-  var tangles = List<BitSet>()
-  for doubted in doubts(catalog) {
-    blanks = blanks_involved(catalog.exercise, doubted)
-    var parts = BitSet.new()
-    for at, part in catalog.parts {
-      if part.group.blanks.any(blank => blanks.has(blank)) { parts.add(at) }
-    }
-
-    for other in tangles {
-      if other.has_any(parts) { parts.add_all(other) }
-    }
-
-    tangles.retain(other => not other.has_any(parts))
-    if not parts.is_empty() { tangles.push(parts) }
+// No part is in two, and a clue's bundle is all in one or in none.
+pub fn find(catalog: Catalog) -> List<Bundle> {
+  of_clues = bundles.of_clues(catalog)
+  var tangles = List<Bundle>()
+  for doubted in doubts(catalog, of_clues) {
+    var tangle = Bundle.of_blanks(catalog, blanks_involved(catalog.exercise, doubted))
+    tangle.absorb(of_clues)
+    bundles.merge(edit tangles, tangle)
   }
 
   tangles
 }
 
-// A group is only gone through if its blanks' ranges leave one of its names in doubt.
-fn doubts(catalog: Catalog) -> List<Mentions> {
+// A bundle is only gone through if its blanks' ranges leave one of its names in doubt, and a clue
+// or a check has it gone through anyway.
+fn doubts(catalog: Catalog, of_clues: [Bundle]) -> List<Mentions> {
   require catalog.exercise.has_sound_names()
 
   exercise = catalog.exercise
   var known = signs.of_names(exercise)
   by_ranges = exercise.wording.doubts(exercise.blanks, exercise.lets, known)
   if by_ranges.is_empty() { return [] }
-  for part in catalog.parts {
+  var tried = copy of_clues
+  for at, part in catalog.parts {
+    if part.group.checks.is_empty() { continue }
+    bundles.merge(edit tried, Bundle { parts: BitSet.of([at]) })
+  }
+
+  for bundle in tried {
+    group = bundle.joined(catalog)
     is_doubted = by_ranges.any(doubted => {
-      part.group.blanks.any(at => doubted.blanks.has(at)) or part.group.lets.has_any(doubted.lets)
+      group.blanks.any(at => doubted.blanks.has(at)) or group.lets.has_any(doubted.lets)
     })
 
-    if is_doubted and not part.group.checks.is_empty() { find_zeros(edit known, part, exercise) }
+    if is_doubted { find_zeros(edit known, catalog, bundle) }
   }
 
   exercise.wording.doubts(exercise.blanks, exercise.lets, known)
 }
 
-// Records which of the part's blanks and lets are 0 in some usable combination.
-fn find_zeros(edit known: Known, part: Part, exercise: Exercise) {
-  proved require part.group.has_blanks_of(exercise)
-
-  (group, usable) = (part.group, part.survey.usable)
+// Records which of the bundle's blanks and lets are 0 in some usable combination.
+fn find_zeros(edit known: Known, catalog: Catalog, bundle: Bundle) {
+  (exercise, group) = (catalog.exercise, bundle.joined(catalog))
+  sieve = Sieve.new(catalog, bundle, group)
   own_lets = group.lets.list()
   for at in group.blanks { known.blanks[at].zero = false }
   for at in own_lets { known.lets[at].zero = false }
 
   var scope = exercise.first_scope(), indexes = group.indexes(exercise, 0)
   group.fill(edit scope.blanks, exercise, 0)
-  for position in 0..usable.size {
-    if not usable.rejected.has(position) {
+  for _ in 0..survey.combinations(exercise, group) {
+    may_have_zero = not own_lets.is_empty() or group.blanks.any(at => scope.blanks[at].is_zero())
+    if may_have_zero and sieve.is_usable(indexes) {
       lets.work_out(exercise.lets, group.lets, edit scope)
       for at in group.blanks {
         if scope.blanks[at].is_zero() { known.blanks[at].zero = true }

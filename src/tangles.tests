@@ -10,7 +10,8 @@ fn tangled(wording: Str, lines: Str = "") -> List<Text> {
 
   catalog = Catalog.new(exercise_file.read(file))
   find(catalog).map(tangle => {
-    tangle.list().map(at => catalog.parts[at].group.names(catalog.exercise)).sorted().join(", ")
+    names = tangle.parts.list().map(at => catalog.parts[at].group.names(catalog.exercise))
+    names.sorted().join(", ")
   })
 }
 
@@ -58,6 +59,12 @@ test "a let that's never 0 in a usable version isn't tangled" {
   lines = "blank r: -9..9\nlet p: 2 * r - 6\n"
   expect tangled(`x {+p} {+b}`, lines + "require: r != 3") == []
   expect tangled(`x {+p} {+b}`, lines + "require: r != 0") == ["b, r"]
+}
+
+test "a clue's blanks go together, though no rule links them" {
+  lines = "blank r: -9..9\nblank s: -9..9\nblank t: 1..9\nlet q: s * t\n"
+  expect tangled(`x {+p} {+b}, {q}`, lines + "let p: 2 * r + 2 * s + 1") == []
+  expect tangled(`x {+p} {+b}, {q}`, lines + "let p: 2 * r + 2 * s") == ["b, r, s, t"]
 }
 
 test "terms aren't tangled if all but one can be read elsewhere" {

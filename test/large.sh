@@ -136,6 +136,12 @@ code=0
 expect_equal "$code $(cat out)$(head -n 1 err)" \
   "2 variants: two versions would read the same, one with x = 0 and one with x = 10000000:"
 
+# No rule links these, but they're searched together, so the note is still given.
+printf 'wording: {a} {c}\nblank x: 1..10000\nblank a: 1..10000\nlet c: a + x\nanswer: x\nrequire: a < 3\n' > hidden
+expect_equal "$("$PROGRAM" count hidden 2> err)" 20000
+expect_equal "$(cat err)" \
+  "variants: trying all 100,000,000 combinations of x, a, which may take a while"
+
 # Each let uses the one before it twice, but is worked out only once.
 printf 'wording: {p1000}\nblank x: 1..100\nlet p0: x\nanswer: x\nmistake: p1000\n' > doubling
 for n in $(seq 1000 -1 1); do echo "let p$n: p$((n - 1)) + p$((n - 1))"; done >> doubling

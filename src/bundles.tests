@@ -1,0 +1,17 @@
+import ./exercise_file
+
+test "a shown let bundles its blanks if it tells more about a hidden one" {
+  exercise = exercise_file.read("""
+    wording: \{a} \{p} \{q} \{total}00/\{b}
+    {["a", "b", "x", "y", "z"].map(name => "blank {name}: 1..9").join("\n")}
+    let p: a + twice
+    let twice: 2 * x
+    let q: y * z
+    let total: p + q + b
+    let unseen: x + y
+    answer: unseen
+    """)
+  catalog = Catalog.new(exercise)
+  expect catalog.parts.map(part => part.group.names(exercise)) == ["a", "b", "x", "y", "z"]
+  expect of_clues(catalog).map(bundle => bundle.joined(catalog).names(exercise)) == ["a, x", "y, z"]
+}
