@@ -713,3 +713,26 @@ test "hidden blanks that no rule links can still make a repeat" with scenarios {
       """)
   })
 }
+
+test "a term that's 0 stays if the question would be garbled without it" with scenarios {
+  exercise = """
+    wording: Find y = 7 \{+a (x} \{+h})^2 when x = 1.
+    wording: Compare x^2 \{+a} x - 4, y \{+a x} × 3, 5 \{+a}√4 and y \{+a} (x + 1).
+    wording: Is x \{+a} a factor of |x \{+a}| \{+a P(A|B)} \{+a x|y - 1|} \{+a x⁻¹} when x = 1?
+    blank a: 0..1
+    blank h: 3
+    answer: 7 + a * (1 + h)^2
+    """
+  expect_output("show in 1 2 --no-answers", exercise, """
+    Version 1
+    Find y = 7 + 0(x + 3)^2 when x = 1.
+    Compare x^2 + 0 x - 4, y + 0x × 3, 5 + 0√4 and y + 0 (x + 1).
+    Is x a factor of |x| when x = 1?
+
+    Version 2
+    Find y = 7 + (x + 3)^2 when x = 1.
+    Compare x^2 + 1 x - 4, y + x × 3, 5 + 1√4 and y + 1 (x + 1).
+    Is x + 1 a factor of |x + 1| + P(A|B) + x|y - 1| + x⁻¹ when x = 1?
+
+    """)
+}
