@@ -264,9 +264,9 @@ pub fn Sample.with_terms(seed: Int) -> Sample {
   if rng.chance(0.5) { sample.shown.push(:named(rng.below(sample.lets.size))) }
   rng.shuffle(edit sample.shown)
   sample.showings = sample.shown.map(_ => Showing {
-    before: if rng.chance(0.8) { " " } else { ["  ", " + ", " = "][rng.below(3)] },
+    before: if rng.chance(0.8) { " " } else { ["  ", " + ", " = ", " x ", " × "][rng.below(5)] },
     is_signed: rng.chance(0.8),
-    tail: ["", "", "x", "x", "x", "x y", "(x - 1)"][rng.below(7)],
+    tail: ["", "", "x", "x", "x", "x y", "(x - 1)", "(x"][rng.below(8)],
   })
 
   sample
@@ -572,10 +572,13 @@ pub fn Sample.shown_values(self, values: [Ratio]) -> Text {
 // A usable version's question, for a sample that has terms.
 pub fn Sample.question(self, values: [Ratio]) -> Text {
   var text = ""
-  for at, showing in @showings else panic("the sample has terms") {
+  showings = @showings else panic("the sample has terms")
+  for at, showing in showings {
     value = @value(@shown[at], values)?.written() else panic("the version is usable")
     text.add(showing.before)
-    if showing.is_signed and value == "0" {
+    is_part_of_more =
+      showing.tail == "(x" or (showings.get(at + 1) is some(next) and next.before is " x " | " × ")
+    if showing.is_signed and value == "0" and not is_part_of_more {
       text = copy text.trim_end()
       continue
     }

@@ -208,3 +208,61 @@ test "printed terms, read back, come to their values times their tails" {
     }
   }
 }
+
+// What printed math comes to, as a student reads it, when x is 97.
+fn worth(printed: Str) -> Number? {
+  var formula = ""
+  for c in printed.replace("√4", "(2)").replace("x", "(97)").chars {
+    match c {
+      ' ' => {}
+      '×' | '·' => formula.add("*")
+      '÷' => formula.add("/")
+      '(' | '[' =>
+        formula.add(if formula.bytes.last() is some('0'..='9' | ')') { "*(" } else { "(" })
+      ']' => formula.add(")")
+      else => formula.push_char(c)
+    }
+  }
+
+  exercise = exercise_file.read("wording: x\nanswer: {formula}") catch _ { return none }
+  exercise.version([])?.answer
+}
+
+test "wherever a term's product ends, the question comes to what it would with the number in it" {
+  (opening, tail, closing) = each(
+    ("", "", ""),
+    ("", "x", ""),
+    ("", "(x - 1)", ""),
+    ("", "x[x - (1)]", ""),
+    ("", "(x", " + 3)^2"),
+    ("", "(x - 1)(x", " + 3)"),
+    ("", "x[x", " - 3]"),
+    ("2(", "x)", ""),
+    ("2[", "x][x", " - 3]"),
+  )
+  for after in ["", " - 4", " x - 4", " (x + 1)", "×3", " · 3", "  ÷ 3", "√4", " √4"] {
+    for value in ["0", "0.00", "1", "-1", "5", "-2/3"] {
+      (start, end) = ("{opening}7", closing + after)
+      term = if tail.is_empty() { `{+a}` } else { "\{+a {tail}}" }
+      exercise = exercise_file.read("wording: {start} {term}{end}\nblank a: {value}\nanswer: a")
+      printed = exercise.wording.filled(exercise.blanks, exercise.smallest_values())
+      meant = worth("{start} + ({value}){tail}{end}") else panic("it's a formula")
+      expect (printed, worth(printed)) == (printed, some(meant))
+    }
+  }
+}
+
+test "a term that's 0 vanishes before prose, and not before more math" {
+  space = each(" ", "\t\u{a0} ")
+  for more in ["(", "×", "·", "÷", "√", "x", "A", "θ", "x^2", "x2", "x y", "x."] {
+    expect filled("y \{+zero}{space}{more}") == "y + 0{space}{more}"
+    expect filled("y \{+zero}{space}\n{more}") == "y{space}\n{more}"
+  }
+
+  for prose in ["", "a", "a cat", "a^2", "is", "xy", "xθ", "[", "|", "2", "+ x", ".", ")"] {
+    expect filled("y \{+zero x}{space}{prose}") == "y{space}{prose}"
+  }
+
+  // It's what was written that counts, and not what another gap prints.
+  expect filled(`y {+zero} {part x}, y {+zero} {+zero} x`) == "y (1/3)x, y + 0 x"
+}
