@@ -38,8 +38,9 @@
 - A term's sign separates it from the value before it, so `{a}{+b}` is fine, but `{a}{b x}` isn't.
 - A tail is a sum if it has `+`, `-`, `−` or `±` outside `( )`, `[ ]` and `| |`, other than as a sign
   after `^`, `*` or `/`. Its brackets needn't close, so `{a (x} {+b})` prints `2(x + 3)`.
-- A value's neighbor is what's printed there: the end of a tail, or what came before a term that's 0.
-- A term that's 0 takes no line break with it, nor any spaces from the end of another term's tail.
+- A tail's brackets pair up only with their own kind and in order, so those of `x)(y` and `(0, 1]` don't.
+- A value's neighbor is what's printed there: the end of a tail, or what came before a term that vanished.
+- A term that vanishes takes no line break with it, nor any spaces from the end of another term's tail.
 - Groups that are searched together for repeats, because of hidden blanks, like terms or such a `/`, are
   listed apart in the report. But for the note and the limit below they count as one group.
 - If several questions repeat, the message gives one pair. A file with no usable version has no repeat.

@@ -123,6 +123,11 @@ This is examples/terms.txt:
 - **All that belongs to a term goes inside its braces.** So `{+b}x` is refused, as is any term that's
   directly followed by a letter, a digit, `(` or another value, or whose next character in its line,
   apart from spaces, is one of `* / ^ ² ³`.
+- **A `{+…}` term prints its 0 if it's part of something more,** as in `7 + 0(x + 3)^2` for
+  `7 {+a (x} + 3)^2`, or `y + 0x × 3`. That's when the `( )` or `[ ]` in its tail don't pair up, or when
+  the next character written in its line, apart from spaces, is one of `( × · ÷ √`, or is a letter other
+  than `a` that no letter directly follows. **Anything else is taken for prose, and the term vanishes.**
+  So `y {+b} xy`, `y {+b} a` and `y {+b} sin x` lose their `+`. Put such a factor in the tail.
 - **Like terms can make two versions read the same.** `y {+a x} {+b x}` prints `y + 3x` for 3 and 0, and
   for 0 and 3. If both are usable, the file is refused as above. `require: a != 0` would mend it.
 

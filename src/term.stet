@@ -3,8 +3,23 @@ import unicode
 import ./number { Number }
 import ./rational { Rational }
 
-// A term that isn't signed is a first term.
-pub data Term { is_signed: Bool, tail: Text }
+// A term that isn't signed is a first term. One that's part of more than its braces hold can't be
+// left out.
+pub data Term { is_signed: Bool, tail: Text, is_part_of_more: Bool = false }
+
+pub fn has_paired_brackets(tail: Str) -> Bool {
+  var awaited = List<Char>()
+  for c in tail.chars {
+    match c {
+      '(' => awaited.push(')')
+      '[' => awaited.push(']')
+      ')' | ']' => if awaited.pop() != c { return false }
+      else => {}
+    }
+  }
+
+  awaited.is_empty()
+}
 
 pub fn tail_problem(tail: Str) -> Text? {
   var rest = tail
@@ -52,7 +67,7 @@ spec fn Coefficient.worth(self) -> Rational {
 
 // Returns none if the whole term is left out.
 fn Term.coefficient(self, value: Number) -> Coefficient? {
-  claim (result is none) == (@is_signed and value.exact().top == 0)
+  claim (result is none) == (@is_signed and not @is_part_of_more and value.exact().top == 0)
   claim if result is some(printed) { printed.worth().is_same_amount(value.exact()) }
 
   // A sign is never followed by another, or by nothing.
@@ -60,7 +75,7 @@ fn Term.coefficient(self, value: Number) -> Coefficient? {
     if printed.number is some(size) { size.exact().top >= 0 } else { not @tail.is_empty() }
   }
 
-  if @is_signed and value.is_zero() { return none }
+  if @is_signed and not @is_part_of_more and value.is_zero() { return none }
   sign: Sign = match (@is_signed, value.compare(Number.of(0)) < 0) {
     (false, false) => :implied
     (false, true) => :negative

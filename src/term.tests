@@ -8,6 +8,10 @@ test "each kind of term has its sign, its number and its brackets" {
   (term, expected) = each(
     (Term { is_signed: true, tail: "x" }, "- 5|- |- (1/2)|gone|+ |+ (3/2)|+ 11"),
     (Term { is_signed: true, tail: "" }, "- 5|- 1|- 1/2|gone|+ 1|+ 3/2|+ 11"),
+    (
+      Term { is_signed: true, tail: "x", is_part_of_more: true },
+      "- 5|- |- (1/2)|+ 0|+ |+ (3/2)|+ 11",
+    ),
     (Term { is_signed: false, tail: "x" }, "-5|-|-(1/2)|0||(3/2)|11"),
   )
   expect heads(term, size => size.fraction_text()) == expected
@@ -19,6 +23,11 @@ test "a number keeps its places, unless it's worth 1 before a tail" {
     (Term { is_signed: false, tail: "x" }, "-5.0|-|-0.5|0.0||1.5|11.0"),
   )
   expect heads(term, size => size.decimal_text(1) else panic("halves have one place")) == expected
+}
+
+test "brackets pair up only with their own kind, and in order" {
+  for tail in ["x", "(x)(y)", "x[(n)]", "x|y"] { expect has_paired_brackets(tail) }
+  for tail in ["(x", "x]", "x)(y", "(0, 1]", "([x)]"] { expect not has_paired_brackets(tail) }
 }
 
 test "a tail may hold a sum only in brackets" {

@@ -7,7 +7,7 @@ import ./formula { Mentions }
 import ./lets { Let }
 import ./number { Number }
 import ./signs { Known }
-import ./term { Term, tail_problem }
+import ./term { Term, has_paired_brackets, tail_problem }
 
 const braces = ascii_set(`{}`)
 const digits = ascii_set("0123456789")
@@ -71,10 +71,11 @@ fn Wording.read_gap(edit self, edit input: Scanner, blanks: [Blank], lets: [Let]
     fail input.error(`all that belongs to a term goes inside its braces, as in {+b x^2}`)
   }
 
+  is_part_of_more = not has_paired_brackets(tail else "") or continues_product(input.rest)
   @gaps.push(Gap {
     text_before: replace(edit @ending, ""),
     filling,
-    term: if is_term { Term { is_signed, tail: tail else "" } } else { none },
+    term: if is_term { Term { is_signed, tail: tail else "", is_part_of_more } } else { none },
   })
 }
 
@@ -87,6 +88,15 @@ fn continues_term(text: Str) -> Bool {
     or next == '('
     or (next == '{' and not rest.starts_with(`{`))
     or visible.next_char() is some('*' | '/' | '^' | '²' | '³')
+}
+
+// Whether this text goes on with the product of a term that it follows. A word is taken for prose.
+fn continues_product(text: Str) -> Bool {
+  var visible = without_spaces(text)
+  next = visible.next_char() else return false
+  if next is '(' | '×' | '·' | '÷' | '√' { return true }
+  begins_word = visible.next_char() is some(second) and unicode.is_letter(second)
+  unicode.is_letter(next) and next != 'a' and not begins_word
 }
 
 fn Gap.is_signed(self) -> Bool { @term?.is_signed == true }
