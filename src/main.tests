@@ -736,3 +736,25 @@ test "a term that's 0 stays if the question would be garbled without it" with sc
 
     """)
 }
+
+test "a value gets brackets before any superscript, and a fraction after a root" with scenarios {
+  exercise = """
+    wording: Find \{a}⁴, and compare \{a}⁻¹, \{a}¹⁰, √\{a} and 6 ÷ \{a}.
+    blank a: -3, 1/4, 2
+    answer: a^4
+    """
+  expect_output("show in 1 2 3", exercise, """
+    Version 1
+    Find (-3)⁴, and compare (-3)⁻¹, (-3)¹⁰, √-3 and 6 ÷ -3.
+      Answer: 81
+
+    Version 2
+    Find (1/4)⁴, and compare (1/4)⁻¹, (1/4)¹⁰, √(1/4) and 6 ÷ 1/4.
+      Answer: 1/256 = 0.00390625
+
+    Version 3
+    Find 2⁴, and compare 2⁻¹, 2¹⁰, √2 and 6 ÷ 2.
+      Answer: 16
+
+    """)
+}
