@@ -83,15 +83,15 @@ test "a printed formula, read back, comes to the answer in its key" {
 }
 
 test "brackets go only where a value's neighbors call for them" {
-  neighbors = ["", "^", "/", "²", "³", "⁴", "(", ")", "-", "x", "^\n", "\n^"]
+  neighbors = ["", "^", "/", "²", "³", "⁴", "⁺", "₄", "√", "÷", "(", ")", "-", "x", "^\n", "\n^"]
   space = each("", "  ", "\t", "\u{a0}")
   (name, value) = each(("a", "-3"), ("cost", "2.50"), ("part", "1/3"))
   for before in neighbors {
     for after in neighbors {
-      is_raised = after is "^" | "²" | "³" | "^\n"
+      is_raised = after is "^" | "²" | "³" | "⁴" | "^\n"
       has_brackets = match name {
         "a" => is_raised
-        "part" => is_raised or after == "/" or before is "^" | "/" | "\n^"
+        "part" => is_raised or after == "/" or before is "^" | "√" | "/" | "\n^"
         else => false
       }
 
@@ -99,6 +99,25 @@ test "brackets go only where a value's neighbors call for them" {
       expect filled("{start}\{{name}}{end}")
         == if has_brackets { "{start}({value}){end}" } else { "{start}{value}{end}" }
     }
+  }
+}
+
+// Each raised form of a digit or a minus, as Unicode gives them. The lowered ones begin at U+2080.
+fn superscripts() -> List<Text> {
+  List
+    .filled_by(0x2080 - 0x80, at => Char.of(u32(0x80 + at)).map(c => "{c}") else "")
+    .filter(text => unicode.nfkc(text) == "−" or unicode.nfkc(text).to_u64() is not none)
+}
+
+test "a power or a root is read the same way, however it's written" {
+  expect superscripts().size == 11
+  space = each("", " \u{a0}")
+  for gap in [`{a}`, `{cost}`, `{part}`, `{+a}`, `{+zero x}`, `{part x}`] {
+    for raised in superscripts() {
+      expect filled("{gap}{space}{raised}.") == filled("{gap}{space}^.").replace("^.", "{raised}.")
+    }
+
+    expect filled("√{space}{gap}").replace("√", "^") == filled("^{space}{gap}")
   }
 }
 
