@@ -122,7 +122,7 @@ This is examples/terms.txt:
   alphabet, and has no braces. A sum in it needs brackets, as in `{+b (x + 1)}`, or the file is refused.
 - **All that belongs to a term goes inside its braces.** So `{+b}x` is refused, as is any term that's
   directly followed by a letter, a digit, `(` or another value, or whose next character in its line,
-  apart from spaces, is one of `* / ^ ² ³`.
+  apart from spaces, is `*`, `/`, `^`, `⁻` or a superscript digit.
 - **A `{+…}` term prints its 0 if it's part of something more,** as in `7 + 0(x + 3)^2` for
   `7 {+a (x} + 3)^2`, or `y + 0x × 3`. That's when the `( )` or `[ ]` in its tail don't pair up, or when
   the next character written in its line, apart from spaces, is one of `( × · ÷ √`, or is a letter other
@@ -168,10 +168,10 @@ Lines may come in any order. `#` starts a comment, except in the wording or a mi
   `max`, `gcd`, `lcm` and `mod` of two numbers. They work in exact fractions of any size.
 - **Conditions** have `= != < <= > >=`, chains such as `1 < a < b`, `whole(…)`, `and`, `or` and `not`.
   A chain may have only one `!=`. For three different numbers, write `a != b and a != c and b != c`.
-- **A printed value gets brackets** if it's negative or has a `/`, and `^`, `²` or `³` comes next, as in
-  `(-3)^2`. One that has a `/` also gets them after `^` or beside `/`, as in `8^(2/3)`. Only the nearest
-  character on each side in its line counts, apart from spaces, so `({a})^2` gets no second pair.
-  A term gets none of these brackets.
+- **A printed value gets brackets** if it's negative or has a `/`, and `^`, `⁻` or a superscript digit
+  comes next, as in `(-3)^2` or `(-3)⁴`. One that has a `/` also gets them after `^` or `√`, or beside `/`,
+  as in `8^(2/3)` or `√(1/4)`. Only the nearest character on each side in its line counts, apart from
+  spaces, so `({a})^2` gets no second pair. A term gets none of these brackets.
 
 A version is rejected if a mistake gives the right answer, a condition is false, the answer isn't a
 fraction, a `let` fails, or any formula has no value, as when it divides by zero.

@@ -87,8 +87,10 @@ fn continues_term(text: Str) -> Bool {
     or unicode.is_digit(next)
     or next == '('
     or (next == '{' and not rest.starts_with(`{`))
-    or visible.next_char() is some('*' | '/' | '^' | '²' | '³')
+    or (visible.next_char() is some(c) and (c is '*' | '/' or begins_exponent(c)))
 }
+
+fn begins_exponent(c: Char) -> Bool { c is '^' | '⁻' | '⁰' | '¹' | '²' | '³' | '⁴'..='⁹' }
 
 // Whether this text goes on with the product of a term that it follows. A word is taken for prose.
 fn continues_product(text: Str) -> Bool {
@@ -246,8 +248,8 @@ fn needs_brackets(before: Str, value: Str, after: Str) -> Bool {
   if not value.has('/') and not value.starts_with("-") { return false }
   var left = without_spaces(before), right = without_spaces(after)
   (previous, next) = (left.next_back(), right.next_char())
-  is_raised = next is some('^' | '²' | '³')
-  is_raised or (value.has('/') and (next is some('/') or previous is some('^' | '/')))
+  is_raised = next is some(c) and begins_exponent(c)
+  is_raised or (value.has('/') and (next is some('/') or previous is some('^' | '√' | '/')))
 }
 
 fn without_spaces(text: Str) -> Str { unicode.trim_where(text, is_space) }
