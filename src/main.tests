@@ -758,3 +758,18 @@ test "a value gets brackets before any superscript, and a fraction after a root"
 
     """)
 }
+
+test "a sum in a tail is refused, though it has a dash or a lone bar" with scenarios {
+  (exercise, place) = each(
+    (
+      "blank a: 5\nwording: Find \{a x – 1} when x = 3.\nanswer: a * (3 - 1)\n",
+      "line 2, column 15",
+    ),
+    ("blank a: 5\nanswer: a\nwording: Simplify \{a P(A|B) + P(A)}.\n", "line 3, column 19"),
+    ("blank a: 5\nanswer: a\nwording: Simplify \{a P(A|B) + P(B|A)}.\n", "line 3, column 19"),
+  )
+  message = `a sum in a term's tail needs brackets, as in {+b (x + 1)}`
+  with_exercise(exercise, () => {
+    expect run_command("count in") == failure(2, "{place}: {message}")
+  })
+}
