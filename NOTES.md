@@ -1,9 +1,5 @@
 # Notes
 
-## Open questions
-- Should a tail that's a sum be allowed, as in `{a x + 1}`? It would print `5x + 1`, which isn't 5 times
-  its tail, and a term may get no more brackets. So it's refused for now, to keep rule 11.
-
 ## Rules that must always hold
 1. A student who makes a listed mistake never gets the right answer, whatever roots the formulas have.
 2. No version divides by zero, even in a `let`, or breaks one of my conditions, whatever roots the
@@ -36,8 +32,9 @@
   `{p}1/{q}/…`, that `/` could be taken for a plain let's own, so all the blanks are then searched
   together, and whole questions are compared.
 - A term's sign separates it from the value before it, so `{a}{+b}` is fine, but `{a}{b x}` isn't.
-- A tail is a sum if it has `+`, `-`, `−` or `±` outside `( )`, `[ ]` and `| |`, other than as a sign
-  after `^`, `*` or `/`. Its brackets needn't close, so `{a (x} {+b})` prints `2(x + 3)`.
+- A tail is a sum if it has `+`, `−`, `±`, `∓` or a dash in Unicode's category Pd outside `( )`, `[ ]`
+  and `| |`, other than as a sign after `^`, `*` or `/`. Bars inside the same brackets pair up from the
+  left. A tail's brackets needn't close, so `{a (x} {+b})` prints `2(x + 3)`.
 - A tail's brackets pair up only with their own kind and in order, so those of `x)(y` and `(0, 1]` don't.
 - A value's neighbor is what's printed there: the end of a tail, or what came before a term that vanished.
 - A term that vanishes takes no line break with it, nor any spaces from the end of another term's tail.

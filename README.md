@@ -120,6 +120,8 @@ This is examples/terms.txt:
   nothing, the spaces directly before it go too. Terms change no version's number or key.
 - **The tail** comes after one space, and prints as written. It begins with `(` or a letter of any
   alphabet, and has no braces. A sum in it needs brackets, as in `{+b (x + 1)}`, or the file is refused.
+  Any dash counts as `-`, as does `∓`. A `|` hides a sum only if it has a partner inside the same
+  brackets, so `{a x|y - 1|}` is fine, but `{a P(A|B) + P(B|A)}` isn't.
 - **All that belongs to a term goes inside its braces.** So `{+b}x` is refused, as is any term that's
   directly followed by a letter, a digit, `(` or another value, or whose next character in its line,
   apart from spaces, is `*`, `/`, `^`, `⁻` or a superscript digit.

@@ -30,23 +30,33 @@ pub fn tail_problem(tail: Str) -> Text? {
   if is_sum(tail) { `a sum in a term's tail needs brackets, as in {+b (x + 1)}` } else { none }
 }
 
+// A | that's waiting for a partner inside the same brackets.
+data Bar { depth: Int, signs_before: Int }
+
 // Whether a number before this would multiply only a part of it, as in 5x + 1.
 fn is_sum(tail: Str) -> Bool {
-  var depth = 0, is_between_bars = false, follows_operator = false
+  var depth = 0, bare_signs = 0, bars = List<Bar>(), follows_operator = false
   for c in tail.chars {
+    has_open_bar = bars.last()?.depth == depth
     match c {
       '(' | '[' => depth += 1
-      ')' | ']' => depth -= 1
-      '|' => is_between_bars = not is_between_bars
-      '+' | '-' | '−' | '±' if depth <= 0 and not is_between_bars and not follows_operator =>
-        return true
-      else => {}
+      ')' | ']' => {
+        if has_open_bar { _ = bars.pop() }
+        depth -= 1
+      }
+      '|' if has_open_bar => bare_signs = bars.remove(bars.size - 1).signs_before
+      '|' => bars.push(Bar { depth, signs_before: bare_signs })
+      else => if is_sign(c) and depth <= 0 and not follows_operator { bare_signs += 1 }
     }
 
     if not c.is_space() { follows_operator = c is '^' | '*' | '/' }
   }
 
-  false
+  bare_signs > 0
+}
+
+fn is_sign(c: Char) -> Bool {
+  c is '+' | '−' | '±' | '∓' or unicode.category(c) is :dash_punctuation
 }
 
 table Sign | symbol: Str | is_negative: Bool {
