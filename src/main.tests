@@ -773,3 +773,48 @@ test "a sum in a tail is refused, though it has a dash or a lone bar" with scena
     expect run_command("count in") == failure(2, "{place}: {message}")
   })
 }
+
+test "the report doesn't advise dropping a line that keeps the roots in order" with scenarios {
+  expect_output("report in", roots, """
+    Usable versions: 28 of 81 (34.6%)
+
+    Independent groups  Combinations  Usable
+    r, s                          81      28
+
+    Line  Rejects  Share  Back if dropped  Rule
+      11       45  55.6%           needed  require: r < s
+      10       17  21.0%                8  mistake constant: c
+
+    Line 11 throws away the most: require: r < s
+    Dropping line 10 would bring back the most: 8.
+
+    No answer dominates. The commonest is 9, in 7 of the 28 versions (25.0%).
+
+    """)
+}
+
+test "nor one that keeps like terms apart" with scenarios {
+  exercise = """
+    wording: Simplify y \{+a x} \{+b x}.
+    blank a: 0..2
+    blank b: 0..1
+    answer: a + b
+    require: a != 0
+    """
+  expect_output("report in", exercise, """
+    Usable versions: 4 of 6 (66.7%)
+
+    Independent groups  Combinations  Usable
+    a                              3       2
+    b                              2       2
+
+    Line  Rejects  Share  Back if dropped  Rule
+       5        2  33.3%           needed  require: a != 0
+
+    Line 5 throws away the most: require: a != 0
+    Dropping any one mistake or condition would bring nothing back.
+
+    No answer dominates. The commonest is 2, in 2 of the 4 versions (50.0%).
+
+    """)
+}
