@@ -1,5 +1,7 @@
 import ./exercise_file
+import ./model { Sample }
 import ./number { Number }
+import ./repeats
 
 fn report_on(lines: Str) -> Text {
   blanks = "wording: \{a} \{b}\nblank a: 1..10\nblank b: 1..200\n"
@@ -110,4 +112,48 @@ test "a sample never misses an answer that dominates, and never says so of one t
 test "a sample settles any share that's far from half" {
   expect sampled_verdict(each(1, 250, 400), 2500).starts_with("No answer dominates.")
   expect sampled_verdict(each(600, 750, 1000), 2500).starts_with("Warning: one answer dominates.")
+}
+
+// Returns none if the file is refused for a repeat.
+fn accepted(lines: [Str]) -> Catalog? {
+  catalog = Catalog.new(exercise_file.read(lines.join("\n")))
+  repeats.check(catalog) catch repeats.Repeat(_) { return none }
+  catalog
+}
+
+// What the report's table says would come back without this line.
+fn back_if_dropped(text: Str, line: Int) -> Text? {
+  rows = text.lines().map(row => row.words().list())
+  copy (try rows.first_where(row => row.size > 4 and row[0] == "{line}"))[3]
+}
+
+test "dropping any line does just what the report says, and the advice is the best there is" {
+  has_terms = each(false, true)
+  var needed = 0, figures = 0
+  for seed in 0..600 {
+    sample = if has_terms { Sample.with_terms(seed) } else { Sample.with_hidden_blanks(seed) }
+
+    // These often keep versions from reading the same, and sometimes leave none.
+    wanted = ["a < c", "b != 0 and d != 0", "a * c != 0", "b >= d", "p > 0", "a = b", "c > 99"]
+    file = sample.file()
+      + "require: {wanted[seed % 7]}\nrequire: {wanted[seed / 7 % 5]}\n"
+      + (if seed % 10 == 0 { `wording: {p}1/1{p}` } else { "" })
+    lines = file.lines()
+    catalog = accepted(lines) else continue
+    text = report(catalog)
+    var most = 0
+    for at, line in lines {
+      if not line.starts_with("require") and not line.starts_with("mistake") { continue }
+      gain = accepted(lines[..at] + lines[at + 1..])?.count().sub(catalog.count()).to_int()
+      expect (file, back_if_dropped(text, at + 1)) == (file, gain.map(n => "{n}") else "needed")
+      most = max(most, gain else 0)
+      if gain is none { needed += 1 } else if gain != 0 { figures += 1 }
+    }
+
+    expect text.contains("bring back the most: {most}.") == (most > 0)
+    expect text.contains("bring back the most") == (most > 0)
+    expect not text.contains("checked")
+  }
+
+  expect needed >= 50 and figures >= 50
 }
