@@ -51,6 +51,8 @@ This is examples/ladder.txt:
 *Rejects* is how many combinations break a line, whatever the other lines say, so those figures
 overlap. A combination that has no answer counts against the answer's line alone, as does one whose
 answer is irrational. *Back if dropped* is how many more versions there would be without that line.
+It says `needed` if two versions would then read the same, which gets a file refused. The advice treats
+such a line as bringing nothing back.
 
 ## Working backwards
 You can pick the solution first, and work out the numbers to print with `let`. This is

@@ -88,6 +88,15 @@ pub fn Blank.value(self, index: Int) -> Number {
   panic("a blank's size is the sum of its runs' sizes")
 }
 
+// The same blank with just `size` of its values, from the one at `first`.
+pub fn Blank.narrowed(self, first: Int, size: Count) -> Blank {
+  require 0 <= first <= @size - size
+
+  if size == @size { return self }
+  runs = List.filled_by(size, at => Run { first: @value(first + at), step: Number.of(1), size: 1 })
+  Blank { name: @name, size, runs, style: @style }
+}
+
 pub fn Blank.text(self, value: Number) -> Text {
   match @style {
     :places(places) => value.decimal_text(places) else panic("steps add no decimal places")

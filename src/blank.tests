@@ -23,6 +23,12 @@ test "values are printed as they were written" {
   expect values("1/3..1 by 1/3, 1.5") == "1/3 2/3 1 3/2"
 }
 
+test "a narrowed blank has a stretch of the values, printed as they were" {
+  blank = parsed("-1..0 by 0.5, 2, 7..9").narrowed(1, 4)
+  expect List.filled_by(blank.size, at => blank.text(blank.value(at)))
+    == ["-0.5", "0.0", "2.0", "7.0"]
+}
+
 test "a wide range isn't listed" {
   blank = parsed("1..9223372036854775807")
   expect blank.size == Int.max_value()

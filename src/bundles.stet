@@ -11,6 +11,10 @@ import ./split { Group }
 // The positions of the groups' parts, and the lets that their clues are worked out with.
 pub data Bundle { parts: BitSet = BitSet.new(), lets: BitSet = BitSet.new() }
 
+pub fn Bundle.of_all(catalog: Catalog) -> Bundle {
+  Bundle { parts: BitSet.new().complement(catalog.parts.size) }
+}
+
 pub fn Bundle.of_blanks(catalog: Catalog, blanks: Set<Size>) -> Bundle {
   var bundle = Bundle {}
   for at, part in catalog.parts {

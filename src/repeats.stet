@@ -4,7 +4,6 @@
 // to one bundle, so those are searched apart. Terms are the exception, and the groups that they
 // tangle are searched again together. Hashes only say which questions to compare.
 import big { Integer }
-import bitset { BitSet }
 import parallel
 import splitmix
 import xxh
@@ -45,8 +44,7 @@ pub fn check(catalog: Catalog, effort: Effort = Effort {}, announce: fn(Group, I
   if catalog.count().is_zero() { return }
   exercise = catalog.exercise
   if exercise.wording.may_blur(exercise.lets) {
-    everything = Bundle { parts: BitSet.new().complement(catalog.parts.size) }
-    return Search.new(catalog, everything, :text, effort).run(announce)
+    return Search.new(catalog, Bundle.of_all(catalog), :text, effort).run(announce)
   }
 
   all_clues = exercise.clues()
@@ -55,7 +53,6 @@ pub fn check(catalog: Catalog, effort: Effort = Effort {}, announce: fn(Group, I
     Search.new(catalog, bundle, :clues(clues), effort).run(announce)
   }
 
-  if not exercise.wording.has_terms() { return }
   for tangle in tangles.find(catalog) {
     search = Search.new(catalog, tangle, :text, effort)
     search.try_near_zero()

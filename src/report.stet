@@ -4,17 +4,20 @@ import unicode
 import ./catalog { Catalog }
 import ./commonest { Commonest }
 import ./costs { Cost }
+import ./drops { Drops }
 import ./sheet
 
 pub fn report(catalog: Catalog) -> Text {
   total = costs.combinations(catalog)
   usable = catalog.count()
-  ranked = ranked_costs(catalog)
+  by_rule = costs.of_rules(catalog)
+  dropped = drops.find(catalog, by_rule)
+  ranked = ranked_costs(by_rule)
   sections = [
     "Usable versions: {with_commas(usable)} of {with_commas(total)} ({percent(usable, total)})\n",
     group_table(catalog),
-    cost_table(ranked, total),
-    costliest(ranked),
+    cost_table(ranked, dropped, total),
+    costliest(ranked, dropped),
     commonest.find(catalog).map(found => answer_share(found, usable)) else "",
   ]
 
@@ -52,8 +55,8 @@ fn group_table(catalog: Catalog) -> Text {
 
 // The costliest comes first, and ties go by line. A let or the answer is left out if it always has
 // a value.
-fn ranked_costs(catalog: Catalog) -> List<Cost> {
-  var ranked = costs.of_rules(catalog)
+fn ranked_costs(by_rule: [Cost]) -> List<Cost> {
+  var ranked = copy by_rule
   ranked.retain(cost => cost.regained is not none or not cost.rejected.is_zero())
   ranked.sort_by(cost => cost.source.line)
   ranked.sort_with((a, b) => a.rejected.compare(b.rejected) > 0)
@@ -64,15 +67,16 @@ fn rule_text(cost: Cost) -> Text {
   if cost.regained is none { "{cost.source.text} (has no exact value)" } else { cost.source.text }
 }
 
-fn cost_table(ranked: [Cost], total: Integer) -> Text {
+fn cost_table(ranked: [Cost], dropped: Drops, total: Integer) -> Text {
   if ranked.is_empty() { return "" }
   var rows: List<List<Text>> = [["Line", "Rejects", "Share", "Back if dropped", "Rule"]]
   for cost in ranked {
+    is_needed = dropped.needed.has(cost.source.line)
     rows.push([
       "{cost.source.line}",
       with_commas(cost.rejected),
       percent(cost.rejected, total),
-      cost.regained.map(with_commas) else "-",
+      if is_needed { "needed" } else { cost.regained.map(with_commas) else "-" },
       rule_text(cost),
     ])
   }
@@ -80,13 +84,14 @@ fn cost_table(ranked: [Cost], total: Integer) -> Text {
   unicode.format_table(rows, [:right, :right, :right, :right])
 }
 
-fn costliest(ranked: [Cost]) -> Text {
+fn costliest(ranked: [Cost], dropped: Drops) -> Text {
   worst = ranked.first() else return ""
   if worst.rejected.is_zero() { return "" }
 
   // The rule that rejects the most may bring little back, if others reject the same combinations.
   var best_line = 0, most = Integer.from_int(0)
   for cost in ranked {
+    if dropped.needed.has(cost.source.line) { continue }
     if cost.regained is some(regained) and regained.compare(most) > 0 {
       (best_line, most) = (cost.source.line, regained)
     }

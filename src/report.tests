@@ -130,7 +130,7 @@ fn back_if_dropped(text: Str, line: Int) -> Text? {
 test "dropping any line does just what the report says, and the advice is the best there is" {
   has_terms = each(false, true)
   var needed = 0, figures = 0
-  for seed in 0..600 {
+  for seed in 0..900 {
     sample = if has_terms { Sample.with_terms(seed) } else { Sample.with_hidden_blanks(seed) }
 
     // These often keep versions from reading the same, and sometimes leave none.

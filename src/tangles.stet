@@ -12,10 +12,17 @@ import ./signs { Known }
 import ./survey
 
 // No part is in two, and a clue's bundle is all in one or in none.
-pub fn find(catalog: Catalog) -> List<Bundle> {
+pub fn find(catalog: Catalog) -> List<Bundle> { tangles_of(catalog, doubts(catalog)) }
+
+// The tangles that there could be under any mistakes and conditions.
+pub fn possible(catalog: Catalog) -> List<Bundle> {
+  tangles_of(catalog, doubts_by_ranges(catalog.exercise))
+}
+
+fn tangles_of(catalog: Catalog, in_doubt: [Mentions]) -> List<Bundle> {
   of_clues = bundles.of_clues(catalog)
   var tangles = List<Bundle>()
-  for doubted in doubts(catalog, of_clues) {
+  for doubted in in_doubt {
     var tangle = Bundle.of_blanks(catalog, blanks_involved(catalog.exercise, doubted))
     tangle.absorb(of_clues)
     bundles.merge(edit tangles, tangle)
@@ -24,16 +31,22 @@ pub fn find(catalog: Catalog) -> List<Bundle> {
   tangles
 }
 
+fn doubts_by_ranges(exercise: Exercise) -> List<Mentions> {
+  require exercise.has_sound_names()
+
+  if not exercise.wording.has_terms() { return [] }
+  exercise.wording.doubts(exercise.blanks, exercise.lets, signs.of_names(exercise))
+}
+
 // A bundle is only gone through if its blanks' ranges leave one of its names in doubt, and a clue
 // or a check has it gone through anyway.
-fn doubts(catalog: Catalog, of_clues: [Bundle]) -> List<Mentions> {
+fn doubts(catalog: Catalog) -> List<Mentions> {
   require catalog.exercise.has_sound_names()
 
   exercise = catalog.exercise
-  var known = signs.of_names(exercise)
-  by_ranges = exercise.wording.doubts(exercise.blanks, exercise.lets, known)
+  by_ranges = doubts_by_ranges(exercise)
   if by_ranges.is_empty() { return [] }
-  var tried = copy of_clues
+  var known = signs.of_names(exercise), tried = bundles.of_clues(catalog)
   for at, part in catalog.parts {
     if part.group.checks.is_empty() { continue }
     bundles.merge(edit tried, Bundle { parts: BitSet.of([at]) })
