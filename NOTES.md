@@ -10,7 +10,7 @@
 6. Arithmetic is exact, and nothing about a version is decided by an approximation, however large the
    numbers get. Nothing is rounded unless I ask, or the key says "about".
 7. A file that meets no irrational square root keeps the count and the versions' numbers that it had
-   before such roots had values, if it's still accepted, and as far as rule 13 allows.
+   before such roots had values, if it's still accepted.
 8. No two versions of an accepted file read the same.
 9. Each number printed in a question is exactly the value that its answer key was worked out from.
 10. A file with no `let` keeps the output, the versions' numbers and the speed that it had before lets.
@@ -18,11 +18,17 @@
 12. Terms change no version's number or key, and a file with no terms keeps its output and its speed.
 13. Two accepted files that differ only in their wording give each number the same values and key, and
     draw the same batches. The numbers are those under a wording that only lists every blank.
+14. Dropping a line that the report has checked, and gives a figure for, leaves an accepted file with
+    exactly that many more versions.
+
+Rules 7, 10 and 12 give way to rules 11, 13 and 14, and to README.md's rules for a value's brackets.
 
 ## Other rules
 - An answer dominates when more than half of the usable versions have it, and there are at least two.
 - The line that throws away the most is the one that the most combinations break, however few would
   come back without it. If lines tie, the report names the earliest.
+- A line is also named as not checked for repeats if the file would stop at a huge power without it, or
+  be too large to search. That can happen even to a line that brings nothing back.
 - A formula with no value rejects the version even on the side of an `or` that isn't needed. So
   `b = 0 or whole(a/b)` rejects b = 0.
 - Two batches may share a version, since nothing is saved between runs.

@@ -52,7 +52,7 @@ This is examples/ladder.txt:
 overlap. A combination that has no answer counts against the answer's line alone, as does one whose
 answer is irrational. *Back if dropped* is how many more versions there would be without that line.
 It says `needed` if two versions would then read the same, which gets a file refused. The advice treats
-such a line as bringing nothing back.
+such a line as bringing nothing back. In a large file, some lines may go [unchecked](#how-large-it-can-be).
 
 ## Working backwards
 You can pick the solution first, and work out the numbers to print with `let`. This is
@@ -78,7 +78,7 @@ examples/roots.txt:
 
 A blank may be left out of the wording if a `let` that's shown depends on it, directly or through other
 lets. But if two usable versions would read the same, every command refuses the file. Without its last
-line, this one gets:
+line, which the report calls `needed`, this one gets:
 
     variants: two versions would read the same, one with r = 2, s = 3 and one with r = 3, s = 2:
     Find the larger root of x^2 - 5x + 6 = 0.
@@ -221,6 +221,17 @@ terms could be mistaken for each other, as like terms can if each is sometimes 0
 searched together for repeats. A repeat among their values nearest to 0 is found at once. Otherwise
 every combination is tried: 64 million take about 20 seconds and 650 MB, and a billion are very slow.
 
+To find out whether a line is `needed`, the report counts and searches again without it, but only the
+groups where it could let in a repeat. **It spends at most five million combinations on that, for all
+the lines together,** which takes a second or two. A combination counts once for the count and once for
+each search, and each try costs 100 more. If the lines with formulas have over 200 characters in all,
+the limit is lower in proportion, and there a power also counts for its digits when the blanks are at
+their largest. It first tries each line on the 1,000 combinations nearest to 0, which finds most needed
+lines however wide the blanks are. Then it tries them in full, with the smallest jobs first. Any line
+that's left keeps its figure and may be advised, and the report names it:
+
+    Line 7 wasn't checked for repeats, so the file may be refused if you drop it.
+
 ## What's proved, and what's tested
 **Proved,** for every exercise once it has been read:
 - **The count is exact.** The numbers from 1 to the count pair off, one to one, with the combinations
@@ -245,8 +256,9 @@ every combination is tried: 64 million take about 20 seconds and 650 MB, and a b
   mistakes come to. The question and the key are made from the same blanks and lets, and each `let` is
   what its formula gives. Every question gets a key, unless you ask for `--no-answers`, when none does.
 - **A term's coefficient is worth exactly its value,** as when -1 becomes a minus with no number. Only
-  a `{+…}` term that's 0 has none. The rest of "a printed term is worth its value times its tail" is only
-  tested: writing the `+` or `-`, the number and the brackets, and refusing a tail that's a sum.
+  a `{+…}` term that's 0, and isn't taken to be part of something more, has none. The rest of "a printed
+  term is worth its value times its tail" is only tested: writing the `+` or `-`, the number and the
+  brackets, telling whether it's part of something more, and refusing a tail that's a sum.
 
 **Where the proofs stop**
 - They start from the blanks and formulas as they were read, and end at the count and the values that
@@ -267,6 +279,8 @@ file is refused for a repeat only after both questions have been written out and
 - Reading the file and the command line, including which values a range stands for.
 - Each line's cost, the commonest answer, and the warning about it. For this, long answers are told
   apart by their SHA-256 digests.
+- Which lines are `needed`, and that dropping any other line that was checked leaves an accepted file
+  with as many more versions as the report says.
 - The printed text: putting each value in its place in the wording, its terms, its brackets and "about".
 - That no two versions of an accepted file read the same: the search for repeats misses none.
 - Which blanks are linked, and so which number each version gets, and that the wording has no say in it.

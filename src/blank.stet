@@ -94,6 +94,11 @@ pub fn Blank.narrowed(self, first: Int, size: Count) -> Blank {
 
   if size == @size { return self }
   runs = List.filled_by(size, at => Run { first: @value(first + at), step: Number.of(1), size: 1 })
+  prove every at in 1..size { runs[at - 1].exact(0).is_below(runs[at].first.exact()) } by {
+    @values_rise(first + at - 1, first + at)
+    run_starts_at_first(runs[at - 1])
+  }
+
   Blank { name: @name, size, runs, style: @style }
 }
 

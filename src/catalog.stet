@@ -21,7 +21,10 @@ pub type Catalog {
   }
 
 // `announce` gets each group and its size before any is tried, and again after a second split.
-pub fn Catalog.new(exercise: Exercise, announce: fn(Group, Int) = say_nothing) -> Catalog {
+pub fn Catalog.new<E>(
+  exercise: Exercise,
+  announce: fn(Group, Int) fails E = say_nothing,
+) -> Catalog {
   claim if succeeds { result.exercise == exercise }
 
   surveyed(exercise, :assume_fractions, announce) catch survey.WrongAssumption(_) {
@@ -33,7 +36,7 @@ pub fn Catalog.new(exercise: Exercise, announce: fn(Group, Int) = say_nothing) -
 
 pub fn say_nothing(_group: Group, _combinations: Int) {}
 
-fn surveyed(exercise: Exercise, roots: Roots, announce: fn(Group, Int)) -> Catalog {
+fn surveyed<E>(exercise: Exercise, roots: Roots, announce: fn(Group, Int) fails E) -> Catalog {
   claim if succeeds { result.exercise == exercise }
 
   plan = split.split(exercise, roots)

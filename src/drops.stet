@@ -2,29 +2,70 @@
 //
 // A line is tried by loading the exercise without it. Only some groups are *at stake*, so the other
 // groups' blanks are held to one usable combination.
+import big { Integer }
+import ./blank { Count }
 import ./bundles { Bundle }
 import ./catalog { Catalog }
 import ./costs { Cost }
 import ./exercise { Exercise }
-import ./repeats
+import ./lengths
+import ./number { PowerTooLarge }
+import ./radix
+import ./repeats { Window }
+import ./survey
 import ./tangles
 
-// The numbers of the lines.
-pub data Drops { needed: Set<Int> = Set() }
+// The numbers of the lines. Those that weren't checked are in rising order.
+pub data Drops { needed: Set<Int> = Set(), unchecked: List<Int> = [] }
+
+// All the trials together go through at most `combinations`, which takes about a second. If the
+// formulas are longer than `formula_length`, each takes longer, so it's fewer in proportion.
+pub data Effort {
+  combinations: Int = 5_000_000,
+  formula_length: Count = 200,
+  combinations_near_zero: Count = 1000,
+}
+
+// Loading an exercise takes about as long as this many combinations, however few it has.
+const cost_of_loading = 100
 
 // `costs` has one for each of the catalog's rules, in their order.
-pub fn find(catalog: Catalog, costs: [Cost]) -> Drops {
-  var drops = Drops {}
-  for trial in trials(catalog, costs) {
-    repeats.check(Catalog.new(trial.exercise(catalog))) catch repeats.Repeat(_) {
-      drops.needed.add(trial.line)
+pub fn find(catalog: Catalog, costs: [Cost], effort: Effort = Effort {}) -> Drops {
+  var drops = Drops {}, pending = trials(catalog, costs)
+  if pending.is_empty() { return drops }
+
+  // The smallest go first, and then those that the advice is likeliest to name.
+  pending.sort_with((a, b) => a.regained.compare(b.regained) > 0)
+  pending.sort_with((a, b) => a.size.compare(b.size) < 0)
+  length = max(lengths.of_formulas(catalog), effort.formula_length)
+  var budget = Budget { left: effort.combinations * effort.formula_length / length }
+
+  // A line that's needed nearly always shows it among the values nearest to 0.
+  for limit in [some(effort.combinations_near_zero), none] {
+    for trial in replace(edit pending, []) {
+      is_whole = limit.map(most => trial.size.compare(Integer.from_int(most)) <= 0) else true
+      match trial.run(catalog, if is_whole { none } else { limit }, edit budget) {
+        :repeat => drops.needed.add(trial.line)
+        :no_repeat if is_whole => {}
+        :no_repeat | :given_up => pending.push(trial)
+      }
     }
   }
 
+  drops.unchecked = pending.map(trial => trial.line).sorted()
   drops
 }
 
-data Trial { line: Int, stake: Bundle }
+type Budget { left: Int }
+type OverBudget {}
+
+fn Budget.spend(edit self, combinations: Int) {
+  if combinations > @left { fail OverBudget {} }
+  @left -= combinations
+}
+
+// `size` is how many combinations the groups at stake have together.
+data Trial { line: Int, regained: Integer, stake: Bundle, size: Integer }
 
 // Leaves out the lines that have nothing at stake.
 fn trials(catalog: Catalog, costs: [Cost]) -> List<Trial> {
@@ -50,7 +91,9 @@ fn trials(catalog: Catalog, costs: [Cost]) -> List<Trial> {
       if bundle.meets(changed) { stake.parts.add_all(bundle.parts) }
     }
 
-    if not stake.parts.is_empty() { found.push(Trial { line: cost.source.line, stake }) }
+    if stake.parts.is_empty() { continue }
+    size = radix.product(stake.joined(catalog).sizes(catalog.exercise))
+    found.push(Trial { line: cost.source.line, regained, stake, size })
   }
 
   found
@@ -74,7 +117,32 @@ fn parts_with(catalog: Catalog, rule: Size) -> Bundle {
   bundle
 }
 
-fn Trial.exercise(self, catalog: Catalog) -> Exercise {
+type Outcome = repeat | no_repeat | given_up
+
+// With a limit, only that many of the combinations at stake are tried.
+fn Trial.run(self, catalog: Catalog, limit: Count?, edit budget: Budget) -> Outcome {
+  {
+    budget.spend(cost_of_loading)
+    without = Catalog.new(@exercise(catalog, limit), (group, size) => {
+      if not group.checks.is_empty() { budget.spend(size) }
+    })
+
+    // This search's own look near 0 would be outside the budget.
+    repeats.check(
+      without,
+      repeats.Effort { combinations_near_zero: 1 },
+      (_, size) => budget.spend(size),
+    )
+    Outcome.no_repeat
+  } catch e {
+    match e {
+      repeats.Repeat(_) => :repeat
+      OverBudget(_) | survey.TooManyCombinations(_) | PowerTooLarge(_) => :given_up
+    }
+  }
+}
+
+fn Trial.exercise(self, catalog: Catalog, limit: Count?) -> Exercise {
   var exercise = copy catalog.exercise
   exercise.mistakes.retain(mistake => mistake.source.line != @line)
   exercise.requirements.retain(requirement => requirement.source.line != @line)
@@ -83,6 +151,14 @@ fn Trial.exercise(self, catalog: Catalog) -> Exercise {
     for wheel, index in part.group.indexes(catalog.exercise, part.survey.usable.position(0)) {
       edit blank = exercise.blanks[part.group.blanks[wheel]]
       blank = blank.narrowed(index, 1)
+    }
+  }
+
+  if limit is some(most) {
+    free = @stake.joined(catalog).blanks
+    window = Window.near_zero(free.map(at => catalog.exercise.blanks[at]), most)
+    for wheel, at in free {
+      exercise.blanks[at] = exercise.blanks[at].narrowed(window.firsts[wheel], window.widths[wheel])
     }
   }
 

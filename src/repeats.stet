@@ -7,7 +7,7 @@ import big { Integer }
 import parallel
 import splitmix
 import xxh
-import ./blank { Count }
+import ./blank { Blank, Count }
 import ./bundles { Bundle, Sieve }
 import ./catalog { Catalog, say_nothing }
 import ./exercise { Exercise }
@@ -40,7 +40,11 @@ pub data Effort {
 
 // Fails with a Repeat if there is one. `announce` gets each bundle's blanks and its size before
 // it's searched.
-pub fn check(catalog: Catalog, effort: Effort = Effort {}, announce: fn(Group, Int) = say_nothing) {
+pub fn check<E>(
+  catalog: Catalog,
+  effort: Effort = Effort {},
+  announce: fn(Group, Int) fails E = say_nothing,
+) {
   if catalog.count().is_zero() { return }
   exercise = catalog.exercise
   if exercise.wording.may_blur(exercise.lets) {
@@ -107,12 +111,7 @@ fn hidden_last(group: Group, legible: Set<Size>) -> Group {
 // those are compared first, in case the tangle is too wide to go through.
 fn Search.try_near_zero(self) {
   blanks = @order.blanks.map(at => @exercise.blanks[at])
-  (widths, count) = even_widths(@order.sizes(@exercise), @effort.combinations_near_zero)
-  firsts = List.filled_by(blanks.size, wheel => {
-    centered = signs.count_negatives(blanks[wheel]) - (widths[wheel] - 1) / 2
-    centered.clamp(0, blanks[wheel].size - widths[wheel])
-  })
-
+  Window { firsts, widths, count } = Window.near_zero(blanks, @effort.combinations_near_zero)
   var seen = Map<Text, List<Number>>(), values = copy @usable_values
   for step in 0..count {
     var indexes = radix.digits(Integer.from_int(step), widths)
@@ -123,6 +122,19 @@ fn Search.try_near_zero(self) {
     if seen.get(question) is some(earlier) { fail @repeat(earlier, values) }
     seen[question] = values
   }
+}
+
+// A few values in a row for each of some blanks, and how many combinations those have.
+pub data Window { firsts: List<Int>, widths: List<Int>, count: Int }
+
+pub fn Window.near_zero(blanks: [Blank], limit: Count) -> Window {
+  (widths, count) = even_widths(blanks.map(blank => Int(blank.size)), limit)
+  firsts = List.filled_by(blanks.size, wheel => {
+    centered = signs.count_negatives(blanks[wheel]) - (widths[wheel] - 1) / 2
+    centered.clamp(0, blanks[wheel].size - widths[wheel])
+  })
+
+  Window { firsts, widths, count }
 }
 
 // Returns a width up to each size, and their product, which is at most `limit`.
@@ -145,7 +157,7 @@ fn even_widths(sizes: [Int], limit: Count) -> (List<Int>, Int) {
 data Pass { start: Int, end: Int, block_size: Int, divisor: Int, remainder: Int }
 
 // A round has whole blocks. One that's too large to keep all its hashes takes several passes.
-fn Search.run(self, announce: fn(Group, Int)) {
+fn Search.run<E>(self, announce: fn(Group, Int) fails E) {
   as_written = Group { blanks: @order.blanks.sorted() }
   size = survey.combinations(@exercise, as_written)
   announce(as_written, size)

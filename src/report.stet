@@ -17,7 +17,7 @@ pub fn report(catalog: Catalog) -> Text {
     "Usable versions: {with_commas(usable)} of {with_commas(total)} ({percent(usable, total)})\n",
     group_table(catalog),
     cost_table(ranked, dropped, total),
-    costliest(ranked, dropped),
+    costliest(ranked, dropped) + unchecked(dropped.unchecked),
     commonest.find(catalog).map(found => answer_share(found, usable)) else "",
   ]
 
@@ -104,6 +104,18 @@ fn costliest(ranked: [Cost], dropped: Drops) -> Text {
   }
 
   "Line {worst.source.line} throws away the most: {rule_text(worst)}\n{advice}\n"
+}
+
+fn unchecked(lines: [Int]) -> Text {
+  last = lines.last() else return ""
+  others = lines[..lines.size - 1].map(line => "{line}").join(", ")
+  subject = if others.is_empty() {
+    "Line {last} wasn't"
+  } else {
+    "Lines {others} and {last} weren't"
+  }
+
+  "{subject} checked for repeats, so the file may be refused if you drop {if others.is_empty() { "it" } else { "one" }}.\n"
 }
 
 fn answer_share(found: Commonest, usable: Integer) -> Text {

@@ -157,3 +157,23 @@ test "dropping any line does just what the report says, and the advice is the be
 
   expect needed >= 50 and figures >= 50
 }
+
+test "a line that would take too long to check keeps its figure and its advice, and is named" {
+  lines = [
+    `wording: y {+a x} {+b x}`,
+    "blank a: 0, 1000..2000",
+    "blank b: 0, 3000..1000000000",
+    "answer: a",
+    "require: a != 0",
+  ]
+  text = report(accepted(lines) else panic("a is never 0"))
+  expect back_if_dropped(text, 5) == "999,997,002"
+  expect text.contains("""
+    Dropping line 5 would bring back the most: 999,997,002.
+    Line 5 wasn't checked for repeats, so the file may be refused if you drop it.
+
+    No answer
+    """)
+  expect unchecked([5, 6, 9])
+    == "Lines 5, 6 and 9 weren't checked for repeats, so the file may be refused if you drop one.\n"
+}

@@ -128,6 +128,27 @@ answer: x
 require: a * d != b * c
 END
 expect_equal "$(timeout 10 "$PROGRAM" count equations)" $(((6561 - 209) * 19 * 19))
+expect_equal "$("$PROGRAM" report equations | grep -c ' needed  require: a . d != b . c$')" 1
+
+# Prints how many milliseconds this command takes.
+time_of() {
+  start=$(date +%s%N)
+  "$PROGRAM" "$@" > out
+  echo $((($(date +%s%N) - start) / 1000000))
+}
+
+# Trying each of 60 lines in full would take 60 times as long as the count.
+{
+  printf 'wording: {b} {c}\nblank r: 1..1000\nblank s: 1..1000\nlet b: r + s\nlet c: r * s\n'
+  printf 'answer: s\nrequire: r < s\n'
+  for n in $(seq 101 160); do echo "require: r != $n"; done
+} > many
+counting=$(time_of count many)
+reporting=$(time_of report many)
+[ "$reporting" -le $((10 * counting + 2000)) ] ||
+  { echo "the report took $reporting ms, and the count $counting"; exit 1; }
+expect_equal "$(grep -c ' needed  require: r < s$' out)" 1
+expect_equal "$(grep -c "^Lines 8, 9, .* and 67 weren't checked for repeats" out)" 1
 
 # The one repeat among ten million versions is found.
 printf 'wording: {c}\nblank x: 0..10000000\nlet c: mod(x, 10000000)\nanswer: x\n' > rare
