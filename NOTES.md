@@ -1,5 +1,11 @@
 # Notes
 
+## Open questions
+- Does rule 13 outrank "counting gets no slower"? They clash for one rare kind of file. If a shown `let`
+  with a hidden blank can be an irrational root times 0, as in `k * sqrt(h)`, the listed wording's numbers
+  link every other such product too, even `y * sqrt(x)` where x is always a square. Those blanks are then
+  tried together, as they always were under that wording. Rule 13 wins for now.
+
 ## Rules that must always hold
 1. A student who makes a listed mistake never gets the right answer, whatever roots the formulas have.
 2. No version divides by zero, even in a `let`, or breaks one of my conditions, whatever roots the

@@ -150,10 +150,10 @@ and 2 for a bad file, a bad command line or a full disk.
 A version keeps its number until you change the blanks or the formulas. The wording has no say in it,
 so a copy with a hint has the same numbers, keys and batches as the handout.
 
-**Some files are renumbered this once,** by the release of January 2027: those whose wording hides a
-blank, or has only digits and `/` after a `let` and before the next value, as in `{p}1/1{q}`. They now
-have the numbers that they'd have if the wording only listed every blank. So if you printed a handout
-from such a file before then, print it again along with its key.
+**Some files are renumbered this once,** by the change of January 2027. It can happen if the wording
+hides a blank, or has only digits and `/` between a `let` and the next value, as in `{p}1/1{q}`. Every
+file now has the numbers that it had under a wording that only lists its blanks. So if you printed a
+handout from such a file before then, print it again along with its key.
 
 ## The exercise's file
 Lines may come in any order. `#` starts a comment, except in the wording or a mistake's name.
@@ -216,10 +216,10 @@ apart. That takes about as long as counting them would if they were linked, and 
 hidden blanks alone have tens of millions of combinations. Beyond that, they're gone through once for
 every 33 million of those, so a billion are very slow.
 
-`{a x^2} {+b x} {+c}` is counted at once, however wide its blanks are. But if
-terms could be mistaken for each other, as like terms can if each is sometimes 0, then their blanks are
-searched together for repeats. A repeat among their values nearest to 0 is found at once. Otherwise
-every combination is tried: 64 million take about 20 seconds and 650 MB, and a billion are very slow.
+`{a x^2} {+b x} {+c}` is counted at once, however wide its blanks are. But if terms could be mistaken
+for each other, as like terms can if each is sometimes 0, then their blanks are searched together for
+repeats. A repeat among their values nearest to 0 is found at once. Otherwise every combination is
+tried: 64 million take about 20 seconds and 650 MB, and a billion are very slow.
 
 To find out whether a line is `needed`, the report counts and searches again without it, but only the
 groups where it could let in a repeat. **It spends at most five million combinations on that, for all
