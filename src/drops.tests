@@ -81,3 +81,17 @@ test "a huge power that only a dropped line would let in doesn't stop the report
     """)
     == Drops { unchecked: [5] }
 }
+
+test "a huge power at the values nearest to 0 uses up none of the limit" {
+  // Either line's search would take over half of it, and only the first line lets in the power.
+  file = """
+    wording: y \{+a x} \{+b x}, \{c}
+    blank a: -9..9
+    blank b: 0, 1000..1999
+    let c: (1 + 10^42 * floor(1 / (1 + a^2)))^10000
+    answer: a
+    require: a != 0
+    require: a != 5
+    """
+  expect found_in(file, Effort { combinations: 30_000 }) == Drops { unchecked: [6] }
+}

@@ -818,3 +818,176 @@ test "nor one that keeps like terms apart" with scenarios {
 
     """)
 }
+
+const sweets = """
+  wording: Share \{n} sweets among \{k} children.
+  blank n: 6..12
+  blank k: 2..4
+  answer: n / k
+  mistake subtracted: n - k
+  require: whole(answer)
+  """
+
+test "a seed draws the same batch from one release to the next" with scenarios {
+  expect_output("batch in 7 --seed 3", sweets, """
+    Version 1
+    Share 6 sweets among 2 children.
+      Answer: 3
+      Mistake (subtracted): 4
+
+    Version 3
+    Share 8 sweets among 2 children.
+      Answer: 4
+      Mistake (subtracted): 6
+
+    Version 6
+    Share 10 sweets among 2 children.
+      Answer: 5
+      Mistake (subtracted): 8
+
+    Version 9
+    Share 12 sweets among 4 children.
+      Answer: 3
+      Mistake (subtracted): 8
+
+    Version 4
+    Share 8 sweets among 4 children.
+      Answer: 2
+      Mistake (subtracted): 4
+
+    Version 8
+    Share 12 sweets among 3 children.
+      Answer: 4
+      Mistake (subtracted): 9
+
+    Version 5
+    Share 9 sweets among 3 children.
+      Answer: 3
+      Mistake (subtracted): 6
+
+    """)
+}
+
+test "a refusal for too few versions says how many there are" with scenarios {
+  with_exercise(sweets, () => {
+    expect run_command("batch in 10")
+      == failure(1, "can't make a batch of 10: the exercise has 9 usable versions")
+    expect run_command("show in 1 10")
+      == failure(1, "there's no version 10: the exercise has 9 usable versions")
+  })
+}
+
+test "a blank's values print in lowest terms, with no leading zeros" with scenarios {
+  exercise = """
+    wording: Take \{f} of \{m} minutes.
+    blank m: 05..10 by 05
+    blank f: 6/8, 2/4
+    answer: f * m
+    """
+  expect_output("show in 1 2 3 4 --no-answers", exercise, """
+    Version 1
+    Take 1/2 of 5 minutes.
+
+    Version 2
+    Take 3/4 of 5 minutes.
+
+    Version 3
+    Take 1/2 of 10 minutes.
+
+    Version 4
+    Take 3/4 of 10 minutes.
+
+    """)
+}
+
+test "the report charges each let and the answer, across independent groups" with scenarios {
+  exercise = """
+    wording: Use \{a}, \{b} and \{c}.
+    blank a: 0..3
+    blank b: 0..2
+    blank c: 1..5
+    let p: q / a
+    let q: 6 / b
+    require: a != 3
+    answer: min(c, 3) * (c - 1) / (c - 1)
+    """
+  expect_output("report in", exercise, """
+    Usable versions: 16 of 60 (26.7%)
+
+    Independent groups  Combinations  Usable
+    a                              4       2
+    b                              3       2
+    c                              5       4
+
+    Line  Rejects  Share  Back if dropped  Rule
+       6       20  33.3%                -  let q: 6 / b (has no exact value)
+       5       10  16.7%                -  let p: q / a (has no exact value)
+       7        8  13.3%                8  require: a != 3
+       8        6  10.0%                -  answer: min(c, 3) * (c - 1) / (c - 1) (has no exact value)
+
+    Line 6 throws away the most: let q: 6 / b (has no exact value)
+    Dropping line 7 would bring back the most: 8.
+
+    Warning: one answer dominates. It's 3 in 12 of the 16 versions (75.0%).
+
+    """)
+}
+
+test "the report names a line that it couldn't check for repeats" with scenarios {
+  exercise = """
+    wording: Simplify y \{+a x} \{+b x}.
+    blank a: 0, 100..199
+    blank b: 0, 1000..100000998
+    answer: a
+    require: a != 0
+    """
+  expect_output("report in", exercise, """
+    Usable versions: 10,000,000,000 of 10,100,000,000 (99.0%)
+
+    Independent groups  Combinations       Usable
+    a                            101          100
+    b                    100,000,000  100,000,000
+
+    Line      Rejects  Share  Back if dropped  Rule
+       5  100,000,000   1.0%      100,000,000  require: a != 0
+
+    Line 5 throws away the most: require: a != 0
+    Dropping line 5 would bring back the most: 100,000,000.
+    Line 5 wasn't checked for repeats, so the file may be refused if you drop it.
+
+    No answer dominates. The commonest is 100, in 100,000,000 of the 10,000,000,000 versions (1.0%).
+
+    """)
+}
+
+test "the refusal of like terms names the two versions that swap them" with scenarios {
+  exercise = """
+    wording: Simplify y \{+a x} \{+b x}.
+    blank a: 0..3
+    blank b: 0, 3
+    answer: a + b
+    """
+  with_exercise(exercise, () => {
+    expect run_command("count in") == failure(2, """
+      two versions would read the same, one with a = 0, b = 3 and one with a = 3, b = 0:
+      Simplify y + 3x.
+      """)
+  })
+}
+
+test "lets whose fractions blur into the same text are refused" with scenarios {
+  exercise = """
+    wording: Read \{p}1/1\{q} aloud.
+    blank a: 1, 11/12
+    blank b: 21/13, 3
+    let p: a
+    let q: b
+    answer: a + b
+    """
+  with_exercise(exercise, () => {
+    expect run_command("count in") == failure(2, """
+      two versions would read the same, one with a = 11/12, b = 3 and one with a = 1, b = 21/13:
+      Read 11/121/13 aloud.
+      """)
+  })
+}
