@@ -6,10 +6,10 @@ import bitset { BitSet }
 import ./catalog { Catalog, Part }
 import ./exercise { Exercise }
 import ./formula { Mentions }
-import ./split { Group }
+import ./odometer
 
 // The positions of the groups' parts, and the lets that their clues are worked out with.
-pub data Bundle { parts: BitSet = BitSet.new(), lets: BitSet = BitSet.new() }
+pub data Bundle { parts: BitSet = BitSet.new(), clue_lets: BitSet = BitSet.new() }
 
 pub fn Bundle.of_all(catalog: Catalog) -> Bundle {
   Bundle { parts: BitSet.new().complement(catalog.parts.size) }
@@ -31,7 +31,7 @@ pub fn Bundle.absorb(edit self, others: [Bundle]) {
   for other in others {
     if not @meets(other) { continue }
     @parts.add_all(other.parts)
-    @lets.add_all(other.lets)
+    @clue_lets.add_all(other.clue_lets)
   }
 }
 
@@ -48,24 +48,31 @@ pub fn of_clues(catalog: Catalog) -> List<Bundle> {
   for clue in catalog.exercise.clues().iter() {
     var behind = Mentions { lets: BitSet.of([clue]) }
     catalog.exercise.add_dependencies(edit behind)
-    merge(edit bundles, Bundle { ..Bundle.of_blanks(catalog, behind.blanks), lets: behind.lets })
+    merge(edit bundles, Bundle {
+      ..Bundle.of_blanks(catalog, behind.blanks),
+      clue_lets: behind.lets,
+    })
   }
 
   bundles.sorted_by(bundle => bundle.parts.first_from(0) else panic("a bundle has a part"))
 }
 
-// All the bundle's blanks and lets.
-pub fn Bundle.joined(self, catalog: Catalog) -> Group {
-  claim result.has_blanks_of(catalog.exercise)
+// The blanks of all its groups, in rising order.
+pub fn Bundle.blanks(self, catalog: Catalog) -> List<Size> {
+  claim odometer.are_wheels(result, catalog.exercise)
 
-  var blanks = Set<Size>(), lets = copy @lets
-  for at in @parts.list() {
-    blanks.extend(catalog.parts[at].group.blanks)
-    lets.add_all(catalog.parts[at].group.lets)
-  }
+  var own = Set<Size>()
+  for at in @parts.list() { own.extend(catalog.parts[at].group.blanks) }
 
   all_blanks = List.filled_by(catalog.exercise.blanks.size, at => Size(at))
-  Group { blanks: all_blanks.filter(at => blanks.has(at)), lets }
+  all_blanks.filter(at => own.has(at))
+}
+
+// The lets that its clues or its groups' checks are worked out with.
+pub fn Bundle.all_lets(self, catalog: Catalog) -> BitSet {
+  var lets = copy @clue_lets
+  for at in @parts.list() { lets.add_all(catalog.parts[at].group.lets) }
+  lets
 }
 
 // Says which of a bundle's combinations are usable. It leaves out the parts that reject nothing.
@@ -76,7 +83,7 @@ pub type Sieve { members: List<Member> }
 data Member { part: read Part, strides: List<Int> }
 
 // `order` has the bundle's blanks, in any order.
-pub fn Sieve.new(catalog: Catalog, bundle: Bundle, order: Group) -> Sieve {
+pub fn Sieve.new(catalog: Catalog, bundle: Bundle, order: [Size]) -> Sieve {
   from catalog
 
   var members = List<Member>()
@@ -89,7 +96,7 @@ pub fn Sieve.new(catalog: Catalog, bundle: Bundle, order: Group) -> Sieve {
   Sieve { members }
 }
 
-fn Member.new(part: Part, order: Group, exercise: Exercise) -> Member {
+fn Member.new(part: Part, order: [Size], exercise: Exercise) -> Member {
   from part
 
   var strides = Map<Size, Int>(), stride = 1
@@ -98,7 +105,7 @@ fn Member.new(part: Part, order: Group, exercise: Exercise) -> Member {
     stride *= exercise.blanks[at].size
   }
 
-  Member { part, strides: order.blanks.map(at => strides.get(at) else 0) }
+  Member { part, strides: order.map(at => strides.get(at) else 0) }
 }
 
 // `indexes` says which of its values each blank has, in the sieve's order.

@@ -12,6 +12,8 @@ test "a shown let bundles its blanks if it tells more about a hidden one" {
     answer: unseen
     """)
   catalog = Catalog.new(exercise)
-  expect catalog.parts.map(part => part.group.names(exercise)) == ["a", "b", "x", "y", "z"]
-  expect of_clues(catalog).map(bundle => bundle.joined(catalog).names(exercise)) == ["a, x", "y, z"]
+  expect catalog.parts.map(part => exercise.names_of(part.group.blanks))
+    == ["a", "b", "x", "y", "z"]
+  expect of_clues(catalog).map(bundle => exercise.names_of(bundle.blanks(catalog)))
+    == ["a, x", "y, z"]
 }

@@ -2,6 +2,7 @@
 import big { Integer }
 import ./exercise { Exercise, Source, Version }
 import ./number { Number, all_exact }
+import ./odometer
 import ./radix
 import ./rational { Rational }
 import ./split { Group, Roots }
@@ -40,7 +41,7 @@ fn surveyed<E>(exercise: Exercise, roots: Roots, announce: fn(Group, Int) fails 
   claim if succeeds { result.exercise == exercise }
 
   plan = split.split(exercise, roots)
-  for group in plan.groups { announce(group, survey.combinations(exercise, group)) }
+  for group in plan.groups { announce(group, survey.combinations(exercise, group.blanks)) }
 
   // A wrong assumption wastes all the work before it, so the groups that make one go first.
   early = plan.groups.map(group => {
@@ -109,7 +110,7 @@ fn Catalog.values(self, number: Integer) -> List<Number> {
     }
 
     spec before = all_exact(values)
-    @parts[at].group.fill(edit values, @exercise, position)
+    odometer.fill(@parts[at].group.blanks, edit values, @exercise, position)
     prove every done in 0..at {
       @parts[done].group.position_of(all_exact(values), @exercise) == positions[done]
     } by {

@@ -5,6 +5,7 @@ import ./catalog { Catalog }
 import ./formula { Mentions }
 import ./lets
 import ./number { Fingerprint, Number }
+import ./odometer
 import ./radix
 
 // The answer can depend on many groups, whose combinations are too many to go through together.
@@ -61,7 +62,12 @@ pub fn find(catalog: Catalog, effort: Effort = Effort {}) -> Commonest? {
 
     for at, rank in ranks {
       part = catalog.parts[parts[at]]
-      part.group.fill(edit scope.blanks, exercise, part.survey.usable.position(rank))
+      odometer.fill(
+        part.group.blanks,
+        edit scope.blanks,
+        exercise,
+        part.survey.usable.position(rank),
+      )
     }
 
     lets.work_out(exercise.lets, needed.lets, edit scope)

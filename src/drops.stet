@@ -10,6 +10,7 @@ import ./costs { Cost }
 import ./exercise { Exercise }
 import ./lengths
 import ./number { PowerTooLarge }
+import ./odometer
 import ./radix
 import ./repeats { Window }
 import ./survey
@@ -92,7 +93,7 @@ fn trials(catalog: Catalog, costs: [Cost]) -> List<Trial> {
     }
 
     if stake.parts.is_empty() { continue }
-    size = radix.product(stake.joined(catalog).sizes(catalog.exercise))
+    size = radix.product(odometer.sizes(stake.blanks(catalog), catalog.exercise))
     found.push(Trial { line: cost.source.line, regained, stake, size })
   }
 
@@ -104,7 +105,7 @@ fn trials(catalog: Catalog, costs: [Cost]) -> List<Trial> {
 fn may_untangle(catalog: Catalog, rule: Size, of_terms: [Bundle]) -> Bool {
   changed = parts_with(catalog, rule)
   of_terms.any(tangle => tangle.meets(changed))
-    and not changed.joined(catalog).lets.is_empty()
+    and not changed.all_lets(catalog).is_empty()
     and not catalog.count().is_zero()
 }
 
@@ -148,14 +149,15 @@ fn Trial.exercise(self, catalog: Catalog, limit: Count?) -> Exercise {
   exercise.requirements.retain(requirement => requirement.source.line != @line)
   for at, part in catalog.parts {
     if @stake.parts.has(at) or part.survey.usable.count == 0 { continue }
-    for wheel, index in part.group.indexes(catalog.exercise, part.survey.usable.position(0)) {
+    first_usable = part.survey.usable.position(0)
+    for wheel, index in odometer.indexes_at(part.group.blanks, catalog.exercise, first_usable) {
       edit blank = exercise.blanks[part.group.blanks[wheel]]
       blank = blank.narrowed(index, 1)
     }
   }
 
   if limit is some(most) {
-    free = @stake.joined(catalog).blanks
+    free = @stake.blanks(catalog)
     window = Window.near_zero(free.map(at => catalog.exercise.blanks[at]), most)
     for wheel, at in free {
       exercise.blanks[at] = exercise.blanks[at].narrowed(window.firsts[wheel], window.widths[wheel])

@@ -45,6 +45,11 @@ pub spec fn Exercise.index_of(self, values: [Rational], blank: Int) -> Int {
   }
 }
 
+// The names of the blanks at these places, as in "a, b".
+pub fn Exercise.names_of(self, blanks: [Size]) -> Text {
+  blanks.map(at => @blanks[at].name).join(", ")
+}
+
 pub fn Exercise.smallest_values(self) -> List<Number> {
   claim @is_combination(all_exact(result))
 

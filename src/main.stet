@@ -68,11 +68,11 @@ fn load(file: cli.File) -> Catalog {
   var noted = Set<Text>()
   loaded = Catalog.new(exercise, (group, size) => {
     if size < slow_combinations or group.checks.is_empty() { return }
-    note_slow_work(group.names(exercise), size, edit noted)
+    note_slow_work(exercise.names_of(group.blanks), size, edit noted)
   })
 
-  repeats.check(loaded, announce: (group, size) => {
-    if size >= slow_combinations { note_slow_work(group.names(exercise), size, edit noted) }
+  repeats.check(loaded, announce: (blanks, size) => {
+    if size >= slow_combinations { note_slow_work(exercise.names_of(blanks), size, edit noted) }
   })
 
   loaded

@@ -1,23 +1,10 @@
-// A group's combinations have positions from 0, and the last blank changes fastest.
+// What a combination's position in a group says about the group's checks.
 part of split
 
-pub spec fn Group.bases(self, exercise: Exercise) -> [Int] {
-  @blanks.map(at => Int(exercise.blanks.get(at)?.size else 1))
-}
-
-pub spec fn Group.size(self, exercise: Exercise) -> Int { radix.product_of(@bases(exercise)) }
-
-pub spec fn Group.indexes_of(self, values: [Rational], exercise: Exercise) -> [Int] {
-  claim radix.are_digits(result, @bases(exercise))
-
-  @blanks.map(at => exercise.index_of(values, at))
-}
+pub spec fn Group.size(self, exercise: Exercise) -> Int { odometer.size(@blanks, exercise) }
 
 pub spec fn Group.position_of(self, values: [Rational], exercise: Exercise) -> Int {
-  claim 0 <= result < @size(exercise)
-
-  radix.digits_have_a_number(@indexes_of(values, exercise), @bases(exercise))
-  radix.value_of(@indexes_of(values, exercise), @bases(exercise))
+  odometer.position_of(@blanks, values, exercise)
 }
 
 pub spec fn Group.passes(self, values: [Rational], exercise: Exercise) -> Bool? {
@@ -31,8 +18,9 @@ pub proof fn Group.position_settles(self, a: [Rational], b: [Rational], exercise
   claim every at in @blanks { a[at] == b[at] }
   claim @passes(a, exercise) == @passes(b, exercise)
 
-  (a_indexes, b_indexes) = (@indexes_of(a, exercise), @indexes_of(b, exercise))
-  radix.digits_are_unique(a_indexes, b_indexes, @bases(exercise))
+  a_indexes = odometer.indexes_of(@blanks, a, exercise)
+  b_indexes = odometer.indexes_of(@blanks, b, exercise)
+  radix.digits_are_unique(a_indexes, b_indexes, odometer.bases(@blanks, exercise))
 
   @blanks_settle_lets(a, b, exercise, exercise.lets.size)
   exercise.answer.formula.depends_only_on_mentions(exercise.given(a), exercise.before_answer(a))
@@ -101,71 +89,4 @@ pub proof fn Group.ignores_stale_values(
       check.condition.depends_only_on_mentions(stale, fresh)
     }
   }
-}
-
-pub fn Group.sizes(self, exercise: Exercise) -> List<Int> {
-  claim result == @bases(exercise)
-
-  @blanks.map(at => Int(exercise.blanks[at].size))
-}
-
-// Returns which of its values each blank has, in the combination at this position.
-pub fn Group.indexes(self, exercise: Exercise, position: Int) -> List<Int> {
-  radix.digits(Integer.from_int(position), @sizes(exercise))
-}
-
-// Sets the group's blanks to the combination at this position.
-pub fn Group.fill(self, edit values: [Number], exercise: Exercise, position: Int) {
-  proved require @has_blanks_of(exercise) and exercise.is_combination(all_exact(values))
-  claim exercise.is_combination(all_exact(values))
-  claim @indexes_of(all_exact(values), exercise) == @indexes(exercise, position)
-  claim if 0 <= position < @size(exercise) { @position_of(all_exact(values), exercise) == position }
-  claim every at in 0..values.size { @blanks.has(at) or values[at] == (old values)[at] }
-
-  indexes = @indexes(exercise, position)
-  for wheel, index in indexes {
-    invariant exercise.is_combination(all_exact(values))
-    invariant every done in 0..wheel {
-      exercise.index_of(all_exact(values), @blanks[done]) == indexes[done]
-    }
-
-    invariant every other in 0..values.size {
-      @blanks.has(other) or values[other] == (old values)[other]
-    }
-
-    at = @blanks[wheel]
-    values[at] = exercise.blanks[at].value(index)
-  }
-
-  prove @indexes_of(all_exact(values), exercise) == indexes
-}
-
-// Moves on to the next combination, as an odometer does.
-pub fn Group.advance(self, edit indexes: [Int], edit values: [Number], exercise: Exercise) {
-  spec next = @position_of(all_exact(old values), exercise) + 1
-  proved require @has_blanks_of(exercise) and exercise.is_combination(all_exact(values))
-  proved require indexes == @indexes_of(all_exact(values), exercise)
-  claim exercise.is_combination(all_exact(values))
-  claim indexes == @indexes_of(all_exact(values), exercise)
-  claim if next < @size(exercise) { @position_of(all_exact(values), exercise) == next }
-
-  spec bases = @bases(exercise)
-  for wheel, at in reverse @blanks {
-    invariant exercise.is_combination(all_exact(values))
-    invariant indexes == @indexes_of(all_exact(values), exercise)
-    invariant every left in 0..wheel { indexes[left] == (old indexes)[left] }
-    invariant every done in wheel..bases.size {
-      indexes[done] == 0 and (old indexes)[done] == bases[done] - 1
-    }
-
-    blank = exercise.blanks[at]
-    indexes[wheel] = if indexes[wheel] + 1 == blank.size { 0 } else { indexes[wheel] + 1 }
-    values[at] = blank.value(indexes[wheel])
-    if indexes[wheel] != 0 {
-      proof radix.carry_adds_one(old indexes, indexes, bases, wheel)
-      return
-    }
-  }
-
-  proof radix.full_wheels_are_last(old indexes, bases)
 }

@@ -4,19 +4,20 @@
 // to one bundle, so those are searched apart. Terms are the exception, and the groups that they
 // tangle are searched again together. Hashes only say which questions to compare.
 import big { Integer }
+import bitset { BitSet }
 import parallel
 import splitmix
 import xxh
 import ./blank { Blank, Count }
 import ./bundles { Bundle, Sieve }
-import ./catalog { Catalog, say_nothing }
+import ./catalog { Catalog }
 import ./exercise { Exercise }
 import ./formula { Scope }
 import ./lets
 import ./number { Number, PowerTooLarge, all_exact }
+import ./odometer
 import ./radix
 import ./signs
-import ./split { Group }
 import ./survey
 import ./tangles
 
@@ -43,7 +44,7 @@ pub data Effort {
 pub fn check<E>(
   catalog: Catalog,
   effort: Effort = Effort {},
-  announce: fn(Group, Int) fails E = say_nothing,
+  announce: fn([Size], Int) fails E = say_nothing,
 ) {
   if catalog.count().is_zero() { return }
   exercise = catalog.exercise
@@ -53,7 +54,7 @@ pub fn check<E>(
 
   all_clues = exercise.clues()
   for bundle in bundles.of_clues(catalog) {
-    clues = bundle.lets.list().filter(let => all_clues.has(let))
+    clues = bundle.clue_lets.list().filter(let => all_clues.has(let))
     Search.new(catalog, bundle, :clues(clues), effort).run(announce)
   }
 
@@ -64,6 +65,8 @@ pub fn check<E>(
   }
 }
 
+pub fn say_nothing(_blanks: [Size], _combinations: Int) {}
+
 type Hashed = text | clues(List<Size>)
 
 // A search of a bundle. It goes through the combinations with the hidden blanks changing fastest,
@@ -73,51 +76,51 @@ type Search {
   sieve: Sieve,
   effort: Effort,
   hashed: Hashed,
-  order: Group,
-  hidden: Group,
+  order: List<Size>,
+  hidden: List<Size>,
+  // The sieve has the checks' verdicts already, so only the clues' lets need working out.
+  clue_lets: BitSet,
   // The other groups' blanks keep these values.
   usable_values: List<Number>,
 }
-  claim @order.has_blanks_of(@exercise) and @exercise.is_combination(all_exact(@usable_values))
+  claim odometer.are_wheels(@order, @exercise)
+    and @exercise.is_combination(all_exact(@usable_values))
 
 fn Search.new(catalog: Catalog, bundle: Bundle, take hashed: Hashed, effort: Effort) -> Search {
   exercise = catalog.exercise
   legible = if hashed is :text { Set<Size>() } else { exercise.wording.shown().blanks }
-  order = hidden_last(Group { ..bundle.joined(catalog), lets: bundle.lets }, legible)
+  order = hidden_last(bundle.blanks(catalog), legible)
   Search {
     exercise: catalog.exercise,
     sieve: Sieve.new(catalog, bundle, order),
     effort,
     hashed,
-    hidden: Group { blanks: order.blanks.filter(at => not legible.has(at)) },
+    hidden: order.filter(at => not legible.has(at)),
+    clue_lets: bundle.clue_lets,
     order,
     usable_values: catalog.version(Integer.from_int(1)).values,
   }
 }
 
-fn hidden_last(group: Group, legible: Set<Size>) -> Group {
+fn hidden_last(blanks: [Size], legible: Set<Size>) -> List<Size> {
   claim every exercise: Exercise {
-    if group.has_blanks_of(exercise) { result.has_blanks_of(exercise) }
+    if odometer.are_wheels(blanks, exercise) { odometer.are_wheels(result, exercise) }
   }
 
-  Group {
-    blanks: group.blanks.filter(at => legible.has(at))
-      + group.blanks.filter(at => not legible.has(at)),
-    lets: group.lets,
-  }
+  blanks.filter(at => legible.has(at)) + blanks.filter(at => not legible.has(at))
 }
 
 // Like terms nearly always repeat among their values nearest to 0, if they do at all. So a few of
 // those are compared first, in case the tangle is too wide to go through.
 fn Search.try_near_zero(self) {
-  blanks = @order.blanks.map(at => @exercise.blanks[at])
+  blanks = @order.map(at => @exercise.blanks[at])
   Window { firsts, widths, count } = Window.near_zero(blanks, @effort.combinations_near_zero)
   var seen = Map<Text, List<Number>>(), values = copy @usable_values
   for step in 0..count {
     var indexes = radix.digits(Integer.from_int(step), widths)
     for wheel, first in firsts { indexes[wheel] += first }
     if not @sieve.is_usable(indexes) { continue }
-    for wheel, at in @order.blanks { values[at] = blanks[wheel].value(indexes[wheel]) }
+    for wheel, at in @order { values[at] = blanks[wheel].value(indexes[wheel]) }
     question = @question(values)
     if seen.get(question) is some(earlier) { fail @repeat(earlier, values) }
     seen[question] = values
@@ -157,8 +160,8 @@ fn even_widths(sizes: [Int], limit: Count) -> (List<Int>, Int) {
 data Pass { start: Int, end: Int, block_size: Int, divisor: Int, remainder: Int }
 
 // A round has whole blocks. One that's too large to keep all its hashes takes several passes.
-fn Search.run<E>(self, announce: fn(Group, Int) fails E) {
-  as_written = Group { blanks: @order.blanks.sorted() }
+fn Search.run<E>(self, announce: fn([Size], Int) fails E) {
+  as_written = @order.sorted()
   size = survey.combinations(@exercise, as_written)
   announce(as_written, size)
   block_size = survey.combinations(@exercise, @hidden)
@@ -217,22 +220,22 @@ fn Search.for_each(
   visit: fn(Int, Int, List<Number>) fails PowerTooLarge | Repeat,
 ) {
   var scope = Scope { ..@exercise.first_scope(), blanks: @usable_values }
-  var indexes = @order.indexes(@exercise, pass.start)
-  @order.fill(edit scope.blanks, @exercise, pass.start)
+  var indexes = odometer.indexes_at(@order, @exercise, pass.start)
+  odometer.fill(@order, edit scope.blanks, @exercise, pass.start)
   for step in pass.start..pass.end {
     if @sieve.is_usable(indexes) {
       hash = Int.wrap(@hash(edit scope, step / pass.block_size) & @effort.hash_mask)
       if hash.floor_mod(pass.divisor) == pass.remainder { visit(step, hash, scope.blanks) }
     }
 
-    @order.advance(edit indexes, edit scope.blanks, @exercise)
+    odometer.advance(@order, edit indexes, edit scope.blanks, @exercise)
   }
 }
 
 // Combinations that read the same have the same hash. The block stands for the shown blanks.
 inline fn Search.hash(self, edit scope: Scope, block: Int) -> u64 {
   :clues(clues) = @hashed else return xxh.xxh64(@question(scope.blanks))
-  lets.work_out(@exercise.lets, @order.lets, edit scope)
+  lets.work_out(@exercise.lets, @clue_lets, edit scope)
   var hash = splitmix.mix(u64(block))
   for at in clues {
     value = scope.lets[at] else panic("a usable combination gives each let a value")

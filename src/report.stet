@@ -44,7 +44,7 @@ fn group_table(catalog: Catalog) -> Text {
     if part.group.blanks.is_empty() { continue }
     usable = part.survey.usable
     rows.push([
-      part.group.names(catalog.exercise),
+      catalog.exercise.names_of(part.group.blanks),
       usable.size.with_commas(),
       usable.count.with_commas(),
     ])

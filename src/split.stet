@@ -9,13 +9,13 @@
 // split *assumes* that such roots are fractions, and is given up if one turns out not to be.
 part positions, value_checks
 
-import big { Integer }
 import bitset { BitSet }
 import graph
 import ./exercise { Exercise, Mistake, Requirement, Source }
 import ./formula { Binary, Condition, Formula, Given, Mentions, Name }
 import ./lets
-import ./number { Number, all_exact }
+import ./number { Number }
+import ./odometer
 import ./radix
 import ./rational { Rational }
 import ./signs { Known }
@@ -54,10 +54,6 @@ pub data Group {
   uses_answer: Bool = false,
 }
 
-pub fn Group.names(self, exercise: Exercise) -> Text {
-  @blanks.map(at => exercise.blanks[at].name).join(", ")
-}
-
 // `rules` says where each rule was written. Checks that mention no blank have a group with none.
 pub data Split { rules: List<Source>, groups: List<Group> }
 
@@ -88,7 +84,7 @@ pub spec fn share_out(groups: [Group], blank_count: Int) -> Bool {
 
 // The group has all that its checks need, and no blank twice.
 pub spec fn Group.stands_alone(self, exercise: Exercise) -> Bool {
-  @has_blanks_of(exercise)
+  odometer.are_wheels(@blanks, exercise)
     and exercise.is_in_order()
     and (every check in @checks, name: Name {
       if check.condition.mentions(name) { @has(name, exercise) }
@@ -105,11 +101,6 @@ pub spec fn Group.has(self, name: Name, exercise: Exercise) -> Bool {
     :let(at) => @lets.has(at)
     :answer => @uses_answer
   }
-}
-
-pub spec fn Group.has_blanks_of(self, exercise: Exercise) -> Bool {
-  (every blank in @blanks { blank < exercise.blanks.size })
-    and every j in 0..@blanks.size, i in 0..j { @blanks[i] != @blanks[j] }
 }
 
 pub fn split(exercise: Exercise, roots: Roots) -> Split {
@@ -348,7 +339,9 @@ fn grouped(exercise: Exercise, checks: [Check]) -> List<Group> {
   var groups = Map<Size?, Group>()
   for blank, label in labels {
     invariant are_labeled(groups, labels[..blank])
-    invariant every _, group in groups { group.has_blanks_of(exercise) and group.checks.is_empty() }
+    invariant every _, group in groups {
+      odometer.are_wheels(group.blanks, exercise) and group.checks.is_empty()
+    }
 
     groups.get_or_insert(label, Group {}).blanks.push(blank)
   }

@@ -6,6 +6,7 @@ import ./exercise { Exercise }
 import ./formula { Scope }
 import ./lets
 import ./number { all_exact }
+import ./odometer
 import ./radix
 import ./rational { Rational }
 import ./split { Check, Group }
@@ -30,11 +31,11 @@ pub data TooManyCombinations { blanks: Text }
 // A root that was assumed to be a fraction isn't one.
 pub type WrongAssumption {}
 
-pub fn combinations(exercise: Exercise, group: Group) -> Int {
-  claim if succeeds { result == group.size(exercise) and result > 0 }
+pub fn combinations(exercise: Exercise, blanks: [Size]) -> Int {
+  claim if succeeds { result == odometer.size(blanks, exercise) and result > 0 }
 
-  radix.product(group.sizes(exercise)).to_int()
-    else fail TooManyCombinations { blanks: group.names(exercise) }
+  radix.product(odometer.sizes(blanks, exercise)).to_int()
+    else fail TooManyCombinations { blanks: exercise.names_of(blanks) }
 }
 
 // The cores share a round's pieces. Working in rounds keeps few results in memory at once.
@@ -63,7 +64,7 @@ pub fn survey(
   proved require group.stands_alone(exercise)
   claim if succeeds { are_marks_of(result.usable, group, exercise) }
 
-  size = combinations(exercise, group)
+  size = combinations(exercise, group.blanks)
   piece_size = 64 * sharing.words_per_piece
   piece_count = if group.checks.is_empty() { 0 } else { size.ceil_div(piece_size) }
   var tally = Tally.new(rule_count), rejected = List<u64>(), first = 0
@@ -163,13 +164,13 @@ fn try_piece(exercise: Exercise, group: Group, rule_count: Size, start: Int, siz
 
   var tally = Tally.new(rule_count), rejected = List.filled(size.ceil_div(64), u64(0))
   (uses_lets, answer_rule) = (group.lets.first_from(0) is not none, split.answer_rule(exercise))
-  var indexes = group.indexes(exercise, start)
+  var indexes = odometer.indexes_at(group.blanks, exercise, start)
   var scope = exercise.first_scope()
-  group.fill(edit scope.blanks, exercise, start)
+  odometer.fill(group.blanks, edit scope.blanks, exercise, start)
   proof radix.digits_are_unique(
     indexes,
-    group.indexes_of(all_exact(scope.blanks), exercise),
-    group.bases(exercise),
+    odometer.indexes_of(group.blanks, all_exact(scope.blanks), exercise),
+    odometer.bases(group.blanks, exercise),
   )
   prove every at: Size, used: Size {
     if group.has(:let(at), exercise) and exercise.refers(:let(at), :let(used)) {
@@ -182,7 +183,8 @@ fn try_piece(exercise: Exercise, group: Group, rule_count: Size, start: Int, siz
     spec values = all_exact(scope.blanks)
 
     // The odometer shows the combination at `start + offset`.
-    invariant exercise.is_combination(values) and indexes == group.indexes_of(values, exercise)
+    invariant exercise.is_combination(values)
+      and indexes == odometer.indexes_of(group.blanks, values, exercise)
     invariant if offset < size { group.position_of(values, exercise) == start + offset }
 
     invariant scope.lets.size == exercise.lets.size
@@ -206,7 +208,7 @@ fn try_piece(exercise: Exercise, group: Group, rule_count: Size, start: Int, siz
 
     if tally.count_broken_rules(group, scope, answer_rule) > 0 { set_bit(edit rejected, offset) }
 
-    group.advance(edit indexes, edit scope.blanks, exercise)
+    odometer.advance(group.blanks, edit indexes, edit scope.blanks, exercise)
   }
 
   Piece { tally, rejected }

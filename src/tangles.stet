@@ -8,6 +8,7 @@ import ./catalog { Catalog }
 import ./exercise { Exercise }
 import ./formula { Mentions }
 import ./lets
+import ./odometer
 import ./signs { Known }
 import ./survey
 
@@ -53,9 +54,9 @@ fn doubts(catalog: Catalog) -> List<Mentions> {
   }
 
   for bundle in tried {
-    group = bundle.joined(catalog)
+    (blanks, own_lets) = (bundle.blanks(catalog), bundle.all_lets(catalog))
     is_doubted = by_ranges.any(doubted => {
-      group.blanks.any(at => doubted.blanks.has(at)) or group.lets.has_any(doubted.lets)
+      blanks.any(at => doubted.blanks.has(at)) or own_lets.has_any(doubted.lets)
     })
 
     if is_doubted { find_zeros(edit known, catalog, bundle) }
@@ -66,19 +67,19 @@ fn doubts(catalog: Catalog) -> List<Mentions> {
 
 // Records which of the bundle's blanks and lets are 0 in some usable combination.
 fn find_zeros(edit known: Known, catalog: Catalog, bundle: Bundle) {
-  (exercise, group) = (catalog.exercise, bundle.joined(catalog))
-  sieve = Sieve.new(catalog, bundle, group)
-  own_lets = group.lets.list()
-  for at in group.blanks { known.blanks[at].zero = false }
+  (exercise, blanks, wanted) = (catalog.exercise, bundle.blanks(catalog), bundle.all_lets(catalog))
+  sieve = Sieve.new(catalog, bundle, blanks)
+  own_lets = wanted.list()
+  for at in blanks { known.blanks[at].zero = false }
   for at in own_lets { known.lets[at].zero = false }
 
-  var scope = exercise.first_scope(), indexes = group.indexes(exercise, 0)
-  group.fill(edit scope.blanks, exercise, 0)
-  for _ in 0..survey.combinations(exercise, group) {
-    may_have_zero = not own_lets.is_empty() or group.blanks.any(at => scope.blanks[at].is_zero())
+  var scope = exercise.first_scope(), indexes = odometer.indexes_at(blanks, exercise, 0)
+  odometer.fill(blanks, edit scope.blanks, exercise, 0)
+  for _ in 0..survey.combinations(exercise, blanks) {
+    may_have_zero = not own_lets.is_empty() or blanks.any(at => scope.blanks[at].is_zero())
     if may_have_zero and sieve.is_usable(indexes) {
-      lets.work_out(exercise.lets, group.lets, edit scope)
-      for at in group.blanks {
+      lets.work_out(exercise.lets, wanted, edit scope)
+      for at in blanks {
         if scope.blanks[at].is_zero() { known.blanks[at].zero = true }
       }
 
@@ -87,7 +88,7 @@ fn find_zeros(edit known: Known, catalog: Catalog, bundle: Bundle) {
       }
     }
 
-    group.advance(edit indexes, edit scope.blanks, exercise)
+    odometer.advance(blanks, edit indexes, edit scope.blanks, exercise)
   }
 }
 

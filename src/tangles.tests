@@ -10,7 +10,7 @@ fn tangled(wording: Str, lines: Str = "") -> List<Text> {
 
   catalog = Catalog.new(exercise_file.read(file))
   find(catalog).map(tangle => {
-    names = tangle.parts.list().map(at => catalog.parts[at].group.names(catalog.exercise))
+    names = tangle.parts.list().map(at => catalog.exercise.names_of(catalog.parts[at].group.blanks))
     names.sorted().join(", ")
   })
 }
