@@ -13,6 +13,7 @@ import ./number { PowerTooLarge }
 import ./odometer
 import ./radix
 import ./repeats { Window }
+import ./risks
 import ./survey
 import ./tangles
 
@@ -71,9 +72,8 @@ data Trial { line: Int, regained: Integer, stake: Bundle, size: Integer }
 // Leaves out the lines that have nothing at stake.
 fn trials(catalog: Catalog, costs: [Cost]) -> List<Trial> {
   of_terms = tangles.possible(catalog)
-  var at_risk = bundles.of_clues(catalog)
-  for tangle in of_terms { bundles.merge(edit at_risk, tangle) }
-  if catalog.exercise.wording.may_blur(catalog.exercise.lets) { at_risk = [Bundle.of_all(catalog)] }
+  var at_risk = List<Bundle>()
+  risks.for_each(catalog, () => of_terms, risk => bundles.merge(edit at_risk, risk.bundle))
 
   var found = List<Trial>()
   for rule, cost in costs {

@@ -1,8 +1,6 @@
 // Finds two versions that read the same, as they can when the wording hides a blank or a term.
 //
-// Two questions are the same exactly when their shown blanks and their clues are. Each clue belongs
-// to one bundle, so those are searched apart. Terms are the exception, and the groups that they
-// tangle are searched again together. Hashes only say which questions to compare.
+// Each risk's bundle is searched apart. Hashes only say which questions to compare.
 import big { Integer }
 import bitset { BitSet }
 import parallel
@@ -17,6 +15,7 @@ import ./lets
 import ./number { Number, PowerTooLarge, all_exact }
 import ./odometer
 import ./radix
+import ./risks { Risk }
 import ./signs
 import ./survey
 import ./tangles
@@ -47,27 +46,29 @@ pub fn check<E>(
   announce: fn([Size], Int) fails E = say_nothing,
 ) {
   if catalog.count().is_zero() { return }
-  exercise = catalog.exercise
-  if exercise.wording.may_blur(exercise.lets) {
-    return Search.new(catalog, Bundle.of_all(catalog), :text, effort).run(announce)
-  }
-
-  all_clues = exercise.clues()
-  for bundle in bundles.of_clues(catalog) {
-    clues = bundle.clue_lets.list().filter(let => all_clues.has(let))
-    Search.new(catalog, bundle, :clues(clues), effort).run(announce)
-  }
-
-  for tangle in tangles.find(catalog) {
-    search = Search.new(catalog, tangle, :text, effort)
-    search.try_near_zero()
-    search.run(announce)
-  }
+  all_clues = catalog.exercise.clues()
+  risks.for_each(
+    catalog,
+    () => tangles.find(catalog),
+    risk => {
+      search = Search.new(catalog, risk.bundle, Hashed.of(risk, all_clues), effort)
+      if risk.cause is :tangle { search.try_near_zero() }
+      search.run(announce)
+    },
+  )
 }
 
 pub fn say_nothing(_blanks: [Size], _combinations: Int) {}
 
+// What tells two combinations apart: their whole questions, or the values of these lets.
 type Hashed = text | clues(List<Size>)
+
+fn Hashed.of(risk: Risk, all_clues: BitSet) -> Hashed {
+  match risk.cause {
+    :blur | :tangle => :text
+    :clues => :clues(risk.bundle.clue_lets.list().filter(let => all_clues.has(let)))
+  }
+}
 
 // A search of a bundle. It goes through the combinations with the hidden blanks changing fastest,
 // so that those which could read the same are in one *block*. A *step* is a position in that order.
