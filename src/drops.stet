@@ -12,10 +12,11 @@ import ./lengths
 import ./number { PowerTooLarge }
 import ./odometer
 import ./radix
-import ./repeats { Window }
+import ./repeats
 import ./risks
 import ./survey
 import ./tangles
+import ./window { Window }
 
 // The numbers of the lines. Those that weren't checked are in rising order.
 pub data Drops { needed: Set<Int> = Set(), unchecked: List<Int> = [] }
@@ -42,19 +43,26 @@ pub fn find(catalog: Catalog, costs: [Cost], effort: Effort = Effort {}) -> Drop
   length = max(lengths.of_formulas(catalog), effort.formula_length)
   var budget = Budget { left: effort.combinations * effort.formula_length / length }
 
-  // A line that's needed nearly always shows it among the values nearest to 0.
-  for limit in [some(effort.combinations_near_zero), none] {
-    for trial in replace(edit pending, []) {
-      is_whole = limit.map(most => trial.size.compare(Integer.from_int(most)) <= 0) else true
-      match trial.run(catalog, if is_whole { none } else { limit }, edit budget) {
-        :repeat => drops.needed.add(trial.line)
-        :no_repeat if is_whole => {}
-        :no_repeat | :given_up => pending.push(trial)
-      }
+  // A line that's needed nearly always shows it among the values nearest to 0, so every line gets
+  // that cheap look before any is tried in full.
+  var unsettled = List<Trial>()
+  for trial in pending {
+    match trial.run_near_zero(catalog, effort.combinations_near_zero, edit budget) {
+      :repeat => drops.needed.add(trial.line)
+      :no_repeat => {}
+      :unsettled => unsettled.push(trial)
     }
   }
 
-  drops.unchecked = pending.map(trial => trial.line).sorted()
+  for trial in unsettled {
+    match trial.run_in_full(catalog, edit budget) {
+      :repeat => drops.needed.add(trial.line)
+      :no_repeat => {}
+      :unsettled => drops.unchecked.push(trial.line)
+    }
+  }
+
+  drops.unchecked.sort()
   drops
 }
 
@@ -118,32 +126,21 @@ fn parts_with(catalog: Catalog, rule: Size) -> Bundle {
   bundle
 }
 
-type Outcome = repeat | no_repeat | given_up
+type Outcome = repeat | no_repeat | unsettled
 
-// With a limit, only that many of the combinations at stake are tried.
-fn Trial.run(self, catalog: Catalog, limit: Count?, edit budget: Budget) -> Outcome {
-  {
-    budget.spend(cost_of_loading)
-    without = Catalog.new(@exercise(catalog, limit), (group, size) => {
-      if not group.checks.is_empty() { budget.spend(size) }
-    })
-
-    // This search's own look near 0 would be outside the budget.
-    repeats.check(
-      without,
-      repeats.Effort { combinations_near_zero: 1 },
-      (_, size) => budget.spend(size),
-    )
-    Outcome.no_repeat
-  } catch e {
-    match e {
-      repeats.Repeat(_) => :repeat
-      OverBudget(_) | survey.TooManyCombinations(_) | PowerTooLarge(_) => :given_up
-    }
-  }
+fn Trial.run_in_full(self, catalog: Catalog, edit budget: Budget) -> Outcome {
+  search(edit budget, () => @exercise(catalog))
 }
 
-fn Trial.exercise(self, catalog: Catalog, limit: Count?) -> Exercise {
+// Tries at most `limit` combinations. Finding no repeat settles nothing, unless that's all of them.
+fn Trial.run_near_zero(self, catalog: Catalog, limit: Count, edit budget: Budget) -> Outcome {
+  if @size.compare(Integer.from_int(limit)) <= 0 { return @run_in_full(catalog, edit budget) }
+  outcome = search(edit budget, () => @exercise_near_zero(catalog, limit))
+  if outcome is :repeat { :repeat } else { :unsettled }
+}
+
+// The exercise without the line, and with one usable combination for each group not at stake.
+fn Trial.exercise(self, catalog: Catalog) -> Exercise {
   var exercise = copy catalog.exercise
   exercise.mistakes.retain(mistake => mistake.source.line != @line)
   exercise.requirements.retain(requirement => requirement.source.line != @line)
@@ -156,13 +153,36 @@ fn Trial.exercise(self, catalog: Catalog, limit: Count?) -> Exercise {
     }
   }
 
-  if limit is some(most) {
-    free = @stake.blanks(catalog)
-    window = Window.near_zero(free.map(at => catalog.exercise.blanks[at]), most)
-    for wheel, at in free {
-      exercise.blanks[at] = exercise.blanks[at].narrowed(window.firsts[wheel], window.widths[wheel])
-    }
+  exercise
+}
+
+fn Trial.exercise_near_zero(self, catalog: Catalog, limit: Count) -> Exercise {
+  var exercise = @exercise(catalog)
+  free = @stake.blanks(catalog)
+  window = Window.near_zero(free.map(at => catalog.exercise.blanks[at]), limit)
+  for wheel, at in free {
+    exercise.blanks[at] = exercise.blanks[at].narrowed(window.firsts[wheel], window.widths[wheel])
   }
 
   exercise
+}
+
+// Builds an exercise, counts it and looks for a repeat, paying for each step before it's taken.
+fn search(edit budget: Budget, build: fn() -> Exercise) -> Outcome {
+  {
+    budget.spend(cost_of_loading)
+    catalog = Catalog.new(build(), (group, size) => {
+      if not group.checks.is_empty() { budget.spend(size) }
+    })
+
+    // A first look isn't announced, so comparing questions there would be outside the budget.
+    effort = repeats.Effort { first_look: :for_huge_power }
+    repeats.check(catalog, effort, (_, size) => budget.spend(size))
+    Outcome.no_repeat
+  } catch e {
+    match e {
+      repeats.Repeat(_) => :repeat
+      OverBudget(_) | survey.TooManyCombinations(_) | PowerTooLarge(_) => :unsettled
+    }
+  }
 }

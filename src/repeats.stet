@@ -6,7 +6,7 @@ import bitset { BitSet }
 import parallel
 import splitmix
 import xxh
-import ./blank { Blank, Count }
+import ./blank { Count }
 import ./bundles { Bundle, Sieve }
 import ./catalog { Catalog }
 import ./exercise { Exercise }
@@ -16,9 +16,9 @@ import ./number { Number, PowerTooLarge, all_exact }
 import ./odometer
 import ./radix
 import ./risks { Risk }
-import ./signs
 import ./survey
 import ./tangles
+import ./window { Window }
 
 // The question, and what's in the blanks of each of the two versions.
 pub data Repeat { question: Text, first: Text, second: Text }
@@ -29,9 +29,17 @@ Repeat is Shown {
   }
 }
 
+// What's looked for among a tangle's values nearest to 0, before its search is announced.
+pub type FirstLook =
+  // Like terms nearly always repeat there, if they do at all. So this many combinations are
+  // compared, in case the tangle is too wide to go through.
+  | for_repeat(Count)
+  // Nothing is compared. Only the nearest question is written, in case it can't be worked out.
+  | for_huge_power
+
 // These change the time and the memory that a search takes, but not whether it finds a repeat.
 pub data Effort {
-  combinations_near_zero: Count = 10_000,
+  first_look: FirstLook = :for_repeat(10_000),
   combinations_per_piece: Count = 4096,
   combinations_per_round: Count = 1 << 19,
   hashes_per_pass: Count = 1 << 25,
@@ -52,7 +60,7 @@ pub fn check<E>(
     () => tangles.find(catalog),
     risk => {
       search = Search.new(catalog, risk.bundle, Hashed.of(risk, all_clues), effort)
-      if risk.cause is :tangle { search.try_near_zero() }
+      if risk.cause is :tangle { search.look_near_zero() }
       search.run(announce)
     },
   )
@@ -111,50 +119,35 @@ fn hidden_last(blanks: [Size], legible: Set<Size>) -> List<Size> {
   blanks.filter(at => legible.has(at)) + blanks.filter(at => not legible.has(at))
 }
 
-// Like terms nearly always repeat among their values nearest to 0, if they do at all. So a few of
-// those are compared first, in case the tangle is too wide to go through.
-fn Search.try_near_zero(self) {
+fn Search.look_near_zero(self) {
+  match @effort.first_look {
+    :for_repeat(limit) => {
+      var seen = Map<Text, List<Number>>()
+      @for_each_near_zero(limit, (question, values) => {
+        if seen.get(question) is some(earlier) { fail @repeat(earlier, values) }
+        seen[question] = values
+      })
+    }
+    :for_huge_power => @for_each_near_zero(1, (_, _) => {})
+  }
+}
+
+// Of the combinations nearest to 0, visits each usable one, with its question and its values.
+fn Search.for_each_near_zero(
+  self,
+  limit: Count,
+  visit: fn(Text, List<Number>) fails PowerTooLarge | Repeat,
+) {
   blanks = @order.map(at => @exercise.blanks[at])
-  Window { firsts, widths, count } = Window.near_zero(blanks, @effort.combinations_near_zero)
-  var seen = Map<Text, List<Number>>(), values = copy @usable_values
+  Window { firsts, widths, count } = Window.near_zero(blanks, limit)
+  var values = copy @usable_values
   for step in 0..count {
     var indexes = radix.digits(Integer.from_int(step), widths)
     for wheel, first in firsts { indexes[wheel] += first }
     if not @sieve.is_usable(indexes) { continue }
     for wheel, at in @order { values[at] = blanks[wheel].value(indexes[wheel]) }
-    question = @question(values)
-    if seen.get(question) is some(earlier) { fail @repeat(earlier, values) }
-    seen[question] = values
+    visit(@question(values), values)
   }
-}
-
-// A few values in a row for each of some blanks, and how many combinations those have.
-pub data Window { firsts: List<Int>, widths: List<Int>, count: Int }
-
-pub fn Window.near_zero(blanks: [Blank], limit: Count) -> Window {
-  (widths, count) = even_widths(blanks.map(blank => Int(blank.size)), limit)
-  firsts = List.filled_by(blanks.size, wheel => {
-    centered = signs.count_negatives(blanks[wheel]) - (widths[wheel] - 1) / 2
-    centered.clamp(0, blanks[wheel].size - widths[wheel])
-  })
-
-  Window { firsts, widths, count }
-}
-
-// Returns a width up to each size, and their product, which is at most `limit`.
-fn even_widths(sizes: [Int], limit: Count) -> (List<Int>, Int) {
-  var widths = sizes.map(_ => 1), product = 1, earlier = 0
-  while product > earlier {
-    earlier = product
-    for at, size in sizes {
-      wider = product + product / widths[at]
-      if widths[at] == size or wider > limit { continue }
-      widths[at] += 1
-      product = wider
-    }
-  }
-
-  (widths, product)
 }
 
 // The combinations from step `start` up to `end` whose hashes leave this remainder.

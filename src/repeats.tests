@@ -10,7 +10,7 @@ fn found_in(text: Str) -> Repeat? { found(Catalog.new(exercise_file.read(text)))
 
 // This makes most hashes collide, and cuts the work as small as it goes.
 const least_effort = Effort {
-  combinations_near_zero: 1,
+  first_look: :for_huge_power,
   combinations_per_piece: 3,
   combinations_per_round: 5,
   hashes_per_pass: 4,
