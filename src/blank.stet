@@ -4,6 +4,7 @@ part proofs/runs
 import scan { Scanner }
 import ./number { Number }
 import ./rational { Rational }
+import ./style { Style }
 
 const digits = ascii_set("0123456789")
 
@@ -13,11 +14,15 @@ pub type Count = Int where it >= 1
 type Run { first: Number, step: Number, size: Count }
   claim @step.exact().top > 0
 
-// Values are printed the way that the writer wrote them.
-type Style = places(Size) | fraction
-
 // The runs rise and don't overlap, so no value appears twice.
-pub type Blank { pub readonly name: Text, pub readonly size: Count, runs: List<Run>, style: Style }
+pub type Blank {
+  pub readonly name: Text,
+  pub readonly size: Count,
+  runs: List<Run>,
+  // It's :fraction if any number was written as one, and otherwise the most places that any had.
+  // How a value was spelled isn't kept, so 2/4 prints as 1/2, and 05 as 5.
+  pub readonly style: Style,
+}
   claim @size == @runs.sum(run => run.size) and are_rising(@runs)
 
 spec fn are_rising(runs: [Run]) -> Bool {
@@ -102,17 +107,7 @@ pub fn Blank.narrowed(self, first: Int, size: Count) -> Blank {
   Blank { name: @name, size, runs, style: @style }
 }
 
-pub fn Blank.text(self, value: Number) -> Text {
-  match @style {
-    :places(places) => value.decimal_text(places) else panic("steps add no decimal places")
-    :fraction => value.fraction_text()
-  }
-}
-
-// Whether a reader could take this byte for more of a value that it follows.
-pub fn Blank.could_continue_with(self, byte: u8) -> Bool {
-  byte.is_digit() or (byte == '/' and @style is :fraction)
-}
+pub fn Blank.text(self, value: Number) -> Text { @style.text(value) }
 
 pub fn read(edit input: Scanner, name: Str) -> Blank {
   start = input.offset()

@@ -17,10 +17,11 @@ test "ranges, steps and lists" {
   expect values("10, 1..2, -2..-1") == "-2 -1 1 2 10"
 }
 
-test "values are printed as they were written" {
+test "a blank's values are all printed in one style" {
   expect values("0.50..1 by 0.25") == "0.50 0.75 1.00"
   expect values("-0.1..0.1 by 0.1, 2") == "-0.1 0.0 0.1 2.0"
   expect values("1/3..1 by 1/3, 1.5") == "1/3 2/3 1 3/2"
+  expect values("2/4, 05") == "1/2 5"
 }
 
 test "a narrowed blank has a stretch of the values, printed as they were" {

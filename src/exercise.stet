@@ -218,5 +218,5 @@ pub fn Exercise.version(self, values: List<Number>) -> Version? {
 }
 
 pub fn Exercise.question(self, version: Version) -> Text {
-  @wording.filled(@blanks, version.values, @lets, version.lets)
+  @wording.filled(version.values, version.lets)
 }

@@ -22,7 +22,7 @@ fn problem(text: Str) -> Text {
 test "a whole exercise is read" {
   exercise = read(each(speed, "\u{feff}" + speed.replace("\n", "\r\n")))
   values = [Number.of(60), Number.of(4)]
-  expect exercise.wording.filled(exercise.blanks, values)
+  expect exercise.wording.filled(values, [])
     == "A cyclist rides 60 km in 4 hours.\n  How fast is that? #1"
   expect exercise.answer.source == Source { line: 4, text: "answer: d / t" }
   expect exercise.mistakes.map(mistake => mistake.name) == ["upside down", "d - t"]

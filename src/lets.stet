@@ -7,6 +7,7 @@ import ./exercise { Source }
 import ./formula { Formula, Given, Mentions, Name, Scope }
 import ./number { Number, all_exact }
 import ./rational { Rational }
+import ./style { Style }
 
 pub type Places = Int where 0 <= it <= 10
 
@@ -27,9 +28,8 @@ pub fn Let.value(self, scope: Scope) -> Number? {
   if x.times(Number.of(10.pow(places))).is_whole() { x } else { none }
 }
 
-pub fn Let.text(self, value: Number) -> Text {
-  places = @places else return value.fraction_text()
-  value.decimal_text(places) else panic("a let's places hold its value")
+pub fn Let.style(self) -> Style {
+  if @places is some(places) { :places(places) } else { :fraction }
 }
 
 // Returns none if any let has no value.

@@ -15,7 +15,7 @@ fn let_of(text: Str, places: Places? = none) -> Let {
 
 fn printed(formula: Str, places: Places? = none) -> Text? {
   let = let_of(formula, places)
-  let.text(try let.value(Scope { blanks: [] }))
+  let.style().text(try let.value(Scope { blanks: [] }))
 }
 
 test "a plain let is a whole number, or a fraction in lowest terms" {

@@ -241,7 +241,7 @@ inline fn Search.hash(self, edit scope: Scope, block: Int) -> u64 {
 
 fn Search.question(self, values: List<Number>) -> Text {
   let_values = lets.all_values(@exercise.lets, values) else panic("the combination is usable")
-  @exercise.wording.filled(@exercise.blanks, values, @exercise.lets, let_values)
+  @exercise.wording.filled(values, let_values)
 }
 
 fn Search.repeat(self, first: List<Number>, second: [Number]) -> Repeat {

@@ -21,7 +21,7 @@ pub fn for_each<E>(
   find_tangles: fn() -> List<Bundle> fails E,
   visit: fn(Risk) fails E,
 ) {
-  if catalog.exercise.wording.may_blur(catalog.exercise.lets) {
+  if catalog.exercise.wording.may_blur() {
     return visit(Risk { cause: :blur, bundle: Bundle.of_all(catalog) })
   }
 

@@ -36,7 +36,7 @@ fn doubts_by_ranges(exercise: Exercise) -> List<Mentions> {
   require exercise.has_sound_names()
 
   if not exercise.wording.has_terms() { return [] }
-  exercise.wording.doubts(exercise.blanks, exercise.lets, signs.of_names(exercise))
+  exercise.wording.doubts(signs.of_names(exercise))
 }
 
 // A bundle is only gone through if its blanks' ranges leave one of its names in doubt, and a clue
@@ -62,7 +62,7 @@ fn doubts(catalog: Catalog) -> List<Mentions> {
     if is_doubted { find_zeros(edit known, catalog, bundle) }
   }
 
-  exercise.wording.doubts(exercise.blanks, exercise.lets, known)
+  exercise.wording.doubts(known)
 }
 
 // Records which of the bundle's blanks and lets are 0 in some usable combination.

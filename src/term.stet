@@ -2,6 +2,7 @@
 import unicode
 import ./number { Number }
 import ./rational { Rational }
+import ./style { Style }
 
 // A term that isn't signed is a first term. One that's part of more than its braces hold can't be
 // left out.
@@ -100,11 +101,10 @@ fn Term.coefficient(self, value: Number) -> Coefficient? {
   }
 }
 
-// Returns what goes before the tail, or none if the whole term is left out. `write` gives a number
-// its usual form.
-pub fn Term.head(self, value: Number, write: fn(Number) -> Text) -> Text? {
+// Returns what goes before the tail, or none if the whole term is left out.
+pub fn Term.head(self, value: Number, style: Style) -> Text? {
   coefficient = try @coefficient(value)
-  digits = coefficient.number.map(size => write(size)) else ""
+  digits = coefficient.number.map(size => style.text(size)) else ""
   has_brackets = digits.has('/') and not @tail.is_empty()
   "{coefficient.sign.symbol}{if has_brackets { "({digits})" } else { digits }}"
 }

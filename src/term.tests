@@ -1,9 +1,9 @@
 import random { Rng }
 
 // What goes before the tail for -5, -1, -1/2, 0, 1, 3/2 and 11.
-fn heads(term: Term, write: fn(Number) -> Text) -> Text {
+fn heads(term: Term, style: Style) -> Text {
   values = [-10, -2, -1, 0, 2, 3, 22].map(halves => Number.of(halves).times(number.half()))
-  values.map(value => term.head(value, write) else "gone").join("|")
+  values.map(value => term.head(value, style) else "gone").join("|")
 }
 
 test "each kind of term has its sign, its number and its brackets" {
@@ -16,7 +16,7 @@ test "each kind of term has its sign, its number and its brackets" {
     ),
     (Term { is_signed: false, tail: "x" }, "-5|-|-(1/2)|0||(3/2)|11"),
   )
-  expect heads(term, size => size.fraction_text()) == expected
+  expect heads(term, :fraction) == expected
 }
 
 test "a number keeps its places, unless it's worth 1 before a tail" {
@@ -24,7 +24,7 @@ test "a number keeps its places, unless it's worth 1 before a tail" {
     (Term { is_signed: true, tail: "" }, "- 5.0|- 1.0|- 0.5|gone|+ 1.0|+ 1.5|+ 11.0"),
     (Term { is_signed: false, tail: "x" }, "-5.0|-|-0.5|0.0||1.5|11.0"),
   )
-  expect heads(term, size => size.decimal_text(1) else panic("halves have one place")) == expected
+  expect heads(term, :places(1)) == expected
 }
 
 test "brackets pair up only with their own kind, and in order" {

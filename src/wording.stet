@@ -7,20 +7,21 @@ import ./formula { Mentions }
 import ./lets { Let }
 import ./number { Number }
 import ./signs { Known }
+import ./style { Style }
 import ./term { Term, has_paired_brackets, tail_problem }
 
 const braces = ascii_set(`{}`)
 const digits = ascii_set("0123456789")
 
 type Filling = blank(Size) | let(Size)
-data Gap { text_before: Text, filling: Filling, term: Term? }
+data Gap { text_before: Text, filling: Filling, style: Style, term: Term? }
 
 pub type Wording { gaps: List<Gap>, ending: Text }
 
 pub fn Wording.new() -> Wording { Wording { gaps: [], ending: "" } }
 
 // Adds the rest of the input as a line. A doubled brace stands for a plain one.
-pub fn Wording.read_line(edit self, edit input: Scanner, blanks: [Blank], lets: [Let] = []) {
+pub fn Wording.read_line(edit self, edit input: Scanner, blanks: [Blank], lets: [Let]) {
   if not @is_empty() { @ending.add("\n") }
   loop {
     @ending.add(input.eat_until_one_of(braces))
@@ -49,21 +50,17 @@ fn Wording.read_gap(edit self, edit input: Scanner, blanks: [Blank], lets: [Let]
     fail input.error_at(start, problem)
   }
 
-  filling = blanks.find_where(blank => blank.name == name).map(at => Filling.blank(at))
-    else lets.find_where(let => let.name == name).map(at => Filling.let(at))
-    else fail input.error_at(start, "there's no blank named {name}")
+  (filling, style) =
+    look_up(name, blanks, lets) else fail input.error_at(start, "there's no blank named {name}")
 
   // In "{a}{b}", 1 and 11 would read the same as 11 and 1, so a batch would seem to repeat.
-  if not is_signed and @gaps.last() is some(previous) {
-    (earlier, runs_on) = match previous.filling {
-      :blank(at) =>
-        (blanks[at].name, @ending.bytes.all(byte => blanks[at].could_continue_with(byte)))
-      :let(at) => (lets[at].name, @ending.bytes.all(byte => byte.is_digit()))
+  if not is_signed and @gaps.last() is some(previous) and previous.could_run_into(@ending) {
+    earlier = match previous.filling {
+      :blank(at) => blanks[at].name
+      :let(at) => lets[at].name
     }
 
-    if runs_on {
-      fail input.error_at(start, "a reader couldn't tell where {earlier} ends and {name} begins")
-    }
+    fail input.error_at(start, "a reader couldn't tell where {earlier} ends and {name} begins")
   }
 
   is_term = is_signed or tail is not none
@@ -75,8 +72,24 @@ fn Wording.read_gap(edit self, edit input: Scanner, blanks: [Blank], lets: [Let]
   @gaps.push(Gap {
     text_before: replace(edit @ending, ""),
     filling,
+    style,
     term: if is_term { Term { is_signed, tail: tail else "", is_part_of_more } } else { none },
   })
+}
+
+fn look_up(name: Str, blanks: [Blank], lets: [Let]) -> (Filling, Style)? {
+  if blanks.find_where(blank => blank.name == name) is some(at) {
+    return (Filling.blank(at), blanks[at].style)
+  }
+
+  lets.find_where(let => let.name == name).map(at => (Filling.let(at), lets[at].style()))
+}
+
+// Whether a reader could take all of this text for more of the gap's value. A / after a let is
+// allowed, and is left to `may_blur`.
+fn Gap.could_run_into(self, text: Str) -> Bool {
+  takes_slash = @filling is :blank(_) and @style is :fraction
+  text.bytes.all(byte => byte.is_digit() or (takes_slash and byte == '/'))
 }
 
 // Whether a reader would take the start of this text for more of a term that it follows.
@@ -126,12 +139,12 @@ fn names_in(gaps: [Gap]) -> Mentions {
 // Whether different values might print as the same text. A plain let can be a fraction, and then a
 // later / that doesn't give it brackets could be taken for its own. In "{p}1/1{q}", 1 and 21/13
 // read the same as 11/12 and 3.
-pub fn Wording.may_blur(self, lets: [Let]) -> Bool {
+pub fn Wording.may_blur(self) -> Bool {
   for at in 0..@gaps.size - 1 {
-    :let(which) = @gaps[at].filling else continue
+    if @gaps[at].filling is :blank(_) { continue }
     if @gaps[at + 1].is_signed() { continue }
     (between, next) = (@text_after(at), @text_after(at + 1))
-    if lets[which].places is not none or between.starts_with("/") { continue }
+    if @gaps[at].style is :places(_) or between.starts_with("/") { continue }
     if not between.bytes.all(byte => byte.is_digit() or byte == '/') { continue }
 
     // In "{p}0/{q}", the last / is always the wording's, unless another follows.
@@ -144,15 +157,12 @@ pub fn Wording.may_blur(self, lets: [Let]) -> Bool {
 pub fn Wording.has_terms(self) -> Bool { @gaps.any(gap => gap.term is not none) }
 
 // Returns the names in each stretch of the wording where different values might print the same.
-pub fn Wording.doubts(self, blanks: [Blank], lets: [Let], known: Known) -> List<Mentions> {
+pub fn Wording.doubts(self, known: Known) -> List<Mentions> {
   // Each gap has two pieces: the text that's always before it, and the rest.
   var pieces = List<Piece>()
   for at, gap in @gaps {
     pieces.push([Form { before: gap.split_before().0 }])
-    samples = gap.filling.samples(blanks, lets, known)
-    pieces.push(
-      samples.flat_map(value => gap.forms(gap.head(value, blanks, lets), @text_after(at)))
-    )
+    pieces.push(gap.samples(known).flat_map(value => gap.forms(gap.head(value), @text_after(at))))
   }
 
   pieces.push([Form { before: @ending }])
@@ -168,14 +178,14 @@ pub fn Wording.doubts(self, blanks: [Blank], lets: [Let], known: Known) -> List<
 }
 
 // Returns a value of each kind that prints in its own way.
-fn Filling.samples(self, blanks: [Blank], lets: [Let], known: Known) -> List<Number> {
-  (signs, has_fractions) = match self {
-    :blank(at) => (known.blanks[at], blanks[at].could_continue_with('/'))
-    :let(at) => (known.lets[at], lets[at].places is none)
+fn Gap.samples(self, known: Known) -> List<Number> {
+  signs = match @filling {
+    :blank(at) => known.blanks[at]
+    :let(at) => known.lets[at]
   }
 
   var sizes: List<Number> = [Number.of(1), Number.of(2)], samples = List<Number>()
-  if has_fractions { sizes.push(number.half()) }
+  if @style is :fraction { sizes.push(number.half()) }
   if signs.negative { samples.append(sizes.map(size => size.negated())) }
   if signs.zero { samples.push(Number.of(0)) }
   if signs.positive { samples.append(sizes) }
@@ -202,25 +212,19 @@ fn Wording.text_after(self, gap: Size) -> Str {
   if gap + 1 < @gaps.size { @gaps[gap + 1].text_before } else { @ending }
 }
 
-pub fn Wording.filled(
-  self,
-  blanks: [Blank],
-  values: [Number],
-  lets: [Let] = [],
-  let_values: [Number] = [],
-) -> Text {
+pub fn Wording.filled(self, blank_values: [Number], let_values: [Number]) -> Text {
   var text = ""
   for at, gap in @gaps {
     value = match gap.filling {
-      :blank(which) => values[which]
+      :blank(which) => blank_values[which]
       :let(which) => let_values[which]
     }
 
     if gap.term is none {
-      plain = gap.filling.text(value, blanks, lets)
+      plain = gap.style.text(value)
       text.add(gap.text_before)
       text.add(if needs_brackets(text, plain, @text_after(at)) { "({plain})" } else { plain })
-    } else if gap.head(value, blanks, lets) is some(head) {
+    } else if gap.head(value) is some(head) {
       text.add("{gap.text_before}{head}{gap.tail()}")
     } else {
       text.add(gap.split_before().0)
@@ -231,16 +235,9 @@ pub fn Wording.filled(
 }
 
 // Returns what's printed for the value, up to any tail, or none for a term that's left out.
-fn Gap.head(self, value: Number, blanks: [Blank], lets: [Let]) -> Text? {
-  term = @term else return @filling.text(value, blanks, lets)
-  term.head(value, size => @filling.text(size, blanks, lets))
-}
-
-fn Filling.text(self, value: Number, blanks: [Blank], lets: [Let]) -> Text {
-  match self {
-    :blank(at) => blanks[at].text(value)
-    :let(at) => lets[at].text(value)
-  }
+fn Gap.head(self, value: Number) -> Text? {
+  term = @term else return @style.text(value)
+  term.head(value, @style)
 }
 
 // Whether a value would be misread between these two texts, as in -3^2 or 8^2/3.

@@ -16,10 +16,10 @@ fn filled(text: Str) -> Text {
   var wording = Wording.new()
   for line in text.lines() {
     var input = scan.new(line)
-    wording.read_line(edit input, blanks) catch e { return "{e.column}: {e.message}" }
+    wording.read_line(edit input, blanks, []) catch e { return "{e.column}: {e.message}" }
   }
 
-  wording.filled(blanks, blanks.map(blank => blank.value(0)))
+  wording.filled(blanks.map(blank => blank.value(0)), [])
 }
 
 test "blanks are filled in" {
@@ -49,11 +49,11 @@ test "if a wording is accepted, its versions all read differently" {
   var accepted = List<Str>()
   for between in ["", "1", "11", "/", "1/", "/1", ".", ".1", "-", " "] {
     var wording = Wording.new(), input = scan.new("\{x} \{a}{between}\{b}"), texts = Set<Text>()
-    wording.read_line(edit input, blanks) catch _ { continue }
+    wording.read_line(edit input, blanks, []) catch _ { continue }
     accepted.push(between)
     for a in 0..blanks[1].size {
       for b in 0..blanks[2].size {
-        texts.add(wording.filled(blanks, [Number.of(1), blanks[1].value(a), blanks[2].value(b)]))
+        texts.add(wording.filled([Number.of(1), blanks[1].value(a), blanks[2].value(b)], []))
       }
     }
 
@@ -75,7 +75,7 @@ test "a printed formula, read back, comes to the answer in its key" {
         answer: {formula}
         """)
       version = exercise.version(exercise.smallest_values()) else continue
-      printed = exercise.wording.filled(exercise.blanks, version.values)
+      printed = exercise.question(version)
       worked = exercise_file.read("wording: x\nanswer: {printed}").version([])
       expect (printed, worked?.answer) == (printed, some(version.answer))
     }
@@ -264,7 +264,7 @@ test "wherever a term's product ends, the question comes to what it would with t
       (start, end) = ("{opening}7", closing + after)
       term = if tail.is_empty() { `{+a}` } else { "\{+a {tail}}" }
       exercise = exercise_file.read("wording: {start} {term}{end}\nblank a: {value}\nanswer: a")
-      printed = exercise.wording.filled(exercise.blanks, exercise.smallest_values())
+      printed = exercise.wording.filled(exercise.smallest_values(), [])
       meant = worth("{start} + ({value}){tail}{end}") else panic("it's a formula")
       expect (printed, worth(printed)) == (printed, some(meant))
     }
