@@ -1,5 +1,6 @@
 // A value that's printed as a textbook would print a term, such as `- 5x` for {+b x}.
 import unicode
+import ./neighbors { begins_exponent, without_spaces }
 import ./number { Number }
 import ./rational { Rational }
 import ./style { Style }
@@ -8,7 +9,25 @@ import ./style { Style }
 // left out.
 pub data Term { is_signed: Bool, tail: Text, is_part_of_more: Bool = false }
 
-pub fn has_paired_brackets(tail: Str) -> Bool {
+// `after` is the rest of the term's line, as it was written.
+pub fn Term.new(is_signed: Bool, tail: Str, after: Str) -> Term {
+  Term {
+    is_signed,
+    tail,
+    is_part_of_more: not has_paired_brackets(tail) or continues_product(after),
+  }
+}
+
+// Whether this text goes on with the product of a term that it follows. A word is taken for prose.
+fn continues_product(text: Str) -> Bool {
+  var visible = without_spaces(text)
+  next = visible.next_char() else return false
+  if next is '(' | '×' | '·' | '÷' | '√' { return true }
+  begins_word = visible.next_char() is some(second) and unicode.is_letter(second)
+  unicode.is_letter(next) and next != 'a' and not begins_word
+}
+
+fn has_paired_brackets(tail: Str) -> Bool {
   var awaited = List<Char>()
   for c in tail.chars {
     match c {
@@ -20,6 +39,23 @@ pub fn has_paired_brackets(tail: Str) -> Bool {
   }
 
   awaited.is_empty()
+}
+
+// Says what's wrong, if a term can't be followed by this text.
+pub fn problem_after(text: Str) -> Text? {
+  if not continues_term(text) { return none }
+  `all that belongs to a term goes inside its braces, as in {+b x^2}`
+}
+
+// Whether a reader would take the start of this text for more of a term that it follows.
+fn continues_term(text: Str) -> Bool {
+  var rest = text, visible = without_spaces(text)
+  next = rest.next_char() else return false
+  unicode.is_letter(next)
+    or unicode.is_digit(next)
+    or next == '('
+    or (next == '{' and not rest.starts_with(`{`))
+    or (visible.next_char() is some(c) and (c is '*' | '/' or begins_exponent(c)))
 }
 
 pub fn tail_problem(tail: Str) -> Text? {

@@ -5,10 +5,11 @@ import ./ambiguity { Form, Piece }
 import ./blank { Blank }
 import ./formula { Mentions }
 import ./lets { Let }
+import ./neighbors { is_space, needs_brackets }
 import ./number { Number }
 import ./signs { Known }
 import ./style { Style }
-import ./term { Term, has_paired_brackets, tail_problem }
+import ./term { Term }
 
 const braces = ascii_set(`{}`)
 const digits = ascii_set("0123456789")
@@ -46,7 +47,7 @@ fn Wording.read_gap(edit self, edit input: Scanner, blanks: [Blank], lets: [Let]
   }
 
   (name, tail) = inside.cut(' ')
-  if tail is some(written) and tail_problem(written) is some(problem) {
+  if tail is some(written) and term.tail_problem(written) is some(problem) {
     fail input.error_at(start, problem)
   }
 
@@ -64,16 +65,12 @@ fn Wording.read_gap(edit self, edit input: Scanner, blanks: [Blank], lets: [Let]
   }
 
   is_term = is_signed or tail is not none
-  if is_term and continues_term(input.rest) {
-    fail input.error(`all that belongs to a term goes inside its braces, as in {+b x^2}`)
-  }
-
-  is_part_of_more = not has_paired_brackets(tail else "") or continues_product(input.rest)
+  if is_term and term.problem_after(input.rest) is some(problem) { fail input.error(problem) }
   @gaps.push(Gap {
     text_before: replace(edit @ending, ""),
     filling,
     style,
-    term: if is_term { Term { is_signed, tail: tail else "", is_part_of_more } } else { none },
+    term: if is_term { Term.new(is_signed, tail else "", input.rest) } else { none },
   })
 }
 
@@ -90,28 +87,6 @@ fn look_up(name: Str, blanks: [Blank], lets: [Let]) -> (Filling, Style)? {
 fn Gap.could_run_into(self, text: Str) -> Bool {
   takes_slash = @filling is :blank(_) and @style is :fraction
   text.bytes.all(byte => byte.is_digit() or (takes_slash and byte == '/'))
-}
-
-// Whether a reader would take the start of this text for more of a term that it follows.
-fn continues_term(text: Str) -> Bool {
-  var rest = text, visible = without_spaces(text)
-  next = rest.next_char() else return false
-  unicode.is_letter(next)
-    or unicode.is_digit(next)
-    or next == '('
-    or (next == '{' and not rest.starts_with(`{`))
-    or (visible.next_char() is some(c) and (c is '*' | '/' or begins_exponent(c)))
-}
-
-fn begins_exponent(c: Char) -> Bool { c is '^' | '⁻' | '⁰' | '¹' | '²' | '³' | '⁴'..='⁹' }
-
-// Whether this text goes on with the product of a term that it follows. A word is taken for prose.
-fn continues_product(text: Str) -> Bool {
-  var visible = without_spaces(text)
-  next = visible.next_char() else return false
-  if next is '(' | '×' | '·' | '÷' | '√' { return true }
-  begins_word = visible.next_char() is some(second) and unicode.is_letter(second)
-  unicode.is_letter(next) and next != 'a' and not begins_word
 }
 
 fn Gap.is_signed(self) -> Bool { @term?.is_signed == true }
@@ -239,17 +214,3 @@ fn Gap.head(self, value: Number) -> Text? {
   term = @term else return @style.text(value)
   term.head(value, @style)
 }
-
-// Whether a value would be misread between these two texts, as in -3^2 or 8^2/3.
-fn needs_brackets(before: Str, value: Str, after: Str) -> Bool {
-  if not value.has('/') and not value.starts_with("-") { return false }
-  var left = without_spaces(before), right = without_spaces(after)
-  (previous, next) = (left.next_back(), right.next_char())
-  is_raised = next is some(c) and begins_exponent(c)
-  is_raised or (value.has('/') and (next is some('/') or previous is some('^' | '√' | '/')))
-}
-
-fn without_spaces(text: Str) -> Str { unicode.trim_where(text, is_space) }
-
-// A line break isn't one, since nothing on another line is a neighbor.
-fn is_space(c: Char) -> Bool { c.is_space() and c != '\n' }
