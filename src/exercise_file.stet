@@ -7,6 +7,7 @@ import ./formula { Mentions }
 import ./lets { Let, Places }
 import ./syntax { Names }
 import ./wording { Wording }
+import ./wording_reader { Reader }
 
 pub data Invalid { message: Text, line: Int? = none, column: Int? = none }
 
@@ -182,7 +183,8 @@ fn dependency_order(as_written: [Let]) -> List<u32> {
 fn Draft.read_wording(edit self, edit input: Scanner) {
   input.expect_token(":")
   _ = input.eat(" ")
-  @wording.read_line(edit input, @blanks, @lets)
+  reader = Reader { blanks: @blanks, lets: @lets }
+  reader.add_line(edit @wording, edit input)
 }
 
 fn Draft.read_answer(edit self, edit input: Scanner, line: Int) {

@@ -5,6 +5,7 @@
 // could be mistaken for each other, or values could blur into the text between them.
 import ./bundles { Bundle }
 import ./catalog { Catalog }
+import ./doubts
 
 pub type Cause =
   | blur    // Different values might print as the same text.
@@ -21,7 +22,7 @@ pub fn for_each<E>(
   find_tangles: fn() -> List<Bundle> fails E,
   visit: fn(Risk) fails E,
 ) {
-  if catalog.exercise.wording.may_blur() {
+  if doubts.may_blur(catalog.exercise.wording) {
     return visit(Risk { cause: :blur, bundle: Bundle.of_all(catalog) })
   }
 

@@ -5,6 +5,7 @@
 import bitset { BitSet }
 import ./bundles { Bundle, Sieve }
 import ./catalog { Catalog }
+import ./doubts
 import ./exercise { Exercise }
 import ./formula { Mentions }
 import ./lets
@@ -13,7 +14,7 @@ import ./signs { Known }
 import ./survey
 
 // No part is in two, and a clue's bundle is all in one or in none.
-pub fn find(catalog: Catalog) -> List<Bundle> { tangles_of(catalog, doubts(catalog)) }
+pub fn find(catalog: Catalog) -> List<Bundle> { tangles_of(catalog, doubts_under_rules(catalog)) }
 
 // The tangles that there could be under any mistakes and conditions.
 pub fn possible(catalog: Catalog) -> List<Bundle> {
@@ -36,12 +37,12 @@ fn doubts_by_ranges(exercise: Exercise) -> List<Mentions> {
   require exercise.has_sound_names()
 
   if not exercise.wording.has_terms() { return [] }
-  exercise.wording.doubts(signs.of_names(exercise))
+  doubts.of_terms(exercise.wording, signs.of_names(exercise))
 }
 
 // A bundle is only gone through if its blanks' ranges leave one of its names in doubt, and a clue
 // or a check has it gone through anyway.
-fn doubts(catalog: Catalog) -> List<Mentions> {
+fn doubts_under_rules(catalog: Catalog) -> List<Mentions> {
   require catalog.exercise.has_sound_names()
 
   exercise = catalog.exercise
@@ -62,7 +63,7 @@ fn doubts(catalog: Catalog) -> List<Mentions> {
     if is_doubted { find_zeros(edit known, catalog, bundle) }
   }
 
-  exercise.wording.doubts(known)
+  doubts.of_terms(exercise.wording, known)
 }
 
 // Records which of the bundle's blanks and lets are 0 in some usable combination.

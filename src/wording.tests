@@ -1,4 +1,8 @@
+// These read a wording and then print it, so they cover wording_reader and neighbors too.
+import scan
+import ./blank { Blank }
 import ./exercise_file
+import ./wording_reader { Reader }
 
 fn blank_of(name: Str, values: Str) -> Blank {
   var input = scan.new(values)
@@ -16,7 +20,9 @@ fn filled(text: Str) -> Text {
   var wording = Wording.new()
   for line in text.lines() {
     var input = scan.new(line)
-    wording.read_line(edit input, blanks, []) catch e { return "{e.column}: {e.message}" }
+    Reader { blanks, lets: [] }.add_line(edit wording, edit input) catch e {
+      return "{e.column}: {e.message}"
+    }
   }
 
   wording.filled(blanks.map(blank => blank.value(0)), [])
@@ -49,7 +55,7 @@ test "if a wording is accepted, its versions all read differently" {
   var accepted = List<Str>()
   for between in ["", "1", "11", "/", "1/", "/1", ".", ".1", "-", " "] {
     var wording = Wording.new(), input = scan.new("\{x} \{a}{between}\{b}"), texts = Set<Text>()
-    wording.read_line(edit input, blanks, []) catch _ { continue }
+    Reader { blanks, lets: [] }.add_line(edit wording, edit input) catch _ { continue }
     accepted.push(between)
     for a in 0..blanks[1].size {
       for b in 0..blanks[2].size {
