@@ -1,6 +1,6 @@
 // All the usable versions of an exercise. A version is one usable combination from each group.
 import big { Integer }
-import ./exercise { Exercise, Source, Version }
+import ./exercise { Exercise, Version }
 import ./number { Number, all_exact }
 import ./odometer
 import ./radix
@@ -11,11 +11,7 @@ import ./survivors
 
 pub data Part { group: Group, survey: Survey }
 
-pub type Catalog {
-  pub readonly exercise: Exercise,
-  pub readonly rules: List<Source>,
-  pub readonly parts: List<Part>,
-}
+pub type Catalog { pub readonly exercise: Exercise, pub readonly parts: List<Part> }
   claim split.is_split_of(@parts.map(part => part.group), @exercise)
   claim every part in @parts {
     survey.are_marks_of(part.survey.usable, part.group, @exercise)
@@ -40,26 +36,26 @@ pub fn say_nothing(_group: Group, _combinations: Int) {}
 fn surveyed<E>(exercise: Exercise, roots: Roots, announce: fn(Group, Int) fails E) -> Catalog {
   claim if succeeds { result.exercise == exercise }
 
-  plan = split.split(exercise, roots)
-  for group in plan.groups { announce(group, survey.combinations(exercise, group.blanks)) }
+  groups = split.split(exercise, roots)
+  for group in groups { announce(group, survey.combinations(exercise, group.blanks)) }
 
   // A wrong assumption wastes all the work before it, so the groups that make one go first.
-  early = plan.groups.map(group => {
+  early = groups.map(group => {
     is_assuming = group.checks.any(check => check.is_assumed)
-    if is_assuming { some(survey.survey(exercise, group, plan.rules.size)) } else { none }
+    if is_assuming { some(survey.survey(exercise, group)) } else { none }
   })
 
-  prove every at, group in plan.groups {
+  prove every at, group in groups {
     if early[at] is some(found) { survey.are_marks_of(found.usable, group, exercise) }
   }
 
-  parts = List.filled_by(plan.groups.size, at => Part {
-    group: plan.groups[at],
-    survey: early[at] else survey.survey(exercise, plan.groups[at], plan.rules.size),
+  parts = List.filled_by(groups.size, at => Part {
+    group: groups[at],
+    survey: early[at] else survey.survey(exercise, groups[at]),
   })
 
-  prove parts.map(part => part.group) == plan.groups
-  Catalog { exercise, rules: plan.rules, parts }
+  prove parts.map(part => part.group) == groups
+  Catalog { exercise, parts }
 }
 
 fn Catalog.usable_counts(self) -> List<Int> { @parts.map(part => part.survey.usable.count) }

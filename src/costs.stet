@@ -2,16 +2,16 @@
 // product of those that pass it in each group.
 import big { Integer }
 import ./catalog { Catalog }
-import ./exercise { Source }
+import ./exercise { Rule, Source }
 import ./let_costs
 import ./radix
-import ./split
 import ./survey { Survey }
 
 pub data Cost {
+  rule: Rule,
   source: Source,
   rejected: Integer,
-  // How many more versions there would be without this rule. A let or the answer can't be dropped.
+  // How many more versions there would be without this rule, if it can be dropped.
   regained: Integer?,
 }
 
@@ -19,31 +19,34 @@ fn product(catalog: Catalog, in_group: fn(Survey) -> Int) -> Integer {
   radix.product(catalog.parts.map(part => in_group(part.survey)))
 }
 
-fn with_answers(survey: Survey, answer_rule: Size) -> Int {
-  survey.with_lets() - survey.tally.breaking[answer_rule]
-}
-
 pub fn combinations(catalog: Catalog) -> Integer { product(catalog, survey => survey.usable.size) }
 
-// Returns a cost for each of the catalog's rules, in their order.
+// Returns a cost for each of `Exercise.rules`, in their order.
 pub fn of_rules(catalog: Catalog) -> List<Cost> {
-  answer_rule = split.answer_rule(catalog.exercise)
   by_lets = let_costs.rejected(catalog)
-  answered = product(catalog, survey => with_answers(survey, answer_rule))
-  List.filled_by(catalog.rules.size, rule => {
-    source = catalog.rules[rule]
-    if rule < answer_rule {
-      return Cost { source, rejected: by_lets[rule], regained: none }
-    }
-
-    if rule == answer_rule {
-      with_lets = product(catalog, survey => survey.with_lets())
-      return Cost { source, rejected: with_lets.sub(answered), regained: none }
-    }
-
-    passing =
-      product(catalog, survey => with_answers(survey, answer_rule) - survey.tally.breaking[rule])
-    without = product(catalog, survey => survey.usable.count + survey.tally.breaking_only[rule])
-    Cost { source, rejected: answered.sub(passing), regained: without.sub(catalog.count()) }
+  answered = product(catalog, survey => survey.with_answers())
+  catalog.exercise.rules().map(rule => Cost {
+    rule,
+    source: catalog.exercise.source(rule),
+    rejected: match rule {
+      :let(at) => by_lets[at]
+      :answer => product(catalog, survey => survey.with_lets()).sub(answered)
+      :mistake(_) | :requirement(_) => answered.sub(count_passing(catalog, rule))
+    },
+    regained: if rule.can_be_dropped() {
+      count_without(catalog, rule).sub(catalog.count())
+    } else {
+      none
+    },
   })
+}
+
+// How many of the combinations that have an answer obey this rule.
+fn count_passing(catalog: Catalog, rule: Rule) -> Integer {
+  product(catalog, survey => survey.with_answers() - survey.tally.breaches(rule).all)
+}
+
+// How many versions there would be without this rule.
+fn count_without(catalog: Catalog, rule: Rule) -> Integer {
+  product(catalog, survey => survey.usable.count + survey.tally.breaches(rule).alone)
 }

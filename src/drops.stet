@@ -7,7 +7,7 @@ import ./blank { Count }
 import ./bundles { Bundle }
 import ./catalog { Catalog }
 import ./costs { Cost }
-import ./exercise { Exercise }
+import ./exercise { Exercise, Rule }
 import ./lengths
 import ./number { PowerTooLarge }
 import ./odometer
@@ -32,7 +32,6 @@ pub data Effort {
 // Loading an exercise takes about as long as this many combinations, however few it has.
 const cost_of_loading = 100
 
-// `costs` has one for each of the catalog's rules, in their order.
 pub fn find(catalog: Catalog, costs: [Cost], effort: Effort = Effort {}) -> Drops {
   var drops = Drops {}, pending = trials(catalog, costs)
   if pending.is_empty() { return drops }
@@ -40,7 +39,7 @@ pub fn find(catalog: Catalog, costs: [Cost], effort: Effort = Effort {}) -> Drop
   // The smallest go first, and then those that the advice is likeliest to name.
   pending.sort_with((a, b) => a.regained.compare(b.regained) > 0)
   pending.sort_with((a, b) => a.size.compare(b.size) < 0)
-  length = max(lengths.of_formulas(catalog), effort.formula_length)
+  length = max(lengths.of_formulas(catalog.exercise), effort.formula_length)
   var budget = Budget { left: effort.combinations * effort.formula_length / length }
 
   // A line that's needed nearly always shows it among the values nearest to 0, so every line gets
@@ -84,15 +83,15 @@ fn trials(catalog: Catalog, costs: [Cost]) -> List<Trial> {
   risks.for_each(catalog, () => of_terms, risk => bundles.merge(edit at_risk, risk.bundle))
 
   var found = List<Trial>()
-  for rule, cost in costs {
+  for cost in costs {
     regained = cost.regained else continue
-    if regained.is_zero() and not may_untangle(catalog, rule, of_terms) { continue }
+    if regained.is_zero() and not may_untangle(catalog, cost.rule, of_terms) { continue }
 
     // With no usable version, nothing has been searched yet.
     changed = if catalog.count().is_zero() {
       Bundle.of_all(catalog)
     } else {
-      parts_with(catalog, rule)
+      parts_with(catalog, cost.rule)
     }
 
     var stake = Bundle {}
@@ -110,14 +109,14 @@ fn trials(catalog: Catalog, costs: [Cost]) -> List<Trial> {
 
 // Dropping a rule that brings nothing back makes no repeat. But the rule may be what shows that a
 // term's let is never 0, and without it the file could be refused as too large to search.
-fn may_untangle(catalog: Catalog, rule: Size, of_terms: [Bundle]) -> Bool {
+fn may_untangle(catalog: Catalog, rule: Rule, of_terms: [Bundle]) -> Bool {
   changed = parts_with(catalog, rule)
   of_terms.any(tangle => tangle.meets(changed))
     and not changed.all_lets(catalog).is_empty()
     and not catalog.count().is_zero()
 }
 
-fn parts_with(catalog: Catalog, rule: Size) -> Bundle {
+fn parts_with(catalog: Catalog, rule: Rule) -> Bundle {
   var bundle = Bundle {}
   for at, part in catalog.parts {
     if part.group.checks.any(check => check.rule == rule) { bundle.parts.add(at) }

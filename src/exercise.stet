@@ -23,6 +23,28 @@ pub data Exercise {
   requirements: List<Requirement>,
 }
 
+// A line that can reject a version. A let or the answer does so by having no exact value. Each
+// number is a position in the exercise's list of that kind.
+pub type Rule = let(Size) | answer | mistake(Size) | requirement(Size)
+
+pub fn Rule.can_be_dropped(self) -> Bool { self is :mistake(_) | :requirement(_) }
+
+pub fn Exercise.rules(self) -> List<Rule> {
+  List.filled_by(@lets.size, at => Rule.let(at))
+    + [Rule.answer]
+    + List.filled_by(@mistakes.size, at => Rule.mistake(at))
+    + List.filled_by(@requirements.size, at => Rule.requirement(at))
+}
+
+pub fn Exercise.source(self, rule: Rule) -> read Source {
+  match rule {
+    :let(at) => @lets[at].source
+    :answer => @answer.source
+    :mistake(at) => @mistakes[at].source
+    :requirement(at) => @requirements[at].source
+  }
+}
+
 // The blanks' values, the lets' values, the right answer, and the answer that each mistake gives.
 pub data Version {
   values: List<Number>,

@@ -1,18 +1,17 @@
 // How long an exercise's formulas are, as a rough guide to the time that one combination takes.
-import ./catalog { Catalog }
+import ./exercise { Exercise }
 import ./formula { Condition, Formula, Scope }
 import ./number { PowerTooLarge }
 
 // The characters in the formulas' lines, and in each power's value when the blanks are largest.
-pub fn of_formulas(catalog: Catalog) -> Int {
-  exercise = catalog.exercise
+pub fn of_formulas(exercise: Exercise) -> Int {
   var scope = Scope { blanks: exercise.blanks.map(blank => blank.value(blank.size - 1)) }
   for let in exercise.lets {
     scope.lets.push(let.value(scope) catch PowerTooLarge(_) { none })
   }
 
   scope.answer = exercise.answer.formula.fraction(scope) catch PowerTooLarge(_) { none }
-  catalog.rules.sum(source => source.text.char_count())
+  exercise.rules().sum(rule => exercise.source(rule).text.char_count())
     + exercise.lets.sum(let => of_powers(let.formula, scope))
     + of_powers(exercise.answer.formula, scope)
     + exercise.mistakes.sum(mistake => of_powers(mistake.formula, scope))

@@ -57,14 +57,17 @@ fn group_table(catalog: Catalog) -> Text {
 // a value.
 fn ranked_costs(by_rule: [Cost]) -> List<Cost> {
   var ranked = copy by_rule
-  ranked.retain(cost => cost.regained is not none or not cost.rejected.is_zero())
+  ranked.retain(cost => cost.rule.can_be_dropped() or not cost.rejected.is_zero())
   ranked.sort_by(cost => cost.source.line)
   ranked.sort_with((a, b) => a.rejected.compare(b.rejected) > 0)
   ranked
 }
 
 fn rule_text(cost: Cost) -> Text {
-  if cost.regained is none { "{cost.source.text} (has no exact value)" } else { cost.source.text }
+  match cost.rule {
+    :let(_) | :answer => "{cost.source.text} (has no exact value)"
+    :mistake(_) | :requirement(_) => cost.source.text
+  }
 }
 
 fn cost_table(ranked: [Cost], dropped: Drops, total: Integer) -> Text {

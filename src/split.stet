@@ -11,7 +11,7 @@ part positions, value_checks
 
 import bitset { BitSet }
 import graph
-import ./exercise { Exercise, Mistake, Requirement, Source }
+import ./exercise { Exercise, Mistake, Requirement, Rule }
 import ./formula { Binary, Condition, Formula, Given, Mentions, Name }
 import ./lets
 import ./number { Number }
@@ -20,11 +20,8 @@ import ./radix
 import ./rational { Rational }
 import ./signs { Known }
 
-// The rule that the answer must have a value. Before it, each let has the rule at its own position.
-pub fn answer_rule(exercise: Exercise) -> Size { exercise.lets.size }
-
 // If an assumed condition is false, that doesn't show whether the combination is usable.
-pub data Check { rule: Size, condition: Condition, is_assumed: Bool = false }
+pub data Check { rule: Rule, condition: Condition, is_assumed: Bool = false }
 
 // What to do about a root that would link blanks if it were irrational.
 pub type Roots = assume_fractions | link_blanks
@@ -49,13 +46,10 @@ pub spec fn verdict(checks: [Check], given: Given) -> Bool? {
 
 pub data Group {
   blanks: List<Size> = [],
-  checks: List<Check> = [],     // In the order of their rules.
+  checks: List<Check> = [],     // In the order of `Exercise.rules`.
   lets: BitSet = BitSet.new(),  // Those that the checks depend on.
   uses_answer: Bool = false,
 }
-
-// `rules` says where each rule was written. Checks that mention no blank have a group with none.
-pub data Split { rules: List<Source>, groups: List<Group> }
 
 // Each blank is in one group. A version is usable if it passes in every group, and isn't if any
 // group rejects it.
@@ -103,19 +97,15 @@ pub spec fn Group.has(self, name: Name, exercise: Exercise) -> Bool {
   }
 }
 
-pub fn split(exercise: Exercise, roots: Roots) -> Split {
+// Checks that mention no blank have a group with none.
+pub fn split(exercise: Exercise, roots: Roots) -> List<Group> {
   require exercise.has_sound_names()
-  claim is_split_of(result.groups, exercise)
-
-  rules = exercise.lets.map(let => let.source)
-    + [exercise.answer.source]
-    + exercise.mistakes.map(mistake => mistake.source)
-    + exercise.requirements.map(requirement => requirement.source)
+  claim is_split_of(result, exercise)
 
   groups = grouped(exercise, checks_of(exercise, roots, BitSet.new()))
   whole = worked_out_anyway(groups)
-  if whole.is_empty() { return Split { rules, groups } }
-  Split { rules, groups: grouped(exercise, checks_of(exercise, roots, whole)) }
+  if whole.is_empty() { return groups }
+  grouped(exercise, checks_of(exercise, roots, whole))
 }
 
 // The lets that a group both checks in parts and works out. It's quicker to check those whole, and
@@ -124,8 +114,9 @@ fn worked_out_anyway(groups: [Group]) -> BitSet {
   var found = BitSet.new(), assumed = BitSet.new()
   for group in groups {
     for check in group.checks {
-      if group.lets.has(check.rule) { found.add(check.rule) }
-      if check.is_assumed { assumed.add(check.rule) }
+      :let(at) = check.rule else continue
+      if group.lets.has(at) { found.add(at) }
+      if check.is_assumed { assumed.add(at) }
     }
   }
 
@@ -151,13 +142,11 @@ fn checks_of(exercise: Exercise, roots: Roots, whole_lets: BitSet) -> List<Check
     )
   }
 
-  plan = Plan { rule: answer_rule(exercise), roots, known: signs.of_names(exercise) }
+  plan = Plan { rule: :answer, roots, known: signs.of_names(exercise) }
   var checks = let_checks(exercise, whole_lets, plan)
   answer = exercise.answer.formula
   add_value_checks(edit checks, answer, Wanted.fraction.fraction_from(answer), plan)
-  checks
-    + mistake_checks(exercise.mistakes, plan.rule + 1)
-    + requirement_checks(exercise.requirements, plan.rule + 1 + exercise.mistakes.size)
+  checks + mistake_checks(exercise.mistakes) + requirement_checks(exercise.requirements)
 }
 
 spec fn have_values(given: Given, let_count: Size) -> Bool {
@@ -170,8 +159,8 @@ fn let_checks(exercise: Exercise, whole_lets: BitSet, take plan: Plan) -> List<C
 
   var checks = List<Check>()
   for at in 0..exercise.lets.size {
-    plan.rule = at
-    add_let_checks(edit checks, exercise, whole_lets.has(at), plan)
+    plan.rule = :let(at)
+    add_let_checks(edit checks, exercise, at, whole_lets.has(at), plan)
   }
 
   checks
@@ -186,17 +175,23 @@ spec fn are_let_checks(checks: [Check], exercise: Exercise, let_count: Size) -> 
 }
 
 // Only a let's whole value shows whether its places can hold it.
-fn add_let_checks(edit checks: List<Check>, exercise: Exercise, is_whole: Bool, plan: Plan) {
+fn add_let_checks(
+  edit checks: List<Check>,
+  exercise: Exercise,
+  at: Size,
+  is_whole: Bool,
+  plan: Plan,
+) {
   proved require exercise.is_in_order() and plan.known.holds_in(exercise)
-  proved require plan.rule < exercise.lets.size and are_let_checks(checks, exercise, plan.rule)
-  claim are_let_checks(checks, exercise, plan.rule + 1)
+  proved require at < exercise.lets.size and are_let_checks(checks, exercise, at)
+  claim are_let_checks(checks, exercise, at + 1)
 
-  let = exercise.lets[plan.rule]
+  let = exercise.lets[at]
   prove every values: List<Rational> {
     given = exercise.given(values)
     if exercise.is_combination(values) {
-      given.get(:let(plan.rule)) == let.meaning(given)
-        and (let.formula.has_its_names(given) or not have_values(given, plan.rule))
+      given.get(:let(at)) == let.meaning(given)
+        and (let.formula.has_its_names(given) or not have_values(given, at))
     }
   } by {
     if exercise.is_combination(values) {
@@ -207,11 +202,11 @@ fn add_let_checks(edit checks: List<Check>, exercise: Exercise, is_whole: Bool, 
   if let.places is none and not is_whole {
     add_value_checks(edit checks, let.formula, Wanted.fraction.fraction_from(let.formula), plan)
   } else {
-    checks.push(Check { rule: plan.rule, condition: :has_value(:let(plan.rule)) })
+    checks.push(Check { rule: plan.rule, condition: :has_value(:let(at)) })
   }
 }
 
-fn mistake_checks(mistakes: [Mistake], first_rule: Size) -> List<Check> {
+fn mistake_checks(mistakes: [Mistake]) -> List<Check> {
   claim every check in result { not check.is_assumed }
   claim every given: Given {
     if given.answer is some(right) {
@@ -222,13 +217,13 @@ fn mistake_checks(mistakes: [Mistake], first_rule: Size) -> List<Check> {
   var checks = List<Check>()
   for at, mistake in mistakes {
     condition = Condition.compare(:unequal, mistake.formula, :answer)
-    checks.push(Check { rule: first_rule + at, condition })
+    checks.push(Check { rule: :mistake(at), condition })
   }
 
   checks
 }
 
-fn requirement_checks(requirements: [Requirement], first_rule: Size) -> List<Check> {
+fn requirement_checks(requirements: [Requirement]) -> List<Check> {
   claim every check in result { not check.is_assumed }
   claim every given: Given {
     all_pass(result, given) == every each in requirements { each.condition.is_true(given) }
@@ -236,13 +231,13 @@ fn requirement_checks(requirements: [Requirement], first_rule: Size) -> List<Che
 
   var checks = List<Check>()
   for at, requirement in requirements {
-    add_parts(edit checks, first_rule + at, requirement.condition)
+    add_parts(edit checks, :requirement(at), requirement.condition)
   }
 
   checks
 }
 
-fn add_parts(edit checks: List<Check>, rule: Size, condition: Condition) {
+fn add_parts(edit checks: List<Check>, rule: Rule, condition: Condition) {
   claim if (old checks).all(check => not check.is_assumed) {
     checks.all(check => not check.is_assumed)
   }

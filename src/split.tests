@@ -4,7 +4,7 @@ import ./exercise_file
 fn groups_of(lines: Str) -> Text {
   blanks = ["a", "b", "c", "d"].map(name => "blank {name}: 1..9\nwording: \{{name}}\n").join("")
   exercise = exercise_file.read(blanks + lines)
-  names = split(exercise, :link_blanks).groups
+  names = split(exercise, :link_blanks)
     .map(group => group.blanks.map(at => exercise.blanks[at].name).join(""))
   names.filter(name => not name.is_empty()).join(" ")
 }

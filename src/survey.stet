@@ -2,7 +2,7 @@
 import bitset { BitSet }
 import parallel
 import ./blank { Count }
-import ./exercise { Exercise }
+import ./exercise { Exercise, Rule }
 import ./formula { Scope }
 import ./lets
 import ./number { all_exact }
@@ -17,13 +17,29 @@ pub data Survey { usable: Survivors, tally: Tally }
 // How many of the combinations give every let a value, as far as this group can tell.
 pub fn Survey.with_lets(self) -> Int { @usable.size - @tally.failing_lets.values().sum() }
 
+// How many of the combinations have an answer too, as far as this group can tell.
+pub fn Survey.with_answers(self) -> Int { @with_lets() - @tally.of_answer.all }
+
+// A combination in which a let fails counts against no other kind of rule, and nor does one that
+// has no answer.
 pub data Tally {
-  // How many combinations make just these lets fail. They're left out of the counts below.
+  // How many combinations make just these lets fail.
   failing_lets: Map<List<Size>, Int> = Map(),
-  // How many combinations break each rule. One with no answer counts against that rule alone.
-  breaking: List<Int>,
-  // How many break that rule and no other.
-  breaking_only: List<Int>,
+  of_answer: Breaches = Breaches {},
+  of_mistakes: List<Breaches>,
+  of_requirements: List<Breaches>,
+}
+
+// How many combinations break a rule, and how many of those break no other.
+pub data Breaches { all: Int = 0, alone: Int = 0 }
+
+pub fn Tally.breaches(self, rule: Rule) -> edit Breaches {
+  match rule {
+    :let(_) => panic("the lets that fail are tallied together")
+    :answer => @of_answer
+    :mistake(at) => @of_mistakes[at]
+    :requirement(at) => @of_requirements[at]
+  }
 }
 
 pub data TooManyCombinations { blanks: Text }
@@ -55,25 +71,20 @@ pub spec fn are_marks_of(usable: Survivors, group: Group, exercise: Exercise) ->
   }
 }
 
-pub fn survey(
-  exercise: Exercise,
-  group: Group,
-  rule_count: Size,
-  sharing: Sharing = Sharing {},
-) -> Survey {
+pub fn survey(exercise: Exercise, group: Group, sharing: Sharing = Sharing {}) -> Survey {
   proved require group.stands_alone(exercise)
   claim if succeeds { are_marks_of(result.usable, group, exercise) }
 
   size = combinations(exercise, group.blanks)
   piece_size = 64 * sharing.words_per_piece
   piece_count = if group.checks.is_empty() { 0 } else { size.ceil_div(piece_size) }
-  var tally = Tally.new(rule_count), rejected = List<u64>(), first = 0
+  var tally = Tally.new(exercise), rejected = List<u64>(), first = 0
   while first < piece_count {
     invariant are_marks(rejected, 0, min(first * piece_size, size), group, exercise)
 
     pieces = parallel.filled_by(min(sharing.pieces_per_round, piece_count - first), at => {
       start = (first + at) * piece_size
-      try_piece(exercise, group, rule_count, start, min(piece_size, size - start))
+      try_piece(exercise, group, start, min(piece_size, size - start))
     })
 
     prove every at, piece in pieces {
@@ -158,12 +169,12 @@ fn set_bit(edit words: [u64], at: Size) {
   words[at / 64] |= u64(1) << (at % 64)
 }
 
-fn try_piece(exercise: Exercise, group: Group, rule_count: Size, start: Int, size: Int) -> Piece {
+fn try_piece(exercise: Exercise, group: Group, start: Int, size: Int) -> Piece {
   proved require group.stands_alone(exercise) and 0 <= start < start + size <= group.size(exercise)
   claim if succeeds { are_marks(result.rejected, start, size, group, exercise) }
 
-  var tally = Tally.new(rule_count), rejected = List.filled(size.ceil_div(64), u64(0))
-  (uses_lets, answer_rule) = (group.lets.first_from(0) is not none, split.answer_rule(exercise))
+  var tally = Tally.new(exercise), rejected = List.filled(size.ceil_div(64), u64(0))
+  uses_lets = group.lets.first_from(0) is not none
   var indexes = odometer.indexes_at(group.blanks, exercise, start)
   var scope = exercise.first_scope()
   odometer.fill(group.blanks, edit scope.blanks, exercise, start)
@@ -206,7 +217,7 @@ fn try_piece(exercise: Exercise, group: Group, rule_count: Size, start: Int, siz
       group.position_settles(other, values, exercise)
     }
 
-    if tally.count_broken_rules(group, scope, answer_rule) > 0 { set_bit(edit rejected, offset) }
+    if tally.count_broken_rules(group, scope) > 0 { set_bit(edit rejected, offset) }
 
     odometer.advance(group.blanks, edit indexes, edit scope.blanks, exercise)
   }
@@ -214,47 +225,56 @@ fn try_piece(exercise: Exercise, group: Group, rule_count: Size, start: Int, siz
   Piece { tally, rejected }
 }
 
-fn Tally.new(rule_count: Size) -> Tally {
-  Tally { breaking: List.filled(rule_count, 0), breaking_only: List.filled(rule_count, 0) }
+fn Tally.new(exercise: Exercise) -> Tally {
+  Tally {
+    of_mistakes: List.filled(exercise.mistakes.size, Breaches {}),
+    of_requirements: List.filled(exercise.requirements.size, Breaches {}),
+  }
 }
 
 fn Tally.add(edit self, other: Tally) {
   for failing, count in other.failing_lets { @failing_lets.get_or_insert(failing, 0) += count }
-  for rule, count in other.breaking { @breaking[rule] += count }
-  for rule, count in other.breaking_only { @breaking_only[rule] += count }
+  @of_answer.add(other.of_answer)
+  for at, breaches in other.of_mistakes { @of_mistakes[at].add(breaches) }
+  for at, breaches in other.of_requirements { @of_requirements[at].add(breaches) }
+}
+
+fn Breaches.add(edit self, other: Breaches) {
+  @all += other.all
+  @alone += other.alone
 }
 
 // Adds one combination to the totals, and returns how many rules it counts against.
-fn Tally.count_broken_rules(edit self, group: Group, scope: Scope, answer_rule: Size) -> Int {
+fn Tally.count_broken_rules(edit self, group: Group, scope: Scope) -> Int {
   claim if succeeds { split.verdict(group.checks, scope.exact()) == (result <= 0) }
 
-  var broken = 0, last_broken = -1
+  var broken = 0, last_broken: Rule? = none
   for at, check in group.checks {
-    invariant broken >= 0 and (broken > 0 or last_broken == -1)
+    invariant broken >= 0 and (broken > 0 or last_broken is none)
     invariant (broken > 0) != split.all_pass(group.checks[..at], scope.exact())
 
     if check.rule == last_broken or passes(check, scope) { continue }
-    if check.rule < answer_rule {
-      @failing_lets.increment(failing_lets(group.checks[at..], scope, answer_rule))
+    if check.rule is :let(first) {
+      @failing_lets.increment(failing_lets(first, group.checks[at..], scope))
       return 1
     }
 
     broken += 1
     last_broken = check.rule
-    @breaking[check.rule] += 1
-    if check.rule == answer_rule { break }
+    @breaches(check.rule).all += 1
+    if check.rule is :answer { break }
   }
 
-  if broken == 1 { @breaking_only[last_broken] += 1 }
+  if broken == 1 and last_broken is some(rule) { @breaches(rule).alone += 1 }
   broken
 }
 
-// The first of the checks is known to fail.
-fn failing_lets(checks: [Check], scope: Scope, answer_rule: Size) -> List<Size> {
-  var failing: List<Size> = [checks[0].rule]
+// The first let is known to fail, and no earlier one has any of these checks.
+fn failing_lets(first: Size, checks: [Check], scope: Scope) -> List<Size> {
+  var failing: List<Size> = [first]
   for check in checks {
-    if check.rule >= answer_rule { break }
-    if check.rule != failing.last() and not passes(check, scope) { failing.push(check.rule) }
+    :let(at) = check.rule else break
+    if at != failing.last() and not passes(check, scope) { failing.push(at) }
   }
 
   failing

@@ -1,7 +1,7 @@
 // Cuts the rule that the answer or a let is a fraction into checks that link few blanks.
 part of split
 
-data Plan { rule: Size, roots: Roots, known: Known }
+data Plan { rule: Rule, roots: Roots, known: Known }
 
 // What a part of the formula has to come to. A `nonzero_fraction` is already known not to be 0.
 type Wanted = any_value | fraction | nonzero_fraction | assumed_fraction
@@ -19,7 +19,7 @@ spec fn Wanted.allows(self, formula: Formula, given: Given) -> Bool {
   }
 }
 
-fn Wanted.check(self, take formula: Formula, rule: Size) -> Check {
+fn Wanted.check(self, take formula: Formula, rule: Rule) -> Check {
   Check {
     rule,
     condition: if self is :any_value { :has_value(formula) } else { :is_fraction(formula) },
@@ -91,7 +91,7 @@ fn add_value_checks(edit checks: List<Check>, formula: Formula, wanted: Wanted, 
 }
 
 // Checks that the divisor is what's wanted, and isn't 0.
-fn Wanted.divisor_check(self, divisor: Formula, rule: Size) -> Check {
+fn Wanted.divisor_check(self, divisor: Formula, rule: Rule) -> Check {
   claim every given: Given {
     is_zero = divisor.as_fraction(given)?.top == 0
     result.condition.is_true(given) == (@is_met(divisor, given) and not is_zero)
