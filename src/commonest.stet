@@ -1,6 +1,7 @@
 // Finds the answer that the most versions share.
 import big { Integer }
 import random
+import ./bundles { Bundle }
 import ./catalog { Catalog }
 import ./formula { Mentions }
 import ./lets
@@ -37,7 +38,9 @@ pub fn find(catalog: Catalog, effort: Effort = Effort {}) -> Commonest? {
   exercise = catalog.exercise
   var needed = Mentions { answer: true }
   exercise.add_dependencies(edit needed)
-  parts = parts_behind(catalog, needed)
+
+  // The other parts multiply every answer's count alike.
+  parts = Bundle.of_blanks(catalog, needed.blanks).parts.list()
   counts = parts.map(at => catalog.parts[at].survey.usable.count)
   exact_size = if radix.product(counts).to_int() is some(size) and size <= effort.exact_up_to {
     some(size)
@@ -78,14 +81,4 @@ pub fn find(catalog: Catalog, effort: Effort = Effort {}) -> Commonest? {
   }
 
   Commonest { answer: leader, hits: best.hits, tried, is_estimate: exact_size is none }
-}
-
-// The other parts multiply every answer's count alike.
-fn parts_behind(catalog: Catalog, mentions: Mentions) -> List<Size> {
-  var found = List<Size>()
-  for at, part in catalog.parts {
-    if part.group.blanks.any(blank => mentions.blanks.has(blank)) { found.push(at) }
-  }
-
-  found
 }

@@ -129,8 +129,7 @@ pub fn Exercise.clues(self) -> BitSet {
   shown = @wording.shown()
   var clues = BitSet.new(), unknown = BitSet.new()
   for at, let in @lets {
-    var used = Mentions {}
-    let.formula.add_mentions(edit used)
+    used = let.formula.mentioned()
     if shown.blanks.has_all(used.blanks) and not unknown.has_any(used.lets) { continue }
     if shown.lets.has(at) { clues.add(at) } else { unknown.add(at) }
   }

@@ -3,7 +3,6 @@ import graph { Graph }
 import scan { Scanner }
 import ./blank { Blank }
 import ./exercise { Answer, Exercise, Mistake, Requirement, Source }
-import ./formula { Mentions }
 import ./lets { Let, Places }
 import ./syntax { Names }
 import ./wording { Wording }
@@ -169,9 +168,7 @@ fn read_places(edit input: Scanner) -> Places? {
 
 fn dependency_order(as_written: [Let]) -> List<u32> {
   needs = Graph.of(as_written, (edges, let) => {
-    var mentions = Mentions {}
-    let.formula.add_mentions(edit mentions)
-    for used in mentions.lets.iter() { edges.add(used) }
+    for used in let.formula.mentioned().lets.list() { edges.add(used) }
   })
 
   needs.reverse_toposort() catch cycle {

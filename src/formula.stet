@@ -201,6 +201,14 @@ pub fn Condition.truth(self, scope: Scope) -> Bool? {
 // The names that a formula or a condition mentions.
 pub data Mentions { blanks: Set<Size> = Set(), lets: BitSet = BitSet.new(), answer: Bool = false }
 
+pub fn Formula.mentioned(self) -> Mentions {
+  claim every name: Name { result.has(name) == @mentions(name) }
+
+  var mentions = Mentions {}
+  @add_mentions(edit mentions)
+  mentions
+}
+
 pub fn Formula.add_mentions(self, edit mentions: Mentions) {
   claim every name: Name {
     mentions.has(name) == ((old mentions).has(name) or @mentions(name))
@@ -222,14 +230,21 @@ pub fn Formula.add_mentions(self, edit mentions: Mentions) {
 pub fn Formula.mentions_only(self, blank_count: Size, let_count: Size) -> Bool {
   claim if result { @stays_within(blank_count, let_count) }
 
-  var mentions = Mentions {}
-  @add_mentions(edit mentions)
+  mentions = @mentioned()
   not mentions.answer
     and mentions.blanks.all(at => at < blank_count)
     and mentions.lets.first_from(let_count) is none
 }
 
-pub fn Condition.add_mentions(self, edit mentions: Mentions) {
+pub fn Condition.mentioned(self) -> Mentions {
+  claim every name: Name { result.has(name) == @mentions(name) }
+
+  var mentions = Mentions {}
+  @add_mentions(edit mentions)
+  mentions
+}
+
+fn Condition.add_mentions(self, edit mentions: Mentions) {
   claim every name: Name {
     mentions.has(name) == ((old mentions).has(name) or @mentions(name))
   }

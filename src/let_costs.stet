@@ -6,7 +6,6 @@
 import big { Integer }
 import bitset { BitSet }
 import ./catalog { Catalog }
-import ./formula { Mentions }
 import ./survey { Survey }
 
 // A let is excused if one that it depends on fails.
@@ -48,8 +47,7 @@ fn suspects_by_line(catalog: Catalog) -> List<Suspect> {
   }
 
   found.list().sorted_by(let => exercise.lets[let].source.line).map(let => {
-    var mentions = Mentions {}
-    exercise.lets[let].formula.add_mentions(edit mentions)
+    var mentions = exercise.lets[let].formula.mentioned()
     exercise.add_dependencies(edit mentions)
     Suspect { let, dependencies: mentions.lets }
   })

@@ -12,7 +12,7 @@ part positions, value_checks
 import bitset { BitSet }
 import graph
 import ./exercise { Exercise, Mistake, Requirement, Rule }
-import ./formula { Binary, Condition, Formula, Given, Mentions, Name }
+import ./formula { Binary, Condition, Formula, Given, Name }
 import ./lets
 import ./number { Number }
 import ./odometer
@@ -279,8 +279,7 @@ fn Check.needs(self, exercise: Exercise) -> Needs {
   proved require exercise.is_in_order()
   claim result.check == self and result.are_complete(exercise)
 
-  var mentions = Mentions {}
-  @condition.add_mentions(edit mentions)
+  var mentions = @condition.mentioned()
   exercise.add_dependencies(edit mentions)
   Needs {
     check: self,

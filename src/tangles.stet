@@ -98,8 +98,7 @@ fn blanks_involved(exercise: Exercise, doubted: Mentions) -> Set<Size> {
   shown = exercise.wording.shown()
   var affected = copy doubted, involved = copy doubted
   for at, let in exercise.lets {
-    var used = Mentions {}
-    let.formula.add_mentions(edit used)
+    used = let.formula.mentioned()
     if not affected.blanks.has_any(used.blanks) and not affected.lets.has_any(used.lets) {
       continue
     }
