@@ -4,7 +4,7 @@ import scan { Scanner }
 import ./blank { Blank }
 import ./exercise { Answer, Exercise, Mistake, Requirement, Source }
 import ./lets { Let, Places }
-import ./syntax { Names }
+import ./syntax { Names, Site }
 import ./wording { Wording }
 import ./wording_reader { Reader }
 
@@ -105,8 +105,8 @@ fn Draft.read_new_name(self, edit input: Scanner, keyword: Str) -> Text {
   name
 }
 
-fn Draft.names(self, has_answer: Bool) -> Names {
-  Names { blanks: @positions, lets: @let_positions, has_answer }
+fn Draft.names(self, site: Site) -> Names {
+  Names { blanks: @positions, lets: @let_positions, site }
 }
 
 fn Draft.read_blank(edit self, edit input: Scanner) {
@@ -134,7 +134,7 @@ fn Draft.read_lets(edit self, text: Str) {
 }
 
 fn Draft.lets_by_line(self, text: Str) -> List<Let> {
-  names = Names { ..@names(has_answer: false), is_for_let: true }
+  names = @names(:let)
   var found = List<Let>()
   for_each_line(text, (edit input, line) => {
     if syntax.read_name(edit input) != "let" { return }
@@ -187,7 +187,7 @@ fn Draft.read_wording(edit self, edit input: Scanner) {
 fn Draft.read_answer(edit self, edit input: Scanner, line: Int) {
   if @answer is not none { fail input.error_at(0, "there's already an answer") }
   input.expect_token(":")
-  formula = syntax.read_formula(edit input, @names(has_answer: false))
+  formula = syntax.read_formula(edit input, @names(:answer))
   @answer = Answer { formula, source: end_line(edit input, line) }
 }
 
@@ -195,14 +195,14 @@ fn Draft.read_mistake(edit self, edit input: Scanner, line: Int) {
   label = copy input.eat_until(':').trim()
   input.expect_token(":")
   start = input.offset()
-  formula = syntax.read_formula(edit input, @names(has_answer: true))
+  formula = syntax.read_formula(edit input, @names(:mistake_or_condition))
   name = if label.is_empty() { copy without_comment(input.text_since(start)) } else { label }
   @mistakes.push(Mistake { name, formula, source: end_line(edit input, line) })
 }
 
 fn Draft.read_requirement(edit self, edit input: Scanner, line: Int) {
   input.expect_token(":")
-  condition = syntax.read_condition(edit input, @names(has_answer: true))
+  condition = syntax.read_condition(edit input, @names(:mistake_or_condition))
   @requirements.push(Requirement { condition, source: end_line(edit input, line) })
 }
 

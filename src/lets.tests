@@ -7,7 +7,7 @@ fn let_of(text: Str, places: Places? = none) -> Let {
   formula = syntax.read_formula(edit input, Names {
     blanks: Map.of_pairs([("a", 0), ("b", 1)]),
     lets: Map.of_pairs([("p", 0), ("q", 1), ("r", 2)]),
-    has_answer: false,
+    site: :let,
   })
 
   Let { name: "any", places, formula, source: Source { line: 1, text } }

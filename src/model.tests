@@ -29,27 +29,27 @@ table Relation | symbol: Str | if_below: Bool | if_same: Bool | if_above: Bool {
   at_least     | ">="        | false          | true          | true
 }
 
-type Term =
+type Expression =
   | halves(Int)
   | letter(Size)
   | named(Size)
   | the_answer
-  | function(Function, Term)
-  | applied(Operator, Term, Term)
+  | function(Function, Expression)
+  | applied(Operator, Expression, Expression)
 
 type Test =
-  | chain(Term, List<(Relation, Term)>)
-  | whole(Term)
+  | chain(Expression, List<(Relation, Expression)>)
+  | whole(Expression)
   | both(Test, Test)
   | either(Test, Test)
   | untrue(Test)
 
-type Rule = mistake(Term) | wanted(Test)
+type Rule = mistake(Expression) | wanted(Test)
 
 // A blank's values, and how the file gives them.
 data Choices { values: List<Ratio>, written: Text }
 
-data Named { term: Term, places: Int? }
+data Named { expression: Expression, places: Int? }
 
 // How the wording shows a name.
 data Showing { before: Text = " ", is_signed: Bool = false, tail: Text = "" }
@@ -58,9 +58,9 @@ data Showing { before: Text = " ", is_signed: Bool = false, tail: Text = "" }
 pub type Sample {
   blanks: List<Choices>,
   lets: List<Named> = [],
-  answer: Term,
+  answer: Expression,
   rules: List<Rule>,
-  shown: List<Term> = [:letter(0), :letter(1), :letter(2), :letter(3)],
+  shown: List<Expression> = [:letter(0), :letter(1), :letter(2), :letter(3)],
   showings: List<Showing>? = none,
 }
 
@@ -68,7 +68,7 @@ const letters = ["a", "b", "c", "d"]
 const let_names = ["p", "q", "r", "s", "t"]
 
 // Each formula draws on a few names, since blanks would seldom be independent otherwise.
-fn random_names(edit rng: Rng) -> List<Term> {
+fn random_names(edit rng: Rng) -> List<Expression> {
   match rng.below(7) {
     0..=2 => [:letter(0), :letter(2)]
     3..=5 => [:letter(1), :letter(3)]
@@ -76,16 +76,16 @@ fn random_names(edit rng: Rng) -> List<Term> {
   }
 }
 
-fn random_leaf(edit rng: Rng, names: [Term]) -> Term {
+fn random_leaf(edit rng: Rng, names: [Expression]) -> Expression {
   if rng.chance(0.75) { return names[rng.below(names.size)] }
   :halves([-2, 0, 1, 2, 3, 4, 6][rng.below(7)])
 }
 
-fn random_term(edit rng: Rng, depth: Int, names: [Term]) -> Term {
+fn random_expression(edit rng: Rng, depth: Int, names: [Expression]) -> Expression {
   if rng.chance(0.02) { return :halves(10_000_000_001) }  // This is too large for 32 bits.
   if depth == 0 or rng.chance(0.2) { return random_leaf(edit rng, names) }
 
-  left = random_term(edit rng, depth - 1, names)
+  left = random_expression(edit rng, depth - 1, names)
   if rng.chance(0.25) {
     return :function(Function.all[rng.below(Function.all.size)], left)
   }
@@ -95,20 +95,20 @@ fn random_term(edit rng: Rng, depth: Int, names: [Term]) -> Term {
   right = if operator is :power {
     random_leaf(edit rng, names.filter(name => name is :letter(_)))
   } else {
-    random_term(edit rng, depth - 1, names)
+    random_expression(edit rng, depth - 1, names)
   }
 
   :applied(operator, left, right)
 }
 
-fn random_chain(edit rng: Rng, names: [Term]) -> Test {
-  var links = List<(Relation, Term)>()
+fn random_chain(edit rng: Rng, names: [Expression]) -> Test {
+  var links = List<(Relation, Expression)>()
   for _ in 0..[1, 1, 1, 2, 2, 3][rng.below(6)] {
     relation = Relation.all[rng.below(Relation.all.size)]
-    links.push((relation, random_term(edit rng, 1, names)))
+    links.push((relation, random_expression(edit rng, 1, names)))
   }
 
-  :chain(random_term(edit rng, 1, names), links)
+  :chain(random_expression(edit rng, 1, names), links)
 }
 
 fn random_test(edit rng: Rng, depth: Int) -> Test {
@@ -116,7 +116,7 @@ fn random_test(edit rng: Rng, depth: Int) -> Test {
   if rng.chance(0.2) { names.push(:the_answer) }
   match rng.below(if depth == 0 { 2 } else { 5 }) {
     0 => random_chain(edit rng, names)
-    1 => :whole(random_term(edit rng, 2, names))
+    1 => :whole(random_expression(edit rng, 2, names))
     2 => :both(random_test(edit rng, depth - 1), random_test(edit rng, depth - 1))
     3 => :either(random_test(edit rng, depth - 1), random_test(edit rng, depth - 1))
     else => :untrue(random_test(edit rng, depth - 1))
@@ -159,9 +159,9 @@ pub fn Sample.new(seed: Int) -> Sample {
   var rng = random.new(seed), rules = List<Rule>()
   blanks = letters.map(_ => random_choices(edit rng))
   names = random_names(edit rng)
-  answer = random_term(edit rng, 2, names)
+  answer = random_expression(edit rng, 2, names)
   for _ in 0..rng.below(3) {
-    rules.push(:mistake(random_term(edit rng, 2, names + [:the_answer])))
+    rules.push(:mistake(random_expression(edit rng, 2, names + [:the_answer])))
   }
 
   for _ in 0..rng.below(3) { rules.push(:wanted(random_test(edit rng, 1))) }
@@ -169,56 +169,56 @@ pub fn Sample.new(seed: Int) -> Sample {
 }
 
 // A formula in which roots often meet fractions, zeros, roundings and each other.
-fn random_root_term(edit rng: Rng, depth: Int) -> Term {
+fn random_root_expression(edit rng: Rng, depth: Int) -> Expression {
   if depth == 0 or rng.chance(0.15) {
     leaf = random_leaf(edit rng, random_names(edit rng))
     return if rng.chance(0.4) { :function(:sqrt, :function(:abs, leaf)) } else { leaf }
   }
 
-  left = random_root_term(edit rng, depth - 1)
+  left = random_root_expression(edit rng, depth - 1)
   if rng.chance(0.3) {
     return :function(Function.all[rng.below(Function.all.size)], left)
   }
 
   operator = [Operator.plus, :minus, :times, :times, :over, :over, :mod, :max][rng.below(8)]
-  :applied(operator, left, random_root_term(edit rng, depth - 1))
+  :applied(operator, left, random_root_expression(edit rng, depth - 1))
 }
 
 pub fn Sample.with_roots(seed: Int) -> Sample {
   var rng = random.new(seed), rules = List<Rule>()
   blanks = letters.map(_ => random_choices(edit rng))
-  if rng.chance(0.3) { rules.push(:mistake(random_root_term(edit rng, 3))) }
+  if rng.chance(0.3) { rules.push(:mistake(random_root_expression(edit rng, 3))) }
   if rng.chance(0.3) {
-    link = (Relation.all[rng.below(Relation.all.size)], random_root_term(edit rng, 1))
-    chain = Test.chain(random_root_term(edit rng, 2), [link])
+    link = (Relation.all[rng.below(Relation.all.size)], random_root_expression(edit rng, 1))
+    chain = Test.chain(random_root_expression(edit rng, 2), [link])
     rules.push(:wanted(if rng.chance(0.3) { :untrue(chain) } else { chain }))
   }
 
-  Sample { blanks, answer: random_root_term(edit rng, 3), rules }
+  Sample { blanks, answer: random_root_expression(edit rng, 3), rules }
 }
 
 // Sums and products seldom fail, so they leave some versions.
-fn random_let(edit rng: Rng, names: [Term]) -> Named {
-  term = if rng.chance(0.6) {
+fn random_let(edit rng: Rng, names: [Expression]) -> Named {
+  expression = if rng.chance(0.6) {
     operator = [Operator.plus, :minus, :times, :over][rng.below(4)]
-    Term.applied(operator, random_leaf(edit rng, names), random_leaf(edit rng, names))
+    Expression.applied(operator, random_leaf(edit rng, names), random_leaf(edit rng, names))
   } else if rng.chance(0.8) {
-    random_term(edit rng, 2, names)
+    random_expression(edit rng, 2, names)
   } else {
-    :applied(:times, random_root_term(edit rng, 1), random_leaf(edit rng, names))
+    :applied(:times, random_root_expression(edit rng, 1), random_leaf(edit rng, names))
   }
 
-  Named { term, places: if rng.chance(0.2) { rng.below(3) } else { none } }
+  Named { expression, places: if rng.chance(0.2) { rng.below(3) } else { none } }
 }
 
 pub fn Sample.with_lets(seed: Int) -> Sample {
-  var rng = random.new(seed), rules = List<Rule>(), made = List<Term>()
+  var rng = random.new(seed), rules = List<Rule>(), made = List<Expression>()
   blanks = letters.map(_ => random_choices(edit rng))
 
   // A let uses only those that were made before it, but their lines are in any order.
   var order = List.filled_by(1 + rng.below(let_names.size), at => at)
   rng.shuffle(edit order)
-  var lets = List.filled(order.size, Named { term: :halves(0), places: none })
+  var lets = List.filled(order.size, Named { expression: :halves(0), places: none })
   for at in order {
     names = random_names(edit rng) + made.filter(_ => rng.chance(0.5))
     lets[at] = random_let(edit rng, names)
@@ -226,8 +226,8 @@ pub fn Sample.with_lets(seed: Int) -> Sample {
   }
 
   names = random_names(edit rng) + made.filter(_ => rng.chance(0.5))
-  answer = random_term(edit rng, 1, names)
-  if rng.chance(0.3) { rules.push(:mistake(random_term(edit rng, 1, names))) }
+  answer = random_expression(edit rng, 1, names)
+  if rng.chance(0.3) { rules.push(:mistake(random_expression(edit rng, 1, names))) }
   if rng.chance(0.3) { rules.push(:wanted(random_chain(edit rng, names))) }
   if rng.chance(0.2) { rules.push(:wanted(random_test(edit rng, 1))) }
   Sample { blanks, lets, answer, rules }
@@ -236,10 +236,12 @@ pub fn Sample.with_lets(seed: Int) -> Sample {
 // Shows some of the lets, and hides some of the blanks that those depend on.
 pub fn Sample.with_hidden_blanks(seed: Int) -> Sample {
   var sample = Sample.with_lets(seed), rng = random.new(-seed)
-  lets = List.filled_by(sample.lets.size, at => Term.named(at)).filter(_ => rng.chance(0.7))
+  lets = List.filled_by(sample.lets.size, at => Expression.named(at)).filter(_ => rng.chance(0.7))
   blanks = List
-    .filled_by(letters.size, at => Term.letter(at))
-    .filter(letter => rng.chance(0.3) or not lets.any(term => sample.depends_on(term, letter)))
+    .filled_by(letters.size, at => Expression.letter(at))
+    .filter(
+      letter => rng.chance(0.3) or not lets.any(expression => sample.depends_on(expression, letter))
+    )
   sample.shown = lets + blanks
   sample
 }
@@ -276,36 +278,36 @@ pub fn Sample.with_terms(seed: Int) -> Sample {
 pub fn Sample.listed(self) -> Sample {
   Sample {
     ..self,
-    shown: List.filled_by(letters.size, at => Term.letter(at)),
+    shown: List.filled_by(letters.size, at => Expression.letter(at)),
     showings: letters.map(letter => Showing { before: if letter == "a" { "" } else { ", " } }),
   }
 }
 
 pub fn Sample.without_terms(self) -> Sample { Sample { ..self, showings: none } }
 
-fn Sample.depends_on(self, term: Term, letter: Term) -> Bool {
-  match term {
-    :halves(_) | :letter(_) | :the_answer => term == letter
-    :named(at) => @depends_on(@lets[at].term, letter)
+fn Sample.depends_on(self, expression: Expression, letter: Expression) -> Bool {
+  match expression {
+    :halves(_) | :letter(_) | :the_answer => expression == letter
+    :named(at) => @depends_on(@lets[at].expression, letter)
     :function(_, inner) => @depends_on(inner, letter)
     :applied(_, left, right) => @depends_on(left, letter) or @depends_on(right, letter)
   }
 }
 
 // Every function and operator, on each kind of operand that the program might treat apart.
-fn single_operations() -> List<Term> {
-  (a, b) = (Term.letter(0), Term.letter(1))
-  lefts: List<Term> = [
+fn single_operations() -> List<Expression> {
+  (a, b) = (Expression.letter(0), Expression.letter(1))
+  lefts: List<Expression> = [
     a,
     :applied(:over, :halves(2), a),
     :halves(0),
     :applied(:minus, :halves(2), :function(:sqrt, a)),
   ]
-  rights: List<Term> = [b, :applied(:over, :halves(2), b), :function(:sqrt, b)]
-  var found = List<Term>()
+  rights: List<Expression> = [b, :applied(:over, :halves(2), b), :function(:sqrt, b)]
+  var found = List<Expression>()
   for left in lefts {
     for function in Function.all { found.push(:function(function, left)) }
-    for right in rights + [-2, 0, 1, 2, 4].map(n => Term.halves(n)) {
+    for right in rights + [-2, 0, 1, 2, 4].map(n => Expression.halves(n)) {
       for operator in Operator.all { found.push(:applied(operator, left, right)) }
     }
   }
@@ -322,17 +324,17 @@ pub fn small_samples() -> List<Sample> {
 
   fixed = Choices { values: [Ratio.of(1)], written: "1" }
   blanks: List<Choices> = [varied, varied, fixed, fixed]
-  c = Term.letter(2)
-  single_operations().flat_map(term => [
-    Sample { blanks, answer: term, rules: [] },
-    Sample { blanks, answer: :function(:round, term), rules: [] },
-    Sample { blanks, answer: c, rules: [:mistake(term)] },
-    Sample { blanks, answer: c, rules: [:wanted(:untrue(:whole(term)))] },
-    Sample { blanks, answer: c, rules: [:wanted(:chain(term, [(:greater, c)]))] },
+  c = Expression.letter(2)
+  single_operations().flat_map(expression => [
+    Sample { blanks, answer: expression, rules: [] },
+    Sample { blanks, answer: :function(:round, expression), rules: [] },
+    Sample { blanks, answer: c, rules: [:mistake(expression)] },
+    Sample { blanks, answer: c, rules: [:wanted(:untrue(:whole(expression)))] },
+    Sample { blanks, answer: c, rules: [:wanted(:chain(expression, [(:greater, c)]))] },
   ])
 }
 
-fn Term.written(self) -> Text {
+fn Expression.written(self) -> Text {
   match self {
     :halves(n) => if n < 0 { "({value_text(5 * n, 10)})" } else { value_text(5 * n, 10) }
     :letter(at) => letters[at]
@@ -352,17 +354,17 @@ fn Test.written(self) -> Text {
     :chain(first, links) => {
       // A chain may have only one !=, so each later one begins a new chain.
       var text = first.written()
-      for at, (relation, term) in links {
+      for at, (relation, expression) in links {
         if relation is :unequal and links[..at].any(link => link.0 is :unequal) {
           text.add(" and {links[at - 1].1.written()}")
         }
 
-        text.add(" {relation.symbol} {term.written()}")
+        text.add(" {relation.symbol} {expression.written()}")
       }
 
       if text.contains(" and ") { "({text})" } else { text }
     }
-    :whole(term) => "whole({term.written()})"
+    :whole(expression) => "whole({expression.written()})"
     :both(left, right) => "({left.written()} and {right.written()})"
     :either(left, right) => "({left.written()} or {right.written()})"
     :untrue(inner) => "(not {inner.written()})"
@@ -370,7 +372,7 @@ fn Test.written(self) -> Text {
 }
 
 fn Sample.wording(self) -> Text {
-  showings = @showings else return @shown.map(term => "\{{term.written()}}").join(" ")
+  showings = @showings else return @shown.map(expression => "\{{expression.written()}}").join(" ")
   var text = ""
   for at, showing in showings {
     inside = "{if showing.is_signed { "+" } else { "" }}{@shown[at].written()} {showing.tail}"
@@ -385,12 +387,12 @@ pub fn Sample.file(self) -> Text {
   for at, blank in @blanks { text.add("blank {letters[at]}: {blank.written}\n") }
   for at, named in @lets {
     places = named.places.map(count => " to {count} places") else ""
-    text.add("let {let_names[at]}{places}: {named.term.written()}\n")
+    text.add("let {let_names[at]}{places}: {named.expression.written()}\n")
   }
 
   for rule in @rules {
     text.add(match rule {
-      :mistake(term) => "mistake: {term.written()}\n"
+      :mistake(expression) => "mistake: {expression.written()}\n"
       :wanted(wanted) => "require: {wanted.written()}\n"
     })
   }
@@ -467,8 +469,8 @@ fn Relation.holds(self, left: Real, right: Real) -> Bool? {
 }
 
 // Returns none if any part has no exact value.
-fn Sample.value(self, term: Term, values: [Ratio]) -> Real? {
-  match term {
+fn Sample.value(self, expression: Expression, values: [Ratio]) -> Real? {
+  match expression {
     :halves(n) => :ratio(Ratio.of(n, 2))
     :letter(at) => :ratio(values[at])
     :named(at) => :ratio(try @let_value(@lets[at], values))
@@ -480,7 +482,7 @@ fn Sample.value(self, term: Term, values: [Ratio]) -> Real? {
 }
 
 fn Sample.let_value(self, named: Named, values: [Ratio]) -> Ratio? {
-  some(:ratio(x)) = @value(named.term, values) else return none
+  some(:ratio(x)) = @value(named.expression, values) else return none
   var shifted = x
   for _ in 0..(named.places else return x) { shifted = shifted.times(Ratio.of(10)) }
   if shifted.is_whole() { x } else { none }
@@ -490,23 +492,24 @@ fn Sample.truth(self, wanted: Test, values: [Ratio]) -> Bool? {
   match wanted {
     :chain(first, links) => {
       var left = try @value(first, values), holds = true
-      for (relation, term) in links {
-        right = try @value(term, values)
+      for (relation, expression) in links {
+        right = try @value(expression, values)
         if not (try relation.holds(left, right)) { holds = false }
         left = right
       }
 
       holds
     }
-    :whole(term) => @value(term, values).map(value => value is :ratio(x) and x.is_whole())
+    :whole(expression) =>
+      @value(expression, values).map(value => value is :ratio(x) and x.is_whole())
     :both(left, right) => [try @truth(left, values), try @truth(right, values)].all(it => it)
     :either(left, right) => [try @truth(left, values), try @truth(right, values)].any(it => it)
     :untrue(inner) => @truth(inner, values).map(it => not it)
   }
 }
 
-fn Sample.depends_on_failing_let(self, term: Term, values: [Ratio]) -> Bool {
-  match term {
+fn Sample.depends_on_failing_let(self, expression: Expression, values: [Ratio]) -> Bool {
+  match expression {
     :halves(_) | :letter(_) | :the_answer => false
     :named(at) => @let_value(@lets[at], values) is none
     :function(_, inner) => @depends_on_failing_let(inner, values)
@@ -518,7 +521,8 @@ fn Sample.depends_on_failing_let(self, term: Term, values: [Ratio]) -> Bool {
 // The name of the let that these values count against, if any.
 pub fn Sample.charged_let(self, values: [Ratio]) -> Text? {
   at = try @lets.find_where(
-    named => @let_value(named, values) is none and not @depends_on_failing_let(named.term, values)
+    named => @let_value(named, values) is none
+      and not @depends_on_failing_let(named.expression, values)
   )
   let_names[at]
 }
@@ -531,7 +535,11 @@ pub fn Sample.answer_to(self, values: [Ratio]) -> Ratio? {
 
 // What each mistake gives, leaving out any that has no value.
 pub fn Sample.wrong_answers_to(self, values: [Ratio]) -> List<Real> {
-  @rules.filter_map(rule => if rule is :mistake(term) { @value(term, values) } else { none })
+  @rules.filter_map(rule => if rule is :mistake(expression) {
+    @value(expression, values)
+  } else {
+    none
+  })
 }
 
 // Returns the positions of the mistakes and requirements that reject these values.
@@ -539,7 +547,7 @@ pub fn Sample.broken_rules(self, values: [Ratio], answer: Ratio) -> List<Int> {
   var broken = List<Int>()
   for at, rule in @rules {
     holds = match rule {
-      :mistake(term) => @value(term, values) is some(wrong) and wrong != :ratio(answer)
+      :mistake(expression) => @value(expression, values) is some(wrong) and wrong != :ratio(answer)
       :wanted(wanted) => @truth(wanted, values) == true
     }
 
@@ -566,7 +574,9 @@ pub fn Sample.usable(self) -> List<List<Ratio>> {
 
 // The values in a usable version's question, as fractions.
 pub fn Sample.shown_values(self, values: [Ratio]) -> Text {
-  @shown.map(term => @value(term, values)?.written() else panic("the version is usable")).join(" ")
+  @shown
+    .map(expression => @value(expression, values)?.written() else panic("the version is usable"))
+    .join(" ")
 }
 
 // A usable version's question, for a sample that has terms.

@@ -7,16 +7,14 @@ import ./number { Number }
 const name_bytes = ascii_set_where(c => c is 'a'..='z' | 'A'..='Z' | '0'..='9' | '_')
 const number_bytes = ascii_set("0123456789.")
 
-// The names that a formula may use.
-pub data Names {
-  blanks: Map<Text, Size>,
-  lets: Map<Text, Size> = Map(),
-  has_answer: Bool,
-  is_for_let: Bool = false,
-}
+// The kind of line that a formula is in, which settles whether it may use `answer`.
+pub type Site = let | answer | mistake_or_condition
 
-// A bracket may hold either kind, so the kind is checked where the term is used.
-type Term = formula(Formula) | condition(Condition)
+// The names that a formula may use.
+pub data Names { blanks: Map<Text, Size>, lets: Map<Text, Size> = Map(), site: Site }
+
+// A bracket may hold either kind, so the kind is checked where it's used.
+type Parsed = formula(Formula) | condition(Condition)
 
 // Returns an empty text if no name comes next.
 pub fn read_name(edit input: Scanner) -> Text { input.eat_word(name_bytes) }
@@ -29,51 +27,51 @@ pub fn is_reserved(name: Str) -> Bool {
 }
 
 pub fn read_formula(edit input: Scanner, names: Names) -> Formula {
-  term = read_or(edit input, names)
-  term.into_formula(input)
+  parsed = read_or(edit input, names)
+  parsed.into_formula(input)
 }
 
 pub fn read_condition(edit input: Scanner, names: Names) -> Condition {
-  term = read_or(edit input, names)
-  term.into_condition(input)
+  parsed = read_or(edit input, names)
+  parsed.into_condition(input)
 }
 
-fn Term.into_formula(take self, input: Scanner) -> Formula {
+fn Parsed.into_formula(take self, input: Scanner) -> Formula {
   :formula(inner) =
     take self else fail input.error("expected a number before here, not a condition")
   inner
 }
 
-fn Term.into_condition(take self, input: Scanner) -> Condition {
+fn Parsed.into_condition(take self, input: Scanner) -> Condition {
   :condition(inner) =
     take self else fail input.error("expected a condition before here, such as x > 0 or whole(x)")
 
   inner
 }
 
-fn read_or(edit input: Scanner, names: Names) -> Term {
-  var term = read_and(edit input, names)
+fn read_or(edit input: Scanner, names: Names) -> Parsed {
+  var parsed = read_and(edit input, names)
   while input.eat_keyword("or", name_bytes) {
-    left = term.into_condition(input)
+    left = parsed.into_condition(input)
     right = read_and(edit input, names)
-    term = :condition(:either(left, right.into_condition(input)))
+    parsed = :condition(:either(left, right.into_condition(input)))
   }
 
-  term
+  parsed
 }
 
-fn read_and(edit input: Scanner, names: Names) -> Term {
-  var term = read_not(edit input, names)
+fn read_and(edit input: Scanner, names: Names) -> Parsed {
+  var parsed = read_not(edit input, names)
   while input.eat_keyword("and", name_bytes) {
-    left = term.into_condition(input)
+    left = parsed.into_condition(input)
     right = read_not(edit input, names)
-    term = :condition(:both(left, right.into_condition(input)))
+    parsed = :condition(:both(left, right.into_condition(input)))
   }
 
-  term
+  parsed
 }
 
-fn read_not(edit input: Scanner, names: Names) -> Term {
+fn read_not(edit input: Scanner, names: Names) -> Parsed {
   max_depth 500
 
   if not input.eat_keyword("not", name_bytes) { return read_comparisons(edit input, names) }
@@ -82,7 +80,7 @@ fn read_not(edit input: Scanner, names: Names) -> Term {
 }
 
 // `a < b < c` means `a < b and b < c`. `a != b != c` is refused, since it would let a equal c.
-fn read_comparisons(edit input: Scanner, names: Names) -> Term {
+fn read_comparisons(edit input: Scanner, names: Names) -> Parsed {
   first = read_sum(edit input, names)
   comparison = eat_comparison(edit input) else return first
   left = first.into_formula(input)
@@ -110,8 +108,8 @@ fn read_comparisons(edit input: Scanner, names: Names) -> Term {
 }
 
 fn read_operand(edit input: Scanner, names: Names) -> Formula {
-  term = read_sum(edit input, names)
-  term.into_formula(input)
+  parsed = read_sum(edit input, names)
+  parsed.into_formula(input)
 }
 
 fn eat_comparison(edit input: Scanner) -> Comparison? {
@@ -124,44 +122,44 @@ fn eat_comparison(edit input: Scanner) -> Comparison? {
   none
 }
 
-fn joined(operation: Binary, take left: Term, take right: Term, input: Scanner) -> Term {
+fn joined(operation: Binary, take left: Parsed, take right: Parsed, input: Scanner) -> Parsed {
   :formula(:binary(operation, left.into_formula(input), right.into_formula(input)))
 }
 
-fn read_sum(edit input: Scanner, names: Names) -> Term {
-  var term = read_product(edit input, names)
+fn read_sum(edit input: Scanner, names: Names) -> Parsed {
+  var parsed = read_product(edit input, names)
   loop {
     operation: Binary = if input.eat_token("+") {
       :add
     } else if input.eat_token("-") {
       :subtract
     } else {
-      return term
+      return parsed
     }
 
     right = read_product(edit input, names)
-    term = joined(operation, term, right, input)
+    parsed = joined(operation, parsed, right, input)
   }
 }
 
-fn read_product(edit input: Scanner, names: Names) -> Term {
-  var term = read_power(edit input, names)
+fn read_product(edit input: Scanner, names: Names) -> Parsed {
+  var parsed = read_power(edit input, names)
   loop {
     operation: Binary = if input.eat_token("*") {
       :multiply
     } else if input.eat_token("/") {
       :divide
     } else {
-      return term
+      return parsed
     }
 
     right = read_power(edit input, names)
-    term = joined(operation, term, right, input)
+    parsed = joined(operation, parsed, right, input)
   }
 }
 
 // As in print, -2^2 is -4, and 2^3^2 is 2^9.
-fn read_power(edit input: Scanner, names: Names) -> Term {
+fn read_power(edit input: Scanner, names: Names) -> Parsed {
   max_depth 500
 
   if input.eat_token("-") {
@@ -175,7 +173,7 @@ fn read_power(edit input: Scanner, names: Names) -> Term {
   joined(:power, base, exponent, input)
 }
 
-fn read_atom(edit input: Scanner, names: Names) -> Term {
+fn read_atom(edit input: Scanner, names: Names) -> Parsed {
   if input.eat_token("(") {
     inner = read_or(edit input, names)
     input.expect_token(")")
@@ -192,15 +190,11 @@ fn read_atom(edit input: Scanner, names: Names) -> Term {
   if names.blanks.get(name) is some(at) { return :formula(:blank(at)) }
   if names.lets.get(name) is some(at) { return :formula(:let(at)) }
   if name == "answer" {
-    if names.is_for_let {
-      fail input.error_at(start, "a let can't refer to the answer")
+    match names.site {
+      :let => fail input.error_at(start, "a let can't refer to the answer")
+      :answer => fail input.error_at(start, "the answer can't refer to itself")
+      :mistake_or_condition => return :formula(:answer)
     }
-
-    if not names.has_answer {
-      fail input.error_at(start, "the answer can't refer to itself")
-    }
-
-    return :formula(:answer)
   }
 
   if not input.eat_token("(") { fail input.error_at(start, "there's no blank named {name}") }
@@ -220,7 +214,7 @@ fn read_number(edit input: Scanner) -> Number {
     else fail input.error_at(start, "expected a number, such as 12 or 0.5")
 }
 
-fn call(name: Str, arguments: [Formula]) -> Term? {
+fn call(name: Str, arguments: [Formula]) -> Parsed? {
   match (name, arguments) {
     ("whole", [x]) => :condition(:whole(x))
     ("sqrt", [x]) => :formula(:binary(:power, x, :constant(number.half())))

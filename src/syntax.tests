@@ -2,7 +2,7 @@ import ./formula { Scope }
 import ./sheet
 
 fn sample_names() -> Names {
-  Names { blanks: Map.of_pairs([("a", 0), ("order", 1)]), has_answer: true }
+  Names { blanks: Map.of_pairs([("a", 0), ("order", 1)]), site: :mistake_or_condition }
 }
 
 fn sample_scope() -> Scope {

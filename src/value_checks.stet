@@ -60,7 +60,7 @@ fn add_value_checks(edit checks: List<Check>, formula: Formula, wanted: Wanted, 
       add_value_checks(edit checks, inner, :any_value, plan)
     :unary(_, inner) => add_value_checks(edit checks, inner, wanted, plan)
     :binary(operation, left, right)
-      if are_tangled(operation, left, right, wanted, plan.known) => match plan.roots {
+      if sides_interact(operation, left, right, wanted, plan.known) => match plan.roots {
         :assume_fractions => add_value_checks(edit checks, formula, :assumed_fraction, plan)
         :link_blanks => checks.push(wanted.check(copy formula, plan.rule))
       }
@@ -108,7 +108,7 @@ fn Wanted.divisor_check(self, divisor: Formula, rule: Rule) -> Check {
 // Whether an irrational value on one side may be allowed or not, depending on the other side: two
 // of them have no value, and a 0 turns one into a fraction. The right side is asked first, since
 // it's the short one in a long row of operators.
-fn are_tangled(
+fn sides_interact(
   operation: Binary,
   left: Formula,
   right: Formula,
@@ -125,8 +125,8 @@ fn are_tangled(
   }
 }
 
-// What's wanted of a left side that isn't tangled with `right`. This keeps what `are_tangled` found
-// out about it, so that a long product isn't gone through again for each of its factors.
+// What's wanted of a left side that doesn't interact with `right`. This keeps what `sides_interact`
+// found out about it, so that a long product isn't gone through again for each of its factors.
 fn Wanted.beside(self, operation: Binary, right: Formula, known: Known) -> Wanted {
   if self is not :fraction { return self }
   if may_be_irrational(right) { return :nonzero_fraction }

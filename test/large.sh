@@ -91,8 +91,8 @@ check_repeated() {
   expect_equal "$(show_long_line "$1" "$2" $fitting)" 0
   expect_equal "$(show_long_line "$1" "$2" $((fitting + 1)))" "$too_long"
 }
-for term in +a -a '*a' /a; do check_repeated 'mistake: a' "$term"; done
-for term in =a '*a' ' or a=1' ' and a=1'; do check_repeated 'require: a=1' "$term"; done
+for repeated in +a -a '*a' /a; do check_repeated 'mistake: a' "$repeated"; done
+for repeated in =a '*a' ' or a=1' ' and a=1'; do check_repeated 'require: a=1' "$repeated"; done
 
 # Counts the versions of an answer that's $1, then as many copies of $2 as fit.
 count_long_answer() {
