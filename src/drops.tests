@@ -83,7 +83,8 @@ test "a huge power that only a dropped line would let in doesn't stop the report
 }
 
 test "a huge power at the values nearest to 0 uses up none of the limit" {
-  // Either line's search would take over half of it, and only the first line lets in the power.
+  // Only line 6 lets in the power. Its search would fit the limit, but leave too little for the
+  // rest.
   file = """
     wording: y \{+a x} \{+b x}, \{c}
     blank a: -9..9
@@ -91,7 +92,8 @@ test "a huge power at the values nearest to 0 uses up none of the limit" {
     let c: (1 + 10^42 * floor(1 / (1 + a^2)))^10000
     answer: a
     require: a != 0
-    require: a != 5
+    require: b != 1500
+    require: b != 1600
     """
-  expect found_in(file, Effort { combinations: 30_000 }) == Drops { unchecked: [6] }
+  expect found_in(file, Effort { combinations: 22_000 }) == Drops { unchecked: [6] }
 }
