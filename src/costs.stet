@@ -43,10 +43,10 @@ pub fn of_rules(catalog: Catalog) -> List<Cost> {
 
 // How many of the combinations that have an answer obey this rule.
 fn count_passing(catalog: Catalog, rule: Rule) -> Integer {
-  product(catalog, survey => survey.with_answers() - survey.tally.breaches(rule).all)
+  product(catalog, survey => survey.with_answers() - survey.breaches(rule).all)
 }
 
 // How many versions there would be without this rule.
 fn count_without(catalog: Catalog, rule: Rule) -> Integer {
-  product(catalog, survey => survey.usable.count + survey.tally.breaches(rule).alone)
+  product(catalog, survey => survey.usable.count + survey.breaches(rule).alone)
 }

@@ -43,7 +43,7 @@ fn suspects_by_line(catalog: Catalog) -> List<Suspect> {
   exercise = catalog.exercise
   var found = BitSet.new()
   for part in catalog.parts {
-    for failing, _ in part.survey.tally.failing_lets { found.add_all(BitSet.of(failing)) }
+    for failing, _ in part.survey.failing_lets { found.add_all(BitSet.of(failing)) }
   }
 
   found.list().sorted_by(let => exercise.lets[let].source.line).map(let => {
@@ -61,7 +61,7 @@ fn add(edit outcomes: Outcomes, standings: List<Standing>, count: Integer) {
 fn outcomes_in(survey: Survey, suspects: [Suspect]) -> Outcomes {
   var outcomes = Outcomes()
   add(edit outcomes, suspects.map(_ => Standing.clear), Integer.from_int(survey.with_lets()))
-  for failing, count in survey.tally.failing_lets {
+  for failing, count in survey.failing_lets {
     add(edit outcomes, suspects.map(suspect => suspect.standing(failing)), Integer.from_int(count))
   }
 

@@ -12,35 +12,30 @@ import ./rational { Rational }
 import ./split { Check, Group }
 import ./survivors { Survivors }
 
-pub data Survey { usable: Survivors, tally: Tally }
-
-// How many of the combinations give every let a value, as far as this group can tell.
-pub fn Survey.with_lets(self) -> Int { @usable.size - @tally.failing_lets.values().sum() }
-
-// How many of the combinations have an answer too, as far as this group can tell.
-pub fn Survey.with_answers(self) -> Int { @with_lets() - @tally.of_answer.all }
-
 // A combination in which a let fails counts against no other kind of rule, and nor does one that
 // has no answer.
-pub data Tally {
+pub data Survey {
+  usable: Survivors,
   // How many combinations make just these lets fail.
-  failing_lets: Map<List<Size>, Int> = Map(),
-  of_answer: Breaches = Breaches {},
-  of_mistakes: List<Breaches>,
-  of_requirements: List<Breaches>,
+  failing_lets: Map<List<Size>, Int>,
+  by_rule: Map<Rule, Breaches>,
 }
 
 // How many combinations break a rule, and how many of those break no other.
 pub data Breaches { all: Int = 0, alone: Int = 0 }
 
-pub fn Tally.breaches(self, rule: Rule) -> edit Breaches {
-  match rule {
-    :let(_) => panic("the lets that fail are tallied together")
-    :answer => @of_answer
-    :mistake(at) => @of_mistakes[at]
-    :requirement(at) => @of_requirements[at]
-  }
-}
+// This is for any rule but a let. One that has no check in the group is never broken there.
+pub fn Survey.breaches(self, rule: Rule) -> Breaches { @by_rule.get(rule) else Breaches {} }
+
+// How many of the combinations give every let a value, as far as this group can tell.
+pub fn Survey.with_lets(self) -> Int { @usable.size - @failing_lets.values().sum() }
+
+// How many of those have an answer too.
+pub fn Survey.with_answers(self) -> Int { @with_lets() - @breaches(:answer).all }
+
+// A survey's counts so far. A broken rule is counted at the first of its checks that fails, since a
+// check's position is quicker to look up than its rule.
+data Tally { failing_lets: Map<List<Size>, Int> = Map(), by_check: List<Breaches> }
 
 pub data TooManyCombinations { blanks: Text }
 
@@ -78,7 +73,7 @@ pub fn survey(exercise: Exercise, group: Group, sharing: Sharing = Sharing {}) -
   size = combinations(exercise, group.blanks)
   piece_size = 64 * sharing.words_per_piece
   piece_count = if group.checks.is_empty() { 0 } else { size.ceil_div(piece_size) }
-  var tally = Tally.new(exercise), rejected = List<u64>(), first = 0
+  var tally = Tally.new(group), rejected = List<u64>(), first = 0
   while first < piece_count {
     invariant are_marks(rejected, 0, min(first * piece_size, size), group, exercise)
 
@@ -114,7 +109,11 @@ pub fn survey(exercise: Exercise, group: Group, sharing: Sharing = Sharing {}) -
     first += pieces.size
   }
 
-  Survey { usable: Survivors.new(size, as_set(rejected)), tally }
+  Survey {
+    usable: Survivors.new(size, as_set(rejected)),
+    failing_lets: tally.failing_lets,
+    by_rule: tally.by_rule(group),
+  }
 }
 
 spec fn has_bit(words: [u64], at: Int) -> Bool {
@@ -173,7 +172,7 @@ fn try_piece(exercise: Exercise, group: Group, start: Int, size: Int) -> Piece {
   proved require group.stands_alone(exercise) and 0 <= start < start + size <= group.size(exercise)
   claim if succeeds { are_marks(result.rejected, start, size, group, exercise) }
 
-  var tally = Tally.new(exercise), rejected = List.filled(size.ceil_div(64), u64(0))
+  var tally = Tally.new(group), rejected = List.filled(size.ceil_div(64), u64(0))
   uses_lets = group.lets.first_from(0) is not none
   var indexes = odometer.indexes_at(group.blanks, exercise, start)
   var scope = exercise.first_scope()
@@ -225,18 +224,22 @@ fn try_piece(exercise: Exercise, group: Group, start: Int, size: Int) -> Piece {
   Piece { tally, rejected }
 }
 
-fn Tally.new(exercise: Exercise) -> Tally {
-  Tally {
-    of_mistakes: List.filled(exercise.mistakes.size, Breaches {}),
-    of_requirements: List.filled(exercise.requirements.size, Breaches {}),
-  }
+fn Tally.new(group: Group) -> Tally {
+  Tally { by_check: List.filled(group.checks.size, Breaches {}) }
 }
 
 fn Tally.add(edit self, other: Tally) {
   for failing, count in other.failing_lets { @failing_lets.get_or_insert(failing, 0) += count }
-  @of_answer.add(other.of_answer)
-  for at, breaches in other.of_mistakes { @of_mistakes[at].add(breaches) }
-  for at, breaches in other.of_requirements { @of_requirements[at].add(breaches) }
+  for at, breaches in other.by_check { @by_check[at].add(breaches) }
+}
+
+fn Tally.by_rule(self, group: Group) -> Map<Rule, Breaches> {
+  var totals = Map<Rule, Breaches>()
+  for at, check in group.checks {
+    totals.get_or_insert(check.rule, Breaches {}).add(@by_check[at])
+  }
+
+  totals
 }
 
 fn Breaches.add(edit self, other: Breaches) {
@@ -248,24 +251,25 @@ fn Breaches.add(edit self, other: Breaches) {
 fn Tally.count_broken_rules(edit self, group: Group, scope: Scope) -> Int {
   claim if succeeds { split.verdict(group.checks, scope.exact()) == (result <= 0) }
 
-  var broken = 0, last_broken: Rule? = none
+  var broken = 0, last_failed = 0
   for at, check in group.checks {
-    invariant broken >= 0 and (broken > 0 or last_broken is none)
+    invariant broken >= 0
     invariant (broken > 0) != split.all_pass(group.checks[..at], scope.exact())
 
-    if check.rule == last_broken or passes(check, scope) { continue }
+    is_counted = broken > 0 and check.rule == group.checks[last_failed].rule
+    if is_counted or passes(check, scope) { continue }
     if check.rule is :let(first) {
       @failing_lets.increment(failing_lets(first, group.checks[at..], scope))
       return 1
     }
 
     broken += 1
-    last_broken = check.rule
-    @breaches(check.rule).all += 1
+    last_failed = at
+    @by_check[at].all += 1
     if check.rule is :answer { break }
   }
 
-  if broken == 1 and last_broken is some(rule) { @breaches(rule).alone += 1 }
+  if broken == 1 { @by_check[last_failed].alone += 1 }
   broken
 }
 

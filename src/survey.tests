@@ -12,6 +12,6 @@ test "the result doesn't depend on how the work is shared" {
   })
 
   expect whole.usable.size == 1001 and 0 < whole.usable.count < 1001
-  expect shared.tally == whole.tally
+  expect shared.by_rule == whole.by_rule and shared.failing_lets == whole.failing_lets
   expect shared.usable.rejected.list() == whole.usable.rejected.list()
 }
