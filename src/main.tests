@@ -1,19 +1,16 @@
-// These tests run the real main on a simulated machine.
+// These tests run the real main on a simulated machine. They're grouped by subject, after the
+// helpers and the samples.
 import server/scenarios { CommandResult, run_command }
 
-const speed = """
-  wording: A cyclist rides \{d} km in \{t} hours. Find the speed.
-  blank d: 0..12 by 2
-  blank t: 0..4
-  answer: d / t
-  mistake subtracted: d - t
-  mistake: t / d
-  require: whole(answer)
-  """
+// ---- Helpers ----
 
 // Runs a test's commands on a machine that has this exercise in the file "in".
 fn with_exercise(text: Str, scene: fn()) {
   scenarios.run(main, autostart: false, files: [("in", text)], scene)
+}
+
+fn expect_output(command: Str, exercise: Str, stdout: Str) {
+  with_exercise(exercise, () => { expect run_command(command) == CommandResult { stdout } })
 }
 
 fn failure(exit_code: u8, message: Str) -> CommandResult {
@@ -26,6 +23,80 @@ fn sum_of_blanks(count: Size, values: Str) -> Text {
   blanks = names.map(name => "blank {name}: {values}\nwording: \{{name}}\n")
   "{blanks.join("")}answer: {names.join(" + ")}\n"
 }
+
+// ---- Sample exercises ----
+
+const ladder: Str = embed "../examples/ladder.txt"
+const roots: Str = embed "../examples/roots.txt"
+const shopping: Str = embed "../examples/shopping.txt"
+const terms: Str = embed "../examples/terms.txt"
+
+const speed = """
+  wording: A cyclist rides \{d} km in \{t} hours. Find the speed.
+  blank d: 0..12 by 2
+  blank t: 0..4
+  answer: d / t
+  mistake subtracted: d - t
+  mistake: t / d
+  require: whole(answer)
+  """
+
+const sweets = """
+  wording: Share \{n} sweets among \{k} children.
+  blank n: 6..12
+  blank k: 2..4
+  answer: n / k
+  mistake subtracted: n - k
+  require: whole(answer)
+  """
+
+const quadratic = """
+  wording: Find the larger root of x^2 - \{b}x + \{c} = 0.
+  blank r: 1..3
+  blank s: 1..3
+  let b: r + s
+  let c: r * s
+  answer: max(r, s)
+  mistake constant: c
+  """
+
+const pens = """
+  wording: Pens cost $\{a} each, and pads $\{b}. Some pens cost $\{c}. What do they cost with a pad each?
+  blank a: 2..9
+  blank b: 2..9
+  blank n: 2..9
+  let c: a * n
+  answer: c + b * n
+  """
+
+// ---- The files in examples/ ----
+
+test "the ladder and shopping examples are read and counted" with scenarios {
+  scenarios.run(main, autostart: false, files: [("ladder", ladder), ("shopping", shopping)], () => {
+    expect run_command("count ladder").stdout == "9\n"
+    expect run_command("count shopping").stdout == "{276 * 374}\n"
+  })
+}
+
+test "the backwards example has a version for each pair of roots from 2 to 9" with scenarios {
+  expect_output("count in", roots, "28\n")
+}
+
+test "the example of terms prints as the README shows" with scenarios {
+  expect_output("show in 33 34 115 --no-answers", terms, """
+    Version 33
+    Find the larger root of x^2 + x - 56 = 0.
+
+    Version 34
+    Find the larger root of x^2 - 64 = 0.
+
+    Version 115
+    Find the larger root of x^2 - 6x - 16 = 0.
+
+    """)
+}
+
+// ---- Counting ----
 
 test "count prints the number of usable versions" with scenarios {
   // t = 1 has six, t = 2 has four (d = 6 to 12), t = 3 has two (6, 12) and t = 4 has two (8, 12).
@@ -40,34 +111,51 @@ test "independent blanks are counted without trying them together" with scenario
   })
 }
 
-test "a bad exercise is refused" with scenarios {
-  with_exercise("answer: x", () => {
-    expect run_command("count in") == failure(2, "line 1, column 9: there's no blank named x")
-    expect run_command("count other") == failure(2, "\"other\": no such file or folder")
-  })
+test "wide factors that are never 0 are counted apart from a root" with scenarios {
+  exercise = """
+    wording: \{a} \{b} \{c}
+    blank a: 1..100
+    blank b: -1000000000..-1, 1..1000000000
+    blank c: -999999999..999999999 by 2
+    answer: b * sqrt(a) * c
+    """
+  expect_output("count in", exercise, "20000000000000000000\n")
 }
 
-test "work that could never finish is refused" with scenarios {
-  with_exercise(sum_of_blanks(3, "1..10000000") + "require: answer > 5", () => {
-    expect run_command("count in")
-      == failure(2, "x0, x1, x2 are linked, and have too many combinations to try")
-  })
+test "independent problems stay apart, though each hides blanks" with scenarios {
+  exercise = """
+    wording: Two numbers have the sum \{b} and the product \{c}. Two others have the sum \{d} and the difference \{e}.
+    wording: Also, \{m} + \{n} = \{k}. Add the larger of each pair to that.
+    blank r: 1..200
+    blank s: 1..200
+    blank t: 1..200
+    blank u: 1..200
+    blank m: 1..100000
+    blank n: 1..100000
+    let b: r + s
+    let c: r * s
+    let d: t + u
+    let e: u - t
+    let k: m + n
+    answer: s + u + k
+    require: r < s
+    require: t < u
+    """
+  expect_output("count in", exercise, "3960100000000000000\n")
 }
 
-test "so is a search for repeats that could never finish" with scenarios {
-  blanks = ["x", "a", "y"].map(name => "blank {name}: 1..10000000\n").join("")
-  with_exercise("wording: \{a} \{p}\n{blanks}let p: x + y + a\nanswer: p", () => {
-    expect run_command("count in")
-      == failure(2, "x, a, y are linked, and have too many combinations to try")
-  })
+test "a quadratic with three wide terms is counted at once" with scenarios {
+  exercise = """
+    wording: Find \{a x^2} \{+b x} \{+c} when x = 2.
+    blank a: 1..1000000
+    blank b: -1000000..1000000
+    blank c: -1000000..1000000
+    answer: 4 * a + 2 * b + c
+    """
+  expect_output("count in", exercise, "4000004000001000000\n")
 }
 
-test "a huge power stops the run" with scenarios {
-  with_exercise(sum_of_blanks(1, "9") + "mistake: x0^x0^x0", () => {
-    expect run_command("count in")
-      == failure(2, "a power has over 300,000 digits: narrow the blanks in its exponent")
-  })
-}
+// ---- Showing versions by number ----
 
 test "show prints versions by number" with scenarios {
   with_exercise(speed, () => {
@@ -119,6 +207,34 @@ test "show takes a number of over 5,000 digits, if a batch printed it" with scen
   })
 }
 
+test "a hint that shows a hidden blank renumbers nothing" with scenarios {
+  handout = """
+    Version 2
+    Pens cost $2 each, and pads $2. Some pens cost $6. What do they cost with a pad each?
+      Answer: 12
+
+    Version 197
+    Pens cost $5 each, and pads $2. Some pens cost $30. What do they cost with a pad each?
+      Answer: 42
+
+    Version 234
+    Pens cost $5 each, and pads $7. Some pens cost $15. What do they cost with a pad each?
+      Answer: 36
+
+    """
+  hinted = pens + "\nwording: Hint: there are \{n} pens."
+  scenarios.run(main, autostart: false, files: [("plain", pens), ("hinted", hinted)], () => {
+    expect run_command("show plain 2 197 234") == CommandResult { stdout: handout }
+    for command in ["show FILE 2 197 234", "batch FILE 20 --seed 7"] {
+      with_hints = run_command(command.replace("FILE", "hinted")).stdout
+      expect with_hints.lines().filter(line => not line.starts_with("Hint"))
+        == run_command(command.replace("FILE", "plain")).stdout.lines()
+    }
+  })
+}
+
+// ---- Batches ----
+
 test "a batch prints different exercises, each as show would" with scenarios {
   with_exercise(speed, () => {
     printed = run_command("batch in 14").stdout
@@ -131,6 +247,46 @@ test "a batch prints different exercises, each as show would" with scenarios {
   })
 }
 
+test "a seed draws the same batch from one release to the next" with scenarios {
+  expect_output("batch in 7 --seed 3", sweets, """
+    Version 1
+    Share 6 sweets among 2 children.
+      Answer: 3
+      Mistake (subtracted): 4
+
+    Version 3
+    Share 8 sweets among 2 children.
+      Answer: 4
+      Mistake (subtracted): 6
+
+    Version 6
+    Share 10 sweets among 2 children.
+      Answer: 5
+      Mistake (subtracted): 8
+
+    Version 9
+    Share 12 sweets among 4 children.
+      Answer: 3
+      Mistake (subtracted): 8
+
+    Version 4
+    Share 8 sweets among 4 children.
+      Answer: 2
+      Mistake (subtracted): 4
+
+    Version 8
+    Share 12 sweets among 3 children.
+      Answer: 4
+      Mistake (subtracted): 9
+
+    Version 5
+    Share 9 sweets among 3 children.
+      Answer: 3
+      Mistake (subtracted): 6
+
+    """)
+}
+
 test "a batch is refused if too few versions exist" with scenarios {
   size = each("15", "100000000000000000000")
   with_exercise(speed, () => {
@@ -139,6 +295,17 @@ test "a batch is refused if too few versions exist" with scenarios {
     expect run_command("batch in 0").exit_code == 2
   })
 }
+
+test "a refusal for too few versions says how many there are" with scenarios {
+  with_exercise(sweets, () => {
+    expect run_command("batch in 10")
+      == failure(1, "can't make a batch of 10: the exercise has 9 usable versions")
+    expect run_command("show in 1 10")
+      == failure(1, "there's no version 10: the exercise has 9 usable versions")
+  })
+}
+
+// ---- The report ----
 
 test "report shows what each line costs" with scenarios {
   with_exercise(speed, () => {
@@ -165,26 +332,167 @@ test "report shows what each line costs" with scenarios {
   })
 }
 
-const ladder: Str = embed "../examples/ladder.txt"
-const shopping: Str = embed "../examples/shopping.txt"
+test "the report lists a let only if it rejects something" with scenarios {
+  exercise = """
+    wording: A right triangle has a leg of \{a} and a hypotenuse of \{c}. Find the other leg.
+    blank a: 3..12
+    blank b: 3..12
+    let around: a + b + c
+    let c: sqrt(a^2 + b^2)
+    answer: b
+    mistake subtracted: c - a
+    require: b > a
+    """
+  expect_output("report in", exercise, """
+    Usable versions: 4 of 100 (4.0%)
 
-test "the examples are read and counted" with scenarios {
-  scenarios.run(main, autostart: false, files: [("ladder", ladder), ("shopping", shopping)], () => {
-    expect run_command("count ladder").stdout == "9\n"
-    expect run_command("count shopping").stdout == "{276 * 374}\n"
-  })
+    Independent groups  Combinations  Usable
+    a, b                         100       4
+
+    Line  Rejects  Share  Back if dropped  Rule
+       5       92  92.0%                -  let c: sqrt(a^2 + b^2) (has no exact value)
+       8        4   4.0%                4  require: b > a
+       7        0     0%                0  mistake subtracted: c - a
+
+    Line 5 throws away the most: let c: sqrt(a^2 + b^2) (has no exact value)
+    Dropping line 8 would bring back the most: 4.
+
+    No answer dominates. The commonest is 12, in 2 of the 4 versions (50.0%).
+
+    """)
 }
 
-test "a chain with two != is refused" with scenarios {
-  with_exercise(sum_of_blanks(3, "1..3") + "require: x0 != x1 != x2", () => {
-    expect run_command("count in") == failure(
-      2,
-      "line 8, column 19: a chain may have only one !=, so compare each pair and join them with `and`, as in a != b and a != c and b != c",
-    )
-  })
+test "the report charges each let and the answer, across independent groups" with scenarios {
+  exercise = """
+    wording: Use \{a}, \{b} and \{c}.
+    blank a: 0..3
+    blank b: 0..2
+    blank c: 1..5
+    let p: q / a
+    let q: 6 / b
+    require: a != 3
+    answer: min(c, 3) * (c - 1) / (c - 1)
+    """
+  expect_output("report in", exercise, """
+    Usable versions: 16 of 60 (26.7%)
+
+    Independent groups  Combinations  Usable
+    a                              4       2
+    b                              3       2
+    c                              5       4
+
+    Line  Rejects  Share  Back if dropped  Rule
+       6       20  33.3%                -  let q: 6 / b (has no exact value)
+       5       10  16.7%                -  let p: q / a (has no exact value)
+       7        8  13.3%                8  require: a != 3
+       8        6  10.0%                -  answer: min(c, 3) * (c - 1) / (c - 1) (has no exact value)
+
+    Line 6 throws away the most: let q: 6 / b (has no exact value)
+    Dropping line 7 would bring back the most: 8.
+
+    Warning: one answer dominates. It's 3 in 12 of the 16 versions (75.0%).
+
+    """)
 }
 
-test "a question reads as its key works it out" with scenarios {
+test "the report calls a line needed if it keeps hidden roots in order" with scenarios {
+  expect_output("report in", roots, """
+    Usable versions: 28 of 81 (34.6%)
+
+    Independent groups  Combinations  Usable
+    r, s                          81      28
+
+    Line  Rejects  Share  Back if dropped  Rule
+      11       45  55.6%           needed  require: r < s
+      10       17  21.0%                8  mistake constant: c
+
+    Line 11 throws away the most: require: r < s
+    Dropping line 10 would bring back the most: 8.
+
+    No answer dominates. The commonest is 9, in 7 of the 28 versions (25.0%).
+
+    """)
+}
+
+test "the report calls a line needed if it keeps like terms apart" with scenarios {
+  exercise = """
+    wording: Simplify y \{+a x} \{+b x}.
+    blank a: 0..2
+    blank b: 0..1
+    answer: a + b
+    require: a != 0
+    """
+  expect_output("report in", exercise, """
+    Usable versions: 4 of 6 (66.7%)
+
+    Independent groups  Combinations  Usable
+    a                              3       2
+    b                              2       2
+
+    Line  Rejects  Share  Back if dropped  Rule
+       5        2  33.3%           needed  require: a != 0
+
+    Line 5 throws away the most: require: a != 0
+    Dropping any one mistake or condition would bring nothing back.
+
+    No answer dominates. The commonest is 2, in 2 of the 4 versions (50.0%).
+
+    """)
+}
+
+test "the report names a line that it couldn't check for repeats" with scenarios {
+  exercise = """
+    wording: Simplify y \{+a x} \{+b x}.
+    blank a: 0, 100..199
+    blank b: 0, 1000..100000998
+    answer: a
+    require: a != 0
+    """
+  expect_output("report in", exercise, """
+    Usable versions: 10,000,000,000 of 10,100,000,000 (99.0%)
+
+    Independent groups  Combinations       Usable
+    a                            101          100
+    b                    100,000,000  100,000,000
+
+    Line      Rejects  Share  Back if dropped  Rule
+       5  100,000,000   1.0%      100,000,000  require: a != 0
+
+    Line 5 throws away the most: require: a != 0
+    Dropping line 5 would bring back the most: 100,000,000.
+    Line 5 wasn't checked for repeats, so the file may be refused if you drop it.
+
+    No answer dominates. The commonest is 100, in 100,000,000 of the 10,000,000,000 versions (1.0%).
+
+    """)
+}
+
+// ---- Printing values ----
+
+test "a blank's values print in lowest terms, with no leading zeros" with scenarios {
+  exercise = """
+    wording: Take \{f} of \{m} minutes.
+    blank m: 05..10 by 05
+    blank f: 6/8, 2/4
+    answer: f * m
+    """
+  expect_output("show in 1 2 3 4 --no-answers", exercise, """
+    Version 1
+    Take 1/2 of 5 minutes.
+
+    Version 2
+    Take 3/4 of 5 minutes.
+
+    Version 3
+    Take 1/2 of 10 minutes.
+
+    Version 4
+    Take 3/4 of 10 minutes.
+
+    """)
+}
+
+test "a value gets brackets where ^, ² or / would change how it reads" with scenarios {
   powers = """
     wording: What is \{a}^2?
     wording: Compare (\{a})^2, \{a}², 8^\{a}, 6 / \{a}, \{a}/5 and 1 + \{a}.
@@ -217,9 +525,54 @@ test "a question reads as its key works it out" with scenarios {
   })
 }
 
-fn expect_output(command: Str, exercise: Str, stdout: Str) {
-  with_exercise(exercise, () => { expect run_command(command) == CommandResult { stdout } })
+test "a value gets brackets before any superscript, and a fraction after a root" with scenarios {
+  exercise = """
+    wording: Find \{a}⁴, and compare \{a}⁻¹, \{a}¹⁰, √\{a} and 6 ÷ \{a}.
+    blank a: -3, 1/4, 2
+    answer: a^4
+    """
+  expect_output("show in 1 2 3", exercise, """
+    Version 1
+    Find (-3)⁴, and compare (-3)⁻¹, (-3)¹⁰, √-3 and 6 ÷ -3.
+      Answer: 81
+
+    Version 2
+    Find (1/4)⁴, and compare (1/4)⁻¹, (1/4)¹⁰, √(1/4) and 6 ÷ 1/4.
+      Answer: 1/256 = 0.00390625
+
+    Version 3
+    Find 2⁴, and compare 2⁻¹, 2¹⁰, √2 and 6 ÷ 2.
+      Answer: 16
+
+    """)
 }
+
+test "lets are printed with their places and brackets" with scenarios {
+  exercise = """
+    wording: Teas at $\{price} came to $\{total}, before a tip of $\{tip}. How many were there?
+    wording: Also simplify \{part}^2, \{down}^2 and \{top}/\{bottom}.
+    let tip to 2 places: total / 10
+    let total to 2 places: price * n
+    blank price: 2.45
+    blank n: 5..7
+    let part: n / 4
+    let down: -n
+    let top: 2 * n
+    let bottom: 3 * n
+    answer: n
+    mistake with the tip: (total + tip) / price
+    """
+  expect_output("batch in 1", exercise, """
+    Version 1
+    Teas at $2.45 came to $14.70, before a tip of $1.47. How many were there?
+    Also simplify (3/2)^2, (-6)^2 and 12/18.
+      Answer: 6
+      Mistake (with the tip): 33/5 = 6.6
+
+    """)
+}
+
+// ---- Square roots ----
 
 test "a mistake with an irrational value costs no versions" with scenarios {
   exercise = """
@@ -305,59 +658,7 @@ test "a root is exact, however near a whole number it is" with scenarios {
     """)
 }
 
-test "wide factors that are never 0 are counted apart from a root" with scenarios {
-  exercise = """
-    wording: \{a} \{b} \{c}
-    blank a: 1..100
-    blank b: -1000000000..-1, 1..1000000000
-    blank c: -999999999..999999999 by 2
-    answer: b * sqrt(a) * c
-    """
-  expect_output("count in", exercise, "20000000000000000000\n")
-}
-
-test "lets are printed with their places and brackets" with scenarios {
-  exercise = """
-    wording: Teas at $\{price} came to $\{total}, before a tip of $\{tip}. How many were there?
-    wording: Also simplify \{part}^2, \{down}^2 and \{top}/\{bottom}.
-    let tip to 2 places: total / 10
-    let total to 2 places: price * n
-    blank price: 2.45
-    blank n: 5..7
-    let part: n / 4
-    let down: -n
-    let top: 2 * n
-    let bottom: 3 * n
-    answer: n
-    mistake with the tip: (total + tip) / price
-    """
-  expect_output("batch in 1", exercise, """
-    Version 1
-    Teas at $2.45 came to $14.70, before a tip of $1.47. How many were there?
-    Also simplify (3/2)^2, (-6)^2 and 12/18.
-      Answer: 6
-      Mistake (with the tip): 33/5 = 6.6
-
-    """)
-}
-
-test "lets that depend on each other are refused" with scenarios {
-  exercise =
-    "wording: What is \{a} + \{p}?\nblank a: 1..3\nlet p: q + a\nlet q: 2 * p\nanswer: a + p"
-  with_exercise(exercise, () => {
-    expect run_command("count in") == failure(2, "line 3: p depends on itself")
-  })
-}
-
-const quadratic = """
-  wording: Find the larger root of x^2 - \{b}x + \{c} = 0.
-  blank r: 1..3
-  blank s: 1..3
-  let b: r + s
-  let c: r * s
-  answer: max(r, s)
-  mistake constant: c
-  """
+// ---- Lets and hidden blanks ----
 
 test "an exercise is built backwards from hidden blanks" with scenarios {
   expect_output("show in 1 2 3", quadratic + "\nrequire: r <= s", """
@@ -379,16 +680,6 @@ test "an exercise is built backwards from hidden blanks" with scenarios {
     """)
 }
 
-test "every command refuses a file in which two versions read the same" with scenarios {
-  command = each("show in 1", "count in", "report in", "batch in 1")
-  with_exercise(quadratic, () => {
-    expect run_command(command) == failure(2, """
-      two versions would read the same, one with r = 2, s = 3 and one with r = 3, s = 2:
-      Find the larger root of x^2 - 5x + 6 = 0.
-      """)
-  })
-}
-
 test "a blank can't hide behind a let that isn't shown" with scenarios {
   exercise = """
     wording: What is twice \{a}?
@@ -404,80 +695,15 @@ test "a blank can't hide behind a let that isn't shown" with scenarios {
   })
 }
 
-test "the report lists a let only if it rejects something" with scenarios {
-  exercise = """
-    wording: A right triangle has a leg of \{a} and a hypotenuse of \{c}. Find the other leg.
-    blank a: 3..12
-    blank b: 3..12
-    let around: a + b + c
-    let c: sqrt(a^2 + b^2)
-    answer: b
-    mistake subtracted: c - a
-    require: b > a
-    """
-  expect_output("report in", exercise, """
-    Usable versions: 4 of 100 (4.0%)
-
-    Independent groups  Combinations  Usable
-    a, b                         100       4
-
-    Line  Rejects  Share  Back if dropped  Rule
-       5       92  92.0%                -  let c: sqrt(a^2 + b^2) (has no exact value)
-       8        4   4.0%                4  require: b > a
-       7        0     0%                0  mistake subtracted: c - a
-
-    Line 5 throws away the most: let c: sqrt(a^2 + b^2) (has no exact value)
-    Dropping line 8 would bring back the most: 4.
-
-    No answer dominates. The commonest is 12, in 2 of the 4 versions (50.0%).
-
-    """)
+test "lets that depend on each other are refused" with scenarios {
+  exercise =
+    "wording: What is \{a} + \{p}?\nblank a: 1..3\nlet p: q + a\nlet q: 2 * p\nanswer: a + p"
+  with_exercise(exercise, () => {
+    expect run_command("count in") == failure(2, "line 3: p depends on itself")
+  })
 }
 
-test "a let that nothing uses can reject the repeats" with scenarios {
-  exercise = """
-    wording: Solve \{a}x + \{b}y = \{e} and \{c}x + \{d}y = \{f} for x.
-    blank a: 1..5
-    blank b: 1..5
-    blank c: 1..5
-    blank d: 1..5
-    blank x: -5..5
-    blank y: -5..5
-    let e: a * x + b * y
-    let f: c * x + d * y
-    let unused: 1 / (a * d - b * c)
-    answer: x
-    """
-  expect_output("count in", exercise, "69696\n")
-}
-
-test "independent problems stay apart, though each hides blanks" with scenarios {
-  exercise = """
-    wording: Two numbers have the sum \{b} and the product \{c}. Two others have the sum \{d} and the difference \{e}.
-    wording: Also, \{m} + \{n} = \{k}. Add the larger of each pair to that.
-    blank r: 1..200
-    blank s: 1..200
-    blank t: 1..200
-    blank u: 1..200
-    blank m: 1..100000
-    blank n: 1..100000
-    let b: r + s
-    let c: r * s
-    let d: t + u
-    let e: u - t
-    let k: m + n
-    answer: s + u + k
-    require: r < s
-    require: t < u
-    """
-  expect_output("count in", exercise, "3960100000000000000\n")
-}
-
-const roots: Str = embed "../examples/roots.txt"
-
-test "the backwards example has a version for each pair of roots from 2 to 9" with scenarios {
-  expect_output("count in", roots, "28\n")
-}
+// ---- Terms ----
 
 test "a quadratic's terms print as a textbook's do" with scenarios {
   exercise = """
@@ -581,17 +807,6 @@ test "terms keep their decimal places" with scenarios {
     """)
 }
 
-test "a quadratic with three wide terms is counted at once" with scenarios {
-  exercise = """
-    wording: Find \{a x^2} \{+b x} \{+c} when x = 2.
-    blank a: 1..1000000
-    blank b: -1000000..1000000
-    blank c: -1000000..1000000
-    answer: 4 * a + 2 * b + c
-    """
-  expect_output("count in", exercise, "4000004000001000000\n")
-}
-
 test "each line of the wording can have terms" with scenarios {
   exercise = """
     wording: Solve for x:
@@ -619,101 +834,6 @@ test "each line of the wording can have terms" with scenarios {
     """)
 }
 
-test "a bad term is refused, with its line" with scenarios {
-  outside = `all that belongs to a term goes inside its braces, as in {+b x^2}`
-  bad_tail = `a term's tail comes after one space, and begins with a letter or (, as in {+b x}`
-  (exercise, message) = each(
-    ("blank b: 1..3\nwording: Factor x^2 \{+b}x.\nanswer: b\n", "line 2, column 25: {outside}"),
-    (
-      "blank b: 1..3\nanswer: b\nwording: Simplify y \{+b x} ^ 2.\n",
-      "line 3, column 27: {outside}",
-    ),
-    ("wording: Simplify y \{+b 2x}.\nblank b: 1..3\nanswer: b\n", "line 1, column 21: {bad_tail}"),
-  )
-  with_exercise(exercise, () => { expect run_command("count in") == failure(2, message) })
-}
-
-test "every command refuses like terms that read the same" with scenarios {
-  command = each("show in 1", "count in", "report in", "batch in 1")
-  with_exercise(
-    "wording: Simplify y \{+a x} \{+b x}.\nblank a: 0..2\nblank b: 0, 2\nanswer: a",
-    () => {
-      expect run_command(command) == failure(2, """
-        two versions would read the same, one with a = 0, b = 2 and one with a = 2, b = 0:
-        Simplify y + 2x.
-        """)
-    },
-  )
-}
-
-const terms: Str = embed "../examples/terms.txt"
-
-test "the example of terms prints as the README shows" with scenarios {
-  expect_output("show in 33 34 115 --no-answers", terms, """
-    Version 33
-    Find the larger root of x^2 + x - 56 = 0.
-
-    Version 34
-    Find the larger root of x^2 - 64 = 0.
-
-    Version 115
-    Find the larger root of x^2 - 6x - 16 = 0.
-
-    """)
-}
-
-const pens = """
-  wording: Pens cost $\{a} each, and pads $\{b}. Some pens cost $\{c}. What do they cost with a pad each?
-  blank a: 2..9
-  blank b: 2..9
-  blank n: 2..9
-  let c: a * n
-  answer: c + b * n
-  """
-
-test "a hint that shows a hidden blank renumbers nothing" with scenarios {
-  handout = """
-    Version 2
-    Pens cost $2 each, and pads $2. Some pens cost $6. What do they cost with a pad each?
-      Answer: 12
-
-    Version 197
-    Pens cost $5 each, and pads $2. Some pens cost $30. What do they cost with a pad each?
-      Answer: 42
-
-    Version 234
-    Pens cost $5 each, and pads $7. Some pens cost $15. What do they cost with a pad each?
-      Answer: 36
-
-    """
-  hinted = pens + "\nwording: Hint: there are \{n} pens."
-  scenarios.run(main, autostart: false, files: [("plain", pens), ("hinted", hinted)], () => {
-    expect run_command("show plain 2 197 234") == CommandResult { stdout: handout }
-    for command in ["show FILE 2 197 234", "batch FILE 20 --seed 7"] {
-      with_hints = run_command(command.replace("FILE", "hinted")).stdout
-      expect with_hints.lines().filter(line => not line.starts_with("Hint"))
-        == run_command(command.replace("FILE", "plain")).stdout.lines()
-    }
-  })
-}
-
-test "hidden blanks that no rule links can still make a repeat" with scenarios {
-  exercise = """
-    wording: Two numbers add up to \{s}. Add \{b} to that.
-    blank m: 1..2
-    blank b: 1..3
-    blank n: 1..2
-    let s: m + n
-    answer: s + b
-    """
-  with_exercise(exercise, () => {
-    expect run_command("count in") == failure(2, """
-      two versions would read the same, one with m = 1, b = 1, n = 2 and one with m = 2, b = 1, n = 1:
-      Two numbers add up to 3. Add 1 to that.
-      """)
-  })
-}
-
 test "a term that's 0 stays if the question would be garbled without it" with scenarios {
   exercise = """
     wording: Find y = 7 \{+a (x} \{+h})^2 when x = 1.
@@ -737,26 +857,18 @@ test "a term that's 0 stays if the question would be garbled without it" with sc
     """)
 }
 
-test "a value gets brackets before any superscript, and a fraction after a root" with scenarios {
-  exercise = """
-    wording: Find \{a}⁴, and compare \{a}⁻¹, \{a}¹⁰, √\{a} and 6 ÷ \{a}.
-    blank a: -3, 1/4, 2
-    answer: a^4
-    """
-  expect_output("show in 1 2 3", exercise, """
-    Version 1
-    Find (-3)⁴, and compare (-3)⁻¹, (-3)¹⁰, √-3 and 6 ÷ -3.
-      Answer: 81
-
-    Version 2
-    Find (1/4)⁴, and compare (1/4)⁻¹, (1/4)¹⁰, √(1/4) and 6 ÷ 1/4.
-      Answer: 1/256 = 0.00390625
-
-    Version 3
-    Find 2⁴, and compare 2⁻¹, 2¹⁰, √2 and 6 ÷ 2.
-      Answer: 16
-
-    """)
+test "a bad term is refused, with its line" with scenarios {
+  outside = `all that belongs to a term goes inside its braces, as in {+b x^2}`
+  bad_tail = `a term's tail comes after one space, and begins with a letter or (, as in {+b x}`
+  (exercise, message) = each(
+    ("blank b: 1..3\nwording: Factor x^2 \{+b}x.\nanswer: b\n", "line 2, column 25: {outside}"),
+    (
+      "blank b: 1..3\nanswer: b\nwording: Simplify y \{+b x} ^ 2.\n",
+      "line 3, column 27: {outside}",
+    ),
+    ("wording: Simplify y \{+b 2x}.\nblank b: 1..3\nanswer: b\n", "line 1, column 21: {bad_tail}"),
+  )
+  with_exercise(exercise, () => { expect run_command("count in") == failure(2, message) })
 }
 
 test "a sum in a tail is refused, though it has a dash or a lone bar" with scenarios {
@@ -774,190 +886,63 @@ test "a sum in a tail is refused, though it has a dash or a lone bar" with scena
   })
 }
 
-test "the report doesn't advise dropping a line that keeps the roots in order" with scenarios {
-  expect_output("report in", roots, """
-    Usable versions: 28 of 81 (34.6%)
+// ---- Versions that read the same ----
 
-    Independent groups  Combinations  Usable
-    r, s                          81      28
-
-    Line  Rejects  Share  Back if dropped  Rule
-      11       45  55.6%           needed  require: r < s
-      10       17  21.0%                8  mistake constant: c
-
-    Line 11 throws away the most: require: r < s
-    Dropping line 10 would bring back the most: 8.
-
-    No answer dominates. The commonest is 9, in 7 of the 28 versions (25.0%).
-
-    """)
-}
-
-test "nor one that keeps like terms apart" with scenarios {
-  exercise = """
-    wording: Simplify y \{+a x} \{+b x}.
-    blank a: 0..2
-    blank b: 0..1
-    answer: a + b
-    require: a != 0
-    """
-  expect_output("report in", exercise, """
-    Usable versions: 4 of 6 (66.7%)
-
-    Independent groups  Combinations  Usable
-    a                              3       2
-    b                              2       2
-
-    Line  Rejects  Share  Back if dropped  Rule
-       5        2  33.3%           needed  require: a != 0
-
-    Line 5 throws away the most: require: a != 0
-    Dropping any one mistake or condition would bring nothing back.
-
-    No answer dominates. The commonest is 2, in 2 of the 4 versions (50.0%).
-
-    """)
-}
-
-const sweets = """
-  wording: Share \{n} sweets among \{k} children.
-  blank n: 6..12
-  blank k: 2..4
-  answer: n / k
-  mistake subtracted: n - k
-  require: whole(answer)
-  """
-
-test "a seed draws the same batch from one release to the next" with scenarios {
-  expect_output("batch in 7 --seed 3", sweets, """
-    Version 1
-    Share 6 sweets among 2 children.
-      Answer: 3
-      Mistake (subtracted): 4
-
-    Version 3
-    Share 8 sweets among 2 children.
-      Answer: 4
-      Mistake (subtracted): 6
-
-    Version 6
-    Share 10 sweets among 2 children.
-      Answer: 5
-      Mistake (subtracted): 8
-
-    Version 9
-    Share 12 sweets among 4 children.
-      Answer: 3
-      Mistake (subtracted): 8
-
-    Version 4
-    Share 8 sweets among 4 children.
-      Answer: 2
-      Mistake (subtracted): 4
-
-    Version 8
-    Share 12 sweets among 3 children.
-      Answer: 4
-      Mistake (subtracted): 9
-
-    Version 5
-    Share 9 sweets among 3 children.
-      Answer: 3
-      Mistake (subtracted): 6
-
-    """)
-}
-
-test "a refusal for too few versions says how many there are" with scenarios {
-  with_exercise(sweets, () => {
-    expect run_command("batch in 10")
-      == failure(1, "can't make a batch of 10: the exercise has 9 usable versions")
-    expect run_command("show in 1 10")
-      == failure(1, "there's no version 10: the exercise has 9 usable versions")
+test "every command refuses a file in which two versions read the same" with scenarios {
+  command = each("show in 1", "count in", "report in", "batch in 1")
+  with_exercise(quadratic, () => {
+    expect run_command(command) == failure(2, """
+      two versions would read the same, one with r = 2, s = 3 and one with r = 3, s = 2:
+      Find the larger root of x^2 - 5x + 6 = 0.
+      """)
   })
 }
 
-test "a blank's values print in lowest terms, with no leading zeros" with scenarios {
+test "hidden blanks that no rule links can still make a repeat" with scenarios {
   exercise = """
-    wording: Take \{f} of \{m} minutes.
-    blank m: 05..10 by 05
-    blank f: 6/8, 2/4
-    answer: f * m
+    wording: Two numbers add up to \{s}. Add \{b} to that.
+    blank m: 1..2
+    blank b: 1..3
+    blank n: 1..2
+    let s: m + n
+    answer: s + b
     """
-  expect_output("show in 1 2 3 4 --no-answers", exercise, """
-    Version 1
-    Take 1/2 of 5 minutes.
-
-    Version 2
-    Take 3/4 of 5 minutes.
-
-    Version 3
-    Take 1/2 of 10 minutes.
-
-    Version 4
-    Take 3/4 of 10 minutes.
-
-    """)
+  with_exercise(exercise, () => {
+    expect run_command("count in") == failure(2, """
+      two versions would read the same, one with m = 1, b = 1, n = 2 and one with m = 2, b = 1, n = 1:
+      Two numbers add up to 3. Add 1 to that.
+      """)
+  })
 }
 
-test "the report charges each let and the answer, across independent groups" with scenarios {
+test "a let that nothing uses can reject the versions that would repeat" with scenarios {
   exercise = """
-    wording: Use \{a}, \{b} and \{c}.
-    blank a: 0..3
-    blank b: 0..2
+    wording: Solve \{a}x + \{b}y = \{e} and \{c}x + \{d}y = \{f} for x.
+    blank a: 1..5
+    blank b: 1..5
     blank c: 1..5
-    let p: q / a
-    let q: 6 / b
-    require: a != 3
-    answer: min(c, 3) * (c - 1) / (c - 1)
+    blank d: 1..5
+    blank x: -5..5
+    blank y: -5..5
+    let e: a * x + b * y
+    let f: c * x + d * y
+    let unused: 1 / (a * d - b * c)
+    answer: x
     """
-  expect_output("report in", exercise, """
-    Usable versions: 16 of 60 (26.7%)
-
-    Independent groups  Combinations  Usable
-    a                              4       2
-    b                              3       2
-    c                              5       4
-
-    Line  Rejects  Share  Back if dropped  Rule
-       6       20  33.3%                -  let q: 6 / b (has no exact value)
-       5       10  16.7%                -  let p: q / a (has no exact value)
-       7        8  13.3%                8  require: a != 3
-       8        6  10.0%                -  answer: min(c, 3) * (c - 1) / (c - 1) (has no exact value)
-
-    Line 6 throws away the most: let q: 6 / b (has no exact value)
-    Dropping line 7 would bring back the most: 8.
-
-    Warning: one answer dominates. It's 3 in 12 of the 16 versions (75.0%).
-
-    """)
+  expect_output("count in", exercise, "69696\n")
 }
 
-test "the report names a line that it couldn't check for repeats" with scenarios {
-  exercise = """
-    wording: Simplify y \{+a x} \{+b x}.
-    blank a: 0, 100..199
-    blank b: 0, 1000..100000998
-    answer: a
-    require: a != 0
-    """
-  expect_output("report in", exercise, """
-    Usable versions: 10,000,000,000 of 10,100,000,000 (99.0%)
-
-    Independent groups  Combinations       Usable
-    a                            101          100
-    b                    100,000,000  100,000,000
-
-    Line      Rejects  Share  Back if dropped  Rule
-       5  100,000,000   1.0%      100,000,000  require: a != 0
-
-    Line 5 throws away the most: require: a != 0
-    Dropping line 5 would bring back the most: 100,000,000.
-    Line 5 wasn't checked for repeats, so the file may be refused if you drop it.
-
-    No answer dominates. The commonest is 100, in 100,000,000 of the 10,000,000,000 versions (1.0%).
-
-    """)
+test "every command refuses like terms that read the same" with scenarios {
+  command = each("show in 1", "count in", "report in", "batch in 1")
+  with_exercise(
+    "wording: Simplify y \{+a x} \{+b x}.\nblank a: 0..2\nblank b: 0, 2\nanswer: a",
+    () => {
+      expect run_command(command) == failure(2, """
+        two versions would read the same, one with a = 0, b = 2 and one with a = 2, b = 0:
+        Simplify y + 2x.
+        """)
+    },
+  )
 }
 
 test "the refusal of like terms names the two versions that swap them" with scenarios {
@@ -989,5 +974,45 @@ test "lets whose fractions blur into the same text are refused" with scenarios {
       two versions would read the same, one with a = 11/12, b = 3 and one with a = 1, b = 21/13:
       Read 11/121/13 aloud.
       """)
+  })
+}
+
+// ---- Bad files, and work that's too large ----
+
+test "a bad exercise is refused" with scenarios {
+  with_exercise("answer: x", () => {
+    expect run_command("count in") == failure(2, "line 1, column 9: there's no blank named x")
+    expect run_command("count other") == failure(2, "\"other\": no such file or folder")
+  })
+}
+
+test "a chain with two != is refused" with scenarios {
+  with_exercise(sum_of_blanks(3, "1..3") + "require: x0 != x1 != x2", () => {
+    expect run_command("count in") == failure(
+      2,
+      "line 8, column 19: a chain may have only one !=, so compare each pair and join them with `and`, as in a != b and a != c and b != c",
+    )
+  })
+}
+
+test "a count that could never finish is refused" with scenarios {
+  with_exercise(sum_of_blanks(3, "1..10000000") + "require: answer > 5", () => {
+    expect run_command("count in")
+      == failure(2, "x0, x1, x2 are linked, and have too many combinations to try")
+  })
+}
+
+test "a search for repeats that could never finish is refused" with scenarios {
+  blanks = ["x", "a", "y"].map(name => "blank {name}: 1..10000000\n").join("")
+  with_exercise("wording: \{a} \{p}\n{blanks}let p: x + y + a\nanswer: p", () => {
+    expect run_command("count in")
+      == failure(2, "x, a, y are linked, and have too many combinations to try")
+  })
+}
+
+test "a huge power stops the run" with scenarios {
+  with_exercise(sum_of_blanks(1, "9") + "mistake: x0^x0^x0", () => {
+    expect run_command("count in")
+      == failure(2, "a power has over 300,000 digits: narrow the blanks in its exponent")
   })
 }
