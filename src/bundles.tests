@@ -1,7 +1,7 @@
-import ./exercise_file
+import ./helpers { catalog_of }
 
 test "a shown let bundles its blanks if it tells more about a hidden one" {
-  exercise = exercise_file.read("""
+  catalog = catalog_of("""
     wording: \{a} \{p} \{q} \{total}00/\{b}
     {["a", "b", "x", "y", "z"].map(name => "blank {name}: 1..9").join("\n")}
     let p: a + twice
@@ -11,7 +11,7 @@ test "a shown let bundles its blanks if it tells more about a hidden one" {
     let unseen: x + y
     answer: unseen
     """)
-  catalog = Catalog.new(exercise)
+  exercise = catalog.exercise
   expect catalog.parts.map(part => exercise.names_of(part.group.blanks))
     == ["a", "b", "x", "y", "z"]
   expect of_clues(catalog).map(bundle => exercise.names_of(bundle.blanks(catalog)))

@@ -1,4 +1,4 @@
-import ./exercise_file
+import ./helpers { catalog_of }
 import ./model { Sample }
 import ./ratio { Ratio }
 import ./sheet
@@ -15,14 +15,14 @@ fn listed(catalog: Catalog) -> List<Text> {
 }
 
 test "versions are numbered a group at a time, and the last changes fastest" {
-  catalog = Catalog.new(exercise_file.read("""
+  catalog = catalog_of("""
     wording: \{a} \{b} \{c}
     blank a: 1..3
     blank b: 0..2
     blank c: 1..3
     answer: a / b
     require: a < c
-    """))
+    """)
   expect listed(catalog) == ["1 1 2", "1 2 2", "1 1 3", "1 2 3", "2 1 3", "2 2 3"]
   expect catalog.has(Integer.from_int(each(1, 6)))
   expect not catalog.has(Integer.from_int(each(-1, 0, 7)))
@@ -30,7 +30,7 @@ test "versions are numbered a group at a time, and the last changes fastest" {
 
 // Compares each version's values, its answer and its wrong answers.
 fn check_against_model(sample: Sample) {
-  catalog = Catalog.new(exercise_file.read(sample.file()))
+  catalog = catalog_of(sample.file())
   found = versions(catalog).map(version => {
     wrong_answers =
       version.wrong_answers.map(wrong => " {sheet.value_text(wrong).cut_text(" = ").0}")
@@ -71,7 +71,7 @@ fn read_back(printed: Str) -> Text {
 test "with hidden blanks, each question shows the values that its answer was worked out from" {
   for seed in 0..500 {
     sample = Sample.with_hidden_blanks(seed)
-    catalog = Catalog.new(exercise_file.read(sample.file()))
+    catalog = catalog_of(sample.file())
     found = versions(catalog).map(version => {
       question = catalog.exercise.question(version)
       (question.words().map(read_back).join(" "), version.answer.fraction_text())
@@ -92,7 +92,7 @@ test "each function and operator is counted as the model counts it" {
 }
 
 fn usable_values(values: Str, lines: Str) -> Text {
-  listed(Catalog.new(exercise_file.read("wording: \{a}\nblank a: {values}\n{lines}"))).join(" ")
+  listed(catalog_of("wording: \{a}\nblank a: {values}\n{lines}")).join(" ")
 }
 
 test "a power of 0 has no value if its base is 0" {
@@ -104,7 +104,7 @@ test "a blank is seen inside a function of one number" {
 }
 
 test "the samples include empty, partly usable and split exercises" {
-  catalogs = List.filled_by(1000, seed => Catalog.new(exercise_file.read(Sample.new(seed).file())))
+  catalogs = List.filled_by(1000, seed => catalog_of(Sample.new(seed).file()))
   thinned_groups = catalogs.map(
     catalog => catalog.parts.count(part => 0 < part.survey.usable.count < part.survey.usable.size)
   )
@@ -122,22 +122,22 @@ test "roots that are always fractions link no blanks, so they leave the numbers 
     "round(sqrt(a) + sqrt(c))",
     "max(c * sqrt(a), 1)",
   )
-  catalog = Catalog.new(exercise_file.read("""
+  catalog = catalog_of("""
     wording: \{a} \{b} \{c}
     blank a: 1, 4
     blank b: 1..2
     blank c: 0..1
     answer: {answer} + b
-    """))
+    """)
   expect listed(catalog) == ["1 1 0", "1 1 1", "1 2 0", "1 2 1", "4 1 0", "4 1 1", "4 2 0", "4 2 1"]
 }
 
 test "terms print as the model's do, and change no version's number or key" {
   for seed in 0..500 {
     sample = Sample.with_terms(seed)
-    catalog = Catalog.new(exercise_file.read(sample.file()))
+    catalog = catalog_of(sample.file())
     found = versions(catalog)
-    expect found == versions(Catalog.new(exercise_file.read(sample.without_terms().file())))
+    expect found == versions(catalog_of(sample.without_terms().file()))
     expect found.map(version => catalog.exercise.question(version)).sorted()
       == sample.usable().map(values => sample.question(values)).sorted()
   }
@@ -150,7 +150,7 @@ test "under any wording, each number has the values and the key that it has unde
   for seed in 0..500 {
     sample = if has_terms { Sample.with_terms(seed) } else { Sample.with_hidden_blanks(seed) }
     file = sample.file() + last_line
-    expected = versions(Catalog.new(exercise_file.read(sample.listed().file())))
-    expect (file, versions(Catalog.new(exercise_file.read(file))) == expected) == (file, true)
+    expected = versions(catalog_of(sample.listed().file()))
+    expect (file, versions(catalog_of(file)) == expected) == (file, true)
   }
 }

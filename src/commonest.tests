@@ -1,5 +1,5 @@
 import tasks
-import ./exercise_file
+import ./helpers { answer_of, catalog_of }
 import ./model { Sample }
 
 test "the commonest answer and its share are the model's" {
@@ -7,7 +7,7 @@ test "the commonest answer and its share are the model's" {
   for seed in 0..200 {
     sample = if has_lets { Sample.with_lets(seed) } else { Sample.new(seed) }
     answers = sample.usable().filter_map(values => sample.answer_to(values))
-    found = find(Catalog.new(exercise_file.read(sample.file())))
+    found = find(catalog_of(sample.file()))
     expect (found is none) == (answers.size < 2)
     commonest = found else continue
 
@@ -23,10 +23,8 @@ test "the commonest answer and its share are the model's" {
 }
 
 test "beyond the limit, the share is estimated from usable versions alone" {
-  catalog = Catalog.new(
-    exercise_file.read(
-      "wording: \{a} \{b}\nblank a: 1..40\nblank b: 1..10\nanswer: gcd(a, b)\nrequire: mod(a, 2) = 1"
-    )
+  catalog = catalog_of(
+    "wording: \{a} \{b}\nblank a: 1..40\nblank b: 1..10\nanswer: gcd(a, b)\nrequire: mod(a, 2) = 1"
   )
   exact = find(catalog, Effort { exact_up_to: 200 })
   expect exact == Commonest { answer: Number.of(1), hits: 168, tried: 200, is_estimate: false }
@@ -39,7 +37,7 @@ test "beyond the limit, the share is estimated from usable versions alone" {
 
 // Finds the commonest answer for a from 1 to 4,000, with only 4 MB to do it in.
 fn found_in_little_memory(answer: Str) -> Commonest? {
-  catalog = Catalog.new(exercise_file.read("wording: \{a}\nblank a: 1..4000\nanswer: {answer}"))
+  catalog = catalog_of("wording: \{a}\nblank a: 1..4000\nanswer: {answer}")
   tasks.isolated(limits: tasks.Limits { memory: 4 << 20 }, () => find(catalog))
 }
 
@@ -51,9 +49,9 @@ test "answers of any length are told apart exactly, in little memory" {
   // The first ten values of a have one answer, and each later one has its own.
   answer = each("X * LONG", "X / LONG", "LONG / X", "X + 1 / LONG", "(-1)^X * floor(X / 2) * LONG")
     .replace("LONG", "2^50000")
-  first = exercise_file.read("wording: x\nanswer: {answer.replace("X", "10")}").version([])
+  first = answer_of(answer.replace("X", "10"))
   found = found_in_little_memory(answer.replace("X", "max(a, 10)"))
-  expect found?.hits == 10 and found?.answer == first?.answer
+  expect found?.hits == 10 and found?.answer == first
 }
 
 test "of answers that tie, the first is named" {

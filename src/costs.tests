@@ -1,11 +1,11 @@
-import ./exercise_file
+import ./helpers { catalog_of }
 import ./model { Sample }
 
 test "each rule's cost is what the model finds by trying every combination" {
   has_many_roots = each(false, true)
   for seed in 0..400 {
     sample = if has_many_roots { Sample.with_roots(seed) } else { Sample.new(seed) }
-    catalog = Catalog.new(exercise_file.read(sample.file()))
+    catalog = catalog_of(sample.file())
     all = sample.combinations()
     broken = all.filter_map(
       values => sample.answer_to(values).map(answer => sample.broken_rules(values, answer))
@@ -23,11 +23,11 @@ test "each rule's cost is what the model finds by trying every combination" {
 test "dropping a line brings back as many versions as its cost said" {
   for seed in 0..100 {
     text = Sample.new(seed).file()
-    catalog = Catalog.new(exercise_file.read(text))
+    catalog = catalog_of(text)
     for cost in of_rules(catalog)[1..] {
       var lines = text.lines()
       _ = lines.remove(cost.source.line - 1)
-      without = Catalog.new(exercise_file.read(lines.join("\n")))
+      without = catalog_of(lines.join("\n"))
       expect cost.regained == without.count().sub(catalog.count())
     }
   }
@@ -36,7 +36,7 @@ test "dropping a line brings back as many versions as its cost said" {
 test "with lets, each rule's cost is the model's too" {
   for seed in 0..1000 {
     sample = Sample.with_lets(seed)
-    catalog = Catalog.new(exercise_file.read(sample.file()))
+    catalog = catalog_of(sample.file())
     (all, lets, costs) = (sample.combinations(), catalog.exercise.lets, of_rules(catalog))
     charged = all.filter_map(values => sample.charged_let(values))
     for at, let in lets {

@@ -1,9 +1,9 @@
 import ./costs
-import ./exercise_file
+import ./helpers { catalog_of }
 import ./model { Sample }
 
 fn found_in(text: Str, effort: Effort = Effort {}) -> Drops {
-  catalog = Catalog.new(exercise_file.read(text))
+  catalog = catalog_of(text)
   repeats.check(catalog)
   find(catalog, costs.of_rules(catalog), effort)
 }

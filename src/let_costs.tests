@@ -1,8 +1,8 @@
-import ./exercise_file
+import ./helpers { catalog_of }
 
 // Each let's cost, in the order of their lines.
 fn costs_of(text: Str) -> List<Int?> {
-  catalog = Catalog.new(exercise_file.read(text))
+  catalog = catalog_of(text)
   totals = rejected(catalog)
   List
     .filled_by(totals.size, at => at)

@@ -1,4 +1,4 @@
-import ./exercise_file
+import ./helpers { catalog_of }
 import ./model { Sample }
 
 fn found(catalog: Catalog, effort: Effort = Effort {}) -> Repeat? {
@@ -6,7 +6,7 @@ fn found(catalog: Catalog, effort: Effort = Effort {}) -> Repeat? {
   none
 }
 
-fn found_in(text: Str) -> Repeat? { found(Catalog.new(exercise_file.read(text))) }
+fn found_in(text: Str) -> Repeat? { found(catalog_of(text)) }
 
 // This makes most hashes collide, and cuts the work as small as it goes.
 const least_effort = Effort {
@@ -22,7 +22,7 @@ test "a file is refused exactly when the model has two versions that show the sa
   var refused = 0, accepted = 0
   for seed in 0..1000 {
     sample = Sample.with_hidden_blanks(seed)
-    catalog = Catalog.new(exercise_file.read(sample.file()))
+    catalog = catalog_of(sample.file())
     questions = sample.usable().map(values => sample.shown_values(values))
     has_repeat = Set.of(questions).size < questions.size
     expect (sample.file(), found(catalog, effort) is not none) == (sample.file(), has_repeat)
@@ -60,7 +60,7 @@ test "whatever is between the values, a file is refused exactly when two texts a
   wording = "\{p}{each(between)}\{q}{each(between)}\{r}"
   values = "-2, 2, 3, 22, 23, 32, 232, 3/2, 3/22, 3/23, 2/23, 32/23"
   lines = ["p", "q", "r"].map(name => "blank {name}0: {values}\nlet {name}: {name}0\n")
-  catalog = Catalog.new(exercise_file.read("wording: {wording}\nanswer: 1\n{lines.join("")}"))
+  catalog = catalog_of("wording: {wording}\nanswer: 1\n{lines.join("")}")
   texts = List.filled_by(
     12 * 12 * 12,
     at => catalog.exercise.question(catalog.version(Integer.from_int(at + 1))),
@@ -74,7 +74,7 @@ test "a file with terms is refused exactly when the model prints a question twic
   var refused = 0, accepted = 0
   for seed in 0..1500 {
     sample = Sample.with_terms(seed)
-    catalog = Catalog.new(exercise_file.read(sample.file()))
+    catalog = catalog_of(sample.file())
     usable = sample.usable()
     has_repeat = Set.of(usable.map(values => sample.question(values))).size < usable.size
     expect (sample.file(), found(catalog, effort) is not none) == (sample.file(), has_repeat)

@@ -1,11 +1,11 @@
-import ./exercise_file
+import ./helpers { catalog_of }
 import ./model { Sample }
 import ./number { Number }
 import ./repeats
 
 fn report_on(lines: Str) -> Text {
   blanks = "wording: \{a} \{b}\nblank a: 1..10\nblank b: 1..200\n"
-  report(Catalog.new(exercise_file.read(blanks + lines)))
+  report(catalog_of(blanks + lines))
 }
 
 test "the rule that rejects the most needn't be the one to drop" {
@@ -86,15 +86,14 @@ test "of lines that tie, the earliest is named" {
 test "a sample isn't taken for proof that an answer is over or under half" {
   // Of a's 2,000,000 values, exactly half are even, and 1,001,001 are at least 999,000.
   wide = "wording: \{a}\nblank a: 1..2000000\n"
-  half = report(Catalog.new(exercise_file.read(wide + "answer: mod(a, 2)")))
-  over_half = report(Catalog.new(exercise_file.read(wide + "answer: min(a, 999000)")))
+  half = report(catalog_of(wide + "answer: mod(a, 2)"))
+  over_half = report(catalog_of(wide + "answer: min(a, 999000)"))
   expect (half.contains("one answer dominates"), over_half.contains("Warning")) == (false, true)
 }
 
 // The last line of the report, if `share` in 1,000 versions have one answer and the rest differ.
 fn sampled_verdict(share: Int, sample_size: Int) -> Text {
-  catalog =
-    Catalog.new(exercise_file.read("wording: \{a}\nblank a: 1..1000\nanswer: max(a, {share})"))
+  catalog = catalog_of("wording: \{a}\nblank a: 1..1000\nanswer: max(a, {share})")
   found = commonest.find(catalog, commonest.Effort { exact_up_to: 0, sample_size })
     else panic("there are versions")
   answer_share(found, catalog.count())
@@ -116,7 +115,7 @@ test "a sample settles any share that's far from half" {
 
 // Returns none if the file is refused for a repeat.
 fn accepted(lines: [Str]) -> Catalog? {
-  catalog = Catalog.new(exercise_file.read(lines.join("\n")))
+  catalog = catalog_of(lines.join("\n"))
   repeats.check(catalog) catch repeats.Repeat(_) { return none }
   catalog
 }

@@ -1,10 +1,10 @@
-import ./exercise_file
+import ./helpers { catalog_of }
 import ./tangles
 
 // Each risk's cause and blanks. The let p is worked out from r and s, which are hidden.
 fn risks_of(wording: Str) -> List<Text> {
   blanks = ["a", "b", "r", "s"].map(name => "blank {name}: 0..3\n").join("")
-  catalog = Catalog.new(exercise_file.read("wording: {wording}\n{blanks}let p: r + s\nanswer: 1"))
+  catalog = catalog_of("wording: {wording}\n{blanks}let p: r + s\nanswer: 1")
   var found = List<Text>()
   for_each(
     catalog,

@@ -65,7 +65,7 @@ test "an irrational root may meet fractions" {
   expect is_met("sqrt(2) < 2 < sqrt(5) and sqrt(2) != 1.414 and not whole(sqrt(2))")
 }
 
-test "any other use of one has no value" {
+test "an irrational root that's used in any other way has no value" {
   expect value_of("sqrt(2) {each("+", "-", "*", "/")} sqrt(2)") == "no value"
   for name in ["min", "max", "gcd", "lcm", "mod"] {
     expect value_of("{name}(sqrt(2), 1)") == "no value"

@@ -1,4 +1,4 @@
-import ./exercise_file
+import ./helpers { catalog_of }
 
 // The blanks in each tangle. Any of a to f that's shown, and isn't in `lines`, is from -9 to 9.
 fn tangled(wording: Str, lines: Str = "") -> List<Text> {
@@ -8,7 +8,7 @@ fn tangled(wording: Str, lines: Str = "") -> List<Text> {
     if is_shown and not lines.contains(" {name}:") { file.add("blank {name}: -9..9\n") }
   }
 
-  catalog = Catalog.new(exercise_file.read(file))
+  catalog = catalog_of(file)
   find(catalog).map(tangle => {
     names = tangle.parts.list().map(at => catalog.exercise.names_of(catalog.parts[at].group.blanks))
     names.sorted().join(", ")
