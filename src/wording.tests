@@ -2,6 +2,7 @@
 import scan
 import ./blank { Blank }
 import ./exercise_file
+import ./helpers { answer_of }
 import ./wording_reader { Reader }
 
 fn blank_of(name: Str, values: Str) -> Blank {
@@ -82,8 +83,7 @@ test "a printed formula, read back, comes to the answer in its key" {
         """)
       version = exercise.version(exercise.smallest_values()) else continue
       printed = exercise.question(version)
-      worked = exercise_file.read("wording: x\nanswer: {printed}").version([])
-      expect (printed, worked?.answer) == (printed, some(version.answer))
+      expect (printed, answer_of(printed)) == (printed, some(version.answer))
     }
   }
 }
@@ -210,30 +210,6 @@ test "only a term's sign separates it from the value before it" {
   expect filled(`{a}{cost x}`) == "4: a reader couldn't tell where a ends and cost begins"
 }
 
-test "printed terms, read back, come to their values times their tails" {
-  values = ["-11", "-1", "-1.00", "-1/8", "-0.1", "0", "0.0", "1", "1.0", "2/2", "7/3", "10", "1.5"]
-  for a in values {
-    for b in values {
-      exercise = exercise_file.read("""
-        wording: \{a x^2} \{+b x} \{+c (x - 2)} \{+a}
-        blank a: {a}
-        blank b: {b}
-        let c: -b
-        answer: a * 97^2 + b * 97 + c * (97 - 2) + a
-        """)
-      version = exercise.version(exercise.smallest_values()) else panic("nothing is rejected")
-      var formula = ""
-      for c in exercise.question(version).chars {
-        if c is 'x' | '(' and formula.bytes.last() is some('0'..='9' | ')') { formula.add("*") }
-        if c == 'x' { formula.add("(97)") } else { formula.push_char(c) }
-      }
-
-      worked = exercise_file.read("wording: x\nanswer: {formula}").version([])
-      expect (formula, worked?.answer) == (formula, some(version.answer))
-    }
-  }
-}
-
 // What printed math comes to, as a student reads it, when x is 97.
 fn worth(printed: Str) -> Number? {
   var formula = ""
@@ -249,8 +225,28 @@ fn worth(printed: Str) -> Number? {
     }
   }
 
-  exercise = exercise_file.read("wording: x\nanswer: {formula}") catch _ { return none }
-  exercise.version([])?.answer
+  answer_of(formula) catch _ { none }
+}
+
+test "printed terms, read back, come to their values times their tails" {
+  values = ["-11", "-1", "-1.00", "-1/8", "-0.1", "0", "0.0", "1", "1.0", "2/2", "7/3", "10", "1.5"]
+  for a in values {
+    for b in values {
+      exercise = exercise_file.read("""
+        wording: \{a x^2} \{+b x} \{+c (x - 2)} \{+a}
+        blank a: {a}
+        blank b: {b}
+        let c: -b
+        answer: a * 97^2 + b * 97 + c * (97 - 2) + a
+        """)
+      version = exercise.version(exercise.smallest_values()) else panic("nothing is rejected")
+      printed = exercise.question(version)
+      expect (printed, worth(printed)) == (printed, some(version.answer))
+
+      // `worth` skips spaces, so this checks that the only ones are around the signs.
+      for at, word in printed.words().list() { expect (word is "+" | "-") == (at % 2 == 1) }
+    }
+  }
 }
 
 test "wherever a term's product ends, the question comes to what it would with the number in it" {

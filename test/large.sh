@@ -6,6 +6,13 @@ expect_equal() {
   [ "$1" = "$2" ] || { echo "expected '$2', but got '$1'"; exit 1; }
 }
 
+# Prints how many milliseconds this command takes.
+time_of() {
+  start=$(date +%s%N)
+  "$PROGRAM" "$@" > out
+  echo $((($(date +%s%N) - start) / 1000000))
+}
+
 # 100 million linked combinations, of which 100 choose 4 are in rising order.
 cat > rising <<'END'
 wording: {a} {b} {c} {d}
@@ -58,9 +65,7 @@ commonest 1000001 | grep -q "It's 2 in .* of a random sample of 100,000 versions
 time_interest() {
   printf 'wording: {r} {t}\nblank r: 1..10\nblank t: 21..30\nanswer: %s\n' "$1" |
     sed 's|GROWTH|(1 + r/36500)^(365 * t)|' > interest
-  start=$(date +%s%N)
-  "$PROGRAM" report interest > out
-  echo $((($(date +%s%N) - start) / 1000000))
+  time_of report interest
 }
 
 # A sum or a product with a short number costs little beside the power itself, on any machine.
@@ -129,13 +134,6 @@ require: a * d != b * c
 END
 expect_equal "$(timeout 10 "$PROGRAM" count equations)" $(((6561 - 209) * 19 * 19))
 expect_equal "$("$PROGRAM" report equations | grep -c ' needed  require: a . d != b . c$')" 1
-
-# Prints how many milliseconds this command takes.
-time_of() {
-  start=$(date +%s%N)
-  "$PROGRAM" "$@" > out
-  echo $((($(date +%s%N) - start) / 1000000))
-}
 
 # Trying each of 60 lines in full would take 60 times as long as the count.
 {
