@@ -26,6 +26,7 @@ fn sum_of_blanks(count: Size, values: Str) -> Text {
 
 // ---- Sample exercises ----
 
+const readme: Str = embed "../README.md"
 const ladder: Str = embed "../examples/ladder.txt"
 const roots: Str = embed "../examples/roots.txt"
 const shopping: Str = embed "../examples/shopping.txt"
@@ -78,11 +79,22 @@ test "the ladder and shopping examples are read and counted" with scenarios {
   })
 }
 
+test "the README's first example runs as it's shown" with scenarios {
+  shown = readme.lines().map(line => line.trim_prefix("    ")).join("\n")
+  expect shown.contains(ladder)
+  scenarios.run(main, autostart: false, files: [("examples/ladder.txt", ladder)], () => {
+    for command in ["report examples/ladder.txt", "show examples/ladder.txt 4"] {
+      printed = run_command(command).stdout
+      expect not printed.is_empty() and shown.contains("$ tmp/variants {command}\n{printed}\n")
+    }
+  })
+}
+
 test "the backwards example has a version for each pair of roots from 2 to 9" with scenarios {
   expect_output("count in", roots, "28\n")
 }
 
-test "the example of terms prints as the README shows" with scenarios {
+test "the example of terms prints its signs and leaves out its zeros" with scenarios {
   expect_output("show in 33 34 115 --no-answers", terms, """
     Version 33
     Find the larger root of x^2 + x - 56 = 0.
