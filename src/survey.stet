@@ -24,8 +24,12 @@ pub data Survey {
 // How many combinations break a rule, and how many of those break no other.
 pub data Breaches { all: Int = 0, alone: Int = 0 }
 
-// This is for any rule but a let. One that has no check in the group is never broken there.
-pub fn Survey.breaches(self, rule: Rule) -> Breaches { @by_rule.get(rule) else Breaches {} }
+// A rule that has no check in the group is never broken there.
+pub fn Survey.breaches(self, rule: Rule) -> Breaches {
+  require rule is not :let(_)  // Those are in `failing_lets`.
+
+  @by_rule.get(rule) else Breaches {}
+}
 
 // How many of the combinations give every let a value, as far as this group can tell.
 pub fn Survey.with_lets(self) -> Int { @usable.size - @failing_lets.values().sum() }
