@@ -257,7 +257,6 @@ fn Tally.count_broken_rules(edit self, group: Group, scope: Scope) -> Int {
 
   var broken = 0, last_failed = 0
   for at, check in group.checks {
-    invariant broken >= 0
     invariant (broken > 0) != split.all_pass(group.checks[..at], scope.exact())
 
     is_counted = broken > 0 and check.rule == group.checks[last_failed].rule
